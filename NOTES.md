@@ -1,0 +1,53 @@
+# Notes
+
+## Open questions about the spec
+- **Unanswered by whom?** We read "unanswered" as "this child hasn't answered it". A post that
+  others have replied to can still be offered. If it meant "nobody has answered it", children would
+  post freely much more often.
+- **What if a reply is hidden after it has earned a post?** The post stays up, but the reply no
+  longer pays for it, so the child writes one more reply before their next post. Otherwise an unkind
+  reply would earn a post whenever the child was quicker than the teacher.
+- **How long is "lately"?** We chose 14 days.
+- **May classmates read each other's replies?** We chose yes, under each post. No child is shown a
+  tally or a rank, but one who opened every post could count the replies.
+
+## Rules that must always hold
+1. Only the class gets in. Nobody joins unless a teacher adds them.
+2. A child's first post is free. Before each later one, they reply to a post that the app offered.
+3. A child who has no classmate's post left to answer can always post.
+4. A hidden reply never earns a post, and nor does a reply to oneself.
+5. The app offers three posts, or all that there are if there are fewer. It favors classmates who
+   have had the fewest replies lately, and then those this child has never written to.
+6. A child is never offered their own post, a hidden one, a teacher's, one that they've answered,
+   or one by someone who has left.
+7. Only a teacher sees the ranking, the diagram, and who asked them to look at a reply.
+8. Only a teacher hides a post or a reply, or shows it again. While it's hidden, only its writer
+   and the teachers can read it.
+9. Nobody writes in someone else's name, and what's been written is never changed or deleted.
+
+## Who may do what
+| | Visitor | Child | Teacher |
+|-|-|-|-|
+| Sign in, or choose a password with a welcome code | yes | yes | yes |
+| Read the board, and reply to any post on it | | yes | yes |
+| Post | | by rules 2 to 4 | always |
+| Ask the teacher to look at a reply | | yes | |
+| Hide posts and replies, and read hidden ones | | | yes |
+| See the ranking and the diagram | | | yes |
+| Add people, rename them, give out codes, and mark them as having left | | | yes |
+
+## Other rules that people will notice
+- Replies can't be saved up. Posts are offered only while a child owes a reply, and a reply to any
+  other post is welcome but earns nothing.
+- A hidden reply counts as never written. It isn't in the ranking or the diagram, and the post that
+  it answered can be offered to that child again. If the teacher shows it again, it counts again.
+- Hiding a post takes nothing from those who replied to it, and doesn't give its writer a free post.
+- Only replies from a child who is in the class now count as hearing from someone. A teacher's
+  don't, and nor do a child's own under their own post.
+- The three posts come from three different classmates where that's possible, and each is that
+  classmate's newest unanswered one. In a tie, the post that has waited longest goes first.
+- The three are shown newest first and with no reason, so their order gives no rank away.
+- The offered post that a child opened last stays on offer until they've earned their post, even if
+  the ranking changes while they write.
+- The board shows no counts of replies, so nobody's post looks lonely.
+- A child who has never posted can't be offered to anyone. The teacher's ranking points them out.
