@@ -15,7 +15,7 @@ const page_size = 18
 export query page(_user: User, db: State, before: Text?) -> BoardPage {
   found = db.posts.all().reversed().page(before else "", page_size, (id, post) => ShownPost {
     id,
-    author: account.name_of(db, post.author_id),
+    author: account.face_of(db, post.author_id).name,
     posted_at: post.posted_at,
     topic: post.topic,
     text: post.text,

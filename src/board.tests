@@ -1,12 +1,12 @@
 import test_tabs { css }
 import server/scenarios { anonymous }
-import ./account { joined }
+import ./people { enrolled }
 import ./main { play }
 
 test "the board shows everyone's news, newest first" with scenarios, test_tabs {
   play(() => {
-    joined("Mia").send(Server.board.share(:weather, "It rained!"))
-    tab = joined("Tom").open_tab("/")
+    enrolled("Mia").send(Server.board.share(:weather, "It rained!"))
+    tab = enrolled("Tom").open_tab("/")
     tab.type("Your news", "We have a new foal.")
     tab.click("Put it on the board")
     expect tab.texts(css("li p")) == ["Tom: We have a new foal.", "Mia: It rained!"]

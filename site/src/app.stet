@@ -5,8 +5,7 @@ import site
 import ./layout { Layout }
 import ./account_screen
 import ./board_screen
-import ./people_screen
-import ./reset_screens
+import ./welcome_screen
 import ./sign_in { SignInForm }
 
 // The page's settings, which an ordinary app leaves as they are.
