@@ -1,3 +1,4 @@
+import test_tabs { css }
 import server/scenarios { TestClient, anonymous }
 import ./account { as_teacher, id_of, signed_in }
 import ./main { play }
@@ -57,5 +58,51 @@ test "only someone who has never had a password can be removed" with scenarios {
     _ = teacher.send(Server.people.add("Typo", "", "typo", :child))
     teacher.send(Server.people.remove(teacher.send(Server.people.list())[2].id))
     expect teacher.send(Server.people.list()).map(it => it.username) == ["teacher", "mia"]
+  })
+}
+
+// ## Through the page
+
+test "a teacher adds a child, whose code works, and then renames them" with scenarios, test_tabs {
+  play(() => {
+    tab = as_teacher().open_tab("/class")
+    tab.click("Add someone")
+    tab.type("Name that the class sees", "Mai")
+    tab.type("Username", "mia b")
+    tab.click("Add")
+    expect tab.is_visible("Use a short username, with no spaces or slashes.")
+    tab.type("Username", "mia")
+    tab.click("Add")
+    code = copy tab.texts(css(".slip dd"))[1]
+    tab.click("Copy with a link")
+    expect (tab.copied() else "").ends_with("/welcome#{code}")
+    tab.click("Done")
+    expect tab.texts(css("li .badge")) == ["Teacher", "Needs a password"]
+
+    anonymous().send(Server.account.choose_password(code, "a-password"))
+    tab.click("Options for Mai")
+    tab.click("Change name or station")
+    tab.type("Name that the class sees", "Mia")
+    tab.type("Station or town", "Brolga Downs")
+    tab.click("Save")
+    expect tab.texts(css("li strong")) == ["Teacher", "Mia"]
+    expect tab.texts(css("li small")) == ["teacher", "mia · Brolga Downs"]
+    expect tab.texts(css("li .badge")) == ["Teacher"]
+  })
+}
+
+test "a teacher gives a child a new code, and marks them as having left" with scenarios, test_tabs {
+  play(() => {
+    (_, tab) = (enrolled("Mia"), as_teacher().open_tab("/class"))
+    tab.click("Options for Mia")
+    tab.click("New welcome code")
+    tab.click("Make a code")
+    anonymous().send(Server.account.choose_password(tab.texts(css(".slip dd"))[1], "a-password"))
+    tab.click("Done")
+    mia = signed_in("mia")
+    tab.click("Options for Mia")
+    tab.click("Mark as having left")
+    expect tab.is_visible("Has left")
+    expect mia.send(Server.account.me()) fails e and e.kind is :signed_out
   })
 }

@@ -1,13 +1,13 @@
 // A person's own account.
 import ../../src/account
-import ./layout { Field, Layout }
+import ./layout { Field, Shell }
 
-view AccountScreen() at "/account" in Layout {
+view AccountScreen() at "/account" in Shell {
   live me = await Server.account.me()
   var is_changed = false
 
   <title>"Your account"</title>
-  <h1>{@me.name}</h1>
+  <h1 class="reading">"{@me.name}'s account"</h1>
   <form
     class="card"
     on.submit={

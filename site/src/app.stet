@@ -1,24 +1,27 @@
-// The page. Each screen is a view with an address. To add one, write it in a file of its own and
-// import that file here.
+// The page. Each screen is a view with an address, in one of the files that's imported here.
 import calls { CallError }
 import site
-import ./layout { Layout }
+import ./layout { FrontGate, Layout }
 import ./account_screen
 import ./board_screen
-import ./welcome_screen
+import ./class_screen
 import ./sign_in { SignInForm }
+import ./welcome_screen
 
-// The page's settings, which an ordinary app leaves as they are.
 const config = site.Config {}
 
 // This takes a screen's place if there's no such address, or if a query that the screen awaits is
 // refused.
 view ErrorPage(error: CallError) at else in Layout {
-  // If a session has just ended, the layout is already offering a sign-in.
-  if error.kind is :signed_out and not Server.session_ended {
-    <SignInForm/>
-  } else {
-    <h1>{error.message}</h1>
-    <a href="/">"Go to the board"</a>
-  }
+  <FrontGate>
+    // If a session has just ended, the layout is already offering a sign-in.
+    if error.kind is :signed_out and not Server.session_ended {
+      <SignInForm/>
+    } else {
+      <div class="card stack">
+        <h2>{error.message}</h2>
+        <a class="button primary" href="/">"Go to the board"</a>
+      </div>
+    }
+  </FrontGate>
 }

@@ -1,13 +1,12 @@
 // The class board.
 import ../../src/board
-import ./layout { Layout }
+import ./layout { Shell }
 
-view BoardScreen(before: Text? = none) at "/" in Layout {
+view BoardScreen(before: Text? = none) at "/" in Shell {
   live page = await Server.board.page(before)
 
   <header>
     <h1>"The class board"</h1>
-    <button on.click={Server.sign_out("/")}>"Sign out"</button>
   </header>
   <form
     on.submit={

@@ -2,12 +2,16 @@
 // send what follows the # to any server.
 import router
 import ../../src/account
-import ./layout { Field, Layout }
+import ./layout { Field, FrontGate, Layout }
 
 view WelcomeScreen() at "/welcome" in Layout {
+  <title>"Welcome"</title>
+  <FrontGate><PasswordChooser/></FrontGate>
+}
+
+view PasswordChooser() {
   var is_saved = false
 
-  <title>"Welcome"</title>
   if @is_saved and router.fragment().is_empty() {
     <div class="card stack">
       <h2 role="status">"Your password is saved."</h2>
