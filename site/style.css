@@ -25,3 +25,12 @@ h1, h2 { font-weight: 700 }
 .sign-in-again[open] { display: grid; gap: 1rem }
 .sign-in-again > .row { order: -1 }
 .sign-in-again::backdrop { background: var(--paper) }
+
+.topic-home { --topic: light-dark(#b8481c, #f0936a) }
+.topic-animals { --topic: light-dark(#96650a, #e8b850) }
+.topic-weather { --topic: light-dark(#23709f, #7cbde8) }
+.topic-station_work { --topic: light-dark(#5c7030, #aac273) }
+.topic-adventure { --topic: light-dark(#1c7670, #6cc9c1) }
+.topic-made { --topic: light-dark(#93457f, #dc9acb) }
+
+.postcards { display: grid; grid-template-columns: repeat(auto-fill, minmax(min(18rem, 100%), 1fr)); gap: 1rem }

@@ -1,30 +1,52 @@
 // The class board, where everyone shares their news.
 import server/backend { Tx, User }
 import ../share/topic { Topic }
-import ./account
+import ./account { Face, face_of }
 import ./state { Post, PostText, State }
 
-pub data ShownPost { key id: Text, author: Text, posted_at: Moment, topic: Topic, text: Text }
+pub data ShownPost { key id: Text, author: Face, posted_at: Moment, topic: Topic, text: Text }
 
 // `next` is what to pass as `before` for the following page, if there is one.
 pub data BoardPage { posts: List<ShownPost>, next: Text? }
 
 const page_size = 18
 
-// Gives the newest posts first.
-export query page(_user: User, db: State, before: Text?) -> BoardPage {
-  found = db.posts.all().reversed().page(before else "", page_size, (id, post) => ShownPost {
-    id,
-    author: account.face_of(db, post.author_id).name,
+pub fn show_post(db: State, post: Post) -> ShownPost {
+  ShownPost {
+    id: post.id,
+    author: face_of(db, post.author_id),
     posted_at: post.posted_at,
     topic: post.topic,
     text: post.text,
+  }
+}
+
+// Gives the newest posts first, from everyone or from one person.
+export query page(_user: User, db: State, author_id: Text?, before: Text?) -> BoardPage {
+  found = db.posts.all().reversed().page(before else "", page_size, (_, post) => {
+    if author_id is none or author_id == post.author_id { show_post(db, post) } else { none }
   })
 
   BoardPage { posts: found.items, next: found.next }
 }
 
-export mutation share(user: User, edit db: State, edit tx: Tx, topic: Topic, text: PostText) {
+// Everyone who is in the class now, by name.
+export query classmates(_user: User, db: State) -> List<Face> {
+  present = db.people.all().values().filter(person => not person.has_left)
+  present
+    .map(person => face_of(db, person.id))
+    .sorted_by(face => (face.is_teacher, face.name.lower_ascii()))
+}
+
+// Returns the new post's id.
+export mutation share(
+  user: User,
+  edit db: State,
+  edit tx: Tx,
+  topic: Topic,
+  text: PostText,
+) -> Text {
   id = tx.new_id()
   db.posts.insert(id, Post { id, author_id: user.id, posted_at: tx.now, topic, text })
+  id
 }

@@ -1,23 +1,46 @@
-// The class board.
+// The class board. It shows no counts of replies, so that nobody's post looks lonely.
+import avatar { Avatar }
+import icons { Icon }
+import ../../src/account { Face }
 import ../../src/board
 import ./layout { Shell }
+import ./postcard { Postcard }
 
-view BoardScreen(before: Text? = none) at "/" in Shell {
-  live page = await Server.board.page(before)
+view BoardScreen(from: Text? = none, before: Text? = none) at "/" in Shell {
+  live page = await Server.board.page(from, before)
+  live classmates = await Server.board.classmates()
 
   <header>
     <h1>"The class board"</h1>
+    <a class="button primary" href="/share"><Icon name={icons.pencil}/>"Share some news"</a>
   </header>
-  <form
-    on.submit={
-      await Server.board.share(:home, form)
-      form.reset()
+  <AuthorPicker classmates={@classmates} chosen={from}/>
+  if @page.posts.is_empty() { <p class="empty">"There's no news here yet."</p> }
+  <div class="postcards board">
+    for post in @page.posts { <Postcard post={post} is_brief={true}></Postcard> }
+  </div>
+  <nav class="row" aria-label="Pages">
+    if before is not none { <a href="/?from={from else ""}">"Newest posts"</a> }
+    if @page.next is some(next) {
+      <a href="/?from={from else ""}&before={next}" class="button end">"Older posts"</a>
     }
-  >
-    <label>"Your news" <textarea name="text"></textarea></label>
-    <button class="primary">"Put it on the board"</button>
-  </form>
-  <ul class="list">
-    for post in @page.posts { <li><p>"{post.author}: {post.text}"</p></li> }
-  </ul>
+  </nav>
+}
+
+view AuthorPicker(classmates: [Face], chosen: Text?) {
+  <nav class="authors" aria-label="Whose news">
+    <a href="/" class="everyone" aria-current={if chosen is none { "true" }}>
+      "Everyone"
+    </a>
+    for face in classmates {
+      <a
+        href="/?from={face.id}"
+        aria-label="News from {face.name}"
+        aria-current={if chosen == face.id { "true" }}
+      >
+        <Avatar name={face.name}/>
+        {face.name}
+      </a>
+    }
+  </nav>
 }

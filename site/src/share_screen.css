@@ -1,0 +1,8 @@
+.topics { display: grid; grid-template-columns: repeat(auto-fit, minmax(8.5rem, 1fr)); gap: 0.5rem }
+.topics button { min-height: 3rem; color: var(--topic) }
+.topics button[aria-pressed=true] { border-color: var(--topic); background: var(--topic); color: var(--card) }
+textarea { min-height: 8rem; font-size: 1.15rem }
+
+@media (min-width: 40rem) {
+  .topics { grid-template-columns: repeat(3, 1fr) }
+}

@@ -1,0 +1,62 @@
+// Writing a post.
+import icons { Icon }
+import json { Json }
+import router
+import storage
+import widgets/toasts
+import ../../share/topic { Topic }
+import ../../src/board
+import ./layout { Shell }
+import ./postcard { TopicIcon }
+
+// A post that isn't on the board yet. It's kept on the device until it's sent or they sign out.
+data Unsent { topic: Topic = :home, text: Text = "" }
+Unsent is Json
+
+view ShareScreen() at "/share" in Shell {
+  live unsent = storage.slot("unsent_post", Unsent {})
+  live topic = @unsent.value.topic
+
+  <title>"Share some news"</title>
+  <h1 class="reading">"Share some news"</h1>
+  <form
+    class="card"
+    data-never-store=""
+    on.submit={
+      _ = await Server.board.share(@topic, form)
+      @unsent.set(Unsent {})
+      toasts.show("Your news is on the board!", kind: :success)
+      router.push("/")
+    }
+  >
+    <TopicPicker chosen={@topic} on.choose={@unsent.change(it => it.topic = value)}/>
+    <label>
+      "Your news"
+      <textarea
+        name="text"
+        placeholder={@topic.prompt}
+        value={@unsent.value.text}
+        on.input={@unsent.change(it => it.text = copy value)}
+      ></textarea>
+    </label>
+    <footer>
+      <button class="primary"><Icon name={icons.send}/>"Put it on the board"</button>
+    </footer>
+  </form>
+}
+
+view TopicPicker(chosen: Topic, on.choose: Topic) {
+  <div class="topics" role="group" aria-label="What's it about?">
+    for topic in Topic.all {
+      <button
+        type="button"
+        class="topic-{topic.name}"
+        aria-pressed={topic == chosen}
+        on.click={on.choose(topic)}
+      >
+        <TopicIcon topic={topic}/>
+        {topic.label}
+      </button>
+    }
+  </div>
+}
