@@ -34,3 +34,8 @@ h1, h2 { font-weight: 700 }
 .topic-made { --topic: light-dark(#93457f, #dc9acb) }
 
 .postcards { display: grid; grid-template-columns: repeat(auto-fill, minmax(min(18rem, 100%), 1fr)); gap: 1rem }
+
+/* A link that makes the whole of its card something to press. */
+.opens-card { display: inline-flex; align-items: center; gap: 0.35rem; font-weight: 600; text-decoration: none }
+.opens-card::after { content: ""; position: absolute; inset: 0 }
+.card:has(.opens-card:hover) { box-shadow: 0 4px 16px #0002 }

@@ -1,8 +1,11 @@
 // The class board, where everyone shares their news.
 import server/backend { Tx, User }
+import server/private_rows { Private }
 import ../share/topic { Topic }
+import ./access
 import ./account { Face, face_of }
-import ./state { Post, PostText, State }
+import ./rows { News, Post, PostText }
+import ./state { State }
 
 pub data ShownPost { key id: Text, author: Face, posted_at: Moment, topic: Topic, text: Text }
 
@@ -11,20 +14,22 @@ pub data BoardPage { posts: List<ShownPost>, next: Text? }
 
 const page_size = 18
 
-pub fn show_post(db: State, post: Post) -> ShownPost {
+// Returns none if the user may not read it.
+pub fn show_post(db: State, user: User, post: Post) -> ShownPost? {
+  news = try access.news(db, user, post.id)
   ShownPost {
     id: post.id,
     author: face_of(db, post.author_id),
     posted_at: post.posted_at,
-    topic: post.topic,
-    text: post.text,
+    topic: news.topic,
+    text: news.text,
   }
 }
 
 // Gives the newest posts first, from everyone or from one person.
-export query page(_user: User, db: State, author_id: Text?, before: Text?) -> BoardPage {
+export query page(user: User, db: State, author_id: Text?, before: Text?) -> BoardPage {
   found = db.posts.all().reversed().page(before else "", page_size, (_, post) => {
-    if author_id is none or author_id == post.author_id { show_post(db, post) } else { none }
+    if author_id is none or author_id == post.author_id { show_post(db, user, post) } else { none }
   })
 
   BoardPage { posts: found.items, next: found.next }
@@ -47,6 +52,7 @@ export mutation share(
   text: PostText,
 ) -> Text {
   id = tx.new_id()
-  db.posts.insert(id, Post { id, author_id: user.id, posted_at: tx.now, topic, text })
+  db.posts.insert(id, Post { id, author_id: user.id, posted_at: tx.now })
+  db.news.insert(id, Private(user.id, News { topic, text }))
   id
 }

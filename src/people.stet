@@ -5,7 +5,8 @@ import server/backend { ShownOnce, Staff, Tx }
 import server/members
 import server/password_reset
 import ./roles { Role }
-import ./state { database, Name, Person, State, Station }
+import ./rows { Name, Person, Station }
+import ./state { database, State }
 
 pub type Username = Text
   where 1 <= it.size <= 64 and not it.has(' ') and not it.has('/'),

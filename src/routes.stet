@@ -4,6 +4,7 @@ import server/http
 import ./account
 import ./board
 import ./people
+import ./replies
 import ./state { database }
 
 // To keep one user from filling the server, add `calls_per_tenant` (`stet doc OVERLOAD`).
@@ -18,6 +19,7 @@ pub fn add(edit router: backend.Router) {
   account.add_routes(edit router)
   board.add_routes(edit router)
   people.add_routes(edit router)
+  replies.add_routes(edit router)
   backend.add_sign_out(edit router, database)
 }
 

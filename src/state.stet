@@ -1,28 +1,25 @@
 // What the server saves, and the rules that every change has to follow.
 import server/members
+import server/private_rows { Private }
 import server/saved_state
 import server/store
-import ../share/text_limits { is_written }
-import ../share/topic { Topic }
 import ./roles
 import ./roles { Role }
+import ./rows { News, Person, Post, Reply, ReplyText }
 
-// A form shows the message that follows each `where`.
-pub type Name = Text where is_written(it, 40), "Enter a name of up to 40 letters."
-pub type Station = Text where it.char_count() <= 60, "Keep the station's name to 60 letters."
-
-pub type PostText = Text
-  where is_written(it, 2_000), "Write your news first, in up to 2,000 letters."
-
-// `id` is their account's. Someone who has left can't sign in, and what they wrote stays.
-pub data Person { id: Text, name: Name, station: Station, role: Role, has_left: Bool = false }
-
-pub data Post { id: Text, author_id: Text, posted_at: Moment, topic: Topic, text: PostText }
-
-// Each table is keyed by its rows' ids, which puts the oldest first.
+// Ids sort oldest first. A private row belongs to its writer, and only access.stet can look inside.
 pub type State {
   pub people: store.Table<Text, Person> = store.Table(),
   pub posts: store.Table<Text, Post> = store.Table(),
+  pub news: store.Table<Text, Private<News>> = store.Table(),  // by post
+  pub replies: store.Table<Text, Reply, store.InMemory, ReplyIndexes> = store.Table(),
+  pub reply_texts: store.Table<Text, Private<ReplyText>> = store.Table(),  // by reply
+}
+
+pub data ReplyIndexes { post: store.Index<Text> }
+
+pub ReplyIndexes is store.Indexes<Text, Reply> {
+  fn add_keys(edit self, _id: Text, reply: Reply) { @post.add(reply.post_id) }
 }
 
 pub State is store.Tables
@@ -45,13 +42,28 @@ pub State is saved_state.Stored {
 
   // This runs after every change. If a rule is broken, nothing is saved.
   fn rules(before: State, after: State, edit tx: saved_state.Tx) {
-    State { people, posts } = after
+    State { people, posts, news, replies, reply_texts } = after
 
     only_teachers = people.all_changes(before.people, (_, _, _) => roles.is_teacher(tx.role))
     tx.guard_rule("only a teacher changes who is in the class", only_teachers)
 
-    is_author = posts.all_new_values(before.posts, post => post.author_id, id => id == tx.user_id)
-    tx.guard_rule("nobody posts in someone else's name", is_author)
-    tx.guard_rule("a post is never changed", posts.all_old_rows(before.posts, _ => false))
+    in_own_name = posts.all_new_values(before.posts, post => post.author_id, id => id == tx.user_id)
+      and replies.all_new_values(before.replies, reply => reply.from_id, id => id == tx.user_id)
+      and news.all_new_values(before.news, row => row.owner, id => id == tx.user_id)
+      and reply_texts.all_new_values(before.reply_texts, row => row.owner, id => id == tx.user_id)
+    tx.guard_rule("nobody writes in someone else's name", in_own_name)
+
+    is_unchanged = posts.all_old_rows(before.posts, _ => false)
+      and replies.all_old_rows(before.replies, _ => false)
+      and news.all_old_rows(before.news, _ => false)
+      and reply_texts.all_old_rows(before.reply_texts, _ => false)
+    tx.guard_rule("what's been written is never changed or deleted", is_unchanged)
+
+    is_addressed = replies.all_new_values(
+      before.replies,
+      reply => (reply.post_id, reply.to_id),
+      ((post_id, to_id)) => posts.get(post_id)?.author_id == to_id,
+    )
+    tx.guard_rule("a reply goes to the author of its post", is_addressed)
   }
 }

@@ -1,33 +1,67 @@
 // These tests break each rule in `State.rules` on purpose. The mutations never do, so nothing else
-// would notice if a rule were weakened or removed. The same works for a rule that you add.
+// would notice if a rule were weakened or removed.
 
-// Returns whether the rules let `user_id` make this edit, starting from a State in which Ann has
-// one post.
-fn is_allowed(user_id: Str, role: Int = 0, make_edit: fn(edit State)) -> Bool {
-  var before = State {}
-  before.posts.insert("1", post_by("ann", "1"))
-  var after = copy before, tx = saved_state.fake_tx(user_id, Moment.epoch(), role)
+// Ann and Bo are children, and Ms Lee is their teacher. Ann has posted, and Bo has replied.
+fn small_class() -> State {
+  var db = State {}
+  for id in ["ann", "bo"] { db.people.put(id, person(id, :child)) }
+  db.people.put("lee", person("lee", :teacher))
+  db.posts.put("p1", post_by("ann", "p1"))
+  db.news.put("p1", news_by("ann"))
+  db.replies.put("r1", reply_to_ann("bo", "r1"))
+  db.reply_texts.put("r1", Private("bo", "Lucky you!"))
+  db
+}
+
+fn person(id: Str, role: Role) -> Person { Person { id, name: "Someone", station: "", role } }
+
+fn post_by(author_id: Str, id: Str) -> Post { Post { id, author_id, posted_at: Moment.epoch() } }
+
+fn news_by(author_id: Str) -> Private<News> {
+  Private(author_id, News { topic: :weather, text: "It rained." })
+}
+
+fn reply_to_ann(from_id: Str, id: Str) -> Reply {
+  Reply { id, post_id: "p1", from_id, to_id: "ann", sent_at: Moment.epoch() }
+}
+
+// Returns the name of the rule that stops `user_id` from making this edit, or none.
+fn broken_by(user_id: Str, before: State = small_class(), make_edit: fn(edit State)) -> Text? {
+  role = before.people.get(user_id)?.role else :child
+  var after = copy before, tx = saved_state.fake_tx(user_id, Moment.epoch(), role.rank())
   make_edit(edit after)
   saved_state.run_rules(before, after, edit tx)
-  tx.broken_rule is none  // It's an Error, whose text() is the rule's message, or else its name.
+  tx.broken_rule.map(error => "{error.text()}")
 }
 
 test "only a teacher changes who is in the class" {
-  ann = Person { id: "ann", name: "Ann", station: "", role: :teacher }
-  expect not is_allowed("ann", db => db.people.put("ann", ann))
-  expect is_allowed("bo", Role.teacher.rank(), db => db.people.put("ann", ann))
+  rule = "only a teacher changes who is in the class"
+  expect broken_by("lee", db => db.people.put("cy", person("cy", :child))) is none
+  expect broken_by("ann", db => db.people.put("ann", person("ann", :teacher))) == rule
+  expect broken_by("ann", db => db.people.remove("bo")) == rule
 }
 
-fn post_by(author_id: Str, id: Str) -> Post {
-  Post { id, author_id, posted_at: Moment.epoch(), topic: :home, text: "It rained." }
+test "nobody writes in someone else's name" {
+  rule = "nobody writes in someone else's name"
+  expect broken_by("bo", db => db.posts.put("p2", post_by("bo", "p2"))) is none
+  expect broken_by("lee", db => db.posts.put("p2", post_by("bo", "p2"))) == rule
+  expect broken_by("lee", db => db.news.put("p2", news_by("bo"))) == rule
+  expect broken_by("lee", db => db.replies.put("r2", reply_to_ann("bo", "r2"))) == rule
+  expect broken_by("lee", db => db.reply_texts.put("r2", Private("bo", "Hi"))) == rule
 }
 
-test "nobody posts in someone else's name" {
-  expect is_allowed("ann", db => db.posts.put("2", post_by("ann", "2")))
-  expect not is_allowed("bo", db => db.posts.put("2", post_by("ann", "2")))
+test "what's been written is never changed or deleted" {
+  rule = "what's been written is never changed or deleted"
+  expect broken_by(each("ann", "lee"), db => db.posts.remove("p1")) == rule
+  expect broken_by("ann", db => db.news.remove("p1")) == rule
+  expect broken_by("bo", db => db.replies.remove("r1")) == rule
+  expect broken_by("bo", db => db.reply_texts.put("r1", Private("bo", "Hi"))) == rule
 }
 
-test "a post is never changed" {
-  expect not is_allowed("ann", db => db.posts.remove("1"))
-  expect not is_allowed("ann", db => db.posts.put("1", Post { ..post_by("ann", "1"), text: "No." }))
+test "a reply goes to the author of its post" {
+  rule = "a reply goes to the author of its post"
+  good = reply_to_ann("bo", "r2")
+  expect broken_by("bo", db => db.replies.put("r2", good)) is none
+  expect broken_by("bo", db => db.replies.put("r2", Reply { ..good, to_id: "lee" })) == rule
+  expect broken_by("bo", db => db.replies.put("r2", Reply { ..good, post_id: "p9" })) == rule
 }

@@ -17,7 +17,14 @@ view BoardScreen(from: Text? = none, before: Text? = none) at "/" in Shell {
   <AuthorPicker classmates={@classmates} chosen={from}/>
   if @page.posts.is_empty() { <p class="empty">"There's no news here yet."</p> }
   <div class="postcards board">
-    for post in @page.posts { <Postcard post={post} is_brief={true}></Postcard> }
+    for post in @page.posts {
+      <Postcard post={post} is_brief={true}>
+        <a class="opens-card" href="/posts/{post.id}" aria-label="Open {post.author.name}'s post">
+          "Open"
+          <Icon name={icons.arrow_right}/>
+        </a>
+      </Postcard>
+    }
   </div>
   <nav class="row" aria-label="Pages">
     if before is not none { <a href="/?from={from else ""}">"Newest posts"</a> }

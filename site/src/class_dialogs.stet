@@ -5,7 +5,7 @@ import widgets/dialog
 import widgets/toasts
 import ../../src/people { Listed, Username }
 import ../../src/roles { Role }
-import ../../src/state { Name, Station }
+import ../../src/rows { Name, Station }
 import ./layout { Field }
 
 // What someone needs to get in for the first time.

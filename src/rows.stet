@@ -1,0 +1,26 @@
+// The rows that the server saves. What a post or a reply says is kept apart from the facts about
+// it, so that code which only needs the facts can't give the words away.
+import ../share/text_limits { is_written }
+import ../share/topic { Topic }
+import ./roles { Role }
+
+// A form shows the message that follows each `where`.
+pub type Name = Text where is_written(it, 40), "Enter a name of up to 40 letters."
+pub type Station = Text where it.char_count() <= 60, "Keep the station's name to 60 letters."
+
+pub type PostText = Text
+  where is_written(it, 2_000), "Write your news first, in up to 2,000 letters."
+
+pub type ReplyText = Text
+  where is_written(it, 1_000), "Write your reply first, in up to 1,000 letters."
+
+// `id` is their account's. Someone who has left can't sign in, and what they wrote stays.
+pub data Person { id: Text, name: Name, station: Station, role: Role, has_left: Bool = false }
+
+pub data Post { id: Text, author_id: Text, posted_at: Moment }
+
+// What a post says.
+pub data News { topic: Topic, text: PostText }
+
+// `to_id` is the author of the post.
+pub data Reply { id: Text, post_id: Text, from_id: Text, to_id: Text, sent_at: Moment }
