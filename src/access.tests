@@ -2,8 +2,11 @@ import server/access_test { Customer }
 import server/scenarios { anonymous }
 import server/two_worlds
 import ./account { as_teacher, id_of, signed_in }
+import ./board { post }
 import ./main { play }
 import ./people { enrolled }
+import ./replies { reply }
+import ./hiding
 
 // This finds each export by itself, and fails if a child can see or change what's another's, or use
 // what's only for teachers. What the whole class is meant to share is listed here.
@@ -21,6 +24,10 @@ test "each route keeps children apart" with scenarios {
 // This is called for each of two children, on one server.
 fn set_up_child(name: Str) -> Customer {
   (teacher, child) = (as_teacher(), enrolled(name))
+  post_id = post(child, "News from {name}")
+  reply_id = reply(child, post_id, "A reply from {name}")
+  teacher.send(Server.hiding.hide(:reply(reply_id), "A note for {name}"))
+  teacher.send(Server.hiding.show_again(:post(post_id)))
   signed_out = signed_in(name)
   expect signed_out.post("/_calls/sign_out", "").status() == 204
   leaver = enrolled("left-{name}", role: :teacher)
@@ -28,7 +35,7 @@ fn set_up_child(name: Str) -> Customer {
   Customer {
     people: [child],
     staff: [teacher],
-    staff_only: ["/_calls/people/*"],
+    staff_only: ["/_calls/people/*", "/_calls/hiding/*"],
     refused: [(signed_out, "/_calls/account/me")],
     leavers: [(leaver, leaving)],
   }
@@ -45,6 +52,33 @@ test "only teachers can tell what someone's username is" with scenarios {
       outsiders: [tom, anonymous()],
       () => teacher.post_call(Server.people.add("Mia", "", "mia-b", :child)),
       () => teacher.post_call(Server.people.add("Mia", "", "mia-k", :child)),
+    )
+  })
+}
+
+test "no classmate can tell what a hidden reply says, or its note" with scenarios {
+  set_time_limit(5m)
+  two_worlds.run(play, worlds => {
+    (teacher, mia, tom) = (as_teacher(), enrolled("Mia"), enrolled("Tom"))
+    post_id = post(mia)
+    _ = worlds.secretly_either(
+      owner: tom,
+      outsiders: [mia, anonymous()],
+      () => teacher.post_call(Server.hiding.hide(:reply(reply(tom, post_id, "Dull")), "Unkind")),
+      () => teacher.post_call(Server.hiding.hide(:reply(reply(tom, post_id, "Silly")), "Rude")),
+    )
+  })
+}
+
+test "no classmate can tell what a hidden post says" with scenarios {
+  set_time_limit(5m)
+  two_worlds.run(play, worlds => {
+    (teacher, mia, tom) = (as_teacher(), enrolled("Mia"), enrolled("Tom"))
+    _ = worlds.secretly_either(
+      owner: tom,
+      outsiders: [mia, anonymous()],
+      () => teacher.post_call(Server.hiding.hide(:post(post(tom, "Gate code 1234")), "")),
+      () => teacher.post_call(Server.hiding.hide(:post(post(tom, "Gate code 9876")), "")),
     )
   })
 }

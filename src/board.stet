@@ -7,7 +7,16 @@ import ./account { Face, face_of }
 import ./rows { News, Post, PostText }
 import ./state { State }
 
-pub data ShownPost { key id: Text, author: Face, posted_at: Moment, topic: Topic, text: Text }
+// `note` is what the teacher said about hiding it.
+pub data ShownPost {
+  key id: Text,
+  author: Face,
+  posted_at: Moment,
+  topic: Topic,
+  text: Text,
+  is_hidden: Bool,
+  note: Text?,
+}
 
 // `next` is what to pass as `before` for the following page, if there is one.
 pub data BoardPage { posts: List<ShownPost>, next: Text? }
@@ -23,6 +32,8 @@ pub fn show_post(db: State, user: User, post: Post) -> ShownPost? {
     posted_at: post.posted_at,
     topic: news.topic,
     text: news.text,
+    is_hidden: post.is_hidden,
+    note: access.note(db, user, post.id),
   }
 }
 

@@ -3,6 +3,7 @@ import server/backend
 import server/http
 import ./account
 import ./board
+import ./hiding
 import ./people
 import ./replies
 import ./state { database }
@@ -18,6 +19,7 @@ pub fn config() -> http.Config {
 pub fn add(edit router: backend.Router) {
   account.add_routes(edit router)
   board.add_routes(edit router)
+  hiding.add_routes(edit router)
   people.add_routes(edit router)
   replies.add_routes(edit router)
   backend.add_sign_out(edit router, database)

@@ -14,13 +14,22 @@ pub type PostText = Text
 pub type ReplyText = Text
   where is_written(it, 1_000), "Write your reply first, in up to 1,000 letters."
 
+pub type Note = Text where it.char_count() <= 500, "Keep the note to 500 letters."
+
 // `id` is their account's. Someone who has left can't sign in, and what they wrote stays.
 pub data Person { id: Text, name: Name, station: Station, role: Role, has_left: Bool = false }
 
-pub data Post { id: Text, author_id: Text, posted_at: Moment }
+pub data Post { id: Text, author_id: Text, posted_at: Moment, is_hidden: Bool = false }
 
 // What a post says.
 pub data News { topic: Topic, text: PostText }
 
 // `to_id` is the author of the post.
-pub data Reply { id: Text, post_id: Text, from_id: Text, to_id: Text, sent_at: Moment }
+pub data Reply {
+  id: Text,
+  post_id: Text,
+  from_id: Text,
+  to_id: Text,
+  sent_at: Moment,
+  is_hidden: Bool = false,
+}

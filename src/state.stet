@@ -3,9 +3,9 @@ import server/members
 import server/private_rows { Private }
 import server/saved_state
 import server/store
-import ./roles
 import ./roles { Role }
-import ./rows { News, Person, Post, Reply, ReplyText }
+import ./rules
+import ./rows { News, Note, Person, Post, Reply, ReplyText }
 
 // Ids sort oldest first. A private row belongs to its writer, and only access.stet can look inside.
 pub type State {
@@ -14,6 +14,9 @@ pub type State {
   pub news: store.Table<Text, Private<News>> = store.Table(),  // by post
   pub replies: store.Table<Text, Reply, store.InMemory, ReplyIndexes> = store.Table(),
   pub reply_texts: store.Table<Text, Private<ReplyText>> = store.Table(),  // by reply
+
+  // By hidden post or reply. A teacher writes these, and each belongs to the child that it's for.
+  pub notes: store.Table<Text, Private<Note>> = store.Table(),
 }
 
 pub data ReplyIndexes { post: store.Index<Text> }
@@ -42,28 +45,25 @@ pub State is saved_state.Stored {
 
   // This runs after every change. If a rule is broken, nothing is saved.
   fn rules(before: State, after: State, edit tx: saved_state.Tx) {
-    State { people, posts, news, replies, reply_texts } = after
+    // A new table won't compile until it's listed here, so give it a rule.
+    State { people: _, posts: _, news: _, replies: _, reply_texts: _, notes: _ } = after
 
-    only_teachers = people.all_changes(before.people, (_, _, _) => roles.is_teacher(tx.role))
-    tx.guard_rule("only a teacher changes who is in the class", only_teachers)
-
-    in_own_name = posts.all_new_values(before.posts, post => post.author_id, id => id == tx.user_id)
-      and replies.all_new_values(before.replies, reply => reply.from_id, id => id == tx.user_id)
-      and news.all_new_values(before.news, row => row.owner, id => id == tx.user_id)
-      and reply_texts.all_new_values(before.reply_texts, row => row.owner, id => id == tx.user_id)
-    tx.guard_rule("nobody writes in someone else's name", in_own_name)
-
-    is_unchanged = posts.all_old_rows(before.posts, _ => false)
-      and replies.all_old_rows(before.replies, _ => false)
-      and news.all_old_rows(before.news, _ => false)
-      and reply_texts.all_old_rows(before.reply_texts, _ => false)
-    tx.guard_rule("what's been written is never changed or deleted", is_unchanged)
-
-    is_addressed = replies.all_new_values(
-      before.replies,
-      reply => (reply.post_id, reply.to_id),
-      ((post_id, to_id)) => posts.get(post_id)?.author_id == to_id,
+    tx.guard_rule(
+      "only a teacher changes who is in the class",
+      rules.only_teachers_change_people(before, after, tx),
     )
-    tx.guard_rule("a reply goes to the author of its post", is_addressed)
+    tx.guard_rule("nobody writes in someone else's name", rules.is_in_own_name(before, after, tx))
+    tx.guard_rule(
+      "what's been written is never changed or deleted",
+      rules.keeps_what_was_written(before, after),
+    )
+    tx.guard_rule(
+      "only a teacher hides something, or shows it again",
+      rules.only_teachers_hide(before, after, tx),
+    )
+    tx.guard_rule(
+      "a reply goes to the author of its post",
+      rules.replies_go_to_authors(before, after),
+    )
   }
 }

@@ -65,3 +65,18 @@ test "a reply goes to the author of its post" {
   expect broken_by("bo", db => db.replies.put("r2", Reply { ..good, to_id: "lee" })) == rule
   expect broken_by("bo", db => db.replies.put("r2", Reply { ..good, post_id: "p9" })) == rule
 }
+
+test "only a teacher hides something, or shows it again" {
+  rule = "only a teacher hides something, or shows it again"
+  hidden_post = Post { ..post_by("ann", "p1"), is_hidden: true }
+  hidden_reply = Reply { ..reply_to_ann("bo", "r1"), is_hidden: true }
+  expect broken_by("lee", db => db.posts.put("p1", hidden_post)) is none
+  expect broken_by("lee", db => db.replies.put("r1", hidden_reply)) is none
+  expect broken_by("ann", db => db.posts.put("p1", hidden_post)) == rule
+  expect broken_by("ann", db => db.replies.put("r1", hidden_reply)) == rule
+  expect broken_by("ann", db => db.notes.put("r1", Private("bo", "Be kind."))) == rule
+
+  var after_hiding = small_class()
+  after_hiding.replies.put("r1", hidden_reply)
+  expect broken_by("bo", after_hiding, db => db.replies.put("r1", reply_to_ann("bo", "r1"))) == rule
+}

@@ -1,6 +1,8 @@
 // One post, with its replies and a form to write back.
 import icons { Icon }
+import ../../src/account
 import ../../src/replies { Thread }
+import ./hide_button { HideButton }
 import ./layout { Shell }
 import ./postcard { Postcard }
 import ./reply_card { ReplyCard }
@@ -9,14 +11,30 @@ const sentence_starters: [Str] = ["I liked how ", "What happened when ", "At our
 
 view PostScreen(id: Text) at "/posts/{id}" in Shell {
   live thread = await Server.replies.thread(id)
+  live me = await Server.account.me()
+  live post = @thread.post
 
-  <title>"{@thread.post.author.name}'s news"</title>
+  <title>"{@post.author.name}'s news"</title>
   <a class="back reading" href="/"><Icon name={icons.arrow_left}/>"Back to the board"</a>
-  <h1 class="sr-only">"{@thread.post.author.name}'s news"</h1>
-  <Postcard post={@thread.post}></Postcard>
+  <h1 class="sr-only">"{@post.author.name}'s news"</h1>
+  <Postcard post={@post}>
+    if @me.is_teacher {
+      <HideButton writing={:post(id)} writer={@post.author.name} is_hidden={@post.is_hidden}/>
+    }
+  </Postcard>
   <div class="replies stack">
-    for reply in @thread.replies { <ReplyCard reply={reply}></ReplyCard> }
-    <ReplyForm thread={@thread} key={id}/>
+    for reply in @thread.replies {
+      <ReplyCard reply={reply}>
+        if @me.is_teacher {
+          <HideButton
+            writing={:reply(reply.id)}
+            writer={reply.writer.name}
+            is_hidden={reply.is_hidden}
+          />
+        }
+      </ReplyCard>
+    }
+    if not @post.is_hidden { <ReplyForm thread={@thread} key={id}/> }
   </div>
 }
 

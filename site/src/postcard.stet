@@ -5,6 +5,7 @@ import widgets/relative_time { RelativeTime }
 import ../../share/topic { Topic }
 import ../../src/account { Face }
 import ../../src/board { ShownPost }
+import ./hide_button { HiddenNotice }
 
 // `children` are its buttons. A brief one shows only the first lines of its text.
 pub view Postcard(post: ShownPost, is_brief: Bool = false, children: view()) {
@@ -16,6 +17,7 @@ pub view Postcard(post: ShownPost, is_brief: Bool = false, children: view()) {
       </span>
     </header>
     <p class="words">{post.text}</p>
+    if post.is_hidden { <HiddenNotice note={post.note}/> }
     <footer>children()</footer>
   </article>
 }

@@ -1,11 +1,14 @@
 import ../../src/replies { ShownReply }
+import ./hide_button { HiddenNotice }
 import ./postcard { Byline }
 
-// `children` go under its text.
+// `children` are its buttons.
 pub view ReplyCard(reply: ShownReply, children: view()) {
   <article class="reply card" tabindex="-1">
-    <header><Byline face={reply.writer} at={reply.sent_at}/></header>
+    <header>
+      <Byline face={reply.writer} at={reply.sent_at}/><div class="row">children()</div>
+    </header>
     <p class="words">{reply.text}</p>
-    children()
+    if reply.is_hidden { <HiddenNotice note={reply.note}/> }
   </article>
 }

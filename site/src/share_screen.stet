@@ -23,6 +23,7 @@ view ShareScreen() at "/share" in Shell {
     class="card"
     data-never-store=""
     on.submit={
+      // allow(unchecked-edit): this adds a post, and its text starts only from the unsent one.
       _ = await Server.board.share(@topic, form)
       @unsent.set(Unsent {})
       toasts.show("Your news is on the board!", kind: :success)

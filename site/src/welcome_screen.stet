@@ -22,6 +22,7 @@ view PasswordChooser() {
     <form
       class="card"
       on.submit={
+        // allow(unchecked-edit): the code starts from the link, and not from a saved value.
         await Server.account.choose_password(form)
         @is_saved = true
         router.replace("/welcome")

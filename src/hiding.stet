@@ -1,0 +1,43 @@
+// A teacher hides a post or a reply, or shows it again. What's been written never changes, so an id
+// is enough to say what they saw.
+import calls
+import server/backend { Staff }
+import server/private_rows { Private }
+import ./rows { Note, Post, Reply }
+import ./state { State }
+
+pub type Writing = post(Text) | reply(Text)
+
+export mutation hide(_: Staff, edit db: State, writing: Writing, note: Note) {
+  writer_id = set_hidden(edit db, writing, true)
+
+  // If two teachers hide it at once, one who says nothing doesn't erase the other's note.
+  if not note.is_blank() { db.notes.put(id_of(writing), Private(writer_id, note)) }
+}
+
+export mutation show_again(_: Staff, edit db: State, writing: Writing) {
+  _ = set_hidden(edit db, writing, false)
+  db.notes.remove(id_of(writing))
+}
+
+fn id_of(writing: Writing) -> Text {
+  match writing {
+    :post(id) | :reply(id) => id
+  }
+}
+
+// Returns its writer's id.
+fn set_hidden(edit db: State, writing: Writing, is_hidden: Bool) -> Text {
+  match writing {
+    :post(id) => {
+      post = db.posts.get(id) else fail calls.not_found("That post doesn't exist.")
+      db.posts.put(id, Post { ..post, is_hidden })
+      post.author_id
+    }
+    :reply(id) => {
+      reply = db.replies.get(id) else fail calls.not_found("That reply doesn't exist.")
+      db.replies.put(id, Reply { ..reply, is_hidden })
+      reply.from_id
+    }
+  }
+}

@@ -1,0 +1,72 @@
+import test_tabs { becomes_true, css, wait }
+import server/scenarios { TestClient }
+import ./account { as_teacher }
+import ./board { post }
+import ./main { play }
+import ./people { enrolled }
+import ./replies { reply }
+
+fn texts_under(reader: TestClient, post_id: Str) -> List<Text> {
+  reader.send(Server.replies.thread(post_id)).replies.map(it => copy it.text)
+}
+
+test "a child can't hide anything, or show it again" with scenarios {
+  play(() => {
+    (mia, tom) = (enrolled("Mia"), enrolled("Tom"))
+    rain = post(mia)
+    unkind = reply(tom, rain)
+    expect mia.send(Server.hiding.hide(:reply(unkind), "")) fails e and e.kind is :forbidden
+    expect mia.send(Server.hiding.hide(:post(rain), "")) fails e and e.kind is :forbidden
+    as_teacher().send(Server.hiding.hide(:reply(unkind), ""))
+    expect tom.send(Server.hiding.show_again(:reply(unkind))) fails e and e.kind is :forbidden
+    expect texts_under(mia, rain).is_empty()
+  })
+}
+
+test "a hidden post is only for its author and teachers, and takes no replies" with scenarios {
+  play(() => {
+    (teacher, mia, tom) = (as_teacher(), enrolled("Mia"), enrolled("Tom"))
+    rain = post(mia)
+    teacher.send(Server.hiding.hide(:post(rain), "No phone numbers, please."))
+    expect tom.send(Server.board.page(none, none)).posts.is_empty()
+    expect texts_under(tom, rain) fails e and e.kind is :not_found
+    expect reply(tom, rain) fails e and e.kind is :not_found
+    expect reply(mia, rain) fails e and e.kind is :forbidden
+    expect mia.send(Server.board.page(none, none)).posts[0].note == "No phone numbers, please."
+
+    teacher.send(Server.hiding.show_again(:post(rain)))
+    shown = copy teacher.send(Server.board.page(none, none)).posts[0]
+    expect not shown.is_hidden and shown.note is none
+    expect texts_under(tom, rain).is_empty()
+  })
+}
+
+test "a second teacher who hides the same reply keeps the first one's note" with scenarios {
+  play(() => {
+    (tom, rain) = (enrolled("Tom"), post(enrolled("Mia")))
+    unkind = reply(tom, rain)
+    as_teacher().send(Server.hiding.hide(:reply(unkind), "Be kind."))
+    enrolled("Relief", role: :teacher).send(Server.hiding.hide(:reply(unkind), " "))
+    expect tom.send(Server.replies.thread(rain)).replies[0].note == "Be kind."
+  })
+}
+
+test "a hidden reply leaves the class's screens, and its writer is told" with scenarios, test_tabs {
+  play(() => {
+    (mia, tom) = (enrolled("Mia"), enrolled("Tom"))
+    rain = post(mia)
+    _ = reply(tom, rain, "Boring.")
+    (desk, mias) = (as_teacher().open_tab("/posts/{rain}"), mia.open_tab("/posts/{rain}"))
+    expect mias.is_visible("Boring.") and not mias.is_visible("Hide Tom's reply")
+
+    desk.click("Hide Tom's reply")
+    desk.type("A note for Tom, if you like", "How would that feel?")
+    desk.click("Hide it")
+    expect becomes_true(5s, () => mias.count(css(".reply")) == 0)
+    expect tom.open_tab("/posts/{rain}").texts(css(".reply .note")) == ["“How would that feel?”"]
+
+    wait(1s)
+    desk.click("Show Tom's reply again")
+    expect becomes_true(5s, () => mias.is_visible("Boring."))
+  })
+}

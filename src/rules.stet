@@ -1,0 +1,51 @@
+// The rules in `State.rules`. Each compares the data before a change with the data after it, and
+// looks only at the rows that changed.
+import server/saved_state { Tx }
+import ./roles
+import ./rows { Post, Reply }
+import ./state { State }
+
+pub fn only_teachers_change_people(before: State, after: State, tx: Tx) -> Bool {
+  after.people.all_changes(before.people, (_, _, _) => roles.is_teacher(tx.role))
+}
+
+pub fn is_in_own_name(before: State, after: State, tx: Tx) -> Bool {
+  State { posts, news, replies, reply_texts, .. } = after
+  posts.all_new_values(before.posts, post => post.author_id, id => id == tx.user_id)
+    and replies.all_new_values(before.replies, reply => reply.from_id, id => id == tx.user_id)
+    and news.all_new_values(before.news, row => row.owner, id => id == tx.user_id)
+    and reply_texts.all_new_values(before.reply_texts, row => row.owner, id => id == tx.user_id)
+}
+
+// All that can happen to a post or a reply is to be hidden or shown again.
+pub fn keeps_what_was_written(before: State, after: State) -> Bool {
+  keeps_posts = after.posts.all_changes(before.posts, (_, old_post, new_post) => {
+    was = old_post else return true
+    new_post is some(post) and post == Post { ..was, is_hidden: post.is_hidden }
+  })
+
+  keeps_replies = after.replies.all_changes(before.replies, (_, old_reply, new_reply) => {
+    was = old_reply else return true
+    new_reply is some(reply) and reply == Reply { ..was, is_hidden: reply.is_hidden }
+  })
+
+  keeps_posts
+    and keeps_replies
+    and after.news.all_old_rows(before.news, _ => false)
+    and after.reply_texts.all_old_rows(before.reply_texts, _ => false)
+}
+
+pub fn only_teachers_hide(before: State, after: State, tx: Tx) -> Bool {
+  is_teacher = roles.is_teacher(tx.role)
+  after.posts.all_old_rows(before.posts, _ => is_teacher)
+    and after.replies.all_old_rows(before.replies, _ => is_teacher)
+    and after.notes.all_changes(before.notes, (_, _, _) => is_teacher)
+}
+
+pub fn replies_go_to_authors(before: State, after: State) -> Bool {
+  after.replies.all_new_values(
+    before.replies,
+    reply => (reply.post_id, reply.to_id),
+    ((post_id, to_id)) => after.posts.get(post_id)?.author_id == to_id,
+  )
+}
