@@ -45,7 +45,7 @@
 - Only replies from a child who is in the class now count as hearing from someone. A teacher's
   don't, and nor do a child's own under their own post.
 - The three posts come from three different classmates where that's possible, and each is that
-  classmate's newest unanswered one. In a tie, the post that has waited longest goes first.
+  classmate's newest unanswered one. In a tie, whoever has gone longest without a reply goes first.
 - The three are shown newest first and with no reason, so their order gives no rank away.
 - The offered post that a child opened last stays on offer until they've earned their post, even if
   the ranking changes while they write.

@@ -19,17 +19,26 @@ pub type Note = Text where it.char_count() <= 500, "Keep the note to 500 letters
 // `id` is their account's. Someone who has left can't sign in, and what they wrote stays.
 pub data Person { id: Text, name: Name, station: Station, role: Role, has_left: Bool = false }
 
-pub data Post { id: Text, author_id: Text, posted_at: Moment, is_hidden: Bool = false }
+// `was_earned` says that it used up a reply. A first post doesn't, and nor does a free one.
+pub data Post {
+  id: Text,
+  author_id: Text,
+  posted_at: Moment,
+  was_earned: Bool = false,
+  is_hidden: Bool = false,
+}
 
 // What a post says.
 pub data News { topic: Topic, text: PostText }
 
-// `to_id` is the author of the post.
+// `to_id` is the author of the post. `was_offered` says that the app was offering that post to the
+// writer when they replied.
 pub data Reply {
   id: Text,
   post_id: Text,
   from_id: Text,
   to_id: Text,
   sent_at: Moment,
+  was_offered: Bool = false,
   is_hidden: Bool = false,
 }

@@ -1,0 +1,2 @@
+// How far back "lately" goes.
+pub const lately_days = 14

@@ -1,0 +1,55 @@
+// The facts about who has written to whom, with none of the words. steering.stet decides from
+// these.
+import ../share/lately { lately_days }
+import ./rows { Post, Reply }
+
+// `children` are the ids of those who are in the class now. The rows are oldest first.
+pub data History { children: List<Text>, posts: List<Post>, replies: List<Reply>, now: Moment }
+
+// A hidden reply counts for nothing, and nor does a reply to oneself.
+pub fn counts(reply: Reply) -> Bool {
+  claim result == (not reply.is_hidden and reply.from_id != reply.to_id)
+
+  not (reply.is_hidden or reply.from_id == reply.to_id)
+}
+
+pub fn History.is_recent(self, reply: Reply) -> Bool { @now - reply.sent_at < 24h * lately_days }
+
+// The replies that a child has had from their classmates.
+pub fn History.heard_by(self, child_id: Str) -> List<Reply> {
+  @replies.filter(reply => reply.to_id == child_id and counts(reply) and @children.has(reply.from_id))
+}
+
+pub fn History.heard_lately(self, child_id: Str) -> Int {
+  @heard_by(child_id).count(reply => @is_recent(reply))
+}
+
+pub fn History.last_heard_at(self, child_id: Str) -> Moment? { @heard_by(child_id).last()?.sent_at }
+
+pub fn History.has_written(self, from_id: Str, to_id: Str) -> Bool {
+  @replies.any(reply => reply.from_id == from_id and reply.to_id == to_id and counts(reply))
+}
+
+// The classmates' posts that a child could be offered, oldest first.
+pub fn History.unanswered_posts(self, child_id: Str) -> List<Post> {
+  sent = @replies.filter(reply => reply.from_id == child_id and counts(reply))
+  answered = Set.of(sent.map(reply => copy reply.post_id))
+  @posts.filter(post => {
+    post.author_id != child_id
+      and @children.has(post.author_id)
+      and not post.is_hidden
+      and not answered.has(post.id)
+  })
+}
+
+pub fn History.has_posted(self, child_id: Str) -> Bool {
+  @posts.any(post => post.author_id == child_id)
+}
+
+// How many replies a child has to write to earn one more post. Each earned post needs a reply of
+// its own, so this is over 1 if the teacher has hidden one that was already used.
+pub fn History.replies_owed(self, child_id: Str) -> Int {
+  used = @posts.count(post => post.author_id == child_id and post.was_earned)
+  written = @replies.count(reply => reply.from_id == child_id and reply.was_offered and counts(reply))
+  used + 1 - written
+}
