@@ -47,7 +47,7 @@
 - The three posts come from three different classmates where that's possible, and each is that
   classmate's newest unanswered one. In a tie, whoever has gone longest without a reply goes first.
 - The three are shown newest first and with no reason, so their order gives no rank away.
-- The offered post that a child opened last stays on offer until they've earned their post, even if
-  the ranking changes while they write.
+- The offered post that a child opened last stays on offer until they reply to an offered post,
+  even if the ranking changes while they write.
 - The board shows no counts of replies, so nobody's post looks lonely.
 - A child who has never posted can't be offered to anyone. The teacher's ranking points them out.

@@ -15,6 +15,7 @@ test "each route keeps children apart" with scenarios {
   access_test.run(play, set_up_child, [
     :shared("/_calls/account/choose_password"),
     :shared("/_calls/board/page"),
+    :shared("/_calls/turns/*"),
     :shared("/_calls/replies/thread"),
     :shared("/_calls/replies/send"),
     :shared("/_calls/board/classmates"),

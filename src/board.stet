@@ -1,4 +1,5 @@
 // The class board, where everyone shares their news.
+import calls
 import server/backend { Tx, User }
 import server/private_rows { Private }
 import ../share/topic { Topic }
@@ -62,8 +63,21 @@ export mutation share(
   topic: Topic,
   text: PostText,
 ) -> Text {
+  turn = db.turn_of(user.id, tx.now)
+  if turn is :write_back(_) {
+    fail calls.forbidden(
+      "A classmate is waiting to hear from you. Write back first, then share your news."
+    )
+  }
+
   id = tx.new_id()
-  db.posts.insert(id, Post { id, author_id: user.id, posted_at: tx.now })
+  db.posts.insert(id, Post {
+    id,
+    author_id: user.id,
+    posted_at: tx.now,
+    was_earned: turn is :earned,
+  })
+
   db.news.insert(id, Private(user.id, News { topic, text }))
   id
 }

@@ -17,7 +17,9 @@ pub fn History.is_recent(self, reply: Reply) -> Bool { @now - reply.sent_at < 24
 
 // The replies that a child has had from their classmates.
 pub fn History.heard_by(self, child_id: Str) -> List<Reply> {
-  @replies.filter(reply => reply.to_id == child_id and counts(reply) and @children.has(reply.from_id))
+  @replies.filter(
+    reply => reply.to_id == child_id and counts(reply) and @children.has(reply.from_id)
+  )
 }
 
 pub fn History.heard_lately(self, child_id: Str) -> Int {
@@ -50,6 +52,7 @@ pub fn History.has_posted(self, child_id: Str) -> Bool {
 // its own, so this is over 1 if the teacher has hidden one that was already used.
 pub fn History.replies_owed(self, child_id: Str) -> Int {
   used = @posts.count(post => post.author_id == child_id and post.was_earned)
-  written = @replies.count(reply => reply.from_id == child_id and reply.was_offered and counts(reply))
+  written =
+    @replies.count(reply => reply.from_id == child_id and reply.was_offered and counts(reply))
   used + 1 - written
 }

@@ -45,8 +45,19 @@ export query thread(user: User, db: State, post_id: Text) -> Thread {
 
 export mutation send(user: User, edit db: State, edit tx: Tx, post_id: Text, text: ReplyText) {
   post = access.post_to_reply_to(db, user, post_id)
+  was_offered = db.turn_of(user.id, tx.now).is_offering(post_id)
+  if was_offered { db.picks.remove(user.id) }
+
   id = tx.new_id()
-  reply = Reply { id, post_id, from_id: user.id, to_id: post.author_id, sent_at: tx.now }
+  reply = Reply {
+    id,
+    post_id,
+    from_id: user.id,
+    to_id: post.author_id,
+    sent_at: tx.now,
+    was_offered,
+  }
+
   db.replies.insert(id, reply)
   db.reply_texts.insert(id, Private(user.id, text))
 }

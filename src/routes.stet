@@ -7,6 +7,7 @@ import ./hiding
 import ./people
 import ./replies
 import ./state { database }
+import ./turns
 
 // To keep one user from filling the server, add `calls_per_tenant` (`stet doc OVERLOAD`).
 pub fn config() -> http.Config {
@@ -22,6 +23,7 @@ pub fn add(edit router: backend.Router) {
   hiding.add_routes(edit router)
   people.add_routes(edit router)
   replies.add_routes(edit router)
+  turns.add_routes(edit router)
   backend.add_sign_out(edit router, database)
 }
 

@@ -49,3 +49,30 @@ pub fn replies_go_to_authors(before: State, after: State) -> Bool {
     ((post_id, to_id)) => after.posts.get(post_id)?.author_id == to_id,
   )
 }
+
+// A change adds at most one post, or two could share a turn.
+pub fn posts_wait_their_turn(before: State, after: State, tx: Tx) -> Bool {
+  had_turn = after.posts.all_changes(before.posts, (_, old_post, new_post) => {
+    (none, some(post)) = (old_post, new_post) else return true
+    turn = before.turn_of(tx.user_id, tx.now)
+    turn is not :write_back(_) and post.was_earned == (turn is :earned)
+  })
+
+  had_turn and after.posts.size() <= before.posts.size() + 1
+}
+
+pub fn only_offers_earn(before: State, after: State, tx: Tx) -> Bool {
+  is_truthful = after.replies.all_changes(before.replies, (_, old_reply, new_reply) => {
+    (none, some(reply)) = (old_reply, new_reply) else return true
+    reply.was_offered == before.turn_of(tx.user_id, tx.now).is_offering(reply.post_id)
+  })
+
+  is_truthful and after.replies.size() <= before.replies.size() + 1
+}
+
+pub fn picks_are_offered(before: State, after: State, tx: Tx) -> Bool {
+  after.picks.all_changes(before.picks, (child_id, _, picked) => {
+    child_id == tx.user_id
+      and (picked is not some(post_id) or before.turn_of(child_id, tx.now).is_offering(post_id))
+  })
+}

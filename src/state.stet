@@ -3,9 +3,12 @@ import server/members
 import server/private_rows { Private }
 import server/saved_state
 import server/store
+import ./history { History }
 import ./roles { Role }
 import ./rules
 import ./rows { News, Note, Person, Post, Reply, ReplyText }
+import ./steering
+import ./steering { Turn }
 
 // Ids sort oldest first. A private row belongs to its writer, and only access.stet can look inside.
 pub type State {
@@ -17,6 +20,9 @@ pub type State {
 
   // By hidden post or reply. A teacher writes these, and each belongs to the child that it's for.
   pub notes: store.Table<Text, Private<Note>> = store.Table(),
+
+  // By child, the id of the offered post that they opened last.
+  pub picks: store.Table<Text, Text> = store.Table(),
 }
 
 pub data ReplyIndexes { post: store.Index<Text> }
@@ -26,6 +32,20 @@ pub ReplyIndexes is store.Indexes<Text, Reply> {
 }
 
 pub State is store.Tables
+
+pub fn State.history(self, now: Moment) -> History {
+  children = @people.all().values().filter(person => person.role is :child and not person.has_left)
+  History {
+    children: children.map(child => copy child.id),
+    posts: @posts.all().values(),
+    replies: @replies.all().values(),
+    now,
+  }
+}
+
+pub fn State.turn_of(self, person_id: Str, now: Moment) -> Turn {
+  steering.turn(@history(now), person_id, @picks.get(person_id))
+}
 
 pub const database = saved_state.Database<State>.new()
 
@@ -46,7 +66,7 @@ pub State is saved_state.Stored {
   // This runs after every change. If a rule is broken, nothing is saved.
   fn rules(before: State, after: State, edit tx: saved_state.Tx) {
     // A new table won't compile until it's listed here, so give it a rule.
-    State { people: _, posts: _, news: _, replies: _, reply_texts: _, notes: _ } = after
+    State { people: _, posts: _, news: _, replies: _, reply_texts: _, notes: _, picks: _ } = after
 
     tx.guard_rule(
       "only a teacher changes who is in the class",
@@ -64,6 +84,18 @@ pub State is saved_state.Stored {
     tx.guard_rule(
       "a reply goes to the author of its post",
       rules.replies_go_to_authors(before, after),
+    )
+    tx.guard_rule(
+      "a child who has to write back can't post",
+      rules.posts_wait_their_turn(before, after, tx),
+    )
+    tx.guard_rule(
+      "only a reply to an offered post can earn one",
+      rules.only_offers_earn(before, after, tx),
+    )
+    tx.guard_rule(
+      "a child picks only a post that they're offered",
+      rules.picks_are_offered(before, after, tx),
     )
   }
 }

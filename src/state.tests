@@ -80,3 +80,51 @@ test "only a teacher hides something, or shows it again" {
   after_hiding.replies.put("r1", hidden_reply)
   expect broken_by("bo", after_hiding, db => db.replies.put("r1", reply_to_ann("bo", "r1"))) == rule
 }
+
+// Bo has posted too, so Ann has to write back to him.
+fn ann_owes_a_reply() -> State {
+  var db = small_class()
+  db.posts.put("p2", post_by("bo", "p2"))
+  db
+}
+
+fn reply_to_bo(id: Str, was_offered: Bool) -> Reply {
+  Reply { ..reply_to_ann("ann", id), post_id: "p2", to_id: "bo", was_offered }
+}
+
+test "a child who has to write back can't post" {
+  rule = "a child who has to write back can't post"
+  free = post_by("ann", "p3")
+  earned = Post { ..free, was_earned: true }
+  var before = ann_owes_a_reply()
+  expect broken_by("ann", before, db => db.posts.put("p3", each(free, earned))) == rule
+
+  before.replies.put("r2", reply_to_bo("r2", true))
+  expect broken_by("ann", before, db => db.posts.put("p3", earned)) is none
+  expect broken_by("ann", before, db => db.posts.put("p3", free)) == rule
+  posts_twice = broken_by("ann", before, db => {
+    for id in ["p3", "p4"] { db.posts.put(id, Post { ..earned, id }) }
+  })
+
+  expect posts_twice == rule
+}
+
+test "only a reply to an offered post can earn one" {
+  (rule, before) = ("only a reply to an offered post can earn one", ann_owes_a_reply())
+  to_herself = Reply { ..reply_to_ann("ann", "r2"), was_offered: true }
+  expect broken_by("ann", before, db => db.replies.put("r2", reply_to_bo("r2", true))) is none
+  expect broken_by("ann", before, db => db.replies.put("r2", reply_to_bo("r2", false))) == rule
+  expect broken_by("ann", before, db => db.replies.put("r2", to_herself)) == rule
+  replies_twice = broken_by("ann", before, db => {
+    for id in ["r2", "r3"] { db.replies.put(id, reply_to_bo(id, true)) }
+  })
+
+  expect replies_twice == rule
+}
+
+test "a child picks only a post that they're offered" {
+  (rule, before) = ("a child picks only a post that they're offered", ann_owes_a_reply())
+  expect broken_by("ann", before, db => db.picks.put("ann", "p2")) is none
+  expect broken_by("ann", before, db => db.picks.put("ann", "p1")) == rule
+  expect broken_by("bo", before, db => db.picks.put("ann", "p2")) == rule
+}

@@ -4,10 +4,12 @@ import ./rows { Post }
 
 const offer_count = 3
 
-pub type Turn = first_post | earned | nobody_waiting | write_back(offers: List<Post>)
+// Anyone may post unless their turn is `write_back`.
+pub type Turn = teacher | first_post | earned | nobody_waiting | write_back(offers: List<Post>)
 
 // `picked_id` is the offered post that the child opened last, if there is one.
 pub fn turn(history: History, child_id: Str, picked_id: Text?) -> Turn {
+  if not history.children.has(child_id) { return :teacher }
   if not history.has_posted(child_id) { return :first_post }
   if history.replies_owed(child_id) <= 0 { return :earned }
 

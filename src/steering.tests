@@ -26,6 +26,7 @@ fn offered(history: History, picked_id: Text? = none) -> List<Text> {
   posts.map(post => copy post.id)
 }
 
+expect turn(class_with(["teacher1", "bo1"]), "teacher", none) is :teacher
 expect turn(class_with([]), "ann", none) is :first_post
 expect turn(class_with(["bo1"]), "ann", none) is :first_post
 expect turn(class_with(["ann1"]), "ann", none) is :nobody_waiting

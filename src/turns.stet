@@ -1,0 +1,41 @@
+// What a child is told about their turn. None of it says how many replies anyone has had.
+import server/backend { Now, Tx, User }
+import ./board { ShownPost, show_post }
+import ./history { History }
+import ./state { State }
+import ./steering
+
+// `has_hidden_reply` says that they'd owe less if the teacher hadn't hidden one.
+pub data Offers { posts: List<ShownPost>, replies_owed: Int, has_hidden_reply: Bool }
+
+pub type MyTurn = teacher | first_post | earned | nobody_waiting | write_back(Offers)
+
+export query mine(user: User, db: State, now: Now) -> MyTurn {
+  history = db.history(now)
+  match steering.turn(history, user.id, db.picks.get(user.id)) {
+    :teacher => :teacher
+    :first_post => :first_post
+    :earned => :earned
+    :nobody_waiting => :nobody_waiting
+    :write_back(offered) => {
+      // They come in order of need, which only a teacher may see.
+      newest_first = offered.sorted_by(post => post.id[..]).reversed()
+      :write_back(Offers {
+        posts: newest_first.filter_map(post => show_post(db, user, post)),
+        replies_owed: history.replies_owed(user.id),
+        has_hidden_reply: is_making_up(history, user.id),
+      })
+    }
+  }
+}
+
+fn is_making_up(history: History, child_id: Str) -> Bool {
+  latest = history.replies.last_where(reply => reply.from_id == child_id and reply.was_offered)
+  latest?.is_hidden == true or history.replies_owed(child_id) > 1
+}
+
+// Keeps an offered post on offer while the child writes their reply. If it has just stopped being
+// offered, this does nothing, and their screen soon says so.
+export mutation pick(user: User, edit db: State, edit tx: Tx, post_id: Text) {
+  if db.turn_of(user.id, tx.now).is_offering(post_id) { db.picks.put(user.id, post_id) }
+}

@@ -1,0 +1,154 @@
+import tasks
+import server/scenarios { TestClient, kill, start, wait }
+import ./account { as_teacher, id_of }
+import ./board { post }
+import ./main { play }
+import ./people { enrolled }
+import ./replies { reply }
+import ./rows { Name }
+import ./hiding
+
+with scenarios
+
+pub data Poster { client: TestClient, post_id: Text }
+
+// Returns a child who has joined and made their first post.
+pub fn poster(name: Name) -> Poster {
+  client = enrolled(name)
+  Poster { post_id: post(client, "News from {name}"), client }
+}
+
+fn offered_names(child: Poster) -> List<Text> {
+  :write_back(offers) = child.client.send(Server.turns.mine()) else return []
+  offers.posts.map(offered => copy offered.author.name)
+}
+
+fn is_refused(child: Poster) -> Bool {
+  post(child.client) fails e and e.message.starts_with("A classmate is waiting")
+}
+
+test "each post after the first takes a reply, until there's nobody left to answer" {
+  play(() => {
+    (mia, tom, ava) = (poster("Mia"), poster("Tom"), poster("Ava"))
+    for classmate in [tom, ava] {
+      expect is_refused(mia)
+      _ = reply(mia.client, classmate.post_id)
+      _ = post(mia.client)
+    }
+
+    for _ in 0..2 { _ = post(mia.client) }
+    _ = poster("Zac")
+    expect is_refused(mia)
+  })
+}
+
+test "a reply earns nothing if it's to oneself, the teacher, or a post that isn't offered" {
+  play(() => {
+    (mia, tom) = (poster("Mia"), poster("Tom"))
+    _ = (poster("Ava"), poster("Zac"), poster("Ivy"))
+    _ = reply(enrolled("Kit"), tom.post_id)
+    expect offered_names(mia) == ["Ivy", "Zac", "Ava"]
+    mia.client.send(Server.turns.pick(tom.post_id))
+    for post_id in [copy mia.post_id, post(as_teacher()), copy tom.post_id] {
+      _ = reply(mia.client, post_id)
+      expect is_refused(mia)
+    }
+  })
+}
+
+test "replies can't be saved up" {
+  play(() => {
+    (mia, tom, ava, _) = (poster("Mia"), poster("Tom"), poster("Ava"), poster("Zac"))
+    for classmate in [tom, ava] { _ = reply(mia.client, classmate.post_id) }
+    _ = post(mia.client)
+    expect is_refused(mia)
+  })
+}
+
+test "a hidden reply earns nothing, even if it was to the only post, until it's shown again" {
+  play(() => {
+    (teacher, mia, tom) = (as_teacher(), poster("Mia"), poster("Tom"))
+    unkind = reply(mia.client, tom.post_id)
+    teacher.send(Server.hiding.hide(:reply(unkind), ""))
+    expect is_refused(mia) and offered_names(mia) == ["Tom"]
+    teacher.send(Server.hiding.show_again(:reply(unkind)))
+    expect mia.client.send(Server.turns.mine()) is :earned
+  })
+}
+
+test "posting before the teacher hides a reply only puts off making it up" {
+  play(() => {
+    (mia, tom, ava, _) = (poster("Mia"), poster("Tom"), poster("Ava"), poster("Zac"))
+    unkind = reply(mia.client, tom.post_id)
+    _ = post(mia.client)
+    as_teacher().send(Server.hiding.hide(:reply(unkind), ""))
+    _ = reply(mia.client, tom.post_id)
+    expect is_refused(mia)
+    _ = reply(mia.client, ava.post_id)
+    _ = post(mia.client)
+  })
+}
+
+test "nobody is stuck behind a hidden post, or one by a child who has left" {
+  play(() => {
+    (teacher, mia, tom, ava) = (as_teacher(), poster("Mia"), poster("Tom"), poster("Ava"))
+    mia.client.send(Server.turns.pick(tom.post_id))
+    teacher.send(Server.hiding.hide(:post(tom.post_id), ""))
+    expect offered_names(mia) == ["Ava"] and is_refused(tom)
+    teacher.send(Server.people.set_left(id_of(ava.client), true))
+    _ = post(mia.client)
+  })
+}
+
+test "old replies stop counting, so their reader is offered again" {
+  play(() => {
+    (mia, tom, ava, kit) = (poster("Mia"), poster("Tom"), poster("Ava"), enrolled("Kit"))
+    _ = (poster("Zac"), poster("Ivy"))
+    for _ in 0..2 { _ = reply(kit, tom.post_id) }
+    wait(24h * 13)
+    _ = reply(kit, ava.post_id)
+    expect offered_names(mia) == ["Ivy", "Zac", "Ava"]
+    wait(25h)
+    expect offered_names(mia) == ["Ivy", "Zac", "Tom"]
+  })
+}
+
+test "one reply earns one post, however many are sent at once" {
+  play(() => {
+    (mia, tom, _) = (poster("Mia"), poster("Tom"), poster("Ava"))
+    _ = reply(mia.client, tom.post_id)
+    simulate(only: [], () => {
+      answers = tasks.map_index(4, i => mia.client.post_call(Server.board.share(:home, "News {i}")))
+      expect answers.map(answer => answer.status()).sorted() == [200, 403, 403, 403]
+    })
+  })
+}
+
+test "children who all picked the same post each earn one by replying at once" {
+  play(() => {
+    children = ["Mia", "Ava", "Zac", "Ivy"].map(name => poster(name))
+    tom = poster("Tom")
+    for child in children { child.client.send(Server.turns.pick(tom.post_id)) }
+    simulate(only: [], () => {
+      _ = tasks.map_index(
+        4,
+        i => children[i].client.post_call(Server.replies.send(tom.post_id, "Hi")),
+      )
+      expect children.all(child => child.client.send(Server.turns.mine()) is :earned)
+    })
+  })
+}
+
+test "an earned post outlasts a restart, and is made once even if the server crashes" {
+  play(() => {
+    (mia, tom, _) = (poster("Mia"), poster("Tom"), poster("Ava"))
+    _ = reply(mia.client, tom.post_id)
+    kill()
+    start([])
+    same_call = mia.client.with_header("idempotency-key", "second-post")
+    _ = simulate(() => same_call.post_call(Server.board.share(:home, "More news")))
+    _ = post(same_call, "More news")
+    expect mia.client.send(Server.board.page(none, none)).posts.size == 4
+    expect is_refused(mia)
+  })
+}
