@@ -5,7 +5,8 @@ import ./history { History }
 import ./state { State }
 import ./steering
 
-// `has_hidden_reply` says that they'd owe less if the teacher hadn't hidden one.
+// `replies_owed` is never more than the posts that are left to answer, since they can post freely
+// after that. `has_hidden_reply` says that they'd owe less if the teacher hadn't hidden one.
 pub data Offers { posts: List<ShownPost>, replies_owed: Int, has_hidden_reply: Bool }
 
 pub type MyTurn = teacher | first_post | earned | nobody_waiting | write_back(Offers)
@@ -22,7 +23,7 @@ export query mine(user: User, db: State, now: Now) -> MyTurn {
       newest_first = offered.sorted_by(post => post.id[..]).reversed()
       :write_back(Offers {
         posts: newest_first.filter_map(post => show_post(db, user, post)),
-        replies_owed: history.replies_owed(user.id),
+        replies_owed: min(history.replies_owed(user.id), history.unanswered_posts(user.id).size),
         has_hidden_reply: is_making_up(history, user.id),
       })
     }

@@ -1,4 +1,5 @@
 import tasks
+import test_tabs { becomes_true, css }
 import server/scenarios { TestClient, kill, start, wait }
 import ./account { as_teacher, id_of }
 import ./board { post }
@@ -150,5 +151,87 @@ test "an earned post outlasts a restart, and is made once even if the server cra
     _ = post(same_call, "More news")
     expect mia.client.send(Server.board.page(none, none)).posts.size == 4
     expect is_refused(mia)
+  })
+}
+
+// ## Through the page
+
+test "a child picks one of three posts, writes back, and then shares" with test_tabs {
+  play(() => {
+    (mia, tom, ava, zac, _) =
+      (poster("Mia"), poster("Tom"), poster("Ava"), poster("Zac"), poster("Ivy"))
+    for post_id in [ava.post_id, copy zac.post_id, zac.post_id] { _ = reply(tom.client, post_id) }
+
+    // By need, they'd be Ivy, Tom and Ava.
+    tab = mia.client.open_tab(each("/", "/share"))
+    expect tab.texts(css(".offers strong")) == ["Ivy", "Ava", "Tom"]
+    expect tab.is_visible("Pick one and write back. Then it's your turn to share.")
+    expect not tab.is_visible("Share some news")
+    tab.click("Write back to Ava")
+    expect tab.is_visible("Write back here, and then you can share your news.")
+    tab.type("Write back to Ava", "What a story!")
+    tab.click("Send")
+    tab.click("Share some news")
+    tab.type("Your news", "The dam is full.")
+    tab.click("Put it on the board")
+    expect tab.texts(css(".board .words"))[0] == "The dam is full."
+    expect tab.texts(css(".offers strong")) == ["Ivy", "Zac", "Tom"]
+  })
+}
+
+test "a slow writer's reply still earns a post after the ranking has changed" with test_tabs {
+  play(() => {
+    (mia, tom, _, _, ivy) =
+      (poster("Mia"), poster("Tom"), poster("Ava"), poster("Zac"), poster("Ivy"))
+    tab = mia.client.open_tab("/")
+    tab.click("Write back to Ivy")
+    tab.type("Write back to Ivy", "What a story!")
+    _ = reply(tom.client, ivy.post_id)
+    wait(1m)
+    tab.set_network(each(:ok, :lost_reply(1), :lost_request(1)))
+    tab.click("Send")
+    expect becomes_true(45s, () => tab.is_visible("You wrote back, so it's your turn!"))
+    expect tab.texts(css(".reply strong")) == ["Tom", "Mia"]
+  })
+}
+
+test "a post that isn't offered says so before the child writes" with test_tabs {
+  play(() => {
+    (mia, tom, _, _, _) =
+      (poster("Mia"), poster("Tom"), poster("Ava"), poster("Zac"), poster("Ivy"))
+    expect mia.client.open_tab("/posts/{tom.post_id}")
+      .has_text(css(".hint"), "You can reply here too.")
+  })
+}
+
+test "a child whose free turn ends while they write keeps what they wrote" with test_tabs {
+  play(() => {
+    tab = poster("Mia").client.open_tab("/")
+    expect tab.is_visible("You're all caught up, Mia!")
+    tab.click("Share some news")
+    tab.type("Your news", "The dam is full.")
+    _ = poster("Tom")
+    expect becomes_true(5s, () => tab.is_disabled("Put it on the board"))
+    wait(1s)
+    tab.click("write back first")
+    tab.click("Write back to Tom")
+    tab.type("Write back to Tom", "Hello!")
+    tab.click("Send")
+    tab.click("Share some news")
+    expect tab.value("Your news") == "The dam is full."
+  })
+}
+
+test "a child is told when a hidden reply means that they owe more" with test_tabs {
+  play(() => {
+    (mia, tom, _, _) = (poster("Mia"), poster("Tom"), poster("Ava"), poster("Zac"))
+    unkind = reply(mia.client, tom.post_id)
+    _ = post(mia.client)
+    tab = mia.client.open_tab("/")
+    notice = "Your teacher hid a reply of yours, so it doesn't count."
+    expect not tab.is_visible(notice)
+    as_teacher().send(Server.hiding.hide(:reply(unkind), ""))
+    expect becomes_true(5s, () => tab.is_visible(notice))
+    expect tab.is_visible("Write 2 replies, one at a time. Then it's your turn to share.")
   })
 }

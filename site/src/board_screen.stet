@@ -3,17 +3,19 @@ import avatar { Avatar }
 import icons { Icon }
 import ../../src/account { Face }
 import ../../src/board
+import ../../src/turns
 import ./layout { Shell }
 import ./postcard { Postcard }
+import ./turn_panel { TurnPanel }
 
 view BoardScreen(from: Text? = none, before: Text? = none) at "/" in Shell {
   live page = await Server.board.page(from, before)
   live classmates = await Server.board.classmates()
+  live turn = await Server.turns.mine()
+  live me = await Server.account.me()
 
-  <header>
-    <h1>"The class board"</h1>
-    <a class="button primary" href="/share"><Icon name={icons.pencil}/>"Share some news"</a>
-  </header>
+  <TurnPanel turn={@turn} name={@me.name}/>
+  <h1>"The class board"</h1>
   <AuthorPicker classmates={@classmates} chosen={from}/>
   if @page.posts.is_empty() { <p class="empty">"There's no news here yet."</p> }
   <div class="postcards board">

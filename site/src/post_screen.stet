@@ -2,6 +2,7 @@
 import icons { Icon }
 import ../../src/account
 import ../../src/replies { Thread }
+import ../../src/turns { MyTurn }
 import ./hide_button { HideButton }
 import ./layout { Shell }
 import ./postcard { Postcard }
@@ -12,7 +13,15 @@ const sentence_starters: [Str] = ["I liked how ", "What happened when ", "At our
 view PostScreen(id: Text) at "/posts/{id}" in Shell {
   live thread = await Server.replies.thread(id)
   live me = await Server.account.me()
+  live turn = await Server.turns.mine()
   live post = @thread.post
+  live is_offered = @turn is :write_back(offers) and offers.posts.any(it => it.id == id)
+
+  task keep_on_offer {
+    run while @is_offered
+
+    await Server.turns.pick(id)
+  }
 
   <title>"{@post.author.name}'s news"</title>
   <a class="back reading" href="/"><Icon name={icons.arrow_left}/>"Back to the board"</a>
@@ -34,7 +43,39 @@ view PostScreen(id: Text) at "/posts/{id}" in Shell {
         }
       </ReplyCard>
     }
-    if not @post.is_hidden { <ReplyForm thread={@thread} key={id}/> }
+    if not @post.is_hidden {
+      <TurnHint turn={@turn} is_offered={@is_offered} is_mine={@thread.is_mine}/>
+      <ReplyForm thread={@thread} key={id}/>
+    }
+  </div>
+}
+
+// Says whether a reply here earns a post, so that no child is surprised afterward.
+view TurnHint(turn: MyTurn, is_offered: Bool, is_mine: Bool) {
+  <div class="hint" role="status">
+    match turn {
+      :earned => <div class="alert success">
+        <Icon name={icons.party_popper}/>
+        <strong>"You wrote back, so it's your turn!"</strong>
+        <a class="button end" href="/share">"Share some news"</a>
+      </div>
+      :write_back(offers) if is_offered => <p class="alert primary">
+        <Icon name={icons.sparkles}/>
+        if offers.replies_owed == 1 {
+          "Write back here, and then you can share your news."
+        } else {
+          "A reply here is one of the {offers.replies_owed} that you need before you share again."
+        }
+      </p>
+      :write_back(_) if not is_mine => <p class="alert">
+        <span>
+          "You can reply here too. To share more news, write back to "
+          <a href="/">"a post that's picked for you"</a>
+          "."
+        </span>
+      </p>
+      else => {}
+    }
   </div>
 }
 

@@ -6,19 +6,36 @@ import storage
 import widgets/toasts
 import ../../share/topic { Topic }
 import ../../src/board
+import ../../src/turns
 import ./layout { Shell }
 import ./postcard { TopicIcon }
+import ./turn_panel { OfferedPosts }
 
 // A post that isn't on the board yet. It's kept on the device until it's sent or they sign out.
 data Unsent { topic: Topic = :home, text: Text = "" }
 Unsent is Json
 
 view ShareScreen() at "/share" in Shell {
+  live turn = await Server.turns.mine()
+
+  // If a classmate posts while a child is writing freely, the child's turn ends. Their form stays,
+  // so that they can see that their work is safe.
+  var could_post = @turn is not :write_back(_)
+
+  <title>"Share some news"</title>
+  if @could_post or @turn is not :write_back(_) {
+    <h1 class="reading">"Share some news"</h1>
+    <PostForm must_write_back={@turn is :write_back(_)}/>
+  } else if @turn is :write_back(offers) {
+    <h1>"Before you share more news"</h1>
+    <OfferedPosts offers={offers}/>
+  }
+}
+
+view PostForm(must_write_back: Bool) {
   live unsent = storage.slot("unsent_post", Unsent {})
   live topic = @unsent.value.topic
 
-  <title>"Share some news"</title>
-  <h1 class="reading">"Share some news"</h1>
   <form
     class="card"
     data-never-store=""
@@ -40,8 +57,19 @@ view ShareScreen() at "/share" in Shell {
         on.input={@unsent.change(it => it.text = copy value)}
       ></textarea>
     </label>
+    if must_write_back {
+      <p class="alert warning" role="status">
+        <span>
+          "A classmate is waiting to hear from you, so "
+          <a href="/">"write back first"</a>
+          ". Your news will still be here."
+        </span>
+      </p>
+    }
     <footer>
-      <button class="primary"><Icon name={icons.send}/>"Put it on the board"</button>
+      <button class="primary" disabled={must_write_back}>
+        <Icon name={icons.send}/>"Put it on the board"
+      </button>
     </footer>
   </form>
 }
