@@ -5,7 +5,8 @@
 
 :root {
   --font-size: 17px;
-  --radius: 14px;
+  --radius: 12px;
+  --spacing: 4.5px;
   --font-heading: ui-rounded, "Arial Rounded MT Bold", var(--font-sans);
   --paper: light-dark(#fdf6ec, #1c1613);
   --sky: light-dark(#fde7c4, #33231a);

@@ -27,13 +27,13 @@ test "replies show under their own post, in order, as they arrive" with scenario
     tab.click("Send")
     expect tab.is_visible("Write your reply first, in up to 1,000 letters.")
     tab.type("Write back to Mia", "Lucky you!")
-    tab.click("At our place,…")
+    tab.click("At our place…")
     tab.click("Send")
     expect tab.value("Write back to Mia") == ""
 
     _ = reply(mia, rain, "Thanks!")
     expect becomes_true(5s, () => tab.count(css(".reply")) == 2)
-    expect tab.texts(css(".reply .words")) == ["Lucky you! At our place,", "Thanks!"]
+    expect tab.texts(css(".reply .words")) == ["Lucky you! At our place", "Thanks!"]
     expect tab.texts(css(".reply strong")) == ["Tom", "Mia"]
   })
 }

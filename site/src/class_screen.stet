@@ -20,7 +20,7 @@ view ClassScreen() at "/class" in Shell {
   <header class="reading">
     <hgroup>
       <h1>"Your class"</h1>
-      <p>"Each person gets a welcome code from you, and chooses their own password."</p>
+      <p>"You add each person, and hand them a welcome code."</p>
     </hgroup>
     <button class="primary" on.click={@is_adding = true}>
       <Icon name={icons.user_plus}/>"Add someone"

@@ -8,7 +8,7 @@ import ./layout { Shell }
 import ./postcard { Postcard }
 import ./reply_card { ReplyCard }
 
-const sentence_starters: [Str] = ["I liked how ", "What happened when ", "At our place, "]
+const sentence_starters: [Str] = ["I liked how ", "What happened when ", "At our place "]
 
 view PostScreen(id: Text) at "/posts/{id}" in Shell {
   live thread = await Server.replies.thread(id)
@@ -59,7 +59,7 @@ view TurnHint(turn: MyTurn, is_offered: Bool, is_mine: Bool) {
         <strong>"You wrote back, so it's your turn!"</strong>
         <a class="button end" href="/share">"Share some news"</a>
       </div>
-      :write_back(offers) if is_offered => <p class="alert primary">
+      :write_back(offers) if is_offered => <p class="alert success">
         <Icon name={icons.sparkles}/>
         if offers.replies_owed == 1 {
           "Write back here, and then you can share your news."

@@ -2,14 +2,26 @@
   position: relative;
   display: flex;
   flex-direction: column;
-  gap: 0.75rem;
-  padding: 1.1rem;
-  border-top: 6px solid var(--topic);
+  gap: 0.85rem;
+  padding: 0 1.1rem 1rem;
+  overflow: hidden;
 }
 
-.postcard > header { display: flex; align-items: start; justify-content: space-between; gap: 0.5rem }
+.postcard > * { margin-block: 0 }
+
+.postcard > header {
+  display: flex;
+  flex-wrap: nowrap;
+  align-items: center;
+  justify-content: space-between;
+  gap: 0.5rem;
+  margin-inline: -1.1rem;
+  padding: 0.7rem 1.1rem;
+  background: color-mix(in srgb, var(--topic) 13%, var(--card));
+}
+
 .postcard > footer { display: flex; flex-wrap: wrap; align-items: center; gap: 0.5rem; margin-top: auto }
-.postcard > footer:empty { display: none }
+.postcard > footer > small { margin-inline-end: auto }
 .postcard:not(.brief) .words { font-size: 1.2rem }
 .brief .words { display: -webkit-box; -webkit-box-orient: vertical; -webkit-line-clamp: 4; overflow: hidden }
 

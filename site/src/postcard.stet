@@ -11,27 +11,28 @@ import ./hide_button { HiddenNotice }
 pub view Postcard(post: ShownPost, is_brief: Bool = false, children: view()) {
   <article class="postcard card topic-{post.topic.name}" class.brief={is_brief}>
     <header>
-      <Byline face={post.author} at={post.posted_at}/>
+      <Byline face={post.author}>{post.author.station}</Byline>
       <span class="stamp" role="img" aria-label={post.topic.label} title={post.topic.label}>
         <TopicIcon topic={post.topic}/>
       </span>
     </header>
     <p class="words">{post.text}</p>
     if post.is_hidden { <HiddenNotice note={post.note}/> }
-    <footer>children()</footer>
+    <footer>
+      <small class="muted"><RelativeTime at={post.posted_at} is_past={true}/></small>
+      children()
+    </footer>
   </article>
 }
 
-pub view Byline(face: Face, at: Moment) {
+// `children` go under the name.
+pub view Byline(face: Face, children: view()) {
   <div class="byline">
     <Avatar name={face.name}/>
     <div>
       <strong>{face.name}</strong>
       if face.is_teacher { <span class="badge">"Teacher"</span> }
-      <small class="muted">
-        if not face.station.is_blank() { "{face.station} · " }
-        <RelativeTime at={at} is_past={true}/>
-      </small>
+      <small class="muted">children()</small>
     </div>
   </div>
 }

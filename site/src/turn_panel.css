@@ -3,12 +3,18 @@
   gap: 1rem;
   padding: clamp(1rem, 3vw, 1.75rem);
   border-radius: calc(var(--radius) * 1.5);
-  background: url(/outback.svg) bottom right / max(100%, 44rem) no-repeat var(--sky);
+  background: var(--sky);
 }
 
 .turn h2 { font-size: 1.6rem }
 .turn hgroup p { color: var(--foreground) }
-.invitation { justify-items: start; align-content: start; min-height: 15rem; padding-bottom: 6.5rem }
+
+.invitation {
+  place-items: start;
+  padding-bottom: 7.5rem;
+  background: url(/outback.svg) bottom right / max(100%, 40rem) no-repeat var(--sky);
+}
+
 .invitation hgroup { max-width: 36rem }
 .invitation .button { min-height: 2.75rem; padding-inline: 1.25rem; font-size: 1.05rem }
 .offers .button { width: 100%; height: auto; min-height: 2.5rem; white-space: normal }
