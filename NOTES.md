@@ -51,3 +51,5 @@
   even if the ranking changes while they write.
 - The board shows no counts of replies, so nobody's post looks lonely.
 - A child who has never posted can't be offered to anyone. The teacher's ranking points them out.
+- A mailbag has the replies to its owner's posts, and whatever an author adds to a post after the
+  owner has replied to it. It keeps the newest 50, or all the unread ones if there are more.

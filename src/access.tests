@@ -27,6 +27,7 @@ fn set_up_child(name: Str) -> Customer {
   (teacher, child) = (as_teacher(), enrolled(name))
   post_id = post(child, "News from {name}")
   reply_id = reply(child, post_id, "A reply from {name}")
+  _ = reply(teacher, post_id, "Well done, {name}")
   teacher.send(Server.hiding.hide(:reply(reply_id), "A note for {name}"))
   teacher.send(Server.hiding.show_again(:post(post_id)))
   signed_out = signed_in(name)

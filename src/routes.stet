@@ -4,6 +4,7 @@ import server/http
 import ./account
 import ./board
 import ./hiding
+import ./mailbag
 import ./people
 import ./replies
 import ./state { database }
@@ -21,6 +22,7 @@ pub fn add(edit router: backend.Router) {
   account.add_routes(edit router)
   board.add_routes(edit router)
   hiding.add_routes(edit router)
+  mailbag.add_routes(edit router)
   people.add_routes(edit router)
   replies.add_routes(edit router)
   turns.add_routes(edit router)

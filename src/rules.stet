@@ -76,3 +76,7 @@ pub fn picks_are_offered(before: State, after: State, tx: Tx) -> Bool {
       and (picked is not some(post_id) or before.turn_of(child_id, tx.now).is_offering(post_id))
   })
 }
+
+pub fn marks_own_mail(before: State, after: State, tx: Tx) -> Bool {
+  after.read_marks.all_changes(before.read_marks, (person_id, _, _) => person_id == tx.user_id)
+}

@@ -23,12 +23,23 @@ pub type State {
 
   // By child, the id of the offered post that they opened last.
   pub picks: store.Table<Text, Text> = store.Table(),
+
+  // By person, the id of the newest reply that they've seen in their mailbag.
+  pub read_marks: store.Table<Text, Text> = store.Table(),
 }
 
-pub data ReplyIndexes { post: store.Index<Text> }
+pub data ReplyIndexes {
+  post: store.Index<Text>,
+  writer: store.Index<Text>,
+  reader: store.Index<Text>,
+}
 
 pub ReplyIndexes is store.Indexes<Text, Reply> {
-  fn add_keys(edit self, _id: Text, reply: Reply) { @post.add(reply.post_id) }
+  fn add_keys(edit self, _id: Text, reply: Reply) {
+    @post.add(reply.post_id)
+    @writer.add(reply.from_id)
+    @reader.add(reply.to_id)
+  }
 }
 
 pub State is store.Tables
@@ -66,7 +77,16 @@ pub State is saved_state.Stored {
   // This runs after every change. If a rule is broken, nothing is saved.
   fn rules(before: State, after: State, edit tx: saved_state.Tx) {
     // A new table won't compile until it's listed here, so give it a rule.
-    State { people: _, posts: _, news: _, replies: _, reply_texts: _, notes: _, picks: _ } = after
+    State {
+      people: _,
+      posts: _,
+      news: _,
+      replies: _,
+      reply_texts: _,
+      notes: _,
+      picks: _,
+      read_marks: _,
+    } = after
 
     tx.guard_rule(
       "only a teacher changes who is in the class",
@@ -97,5 +117,6 @@ pub State is saved_state.Stored {
       "a child picks only a post that they're offered",
       rules.picks_are_offered(before, after, tx),
     )
+    tx.guard_rule("nobody opens someone else's mailbag", rules.marks_own_mail(before, after, tx))
   }
 }

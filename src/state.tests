@@ -128,3 +128,9 @@ test "a child picks only a post that they're offered" {
   expect broken_by("ann", before, db => db.picks.put("ann", "p1")) == rule
   expect broken_by("bo", before, db => db.picks.put("ann", "p2")) == rule
 }
+
+test "nobody opens someone else's mailbag" {
+  expect broken_by("ann", db => db.read_marks.put("ann", "r1")) is none
+  expect broken_by("bo", db => db.read_marks.put("ann", "r1"))
+    == "nobody opens someone else's mailbag"
+}

@@ -1,4 +1,20 @@
 .me { display: flex; align-items: center; gap: 0.5rem; color: inherit; font-weight: 600; text-decoration: none }
+.nav-link { position: relative }
+
+.count {
+  min-width: 1.3rem;
+  padding-inline: 0.3rem;
+  border-radius: 1rem;
+  background: var(--primary);
+  color: var(--primary-foreground);
+  font: 700 0.8rem / 1.3rem var(--font-sans);
+  text-align: center;
+}
+
+/* On a phone the links are at the bottom, each with its icon above its words. */
+@media (width < 48rem) {
+  .count { position: absolute; top: 0.1rem; inset-inline-start: calc(50% + 0.4rem) }
+}
 
 .front-gate {
   display: grid;

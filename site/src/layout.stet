@@ -5,6 +5,7 @@ import router
 import widgets/dialog
 import widgets/toasts
 import ../../src/account
+import ../../src/mailbag
 import ./sign_in { SignInAgain }
 
 // Goes around every screen.
@@ -24,6 +25,7 @@ pub view Layout(children: view()) {
 // Goes around the screens that need an account.
 pub view Shell(children: view()) in Layout {
   live me = await Server.account.me()
+  live unread = await Server.mailbag.unread_count()
 
   task live { await Server.follow_changes() }
 
@@ -31,13 +33,12 @@ pub view Shell(children: view()) in Layout {
     <header>
       <a class="brand" href="/"><Icon name={icons.mail_open}/>"Somebody Writes Back"</a>
       <nav>
-        <a href="/" aria-current={if is_at("") { "page" }}>
-          <Icon name={icons.newspaper}/>"Board"
-        </a>
+        <NavLink section="" label="Board"><Icon name={icons.newspaper}/></NavLink>
+        <NavLink section="mailbag" label="Mailbag" count={@unread}>
+          <Icon name={icons.mailbox}/>
+        </NavLink>
         if @me.is_teacher {
-          <a href="/class" aria-current={if is_at("class") { "page" }}>
-            <Icon name={icons.users}/>"Class"
-          </a>
+          <NavLink section="class" label="Class"><Icon name={icons.users}/></NavLink>
         }
       </nav>
       <div class="row">
@@ -59,7 +60,16 @@ pub view Shell(children: view()) in Layout {
   </div>
 }
 
-fn is_at(section: Str) -> Bool { (router.segments().first() else "") == section }
+// `children` is its icon, and `count` is how many things are waiting there.
+view NavLink(section: Str, label: Str, count: Int = 0, children: view()) {
+  live is_current = (router.segments().first() else "") == section
+
+  <a class="nav-link" href="/{section}" aria-current={if @is_current { "page" }}>
+    children()
+    {label}
+    if count > 0 { <span class="count">"{count}"</span> }
+  </a>
+}
 
 // The backdrop for someone who isn't on the board yet.
 pub view FrontGate(children: view()) {

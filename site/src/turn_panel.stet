@@ -39,7 +39,10 @@ pub view OfferedPosts(offers: Offers) {
       <p>{instruction(offers)}</p>
     </hgroup>
     if offers.has_hidden_reply {
-      <p class="alert warning">"Your teacher hid a reply of yours, so it doesn't count."</p>
+      <p class="alert warning">
+        <span>"Your teacher hid a reply of yours, so it doesn't count."</span>
+        <a href="/mailbag#hidden">"See which one"</a>
+      </p>
     }
     <div class="postcards">
       for post in offers.posts {

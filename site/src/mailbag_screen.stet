@@ -1,0 +1,39 @@
+// What's been written to this person.
+import ../../src/mailbag { Letter }
+import ./layout { Shell }
+import ./reply_card { LetterCard }
+
+view MailbagScreen() at "/mailbag" in Shell {
+  live bag = await Server.mailbag.open()
+  live newest_id = @bag.letters.first()?.reply.id else ""
+
+  // This keeps its first value, so a letter is still marked as new while it's being read.
+  var read_before = @bag.read_through
+
+  task mark_read {
+    restart on @newest_id
+
+    if @newest_id > @bag.read_through { await Server.mailbag.mark_read(@newest_id) }
+  }
+
+  <title>"Your mailbag"</title>
+  <h1 class="reading">"Your mailbag"</h1>
+  if @bag.letters.is_empty() {
+    <p class="empty">"When somebody writes back to you, their reply will land here."</p>
+  }
+  <div class="letters stack">
+    for letter in @bag.letters key letter.reply.id {
+      <LetterCard letter={letter}>
+        if letter.reply.id > @read_before { <span class="badge primary">"New"</span> }
+      </LetterCard>
+    }
+  </div>
+  if not @bag.hidden.is_empty() { <HiddenReplies letters={@bag.hidden}/> }
+}
+
+view HiddenReplies(letters: [Letter]) {
+  <section id="hidden" class="hidden-replies stack">
+    <h2>"Replies of yours that the teacher hid"</h2>
+    for letter in letters key letter.reply.id { <LetterCard letter={letter}></LetterCard> }
+  </section>
+}

@@ -1,0 +1,72 @@
+import test_tabs { becomes_true, css }
+import server/scenarios { TestClient }
+import ./account { as_teacher }
+import ./main { play }
+import ./replies { reply }
+import ./turns { poster }
+import ./hiding
+
+with scenarios
+
+fn letters(reader: TestClient) -> List<Text> {
+  reader.send(Server.mailbag.open()).letters.map(letter => copy letter.reply.text)
+}
+
+expect excerpt("It rained.") == "It rained."
+expect excerpt("é".repeat(40)) == "{"é".repeat(35)}…"
+
+test "a mailbag has replies to its owner, and an author's answers to them" {
+  play(() => {
+    (mia, tom, ava) = (poster("Mia"), poster("Tom"), poster("Ava"))
+    _ = reply(mia.client, mia.post_id, "P.S.")
+    _ = reply(tom.client, mia.post_id, "How much?")
+    _ = reply(tom.client, mia.post_id, "And where?")
+    _ = reply(mia.client, mia.post_id, "Forty mils.")
+    _ = reply(ava.client, mia.post_id, "Wow!")
+    expect letters(mia.client) == ["Wow!", "And where?", "How much?"]
+    expect letters(tom.client) == ["Forty mils."]
+    expect letters(ava.client).is_empty()
+
+    as_teacher().send(Server.hiding.hide(:post(mia.post_id), ""))
+    expect letters(tom.client).is_empty() and tom.client.send(Server.mailbag.unread_count()) == 0
+  })
+}
+
+test "a screen that's out of date marks only what it showed as read" {
+  play(() => {
+    (mia, tom) = (poster("Mia"), poster("Tom"))
+    ids = ["One", "Two", "Three"].map(text => reply(tom.client, mia.post_id, text))
+    for id in [copy ids[1], copy ids[0], "zzz"] { mia.client.send(Server.mailbag.mark_read(id)) }
+    expect mia.client.send(Server.mailbag.unread_count()) == 1
+  })
+}
+
+test "new letters are counted and marked until they're read" with test_tabs {
+  play(() => {
+    (mia, tom) = (poster("Mia"), poster("Tom"))
+    tab = mia.client.open_tab("/mailbag")
+    expect tab.has_text(css(".empty"), "When somebody writes back")
+    _ = reply(tom.client, mia.post_id, "First")
+    expect becomes_true(5s, () => tab.is_visible("First"))
+    tab.visit("/")
+    for text in ["Second", "Third"] { _ = reply(tom.client, mia.post_id, text) }
+    expect becomes_true(5s, () => tab.texts(css("nav .count")) == ["2"])
+
+    tab.visit("/mailbag")
+    expect tab.texts(css(".letters .words")) == ["Third", "Second", "First"]
+    expect tab.texts(css(".reply:has(.badge) .words")) == ["Third", "Second"]
+    expect tab.texts(css(".about"))[0] == "About your news: “News from Mia”"
+    expect tab.count(css("nav .count")) == 0
+  })
+}
+
+test "a hidden reply leaves its reader's mailbag, and shows in its writer's" with test_tabs {
+  play(() => {
+    (mia, tom) = (poster("Mia"), poster("Tom"))
+    as_teacher().send(Server.hiding.hide(:reply(reply(tom.client, mia.post_id)), "Try again."))
+    expect letters(mia.client).is_empty() and mia.client.send(Server.mailbag.unread_count()) == 0
+    tab = tom.client.open_tab("/")
+    tab.click("See which one")
+    expect tab.texts(css(".hidden-replies .note")) == ["“Try again.”"]
+  })
+}
