@@ -53,3 +53,4 @@
 - A child who has never posted can't be offered to anyone. The teacher's ranking points them out.
 - A mailbag has the replies to its owner's posts, and whatever an author adds to a post after the
   owner has replied to it. It keeps the newest 50, or all the unread ones if there are more.
+- Telling the teacher about a reply doesn't hide it, or a child could take away another's turn.

@@ -3,8 +3,9 @@
 import calls
 import server/backend { User }
 import server/private_rows
+import server/private_rows { Private }
 import ./roles
-import ./rows { News, Note, Post, ReplyText }
+import ./rows { News, Note, Post, ReplyText, Report }
 import ./state { State }
 
 fn is_writer_or_teacher(user: User, writer_id: Str) -> Bool {
@@ -64,6 +65,13 @@ pub fn note(db: State, user: User, id: Str) -> Note? {
   }
 
   stored = try db.notes.get(id)
+  if not is_writer_or_teacher(user, stored.owner) { return none }
+  stored.read(private_rows.read_as(stored.owner))
+}
+
+pub fn report(user: User, stored: Private<Report>) -> Report? {
+  claim if result is not none { is_writer_or_teacher(user, stored.owner) }
+
   if not is_writer_or_teacher(user, stored.owner) { return none }
   stored.read(private_rows.read_as(stored.owner))
 }

@@ -7,6 +7,7 @@ import ./main { play }
 import ./people { enrolled }
 import ./replies { reply }
 import ./hiding
+import ./reports
 
 // This finds each export by itself, and fails if a child can see or change what's another's, or use
 // what's only for teachers. What the whole class is meant to share is listed here.
@@ -15,6 +16,8 @@ test "each route keeps children apart" with scenarios {
   access_test.run(play, set_up_child, [
     :shared("/_calls/account/choose_password"),
     :shared("/_calls/board/page"),
+    :shared_input("/_calls/reports/send", "reply_id"),
+    :shared_input("/_calls/mailbag/mark_read", "reply_id"),
     :shared("/_calls/turns/*"),
     :shared("/_calls/replies/thread"),
     :shared("/_calls/replies/send"),
@@ -27,7 +30,7 @@ fn set_up_child(name: Str) -> Customer {
   (teacher, child) = (as_teacher(), enrolled(name))
   post_id = post(child, "News from {name}")
   reply_id = reply(child, post_id, "A reply from {name}")
-  _ = reply(teacher, post_id, "Well done, {name}")
+  child.send(Server.reports.send(reply(teacher, post_id, "Well done, {name}")))
   teacher.send(Server.hiding.hide(:reply(reply_id), "A note for {name}"))
   teacher.send(Server.hiding.show_again(:post(post_id)))
   signed_out = signed_in(name)
@@ -37,7 +40,7 @@ fn set_up_child(name: Str) -> Customer {
   Customer {
     people: [child],
     staff: [teacher],
-    staff_only: ["/_calls/people/*", "/_calls/hiding/*"],
+    staff_only: ["/_calls/people/*", "/_calls/hiding/*", "/_calls/review/*"],
     refused: [(signed_out, "/_calls/account/me")],
     leavers: [(leaver, leaving)],
   }
@@ -81,6 +84,19 @@ test "no classmate can tell what a hidden post says" with scenarios {
       outsiders: [mia, anonymous()],
       () => teacher.post_call(Server.hiding.hide(:post(post(tom, "Gate code 1234")), "")),
       () => teacher.post_call(Server.hiding.hide(:post(post(tom, "Gate code 9876")), "")),
+    )
+  })
+}
+
+test "no classmate can tell that a child has reported a reply" with scenarios {
+  set_time_limit(5m)
+  two_worlds.run(play, worlds => {
+    (mia, tom) = (enrolled("Mia"), enrolled("Tom"))
+    unkind = reply(tom, post(mia))
+    _ = worlds.secretly(
+      owner: mia,
+      outsiders: [tom, anonymous()],
+      () => mia.post_call(Server.reports.send(unkind)),
     )
   })
 }

@@ -1,15 +1,17 @@
 // A teacher hides a post or a reply, or shows it again. What's been written never changes, so an id
 // is enough to say what they saw.
 import calls
-import server/backend { Staff }
+import server/backend { Staff, User }
 import server/private_rows { Private }
+import ./reports
 import ./rows { Note, Post, Reply }
 import ./state { State }
 
 pub type Writing = post(Text) | reply(Text)
 
-export mutation hide(_: Staff, edit db: State, writing: Writing, note: Note) {
+export mutation hide(staff: Staff, edit db: State, writing: Writing, note: Note) {
   writer_id = set_hidden(edit db, writing, true)
+  reports.close(edit db, User.of_staff(staff), id_of(writing))
 
   // If two teachers hide it at once, one who says nothing doesn't erase the other's note.
   if not note.is_blank() { db.notes.put(id_of(writing), Private(writer_id, note)) }

@@ -18,7 +18,12 @@ import ./routes
 import ./state { database }
 
 // Only these functions can look inside a private row, and each claims whom it does that for.
-claim never uses private_rows.read_as except [access.news, access.reply_text, access.note]
+claim never uses private_rows.read_as except [
+  access.news,
+  access.reply_text,
+  access.note,
+  access.report,
+]
 
 fn main() {
   system.private_file_modes()  // so that this machine's other users can't read what it saves

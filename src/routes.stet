@@ -7,6 +7,8 @@ import ./hiding
 import ./mailbag
 import ./people
 import ./replies
+import ./reports
+import ./review
 import ./state { database }
 import ./turns
 
@@ -25,6 +27,8 @@ pub fn add(edit router: backend.Router) {
   mailbag.add_routes(edit router)
   people.add_routes(edit router)
   replies.add_routes(edit router)
+  reports.add_routes(edit router)
+  review.add_routes(edit router)
   turns.add_routes(edit router)
   backend.add_sign_out(edit router, database)
 }

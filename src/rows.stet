@@ -42,3 +42,6 @@ pub data Reply {
   was_offered: Bool = false,
   is_hidden: Bool = false,
 }
+
+// A child has asked the teacher to look at this reply. It's removed once a teacher has.
+pub data Report { id: Text, reply_id: Text, child_id: Text }

@@ -10,11 +10,12 @@ pub fn only_teachers_change_people(before: State, after: State, tx: Tx) -> Bool 
 }
 
 pub fn is_in_own_name(before: State, after: State, tx: Tx) -> Bool {
-  State { posts, news, replies, reply_texts, .. } = after
+  State { posts, news, replies, reply_texts, reports, .. } = after
   posts.all_new_values(before.posts, post => post.author_id, id => id == tx.user_id)
     and replies.all_new_values(before.replies, reply => reply.from_id, id => id == tx.user_id)
     and news.all_new_values(before.news, row => row.owner, id => id == tx.user_id)
     and reply_texts.all_new_values(before.reply_texts, row => row.owner, id => id == tx.user_id)
+    and reports.all_new_values(before.reports, row => row.owner, id => id == tx.user_id)
 }
 
 // All that can happen to a post or a reply is to be hidden or shown again.
@@ -40,6 +41,10 @@ pub fn only_teachers_hide(before: State, after: State, tx: Tx) -> Bool {
   after.posts.all_old_rows(before.posts, _ => is_teacher)
     and after.replies.all_old_rows(before.replies, _ => is_teacher)
     and after.notes.all_changes(before.notes, (_, _, _) => is_teacher)
+}
+
+pub fn only_teachers_close_reports(before: State, after: State, tx: Tx) -> Bool {
+  after.reports.all_old_rows(before.reports, _ => roles.is_teacher(tx.role))
 }
 
 pub fn replies_go_to_authors(before: State, after: State) -> Bool {

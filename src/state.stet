@@ -6,7 +6,7 @@ import server/store
 import ./history { History }
 import ./roles { Role }
 import ./rules
-import ./rows { News, Note, Person, Post, Reply, ReplyText }
+import ./rows { News, Note, Person, Post, Reply, ReplyText, Report }
 import ./steering
 import ./steering { Turn }
 
@@ -20,6 +20,8 @@ pub type State {
 
   // By hidden post or reply. A teacher writes these, and each belongs to the child that it's for.
   pub notes: store.Table<Text, Private<Note>> = store.Table(),
+
+  pub reports: store.Table<Text, Private<Report>> = store.Table(),
 
   // By child, the id of the offered post that they opened last.
   pub picks: store.Table<Text, Text> = store.Table(),
@@ -84,6 +86,7 @@ pub State is saved_state.Stored {
       replies: _,
       reply_texts: _,
       notes: _,
+      reports: _,
       picks: _,
       read_marks: _,
     } = after
@@ -116,6 +119,10 @@ pub State is saved_state.Stored {
     tx.guard_rule(
       "a child picks only a post that they're offered",
       rules.picks_are_offered(before, after, tx),
+    )
+    tx.guard_rule(
+      "only a teacher closes a report",
+      rules.only_teachers_close_reports(before, after, tx),
     )
     tx.guard_rule("nobody opens someone else's mailbag", rules.marks_own_mail(before, after, tx))
   }

@@ -134,3 +134,13 @@ test "nobody opens someone else's mailbag" {
   expect broken_by("bo", db => db.read_marks.put("ann", "r1"))
     == "nobody opens someone else's mailbag"
 }
+
+test "a report is in its sender's name, and only a teacher closes it" {
+  report = Private("ann", Report { id: "x", reply_id: "r1", child_id: "ann" })
+  expect broken_by("bo", db => db.reports.put("x", report))
+    == "nobody writes in someone else's name"
+  var before = small_class()
+  before.reports.put("x", report)
+  expect broken_by("lee", before, db => db.reports.remove("x")) is none
+  expect broken_by("bo", before, db => db.reports.remove("x")) == "only a teacher closes a report"
+}

@@ -7,6 +7,7 @@ import ./board_screen
 import ./class_screen
 import ./mailbag_screen
 import ./post_screen
+import ./review_screen
 import ./share_screen
 import ./sign_in { SignInForm }
 import ./welcome_screen

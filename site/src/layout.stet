@@ -6,6 +6,7 @@ import widgets/dialog
 import widgets/toasts
 import ../../src/account
 import ../../src/mailbag
+import ../../src/review
 import ./sign_in { SignInAgain }
 
 // Goes around every screen.
@@ -37,9 +38,7 @@ pub view Shell(children: view()) in Layout {
         <NavLink section="mailbag" label="Mailbag" count={@unread}>
           <Icon name={icons.mailbox}/>
         </NavLink>
-        if @me.is_teacher {
-          <NavLink section="class" label="Class"><Icon name={icons.users}/></NavLink>
-        }
+        if @me.is_teacher { <TeacherLinks/> }
       </nav>
       <div class="row">
         <a class="me" href="/account" aria-label="Your account">
@@ -58,6 +57,15 @@ pub view Shell(children: view()) in Layout {
     </header>
     <main class="flow">children()</main>
   </div>
+}
+
+view TeacherLinks() {
+  live reported = Server.review.reported()
+
+  <NavLink section="replies" label="Replies" count={@reported?.size else 0}>
+    <Icon name={icons.messages_square}/>
+  </NavLink>
+  <NavLink section="class" label="Class"><Icon name={icons.users}/></NavLink>
 }
 
 // `children` is its icon, and `count` is how many things are waiting there.

@@ -1,10 +1,13 @@
 // What's been written to this person.
+import ../../src/account
 import ../../src/mailbag { Letter }
 import ./layout { Shell }
+import ./reply_actions { ReplyActions }
 import ./reply_card { LetterCard }
 
 view MailbagScreen() at "/mailbag" in Shell {
   live bag = await Server.mailbag.open()
+  live me = await Server.account.me()
   live newest_id = @bag.letters.first()?.reply.id else ""
 
   // This keeps its first value, so a letter is still marked as new while it's being read.
@@ -25,6 +28,7 @@ view MailbagScreen() at "/mailbag" in Shell {
     for letter in @bag.letters key letter.reply.id {
       <LetterCard letter={letter}>
         if letter.reply.id > @read_before { <span class="badge primary">"New"</span> }
+        <ReplyActions reply={letter.reply} me={@me}/>
       </LetterCard>
     }
   </div>

@@ -6,6 +6,7 @@ import ../../src/turns { MyTurn }
 import ./hide_button { HideButton }
 import ./layout { Shell }
 import ./postcard { Postcard }
+import ./reply_actions { ReplyActions }
 import ./reply_card { ReplyCard }
 
 const sentence_starters: [Str] = ["I liked how ", "What happened when ", "At our place "]
@@ -33,15 +34,7 @@ view PostScreen(id: Text) at "/posts/{id}" in Shell {
   </Postcard>
   <div class="replies stack">
     for reply in @thread.replies {
-      <ReplyCard reply={reply}>
-        if @me.is_teacher {
-          <HideButton
-            writing={:reply(reply.id)}
-            writer={reply.writer.name}
-            is_hidden={reply.is_hidden}
-          />
-        }
-      </ReplyCard>
+      <ReplyCard reply={reply}><ReplyActions reply={reply} me={@me}/></ReplyCard>
     }
     if not @post.is_hidden {
       <TurnHint turn={@turn} is_offered={@is_offered} is_mine={@thread.is_mine}/>

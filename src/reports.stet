@@ -1,0 +1,36 @@
+// A child asks the teacher to look at a reply. Only teachers learn who asked.
+import calls
+import server/backend { Tx, User }
+import server/private_rows { Private }
+import ./access
+import ./rows { Report }
+import ./state { State }
+
+// The open reports that the user may see, oldest first. For a child, those are their own.
+pub fn visible_to(db: State, user: User) -> List<Report> {
+  db.reports.all().values().filter_map(stored => access.report(user, stored))
+}
+
+// The ids of the replies that the user has reported, and that a teacher has yet to look at.
+export query mine(user: User, db: State) -> List<Text> {
+  own = visible_to(db, user).filter(report => report.child_id == user.id)
+  own.map(report => copy report.reply_id)
+}
+
+// This doesn't hide the reply, or any child could take away another's turn.
+export mutation send(user: User, edit db: State, edit tx: Tx, reply_id: Text) {
+  if access.reply_text(db, user, reply_id) is none {
+    fail calls.not_found("That reply has gone. Your teacher may have hidden it already.")
+  }
+
+  if mine(user, db).has(reply_id) { return }
+  id = tx.new_id()
+  db.reports.insert(id, Private(user.id, Report { id, reply_id, child_id: user.id }))
+}
+
+// For a teacher who has looked at the reply.
+pub fn close(edit db: State, teacher: User, reply_id: Str) {
+  for report in visible_to(db, teacher) {
+    if report.reply_id == reply_id { db.reports.remove(report.id) }
+  }
+}
