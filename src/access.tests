@@ -40,7 +40,9 @@ fn set_up_child(name: Str) -> Customer {
   Customer {
     people: [child],
     staff: [teacher],
-    staff_only: ["/_calls/people/*", "/_calls/hiding/*", "/_calls/review/*"],
+    staff_only: [
+      "/_calls/people/*", "/_calls/connections/*", "/_calls/hiding/*", "/_calls/review/*",
+    ],
     refused: [(signed_out, "/_calls/account/me")],
     leavers: [(leaver, leaving)],
   }

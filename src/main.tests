@@ -17,7 +17,9 @@ test "every screen fits a phone" with scenarios, test_tabs {
       tab = person.open_tab("/")
       tab.resize(360, 740)
       tab.click(css(".board article:first-child a"))
-      for address in [tab.address(), "/", "/share", "/mailbag", "/account", "/class", "/replies"] {
+      for address in [
+        tab.address(), "/", "/share", "/mailbag", "/account", "/class", "/connections", "/replies",
+      ] {
         tab.visit(address)
         expect not tab.overflows_horizontally(css("html"))
       }

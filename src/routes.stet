@@ -3,6 +3,7 @@ import server/backend
 import server/http
 import ./account
 import ./board
+import ./connections
 import ./hiding
 import ./mailbag
 import ./people
@@ -23,6 +24,7 @@ pub fn config() -> http.Config {
 pub fn add(edit router: backend.Router) {
   account.add_routes(edit router)
   board.add_routes(edit router)
+  connections.add_routes(edit router)
   hiding.add_routes(edit router)
   mailbag.add_routes(edit router)
   people.add_routes(edit router)

@@ -5,6 +5,7 @@ import ./layout { FrontGate, Layout }
 import ./account_screen
 import ./board_screen
 import ./class_screen
+import ./connections_screen
 import ./mailbag_screen
 import ./post_screen
 import ./review_screen

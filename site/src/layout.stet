@@ -62,6 +62,7 @@ pub view Shell(children: view()) in Layout {
 view TeacherLinks() {
   live reported = Server.review.reported()
 
+  <NavLink section="connections" label="Connections"><Icon name={icons.waypoints}/></NavLink>
   <NavLink section="replies" label="Replies" count={@reported?.size else 0}>
     <Icon name={icons.messages_square}/>
   </NavLink>

@@ -1,0 +1,52 @@
+// The teacher's private view of who is hearing from whom.
+import icons { Icon }
+import ../../share/lately { lately_days }
+import ../../src/connections { Standing }
+import ./layout { Shell }
+import ./ranking_table { RankingTable }
+
+view ConnectionsScreen() at "/connections" in Shell {
+  live ranking = await Server.connections.ranking()
+
+  <title>"Connections"</title>
+  <header>
+    <hgroup>
+      <h1>"Connections"</h1>
+      <p>"Replies between classmates. Hidden ones and your own aren't counted."</p>
+    </hgroup>
+    <span class="badge"><Icon name={icons.lock}/>"Only teachers see this"</span>
+  </header>
+  if @ranking.is_empty() {
+    <p class="empty">
+      <span><a href="/class">"Add your class"</a> " to see who writes to whom."</span>
+    </p>
+  } else {
+    <Summary ranking={@ranking}/>
+    <section class="card stack">
+      <hgroup>
+        <h2>"Who has heard least"</h2>
+        <p>
+          "Over the last {lately_days} days. The app steers replies toward the top of this list."
+        </p>
+      </hgroup>
+      <RankingTable ranking={@ranking}/>
+    </section>
+  }
+}
+
+view Summary(ranking: [Standing]) {
+  <dl class="stats">
+    <div>
+      <dt>"Heard from a classmate"</dt>
+      <dd>"{ranking.count(child => child.heard > 0)} of {ranking.size}"</dd>
+    </div>
+    <div>
+      <dt>"Wrote to a classmate"</dt>
+      <dd>"{ranking.count(child => child.sent > 0)} of {ranking.size}"</dd>
+    </div>
+    <div>
+      <dt>"Replies in {lately_days} days"</dt>
+      <dd>"{ranking.sum(child => child.heard)}"</dd>
+    </div>
+  </dl>
+}

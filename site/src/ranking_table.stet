@@ -1,0 +1,43 @@
+// The children, starting with the one who has had the fewest replies lately.
+import extra/data_table
+import widgets/relative_time { RelativeTime }
+import ../../src/connections { Standing }
+
+pub view RankingTable(ranking: List<Standing>) {
+  live most = max(1, ranking.map(child => child.heard).max() else 0)
+  live columns = [
+    data_table.column("rank", "Rank", width: 80),
+    data_table.column("name", "Child"),
+    data_table.column("heard", "Replies received"),
+    data_table.column("heard_from", "Classmates heard from", numeric: true),
+    data_table.column("sent", "Replies written", numeric: true),
+    data_table.column("last_heard_at", "Last heard"),
+  ]
+  live table = data_table.table(ranking, child => child.id, @columns, is_paged: false)
+
+  <data_table.Table table={@table} label="Who has heard least">
+    view cell(child, field) {
+      match field {
+        "name" => <ChildName child={child}/>
+        "heard" => <span class="heard">
+          <span class="number">"{child.heard}"</span>
+          <span class="bar" style.width="{child.heard * 8 * 16 / @most}px"></span>
+        </span>
+        "last_heard_at" => if child.last_heard_at is some(at) {
+          <RelativeTime at={at} is_past={true}/>
+        } else {
+          "Never"
+        }
+        else => "{@table.cell_text(child, field)}"
+      }
+    }
+  </data_table.Table>
+}
+
+view ChildName(child: Standing) {
+  <span class="row">
+    <a href="/?from={child.id}">{child.name}</a>
+    // The app can't help a child who has no post, so the teacher has to.
+    if not child.has_post { <span class="badge warning">"No post to offer"</span> }
+  </span>
+}

@@ -1,0 +1,52 @@
+// Who has been hearing from whom. Only teachers may ask.
+import fields
+import server/backend { Now, Staff }
+import ./account { face_of }
+import ./history { counts, History }
+import ./state { State }
+
+// `heard` and `sent` count replies lately, and `heard_from` the classmates that they came from.
+// Children who have heard equally often share a `rank`.
+pub data Standing {
+  key id: Text,
+  rank: Int,
+  name: Text,
+  heard: Int,
+  heard_from: Int,
+  sent: Int,
+  last_heard_at: Moment?,
+  has_post: Bool,
+}
+
+pub Standing is fields.Fields
+
+// The child who has heard least comes first.
+export query ranking(_: Staff, db: State, now: Now) -> List<Standing> {
+  history = db.history(now)
+  var standings = history.children.map(id => standing(history, id, face_of(db, id).name))
+  standings.sort_by(it => (it.heard, it.last_heard_at else Moment.epoch(), it.name.lower_ascii()))
+  tallies = standings.map(it => it.heard)
+  for edit child in standings { child.rank = 1 + tallies.count(heard => heard < child.heard) }
+  standings
+}
+
+fn standing(history: History, id: Str, name: Str) -> Standing {
+  recent = history.heard_by(id).filter(reply => history.is_recent(reply))
+  sent = history.replies.count(reply => {
+    reply.from_id == id
+      and counts(reply)
+      and history.is_recent(reply)
+      and history.children.has(reply.to_id)
+  })
+
+  Standing {
+    id,
+    rank: 1,
+    name,
+    heard: history.heard_lately(id),
+    heard_from: Set.of(recent.map(reply => copy reply.from_id)).size,
+    sent,
+    last_heard_at: history.last_heard_at(id),
+    has_post: history.posts.any(post => post.author_id == id and not post.is_hidden),
+  }
+}
