@@ -8,7 +8,7 @@
   --radius: 12px;
   --spacing: 4.5px;
   --font-heading: ui-rounded, "Arial Rounded MT Bold", var(--font-sans);
-  --paper: light-dark(#fdf6ec, #1c1613);
+  --paper: light-dark(#fdf6ec, #120e0c);
   --heard: light-dark(#1c7670, #6cc9c1);
   --sky: light-dark(#fde7c4, #33231a);
 }

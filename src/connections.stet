@@ -50,3 +50,27 @@ fn standing(history: History, id: Str, name: Str) -> Standing {
     has_post: history.posts.any(post => post.author_id == id and not post.is_hidden),
   }
 }
+
+// One arrow of the diagram.
+pub data Link { from_id: Text, from_name: Text, to_id: Text, to_name: Text, replies: Int }
+
+// Gives the pairs with the most replies first.
+export query links(_: Staff, db: State, now: Now, is_all_time: Bool) -> List<Link> {
+  history = db.history(now)
+  var tallies = Map<(Text, Text), Int>()
+  for reply in history.children.flat_map(id => history.heard_by(id)) {
+    if is_all_time or history.is_recent(reply) {
+      tallies.get_or_insert((copy reply.from_id, copy reply.to_id), 0) += 1
+    }
+  }
+
+  found = tallies.map(((from_id, to_id), replies) => Link {
+    from_id,
+    from_name: face_of(db, from_id).name,
+    to_id,
+    to_name: face_of(db, to_id).name,
+    replies,
+  })
+
+  found.sorted_by(link => (-link.replies, link.from_name[..], link.to_name[..]))
+}

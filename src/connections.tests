@@ -1,4 +1,4 @@
-import test_tabs { css }
+import test_tabs { BrowserTab, css }
 import server/scenarios { anonymous, wait }
 import ./account { as_teacher, id_of }
 import ./main { play }
@@ -29,10 +29,11 @@ fn small_class() {
   wait(3h)
 }
 
-test "only a teacher gets the ranking" with test_tabs {
+test "only a teacher gets the ranking or the diagram" with test_tabs {
   play(() => {
     mia = enrolled("Mia")
     expect mia.send(Server.connections.ranking()) fails e and e.kind is :forbidden
+    expect mia.send(Server.connections.links(each(false, true))) fails e and e.kind is :forbidden
     expect anonymous().send(Server.connections.ranking()) fails e and e.kind is :signed_out
     expect not mia.open_tab("/").is_visible("Connections")
     expect not mia.open_tab("/connections").is_visible("Who has heard least")
@@ -52,13 +53,50 @@ test "the ranking counts recent, visible replies between classmates" with test_t
     desk.click("Connections")
     expect desk.is_visible("Who has heard least")
     expect desk.texts(css(".stats dd")) == ["2 of 4", "3 of 4", "4"]
-    columns = [1, 3, 4, 5, 6].map(n => desk.texts(css("tbody tr[aria-rowindex] > :nth-child({n})")))
+    columns = [2, 3, 4, 5].map(n => desk.texts(css("tbody tr[aria-rowindex] > :nth-child({n})")))
     expect desk.texts(css("tbody a")) == ["Kit", "Tom", "Ava", "Mia"]
-    expect columns[0] == ["1", "1", "3", "4"]
-    expect columns[1] == ["0", "0", "1", "3"]
-    expect columns[2] == ["0", "0", "1", "2"]
-    expect columns[3] == ["0", "2", "1", "1"]
-    expect columns[4] == ["Never", "2 weeks ago", "3 hours ago", "3 hours ago"]
+    expect desk.texts(css(".rank")) == ["1", "1", "3", "4"]
+    expect columns[0] == ["0", "0", "1", "3"]
+    expect columns[1] == ["0", "0", "1", "2"]
+    expect columns[2] == ["0", "2", "1", "1"]
+    expect columns[3] == ["Never", "2 weeks ago", "3 hours ago", "3 hours ago"]
     expect desk.texts(css("tr:has(.badge) a")) == ["Kit"]
+  })
+}
+
+fn labels(tab: BrowserTab, selector: Str) -> List<Text> {
+  List.filled_by(
+    tab.count(css(selector)),
+    i => tab.name_of(css(":nth-child({i + 1} of {selector})")),
+  )
+}
+
+test "the diagram has an arrow for each pair, lately or ever" with test_tabs {
+  play(() => {
+    small_class()
+    desk = as_teacher().open_tab("/connections")
+    expect labels(desk, ".arrow")
+      == ["Tom to Mia: 2 replies", "Ava to Mia: 1 reply", "Mia to Ava: 1 reply"]
+    expect desk.texts(css(".seat .name")) == ["Ava", "Kit", "Mia", "Tom"]
+    expect desk.texts(css(".seat .tally")) == ["1", "0", "3", "0"]
+    expect desk.texts(css(".unheard .name")) == ["Kit", "Tom"]
+
+    desk.click("All time")
+    expect desk.texts(css(".seat .tally")) == ["1", "0", "3", "1"]
+    desk.click(css("[aria-label='Ava has had 1 reply'] .tally"))
+    expect desk.texts(css("aside dd")) == ["Mia (1)", "Mia (1), Tom (1)", "Kit"]
+    expect labels(desk, ".is-incoming") == ["Mia to Ava: 1 reply"]
+    expect labels(desk, ".is-faded") == ["Tom to Mia: 2 replies"]
+  })
+}
+
+test "an arrow's head is at the child who got the reply" with test_tabs {
+  play(() => {
+    (mia, tom, _) = (poster("Mia"), poster("Tom"), poster("Ava"))
+    _ = reply(tom.client, mia.post_id)
+    desk = as_teacher().open_tab("/connections")
+    (head, seat) =
+      (desk.bounding_box(css(".head")), desk.bounding_box(css(".seat:not(.unheard) circle")))
+    expect (head.x - seat.x).abs() < seat.width * 1.5 and (head.y - seat.y).abs() < seat.width * 1.5
   })
 }

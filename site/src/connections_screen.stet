@@ -2,17 +2,21 @@
 import icons { Icon }
 import ../../share/lately { lately_days }
 import ../../src/connections { Standing }
+import ./diagram_panel { DiagramPanel }
 import ./layout { Shell }
 import ./ranking_table { RankingTable }
 
-view ConnectionsScreen() at "/connections" in Shell {
+view ConnectionsScreen(edit all_time: Bool = false) at "/connections" in Shell {
   live ranking = await Server.connections.ranking()
+  live links = await Server.connections.links(@all_time)
 
   <title>"Connections"</title>
   <header>
     <hgroup>
       <h1>"Connections"</h1>
-      <p>"Replies between classmates. Hidden ones and your own aren't counted."</p>
+      <p>
+        "Replies between classmates in the last {lately_days} days. Hidden ones and your own aren't counted."
+      </p>
     </hgroup>
     <span class="badge"><Icon name={icons.lock}/>"Only teachers see this"</span>
   </header>
@@ -22,6 +26,7 @@ view ConnectionsScreen() at "/connections" in Shell {
     </p>
   } else {
     <Summary ranking={@ranking}/>
+    <DiagramPanel ranking={@ranking} links={@links} is_all_time={edit @all_time}/>
     <section class="card stack">
       <hgroup>
         <h2>"Who has heard least"</h2>
@@ -45,7 +50,7 @@ view Summary(ranking: [Standing]) {
       <dd>"{ranking.count(child => child.sent > 0)} of {ranking.size}"</dd>
     </div>
     <div>
-      <dt>"Replies in {lately_days} days"</dt>
+      <dt>"Replies"</dt>
       <dd>"{ranking.sum(child => child.heard)}"</dd>
     </div>
   </dl>

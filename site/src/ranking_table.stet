@@ -6,11 +6,10 @@ import ../../src/connections { Standing }
 pub view RankingTable(ranking: List<Standing>) {
   live most = max(1, ranking.map(child => child.heard).max() else 0)
   live columns = [
-    data_table.column("rank", "Rank", width: 80),
-    data_table.column("name", "Child"),
-    data_table.column("heard", "Replies received"),
-    data_table.column("heard_from", "Classmates heard from", numeric: true),
-    data_table.column("sent", "Replies written", numeric: true),
+    data_table.column("name", "Child", width: 290),
+    data_table.column("heard", "Replies received", width: 190),
+    data_table.column("heard_from", "From how many", width: 170),
+    data_table.column("sent", "Replies written", width: 170),
     data_table.column("last_heard_at", "Last heard"),
   ]
   live table = data_table.table(ranking, child => child.id, @columns, is_paged: false)
@@ -21,7 +20,9 @@ pub view RankingTable(ranking: List<Standing>) {
         "name" => <ChildName child={child}/>
         "heard" => <span class="heard">
           <span class="number">"{child.heard}"</span>
-          <span class="bar" style.width="{child.heard * 8 * 16 / @most}px"></span>
+          <span class="track">
+            <span class="bar" style.width="{child.heard * 100 / @most}%"></span>
+          </span>
         </span>
         "last_heard_at" => if child.last_heard_at is some(at) {
           <RelativeTime at={at} is_past={true}/>
@@ -36,6 +37,7 @@ pub view RankingTable(ranking: List<Standing>) {
 
 view ChildName(child: Standing) {
   <span class="row">
+    <span class="rank muted number">"{child.rank}"</span>
     <a href="/?from={child.id}">{child.name}</a>
     // The app can't help a child who has no post, so the teacher has to.
     if not child.has_post { <span class="badge warning">"No post to offer"</span> }
