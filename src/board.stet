@@ -2,6 +2,7 @@
 import calls
 import server/backend { Tx, User }
 import server/private_rows { Private }
+import ../share/drawing { Drawing, Stroke }
 import ../share/topic { Topic }
 import ./access
 import ./account { Face, face_of }
@@ -15,6 +16,7 @@ pub data ShownPost {
   posted_at: Moment,
   topic: Topic,
   text: Text,
+  drawing: List<Stroke>,
   is_hidden: Bool,
   note: Text?,
 }
@@ -33,6 +35,7 @@ pub fn show_post(db: State, user: User, post: Post) -> ShownPost? {
     posted_at: post.posted_at,
     topic: news.topic,
     text: news.text,
+    drawing: news.drawing,
     is_hidden: post.is_hidden,
     note: access.note(db, user, post.id),
   }
@@ -62,6 +65,7 @@ export mutation share(
   edit tx: Tx,
   topic: Topic,
   text: PostText,
+  drawing: Drawing = [],
 ) -> Text {
   turn = db.turn_of(user.id, tx.now)
   if turn is :write_back(_) {
@@ -78,6 +82,6 @@ export mutation share(
     was_earned: turn is :earned,
   })
 
-  db.news.insert(id, Private(user.id, News { topic, text }))
+  db.news.insert(id, Private(user.id, News { topic, text, drawing }))
   id
 }

@@ -1,4 +1,4 @@
-import test_tabs { css }
+import test_tabs { BrowserTab, css }
 import server/scenarios { TestClient, anonymous }
 import ./account { as_teacher }
 import ./main { play }
@@ -58,5 +58,54 @@ test "older posts start where the first page ends" with scenarios, test_tabs {
     expect tab.texts(css(".board .words")) == ["2", "1"]
     tab.click("Newest posts")
     expect tab.texts(css(".board .words"))[0] == "20"
+  })
+}
+
+// The points are fractions of the paper's width.
+fn draw_line(tab: BrowserTab, points: [(F64, F64)]) {
+  width = tab.bounding_box(css(".paper")).width
+  for i, (x, y) in points {
+    tab.point_at(css(".paper"), x * width, y * width)
+    if i == 0 { tab.pointer_down() }
+  }
+
+  tab.pointer_up()
+}
+
+test "a classmate sees the picture that a child drew, less what they undid"
+    with scenarios, test_tabs {
+  play(() => {
+    tab = enrolled("Mia").open_tab("/share")
+    tab.resize(1280, 1200)
+    tab.type("Your news", "Our windmill.")
+    tab.click("Draw a picture too")
+    tab.click("Blue")
+    draw_line(tab, [(0.1, 0.1), (0.5, 0.2), (0.9, 0.5)])
+    draw_line(tab, [(0.3, 0.3)])
+    tab.reload()
+    tab.click("Undo")
+    tab.click("Put it on the board")
+
+    toms = enrolled("Tom").open_tab("/")
+    expect toms.attribute(css(".picture path"), "d") == "M60,60 L60,60 300,120 540,300"
+    expect toms.attribute(css(".picture path"), "stroke") == "#3b8fd1"
+  })
+}
+
+test "the server takes the fullest picture, but none that's larger or off the paper"
+    with scenarios {
+  play(() => {
+    teacher = as_teacher()
+    for (point, count, is_taken) in [
+      ("[600,360]", 4_000, true), ("[1,1]", 4_001, false), ("[601,1]", 1, false), ("", 0, false),
+    ] {
+      points = List.filled(count, point).join(",")
+      stroke = `{"crayon":"red","is_thick":false,"points":[` + points + "]}"
+      body = `{"topic":"home","text":"Look!","drawing":[` + stroke + "]}"
+      answer = teacher.with_header("idempotency-key", "{count}").post("/_calls/board/share", body)
+      expect (answer.status() == 200) == is_taken
+    }
+
+    expect teacher.send(Server.board.page(none, none)).posts.size == 1
   })
 }

@@ -2,6 +2,7 @@
 //
 //     stet eval src/main.stet 'busy_class(); signed_in("mia").open_tab("/").screenshot("board")'
 import server/scenarios { TestClient, wait }
+import ../share/drawing { Drawing, Stroke }
 import ../share/topic { Topic }
 import ./people { enrolled }
 import ./replies { reply }
@@ -68,6 +69,30 @@ const kind_words: List<ReplyText> = [
   "That happened at our place once too. Mum still talks about it.",
 ]
 
+const homestead: Drawing = [
+  Stroke {
+    crayon: :ochre,
+    is_thick: true,
+    points: [(10, 330), (220, 310), (400, 325), (590, 305)],
+  },
+  Stroke {
+    crayon: :yellow,
+    is_thick: true,
+    points: [(490, 60), (515, 80), (490, 100), (470, 78), (490, 60)],
+  },
+  Stroke {
+    crayon: :brown,
+    is_thick: false,
+    points: [(130, 300), (135, 190), (330, 185), (335, 300)],
+  },
+  Stroke { crayon: :red, is_thick: true, points: [(105, 190), (235, 105), (360, 185)] },
+  Stroke {
+    crayon: :blue,
+    is_thick: false,
+    points: [(210, 295), (212, 230), (255, 232), (255, 298)],
+  },
+]
+
 // Everyone can sign in with their name. Banjo hasn't posted.
 pub fn busy_class() {
   _ = enrolled("Banjo", "Anna Creek")
@@ -77,7 +102,8 @@ pub fn busy_class() {
     for i, child in children {
       if round > 0 { write_back(child, i + round) }
       pupil = pupils[(i + round + 6) % pupils.size]
-      post_ids.push(child.send(Server.board.share(pupil.topic, pupil.news)))
+      drawing: Drawing = if pupil.topic is :home or pupil.topic is :made { homestead } else { [] }
+      post_ids.push(child.send(Server.board.share(pupil.topic, pupil.news, drawing)))
       if i % 3 != 0 {
         _ = reply(child, post_ids[post_ids.size - 1 - i % 3], kind_words[i % 3])
       }

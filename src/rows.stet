@@ -1,5 +1,6 @@
 // The rows that the server saves. What a post or a reply says is kept apart from the facts about
 // it, so that code which only needs the facts can't give the words away.
+import ../share/drawing { Drawing }
 import ../share/text_limits { is_written }
 import ../share/topic { Topic }
 import ./roles { Role }
@@ -29,7 +30,7 @@ pub data Post {
 }
 
 // What a post says.
-pub data News { topic: Topic, text: PostText }
+pub data News { topic: Topic, text: PostText, drawing: Drawing = [] }
 
 // `to_id` is the author of the post. `was_offered` says that the app was offering that post to the
 // writer when they replied.

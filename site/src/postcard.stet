@@ -6,6 +6,7 @@ import ../../share/topic { Topic }
 import ../../src/account { Face }
 import ../../src/board { ShownPost }
 import ./hide_button { HiddenNotice }
+import ./picture { Picture }
 
 // `children` are its buttons. A brief one shows only the first lines of its text.
 pub view Postcard(post: ShownPost, is_brief: Bool = false, children: view()) {
@@ -16,6 +17,9 @@ pub view Postcard(post: ShownPost, is_brief: Bool = false, children: view()) {
         <TopicIcon topic={post.topic}/>
       </span>
     </header>
+    if not post.drawing.is_empty() {
+      <Picture strokes={post.drawing} label="A picture by {post.author.name}"/>
+    }
     <p class="words">{post.text}</p>
     if post.is_hidden { <HiddenNotice note={post.note}/> }
     <footer>

@@ -4,15 +4,18 @@ import json { Json }
 import router
 import storage
 import widgets/toasts
+import ../../share/drawing { Drawing, Stroke }
 import ../../share/topic { Topic }
 import ../../src/board
 import ../../src/turns
+import ../../src/rows { PostText }
+import ./drawing_pad { DrawingPad }
 import ./layout { Shell }
 import ./postcard { TopicIcon }
 import ./turn_panel { OfferedPosts }
 
 // A post that isn't on the board yet. It's kept on the device until it's sent or they sign out.
-data Unsent { topic: Topic = :home, text: Text = "" }
+data Unsent { topic: Topic = :home, text: Text = "", drawing: List<Stroke> = [] }
 Unsent is Json
 
 view ShareScreen() at "/share" in Shell {
@@ -35,18 +38,19 @@ view ShareScreen() at "/share" in Shell {
 view PostForm(must_write_back: Bool) {
   live unsent = storage.slot("unsent_post", Unsent {})
   live topic = @unsent.value.topic
+  var wants_to_draw = false
 
-  <form
-    class="card"
-    data-never-store=""
-    on.submit={
-      // allow(unchecked-edit): this adds a post, and its text starts only from the unsent one.
-      _ = await Server.board.share(@topic, form)
-      @unsent.set(Unsent {})
-      toasts.show("Your news is on the board!", kind: :success)
-      router.push("/")
-    }
-  >
+  action send(text: PostText) {
+    skip if running
+
+    drawing = Drawing.of(@unsent.value.drawing) else panic("the pad stops when it's full")
+    _ = await Server.board.share(@topic, text, drawing)
+    @unsent.set(Unsent {})
+    toasts.show("Your news is on the board!", kind: :success)
+    router.push("/")
+  }
+
+  <form class="card" data-never-store="" on.submit={send(form)}>
     <TopicPicker chosen={@topic} on.choose={@unsent.change(it => it.topic = value)}/>
     <label>
       "Your news"
@@ -57,6 +61,19 @@ view PostForm(must_write_back: Bool) {
         on.input={@unsent.change(it => it.text = copy value)}
       ></textarea>
     </label>
+    if @wants_to_draw or not @unsent.value.drawing.is_empty() {
+      <DrawingPad
+        strokes={@unsent.value.drawing}
+        on.change={
+          @wants_to_draw = true
+          @unsent.change(it => it.drawing = copy value)
+        }
+      />
+    } else {
+      <button type="button" class="draw" on.click={@wants_to_draw = true}>
+        <Icon name={icons.palette}/>"Draw a picture too"
+      </button>
+    }
     if must_write_back {
       <p class="alert warning" role="status">
         <span>
