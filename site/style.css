@@ -15,7 +15,8 @@
 
 body { background: var(--paper) }
 main.flow { max-width: 68rem }
-main.flow:has(> .reading) { max-width: 46rem }
+main.flow:has(> .reading) { max-width: 48rem }
+main.flow form.card { max-width: none }
 .card { background: var(--card) }
 h1, h2 { font-weight: 700 }
 

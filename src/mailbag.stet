@@ -33,9 +33,10 @@ pub fn show_letter(db: State, user: User, reply: Reply) -> Letter? {
   }
 }
 
+// The start of a text, which ends at a whole word if it can.
 fn excerpt(text: Str) -> Text {
-  start = text.first_bytes(70)
-  if start.size == text.size { Text(text) } else { "{start.trim()}…" }
+  start = text.first_bytes(64)
+  if start.size == text.size { Text(text) } else { "{start.cut_last(' ').0}…" }
 }
 
 // Gives the newest first.

@@ -13,7 +13,8 @@ fn letters(reader: TestClient) -> List<Text> {
 }
 
 expect excerpt("It rained.") == "It rained."
-expect excerpt("é".repeat(40)) == "{"é".repeat(35)}…"
+expect excerpt("é".repeat(40)) == "{"é".repeat(32)}…"
+expect excerpt("{"a".repeat(60)} goanna") == "{"a".repeat(60)}…"
 
 test "a mailbag has replies to its owner, and an author's answers to them" {
   play(() => {

@@ -34,6 +34,7 @@ pub view DrawingPad(strokes: List<Stroke>, on.change: List<Stroke>) {
   }
 
   <div class="pad stack">
+    <p>"Your picture " <span class="muted">"(draw with a finger or the mouse)"</span></p>
     <div
       class="paper"
       on.pointerdown={begin(on_paper(event.x, event.y, event.width))}

@@ -50,7 +50,7 @@ view TurnHint(turn: MyTurn, is_offered: Bool, is_mine: Bool) {
       :earned => <div class="alert success">
         <Icon name={icons.party_popper}/>
         <strong>"You wrote back, so it's your turn!"</strong>
-        <a class="button end" href="/share">"Share some news"</a>
+        <a class="button primary end" href="/share">"Share some news"</a>
       </div>
       :write_back(offers) if is_offered => <p class="alert success">
         <Icon name={icons.sparkles}/>

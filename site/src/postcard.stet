@@ -20,7 +20,7 @@ pub view Postcard(post: ShownPost, is_brief: Bool = false, children: view()) {
     if not post.drawing.is_empty() {
       <Picture strokes={post.drawing} label="A picture by {post.author.name}"/>
     }
-    <p class="words">{post.text}</p>
+    <div class="message"><p class="words">{post.text}</p></div>
     if post.is_hidden { <HiddenNotice note={post.note}/> }
     <footer>
       <small class="muted"><RelativeTime at={post.posted_at} is_past={true}/></small>

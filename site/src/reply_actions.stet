@@ -34,7 +34,7 @@ view ReportButton(reply: ShownReply) {
     <span class="badge" role="status">"Your teacher will look at this"</span>
   } else {
     <button
-      class="ghost small muted"
+      class="ghost small"
       aria-label="Tell the teacher about {reply.writer.name}'s reply"
       on.click={report()}
     >

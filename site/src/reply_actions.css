@@ -1,0 +1,1 @@
+button { color: var(--muted-foreground) }
