@@ -1,6 +1,7 @@
 // The facts about who has written to whom, with none of the words. steering.stet decides from
 // these.
 import ../share/lately { lately_days }
+import ./promises { available_posts }
 import ./rows { Post, Reply }
 
 // `children` are the ids of those who are in the class now. The rows are oldest first.
@@ -34,6 +35,8 @@ pub fn History.has_written(self, from_id: Str, to_id: Str) -> Bool {
 
 // The classmates' posts that a child could be offered, oldest first.
 pub fn History.unanswered_posts(self, child_id: Str) -> List<Post> {
+  claim result == available_posts(self, child_id)
+
   sent = @replies.filter(reply => reply.from_id == child_id and counts(reply))
   answered = Set.of(sent.map(reply => copy reply.post_id))
   @posts.filter(post => {

@@ -1,5 +1,9 @@
 // Whether a child may post, and which posts to offer them if they have to write back first.
 import ./history { History }
+import ./promises {
+  are_fair, available_posts, has_ever_written, has_reply_to_spare, is_favored, is_treated_fairly,
+  replies_lately,
+}
 import ./rows { Post }
 
 const offer_count = 3
@@ -9,6 +13,14 @@ pub type Turn = teacher | first_post | earned | nobody_waiting | write_back(offe
 
 // `picked_id` is the offered post that the child opened last, if there is one.
 pub fn turn(history: History, child_id: Str, picked_id: Text?) -> Turn {
+  spec is_posting_again =
+    history.children.has(child_id) and (any post in history.posts { post.author_id == child_id })
+  spec available = available_posts(history, child_id)
+  claim (result is :earned) == (is_posting_again and has_reply_to_spare(history, child_id))
+  claim (result is :write_back(_))
+    == (is_posting_again and not has_reply_to_spare(history, child_id) and available.size > 0)
+  claim if result is :write_back(offered) { are_fair(history, child_id, picked_id, offered) }
+
   if not history.children.has(child_id) { return :teacher }
   if not history.has_posted(child_id) { return :first_post }
   if history.replies_owed(child_id) <= 0 { return :earned }
@@ -22,7 +34,10 @@ pub fn Turn.is_offering(self, post_id: Str) -> Bool {
 }
 
 fn offers(history: History, child_id: Str, picked_id: Text?) -> List<Post> {
+  claim are_fair(history, child_id, picked_id, result)
+
   var waiting = by_need(history, child_id), offered = List<Post>()
+  spec all_waiting = waiting
 
   // The ranking may change while a child writes, and their reply mustn't be wasted.
   if waiting.find_where(post => post.id == picked_id) is some(at) {
@@ -30,6 +45,15 @@ fn offers(history: History, child_id: Str, picked_id: Text?) -> List<Post> {
   }
 
   while offered.size < offer_count and not waiting.is_empty() {
+    invariant offered.size <= offer_count and offered.size + waiting.size == all_waiting.size
+    invariant every post in offered { all_waiting.has(post) }
+    invariant every post in waiting { all_waiting.has(post) }
+    invariant every post in all_waiting { waiting.has(post) or has_author(offered, post.author_id) }
+    invariant is_in_order(history, child_id, waiting)
+    invariant every other in waiting {
+      is_treated_fairly(history, child_id, picked_id, offered, other)
+    }
+
     // A classmate gets a second place only once each of the others has had one.
     at = waiting.find_where(post => not has_author(offered, post.author_id)) else 0
     offered.push(waiting.remove(at))
@@ -45,14 +69,31 @@ fn has_author(posts: [Post], author_id: Str) -> Bool {
 // The posts that a child could answer, starting with the classmate who most needs to hear from
 // them. The sort is stable, so each classmate's newest post is ahead of their others.
 fn by_need(history: History, child_id: Str) -> List<Post> {
+  spec available = available_posts(history, child_id)
+  claim result.size == available.size
+  claim every post in result { available.has(post) }
+  claim every post in available { result.has(post) }
+  claim is_in_order(history, child_id, result)
+
   ranks = Map.of(history.children, id => (copy id, rank(history, child_id, id)))
   newest_first = history.unanswered_posts(child_id).reversed()
   newest_first.sorted_by(post => ranks.get(post.author_id) else panic("it's by a classmate"))
 }
 
+spec fn is_in_order(history: History, child_id: Str, posts: [Post]) -> Bool {
+  every later in 0..posts.size {
+    every earlier in 0..later {
+      not is_favored(history, child_id, posts[later].author_id, posts[earlier].author_id)
+    }
+  }
+}
+
 // The lowest goes first: the fewest replies lately, then someone that this child has never written
 // to, and then the longest silence.
 fn rank(history: History, child_id: Str, classmate_id: Str) -> (Int, Bool, Moment) {
+  claim result.0 == replies_lately(history, classmate_id)
+  claim result.1 == has_ever_written(history, child_id, classmate_id)
+
   (
     history.heard_lately(classmate_id),
     history.has_written(child_id, classmate_id),

@@ -1,0 +1,102 @@
+// What the brief promises the children, written plainly and apart from the code that does it. The
+// claims in steering.stet use these definitions. None of this runs.
+import ./history { History }
+import ./rows { Post, Reply }
+import ./steering { turn }
+
+// A reply that reaches someone else.
+spec fn is_real(reply: Reply) -> Bool { not reply.is_hidden and reply.to_id != reply.from_id }
+
+// A classmate's post that the child can see and hasn't answered.
+spec fn is_available(history: History, child_id: Str, post: Post) -> Bool {
+  post.author_id != child_id
+    and history.children.has(post.author_id)
+    and not post.is_hidden
+    and not (any reply in history.replies {
+      reply.from_id == child_id and reply.post_id == post.id and is_real(reply)
+    })
+}
+
+pub spec fn available_posts(history: History, child_id: Str) -> [Post] {
+  history.posts.filter(post => is_available(history, child_id, post))
+}
+
+// The child has more real replies to offered posts than they've used up.
+pub spec fn has_reply_to_spare(history: History, child_id: Str) -> Bool {
+  history.replies.count(reply => reply.from_id == child_id and reply.was_offered and is_real(reply))
+    > history.posts.count(post => post.author_id == child_id and post.was_earned)
+}
+
+pub spec fn replies_lately(history: History, child_id: Str) -> Int {
+  history.replies.count(reply => {
+    reply.to_id == child_id
+      and is_real(reply)
+      and history.children.has(reply.from_id)
+      and history.now - reply.sent_at < 336h
+  })
+}
+
+pub spec fn has_ever_written(history: History, from_id: Str, to_id: Str) -> Bool {
+  any reply in history.replies {
+    reply.from_id == from_id and reply.to_id == to_id and is_real(reply)
+  }
+}
+
+// Whether one classmate should be offered to the child ahead of another.
+pub spec fn is_favored(history: History, child_id: Str, one_id: Str, other_id: Str) -> Bool {
+  (one, other) = (replies_lately(history, one_id), replies_lately(history, other_id))
+  one < other
+    or (one == other
+      and not has_ever_written(history, child_id, one_id)
+      and has_ever_written(history, child_id, other_id))
+}
+
+// The child is offered three available posts, or as many as there are, and nobody is passed over.
+pub spec fn are_fair(history: History, child_id: Str, picked_id: Text?, offered: [Post]) -> Bool {
+  available = available_posts(history, child_id)
+  offered.size == min(3, available.size)
+    and (every post in offered { available.has(post) })
+    and (every other in available {
+      is_treated_fairly(history, child_id, picked_id, offered, other)
+    })
+}
+
+// The author of `other` has a post on offer, or isn't favored over anyone who does. The post that
+// the child has already picked is let off.
+pub spec fn is_treated_fairly(
+  history: History,
+  child_id: Str,
+  picked_id: Text?,
+  offered: [Post],
+  other: Post,
+) -> Bool {
+  (any post in offered { post.author_id == other.author_id })
+    or (every post in offered {
+      post.id == picked_id or not is_favored(history, child_id, other.author_id, post.author_id)
+    })
+}
+
+// ## Harms that must never happen
+
+// A reply that's hidden, or to oneself, doesn't change whether anyone may post.
+pub proof fn uncounted_replies_change_nothing(
+  without: History,
+  within: History,
+  at: Int,
+  child_id: Str,
+  picked_id: Text?,
+) {
+  require 0 <= at < within.replies.size
+  require within.replies[at].is_hidden or within.replies[at].from_id == within.replies[at].to_id
+  require without.replies == within.replies[..at] + within.replies[at + 1..]
+  require without.children == within.children and without.posts == within.posts
+  claim (turn(within, child_id, picked_id) is :write_back(_))
+    == (turn(without, child_id, picked_id) is :write_back(_))
+}
+
+// A child who has to write back is never left with nothing that they can do.
+pub proof fn nobody_is_stuck(history: History, child_id: Str, picked_id: Text?) {
+  claim if turn(history, child_id, picked_id) is :write_back(offered) {
+    any post in offered { not post.is_hidden and post.author_id != child_id }
+  }
+}
