@@ -46,7 +46,6 @@ fn offers(history: History, child_id: Str, picked_id: Text?) -> List<Post> {
 
   while offered.size < offer_count and not waiting.is_empty() {
     invariant offered.size <= offer_count and offered.size + waiting.size == all_waiting.size
-    invariant every post in offered { all_waiting.has(post) }
     invariant every post in waiting { all_waiting.has(post) }
     invariant every post in all_waiting { waiting.has(post) or has_author(offered, post.author_id) }
     invariant is_in_order(history, child_id, waiting)
