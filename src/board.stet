@@ -67,6 +67,8 @@ export mutation share(
   text: PostText,
   drawing: Drawing = [],
 ) -> Text {
+  claim fails == ((old db).turn_of(user.id, tx.now) is :write_back(_))
+
   turn = db.turn_of(user.id, tx.now)
   if turn is :write_back(_) {
     fail calls.forbidden(

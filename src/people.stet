@@ -4,6 +4,7 @@ import calls { Edit }
 import server/backend { ShownOnce, Staff, Tx }
 import server/members
 import server/password_reset
+import ./roles
 import ./roles { Role }
 import ./rows { Name, Person, Station }
 import ./state { database, State }
@@ -33,6 +34,7 @@ pub fn add_first_teacher() {
     database,
     Role.teacher.rank(),
     (draft, added) => {
+      if not roles.is_teacher(draft.tx.role) { panic("this change is made as the new teacher") }
       teacher = Person { id: added.id, name: "Teacher", station: "", role: :teacher }
       draft.state.people.insert(added.id, teacher)
     },

@@ -5,8 +5,8 @@ import server/saved_state
 import server/store
 import ./history { History }
 import ./roles { Role }
-import ./rules
 import ./rows { News, Note, Person, Post, Reply, ReplyText, Report }
+import ./rules
 import ./steering
 import ./steering { Turn }
 
@@ -76,7 +76,8 @@ pub State is saved_state.Stored {
   keeps_jobs = true
   staff_role = Role.teacher.rank()
 
-  // This runs after every change. If a rule is broken, nothing is saved.
+  // This runs after every change. If a rule is broken, nothing is saved. `stet prove` shows that no
+  // mutation can break one.
   fn rules(before: State, after: State, edit tx: saved_state.Tx) {
     // A new table won't compile until it's listed here, so give it a rule.
     State {
@@ -91,39 +92,60 @@ pub State is saved_state.Stored {
       read_marks: _,
     } = after
 
-    tx.guard_rule(
+    kept_class_list = tx.keeps_rule(
       "only a teacher changes who is in the class",
       rules.only_teachers_change_people(before, after, tx),
     )
-    tx.guard_rule("nobody writes in someone else's name", rules.is_in_own_name(before, after, tx))
-    tx.guard_rule(
+    proved require kept_class_list
+
+    kept_names =
+      tx.keeps_rule("nobody writes in someone else's name", rules.is_in_own_name(before, after, tx))
+    proved require kept_names
+
+    kept_writing = tx.keeps_rule(
       "what's been written is never changed or deleted",
       rules.keeps_what_was_written(before, after),
     )
-    tx.guard_rule(
+    proved require kept_writing
+
+    kept_hiding = tx.keeps_rule(
       "only a teacher hides something, or shows it again",
       rules.only_teachers_hide(before, after, tx),
     )
-    tx.guard_rule(
+    proved require kept_hiding
+
+    kept_addresses = tx.keeps_rule(
       "a reply goes to the author of its post",
       rules.replies_go_to_authors(before, after),
     )
-    tx.guard_rule(
+    proved require kept_addresses
+
+    kept_turns = tx.keeps_rule(
       "a child who has to write back can't post",
       rules.posts_wait_their_turn(before, after, tx),
     )
-    tx.guard_rule(
+    proved require kept_turns
+
+    kept_earning = tx.keeps_rule(
       "only a reply to an offered post can earn one",
       rules.only_offers_earn(before, after, tx),
     )
-    tx.guard_rule(
+    proved require kept_earning
+
+    kept_picks = tx.keeps_rule(
       "a child picks only a post that they're offered",
       rules.picks_are_offered(before, after, tx),
     )
-    tx.guard_rule(
+    proved require kept_picks
+
+    kept_reports = tx.keeps_rule(
       "only a teacher closes a report",
       rules.only_teachers_close_reports(before, after, tx),
     )
-    tx.guard_rule("nobody opens someone else's mailbag", rules.marks_own_mail(before, after, tx))
+    proved require kept_reports
+
+    kept_mailbags =
+      tx.keeps_rule("nobody opens someone else's mailbag", rules.marks_own_mail(before, after, tx))
+    proved require kept_mailbags
   }
 }
