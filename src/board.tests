@@ -38,7 +38,7 @@ test "an empty post is explained, and an unsent one outlasts a reload" with scen
   play(() => {
     tab = enrolled("Tom").open_tab("/share")
     tab.click("Put it on the board")
-    expect tab.is_visible("Write your news first, in up to 2,000 letters.")
+    expect tab.is_visible("Write your news here, in up to 2,000 letters.")
     tab.type("Your news", "We have a new foal.")
     tab.reload()
     expect tab.value("Your news") == "We have a new foal."

@@ -137,7 +137,8 @@ export mutation set_left(teacher: Staff, edit db: State, edit tx: Tx, id: Text, 
 // written anything is ever removed.
 export mutation remove(teacher: Staff, edit db: State, edit tx: Tx, id: Text) {
   person = find_person(db, id)
-  members.withdraw_invitation(edit tx, id, members.as_staff(teacher), database) catch _ {
+  members.withdraw_invitation(edit tx, id, members.as_staff(teacher), database) catch e {
+    if e.code != "in_use" { fail e }
     fail calls.invalid("{person.name} has used their account, so mark them as having left instead.")
   }
 

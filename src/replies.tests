@@ -25,7 +25,7 @@ test "replies show under their own post, in order, as they arrive" with scenario
     tab = tom.open_tab("/")
     tab.click("Open Mia's post")
     tab.click("Send")
-    expect tab.is_visible("Write your reply first, in up to 1,000 letters.")
+    expect tab.is_visible("Write your reply here, in up to 1,000 letters.")
     tab.type("Write back to Mia", "Lucky you!")
     tab.click("At our place…")
     tab.click("Send")

@@ -10,10 +10,10 @@ pub type Name = Text where is_written(it, 40), "Enter a name of up to 40 letters
 pub type Station = Text where it.char_count() <= 60, "Keep the station's name to 60 letters."
 
 pub type PostText = Text
-  where is_written(it, 2_000), "Write your news first, in up to 2,000 letters."
+  where is_written(it, 2_000), "Write your news here, in up to 2,000 letters."
 
 pub type ReplyText = Text
-  where is_written(it, 1_000), "Write your reply first, in up to 1,000 letters."
+  where is_written(it, 1_000), "Write your reply here, in up to 1,000 letters."
 
 pub type Note = Text where it.char_count() <= 500, "Keep the note to 500 letters."
 

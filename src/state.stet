@@ -73,7 +73,6 @@ pub const store_options: saved_state.Options = saved_state.Options {
 
 pub State is saved_state.Stored {
   keeps_members = true
-  keeps_jobs = true
   staff_role = Role.teacher.rank()
 
   // This runs after every change. If a rule is broken, nothing is saved. `stet prove` shows that no

@@ -235,3 +235,19 @@ test "a child is told when a hidden reply means that they owe more" with test_ta
     expect tab.is_visible("Write 2 replies, one at a time. Then it's your turn to share.")
   })
 }
+
+test "a form that appears when a turn comes is cleared once it's sent" with test_tabs {
+  play(() => {
+    (mia, tom, _) = (poster("Mia"), poster("Tom"), poster("Ava"))
+    tab = mia.client.open_tab("/share")
+    _ = reply(mia.client, tom.post_id)
+    expect becomes_true(5s, () => tab.is_visible("Put it on the board"))
+    wait(1s)
+    tab.type("Your news", "The dam is full.")
+    tab.set_network(each(:ok, :lost_reply(1)))
+    tab.click("Put it on the board")
+    expect becomes_true(45s, () => tab.address() == "/")
+    expect tab.texts(css(".board .words"))[..2] == ["The dam is full.", "News from Ava"]
+    expect not (tab.stored(:local, "unsent_post") else "").contains("dam")
+  })
+}

@@ -15,7 +15,14 @@ view BoardScreen(from: Text? = none, before: Text? = none) at "/" in Shell {
   live me = await Server.account.me()
 
   <TurnPanel turn={@turn} name={@me.name}/>
-  <h1>"The class board"</h1>
+  if @classmates.all(face => face.is_teacher) {
+    <p class="alert">
+      <span>
+        "There are no children here yet. " <a href="/class">"Add your class"</a> " to get started."
+      </span>
+    </p>
+  }
+  <h1 id="board">"The class board"</h1>
   <AuthorPicker classmates={@classmates} chosen={from}/>
   if @page.posts.is_empty() { <p class="empty">"There's no news here yet."</p> }
   <div class="postcards board">

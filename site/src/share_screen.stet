@@ -20,15 +20,21 @@ Unsent is Json
 
 view ShareScreen() at "/share" in Shell {
   live turn = await Server.turns.mine()
+  live must_write_back = @turn is :write_back(_)
+  var has_had_turn = not @must_write_back
 
   // If a classmate posts while a child is writing freely, the child's turn ends. Their form stays,
   // so that they can see that their work is safe.
-  var could_post = @turn is not :write_back(_)
+  task remember_turn {
+    run while not @must_write_back
+
+    @has_had_turn = true
+  }
 
   <title>"Share some news"</title>
-  if @could_post or @turn is not :write_back(_) {
+  if @has_had_turn {
     <h1 class="reading">"Share some news"</h1>
-    <PostForm must_write_back={@turn is :write_back(_)}/>
+    <PostForm must_write_back={@must_write_back}/>
   } else if @turn is :write_back(offers) {
     <h1>"Before you share more news"</h1>
     <OfferedPosts offers={offers}/>
@@ -74,7 +80,7 @@ view PostForm(must_write_back: Bool) {
         <Icon name={icons.palette}/>"Draw a picture too"
       </button>
     }
-    if must_write_back {
+    if must_write_back and not send.running {
       <p class="alert warning" role="status">
         <span>
           "A classmate is waiting to hear from you, so "
