@@ -53,7 +53,7 @@ test "the ranking counts recent, visible replies between classmates" with test_t
     desk.click("Connections")
     expect desk.is_visible("Who has heard least")
     expect desk.texts(css(".stats dd")) == ["2 of 4", "3 of 4", "4"]
-    columns = [2, 3, 4, 5].map(n => desk.texts(css("tbody tr[aria-rowindex] > :nth-child({n})")))
+    columns = [2, 3, 4, 5].map(n => desk.texts(css("tbody tr > :nth-child({n})")))
     expect desk.texts(css("tbody a")) == ["Kit", "Tom", "Ava", "Mia"]
     expect desk.texts(css(".rank")) == ["1", "1", "3", "4"]
     expect columns[0] == ["0", "0", "1", "3"]

@@ -1,5 +1,5 @@
 import test_tabs { becomes_true, css }
-import server/scenarios { TestClient }
+import server/scenarios { TestClient, wait }
 import ./account { as_teacher }
 import ./main { play }
 import ./replies { reply }
@@ -69,5 +69,9 @@ test "a hidden reply leaves its reader's mailbag, and shows in its writer's" wit
     tab = tom.client.open_tab("/")
     tab.click("See which one")
     expect tab.texts(css(".hidden-replies .note")) == ["“Try again.”"]
+    expect tab.is_visible("See which one")
+    tab.close()
+    wait(24h * 15)
+    expect not tom.client.open_tab("/mailbag").is_visible("See which one")
   })
 }

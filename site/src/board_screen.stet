@@ -36,21 +36,21 @@ view BoardScreen(from: Text? = none, before: Text? = none) at "/" in Shell {
     }
   </div>
   <nav class="row" aria-label="Pages">
-    if before is not none { <a href="/?from={from else ""}">"Newest posts"</a> }
+    if before is not none { <a href="/?from={from else ""}#board">"Newest posts"</a> }
     if @page.next is some(next) {
-      <a href="/?from={from else ""}&before={next}" class="button end">"Older posts"</a>
+      <a href="/?from={from else ""}&before={next}#board" class="button end">"Older posts"</a>
     }
   </nav>
 }
 
 view AuthorPicker(classmates: [Face], chosen: Text?) {
   <nav class="authors" aria-label="Whose news">
-    <a href="/" class="everyone" aria-current={if chosen is none { "true" }}>
+    <a href="/#board" class="everyone" aria-current={if chosen is none { "true" }}>
       "Everyone"
     </a>
     for face in classmates {
       <a
-        href="/?from={face.id}"
+        href="/?from={face.id}#board"
         aria-label="News from {face.name}"
         aria-current={if chosen == face.id { "true" }}
       >

@@ -31,7 +31,7 @@ view ConnectionsScreen(edit all_time: Bool = false) at "/connections" in Shell {
       <hgroup>
         <h2>"Who has heard least"</h2>
         <p>
-          "Over the last {lately_days} days. The app steers replies toward the top of this list."
+          "The app steers replies toward the top of this list. “Writers” is how many different classmates a child has heard from."
         </p>
       </hgroup>
       <RankingTable ranking={@ranking}/>

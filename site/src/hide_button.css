@@ -1,1 +1,2 @@
 .note { white-space: pre-line; overflow-wrap: anywhere }
+.alert, dialog p { margin-block: 0 }

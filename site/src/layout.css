@@ -1,4 +1,5 @@
 .me { display: flex; align-items: center; gap: 0.5rem; color: inherit; font-weight: 600; text-decoration: none }
+.my-name { max-width: 8rem; overflow: hidden; text-overflow: ellipsis; white-space: nowrap }
 .nav-link { position: relative }
 
 .count {
@@ -9,6 +10,12 @@
   color: var(--primary-foreground);
   font: 700 0.8rem / 1.3rem var(--font-sans);
   text-align: center;
+}
+
+/* A tablet's bar has no room for names or icons beside a teacher's five links. */
+@media (48rem <= width < 72rem) {
+  .teaching :is(.app-name, .my-name) { display: none }
+  .teaching .nav-link :global(svg) { display: none }
 }
 
 /* On a phone the links are at the bottom, each with its icon above its words. */

@@ -30,9 +30,11 @@ pub view Shell(children: view()) in Layout {
 
   task live { await Server.follow_changes() }
 
-  <div class="shell">
+  <div class="shell" class.teaching={@me.is_teacher}>
     <header>
-      <a class="brand" href="/"><Icon name={icons.mail_open}/>"Somebody Writes Back"</a>
+      <a class="brand" href="/" aria-label="Somebody Writes Back">
+        <Icon name={icons.mail_open}/><span class="app-name">"Somebody Writes Back"</span>
+      </a>
       <nav>
         <NavLink section="" label="Board"><Icon name={icons.newspaper}/></NavLink>
         <NavLink section="mailbag" label="Mailbag" count={@unread}>
@@ -43,7 +45,7 @@ pub view Shell(children: view()) in Layout {
       <div class="row">
         <a class="me" href="/account" aria-label="Your account">
           <Avatar name={@me.name}/>
-          <span class="wide-only">{@me.name}</span>
+          <span class="my-name wide-only">{@me.name}</span>
         </a>
         <button
           class="ghost icon"

@@ -1,4 +1,5 @@
 // What's been written to this person.
+import ../../share/lately { lately_days }
 import ../../src/account
 import ../../src/mailbag { Letter }
 import ./layout { Shell }
@@ -12,6 +13,7 @@ view MailbagScreen() at "/mailbag" in Shell {
 
   // This keeps its first value, so a letter is still marked as new while it's being read.
   var read_before = @bag.read_through
+  var opened_at = Clock.now()
 
   task mark_read {
     restart on @newest_id
@@ -21,6 +23,11 @@ view MailbagScreen() at "/mailbag" in Shell {
 
   <title>"Your mailbag"</title>
   <h1 class="reading">"Your mailbag"</h1>
+  if @bag.hidden.first() is some(latest) and latest.reply.sent_at > @opened_at - 24h * lately_days {
+    <p class="alert warning">
+      <span>"Your teacher hid a reply of yours. " <a href="#hidden">"See which one"</a></span>
+    </p>
+  }
   if @bag.letters.is_empty() {
     <p class="empty">"When somebody writes back to you, their reply will land here."</p>
   }

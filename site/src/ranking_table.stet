@@ -6,13 +6,13 @@ import ../../src/connections { Standing }
 pub view RankingTable(ranking: List<Standing>) {
   live most = max(1, ranking.map(child => child.heard).max() else 0)
   live columns = [
-    data_table.column("name", "Child", width: 290),
-    data_table.column("heard", "Replies received", width: 190),
-    data_table.column("heard_from", "From how many", width: 170),
-    data_table.column("sent", "Replies written", width: 170),
+    data_table.column("name", "Child"),
+    data_table.column("heard", "Replies in"),
+    data_table.column("heard_from", "Writers"),
+    data_table.column("sent", "Replies out"),
     data_table.column("last_heard_at", "Last heard"),
   ]
-  live table = data_table.table(ranking, child => child.id, @columns, is_paged: false)
+  live table = data_table.table(ranking, child => child.id, @columns)
 
   <data_table.Table table={@table} label="Who has heard least">
     view cell(child, field) {
@@ -33,12 +33,13 @@ pub view RankingTable(ranking: List<Standing>) {
       }
     }
   </data_table.Table>
+  if @table.page_count > 1 { <data_table.Footer table={@table}/> }
 }
 
 view ChildName(child: Standing) {
   <span class="row">
     <span class="rank muted number">"{child.rank}"</span>
-    <a href="/?from={child.id}">{child.name}</a>
+    <a href="/?from={child.id}#board">{child.name}</a>
     // The app can't help a child who has no post, so the teacher has to.
     if not child.has_post { <span class="badge warning">"No post to offer"</span> }
   </span>

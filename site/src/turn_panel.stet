@@ -7,7 +7,7 @@ pub view TurnPanel(turn: MyTurn, name: Str) {
   match turn {
     :teacher => <Invitation
       title="G'day, {name}!"
-      detail="Your posts are never among the three that children are offered."
+      detail="You can post at any time. The app only steers children toward each other's posts."
     />
     :first_post => <Invitation
       title="G'day, {name}!"
