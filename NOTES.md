@@ -31,7 +31,7 @@
 | Sign in, or choose a password with a welcome code | yes | yes | yes |
 | Read the board, and reply to any post on it | | yes | yes |
 | Post | | by rules 2 to 4 | always |
-| Ask the teacher to look at a reply | | yes | |
+| Ask the teacher to look at a reply | | yes | no need |
 | Hide posts and replies, and read hidden ones | | | yes |
 | See the ranking and the diagram | | | yes |
 | Add people, rename them, give out codes, and mark them as having left | | | yes |
@@ -49,6 +49,7 @@
 - The three are shown newest first and with no reason, so their order gives no rank away.
 - The offered post that a child opened last stays on offer until they reply to an offered post,
   even if the ranking changes while they write.
+- A post that hasn't been sent is kept on the device, picture and all, until the child signs out.
 - The board shows no counts of replies, so nobody's post looks lonely.
 - A child who has never posted can't be offered to anyone. The teacher's ranking points them out.
 - A mailbag has the replies to its owner's posts, and whatever an author adds to a post after the
