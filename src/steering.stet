@@ -30,6 +30,9 @@ pub fn turn(history: History, child_id: Str, picked_id: Text?) -> Turn {
 }
 
 pub fn Turn.is_offering(self, post_id: Str) -> Bool {
+  // The rules and the mutations both call this, so only this claim would notice a mistake in it.
+  claim result == (self is :write_back(posts) and (any post in posts { post.id == post_id }))
+
   self is :write_back(offered) and offered.any(post => post.id == post_id)
 }
 
