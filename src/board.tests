@@ -1,6 +1,6 @@
 import test_tabs { BrowserTab, css }
 import server/scenarios { TestClient, anonymous }
-import ./account { as_teacher }
+import ./account { as_teacher, id_of }
 import ./main { play }
 import ./people { enrolled }
 
@@ -13,6 +13,16 @@ test "a visitor can't read the board or post on it" with scenarios {
   play(() => {
     expect anonymous().send(Server.board.page(none, none)) fails e and e.kind is :signed_out
     expect post(anonymous()) fails e and e.kind is :signed_out
+  })
+}
+
+test "someone who has left isn't listed as a classmate, but their posts stay" with scenarios {
+  play(() => {
+    (teacher, tom, mia, zac) = (as_teacher(), enrolled("Tom"), enrolled("Mia"), enrolled("Zac"))
+    _ = post(zac)
+    teacher.send(Server.people.set_left(id_of(zac), true))
+    expect tom.send(Server.board.classmates()).map(it => copy it.name) == ["Mia", "Tom", "Teacher"]
+    expect mia.send(Server.board.page(none, none)).posts[0].author.name == "Zac"
   })
 }
 

@@ -60,6 +60,8 @@ test "the ranking counts recent, visible replies between classmates" with test_t
     expect columns[1] == ["0", "0", "1", "2"]
     expect columns[2] == ["0", "2", "1", "1"]
     expect columns[3] == ["Never", "2 weeks ago", "3 hours ago", "3 hours ago"]
+    bars = [1, 3, 4].map(n => desk.attribute(css("tr:nth-child({n}) .bar"), "style") else "")
+    expect bars == ["width: 0%;", "width: 33%;", "width: 100%;"]
     expect desk.texts(css("tr:has(.badge) a")) == ["Kit"]
   })
 }
@@ -80,6 +82,9 @@ test "the diagram has an arrow for each pair, lately or ever" with test_tabs {
     expect desk.texts(css(".seat .name")) == ["Ava", "Kit", "Mia", "Tom"]
     expect desk.texts(css(".seat .tally")) == ["1", "0", "3", "0"]
     expect desk.texts(css(".unheard .name")) == ["Kit", "Tom"]
+
+    widths = [1, 2].map(n => desk.attribute(css(".arrow:nth-child({n}) .curve"), "stroke-width"))
+    expect widths == [some("2.5"), some("1.5")]
 
     desk.click("All time")
     expect desk.texts(css(".seat .tally")) == ["1", "0", "3", "1"]

@@ -101,6 +101,29 @@ test "nobody is stuck behind a hidden post, or one by a child who has left" {
   })
 }
 
+test "a child whose reply is hidden isn't sent straight back to the post that they picked" {
+  play(() => {
+    (mia, tom, _, _, ivy) =
+      (poster("Mia"), poster("Tom"), poster("Ava"), poster("Zac"), poster("Ivy"))
+    mia.client.send(Server.turns.pick(ivy.post_id))
+    as_teacher().send(Server.hiding.hide(:reply(reply(mia.client, ivy.post_id)), ""))
+    _ = reply(tom.client, ivy.post_id)
+    expect offered_names(mia) == ["Zac", "Ava", "Tom"]
+  })
+}
+
+test "a child is never asked for more replies than there are posts to answer" {
+  play(() => {
+    (mia, tom) = (poster("Mia"), poster("Tom"))
+    unkind = reply(mia.client, tom.post_id)
+    _ = post(mia.client)
+    as_teacher().send(Server.hiding.hide(:reply(unkind), ""))
+    expect mia.client.send(Server.turns.mine()) is :write_back(offers) and offers.replies_owed == 1
+    _ = reply(mia.client, tom.post_id)
+    expect mia.client.send(Server.turns.mine()) is :nobody_waiting
+  })
+}
+
 test "old replies stop counting, so their reader is offered again" {
   play(() => {
     (mia, tom, ava, kit) = (poster("Mia"), poster("Tom"), poster("Ava"), enrolled("Kit"))
