@@ -14,12 +14,34 @@ fn is_writer_or_teacher(user: User, writer_id: Str) -> Bool {
   user.id == writer_id or roles.is_teacher(user.role)
 }
 
+// The claims below use these definitions, which are kept apart from the code that decides.
+pub spec fn may_read_post(db: State, user: User, id: Str) -> Bool {
+  db.posts.row(id) is some(post)
+    and (not post.is_hidden or is_writer_or_teacher(user, post.author_id))
+}
+
+// The class can read a reply unless it's hidden, or its post is.
+pub spec fn may_read_reply(db: State, user: User, id: Str) -> Bool {
+  db.replies.row(id) is some(reply)
+    and (is_writer_or_teacher(user, reply.from_id)
+      or (not reply.is_hidden and may_read_post(db, user, reply.post_id)))
+}
+
+// The words in a private row, if there's one.
+spec fn inside<T: Copy>(row: Private<T>?) -> T? {
+  stored = try row
+  stored.read(private_rows.read_as(stored.owner))
+}
+
 fn may_open(user: User, found: Post) -> Bool {
   not found.is_hidden or is_writer_or_teacher(user, found.author_id)
 }
 
 // A hidden post gets the same refusal as one that never existed.
 pub fn post_to_read(db: State, user: User, id: Str) -> Post {
+  claim succeeds == may_read_post(db, user, id)
+  claim if succeeds { db.posts.row(id) == result }
+
   if db.posts.get(id) is some(found) and may_open(user, found) { return found }
   fail calls.not_found("That post isn't on the board.")
 }
@@ -34,25 +56,20 @@ pub fn post_to_reply_to(db: State, user: User, id: Str) -> Post {
 }
 
 pub fn news(db: State, user: User, post_id: Str) -> News? {
-  claim if result is not none {
-    db.posts.row(post_id) is some(saved)
-      and (not saved.is_hidden or is_writer_or_teacher(user, saved.author_id))
-  }
+  claim result == if may_read_post(db, user, post_id) { inside(db.news.row(post_id)) } else { none }
 
   if not may_open(user, try db.posts.get(post_id)) { return none }
   stored = try db.news.get(post_id)
   stored.read(private_rows.read_as(stored.owner))
 }
 
-// The class can read a reply unless it's hidden, or its post is.
 pub fn reply_text(db: State, user: User, reply_id: Str) -> ReplyText? {
-  claim if result is not none {
-    db.replies.row(reply_id) is some(saved)
-      and (not saved.is_hidden or is_writer_or_teacher(user, saved.from_id))
-  }
+  claim result
+    == if may_read_reply(db, user, reply_id) { inside(db.reply_texts.row(reply_id)) } else { none }
 
   reply = try db.replies.get(reply_id)
-  is_on_show = not reply.is_hidden and may_open(user, try db.posts.get(reply.post_id))
+  is_on_show =
+    not reply.is_hidden and db.posts.get(reply.post_id) is some(post) and may_open(user, post)
   if not is_on_show and not is_writer_or_teacher(user, reply.from_id) { return none }
   stored = try db.reply_texts.get(reply_id)
   stored.read(private_rows.read_as(stored.owner))
@@ -60,9 +77,8 @@ pub fn reply_text(db: State, user: User, reply_id: Str) -> ReplyText? {
 
 // What the teacher said to the writer of a hidden post or reply.
 pub fn note(db: State, user: User, id: Str) -> Note? {
-  claim if result is not none {
-    db.notes.row(id) is some(saved) and is_writer_or_teacher(user, saved.owner)
-  }
+  spec may_read = db.notes.row(id) is some(saved) and is_writer_or_teacher(user, saved.owner)
+  claim result == if may_read { inside(db.notes.row(id)) } else { none }
 
   stored = try db.notes.get(id)
   if not is_writer_or_teacher(user, stored.owner) { return none }
@@ -70,7 +86,7 @@ pub fn note(db: State, user: User, id: Str) -> Note? {
 }
 
 pub fn report(user: User, stored: Private<Report>) -> Report? {
-  claim if result is not none { is_writer_or_teacher(user, stored.owner) }
+  claim result == if is_writer_or_teacher(user, stored.owner) { inside(some(stored)) } else { none }
 
   if not is_writer_or_teacher(user, stored.owner) { return none }
   stored.read(private_rows.read_as(stored.owner))

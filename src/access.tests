@@ -90,6 +90,22 @@ test "no classmate can tell what a hidden post says" with scenarios {
   })
 }
 
+test "no classmate can tell what's been written under a hidden post" with scenarios {
+  set_time_limit(5m)
+  two_worlds.run(play, worlds => {
+    (teacher, mia, tom) = (as_teacher(), enrolled("Mia"), enrolled("Tom"))
+    post_id = post(tom)
+    _ = reply(mia, post_id)  // so that Tom's answer would go to her mailbag
+    _ = worlds.secretly_either(
+      owner: tom,
+      outsiders: [mia, anonymous()],
+      () => tom.post_call(Server.replies.send(post_id, "Gate code 1234")),
+      () => tom.post_call(Server.replies.send(post_id, "Gate code 9876")),
+    )
+    teacher.send(Server.hiding.hide(:post(post_id), ""))
+  })
+}
+
 test "no classmate can tell that a child has reported a reply" with scenarios {
   set_time_limit(5m)
   two_worlds.run(play, worlds => {

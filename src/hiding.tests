@@ -5,6 +5,7 @@ import ./board { post }
 import ./main { play }
 import ./people { enrolled }
 import ./replies { reply }
+import ./mailbag
 
 fn texts_under(reader: TestClient, post_id: Str) -> List<Text> {
   reader.send(Server.replies.thread(post_id)).replies.map(it => copy it.text)
@@ -38,6 +39,22 @@ test "a hidden post is only for its author and teachers, and takes no replies" w
     shown = copy teacher.send(Server.board.page(none, none)).posts[0]
     expect not shown.is_hidden and shown.note is none
     expect texts_under(tom, rain).is_empty()
+  })
+}
+
+test "the replies under a hidden post are only for its author, their writers and teachers"
+    with scenarios {
+  play(() => {
+    (teacher, mia, tom, ava) = (as_teacher(), enrolled("Mia"), enrolled("Tom"), enrolled("Ava"))
+    rain = post(mia)
+    toms = reply(tom, rain, "Lucky you!")
+    teacher.send(Server.hiding.hide(:post(rain), ""))
+    expect texts_under(mia, rain) == ["Lucky you!"] and texts_under(teacher, rain) == ["Lucky you!"]
+    expect ava.send(Server.reports.send(toms)) fails e and e.kind is :not_found
+
+    teacher.send(Server.hiding.hide(:reply(toms), ""))
+    letter = copy tom.send(Server.mailbag.open()).hidden[0]
+    expect letter.reply.text == "Lucky you!" and letter.excerpt == ""
   })
 }
 
