@@ -4,6 +4,7 @@ import server/private_rows { Private }
 import server/saved_state
 import server/store
 import ./history { History }
+import ./invariants
 import ./roles { Role }
 import ./rows { News, Note, Person, Post, Reply, ReplyText, Report }
 import ./rules
@@ -146,5 +147,32 @@ pub State is saved_state.Stored {
     kept_mailbags =
       tx.keeps_rule("nobody opens someone else's mailbag", rules.marks_own_mail(before, after, tx))
     proved require kept_mailbags
+
+    // No mutation breaks one of the invariants below.
+    if not tx.skips_proof {
+      proved require if invariants.is_valid(before) { invariants.is_valid(after) }
+    }
+  }
+
+  fn invariants(before: State, after: State, edit checks: saved_state.Checks) {
+    checks.guard_rule(
+      "each row is saved under its own id",
+      invariants.rows_are_under_their_ids(before, after),
+    )
+
+    checks.guard_rule(
+      "every post and reply has its writer's words",
+      invariants.words_are_their_writers(before, after),
+    )
+
+    checks.guard_rule(
+      "a note is about something hidden, and belongs to its writer",
+      invariants.notes_are_for_writers(before, after),
+    )
+
+    // Those three are enough to show that the rows which a release starts on are valid.
+    proved require if invariants.is_valid(before) and checks.have_passed() {
+      invariants.is_valid(after)
+    }
   }
 }

@@ -1,16 +1,24 @@
-// These tests break each rule in `State.rules` on purpose. The mutations never do, so nothing else
-// would notice if a rule were weakened or removed.
+// These tests break each of the State's rules and invariants on purpose. The mutations never do, so
+// nothing else would notice if one were weakened or removed.
 
 // Ann and Bo are children, and Ms Lee is their teacher. Ann has posted, and Bo has replied.
 fn small_class() -> State {
   var db = State {}
   for id in ["ann", "bo"] { db.people.put(id, person(id, :child)) }
   db.people.put("lee", person("lee", :teacher))
-  db.posts.put("p1", post_by("ann", "p1"))
-  db.news.put("p1", news_by("ann"))
-  db.replies.put("r1", reply_to_ann("bo", "r1"))
-  db.reply_texts.put("r1", Private("bo", "Lucky you!"))
+  add_post(edit db, post_by("ann", "p1"))
+  add_reply(edit db, reply_to_ann("bo", "r1"))
   db
+}
+
+fn add_post(edit db: State, post: Post) {
+  db.posts.put(post.id, post)
+  db.news.put(post.id, news_by(post.author_id))
+}
+
+fn add_reply(edit db: State, reply: Reply) {
+  db.replies.put(reply.id, reply)
+  db.reply_texts.put(reply.id, Private(reply.from_id, "Lucky you!"))
 }
 
 fn person(id: Str, role: Role) -> Person { Person { id, name: "Someone", station: "", role } }
@@ -43,7 +51,7 @@ test "only a teacher changes who is in the class" {
 
 test "nobody writes in someone else's name" {
   rule = "nobody writes in someone else's name"
-  expect broken_by("bo", db => db.posts.put("p2", post_by("bo", "p2"))) is none
+  expect broken_by("bo", db => add_post(edit db, post_by("bo", "p2"))) is none
   expect broken_by("lee", db => db.posts.put("p2", post_by("bo", "p2"))) == rule
   expect broken_by("lee", db => db.news.put("p2", news_by("bo"))) == rule
   expect broken_by("lee", db => db.replies.put("r2", reply_to_ann("bo", "r2"))) == rule
@@ -61,7 +69,7 @@ test "what's been written is never changed or deleted" {
 test "a reply goes to the author of its post" {
   rule = "a reply goes to the author of its post"
   good = reply_to_ann("bo", "r2")
-  expect broken_by("bo", db => db.replies.put("r2", good)) is none
+  expect broken_by("bo", db => add_reply(edit db, good)) is none
   expect broken_by("bo", db => db.replies.put("r2", Reply { ..good, to_id: "lee" })) == rule
   expect broken_by("bo", db => db.replies.put("r2", Reply { ..good, post_id: "p9" })) == rule
 }
@@ -84,7 +92,7 @@ test "only a teacher hides something, or shows it again" {
 // Bo has posted too, so Ann has to write back to him.
 fn ann_owes_a_reply() -> State {
   var db = small_class()
-  db.posts.put("p2", post_by("bo", "p2"))
+  add_post(edit db, post_by("bo", "p2"))
   db
 }
 
@@ -99,8 +107,8 @@ test "a child who has to write back can't post" {
   var before = ann_owes_a_reply()
   expect broken_by("ann", before, db => db.posts.put("p3", each(free, earned))) == rule
 
-  before.replies.put("r2", reply_to_bo("r2", true))
-  expect broken_by("ann", before, db => db.posts.put("p3", earned)) is none
+  add_reply(edit before, reply_to_bo("r2", true))
+  expect broken_by("ann", before, db => add_post(edit db, earned)) is none
   expect broken_by("ann", before, db => db.posts.put("p3", free)) == rule
   posts_twice = broken_by("ann", before, db => {
     for id in ["p3", "p4"] { db.posts.put(id, Post { ..earned, id }) }
@@ -112,7 +120,7 @@ test "a child who has to write back can't post" {
 test "only a reply to an offered post can earn one" {
   (rule, before) = ("only a reply to an offered post can earn one", ann_owes_a_reply())
   to_herself = Reply { ..reply_to_ann("ann", "r2"), was_offered: true }
-  expect broken_by("ann", before, db => db.replies.put("r2", reply_to_bo("r2", true))) is none
+  expect broken_by("ann", before, db => add_reply(edit db, reply_to_bo("r2", true))) is none
   expect broken_by("ann", before, db => db.replies.put("r2", reply_to_bo("r2", false))) == rule
   expect broken_by("ann", before, db => db.replies.put("r2", to_herself)) == rule
   replies_twice = broken_by("ann", before, db => {
@@ -143,4 +151,42 @@ test "a report is in its sender's name, and only a teacher closes it" {
   before.reports.put("x", report)
   expect broken_by("lee", before, db => db.reports.remove("x")) is none
   expect broken_by("bo", before, db => db.reports.remove("x")) == "only a teacher closes a report"
+}
+
+test "each row is saved under its own id" {
+  rule = "each row is saved under its own id"
+  expect broken_by("lee", db => db.people.put("cy", person("ann", :child))) == rule
+  expect broken_by("lee", db => db.posts.put("p2", post_by("lee", "p1"))) == rule
+  expect broken_by("lee", db => db.replies.put("r2", reply_to_ann("lee", "r1"))) == rule
+}
+
+test "every post and reply has its writer's words" {
+  rule = "every post and reply has its writer's words"
+  expect broken_by("bo", db => db.posts.put("p2", post_by("bo", "p2"))) == rule
+  expect broken_by("bo", db => db.replies.put("r2", reply_to_ann("bo", "r2"))) == rule
+
+  var before = small_class()
+  before.news.put("p2", news_by("ann"))
+  before.reply_texts.put("r2", Private("ann", "Hi"))
+  expect broken_by("bo", before, db => db.posts.put("p2", post_by("bo", "p2"))) == rule
+  expect broken_by("bo", before, db => db.replies.put("r2", reply_to_ann("bo", "r2"))) == rule
+}
+
+test "a note is about something hidden, and belongs to its writer" {
+  rule = "a note is about something hidden, and belongs to its writer"
+  (id, writer_id, other_id) = each(("p1", "ann", "bo"), ("r1", "bo", "ann"))
+  var hidden = small_class()
+  set_hidden(edit hidden, id, true)
+  expect broken_by("lee", hidden, db => db.notes.put(id, Private(writer_id, "Be kind."))) is none
+  expect broken_by("lee", hidden, db => db.notes.put(id, Private(other_id, "Be kind."))) == rule
+  expect broken_by("lee", hidden, db => db.notes.put("x", Private(writer_id, "Be kind."))) == rule
+  expect broken_by("lee", db => db.notes.put(id, Private(writer_id, "Be kind."))) == rule
+
+  hidden.notes.put(id, Private(writer_id, "Be kind."))
+  expect broken_by("lee", hidden, db => set_hidden(edit db, id, false)) == rule
+}
+
+fn set_hidden(edit db: State, id: Str, is_hidden: Bool) {
+  _ = db.posts.update(id, post => { post.is_hidden = is_hidden })
+  _ = db.replies.update(id, reply => { reply.is_hidden = is_hidden })
 }
