@@ -40,6 +40,8 @@ pub fn only_teachers_hide(before: State, after: State, tx: Tx) -> Bool {
   is_teacher = roles.is_teacher(tx.role)
   after.posts.all_old_rows(before.posts, _ => is_teacher)
     and after.replies.all_old_rows(before.replies, _ => is_teacher)
+    and after.posts.all_new_values(before.posts, post => post.is_hidden, it => is_teacher or not it)
+    and after.replies.all_new_values(before.replies, reply => reply.is_hidden, it => is_teacher or not it)
     and after.notes.all_changes(before.notes, (_, _, _) => is_teacher)
 }
 
@@ -53,6 +55,20 @@ pub fn replies_go_to_authors(before: State, after: State) -> Bool {
     reply => (reply.post_id, reply.to_id),
     ((post_id, to_id)) => after.posts.get(post_id)?.author_id == to_id,
   )
+}
+
+pub fn hidden_posts_take_no_replies(before: State, after: State) -> Bool {
+  after.replies.all_new_values(
+    before.replies,
+    reply => reply.post_id,
+    post_id => after.posts.get(post_id)?.is_hidden == false,
+  )
+}
+
+// The ranking goes by these dates.
+pub fn is_dated_now(before: State, after: State, tx: Tx) -> Bool {
+  after.posts.all_new_values(before.posts, post => post.posted_at, at => at == tx.now)
+    and after.replies.all_new_values(before.replies, reply => reply.sent_at, at => at == tx.now)
 }
 
 // A change adds at most one post, or two could share a turn.
@@ -80,6 +96,14 @@ pub fn picks_are_offered(before: State, after: State, tx: Tx) -> Bool {
     child_id == tx.user_id
       and (picked is not some(post_id) or before.turn_of(child_id, tx.now).is_offering(post_id))
   })
+}
+
+// A pick may be swapped for another, but only a reply to an offered post clears it.
+pub fn picks_last_until_a_reply(before: State, after: State) -> Bool {
+  keeps_picks = after.picks.all_changes(before.picks, (_, _, picked) => picked is not none)
+  answers_no_offer =
+    after.replies.all_new_values(before.replies, reply => reply.was_offered, it => not it)
+  keeps_picks or not answers_no_offer
 }
 
 pub fn marks_own_mail(before: State, after: State, tx: Tx) -> Bool {

@@ -120,6 +120,18 @@ pub State is saved_state.Stored {
     )
     proved require kept_addresses
 
+    kept_hidden_posts = tx.keeps_rule(
+      "a hidden post takes no replies",
+      rules.hidden_posts_take_no_replies(before, after),
+    )
+    proved require kept_hidden_posts
+
+    kept_dates = tx.keeps_rule(
+      "a post or a reply is dated when it's saved",
+      rules.is_dated_now(before, after, tx),
+    )
+    proved require kept_dates
+
     kept_turns = tx.keeps_rule(
       "a child who has to write back can't post",
       rules.posts_wait_their_turn(before, after, tx),
@@ -137,6 +149,12 @@ pub State is saved_state.Stored {
       rules.picks_are_offered(before, after, tx),
     )
     proved require kept_picks
+
+    kept_old_picks = tx.keeps_rule(
+      "a pick lasts until the child replies to an offered post",
+      rules.picks_last_until_a_reply(before, after),
+    )
+    proved require kept_old_picks
 
     kept_reports = tx.keeps_rule(
       "only a teacher closes a report",

@@ -82,11 +82,29 @@ test "only a teacher hides something, or shows it again" {
   expect broken_by("lee", db => db.replies.put("r1", hidden_reply)) is none
   expect broken_by("ann", db => db.posts.put("p1", hidden_post)) == rule
   expect broken_by("ann", db => db.replies.put("r1", hidden_reply)) == rule
+  expect broken_by("bo", db => add_reply(edit db, Reply { ..hidden_reply, id: "r2" })) == rule
+  expect broken_by("ann", db => add_post(edit db, Post { ..hidden_post, id: "p2" })) == rule
   expect broken_by("ann", db => db.notes.put("r1", Private("bo", "Be kind."))) == rule
 
   var after_hiding = small_class()
   after_hiding.replies.put("r1", hidden_reply)
   expect broken_by("bo", after_hiding, db => db.replies.put("r1", reply_to_ann("bo", "r1"))) == rule
+}
+
+test "a hidden post takes no replies" {
+  var before = small_class()
+  set_hidden(edit before, "p1", true)
+  writer_id = each("ann", "bo", "lee")
+  expect broken_by(writer_id, before, db => add_reply(edit db, reply_to_ann(writer_id, "r2")))
+    == "a hidden post takes no replies"
+}
+
+test "a post or a reply is dated when it's saved" {
+  (rule, at) = ("a post or a reply is dated when it's saved", Moment.epoch() + each(-1ms, 1ms))
+  post = Post { ..post_by("bo", "p2"), posted_at: at }
+  reply = Reply { ..reply_to_ann("bo", "r2"), sent_at: at }
+  expect broken_by("bo", db => add_post(edit db, post)) == rule
+  expect broken_by("bo", db => add_reply(edit db, reply)) == rule
 }
 
 // Bo has posted too, so Ann has to write back to him.
@@ -135,6 +153,21 @@ test "a child picks only a post that they're offered" {
   expect broken_by("ann", before, db => db.picks.put("ann", "p2")) is none
   expect broken_by("ann", before, db => db.picks.put("ann", "p1")) == rule
   expect broken_by("bo", before, db => db.picks.put("ann", "p2")) == rule
+}
+
+test "a pick lasts until the child replies to an offered post" {
+  rule = "a pick lasts until the child replies to an offered post"
+  var before = ann_owes_a_reply()
+  before.picks.put("ann", "p2")
+  expect broken_by("ann", before, db => db.picks.remove("ann")) == rule
+  (reply, expected) =
+    each<(Reply, Text?)>((reply_to_bo("r2", true), none), (reply_to_ann("ann", "r2"), some(rule)))
+  broken = broken_by("ann", before, db => {
+    db.picks.remove("ann")
+    add_reply(edit db, reply)
+  })
+
+  expect broken == expected
 }
 
 test "nobody opens someone else's mailbag" {
