@@ -52,6 +52,8 @@ pub spec fn is_favored(history: History, child_id: Str, one_id: Str, other_id: S
 }
 
 // The child is offered three available posts, or as many as there are, and nobody is passed over.
+// They're different posts, by different classmates if that's possible, and include the one that the
+// child opened for as long as it's available.
 pub spec fn are_fair(history: History, child_id: Str, picked_id: Text?, offered: [Post]) -> Bool {
   available = available_posts(history, child_id)
   offered.size == min(3, available.size)
@@ -59,6 +61,25 @@ pub spec fn are_fair(history: History, child_id: Str, picked_id: Text?, offered:
     and (every other in available {
       is_treated_fairly(history, child_id, picked_id, offered, other)
     })
+    and (if have_different_ids(history.posts) { have_different_ids(offered) })
+    and (have_different_authors(offered) or has_every_author(offered, available))
+    and (if has_post(available, picked_id) { has_post(offered, picked_id) })
+}
+
+pub spec fn have_different_ids(posts: [Post]) -> Bool { posts.all_distinct(post => post.id) }
+
+pub spec fn have_different_authors(posts: [Post]) -> Bool {
+  posts.all_distinct(post => post.author_id)
+}
+
+pub spec fn has_every_author(offered: [Post], others: [Post]) -> Bool {
+  every other in others {
+    any post in offered { post.author_id == other.author_id }
+  }
+}
+
+pub spec fn has_post(posts: [Post], id: Text?) -> Bool {
+  any post in posts { post.id == id }
 }
 
 // The author of `other` has a post on offer, or isn't favored over anyone who does. The post that

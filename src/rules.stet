@@ -41,7 +41,11 @@ pub fn only_teachers_hide(before: State, after: State, tx: Tx) -> Bool {
   after.posts.all_old_rows(before.posts, _ => is_teacher)
     and after.replies.all_old_rows(before.replies, _ => is_teacher)
     and after.posts.all_new_values(before.posts, post => post.is_hidden, it => is_teacher or not it)
-    and after.replies.all_new_values(before.replies, reply => reply.is_hidden, it => is_teacher or not it)
+    and after.replies.all_new_values(
+      before.replies,
+      reply => reply.is_hidden,
+      it => is_teacher or not it,
+    )
     and after.notes.all_changes(before.notes, (_, _, _) => is_teacher)
 }
 

@@ -1,8 +1,8 @@
 // Whether a child may post, and which posts to offer them if they have to write back first.
 import ./history { History }
 import ./promises {
-  are_fair, available_posts, has_ever_written, has_reply_to_spare, is_favored, is_treated_fairly,
-  replies_lately,
+  are_fair, available_posts, has_ever_written, has_every_author, has_post, has_reply_to_spare,
+  have_different_authors, have_different_ids, is_favored, is_treated_fairly, replies_lately,
 }
 import ./rows { Post }
 
@@ -56,6 +56,10 @@ fn offers(history: History, child_id: Str, picked_id: Text?) -> List<Post> {
       is_treated_fairly(history, child_id, picked_id, offered, other)
     }
 
+    invariant if have_different_ids(all_waiting) { have_different_ids(offered + waiting) }
+    invariant have_different_authors(offered) or has_every_author(offered, all_waiting)
+    invariant if has_post(all_waiting, picked_id) { has_post(offered, picked_id) }
+
     // A classmate gets a second place only once each of the others has had one.
     at = waiting.find_where(post => not has_author(offered, post.author_id)) else 0
     offered.push(waiting.remove(at))
@@ -75,6 +79,7 @@ fn by_need(history: History, child_id: Str) -> List<Post> {
   claim result.size == available.size
   claim every post in result { available.has(post) }
   claim every post in available { result.has(post) }
+  claim if have_different_ids(history.posts) { have_different_ids(result) }
   claim is_in_order(history, child_id, result)
 
   ranks = Map.of(history.children, id => (copy id, rank(history, child_id, id)))
