@@ -2,7 +2,25 @@
 // claims in steering.stet use these definitions. None of this runs.
 import ./history { History }
 import ./rows { Post, Reply }
-import ./steering { turn }
+import ./steering { turn, Turn }
+
+// `given` is what this person should be told about their turn.
+pub spec fn is_right_turn(history: History, person_id: Str, picked_id: Text?, given: Turn) -> Bool {
+  is_child = history.children.has(person_id)
+  is_posting_again = is_child and (any post in history.posts { post.author_id == person_id })
+  has_spare = has_reply_to_spare(history, person_id)
+  has_one_to_answer = available_posts(history, person_id).size > 0
+  match given {
+    :teacher => not is_child
+    :first_post => is_child and not is_posting_again
+    :earned => is_posting_again and has_spare
+    :nobody_waiting => is_posting_again and not has_spare and not has_one_to_answer
+    :write_back(offered) => is_posting_again
+      and not has_spare
+      and has_one_to_answer
+      and are_fair(history, person_id, picked_id, offered)
+  }
+}
 
 // A reply that reaches someone else.
 spec fn is_real(reply: Reply) -> Bool { not reply.is_hidden and reply.to_id != reply.from_id }

@@ -5,6 +5,7 @@ import server/saved_state
 import server/store
 import ./history { History }
 import ./invariants
+import ./promises
 import ./roles { Role }
 import ./rows { News, Note, Person, Post, Reply, ReplyText, Report }
 import ./rules
@@ -47,7 +48,18 @@ pub ReplyIndexes is store.Indexes<Text, Reply> {
 
 pub State is store.Tables
 
+// The rules and the mutations both call this and `turn_of`, so only their claims would notice a
+// mistake in them.
 pub fn State.history(self, now: Moment) -> History {
+  claim result.now == now
+  claim result.posts == @posts.entries().map(entry => entry.1)
+  claim result.replies == @replies.entries().map(entry => entry.1)
+  claim if invariants.is_valid(self) {
+    every id: Text { result.children.has(id) == @is_child_in_class(id) }
+  }
+
+  claim if invariants.is_valid(self) { promises.have_different_ids(result.posts) }
+
   children = @people.all().values().filter(person => person.role is :child and not person.has_left)
   History {
     children: children.map(child => copy child.id),
@@ -57,7 +69,13 @@ pub fn State.history(self, now: Moment) -> History {
   }
 }
 
+pub spec fn State.is_child_in_class(self, id: Str) -> Bool {
+  @people.row(id) is some(person) and person.role is :child and not person.has_left
+}
+
 pub fn State.turn_of(self, person_id: Str, now: Moment) -> Turn {
+  claim promises.is_right_turn(@history(now), person_id, @picks.row(person_id), result)
+
   steering.turn(@history(now), person_id, @picks.get(person_id))
 }
 

@@ -1,8 +1,8 @@
 // Whether a child may post, and which posts to offer them if they have to write back first.
 import ./history { History }
 import ./promises {
-  are_fair, available_posts, has_ever_written, has_every_author, has_post, has_reply_to_spare,
-  have_different_authors, have_different_ids, is_favored, is_treated_fairly, replies_lately,
+  are_fair, available_posts, has_ever_written, has_every_author, has_post, have_different_authors,
+  have_different_ids, is_favored, is_right_turn, is_treated_fairly, replies_lately,
 }
 import ./rows { Post }
 
@@ -13,13 +13,7 @@ pub type Turn = teacher | first_post | earned | nobody_waiting | write_back(offe
 
 // `picked_id` is the offered post that the child opened last, if there is one.
 pub fn turn(history: History, child_id: Str, picked_id: Text?) -> Turn {
-  spec is_posting_again =
-    history.children.has(child_id) and (any post in history.posts { post.author_id == child_id })
-  spec available = available_posts(history, child_id)
-  claim (result is :earned) == (is_posting_again and has_reply_to_spare(history, child_id))
-  claim (result is :write_back(_))
-    == (is_posting_again and not has_reply_to_spare(history, child_id) and available.size > 0)
-  claim if result is :write_back(offered) { are_fair(history, child_id, picked_id, offered) }
+  claim is_right_turn(history, child_id, picked_id, result)
 
   if not history.children.has(child_id) { return :teacher }
   if not history.has_posted(child_id) { return :first_post }
