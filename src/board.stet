@@ -68,6 +68,10 @@ export mutation share(
   drawing: Drawing = [],
 ) -> Text {
   claim fails == ((old db).turn_of(user.id, tx.now) is :write_back(_))
+  claim if succeeds {
+    db.posts.row(result)?.author_id == user.id
+      and db.news.row(result) == Private(user.id, News { topic, text, drawing })
+  }
 
   turn = db.turn_of(user.id, tx.now)
   if turn is :write_back(_) {

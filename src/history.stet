@@ -1,7 +1,7 @@
 // The facts about who has written to whom, with none of the words. steering.stet decides from
 // these.
 import ../share/lately { lately_days }
-import ./promises { available_posts }
+import ./promises { available_posts, has_answered }
 import ./rows { Post, Reply }
 
 // `children` are the ids of those who are in the class now. The rows are oldest first.
@@ -39,6 +39,7 @@ pub fn History.unanswered_posts(self, child_id: Str) -> List<Post> {
 
   sent = @replies.filter(reply => reply.from_id == child_id and counts(reply))
   answered = Set.of(sent.map(reply => copy reply.post_id))
+  prove every id: Text { answered.has(id) == has_answered(self, child_id, id) }
   @posts.filter(post => {
     post.author_id != child_id
       and @children.has(post.author_id)

@@ -8,7 +8,7 @@ import ./steering { turn, Turn }
 pub spec fn is_right_turn(history: History, person_id: Str, picked_id: Text?, given: Turn) -> Bool {
   is_child = history.children.has(person_id)
   is_posting_again = is_child and (any post in history.posts { post.author_id == person_id })
-  has_spare = has_reply_to_spare(history, person_id)
+  has_spare = spare_replies(history, person_id) > 0
   has_one_to_answer = available_posts(history, person_id).size > 0
   match given {
     :teacher => not is_child
@@ -30,19 +30,29 @@ spec fn is_available(history: History, child_id: Str, post: Post) -> Bool {
   post.author_id != child_id
     and history.children.has(post.author_id)
     and not post.is_hidden
-    and not (any reply in history.replies {
-      reply.from_id == child_id and reply.post_id == post.id and is_real(reply)
-    })
+    and not has_answered(history, child_id, post.id)
+}
+
+pub spec fn has_answered(history: History, child_id: Str, post_id: Str) -> Bool {
+  any reply in history.replies {
+    reply.from_id == child_id and reply.post_id == post_id and is_real(reply)
+  }
 }
 
 pub spec fn available_posts(history: History, child_id: Str) -> [Post] {
   history.posts.filter(post => is_available(history, child_id, post))
 }
 
-// The child has more real replies to offered posts than they've used up.
-pub spec fn has_reply_to_spare(history: History, child_id: Str) -> Bool {
+// The child's real replies to offered posts, less those that they've used up.
+pub spec fn spare_replies(history: History, child_id: Str) -> Int {
   history.replies.count(reply => reply.from_id == child_id and reply.was_offered and is_real(reply))
-    > history.posts.count(post => post.author_id == child_id and post.was_earned)
+    - history.posts.count(post => post.author_id == child_id and post.was_earned)
+}
+
+// A child who has to write back may post once they have a reply to spare, or nothing left to
+// answer.
+pub spec fn replies_to_go(history: History, child_id: Str) -> Int {
+  min(1 - spare_replies(history, child_id), available_posts(history, child_id).size)
 }
 
 pub spec fn replies_lately(history: History, child_id: Str) -> Int {
@@ -138,4 +148,25 @@ pub proof fn nobody_is_stuck(history: History, child_id: Str, picked_id: Text?) 
   claim if turn(history, child_id, picked_id) is :write_back(offered) {
     any post in offered { not post.is_hidden and post.author_id != child_id }
   }
+}
+
+// ## A lemma for replies.send
+
+// A real reply to an available post leaves its writer just that one fewer to answer.
+pub proof fn answers_one_post(before: History, after: History, reply: Reply) {
+  require after.children == before.children and after.posts == before.posts
+  require have_different_ids(before.posts)
+  require after.replies.has(reply)
+  require every other in before.replies { after.replies.has(other) }
+  require every other in after.replies { other == reply or before.replies.has(other) }
+  require is_real(reply) and has_post(available_posts(before, reply.from_id), reply.post_id)
+  claim available_posts(after, reply.from_id).size
+    == available_posts(before, reply.from_id).size - 1
+
+  proof count_differs_at(
+    before.posts,
+    before.posts.find_where(post => post.id == reply.post_id) else 0,
+    post => is_available(before, reply.from_id, post),
+    post => is_available(after, reply.from_id, post),
+  )
 }

@@ -5,6 +5,8 @@ import server/private_rows { Private }
 import ./access
 import ./account { Face, face_of }
 import ./board { ShownPost, show_post }
+import ./invariants { is_valid }
+import ./promises { answers_one_post, replies_to_go, spare_replies }
 import ./rows { Reply, ReplyText }
 import ./state { State }
 
@@ -44,6 +46,34 @@ export query thread(user: User, db: State, post_id: Text) -> Thread {
 }
 
 export mutation send(user: User, edit db: State, edit tx: Tx, post_id: Text, text: ReplyText) {
+  claim succeeds == (old db.posts.row(post_id)?.is_hidden == false)
+  claim if succeeds {
+    any id: Text {
+      not (old db).replies.has(id)
+        and db.replies.row(id) is some(saved)
+        and saved.post_id == post_id
+        and db.reply_texts.row(id) == Private(user.id, text)
+    }
+  }
+
+  // A reply to an offered post is always accepted, and leaves the child one fewer to write. After
+  // the last one, they may post.
+  spec now = (old tx).now
+  spec before = (old db).history(now)
+  spec is_wanted = is_valid(old db) and (old db).turn_of(user.id, now).is_offering(post_id)
+  claim if is_wanted { succeeds }
+  claim if is_wanted {
+    spare_replies(db.history(now), user.id) == spare_replies(before, user.id) + 1
+  }
+
+  claim if is_wanted {
+    replies_to_go(db.history(now), user.id) == replies_to_go(before, user.id) - 1
+  }
+
+  claim if is_wanted and replies_to_go(before, user.id) == 1 {
+    db.turn_of(user.id, now) is not :write_back(_)
+  }
+
   post = access.post_to_reply_to(db, user, post_id)
   was_offered = db.turn_of(user.id, tx.now).is_offering(post_id)
   if was_offered { db.picks.remove(user.id) }
@@ -58,6 +88,8 @@ export mutation send(user: User, edit db: State, edit tx: Tx, post_id: Text, tex
     was_offered,
   }
 
+  spec sent = reply
   db.replies.insert(id, reply)
   db.reply_texts.insert(id, Private(user.id, text))
+  proof if is_wanted { answers_one_post(before, db.history(now), sent) }
 }

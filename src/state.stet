@@ -58,7 +58,10 @@ pub fn State.history(self, now: Moment) -> History {
     every id: Text { result.children.has(id) == @is_child_in_class(id) }
   }
 
-  claim if invariants.is_valid(self) { promises.have_different_ids(result.posts) }
+  claim if invariants.is_valid(self) {
+    promises.have_different_ids(result.posts)
+      and (every post in result.posts { @posts.row(post.id) == post })
+  }
 
   children = @people.all().values().filter(person => person.role is :child and not person.has_left)
   History {
@@ -75,6 +78,11 @@ pub spec fn State.is_child_in_class(self, id: Str) -> Bool {
 
 pub fn State.turn_of(self, person_id: Str, now: Moment) -> Turn {
   claim promises.is_right_turn(@history(now), person_id, @picks.row(person_id), result)
+  claim if invariants.is_valid(self) and result is :write_back(offered) {
+    every post in offered {
+      @posts.row(post.id) == post and not post.is_hidden and post.author_id != person_id
+    }
+  }
 
   steering.turn(@history(now), person_id, @picks.get(person_id))
 }

@@ -38,5 +38,9 @@ fn is_making_up(history: History, child_id: Str) -> Bool {
 // Keeps an offered post on offer while the child writes their reply. If it has just stopped being
 // offered, this does nothing, and their screen soon says so.
 export mutation pick(user: User, edit db: State, edit tx: Tx, post_id: Text) {
+  claim if (old db).turn_of(user.id, tx.now).is_offering(post_id) {
+    db.picks.row(user.id) == post_id
+  }
+
   if db.turn_of(user.id, tx.now).is_offering(post_id) { db.picks.put(user.id, post_id) }
 }
