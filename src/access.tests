@@ -1,11 +1,12 @@
 import server/access_test { Customer }
-import server/scenarios { anonymous }
+import server/scenarios { anonymous, wait }
 import server/two_worlds
 import ./account { as_teacher, id_of, signed_in }
 import ./board { post }
 import ./main { play }
 import ./people { enrolled }
 import ./replies { reply }
+import ./turns { poster }
 import ./hiding
 import ./reports
 
@@ -25,6 +26,19 @@ test "each route keeps children apart" with scenarios {
   ])
 }
 
+const for_visitors: List<Text> = [
+  "/_calls/account/sign_in", "/_calls/account/choose_password", "/_calls/session",
+  "/_calls/sign_out",
+]
+
+const for_children: List<Text> = [
+  "/_calls/account/me", "/_calls/account/change_password", "/_calls/board/page",
+  "/_calls/board/classmates", "/_calls/board/share", "/_calls/mailbag/open",
+  "/_calls/mailbag/unread_count", "/_calls/mailbag/mark_read", "/_calls/replies/thread",
+  "/_calls/replies/send", "/_calls/reports/mine", "/_calls/reports/send", "/_calls/turns/mine",
+  "/_calls/turns/pick",
+]
+
 // This is called for each of two children, on one server.
 fn set_up_child(name: Str) -> Customer {
   (teacher, child) = (as_teacher(), enrolled(name))
@@ -38,12 +52,16 @@ fn set_up_child(name: Str) -> Customer {
   leaver = enrolled("left-{name}", role: :teacher)
   leaving = teacher.new_call(Server.people.set_left(id_of(leaver), true))
   Customer {
-    people: [child],
+    people: [copy child],
     staff: [teacher],
     staff_only: [
       "/_calls/people/*", "/_calls/connections/*", "/_calls/hiding/*", "/_calls/review/*",
     ],
-    refused: [(signed_out, "/_calls/account/me")],
+    // A new export has to refuse both of these, until it's listed here.
+    refused: [
+      (signed_out, "/_calls/* except {for_visitors.join(" ")}"),
+      (child, "/_calls/* except {for_visitors.join(" ")} {for_children.join(" ")}"),
+    ],
     leavers: [(leaver, leaving)],
   }
 }
@@ -116,5 +134,34 @@ test "no classmate can tell that a child has reported a reply" with scenarios {
       outsiders: [tom, anonymous()],
       () => mia.post_call(Server.reports.send(unkind)),
     )
+  })
+}
+
+// Mia is offered Tom, Ava and Zac in both worlds. A secret reply takes Tom from having heard least
+// to having heard last. It's under a post that's then hidden, since the class can read any other.
+test "no child can tell who has heard least, or from whom" with scenarios {
+  set_time_limit(5m)
+  is_about_diagram = each(false, true)
+  two_worlds.run(play, worlds => {
+    (teacher, tom, kit, ivy) = (as_teacher(), poster("Tom"), enrolled("Kit"), enrolled("Ivy"))
+    later_hidden = post(tom.client)
+    (ava, zac, mia) = (poster("Ava"), poster("Zac"), poster("Mia"))
+    for classmate in [ava, zac] { _ = reply(kit, classmate.post_id) }
+    wait(1h)
+
+    (outsiders, call) = ([copy mia.client, anonymous()], Server.replies.send(later_hidden, "Hi"))
+    _ = if is_about_diagram {
+      worlds.secretly_either(
+        owner: teacher,
+        outsiders: outsiders,
+        () => kit.post_call(call),
+        () => ivy.post_call(call),
+      )
+    } else {
+      worlds.secretly(owner: teacher, outsiders: outsiders, () => kit.post_call(call))
+    }
+
+    teacher.send(Server.hiding.hide(:post(later_hidden), ""))
+    expect mia.client.send(Server.turns.mine()) is :write_back(offers) and offers.posts.size == 3
   })
 }

@@ -56,9 +56,10 @@ export query unread_count(user: User, db: State) -> Int {
   received_by(db, user).count(reply => reply.id > read_through)
 }
 
-// This takes the newest letter that was on their screen, so one that has just come stays unread.
+// This takes the newest letter that was on their screen, so one that has just come stays unread. A
+// reply that they may not read is treated like one that doesn't exist.
 export mutation mark_read(user: User, edit db: State, reply_id: Text) {
-  if db.replies.has(reply_id) and reply_id > read_mark(db, user) {
+  if access.reply_text(db, user, reply_id) is not none and reply_id > read_mark(db, user) {
     db.read_marks.put(user.id, reply_id)
   }
 }

@@ -42,6 +42,16 @@ test "a screen that's out of date marks only what it showed as read" {
   })
 }
 
+test "marking a hidden reply as read doesn't tell a child that it exists" {
+  play(() => {
+    (mia, tom, ava) = (poster("Mia"), poster("Tom"), poster("Ava"))
+    unkind = reply(tom.client, ava.post_id)
+    as_teacher().send(Server.hiding.hide(:reply(unkind), ""))
+    mia.client.send(Server.mailbag.mark_read(unkind))
+    expect mia.client.send(Server.mailbag.open()).read_through == ""
+  })
+}
+
 test "new letters are counted and marked until they're read" with test_tabs {
   play(() => {
     (mia, tom) = (poster("Mia"), poster("Tom"))
