@@ -1,7 +1,7 @@
 // Who may see what. Queries and mutations get what people wrote from these functions, and main.stet
 // claims that there's no other way to it. Whatever is only for teachers takes a `Staff` instead.
 import calls
-import server/backend { User }
+import server/backend { Staff, User }
 import server/private_rows
 import server/private_rows { Private }
 import ./roles
@@ -31,6 +31,11 @@ pub spec fn may_read_reply(db: State, user: User, id: Str) -> Bool {
 spec fn inside<T: Copy>(row: Private<T>?) -> T? {
   stored = try row
   stored.read(private_rows.read_as(stored.owner))
+}
+
+// The server has already turned away anyone else, but a proof about a query can't see that.
+pub fn check_teacher(staff: Staff) {
+  if not roles.is_teacher(staff.role) { fail calls.forbidden("That's only for teachers.") }
 }
 
 fn may_open(user: User, found: Post) -> Bool {

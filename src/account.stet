@@ -13,7 +13,11 @@ pub fn face_of(db: State, id: Str) -> Face {
   Face { id, name: person.name, station: person.station, is_teacher: person.role is :teacher }
 }
 
-export query me(user: User, db: State) -> Face { face_of(db, user.id) }
+export query me(user: User, db: State) -> Face {
+  claim succeeds
+
+  face_of(db, user.id)
+}
 
 export mutation sign_in(edit session: Session, username: Text, password: Password) by anyone {
   safe to repeat

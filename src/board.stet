@@ -28,6 +28,13 @@ const page_size = 18
 
 // Returns none if the user may not read it.
 pub fn show_post(db: State, user: User, post: Post) -> ShownPost? {
+  claim result?.id
+    == if access.may_read_post(db, user, post.id) and db.news.has(post.id) {
+      some(post.id)
+    } else {
+      none
+    }
+
   news = try access.news(db, user, post.id)
   ShownPost {
     id: post.id,
@@ -43,6 +50,8 @@ pub fn show_post(db: State, user: User, post: Post) -> ShownPost? {
 
 // Gives the newest posts first, from everyone or from one person.
 export query page(user: User, db: State, author_id: Text?, before: Text?) -> BoardPage {
+  claim succeeds
+
   found = db.posts.all().reversed().page(before else "", page_size, (_, post) => {
     if author_id is none or author_id == post.author_id { show_post(db, user, post) } else { none }
   })
@@ -52,6 +61,8 @@ export query page(user: User, db: State, author_id: Text?, before: Text?) -> Boa
 
 // Everyone who is in the class now, by name.
 export query classmates(_user: User, db: State) -> List<Face> {
+  claim succeeds
+
   present = db.people.all().values().filter(person => not person.has_left)
   present
     .map(person => face_of(db, person.id))

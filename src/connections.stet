@@ -1,8 +1,10 @@
 // Who has been hearing from whom. Only teachers may ask.
 import fields
 import server/backend { Now, Staff }
+import ./access
 import ./account { face_of }
 import ./history { counts, History }
+import ./roles { Role }
 import ./state { State }
 
 // `heard` and `sent` count replies lately, and `heard_from` the classmates that they came from.
@@ -21,7 +23,10 @@ pub data Standing {
 pub Standing is fields.Fields
 
 // The child who has heard least comes first.
-export query ranking(_: Staff, db: State, now: Now) -> List<Standing> {
+export query ranking(staff: Staff, db: State, now: Now) -> List<Standing> {
+  claim succeeds == (staff.role >= Role.teacher.rank())
+
+  access.check_teacher(staff)
   history = db.history(now)
   var standings = history.children.map(id => standing(history, id, face_of(db, id).name))
   standings.sort_by(it => (it.heard, it.last_heard_at else Moment.epoch(), it.name.lower_ascii()))
@@ -55,7 +60,10 @@ fn standing(history: History, id: Str, name: Str) -> Standing {
 pub data Link { from_id: Text, from_name: Text, to_id: Text, to_name: Text, replies: Int }
 
 // Gives the pairs with the most replies first.
-export query links(_: Staff, db: State, now: Now, is_all_time: Bool) -> List<Link> {
+export query links(staff: Staff, db: State, now: Now, is_all_time: Bool) -> List<Link> {
+  claim succeeds == (staff.role >= Role.teacher.rank())
+
+  access.check_teacher(staff)
   history = db.history(now)
   var tallies = Map<(Text, Text), Int>()
   for reply in history.children.flat_map(id => history.heard_by(id)) {

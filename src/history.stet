@@ -1,7 +1,7 @@
 // The facts about who has written to whom, with none of the words. steering.stet decides from
 // these.
 import ../share/lately { lately_days }
-import ./promises { available_posts, has_answered }
+import ./promises { available_posts, has_answered, replies_by }
 import ./rows { Post, Reply }
 
 // `children` are the ids of those who are in the class now. The rows are oldest first.
@@ -15,6 +15,12 @@ pub fn counts(reply: Reply) -> Bool {
 }
 
 pub fn History.is_recent(self, reply: Reply) -> Bool { @now - reply.sent_at < 24h * lately_days }
+
+pub fn History.sent_by(self, child_id: Str) -> List<Reply> {
+  claim result == replies_by(self, child_id)
+
+  @replies.filter(reply => reply.from_id == child_id)
+}
 
 // The replies that a child has had from their classmates.
 pub fn History.heard_by(self, child_id: Str) -> List<Reply> {

@@ -13,9 +13,14 @@ import server/http
 import server/private_rows
 import server/saved_state
 import ./access
+import ./board
+import ./connections
 import ./people
+import ./privacy
+import ./replies
 import ./routes
 import ./state { database }
+import ./turns
 
 // Only these functions can look inside a private row, and each claims whom it does that for.
 claim never uses private_rows.read_as except [
@@ -23,6 +28,23 @@ claim never uses private_rows.read_as except [
   access.reply_text,
   access.note,
   access.report,
+]
+
+// Who has heard least is worked out from a History. The ranking and the diagram claim that they're
+// only for teachers, and privacy.stet shows how little of it a child's turn gives away.
+claim never uses state.State.history except [
+  connections.ranking,
+  connections.links,
+  turns.mine,
+  state.State.turn_of,
+]
+
+// A Turn has its offers in order of need, so no other export may ask for one.
+claim never uses state.State.turn_of except [
+  board.share,
+  replies.send,
+  turns.pick,
+  state.State.rules,
 ]
 
 fn main() {

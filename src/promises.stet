@@ -23,10 +23,14 @@ pub spec fn is_right_turn(history: History, person_id: Str, picked_id: Text?, gi
 }
 
 // A reply that reaches someone else.
-spec fn is_real(reply: Reply) -> Bool { not reply.is_hidden and reply.to_id != reply.from_id }
+pub spec fn is_real(reply: Reply) -> Bool { not reply.is_hidden and reply.to_id != reply.from_id }
+
+pub spec fn replies_by(history: History, child_id: Str) -> [Reply] {
+  history.replies.filter(reply => reply.from_id == child_id)
+}
 
 // A classmate's post that the child can see and hasn't answered.
-spec fn is_available(history: History, child_id: Str, post: Post) -> Bool {
+pub spec fn is_available(history: History, child_id: Str, post: Post) -> Bool {
   post.author_id != child_id
     and history.children.has(post.author_id)
     and not post.is_hidden

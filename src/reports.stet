@@ -13,6 +13,8 @@ pub fn visible_to(db: State, user: User) -> List<Report> {
 
 // The ids of the replies that the user has reported, and that a teacher has yet to look at.
 export query mine(user: User, db: State) -> List<Text> {
+  claim succeeds
+
   own = visible_to(db, user).filter(report => report.child_id == user.id)
   own.map(report => copy report.reply_id)
 }

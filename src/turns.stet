@@ -2,6 +2,9 @@
 import server/backend { Now, Tx, User }
 import ./board { ShownPost, show_post }
 import ./history { History }
+import ./invariants { is_valid }
+import ./promises { replies_to_go }
+import ./rows { Post }
 import ./state { State }
 import ./steering
 
@@ -12,26 +15,51 @@ pub data Offers { posts: List<ShownPost>, replies_owed: Int, has_hidden_reply: B
 pub type MyTurn = teacher | first_post | earned | nobody_waiting | write_back(Offers)
 
 export query mine(user: User, db: State, now: Now) -> MyTurn {
+  claim succeeds and match db.turn_of(user.id, now) {
+    :teacher => result is :teacher
+    :first_post => result is :first_post
+    :earned => result is :earned
+    :nobody_waiting => result is :nobody_waiting
+    :write_back(offered) => result is :write_back(offers)
+      and offers.replies_owed == replies_to_go(db.history(now), user.id)
+      and (if is_valid(db) {
+        offers.posts.map(it => it.id) == newest_first(offered).map(it => it.id)
+      })
+  }
+
   history = db.history(now)
   match steering.turn(history, user.id, db.picks.get(user.id)) {
     :teacher => :teacher
     :first_post => :first_post
     :earned => :earned
     :nobody_waiting => :nobody_waiting
-    :write_back(offered) => {
-      // They come in order of need, which only a teacher may see.
-      newest_first = offered.sorted_by(post => post.id[..]).reversed()
-      :write_back(Offers {
-        posts: newest_first.filter_map(post => show_post(db, user, post)),
-        replies_owed: min(history.replies_owed(user.id), history.unanswered_posts(user.id).size),
-        has_hidden_reply: is_making_up(history, user.id),
-      })
-    }
+    :write_back(offered) => :write_back(Offers {
+      posts: show_offers(db, user, offered),
+      replies_owed: min(history.replies_owed(user.id), history.unanswered_posts(user.id).size),
+      has_hidden_reply: is_making_up(history, user.id),
+    })
   }
 }
 
-fn is_making_up(history: History, child_id: Str) -> Bool {
-  latest = history.replies.last_where(reply => reply.from_id == child_id and reply.was_offered)
+pub fn show_offers(db: State, user: User, offered: [Post]) -> List<ShownPost> {
+  claim if is_valid(db)
+      and (every post in offered { db.posts.row(post.id) == post and not post.is_hidden }) {
+    result.map(it => it.id) == newest_first(offered).map(it => it.id)
+  }
+
+  newest_first(offered).filter_map(post => show_post(db, user, post))
+}
+
+// The offers come in order of need, which only a teacher may see.
+pub fn newest_first(posts: [Post]) -> List<Post> {
+  claim is_permutation(result, posts)
+  claim every i in 1..result.size { result[i - 1].id >= result[i].id }
+
+  posts.sorted_by(post => post.id[..]).reversed()
+}
+
+pub fn is_making_up(history: History, child_id: Str) -> Bool {
+  latest = history.sent_by(child_id).last_where(reply => reply.was_offered)
   latest?.is_hidden == true or history.replies_owed(child_id) > 1
 }
 
