@@ -1,126 +1,279 @@
-// Plays random terms on the real server, beside a plain model that keeps its own diary. The proofs
-// start from a History, so this covers how the server fills that in and uses the answers.
+// Plays random terms on the real server, beside a plain model that keeps its own diary. The model
+// is written from NOTES.md, and shares no code with the server or its proofs.
 import random
 import server/scenarios { TestClient, wait }
-import ./account { as_teacher }
+import ./account { as_teacher, id_of, signed_in }
 import ./main { play }
 import ./people { enrolled }
 import ./rows
 import ./turns
 import ./board
+import ./connections
 import ./replies
 import ./hiding
 
-const names: List<rows.Name> = ["Ann", "Bo", "Cy", "Di", "Ed"]
+// A person is their position here, and the teacher comes after the children.
+const names: List<rows.Name> = ["Ann", "Bo", "Cy", "Di", "Ed", "Flo"]
+const teacher = names.size
 
 data Shared { id: Text, author: Int, is_hidden: Bool = false }
 data Sent { id: Text, from: Int, post: Int, day: Int, was_offered: Bool, is_hidden: Bool = false }
 
 // A child's `tokens` go up with each reply to an offer, and down when it's used or hidden.
-data Diary { posts: List<Shared> = [], sent: List<Sent> = [], tokens: List<Int>, day: Int = 0 }
+data Member {
+  client: TestClient,
+  id: Text,
+  tokens: Int = 0,
+  opened_id: Text? = none,
+  has_left: Bool = false,
+}
+
+data Diary { people: List<Member>, posts: List<Shared> = [], sent: List<Sent> = [], day: Int = 0 }
+
+// ## What should happen
+
+fn Diary.children(self) -> List<Int> {
+  List.filled_by(names.size, child => child).filter(child => not @people[child].has_left)
+}
+
+fn Diary.reader(self, sent: Sent) -> Int { @posts[sent.post].author }
 
 fn Diary.delivered(self) -> List<Sent> {
-  @sent.filter(it => not it.is_hidden and @posts[it.post].author != it.from)
+  @sent.filter(it => not it.is_hidden and @reader(it) != it.from)
+}
+
+fn Diary.between_children(self, is_all_time: Bool) -> List<Sent> {
+  children = @children()
+  @delivered().filter(
+    it => children.has(it.from)
+      and children.has(@reader(it))
+      and (is_all_time or @day - it.day < 14)
+  )
+}
+
+fn Diary.heard(self, child: Int, is_all_time: Bool = false) -> List<Sent> {
+  @between_children(is_all_time).filter(it => @reader(it) == child)
+}
+
+// Ids sort oldest first, and "" is before them all.
+fn Diary.last_heard_id(self, child: Int) -> Text {
+  @heard(child, is_all_time: true).last()?.id else ""
 }
 
 fn Diary.unanswered(self, child: Int) -> List<Shared> {
   answered = @delivered().filter(it => it.from == child).map(it => copy @posts[it.post].id)
-  @posts.filter(it => it.author != child and not it.is_hidden and not answered.has(it.id))
+  classmates = @children().filter(other => other != child)
+  @posts.filter(it => classmates.has(it.author) and not it.is_hidden and not answered.has(it.id))
 }
 
-fn Diary.may_post(self, child: Int) -> Bool {
-  not @posts.any(it => it.author == child) or @tokens[child] > 0 or @unanswered(child).is_empty()
+fn Diary.may_post(self, person: Int) -> Bool {
+  person == teacher
+    or not @posts.any(it => it.author == person)
+    or @people[person].tokens > 0
+    or @unanswered(person).is_empty()
 }
 
 // The lowest is favored.
-fn Diary.need(self, child: Int, classmate: Int) -> (Int, Bool) {
-  heard = @delivered().filter(it => @posts[it.post].author == classmate)
-  (heard.count(it => @day - it.day < 14), heard.any(it => it.from == child))
+fn Diary.need(self, child: Int, classmate: Int) -> (Int, Bool, Text) {
+  has_written = @heard(classmate, is_all_time: true).any(it => it.from == child)
+  (@heard(classmate).size, has_written, @last_heard_id(classmate))
 }
 
+// ## Comparing that with the server
+
 // Returns the ids of the posts that the server offers, having checked them.
-fn checked_offers(diary: Diary, child: Int, client: TestClient) -> List<Text> {
-  :write_back(offers) = client.send(Server.turns.mine()) else {
-    expect diary.may_post(child)
+fn checked_offers(diary: Diary, person: Int) -> List<Text> {
+  member = diary.people[person]
+  :write_back(offers) = member.client.send(Server.turns.mine()) else {
+    expect diary.may_post(person)
     return []
   }
 
-  (ids, unanswered) = (offers.posts.map(it => copy it.id), diary.unanswered(child))
-  offered = unanswered.filter(it => ids.has(it.id))
-  expect not diary.may_post(child)
-  expect ids.size == min(3, unanswered.size) and offered.size == ids.size
-  for other in unanswered.filter(it => not offered.any(post => post.author == it.author)) {
+  (ids, unanswered) = (offers.posts.map(it => copy it.id), diary.unanswered(person))
+  (offered, left_out) =
+    (unanswered.filter(it => ids.has(it.id)), unanswered.filter(it => not ids.has(it.id)))
+  expect not diary.may_post(person)
+  expect offers.replies_owed == min(1 - member.tokens, unanswered.size)
+  expect ids.size == min(3, unanswered.size) and ids == offered.reversed().map(it => copy it.id)
+  expect not left_out.any(it => it.id == member.opened_id)
+
+  chosen = offered.filter(it => it.id != member.opened_id)
+  for other in left_out {
+    expect not chosen.any(it => it.author == other.author and it.id < other.id)
+    if offered.any(it => it.author == other.author) { continue }
     expect Set.of(offered.map(it => it.author)).size == 3
-    expect offered.all(it => diary.need(child, it.author) <= diary.need(child, other.author))
+    expect chosen.all(it => diary.need(person, it.author) <= diary.need(person, other.author))
   }
 
   ids
 }
 
-fn try_to_post(edit diary: Diary, child: Int, client: TestClient) {
-  if not diary.may_post(child) {
-    expect board.post(client) fails e and e.kind is :forbidden
+fn check_ranking(diary: Diary) {
+  in_order =
+    diary.children().sorted_by(child => (diary.heard(child).size, diary.last_heard_id(child)))
+  ranking = diary.people[teacher].client.send(Server.connections.ranking())
+  expect ranking.map(it => copy it.id) == in_order.map(child => copy diary.people[child].id)
+  for place, child in in_order {
+    (standing, heard) = (ranking[place], diary.heard(child))
+    expect standing.name == names[child] and standing.heard == heard.size
+    expect standing.rank == 1 + in_order.count(other => diary.heard(other).size < heard.size)
+    expect standing.heard_from == Set.of(heard.map(it => it.from)).size
+    expect standing.sent == diary.between_children(false).count(it => it.from == child)
+    expect (standing.last_heard_at is none) == diary.last_heard_id(child).is_empty()
+    expect standing.has_post == diary.posts.any(it => it.author == child and not it.is_hidden)
+  }
+}
+
+fn check_diagram(diary: Diary, is_all_time: Bool) {
+  links = diary.people[teacher].client.send(Server.connections.links(is_all_time))
+  drawn = links.flat_map(
+    it => List.filled(it.replies, "{it.from_name} {it.from_id} to {it.to_name} {it.to_id}")
+  )
+  written = diary.between_children(is_all_time)
+    .map(it => "{diary.label(it.from)} to {diary.label(diary.reader(it))}")
+  expect drawn.sorted() == written.sorted()
+  expect links.size == Set.of(written).size
+}
+
+fn Diary.label(self, child: Int) -> Text { "{names[child]} {@people[child].id}" }
+
+fn check_thread(diary: Diary, person: Int, roll: Int) {
+  if diary.posts.is_empty() { return }
+  at = roll % diary.posts.size
+  (post, client) = (diary.posts[at], diary.people[person].client)
+  if post.is_hidden and person != post.author and person != teacher {
+    expect client.send(Server.replies.thread(post.id)) fails e and e.kind is :not_found
     return
   }
 
-  if diary.tokens[child] > 0 { diary.tokens[child] -= 1 }
-  diary.posts.push(Shared { id: board.post(client), author: child })
+  readable = diary.sent.filter(
+    it => it.post == at and (not it.is_hidden or person == it.from or person == teacher)
+  )
+  expect client.send(Server.replies.thread(post.id)).replies.map(it => copy it.id)
+    == readable.map(it => copy it.id)
 }
 
-fn write_back(edit diary: Diary, child: Int, client: TestClient, offered: [Text], roll: Int) {
-  visible = diary.posts.filter(it => not it.is_hidden).map(it => copy it.id)
+// ## What people do
+
+fn try_to_post(edit diary: Diary, person: Int) {
+  if not diary.may_post(person) {
+    expect board.post(diary.people[person].client) fails e and e.kind is :forbidden
+    return
+  }
+
+  edit member = diary.people[person]
+  if member.tokens > 0 { member.tokens -= 1 }
+  diary.posts.push(Shared { id: board.post(member.client), author: person })
+}
+
+// Usually an offered post if there are any, and otherwise any on the board.
+fn Diary.choose_post(self, offered: [Text], roll: Int) -> Int? {
+  visible = @posts.filter(it => not it.is_hidden).map(it => copy it.id)
   choices = if offered.is_empty() or roll < 300 { visible[..] } else { offered }
-  if choices.is_empty() { return }
-  post_id = choices[roll % choices.size]
-  post = diary.posts.find_where(it => it.id == post_id) else panic("it came from the diary")
-  (id, was_offered) = (replies.reply(client, post_id), offered.has(post_id))
-  diary.sent.push(Sent { id, from: child, post, day: diary.day, was_offered })
-  if was_offered { diary.tokens[child] += 1 }
+  if choices.is_empty() { return none }
+  @posts.find_where(it => it.id == choices[roll % choices.size])
 }
 
-fn toggle_reply(edit diary: Diary, teacher: TestClient, roll: Int) {
-  if diary.sent.is_empty() { return }
-  at = roll % diary.sent.size
-  sent = copy diary.sent[at]
-  toggle(teacher, :reply(sent.id), sent.is_hidden)
-  diary.sent[at].is_hidden = not sent.is_hidden
-  if sent.was_offered {
-    diary.tokens[sent.from] += if sent.is_hidden { 1 } else { -1 }
+fn open_post(edit diary: Diary, person: Int, offered: [Text], roll: Int) {
+  post = diary.choose_post(offered, roll) else return
+  post_id = copy diary.posts[post].id
+  diary.people[person].client.send(Server.turns.pick(post_id))
+  if offered.has(post_id) { diary.people[person].opened_id = post_id }
+}
+
+fn write_back(edit diary: Diary, person: Int, offered: [Text], roll: Int) {
+  post = diary.choose_post(offered, roll) else return
+  post_id = copy diary.posts[post].id
+  edit member = diary.people[person]
+  (id, was_offered) = (replies.reply(member.client, post_id), offered.has(post_id))
+  diary.sent.push(Sent { id, from: person, post, day: diary.day, was_offered })
+  if was_offered {
+    member.tokens += 1
+    member.opened_id = none
   }
 }
 
-fn toggle_post(edit diary: Diary, teacher: TestClient, roll: Int) {
-  if diary.posts.is_empty() { return }
-  edit post = diary.posts[roll % diary.posts.size]
-  toggle(teacher, :post(post.id), post.is_hidden)
-  post.is_hidden = not post.is_hidden
+fn toggle_reply(edit diary: Diary, roll: Int) {
+  if diary.sent.is_empty() { return }
+  at = roll % diary.sent.size
+  sent = copy diary.sent[at]
+  toggle(diary, :reply(sent.id), sent.is_hidden)
+  diary.sent[at].is_hidden = not sent.is_hidden
+  if sent.was_offered {
+    diary.people[sent.from].tokens += if sent.is_hidden { 1 } else { -1 }
+  }
 }
 
-fn toggle(teacher: TestClient, writing: hiding.Writing, is_hidden: Bool) {
-  teacher.send(
-    if is_hidden { Server.hiding.show_again(writing) } else { Server.hiding.hide(writing, "") }
+fn toggle_post(edit diary: Diary, roll: Int) {
+  if diary.posts.is_empty() { return }
+  at = roll % diary.posts.size
+  toggle(diary, :post(diary.posts[at].id), diary.posts[at].is_hidden)
+  diary.posts[at].is_hidden = not diary.posts[at].is_hidden
+}
+
+fn toggle(diary: Diary, writing: hiding.Writing, is_hidden: Bool) {
+  diary.people[teacher].client.send(
+    if is_hidden {
+      Server.hiding.show_again(writing)
+    } else {
+      Server.hiding.hide(writing, "A note")
+    }
   )
+}
+
+fn set_left(edit diary: Diary, child: Int, has_left: Bool) {
+  diary.people[teacher].client.send(Server.people.set_left(diary.people[child].id, has_left))
+  diary.people[child].has_left = has_left
+  if not has_left {
+    diary.people[child].client = signed_in(names[child].lower_ascii())
+  }
+}
+
+// A session doesn't last a whole term, so everyone signs in again.
+fn skip_days(edit diary: Diary, days: Int) {
+  wait(24h * days)
+  diary.day += days
+  for child in diary.children() {
+    diary.people[child].client = signed_in(names[child].lower_ascii())
+  }
+
+  diary.people[teacher].client = as_teacher()
+}
+
+fn take_step(edit diary: Diary, edit rng: random.Rng) {
+  (person, roll) = (rng.below(diary.people.size), rng.below(1_000))
+  if diary.people[person].has_left {
+    expect board.post(diary.people[person].client) fails e and e.kind is :signed_out
+    if roll < 400 { set_left(edit diary, person, false) }
+    return
+  }
+
+  offered = checked_offers(diary, person)
+  check_thread(diary, person, roll)
+  match rng.below(30) {
+    0..=9 => try_to_post(edit diary, person)
+    10..=18 => write_back(edit diary, person, offered, roll)
+    19..=22 => open_post(edit diary, person, offered, roll)
+    23..=26 => toggle_reply(edit diary, roll)
+    27..=28 => toggle_post(edit diary, roll)
+    else => if person != teacher { set_left(edit diary, person, true) }
+  }
 }
 
 test "the server agrees with the diary all through a random term" with scenarios {
   set_time_limit(5m)
   seed = each(1..=20)
   play(() => {
-    (teacher, children) = (as_teacher(), names.map(name => enrolled(name)))
-    var diary = Diary { tokens: List.filled(names.size, 0) }, rng = random.new(u64(seed))
-    for step in 1..=100 {
-      (child, roll) = (rng.below(names.size), rng.below(1_000))
-      offered = checked_offers(diary, child, children[child])
-      match rng.below(12) {
-        0..=4 => try_to_post(edit diary, child, children[child])
-        5..=8 => write_back(edit diary, child, children[child], offered, roll)
-        9..=10 => toggle_reply(edit diary, teacher, roll)
-        else => toggle_post(edit diary, teacher, roll)
-      }
-
+    clients = names.map(name => enrolled(name)) + [as_teacher()]
+    var diary = Diary { people: clients.map(client => Member { id: id_of(client), client }) }
+    var rng = random.new(u64(seed))
+    for step in 1..=200 {
+      take_step(edit diary, edit rng)
+      wait(1s)  // so that no two replies tie for the latest
       if step % 20 == 0 {
-        wait(24h * 5)
-        diary.day += 5
+        skip_days(edit diary, 1 + rng.below(7))
+        check_ranking(diary)
+        for is_all_time in [false, true] { check_diagram(diary, is_all_time) }
       }
     }
   })
