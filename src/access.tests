@@ -1,4 +1,5 @@
 import server/access_test { Customer }
+import server/request_search
 import server/scenarios { anonymous, wait }
 import server/two_worlds
 import ./account { as_teacher, id_of, signed_in }
@@ -26,6 +27,12 @@ test "each route keeps children apart" with scenarios {
   ])
 }
 
+// The search doesn't get people.new_code to work, but that edits none of the State's tables.
+test "no request breaks a rule or panics" (seed: request_search.Seed) with scenarios {
+  set_time_limit(5m)
+  request_search.run(play, seed, set_up_child)
+}
+
 const for_visitors: List<Text> = [
   "/_calls/account/sign_in", "/_calls/account/choose_password", "/_calls/session",
   "/_calls/sign_out",
@@ -51,6 +58,9 @@ fn set_up_child(name: Str) -> Customer {
   expect signed_out.post("/_calls/sign_out", "").status() == 204
   leaver = enrolled("left-{name}", role: :teacher)
   leaving = teacher.new_call(Server.people.set_left(id_of(leaver), true))
+  _ = teacher.send(Server.people.add("Typo", "", "typo-{name}", :child))
+  typo = teacher.send(Server.people.list()).last() else panic("they were just added")
+  teacher.send(Server.people.remove(typo.id))
   Customer {
     people: [copy child],
     staff: [teacher],
@@ -92,6 +102,23 @@ test "no classmate can tell what a hidden reply says, or its note" with scenario
       () => teacher.post_call(Server.hiding.hide(:reply(reply(tom, post_id, "Dull")), "Unkind")),
       () => teacher.post_call(Server.hiding.hide(:reply(reply(tom, post_id, "Silly")), "Rude")),
     )
+  })
+}
+
+test "no classmate can tell that a hidden post or reply was ever written" with scenarios {
+  set_time_limit(5m)
+  is_post = each(false, true)
+  two_worlds.run(play, worlds => {
+    (teacher, mia, tom) = (as_teacher(), poster("Mia"), enrolled("Tom"))
+    _ = worlds.secretly(owner: tom, outsiders: [copy mia.client, anonymous()], () => {
+      writing: hiding.Writing = if is_post {
+        :post(post(tom))
+      } else {
+        :reply(reply(tom, mia.post_id))
+      }
+
+      teacher.post_call(Server.hiding.hide(writing, "Not here, please."))
+    })
   })
 }
 

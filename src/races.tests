@@ -1,0 +1,66 @@
+// A teacher and a child act at the same moment. Either may go first, and no rule may slip between.
+import tasks
+import server/scenarios { Reply }
+import ./account { as_teacher, id_of }
+import ./main { play }
+import ./replies { reply }
+import ./turns { poster }
+import ./hiding
+import ./people
+import ./board
+
+with scenarios
+
+// Returns the statuses of the teacher's call and the child's.
+fn at_once(teachers: concurrent fn() -> Reply, childs: concurrent fn() -> Reply) -> List<Int> {
+  tasks.map_index(2, i => if i == 0 { teachers() } else { childs() }).map(it => Int(it.status()))
+}
+
+// Only a child who is in the class has to wait their turn, so one who has just left mustn't get in.
+test "a child can't post out of turn while they're being marked as having left" {
+  play(() => {
+    (teacher, mia, _) = (as_teacher(), poster("Mia"), poster("Tom"))
+    mia_id = id_of(mia.client)
+    simulate(only: [], () => {
+      statuses = at_once(
+        () => teacher.post_call(Server.people.set_left(mia_id, true)),
+        () => mia.client.post_call(Server.board.share(:home, "More news")),
+      )
+
+      expect statuses == [200, 403] or statuses == [200, 401]
+      expect teacher.send(Server.board.page(none, none)).posts.size == 2
+    })
+  })
+}
+
+test "a post that's made while its reply is being hidden is refused, or has to be made up" {
+  play(() => {
+    (teacher, mia, tom, _) = (as_teacher(), poster("Mia"), poster("Tom"), poster("Ava"))
+    unkind = reply(mia.client, tom.post_id)
+    simulate(only: [], () => {
+      statuses = at_once(
+        () => teacher.post_call(Server.hiding.hide(:reply(unkind), "")),
+        () => mia.client.post_call(Server.board.share(:home, "More news")),
+      )
+
+      :write_back(offers) = mia.client.send(Server.turns.mine()) else panic("Mia owes a reply")
+      expect (statuses, offers.replies_owed) is ([200, 403], 1) | ([200, 200], 2)
+    })
+  })
+}
+
+test "a reply that's sent while its post is being hidden earns a post, or isn't saved" {
+  play(() => {
+    (teacher, mia, tom, _) = (as_teacher(), poster("Mia"), poster("Tom"), poster("Ava"))
+    simulate(only: [], () => {
+      statuses = at_once(
+        () => teacher.post_call(Server.hiding.hide(:post(tom.post_id), "")),
+        () => mia.client.post_call(Server.replies.send(tom.post_id, "Hi")),
+      )
+
+      saved = teacher.send(Server.replies.thread(tom.post_id)).replies.size
+      turn = mia.client.send(Server.turns.mine())
+      expect (statuses, saved, turn) is ([200, 200], 1, :earned) | ([200, 404], 0, :write_back(_))
+    })
+  })
+}
