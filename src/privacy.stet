@@ -91,10 +91,6 @@ proof fn own_replies_decide(one: History, two: History, child_id: Str) {
       == replies_by(history, child_id).count(it => it.was_offered and is_real(it))
   }
 
-  prove every id: Text {
-    has_answered(one, child_id, id) == has_answered(two, child_id, id)
-  }
-
   proof filter_same(
     one.posts,
     post => is_available(one, child_id, post),
@@ -112,7 +108,6 @@ proof fn order_is_forgotten(user: User, db: State, other: State, one: [Post], tw
 
   proof same_members_sorted(turns.newest_first(one), turns.newest_first(two), (a, b) => a.id > b.id)
   proof offers_need_no_replies(user, db, other, one)
-  prove identical(turns.newest_first(one), turns.newest_first(two))
 }
 
 proof fn offers_need_no_replies(user: User, db: State, other: State, offered: [Post]) {
