@@ -22,7 +22,7 @@
    or one by someone who has left.
 7. Only a teacher sees the ranking, the diagram, and who asked them to look at a reply.
 8. Only a teacher hides a post or a reply, or shows it again. While it's hidden, only its writer
-   and the teachers can read it.
+   and the teachers can read it, or the teacher's note about it.
 9. Nobody writes in someone else's name, and what's been written is never changed or deleted.
 
 ## Who may do what
@@ -42,6 +42,8 @@
 - A hidden reply counts as never written. It isn't in the ranking or the diagram, and the post that
   it answered can be offered to that child again. If the teacher shows it again, it counts again.
 - Hiding a post takes nothing from those who replied to it, and doesn't give its writer a free post.
+- A hidden post takes no new replies. Each that it has can still be read by its own writer and the
+  teachers, and by the post's author unless it's hidden too.
 - Only replies from a child who is in the class now count as hearing from someone. A teacher's
   don't, and nor do a child's own under their own post.
 - The three posts come from three different classmates where that's possible, and each is that

@@ -10,33 +10,49 @@ Open http://127.0.0.1:8081, and sign in with that username and password. Under *
 `stet prove` checks the proofs, and `stet test --scripts` runs the tests. Those need Node 22.15 or later, Chromium and Python 3.
 
 ## What's proved
-These hold for any history of posts and replies (src/steering.stet and src/promises.stet):
+**Whose turn it is** (src/promises.stet). It's worked out from every saved post and reply, and from the children who are in the class now.
 - A child has to write back exactly when they've posted before, have no reply to spare, and have a classmate's post left to answer. A reply is only to spare if it was to an offered post, isn't hidden, isn't to themselves, and hasn't been used for a post.
 - A hidden reply, or a reply to oneself, makes no difference to whether anyone may post.
-- A child is offered three posts that they can answer, or as many as there are. No classmate is left out for one who has had more replies in 14 days, or as many and a reply from this child, apart from the one post that the child has already opened.
+- A child is offered three different posts that they can answer, or as many as there are, and from different classmates where that's possible. The one that they opened stays on offer while they can answer it. Apart from that one, no classmate is left out for one who has had more replies in 14 days, or as many and a reply from this child.
+- The server sends the child just those posts, and the number of replies that they have left to write.
+- A reply to an offered post is accepted, and leaves one fewer to write. After the last, the child may post.
+- `board.share` refuses a post only while its author has to write back, and `replies.send` refuses a reply only if its post is hidden or doesn't exist. Both save the words that they were sent.
 
-These hold for every mutation, and are also checked on every save (src/rules.stet):
-- No post is saved while its author has to write back, and that's the only reason that `board.share` refuses one.
-- A reply is recorded as being to an offered post exactly when it was.
+**Every mutation** keeps these rules, which are also checked on every save (src/rules.stet):
+- No post is saved while its author has to write back, and no reply is added to a hidden post.
+- A reply is recorded as being to an offered post exactly when it was, and only such a reply clears the post that a child opened.
 - Only a teacher hides something, shows it again, closes a report, or changes the class list.
-- Nobody writes in someone else's name, and no post or reply is edited or deleted.
+- Nobody writes in someone else's name or under another date, and no post or reply is edited or deleted.
+- Every post and reply has its words, and a teacher's note belongs to the writer of something that's hidden (src/invariants.stet). A release checks these two on the saved rows, and won't start if they're false.
 
-Saved words can only be read through src/access.stet. That gives a hidden post, a hidden reply, a teacher's note or a report only to a teacher, or to the child whose it is.
+**Who reads what** (src/access.stet, which is the only way to the saved words):
+- A hidden post, a hidden reply and the note about one are only for their writer and the teachers.
+- Any other reply under a hidden post is only for its writer, that post's author and the teachers.
+- A report is only for the teachers and the child who sent it.
+- It refuses nobody in the class any other post or reply. That the board and the threads list them all is only tested.
 
-The proofs take Stet's store on trust.
+**Who has heard least** (src/connections.stet and src/privacy.stet):
+- The ranking and the diagram are given to teachers, and to nobody else.
+- All that a child's turn tells them about other people's replies is which posts are on offer. It doesn't say which of the three classmates has heard least.
+- The board, the list of classmates, a person's own name and their own reports are the same whoever has written to whom.
+
+### Where the proofs stop
+- They take Stet's store and sign-in on trust, and are about calls that finish. They say nothing of a panic, of how long a call takes, or of a request that's turned away before it reaches the app's code, as one with an empty reply is.
+- A teacher is anyone whose account has that rank, and a child is anyone whom the class list calls one. That the two agree, and that someone who has left is shut out, is only tested.
+- Being offered a post does hint that its author has heard less, and the class can read the replies under each post, so a child could count those by hand.
+- src/privacy.stet doesn't cover a post's thread, the mailbag, what a mutation answers, or a query that's added later. The compiler stops a new export from asking for the history, but it could still read the table of replies.
 
 ## What's only tested
-- That the server builds the history correctly from its tables, and sends the child the offers that it worked out. src/term.tests compares that with a plain model over random terms.
-- That the three posts differ, how ties are broken, and that an opened post stays on offer.
-- That only teachers get the ranking, the diagram and the class list, and that their figures are right.
-- That no count or refusal gives away hidden words, or who reported a reply.
-- Signing in, the mailbag, races, lost replies, crashes, and everything that the page shows.
+- The figures in the ranking and the diagram, which replies a thread lists, how a tie between classmates is broken, and that it's a classmate's newest post that's offered. src/term.tests compares those and the turns with a plain model, over random terms with leavers, opened posts and a teacher who writes too.
+- That a visitor or a child can call only what's listed for them in src/access.tests. That's what keeps the class list to teachers, and strangers out.
+- That no count, order or refusal gives away hidden words, that something hidden exists, who reported a reply, or who got a reply that a child can't read. Those tests play a scene in two worlds, and compare all that an outsider is sent.
+- That no request panics, by a random search that doesn't reach `people.new_code`.
+- Signing in, the mailbag, races, lost replies, crashes, and everything that the page shows. The gate tries only about ten orders of each race, and `stet test src/races.tests src/turns.tests --for 5m` tries thousands.
 - A year's use by 30 children, in test/full_year.py. Working out a turn reads the whole history, which then takes a few milliseconds.
-
-Being offered a post does hint that its author has heard less, and replies can be read by the whole class.
 
 ## The code
 - src/ is the server. Start at steering.stet, which decides whose turn it is, and state.stet, which has the tables.
+- src/promises.stet and src/privacy.stet are only for proofs, and never run.
 - site/src/ is the page, with a file for each screen. share/ has what both sides use.
 - src/busy_class.tests fills a class with sample news, for taking screenshots.
 

@@ -1,21 +1,18 @@
-// Proofs that a child's queries give the same answers whatever is being kept from them. Each
-// compares two States that differ only in a secret. None of this runs.
+// Proofs that a child's queries don't give away who has heard least. Each compares the answers from
+// two States that differ only in who has replied to whom. None of this runs.
 import server/backend { Now, User }
 import ./account
 import ./board
 import ./history { History }
 import ./invariants { is_valid }
 import ./promises {
-  available_posts, has_answered, have_different_ids, is_available, is_real, replies_by,
-  spare_replies,
+  available_posts, have_different_ids, is_available, is_real, replies_by, spare_replies,
 }
 import ./reports
 import ./rows { Post }
 import ./state { State }
 import ./steering { Turn }
 import ./turns
-
-// ## Who has heard least
 
 spec fn differ_only_in_replies(db: State, other: State) -> Bool {
   identical(other, State { ..db, replies: other.replies })
@@ -75,6 +72,8 @@ pub proof fn turn_hides_ranking(user: User, db: State, other: State, now: Now) {
 spec fn offers_in(turn: Turn) -> [Post] {
   if turn is :write_back(offered) { offered } else { [] }
 }
+
+// ## Lemmas for `turn_hides_ranking`
 
 proof fn own_replies_decide(one: History, two: History, child_id: Str) {
   require one.children == two.children and one.posts == two.posts

@@ -15,6 +15,7 @@ pub data Offers { posts: List<ShownPost>, replies_owed: Int, has_hidden_reply: B
 pub type MyTurn = teacher | first_post | earned | nobody_waiting | write_back(Offers)
 
 export query mine(user: User, db: State, now: Now) -> MyTurn {
+  // A child is shown the turn that the mutations hold them to, with none of its offers left out.
   claim succeeds and match db.turn_of(user.id, now) {
     :teacher => result is :teacher
     :first_post => result is :first_post
