@@ -47,7 +47,7 @@ Open http://127.0.0.1:8081, and sign in with that username and password. Under *
 - That a visitor or a child can call only what's listed for them in src/access.tests. That's what keeps the class list to teachers, and strangers out.
 - That no count, order or refusal gives away hidden words, that something hidden exists, who reported a reply, or who got a reply that a child can't read. Those tests play a scene in two worlds, and compare all that an outsider is sent.
 - That no request panics, by a random search that doesn't reach `people.new_code`.
-- Signing in, the mailbag, races, lost replies, crashes, and everything that the page shows. The gate tries only about ten orders of each race, and `stet test src/races.tests src/turns.tests --for 5m` tries thousands.
+- Signing in, the mailbag, races, lost replies, crashes, and everything that the page shows. The gate tries only about ten orders of each race, so after a change run `stet test --for 1m` on src/races.tests and on src/turns.tests, which tries a thousand or more.
 - A year's use by 30 children, in test/full_year.py. Working out a turn reads the whole history, which then takes a few milliseconds.
 
 ## The code
