@@ -119,3 +119,11 @@ test "the server takes the fullest picture, but none that's larger or off the pa
     expect teacher.send(Server.board.page(none, none)).posts.size == 1
   })
 }
+
+test "the Board link leads back to the board" with scenarios, test_tabs {
+  play(() => {
+    tab = enrolled("Mia").open_tab("/mailbag")
+    tab.click("Board")
+    expect tab.is_visible("The class board")
+  })
+}
