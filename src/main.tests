@@ -1,5 +1,5 @@
 // Scenes run the real main on a simulated network, disk and clock.
-import test_tabs { css }
+import test_tabs { BrowserTab, css }
 import server/scenarios
 import ./account { as_teacher, signed_in }
 import ./busy_class { busy_class }
@@ -9,16 +9,43 @@ pub fn play(scene: fn()) {
   scenarios.run(main, settings: ["ADMIN_EMAIL=teacher", "ADMIN_PASSWORD=a-password"], scene)
 }
 
+// Starts from the board, to find a post's screen.
+fn every_address(tab: BrowserTab) -> List<Text> {
+  tab.click(css(".board article:first-child a"))
+  [tab.address(), "/", "/share", "/mailbag", "/account", "/class", "/connections", "/replies"]
+}
+
+// A link whose data doesn't fit its address is drawn without one, and panics when it's pressed.
+test "every link has an address, and each in the bar leads to its own screen"
+    with scenarios, test_tabs {
+  set_time_limit(2m)
+  play(() => {
+    busy_class()
+    for (person, bar_size) in [(signed_in("mia"), 2), (as_teacher(), 5)] {
+      tab = person.open_tab("/")
+      for address in every_address(tab) {
+        tab.visit(address)
+        expect tab.texts(css("a:not([href])")) == []
+      }
+
+      expect tab.count(css(".nav-link")) == bar_size
+      for place in 1..=bar_size {
+        link = css(".nav-link:nth-child({place})")
+        tab.click(link)
+        expect tab.attribute(link, "aria-current") == "page"
+        expect tab.count(css(".nav-link[aria-current]")) == 1 and tab.count(css(".front-gate")) == 0
+      }
+    }
+  })
+}
+
 test "every screen fits a phone and a tablet" with scenarios, test_tabs {
   set_time_limit(2m)
   play(() => {
     busy_class()
     for person in [signed_in("mia"), as_teacher()] {
       tab = person.open_tab("/")
-      tab.click(css(".board article:first-child a"))
-      for address in [
-        tab.address(), "/", "/share", "/mailbag", "/account", "/class", "/connections", "/replies",
-      ] {
+      for address in every_address(tab) {
         tab.visit(address)
         for width in [360, 770, 1024] {
           tab.resize(width, 800)
