@@ -71,11 +71,16 @@ view TeacherLinks() {
   <NavLink section="class" label="Class"><Icon name={icons.users}/></NavLink>
 }
 
-// `children` is its icon, and `count` is how many things are waiting there.
+// `children` is its icon, and `count` is how many things are waiting there. The board has no
+// section, and a hole in an address can't be empty.
 view NavLink(section: Str, label: Str, count: Int = 0, children: view()) {
   live is_current = (router.segments().first() else "") == section
 
-  <a class="nav-link" href="/{section}" aria-current={if @is_current { "page" }}>
+  <a
+    class="nav-link"
+    href={if section.is_empty() { "/" } else { "/{section}" }}
+    aria-current={if @is_current { "page" }}
+  >
     children()
     {label}
     if count > 0 { <span class="count">"{count}"</span> }
