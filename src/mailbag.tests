@@ -1,4 +1,4 @@
-import test_tabs { becomes_true, css }
+import test_tabs { BrowserTab, becomes_true, css }
 import server/scenarios { TestClient, wait }
 import ./account { as_teacher }
 import ./main { play }
@@ -83,5 +83,42 @@ test "a hidden reply leaves its reader's mailbag, and shows in its writer's" wit
     tab.close()
     wait(24h * 15)
     expect not tom.client.open_tab("/mailbag").is_visible("See which one")
+  })
+}
+
+// Gives the text of these elements, on this page of the mailbag and on any older ones.
+fn on_every_page(tab: BrowserTab, selector: Str) -> List<Text> {
+  var found = tab.texts(css(selector))
+  while tab.is_visible("Older letters") {
+    tab.click("Older letters")
+    wait(1s)
+    found.append(tab.texts(css(selector)))
+  }
+
+  found
+}
+
+test "a child who comes back to sixty letters can read them all" with test_tabs {
+  play(() => {
+    (mia, tom) = (poster("Mia"), poster("Tom"))
+    for number in 1..=60 { _ = reply(tom.client, mia.post_id, "{number}") }
+    tab = mia.client.open_tab("/mailbag")
+    wait(1s)
+    expect on_every_page(tab, ".letters .words").size == 60
+  })
+}
+
+test "a child sees the teacher's note about a fourth hidden reply" with test_tabs {
+  play(() => {
+    (teacher, mia, tom) = (as_teacher(), poster("Mia"), poster("Tom"))
+    earned = reply(tom.client, mia.post_id)
+    for _ in 0..3 {
+      teacher.send(Server.hiding.hide(:reply(reply(tom.client, mia.post_id)), ""))
+    }
+
+    teacher.send(Server.hiding.hide(:reply(earned), "Try again."))
+    tab = tom.client.open_tab("/")
+    tab.click("See which one")
+    expect tab.texts(css(".hidden-replies .note")) == ["“Try again.”"]
   })
 }
