@@ -122,3 +122,35 @@ test "a child sees the teacher's note about a fourth hidden reply" with test_tab
     expect tab.texts(css(".hidden-replies .note")) == ["“Try again.”"]
   })
 }
+
+test "a mailbag shows each letter and hidden reply once, and marks just the unread ones as new"
+    with test_tabs {
+  set_time_limit(2m)
+  (read_count, unread_count) = (each(0, 1, 50, 55), each(0, 1, 50, 51, 70))
+  play(() => {
+    (teacher, mia, tom) = (as_teacher(), poster("Mia"), poster("Tom"))
+    var letter_texts = List<Text>(), hidden_texts = List<Text>()
+    for number in 1..=read_count + unread_count {
+      id = reply(tom.client, mia.post_id, "{number}")
+      letter_texts.insert(0, "{number}")
+      if number == read_count { mia.client.send(Server.mailbag.mark_read(id)) }
+      if number % 10 == 0 {
+        for writer in [copy mia.client, copy tom.client] {
+          teacher.send(Server.hiding.hide(:reply(reply(writer, mia.post_id, "Rude {number}")), ""))
+        }
+
+        hidden_texts.insert(0, "Rude {number}")
+      }
+    }
+
+    expect mia.client.send(Server.mailbag.unread_count()) == unread_count
+    tab = mia.client.open_tab("/mailbag")
+    wait(1s)
+    expect tab.texts(css(".hidden-replies .words")) == hidden_texts
+    expect on_every_page(tab, ".reply:has(.badge) .words") == letter_texts[..unread_count]
+    tab.click("Board")
+    tab.visit("/mailbag")
+    expect on_every_page(tab, ".letters .words") == letter_texts
+    expect mia.client.send(Server.mailbag.unread_count()) == 0
+  })
+}
