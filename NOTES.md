@@ -55,5 +55,6 @@
 - The board shows no counts of replies, so nobody's post looks lonely.
 - A child who has never posted can't be offered to anyone. The teacher's ranking points them out.
 - A mailbag has the replies to its owner's posts, and whatever an author adds to a post after the
-  owner has replied to it. It keeps the newest 50, or all the unread ones if there are more.
+  owner has replied to it. It keeps them all, 50 to a page, and opening it counts as reading them.
+  It also lists every reply of its owner's that's hidden.
 - Telling the teacher about a reply doesn't hide it, or a child could take away another's turn.

@@ -16,11 +16,11 @@ pub data Letter {
 }
 
 // The letters up to the id `read_through` have been seen. `hidden` are the person's own replies
-// that a teacher has hidden.
-pub data Mailbag { letters: List<Letter>, read_through: Text, hidden: List<Letter> }
+// that a teacher has hidden. `next` is what to pass as `before` for the following page, if there is
+// one.
+pub data Mailbag { letters: List<Letter>, next: Text?, read_through: Text, hidden: List<Letter> }
 
-const most_letters = 50
-const most_hidden = 3
+const page_size = 50
 
 pub fn show_letter(db: State, user: User, reply: Reply) -> Letter? {
   shown = try show_reply(db, user, reply)
@@ -40,14 +40,14 @@ fn excerpt(text: Str) -> Text {
 }
 
 // Gives the newest first.
-export query open(user: User, db: State) -> Mailbag {
-  (received, read_through) = (received_by(db, user), read_mark(db, user))
-  unread = received.count(reply => reply.id > read_through)
-  hidden = sent_by(db, user).filter(reply => reply.is_hidden)
+export query open(user: User, db: State, before: Text? = none) -> Mailbag {
+  received = received_by(db, user).filter(reply => before is not some(id) or reply.id < id)
+  page = received[max(0, received.size - page_size)..]
   Mailbag {
-    letters: newest_letters(db, user, received, max(unread, most_letters)),
-    read_through,
-    hidden: newest_letters(db, user, hidden, most_hidden),
+    letters: newest_first(db, user, page),
+    next: if page.size < received.size { page.first()?.id } else { none },
+    read_through: read_mark(db, user),
+    hidden: newest_first(db, user, sent_by(db, user).filter(reply => reply.is_hidden)),
   }
 }
 
@@ -90,7 +90,6 @@ fn received_by(db: State, user: User) -> List<Reply> {
   received.sorted_by(reply => reply.id[..])
 }
 
-fn newest_letters(db: State, user: User, replies: [Reply], most: Int) -> List<Letter> {
-  newest = replies[max(0, replies.size - most)..].reversed()
-  newest.filter_map(reply => show_letter(db, user, reply))
+fn newest_first(db: State, user: User, replies: [Reply]) -> List<Letter> {
+  replies.reversed().filter_map(reply => show_letter(db, user, reply))
 }

@@ -6,8 +6,8 @@ import ./layout { Shell }
 import ./reply_actions { ReplyActions }
 import ./reply_card { LetterCard }
 
-view MailbagScreen() at "/mailbag" in Shell {
-  live bag = await Server.mailbag.open()
+view MailbagScreen(before: Text? = none) at "/mailbag" in Shell {
+  live bag = await Server.mailbag.open(before)
   live me = await Server.account.me()
   live newest_id = @bag.letters.first()?.reply.id else ""
 
@@ -39,6 +39,12 @@ view MailbagScreen() at "/mailbag" in Shell {
       </LetterCard>
     }
   </div>
+  <nav class="row" aria-label="Pages">
+    if before is not none { <a href="/mailbag">"Newest letters"</a> }
+    if @bag.next is some(next) {
+      <a href="/mailbag?before={next}" class="button end">"Older letters"</a>
+    }
+  </nav>
   if not @bag.hidden.is_empty() { <HiddenReplies letters={@bag.hidden}/> }
 }
 
