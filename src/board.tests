@@ -1,6 +1,6 @@
-import test_tabs { BrowserTab, css }
+import test_tabs { BrowserTab, css, open_tab }
 import server/scenarios { TestClient, anonymous }
-import ./account { as_teacher, id_of }
+import ./account { as_teacher, id_of, sign_in_by_form }
 import ./main { play }
 import ./people { enrolled }
 
@@ -55,6 +55,26 @@ test "an empty post is explained, and an unsent one outlasts a reload" with scen
     tab.click("Put it on the board")
     tab.visit("/share")
     expect tab.value("Your news") == ""
+  })
+}
+
+// Gets a new code from the teacher and uses it, which leaves the tab at the sign-in form.
+fn reset_password(tab: BrowserTab, id: Str) {
+  tab.visit("/welcome#{as_teacher().send(Server.people.new_code(id))}")
+  tab.type("Choose a password", "a-password")
+  tab.click("Save my password")
+  tab.click("Sign in with it")
+}
+
+test "a child who needs a new password keeps their unsent post" with scenarios, test_tabs {
+  play(() => {
+    (mia_id, tab) = (id_of(enrolled("Mia")), open_tab("/share"))
+    sign_in_by_form(tab, "mia", "a-password")
+    tab.type("Your news", "We have a new foal.")
+    reset_password(tab, mia_id)
+    sign_in_by_form(tab, "mia", "a-password")
+    tab.visit("/share")
+    expect tab.value("Your news") == "We have a new foal."
   })
 }
 
