@@ -1,5 +1,5 @@
 import test_tabs { BrowserTab, css, open_tab }
-import server/scenarios { TestClient, anonymous }
+import server/scenarios { TestClient, anonymous, wait }
 import ./account { as_teacher, id_of, sign_in_by_form }
 import ./main { play }
 import ./people { enrolled }
@@ -75,6 +75,43 @@ test "a child who needs a new password keeps their unsent post" with scenarios, 
     sign_in_by_form(tab, "mia", "a-password")
     tab.visit("/share")
     expect tab.value("Your news") == "We have a new foal."
+  })
+}
+
+type Parting = signs_out | session_runs_out | own_new_code | siblings_new_code
+
+test "however a shared device changes hands, each child finds their own unsent post"
+    with scenarios, test_tabs {
+  (parting, does_sibling_write) = (each(Parting.all), each(false, true))
+  play(() => {
+    (mia_id, tom_id, tab) = (id_of(enrolled("Mia")), id_of(enrolled("Tom")), open_tab("/share"))
+    sign_in_by_form(tab, "mia", "a-password")
+    tab.click("Animals")
+    tab.type("Your news", "We have a new foal.")
+    match parting {
+      :signs_out => tab.click("Sign out")
+      :session_runs_out => {
+        tab.hide()
+        wait(24h * 45)
+        tab.reload()
+        tab.show()
+      }
+      :own_new_code => reset_password(tab, mia_id)
+      :siblings_new_code => reset_password(tab, tom_id)
+    }
+
+    if does_sibling_write {
+      sign_in_by_form(tab, "tom", "a-password")
+      tab.visit("/share")
+      expect tab.value("Your news") == ""
+      tab.type("Your news", "The dam is full.")
+      tab.click("Sign out")
+    }
+
+    sign_in_by_form(tab, "mia", "a-password")
+    tab.visit("/share")
+    expect tab.value("Your news") == "We have a new foal."
+    expect tab.attribute("Animals", "aria-pressed") == "true"
   })
 }
 
