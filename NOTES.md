@@ -51,7 +51,8 @@
 - The three are shown newest first and with no reason, so their order gives no rank away.
 - The offered post that a child opened last stays on offer until they reply to an offered post,
   even if the ranking changes while they write.
-- A post that hasn't been sent is kept on the device, picture and all, until the child signs out.
+- A post that hasn't been sent is kept on the device, picture and all, even through a sign-out. Only
+  its writer is shown it.
 - The board shows no counts of replies, so nobody's post looks lonely.
 - A child who has never posted can't be offered to anyone. The teacher's ranking points them out.
 - A mailbag has the replies to its owner's posts, and whatever an author adds to a post after the

@@ -84,17 +84,17 @@ test "however a shared device changes hands, each child finds their own unsent p
     with scenarios, test_tabs {
   (parting, does_sibling_write) = (each(Parting.all), each(false, true))
   play(() => {
-    (mia_id, tom_id, tab) = (id_of(enrolled("Mia")), id_of(enrolled("Tom")), open_tab("/share"))
+    (mia_id, tom_id) = (id_of(enrolled("Mia")), id_of(enrolled("Tom")))
+    var tab = open_tab("/share")
     sign_in_by_form(tab, "mia", "a-password")
     tab.click("Animals")
     tab.type("Your news", "We have a new foal.")
     match parting {
       :signs_out => tab.click("Sign out")
       :session_runs_out => {
-        tab.hide()
+        tab.close()
         wait(24h * 45)
-        tab.reload()
-        tab.show()
+        tab = open_tab("/share")
       }
       :own_new_code => reset_password(tab, mia_id)
       :siblings_new_code => reset_password(tab, tom_id)
@@ -112,6 +112,20 @@ test "however a shared device changes hands, each child finds their own unsent p
     tab.visit("/share")
     expect tab.value("Your news") == "We have a new foal."
     expect tab.attribute("Animals", "aria-pressed") == "true"
+  })
+}
+
+test "an unsent post from an earlier release is still there, until it's sent"
+    with scenarios, test_tabs {
+  play(() => {
+    tab = enrolled("Mia").open_tab("/")
+    tab.store(:local, "unsent_post", `{"topic":"animals","text":"A foal!","drawing":[]}`)
+    tab.click("Share some news")
+    tab.click("Weather")
+    expect tab.value("Your news") == "A foal!"
+    tab.click("Put it on the board")
+    tab.visit("/share")
+    expect tab.value("Your news") == ""
   })
 }
 

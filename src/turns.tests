@@ -271,6 +271,6 @@ test "a form that appears when a turn comes is cleared once it's sent" with test
     tab.click("Put it on the board")
     expect becomes_true(45s, () => tab.address() == "/")
     expect tab.texts(css(".board .words"))[..2] == ["The dam is full.", "News from Ava"]
-    expect not (tab.stored(:local, "unsent_post") else "").contains("dam")
+    expect tab.stored(:unsent, "unsent_post") is some(kept) and not kept.contains("dam")
   })
 }

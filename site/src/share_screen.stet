@@ -14,7 +14,8 @@ import ./layout { Shell }
 import ./postcard { TopicIcon }
 import ./turn_panel { OfferedPosts }
 
-// A post that isn't on the board yet. It's kept on the device until it's sent or they sign out.
+// A post that isn't on the board yet. It's kept on the device, for its writer's account, until it's
+// sent. Brothers and sisters share a device, so a sign-out doesn't erase it.
 data Unsent { topic: Topic = :home, text: Text = "", drawing: List<Stroke> = [] }
 Unsent is Json
 
@@ -42,7 +43,9 @@ view ShareScreen() at "/share" in Shell {
 }
 
 view PostForm(must_write_back: Bool) {
-  live unsent = storage.slot("unsent_post", Unsent {})
+  // Earlier releases kept it in the default area.
+  live earlier = storage.slot("unsent_post", Unsent {})
+  live unsent = storage.slot("unsent_post", @earlier.value, area: :unsent)
   live topic = @unsent.value.topic
   var wants_to_draw = false
 
