@@ -173,6 +173,28 @@ test "a classmate sees the picture that a child drew, less what they undid"
   })
 }
 
+// Returns a child's tab, with blank paper that's all on the screen.
+fn open_pad() -> BrowserTab {
+  tab = enrolled("Mia").open_tab("/share")
+  tab.resize(1280, 1200)
+  tab.click("Draw a picture too")
+  tab
+}
+
+test "a hand that touches the paper doesn't erase the line that's being drawn"
+    with scenarios, test_tabs {
+  play(() => {
+    (tab, paper) = (open_pad(), css(".paper"))
+    width = tab.bounding_box(paper).width
+    tab.finger_down(paper, 0.1 * width, 0.1 * width)
+    tab.finger_move(paper, 0.5 * width, 0.1 * width)
+    tab.finger_down(paper, 0.9 * width, 0.5 * width, finger: 2)
+    tab.finger_up(finger: 2)
+    tab.finger_up()
+    expect tab.count(css(".paper path[d^='M60,60 '][d$=' 300,60']")) == 1
+  })
+}
+
 test "the server takes the fullest picture, but none that's larger or off the paper"
     with scenarios {
   play(() => {
