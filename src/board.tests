@@ -1,3 +1,4 @@
+import random
 import test_tabs { BrowserTab, css, open_tab }
 import server/scenarios { TestClient, anonymous, wait }
 import ./account { as_teacher, id_of, sign_in_by_form }
@@ -192,6 +193,49 @@ test "a hand that touches the paper doesn't erase the line that's being drawn"
     tab.finger_up(finger: 2)
     tab.finger_up()
     expect tab.count(css(".paper path[d^='M60,60 '][d$=' 300,60']")) == 1
+  })
+}
+
+// Each finger moves along a row of its own, 30 points of the paper at a time.
+test "a picture has just the lines that were drawn, however many fingers overlap"
+    with scenarios, test_tabs {
+  set_time_limit(2m)
+  seed = each(1..=5)
+  play(() => {
+    (tab, paper) = (open_pad(), css(".paper"))
+    scale = tab.bounding_box(paper).width / 600.0
+    var rng = random.new(u64(seed)), lines = List<(Int, Int, Int)>()
+    var reached = [30, 30, 30], started: List<Int?> = [none, none, none]
+    for step in 0..27 {
+      is_ending = step >= 24
+      finger = if is_ending { step - 24 } else { rng.below(3) }
+      row = 90 * (finger + 1)
+      if started[finger] is some(start) and (is_ending or rng.below(3) == 0) {
+        tab.finger_up(finger: finger + 1)
+        lines.push((start, reached[finger], row))
+        started[finger] = none
+      } else if not is_ending {
+        reached[finger] += 30
+        (x, y) = (F64(reached[finger]) * scale, F64(row) * scale)
+        if started[finger] is none {
+          tab.finger_down(paper, x, y, finger: finger + 1)
+          started[finger] = reached[finger]
+        } else {
+          tab.finger_move(paper, x, y, finger: finger + 1)
+        }
+      }
+    }
+
+    tab.right_click(paper)
+    tab.type("Your news", "Look!")
+    tab.click("Put it on the board")
+    drawing = copy as_teacher().send(Server.board.page(none, none)).posts[0].drawing
+    expect drawing.size == lines.size
+    for i, (start, end, row) in lines {
+      points = drawing[i].points
+      expect points.all(point => point.1 == row) and points[0].0 == start
+      expect (points[points.size - 1].0 - end).abs() < 6  // The pad leaves out shorter steps.
+    }
   })
 }
 
