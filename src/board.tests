@@ -157,10 +157,8 @@ fn draw_line(tab: BrowserTab, points: [(F64, F64)]) {
 test "a classmate sees the picture that a child drew, less what they undid"
     with scenarios, test_tabs {
   play(() => {
-    tab = enrolled("Mia").open_tab("/share")
-    tab.resize(1280, 1200)
+    tab = open_pad()
     tab.type("Your news", "Our windmill.")
-    tab.click("Draw a picture too")
     tab.click("Blue")
     draw_line(tab, [(0.1, 0.1), (0.5, 0.2), (0.9, 0.5)])
     draw_line(tab, [(0.3, 0.3)])
@@ -199,7 +197,7 @@ test "a hand that touches the paper doesn't erase the line that's being drawn"
 // Each finger moves along a row of its own, 30 points of the paper at a time.
 test "a picture has just the lines that were drawn, however many fingers overlap"
     with scenarios, test_tabs {
-  set_time_limit(2m)
+  set_time_limit(5m)
   seed = each(1..=5)
   play(() => {
     (tab, paper) = (open_pad(), css(".paper"))

@@ -8,39 +8,40 @@ import ./picture { Picture }
 // A pointer reports more often than a line needs, so smaller steps are left out.
 const shortest_step = 6
 
-// `on.change` is sent the whole drawing when a line is finished or undone.
-pub view DrawingPad(strokes: List<Stroke>, on.change: List<Stroke>) {
+// `on.draw` is sent each line as it's finished.
+pub view DrawingPad(strokes: List<Stroke>, on.draw: Stroke, on.undo) {
   var crayon = Crayon.charcoal
   var is_thick = false
-  var unfinished: Stroke? = none
-  live shown = if @unfinished is some(line) { strokes + [line] } else { strokes }
+  var unfinished = Map<Int, Stroke>()  // by pointer, since several fingers may be down
+  live shown = strokes + @unfinished.values()
   live is_full = point_count(@shown) >= most_points
 
-  fn begin(point: (X, Y)) {
+  fn begin(pointer: Int, point: (X, Y)) {
     if @is_full { return }
-    @unfinished = Stroke { crayon: @crayon, is_thick: @is_thick, points: [point] }
+    @unfinished[pointer] = Stroke { crayon: @crayon, is_thick: @is_thick, points: [point] }
   }
 
-  fn extend(point: (X, Y)) {
-    line = @unfinished else return
+  fn extend(pointer: Int, point: (X, Y)) {
+    line = @unfinished.get(pointer) else return
     if @is_full or is_near(line.points.last() else point, point) { return }
-    @unfinished = Stroke { ..line, points: line.points + [point] }
+    @unfinished[pointer] = Stroke { ..line, points: line.points + [point] }
   }
 
-  fn finish() {
-    line = @unfinished else return
-    on.change(strokes + [line])
-    @unfinished = none
+  fn finish(pointer: Int) {
+    line = @unfinished.swap_remove(pointer) else return
+    on.draw(line)
   }
 
   <div class="pad stack">
     <p>"Your picture " <span class="muted">"(draw with a finger or the mouse)"</span></p>
     <div
       class="paper"
-      on.pointerdown={begin(on_paper(event.x, event.y, event.width))}
-      on.pointermove={extend(on_paper(event.x, event.y, event.width))}
-      on.pointerup={finish()}
-      on.pointercancel={finish()}
+      on.pointerdown={
+        if event.button == 0 { begin(event.id, on_paper(event.x, event.y, event.width)) }
+      }
+      on.pointermove={extend(event.id, on_paper(event.x, event.y, event.width))}
+      on.pointerup={finish(event.id)}
+      on.pointercancel={finish(event.id)}
     >
       <Picture strokes={@shown} label="Your picture"/>
     </div>
@@ -52,11 +53,7 @@ pub view DrawingPad(strokes: List<Stroke>, on.change: List<Stroke>) {
         </button>
         <button type="button" aria-pressed={@is_thick} on.click={@is_thick = true}>"Thick"</button>
       </div>
-      <button
-        type="button"
-        disabled={strokes.is_empty()}
-        on.click={on.change(strokes[..max(0, strokes.size - 1)])}
-      >
+      <button type="button" disabled={strokes.is_empty()} on.click={on.undo()}>
         <Icon name={icons.undo_2}/>
         "Undo"
       </button>

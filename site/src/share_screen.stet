@@ -73,9 +73,10 @@ view PostForm(must_write_back: Bool) {
     if @wants_to_draw or not @unsent.value.drawing.is_empty() {
       <DrawingPad
         strokes={@unsent.value.drawing}
-        on.change={
+        on.draw={@unsent.change(it => it.drawing.push(value))}
+        on.undo={
           @wants_to_draw = true
-          @unsent.change(it => it.drawing = copy value)
+          _ = @unsent.change(it => it.drawing.pop())
         }
       />
     } else {
