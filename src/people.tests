@@ -2,6 +2,7 @@ import test_tabs { css }
 import server/scenarios { TestClient, anonymous }
 import ./account { as_teacher, id_of, signed_in }
 import ./main { play }
+import ./connections
 
 // Returns someone whom the teacher has added, and who has chosen their password and signed in.
 pub fn enrolled(name: Name, station: Station = "", role: Role = :child) -> TestClient {
@@ -31,6 +32,17 @@ test "a new code replaces a child's forgotten password, but never a teacher's" w
     anonymous().send(Server.account.choose_password(code, "a-password"))
     expect id_of(signed_in("mia")) == mia_id
     expect teacher.send(Server.people.new_code(id_of(relief))) fails e and e.kind is :forbidden
+  })
+}
+
+test "a teacher who has lost their welcome code can be given another" with scenarios {
+  play(() => {
+    teacher = as_teacher()
+    lost_code = teacher.send(Server.people.add("Relief", "", "relief", :teacher))
+    code = teacher.send(Server.people.new_code(teacher.send(Server.people.list())[1].id))
+    expect anonymous().send(Server.account.choose_password(lost_code, "a-password")) fails _
+    anonymous().send(Server.account.choose_password(code, "a-password"))
+    expect signed_in("relief").send(Server.connections.ranking()) succeeds
   })
 }
 
