@@ -1,3 +1,4 @@
+import random
 import test_tabs { css }
 import server/scenarios { TestClient, anonymous }
 import ./account { as_teacher, id_of, signed_in }
@@ -70,6 +71,50 @@ test "only someone who has never had a password can be removed" with scenarios {
     _ = teacher.send(Server.people.add("Typo", "", "typo", :child))
     teacher.send(Server.people.remove(teacher.send(Server.people.list())[2].id))
     expect teacher.send(Server.people.list()).map(it => it.username) == ["teacher", "mia"]
+  })
+}
+
+// What should be true of Sam. `code` is the one that works, if any does.
+data Sam { code: Text?, has_password: Bool = false, has_left: Bool = false }
+
+test "whatever is done to an account, it gets a code when it should, and keeps its role"
+    with scenarios {
+  set_time_limit(2m)
+  (role, seed) = (each(Role.all), each(1..=10))
+  play(() => {
+    teacher = as_teacher()
+    var codes = List.filled(1, teacher.send(Server.people.add("Sam", "", "sam", role)))
+    var sam = Sam { code: codes[0] }, rng = random.new(u64(seed))
+    id = copy teacher.send(Server.people.list())[1].id
+    for _ in 0..12 {
+      match rng.below(4) {
+        0 | 1 => if sam.has_left or (sam.has_password and role is :teacher) {
+          expect teacher.send(Server.people.new_code(id)) fails _
+        } else {
+          codes.push(teacher.send(Server.people.new_code(id)))
+          sam = Sam { code: codes.last() }
+        }
+        2 => {
+          sam = Sam { ..sam, has_left: not sam.has_left }
+          if sam.has_left { sam.code = none }
+          teacher.send(Server.people.set_left(id, sam.has_left))
+        }
+        else => {
+          code = codes[max(0, codes.size - 1 - rng.below(2))]
+          call = Server.account.choose_password(code, "a-password")
+          expect (anonymous().send(call) succeeds) == (sam.code == code)
+          if sam.code == code { sam = Sam { code: none, has_password: true } }
+        }
+      }
+
+      if sam.has_password and not sam.has_left {
+        client = signed_in("sam")
+        expect client.send(Server.account.me()).is_teacher == (role is :teacher)
+        expect (client.send(Server.connections.ranking()) succeeds) == (role is :teacher)
+      } else {
+        expect anonymous().send(Server.account.sign_in("sam", "a-password")) fails _
+      }
+    }
   })
 }
 
