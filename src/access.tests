@@ -27,10 +27,20 @@ test "each route keeps children apart" with scenarios {
   ])
 }
 
-// The search doesn't get people.new_code to work, but that edits none of the State's tables.
 test "no request breaks a rule or panics" (seed: request_search.Seed) with scenarios {
   set_time_limit(5m)
-  request_search.run(play, seed, set_up_child)
+  request_search.run(play, seed, set_up_for_search)
+}
+
+// The search only gets a call to work once it has seen one that did.
+fn set_up_for_search(name: Str) -> Customer {
+  teacher = as_teacher()
+  _ = teacher.send(Server.people.add("Spare", "", "spare-{name}", :child))
+  id = copy (teacher.send(Server.people.list()).last() else panic("they were just added")).id
+  _ = teacher.send(Server.people.new_code(id))
+  for has_left in [true, false] { teacher.send(Server.people.set_left(id, has_left)) }
+  teacher.send(Server.people.remove(id))
+  set_up_child(name)
 }
 
 const for_visitors: List<Text> = [

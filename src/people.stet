@@ -105,7 +105,10 @@ export mutation new_code(teacher: Staff, edit db: State, edit tx: Tx, id: Text) 
     members.set_password(edit tx, id, members.no_password(), permission, database)
   }
 
+  // A teacher may only invite someone of a lower rank, so their role is given last, as in `add`.
+  members.set_role(edit tx, id, Role.child.rank(), permission, database)
   (_, code) = password_reset.invite_by_hand(edit tx, member.name, permission, database)
+  members.set_role(edit tx, id, person.role.rank(), permission, database)
   backend.show_once(code)
 }
 
