@@ -1,4 +1,5 @@
 import tasks
+import test_server
 import test_tabs { becomes_true, css }
 import server/scenarios { TestClient, kill, start, wait }
 import ./account { as_teacher, id_of }
@@ -215,6 +216,21 @@ test "a slow writer's reply still earns a post after the ranking has changed" wi
     tab.click("Send")
     expect becomes_true(45s, () => tab.is_visible("You wrote back, so it's your turn!"))
     expect tab.texts(css(".reply strong")) == ["Tom", "Mia"]
+  })
+}
+
+test "a post that's opened as the link drops stays on offer once it's back" with test_tabs {
+  play(() => {
+    (mia, tom, _, _, ivy) =
+      (poster("Mia"), poster("Tom"), poster("Ava"), poster("Zac"), poster("Ivy"))
+    tab = mia.client.open_tab("/")
+    tab.set_network(:lost_request(test_server.every_time))
+    tab.click("Write back to Ivy")
+    wait(2m)
+    tab.set_network(:ok)
+    wait(1m)
+    _ = reply(tom.client, ivy.post_id)
+    expect offered_names(mia).has("Ivy")
   })
 }
 
