@@ -234,6 +234,36 @@ test "a post that's opened as the link drops stays on offer once it's back" with
   })
 }
 
+test "once an outage is over, a reply to the post that was opened last earns a post"
+    with test_tabs {
+  set_time_limit(2m)
+  lost = test_server.every_time
+  fault = each<test_server.NetworkMode>(:lost_request(lost), :lost_reply(lost), :late_request(50s))
+  (outage, changes_mind) = (each(5s, 45s, 3m), each(false, true))
+  play(() => {
+    (mia, tom, _, zac, ivy) =
+      (poster("Mia"), poster("Tom"), poster("Ava"), poster("Zac"), poster("Ivy"))
+    tab = mia.client.open_tab("/")
+    tab.set_network(fault)
+    tab.click("Write back to Ivy")
+    wait(outage)
+    tab.set_network(:ok)
+    wait(20s)
+    if changes_mind {
+      tab.click("Board")
+      tab.click("Write back to Zac")
+    }
+
+    (name, post_id) = if changes_mind { ("Zac", zac.post_id) } else { ("Ivy", ivy.post_id) }
+    tab.type("Write back to {name}", "What a story!")
+    wait(1m)
+    _ = reply(tom.client, post_id)
+    wait(1m)
+    tab.click("Send")
+    expect tab.is_visible("You wrote back, so it's your turn!")
+  })
+}
+
 test "a post that isn't offered says so before the child writes" with test_tabs {
   play(() => {
     (mia, tom, _, _, _) =
