@@ -1,4 +1,5 @@
 // One post, with its replies and a form to write back.
+import calls
 import icons { Icon }
 import ../../src/account
 import ../../src/replies { Thread }
@@ -21,7 +22,17 @@ view PostScreen(id: Text) at "/posts/{id}" in Shell {
   task keep_on_offer {
     run while @is_offered
 
-    await Server.turns.pick(id)
+    // A call gives up in a long outage, and the child may still be writing when that's over. It's
+    // safe to pick the same post twice.
+    loop {
+      await Server.turns.pick(id) catch calls.CallError(e) {
+        if e.kind is not :unreachable | :uncertain { fail e }
+        await sleep(5s)
+        continue
+      }
+
+      return
+    }
   }
 
   <title>"{@post.author.name}'s news"</title>
