@@ -5,6 +5,7 @@ import ./main { play }
 import ./people { enrolled }
 import ./replies { reply }
 import ./turns { poster }
+import ./rows { Name }
 import ./hiding
 
 with scenarios
@@ -103,5 +104,30 @@ test "an arrow's head is at the child who got the reply" with test_tabs {
     (head, seat) =
       (desk.bounding_box(css(".head")), desk.bounding_box(css(".seat:not(.unheard) circle")))
     expect (head.x - seat.x).abs() < seat.width * 1.5 and (head.y - seat.y).abs() < seat.width * 1.5
+  })
+}
+
+// Returns the names that reach past the diagram's edge, in a class with these children.
+fn cut_off_names(names: [Name]) -> List<Text> {
+  teacher = as_teacher()
+  for i, name in names {
+    username = people.Username.of("child{i}") else panic("it's short")
+    _ = teacher.send(Server.people.add(name, "", username, :child))
+  }
+
+  desk = teacher.open_tab("/connections")
+  (frame, shown) = (desk.bounding_box(css(".diagram")), desk.texts(css(".seat .name")))
+  expect shown.size == names.size
+  var cut_off = List<Text>()
+  for i, box in desk.bounding_boxes(css(".seat .name")) {
+    if box.x < frame.x or box.x + box.width > frame.x + frame.width { cut_off.push(shown[i]) }
+  }
+
+  cut_off
+}
+
+test "the diagram has room for a child's whole name" with test_tabs {
+  play(() => {
+    expect cut_off_names(["Ava", "Christopher Williamson", "Kit", "Maximilian Shaw"]) == []
   })
 }
