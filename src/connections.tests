@@ -131,3 +131,11 @@ test "the diagram has room for a child's whole name" with test_tabs {
     expect cut_off_names(["Ava", "Christopher Williamson", "Kit", "Maximilian Shaw"]) == []
   })
 }
+
+test "names of any length fit at every seat of the diagram" with test_tabs {
+  set_time_limit(5m)
+  (class_size, length) = (each(1, 3, 4, 30), each(12, 40))
+  full_name = "Muhammad Wongawol-Hammond MacNamara-Woodman"
+  name = Name.of(full_name.first_bytes(length)) else panic("it has up to 40 letters")
+  play(() => { expect cut_off_names(List.filled(class_size, name)) == [] })
+}
