@@ -10,7 +10,7 @@ type Emphasis = plain | incoming | outgoing | faded
 pub view Diagram(children: List<Standing>, links: List<Link>, chosen_id: Text?, on.choose: Text) {
   live seats = seats_by_id(children)
   live height = (shapes.ring_radius(children.size) + 60.0) * 2.0
-  live width = @height + 150.0
+  live width = max(@height + 150.0, shapes.width_with_names(children.map(it => copy it.name)))
 
   <Zoomable label="Who writes to whom">
     <svg class="diagram" viewBox="{-@width / 2.0} {-@height / 2.0} {@width} {@height}">

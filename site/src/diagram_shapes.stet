@@ -6,6 +6,7 @@ pub data Point { x: F64, y: F64 }
 pub const seat_radius = 22.0
 
 const arrowhead_length = 13.0
+const letter_width = 13.0  // a generous average for a bold name, at the size in diagram.css
 
 // The ring grows with the class, so that seats and names don't overlap.
 pub fn ring_radius(seats: Int) -> F64 { max(190.0, F64(seats) * 11.0) }
@@ -18,6 +19,17 @@ pub fn seat(index: Int, seats: Int) -> Point {
 
 // Where a name goes, just outside the ring.
 pub fn label_point(at: Point) -> Point { step(at, Point { x: 0.0, y: 0.0 }, -seat_radius - 16.0) }
+
+// How wide the diagram has to be for these names, one at each seat, to run outward from the ring.
+pub fn width_with_names(names: [Text]) -> F64 {
+  var reach = 0.0
+  for i, name in names {
+    start = label_point(seat(i, names.size)).x.abs()
+    reach = max(reach, start + letter_width * F64(name.char_count()))
+  }
+
+  reach * 2.0
+}
 
 // Both are SVG paths.
 pub data ArrowShape { curve: Text, head: Text }
