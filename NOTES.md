@@ -7,9 +7,22 @@
 - **What if a reply is hidden after it has earned a post?** The post stays up, but the reply no
   longer pays for it, so the child writes one more reply before their next post. Otherwise an unkind
   reply would earn a post whenever the child was quicker than the teacher.
+- **Should free posts be made up too?** An unkind reply to the last unanswered post lets its writer
+  post freely until it's hidden. Those posts stay up and aren't made up, though the post that it
+  answered is offered again. Making them up would mean saving why each free post was free.
 - **How long is "lately"?** We chose 14 days.
 - **May classmates read each other's replies?** We chose yes, under each post. No child is shown a
-  tally or a rank, but one who opened every post could count the replies.
+  tally or a rank, but one who opened every post could count the replies, and get the teacher's
+  ranking and diagram from them. The alternative is that only a post's author reads its replies.
+- **Who gets the third offer when only two classmates have posts to answer?** We chose the one who
+  is favored, so a child who sees one name twice can guess who has heard less. Offering the newest
+  post instead would hide that, and steer less.
+- **Should every reply count as hearing from someone?** We chose yes, and there's no limit on
+  replies. So one child who sends a classmate a few replies of "." can keep them off the others'
+  offers for 14 days, unless the teacher hides each. The alternative is to count writers. Such a
+  reply earns a post too, as does one that only looks blank, such as a braille space.
+- **Should signing out erase an unsent post?** We chose no, since brothers and sisters share a
+  device. Someone who looked in the browser's storage could read it.
 
 ## Rules that must always hold
 1. Only the class gets in. Nobody joins unless a teacher adds them.
@@ -42,8 +55,9 @@
 - A hidden reply counts as never written. It isn't in the ranking or the diagram, and the post that
   it answered can be offered to that child again. If the teacher shows it again, it counts again.
 - Hiding a post takes nothing from those who replied to it, and doesn't give its writer a free post.
-- A hidden post takes no new replies. Each that it has can still be read by its own writer and the
-  teachers, and by the post's author unless it's hidden too.
+- A hidden post takes no new replies. Each that it has can still be read by the teachers, and by the
+  post's author unless it's hidden too. Its writer isn't barred from it, but has no screen that
+  shows it unless it's hidden too.
 - Only replies from a child who is in the class now count as hearing from someone. A teacher's
   don't, and nor do a child's own under their own post.
 - The three posts come from three different classmates where that's possible, and each is that
@@ -52,10 +66,13 @@
 - The offered post that a child opened last stays on offer until they reply to an offered post,
   even if the ranking changes while they write.
 - A post that hasn't been sent is kept on the device, picture and all, even through a sign-out. Only
-  its writer is shown it.
+  its writer is shown it. If the page is reloaded while it's being sent, it stays in the form even if
+  it reached the board.
 - The board shows no counts of replies, so nobody's post looks lonely.
 - A child who has never posted can't be offered to anyone. The teacher's ranking points them out.
 - A mailbag has the replies to its owner's posts, and whatever an author adds to a post after the
   owner has replied to it. It keeps them all, 50 to a page, and opening it counts as reading them.
   It also lists every reply of its owner's that's hidden.
+- A reply that's shown again goes back to its place in the mailbag. It's only marked as new if no
+  later letter has been read.
 - Telling the teacher about a reply doesn't hide it, or a child could take away another's turn.

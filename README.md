@@ -12,7 +12,7 @@ Open http://127.0.0.1:8081, and sign in with that username and password. Under *
 ## What's proved
 **Whose turn it is** (src/promises.stet). It's worked out from every saved post and reply, and from the children who are in the class now.
 - A child has to write back exactly when they've posted before, have no reply to spare, and have a classmate's post left to answer. A reply is only to spare if it was to an offered post, isn't hidden, isn't to themselves, and hasn't been used for a post.
-- A hidden reply, or a reply to oneself, makes no difference to whether anyone may post.
+- A reply to oneself makes no difference to whether anyone may post, and nor does a reply once it's hidden.
 - A child is offered three different posts that they can answer, or as many as there are, and from different classmates where that's possible. The one that they opened stays on offer while they can answer it. Apart from that one, no classmate is left out for one who has had more replies in 14 days, or as many and a reply from this child.
 - The server sends the child just those posts, and the number of replies that they have left to write.
 - A reply to an offered post is accepted, and leaves one fewer to write. After the last, the child may post.
@@ -33,21 +33,22 @@ Open http://127.0.0.1:8081, and sign in with that username and password. Under *
 
 **Who has heard least** (src/connections.stet and src/privacy.stet):
 - The ranking and the diagram are given to teachers, and to nobody else.
-- All that a child's turn tells them about other people's replies is which posts are on offer. It doesn't say which of the three classmates has heard least.
+- All that a child's turn tells them about other people's replies is which posts are on offer. Their order gives nothing more away.
 - The board, the list of classmates, a person's own name and their own reports are the same whoever has written to whom.
 
 ### Where the proofs stop
 - They take Stet's store and sign-in on trust, and are about calls that finish. They say nothing of a panic, of how long a call takes, or of a request that's turned away before it reaches the app's code, as one with an empty reply is.
 - A teacher is anyone whose account has that rank, and a child is anyone whom the class list calls one. That the two agree, and that someone who has left is shut out, is only tested.
-- Being offered a post does hint that its author has heard less, and the class can read the replies under each post, so a child could count those by hand.
+- Being offered a post does hint that its author has heard less. If only two classmates have posts to answer, the one who is favored may be offered twice. The class can also read the replies under each post, so a child could count those by hand.
+- Until a reply is hidden, it counts. So it can let its writer post in the meantime, and those posts stay up.
 - src/privacy.stet doesn't cover a post's thread, the mailbag, what a mutation answers, or a query that's added later. The compiler stops a new export from asking for the history, but it could still read the table of replies.
 
 ## What's only tested
 - The figures in the ranking and the diagram, which replies a thread lists, how a tie between classmates is broken, and that it's a classmate's newest post that's offered. src/term.tests compares those and the turns with a plain model, over random terms with leavers, opened posts and a teacher who writes too.
 - That a visitor or a child can call only what's listed for them in src/access.tests. That's what keeps the class list to teachers, and strangers out.
 - That no count, order or refusal gives away hidden words, that something hidden exists, who reported a reply, or who got a reply that a child can't read. Those tests play a scene in two worlds, and compare all that an outsider is sent.
-- That no request panics, by a random search that doesn't reach `people.new_code`.
-- Signing in, the mailbag, races, lost replies, crashes, and everything that the page shows. The gate tries only about ten orders of each race, so after a change run `stet test --for 1m` on src/races.tests and on src/turns.tests, which tries a thousand or more.
+- That no request panics, by a random search.
+- Signing in, welcome codes, the mailbag, races, lost replies, crashes, and everything that the page does, such as telling the server which post a child opened. The gate tries only about ten orders of each race, so after a change run `stet test --for 1m` on src/races.tests and on src/turns.tests, which tries a thousand or more.
 - A year's use by 30 children, in test/full_year.py. Working out a turn reads the whole history, which then takes a few milliseconds.
 
 ## The code
