@@ -1,28 +1,7 @@
 # Notes
 
 ## Open questions about the spec
-- **Unanswered by whom?** We read "unanswered" as "this child hasn't answered it". A post that
-  others have replied to can still be offered. If it meant "nobody has answered it", children would
-  post freely much more often.
-- **What if a reply is hidden after it has earned a post?** The post stays up, but the reply no
-  longer pays for it, so the child writes one more reply before their next post. Otherwise an unkind
-  reply would earn a post whenever the child was quicker than the teacher.
-- **Should free posts be made up too?** An unkind reply to the last unanswered post lets its writer
-  post freely until it's hidden. Those posts stay up and aren't made up, though the post that it
-  answered is offered again. Making them up would mean saving why each free post was free.
-- **How long is "lately"?** We chose 14 days.
-- **May classmates read each other's replies?** We chose yes, under each post. No child is shown a
-  tally or a rank, but one who opened every post could count the replies, and get the teacher's
-  ranking and diagram from them. The alternative is that only a post's author reads its replies.
-- **Who gets the third offer when only two classmates have posts to answer?** We chose the one who
-  is favored, so a child who sees one name twice can guess who has heard less. Offering the newest
-  post instead would hide that, and steer less.
-- **Should every reply count as hearing from someone?** We chose yes, and there's no limit on
-  replies. So one child who sends a classmate a few replies of "." can keep them off the others'
-  offers for 14 days, unless the teacher hides each. The alternative is to count writers. Such a
-  reply earns a post too, as does one that only looks blank, such as a braille space.
-- **Should signing out erase an unsent post?** We chose no, since brothers and sisters share a
-  device. Someone who looked in the browser's storage could read it.
+There are none.
 
 ## Rules that must always hold
 1. Only the class gets in. Nobody joins unless a teacher adds them.
@@ -37,6 +16,10 @@
 8. Only a teacher hides a post or a reply, or shows it again. While it's hidden, only its writer
    and the teachers can read it, or the teacher's note about it.
 9. Nobody writes in someone else's name, and what's been written is never changed or deleted.
+10. A reply to a child's post is read only by its writer, that child and the teachers. Apart from
+    which posts are offered, the app tells a child nothing of the replies between two other children,
+    not even that there are any.
+11. One child's replies to one post never count for more than one.
 
 ## Who may do what
 | | Visitor | Child | Teacher |
@@ -44,16 +27,28 @@
 | Sign in, or choose a password with a welcome code | yes | yes | yes |
 | Read the board, and reply to any post on it | | yes | yes |
 | Post | | by rules 2 to 4 | always |
-| Ask the teacher to look at a reply | | yes | no need |
+| Read a reply to a child's post | | if they wrote the reply or the post | yes |
+| Read what a child adds under their own post, and the replies under a teacher's | | yes | yes |
+| Ask the teacher to look at a reply | | if they can read it | no need |
 | Hide posts and replies, and read hidden ones | | | yes |
 | See the ranking and the diagram | | | yes |
 | Add people, rename them, give out codes, and mark them as having left | | | yes |
 
 ## Other rules that people will notice
+- "Unanswered" means by this child, so a post that others have replied to can still be offered.
+- "Lately" is the last 14 days.
+- All of one child's replies to one post count as one, and count as lately if any that isn't hidden
+  is under 14 days old. That goes for the offers, the ranking and the diagram. Each is still
+  delivered, and "Last heard" and ties go by the latest.
+- A teacher's reply to a child's post is as private as a classmate's. The reply form says who will
+  read what's sent.
+- A reply of "." is a reply, and the teacher may hide it.
 - Replies can't be saved up. Posts are offered only while a child owes a reply, and a reply to any
   other post is welcome but earns nothing.
 - A hidden reply counts as never written. It isn't in the ranking or the diagram, and the post that
   it answered can be offered to that child again. If the teacher shows it again, it counts again.
+- If a reply is hidden after it has earned a post, the post stays up, and the child makes it up with
+  one more reply. A post that was free when it was posted isn't made up.
 - Hiding a post takes nothing from those who replied to it, and doesn't give its writer a free post.
 - A hidden post takes no new replies. Each that it has can still be read by the teachers, and by the
   post's author unless it's hidden too. Its writer isn't barred from it, but has no screen that
@@ -62,6 +57,7 @@
   don't, and nor do a child's own under their own post.
 - The three posts come from three different classmates where that's possible, and each is that
   classmate's newest unanswered one. In a tie, whoever has gone longest without a reply goes first.
+- With only two classmates to answer, the favored one may be offered twice.
 - The three are shown newest first and with no reason, so their order gives no rank away.
 - The offered post that a child opened last stays on offer until they reply to an offered post,
   even if the ranking changes while they write.
