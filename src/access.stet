@@ -5,7 +5,7 @@ import server/backend { Staff, User }
 import server/private_rows
 import server/private_rows { Private }
 import ./roles
-import ./rows { News, Note, Post, ReplyText, Report }
+import ./rows { News, Note, Post, Reply, ReplyText, Report }
 import ./state { State }
 
 fn is_writer_or_teacher(user: User, writer_id: Str) -> Bool {
@@ -20,11 +20,17 @@ pub spec fn may_read_post(db: State, user: User, id: Str) -> Bool {
     and (not post.is_hidden or is_writer_or_teacher(user, post.author_id))
 }
 
-// The class can read a reply unless it's hidden, or its post is.
+// A reply is a letter to the post's author. The class reads only what an author adds under their
+// own post, and the replies under a teacher's, unless the reply or its post is hidden.
 pub spec fn may_read_reply(db: State, user: User, id: Str) -> Bool {
   db.replies.row(id) is some(reply)
     and (is_writer_or_teacher(user, reply.from_id)
-      or (not reply.is_hidden and may_read_post(db, user, reply.post_id)))
+      or (not reply.is_hidden
+        and may_read_post(db, user, reply.post_id)
+        and db.posts.row(reply.post_id) is some(post)
+        and (user.id == post.author_id
+          or reply.from_id == post.author_id
+          or db.people.row(post.author_id)?.role == :teacher)))
 }
 
 // The words in a private row, if there's one.
@@ -73,11 +79,19 @@ pub fn reply_text(db: State, user: User, reply_id: Str) -> ReplyText? {
     == if may_read_reply(db, user, reply_id) { inside(db.reply_texts.row(reply_id)) } else { none }
 
   reply = try db.replies.get(reply_id)
-  is_on_show =
-    not reply.is_hidden and db.posts.get(reply.post_id) is some(post) and may_open(user, post)
-  if not is_on_show and not is_writer_or_teacher(user, reply.from_id) { return none }
+  if not is_writer_or_teacher(user, reply.from_id) and not is_shown_to(db, user, reply) {
+    return none
+  }
+
   stored = try db.reply_texts.get(reply_id)
   stored.read(private_rows.read_as(stored.owner))
+}
+
+fn is_shown_to(db: State, user: User, reply: Reply) -> Bool {
+  post = db.posts.get(reply.post_id) else return false
+  if reply.is_hidden or not may_open(user, post) { return false }
+  is_for_class = reply.from_id == post.author_id or db.people.get(post.author_id)?.role == :teacher
+  is_for_class or user.id == post.author_id
 }
 
 // What the teacher said to the writer of a hidden post or reply.

@@ -174,19 +174,36 @@ test "no classmate can tell that a child has reported a reply" with scenarios {
   })
 }
 
+// Ava has written to Mia too, and Mia's answer comes to her mailbag after the secret.
+test "no classmate can tell that a child has had a reply from someone else" with scenarios {
+  set_time_limit(5m)
+  is_from_teacher = each(false, true)
+  two_worlds.run(play, worlds => {
+    (mia, tom, ava) = (poster("Mia"), enrolled("Tom"), enrolled("Ava"))
+    writer = if is_from_teacher { as_teacher() } else { tom }
+    _ = reply(ava, mia.post_id)
+    _ = worlds.secretly(
+      owner: mia.client,
+      outsiders: [ava, anonymous()],
+      () => writer.post_call(Server.replies.send(mia.post_id, "Lucky you!")),
+    )
+    _ = reply(mia.client, mia.post_id, "Thanks, everyone!")
+  })
+}
+
 // Mia is offered Tom, Ava and Zac in both worlds. A secret reply takes Tom from having heard least
-// to having heard last. It's under a post that's then hidden, since the class can read any other.
+// to having heard last.
 test "no child can tell who has heard least, or from whom" with scenarios {
   set_time_limit(5m)
-  is_about_diagram = each(false, true)
+  (is_about_diagram, is_then_hidden) = (each(false, true), each(false, true))
   two_worlds.run(play, worlds => {
     (teacher, tom, kit, ivy) = (as_teacher(), poster("Tom"), enrolled("Kit"), enrolled("Ivy"))
-    later_hidden = post(tom.client)
+    second_post = post(tom.client)
     (ava, zac, mia) = (poster("Ava"), poster("Zac"), poster("Mia"))
     for classmate in [ava, zac] { _ = reply(kit, classmate.post_id) }
     wait(1h)
 
-    (outsiders, call) = ([copy mia.client, anonymous()], Server.replies.send(later_hidden, "Hi"))
+    (outsiders, call) = ([copy mia.client, anonymous()], Server.replies.send(second_post, "Hi"))
     _ = if is_about_diagram {
       worlds.secretly_either(
         owner: teacher,
@@ -198,7 +215,7 @@ test "no child can tell who has heard least, or from whom" with scenarios {
       worlds.secretly(owner: teacher, outsiders: outsiders, () => kit.post_call(call))
     }
 
-    teacher.send(Server.hiding.hide(:post(later_hidden), ""))
+    if is_then_hidden { teacher.send(Server.hiding.hide(:post(second_post), "")) }
     expect mia.client.send(Server.turns.mine()) is :write_back(offers) and offers.posts.size == 3
   })
 }

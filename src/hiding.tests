@@ -1,15 +1,11 @@
 import test_tabs { becomes_true, css, wait }
-import server/scenarios { TestClient }
+import server/scenarios
 import ./account { as_teacher }
 import ./board { post }
 import ./main { play }
 import ./people { enrolled }
-import ./replies { reply }
+import ./replies { reply, texts_under }
 import ./mailbag
-
-fn texts_under(reader: TestClient, post_id: Str) -> List<Text> {
-  reader.send(Server.replies.thread(post_id)).replies.map(it => copy it.text)
-}
 
 test "a child can't hide anything, or show it again" with scenarios {
   play(() => {

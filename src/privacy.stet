@@ -1,6 +1,8 @@
-// Proofs that a child's queries don't give away who has heard least. Each compares the answers from
-// two States that differ only in who has replied to whom. None of this runs.
+// Proofs that a child's queries don't give away other children's replies, or who has heard least.
+// Most compare the answers from two States that differ only in who has replied to whom. None of
+// this runs.
 import server/backend { Now, User }
+import ./access
 import ./account
 import ./board
 import ./history { History }
@@ -9,6 +11,7 @@ import ./promises {
   available_posts, have_different_ids, is_available, is_real, replies_by, spare_replies,
 }
 import ./reports
+import ./roles { Role }
 import ./rows { Post }
 import ./state { State }
 import ./steering { Turn }
@@ -16,6 +19,19 @@ import ./turns
 
 spec fn differ_only_in_replies(db: State, other: State) -> Bool {
   identical(other, State { ..db, replies: other.replies })
+}
+
+// A child can't read what one classmate wrote to another, whatever is hidden and whoever has left.
+pub proof fn letters_stay_private(user: User, db: State, reply_id: Text) {
+  require user.role < Role.teacher.rank()
+  claim if db.replies.row(reply_id) is some(reply)
+      and db.posts.row(reply.post_id) is some(post)
+      and db.people.row(post.author_id)?.role == :child
+      and reply.from_id != post.author_id
+      and user.id != reply.from_id
+      and user.id != post.author_id {
+    access.reply_text(db, user, reply_id) is none
+  }
 }
 
 // The board and the list of classmates, and their order, have nothing to do with who wrote to whom.
@@ -40,10 +56,25 @@ pub proof fn board_hides_ranking(
   claim if account.me(user, db) returns one and account.me(user, other) returns two {
     identical(one, two)
   }
+}
+
+// A child's list of their own reports says nothing of the replies that they can't read.
+pub proof fn reports_hide_ranking(user: User, db: State, other: State) {
+  require differ_only_in_replies(db, other)
+  require every id: Text {
+    access.may_read_reply(db, user, id) == access.may_read_reply(other, user, id)
+  }
 
   claim if reports.mine(user, db) returns one and reports.mine(user, other) returns two {
     identical(one, two)
   }
+
+  prove reports.visible_to(db, user) == reports.visible_to(other, user)
+  proof filter_same(
+    reports.visible_to(db, user),
+    report => reports.is_listed_for(db, user, report),
+    report => reports.is_listed_for(other, user, report),
+  )
 }
 
 // A child learns which posts they're offered, and nothing else about other people's replies. So

@@ -36,6 +36,10 @@ pub fn show_reply(db: State, user: User, reply: Reply) -> ShownReply? {
 }
 
 export query thread(user: User, db: State, post_id: Text) -> Thread {
+  claim if succeeds {
+    every shown in result.replies { access.may_read_reply(db, user, shown.id) }
+  }
+
   post = access.post_to_read(db, user, post_id)
   replies = db.replies.all_with_key(it => it.post, post_id).values()
   Thread {

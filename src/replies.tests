@@ -1,13 +1,21 @@
 import test_tabs { becomes_true, css }
 import server/scenarios { TestClient }
+import ./account { as_teacher, id_of }
 import ./board { post }
 import ./main { play }
 import ./people { enrolled }
+import ./roles { Role }
+import ./mailbag
+import ./reports
 
 // Sends a reply, and returns its id.
 pub fn reply(writer: TestClient, post_id: Str, text: ReplyText = "Good on you!") -> Text {
   writer.send(Server.replies.send(post_id, text))
   copy (writer.send(Server.replies.thread(post_id)).replies.last() else panic("it was saved")).id
+}
+
+pub fn texts_under(reader: TestClient, post_id: Str) -> List<Text> {
+  reader.send(Server.replies.thread(post_id)).replies.map(it => copy it.text)
 }
 
 test "a reply to a post that doesn't exist is refused" with scenarios {
@@ -35,5 +43,73 @@ test "replies show under their own post, in order, as they arrive" with scenario
     expect becomes_true(5s, () => tab.count(css(".reply")) == 2)
     expect tab.texts(css(".reply .words")) == ["Lucky you! At our place", "Thanks!"]
     expect tab.texts(css(".reply strong")) == ["Tom", "Mia"]
+  })
+}
+
+test "a reply to a child's post is only for its writer, that child and the teachers"
+    with scenarios {
+  play(() => {
+    (teacher, mia, tom, zac, ava) =
+      (as_teacher(), enrolled("Mia"), enrolled("Tom"), enrolled("Zac"), enrolled("Ava"))
+    rain = post(mia)
+    before = ava.post_call(Server.replies.thread(rain)).body
+    toms = reply(tom, rain, "From Tom")
+    _ = (reply(zac, rain, "From Zac"), reply(teacher, rain, "From the teacher"))
+    for reader in [copy mia, copy teacher] {
+      expect texts_under(reader, rain) == ["From Tom", "From Zac", "From the teacher"]
+    }
+
+    expect texts_under(tom, rain) == ["From Tom"]
+    expect ava.post_call(Server.replies.thread(rain)).body == before
+
+    refusals = [copy toms, "nothing"].map(id => ava.post_call(Server.reports.send(id)))
+    expect refusals.map(it => it.status()) == [404, 404] and refusals[0].body == refusals[1].body
+    expect mia.send(Server.reports.send(toms)) succeeds
+  })
+}
+
+test "the class reads what a child adds under their own post, and the replies to a teacher"
+    with scenarios {
+  play(() => {
+    (teacher, mia, tom, ava) = (as_teacher(), enrolled("Mia"), enrolled("Tom"), enrolled("Ava"))
+    rain = post(mia)
+    _ = (reply(tom, rain, "Lucky you!"), reply(mia, rain, "Thanks, everyone!"))
+    expect texts_under(tom, rain) == ["Lucky you!", "Thanks, everyone!"]
+    expect texts_under(ava, rain) == ["Thanks, everyone!"]
+    expect tom.send(Server.mailbag.open()).letters.map(it => copy it.reply.text)
+      == ["Thanks, everyone!"]
+    expect ava.send(Server.mailbag.open()).letters.is_empty()
+
+    notice = post(teacher)
+    _ = reply(tom, notice, "I'll be there.")
+    expect texts_under(ava, notice) == ["I'll be there."]
+  })
+}
+
+test "who reads a reply doesn't change when the post's author leaves" with scenarios {
+  role = each(Role.all)
+  play(() => {
+    (sam, tom, ava) = (enrolled("Sam", role: role), enrolled("Tom"), enrolled("Ava"))
+    news = post(sam)
+    _ = reply(tom, news)
+    as_teacher().send(Server.people.set_left(id_of(sam), true))
+    expect texts_under(ava, news).size == if role is :teacher { 1 } else { 0 }
+  })
+}
+
+test "the reply form says who will read what's sent" with scenarios, test_tabs {
+  play(() => {
+    (teacher, mia, tom) = (as_teacher(), enrolled("Mia"), enrolled("Tom"))
+    (rain, notice) = (post(mia), post(teacher))
+    for (writer, post_id, readers) in [
+      (copy tom, copy rain, "Only Mia and the teachers"),
+      (copy teacher, copy rain, "Only Mia and the teachers"),
+      (copy mia, copy rain, "The whole class"),
+      (copy tom, copy notice, "The whole class"),
+      (copy teacher, copy notice, "The whole class"),
+    ] {
+      tab = writer.open_tab("/posts/{post_id}")
+      expect tab.texts(css("form #readers")) == ["{readers} will read what you send."]
+    }
   })
 }

@@ -13,14 +13,21 @@ pub fn visible_to(db: State, user: User) -> List<Report> {
 
 // The ids of the replies that the user has reported, and that a teacher has yet to look at.
 export query mine(user: User, db: State) -> List<Text> {
-  claim succeeds
+  claim succeeds and every id in result { access.may_read_reply(db, user, id) }
 
-  own = visible_to(db, user).filter(report => report.child_id == user.id)
+  own = visible_to(db, user).filter(report => is_listed_for(db, user, report))
   own.map(report => copy report.reply_id)
+}
+
+// A report of a reply that they can no longer read would tell them that the reply exists.
+pub fn is_listed_for(db: State, user: User, report: Report) -> Bool {
+  report.child_id == user.id and access.reply_text(db, user, report.reply_id) is not none
 }
 
 // This doesn't hide the reply, or any child could take away another's turn.
 export mutation send(user: User, edit db: State, edit tx: Tx, reply_id: Text) {
+  claim if succeeds { access.may_read_reply(old db, user, reply_id) }
+
   if access.reply_text(db, user, reply_id) is none {
     fail calls.not_found("That reply has gone. Your teacher may have hidden it already.")
   }

@@ -11,15 +11,29 @@ with scenarios
 test "a report changes nothing until a teacher acts, and is counted once for each child" {
   play(() => {
     (teacher, mia, tom, ava) = (as_teacher(), poster("Mia"), poster("Tom"), poster("Ava"))
-    id = reply(tom.client, mia.post_id)
+    (letter, id) = (reply(tom.client, mia.post_id), reply(tom.client, tom.post_id))
+    mia.client.send(Server.reports.send(letter))
     for child in [copy mia, copy mia, copy ava] { child.client.send(Server.reports.send(id)) }
     expect tom.client.send(Server.turns.mine()) is :earned
     expect tom.client.send(Server.review.dismiss(id)) fails e and e.kind is :forbidden
-    expect teacher.send(Server.review.reported()).map(it => copy it.reported_by) == [["Mia", "Ava"]]
+    expect teacher.send(Server.review.reported()).map(it => copy it.reported_by)
+      == [["Mia"], ["Mia", "Ava"]]
 
-    teacher.send(Server.hiding.hide(:reply(id), ""))
+    for reported in [letter, copy id] { teacher.send(Server.hiding.hide(:reply(reported), "")) }
     expect teacher.send(Server.review.reported()).is_empty()
     expect ava.client.send(Server.reports.send(id)) fails e and e.kind is :not_found
+  })
+}
+
+test "a child isn't told of a reply that they reported and can no longer read" {
+  play(() => {
+    (teacher, mia, ava) = (as_teacher(), poster("Mia"), poster("Ava"))
+    id = reply(mia.client, mia.post_id)
+    ava.client.send(Server.reports.send(id))
+    expect ava.client.send(Server.reports.mine()) == [copy id]
+    teacher.send(Server.hiding.hide(:post(mia.post_id), ""))
+    expect ava.client.send(Server.reports.mine()) == []
+    expect teacher.send(Server.review.reported()).size == 1
   })
 }
 

@@ -73,6 +73,12 @@ fn Diary.may_post(self, person: Int) -> Bool {
     or @unanswered(person).is_empty()
 }
 
+// This is for someone who can open the post.
+fn Diary.may_read(self, person: Int, sent: Sent) -> Bool {
+  if person == sent.from or person == teacher { return true }
+  not sent.is_hidden and [person, sent.from, teacher].has(@reader(sent))
+}
+
 // The lowest is favored.
 fn Diary.need(self, child: Int, classmate: Int) -> (Int, Bool, Text) {
   has_written = @heard(classmate, is_all_time: true).any(it => it.from == child)
@@ -146,9 +152,7 @@ fn check_thread(diary: Diary, person: Int, roll: Int) {
     return
   }
 
-  readable = diary.sent.filter(
-    it => it.post == at and (not it.is_hidden or person == it.from or person == teacher)
-  )
+  readable = diary.sent.filter(it => it.post == at and diary.may_read(person, it))
   expect client.send(Server.replies.thread(post.id)).replies.map(it => copy it.id)
     == readable.map(it => copy it.id)
 }

@@ -6,7 +6,7 @@ import ./account { as_teacher, id_of }
 import ./board { post }
 import ./main { play }
 import ./people { enrolled }
-import ./replies { reply }
+import ./replies { reply, texts_under }
 import ./rows { Name }
 import ./hiding
 
@@ -215,7 +215,8 @@ test "a slow writer's reply still earns a post after the ranking has changed" wi
     tab.set_network(each(:ok, :lost_reply(1), :lost_request(1)))
     tab.click("Send")
     expect becomes_true(45s, () => tab.is_visible("You wrote back, so it's your turn!"))
-    expect tab.texts(css(".reply strong")) == ["Tom", "Mia"]
+    expect tab.texts(css(".reply strong")) == ["Mia"]
+    expect texts_under(ivy.client, ivy.post_id) == ["Good on you!", "What a story!"]
   })
 }
 

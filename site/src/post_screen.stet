@@ -105,8 +105,20 @@ view ReplyForm(thread: Thread) {
       } else {
         "Write back to {thread.post.author.name}"
       }
-      <textarea id="reply-text" name="text" value={edit @text}></textarea>
+      <textarea
+        id="reply-text"
+        name="text"
+        aria-describedby="readers"
+        value={edit @text}
+      ></textarea>
     </label>
+    <p id="readers" class="muted">
+      if thread.is_mine or thread.post.author.is_teacher {
+        "The whole class will read what you send."
+      } else {
+        "Only {thread.post.author.name} and the teachers will read what you send."
+      }
+    </p>
     <div class="row">
       if not thread.is_mine {
         for starter in sentence_starters {
