@@ -3,8 +3,9 @@ import fields
 import server/backend { Now, Staff }
 import ./access
 import ./account { face_of }
-import ./history { counts, History }
+import ./history { counts, History, tally }
 import ./roles { Role }
+import ./rows { Reply }
 import ./state { State }
 
 // `heard` and `sent` count replies lately, and `heard_from` the classmates that they came from.
@@ -37,7 +38,7 @@ export query ranking(staff: Staff, db: State, now: Now) -> List<Standing> {
 
 fn standing(history: History, id: Str, name: Str) -> Standing {
   recent = history.heard_by(id).filter(reply => history.is_recent(reply))
-  sent = history.replies.count(reply => {
+  sent = history.replies.filter(reply => {
     reply.from_id == id
       and counts(reply)
       and history.is_recent(reply)
@@ -50,7 +51,7 @@ fn standing(history: History, id: Str, name: Str) -> Standing {
     name,
     heard: history.heard_lately(id),
     heard_from: Set.of(recent.map(reply => copy reply.from_id)).size,
-    sent,
+    sent: tally(sent),
     last_heard_at: history.last_heard_at(id),
     has_post: history.posts.any(post => post.author_id == id and not post.is_hidden),
   }
@@ -65,19 +66,19 @@ export query links(staff: Staff, db: State, now: Now, is_all_time: Bool) -> List
 
   access.check_teacher(staff)
   history = db.history(now)
-  var tallies = Map<(Text, Text), Int>()
+  var by_pair = Map<(Text, Text), List<Reply>>()
   for reply in history.children.flat_map(id => history.heard_by(id)) {
     if is_all_time or history.is_recent(reply) {
-      tallies.get_or_insert((copy reply.from_id, copy reply.to_id), 0) += 1
+      by_pair.get_or_insert((copy reply.from_id, copy reply.to_id), []).push(reply)
     }
   }
 
-  found = tallies.map(((from_id, to_id), replies) => Link {
+  found = by_pair.map(((from_id, to_id), replies) => Link {
     from_id,
     from_name: face_of(db, from_id).name,
     to_id,
     to_name: face_of(db, to_id).name,
-    replies,
+    replies: tally(replies),
   })
 
   found.sorted_by(link => (-link.replies, link.from_name[..], link.to_name[..]))

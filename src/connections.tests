@@ -1,23 +1,28 @@
 import test_tabs { BrowserTab, css }
 import server/scenarios { anonymous, wait }
 import ./account { as_teacher, id_of }
+import ./board { post }
 import ./main { play }
 import ./people { enrolled }
 import ./replies { reply }
-import ./turns { poster }
+import ./turns { offered_names, poster }
 import ./rows { Name }
 import ./hiding
+import ./mailbag
 
 with scenarios
 
-// Twenty days ago, Ava wrote to Tom. Lately Tom has written to Mia twice, Ava to Mia, and Mia to
-// Ava. Kit has never posted. None of the other replies count.
+// Twenty days ago, Ava wrote to Tom. Lately Tom has written to two of Mia's posts, Ava to Mia, and
+// Mia to Ava. Kit has never posted. None of the other replies count.
 fn small_class() {
-  (teacher, mia, tom, ava) = (as_teacher(), poster("Mia"), poster("Tom"), poster("Ava"))
+  (teacher, mia) = (as_teacher(), poster("Mia"))
+  mias_second = post(mia.client)
+  (tom, ava) = (poster("Tom"), poster("Ava"))
   (kit, leaver) = (enrolled("Kit"), poster("Zac"))
   _ = reply(ava.client, tom.post_id)
   wait(24h * 20)
   for writer in [copy tom, copy tom, copy ava] { _ = reply(writer.client, mia.post_id) }
+  _ = reply(tom.client, mias_second)
   _ = reply(mia.client, ava.post_id)
 
   for writer in [copy tom.client, copy teacher, copy leaver.client] {
@@ -64,6 +69,59 @@ test "the ranking counts recent, visible replies between classmates" with test_t
     bars = [1, 3, 4].map(n => desk.attribute(css("tr:nth-child({n}) .bar"), "style") else "")
     expect bars == ["width: 0%;", "width: 33%;", "width: 100%;"]
     expect desk.texts(css("tr:has(.badge) a")) == ["Kit"]
+  })
+}
+
+fn standing_of(name: Str) -> Standing {
+  as_teacher().send(Server.connections.ranking()).first_where(it => it.name == name)
+    else panic("they're in the class")
+}
+
+test "five replies to one post count as one, until the last of them is hidden" with test_tabs {
+  play(() => {
+    (ana, ben, cal, dee, eve) =
+      (poster("Ana"), poster("Ben"), poster("Cal"), poster("Dee"), poster("Eve"))
+    (teacher, fay) = (as_teacher(), enrolled("Fay"))
+    string = List.filled_by(5, _ => reply(fay, ana.post_id))
+    for classmate in [ben, cal, dee] {
+      for writer in [copy fay, copy ana.client] { _ = reply(writer, classmate.post_id) }
+    }
+
+    expect offered_names(eve) == ["Cal", "Ben", "Ana"]
+    expect standing_of("Ana").heard == 1 and standing_of("Fay").sent == 4
+    expect ana.client.send(Server.mailbag.open()).letters.size == 5
+    desk = teacher.open_tab("/connections")
+    expect desk.has_text(
+      css("main > header"),
+      "All of one child's replies to one post count as one.",
+    )
+    expect desk.texts(css("tbody a")) == ["Eve", "Fay", "Ana", "Ben", "Cal", "Dee"]
+    for period in ["Last 14 days", "All time"] {
+      desk.click(period)
+      expect labels(desk, ".arrow").has("Fay to Ana: 1 reply")
+    }
+
+    for i, id in string {
+      teacher.send(Server.hiding.hide(:reply(id), ""))
+      expect standing_of("Ana").heard == if i < 4 { 1 } else { 0 }
+    }
+  })
+}
+
+// The replies are at noon on 1 and 10 March, and the counts are for 11, 20 and 25 March.
+test "a string of replies counts as lately until its last is 14 days old" {
+  (is_same_post, counts) = each((true, [1, 1, 0]), (false, [2, 1, 0]))
+  play(() => {
+    (ana, fay) = (poster("Ana"), enrolled("Fay"))
+    second = if is_same_post { copy ana.post_id } else { post(ana.client) }
+    wait(3h)
+    _ = reply(fay, ana.post_id)
+    wait(24h * 9)
+    _ = reply(fay, second)
+    for i, days in [1, 9, 5] {
+      wait(24h * days)
+      expect standing_of("Ana").heard == counts[i] and standing_of("Fay").sent == counts[i]
+    }
   })
 }
 

@@ -1,7 +1,9 @@
 // The facts about who has written to whom, with none of the words. steering.stet decides from
 // these.
 import ../share/lately { lately_days }
-import ./promises { available_posts, has_answered, replies_by }
+import ./promises {
+  available_posts, has_answered, recent_replies, replies_by, replies_lately, strings_in,
+}
 import ./rows { Post, Reply }
 
 // `children` are the ids of those who are in the class now. The rows are oldest first.
@@ -12,6 +14,13 @@ pub fn counts(reply: Reply) -> Bool {
   claim result == (not reply.is_hidden and reply.from_id != reply.to_id)
 
   not (reply.is_hidden or reply.from_id == reply.to_id)
+}
+
+// All of one child's replies to one post count as one.
+pub fn tally(replies: [Reply]) -> Int {
+  claim result == strings_in(replies).size()
+
+  Set.of(replies.map(reply => (copy reply.from_id, copy reply.post_id))).size
 }
 
 pub fn History.is_recent(self, reply: Reply) -> Bool { @now - reply.sent_at < 24h * lately_days }
@@ -30,7 +39,11 @@ pub fn History.heard_by(self, child_id: Str) -> List<Reply> {
 }
 
 pub fn History.heard_lately(self, child_id: Str) -> Int {
-  @heard_by(child_id).count(reply => @is_recent(reply))
+  claim result == replies_lately(self, child_id)
+
+  recent = @heard_by(child_id).filter(reply => @is_recent(reply))
+  prove recent == recent_replies(self, child_id)
+  tally(recent)
 }
 
 pub fn History.last_heard_at(self, child_id: Str) -> Moment? { @heard_by(child_id).last()?.sent_at }

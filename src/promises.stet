@@ -59,8 +59,19 @@ pub spec fn replies_to_go(history: History, child_id: Str) -> Int {
   min(1 - spare_replies(history, child_id), available_posts(history, child_id).size)
 }
 
+// A child's replies to one post make a string, which is named by the child and the post.
+pub spec fn strings_in(replies: [Reply]) -> SpecSet<(Text, Text)> {
+  SpecSet.of(replies.map(reply => (reply.from_id, reply.post_id)))
+}
+
 pub spec fn replies_lately(history: History, child_id: Str) -> Int {
-  history.replies.count(reply => {
+  opaque
+
+  strings_in(recent_replies(history, child_id)).size()
+}
+
+pub spec fn recent_replies(history: History, child_id: Str) -> [Reply] {
+  history.replies.filter(reply => {
     reply.to_id == child_id
       and is_real(reply)
       and history.children.has(reply.from_id)
@@ -145,6 +156,30 @@ pub proof fn uncounted_replies_change_nothing(
   require without.children == within.children and without.posts == within.posts
   claim (turn(within, child_id, picked_id) is :write_back(_))
     == (turn(without, child_id, picked_id) is :write_back(_))
+}
+
+// However often the writer of `reply` writes to its post, that adds at most one to what anyone has
+// heard.
+pub proof fn a_string_counts_once(
+  without: History,
+  within: History,
+  reply: Reply,
+  child_id: Str,
+) {
+  require without.replies
+    == within.replies.filter(it => it.from_id != reply.from_id or it.post_id != reply.post_id)
+  require without.children == within.children and without.now == within.now
+  claim within.heard_lately(child_id) <= without.heard_lately(child_id) + 1
+
+  all = strings_in(recent_replies(within, child_id))
+  others = strings_in(recent_replies(without, child_id))
+  prove every it in recent_replies(within, child_id) {
+    (it.from_id == reply.from_id and it.post_id == reply.post_id) or recent_replies(without, child_id).has(it)
+  }
+  prove every it in recent_replies(without, child_id) { others.has((it.from_id, it.post_id)) }
+  prove every it in recent_replies(within, child_id) { others.with_key((reply.from_id, reply.post_id)).has((it.from_id, it.post_id)) }
+  prove others.with_key((reply.from_id, reply.post_id)).has_all(all)
+  prove all.size() <= others.with_key((reply.from_id, reply.post_id)).size()
 }
 
 // A child who has to write back is never left with nothing that they can do.

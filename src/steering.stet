@@ -77,6 +77,12 @@ fn by_need(history: History, child_id: Str) -> List<Post> {
   claim is_in_order(history, child_id, result)
 
   ranks = Map.of(history.children, id => (copy id, rank(history, child_id, id)))
+  prove every id in history.children {
+    ranks.get(id) is some(it)
+      and it.0 == replies_lately(history, id)
+      and it.1 == has_ever_written(history, child_id, id)
+  }
+
   newest_first = history.unanswered_posts(child_id).reversed()
   newest_first.sorted_by(post => ranks.get(post.author_id) else panic("it's by a classmate"))
 }

@@ -34,7 +34,9 @@ expect turn(class_with(["ann1", "teacher1", "left1"]), "ann", none) is :nobody_w
 
 test "the classmates with the fewest replies lately are offered first" {
   var history = class_with(["ann1", "bo1", "cy1", "di1", "ed1"])
-  for post_id in ["ed1", "ed1", "ed1", "cy1", "cy1", "di1"] { write(edit history, "bo", post_id) }
+  for post_id in ["ed1", "cy1", "di1"] { write(edit history, "bo", post_id) }
+  for post_id in ["ed1", "cy1"] { write(edit history, "di", post_id) }
+  write(edit history, "cy", "ed1")
   expect offered(history) == ["bo1", "di1", "cy1"]
 }
 
@@ -54,9 +56,27 @@ test "in a full tie, the classmate with the longest silence goes first" {
 }
 
 test "a reply stops being recent after exactly 14 days" {
-  var history = class_with(["bo1"])
-  for age in [336h, 336h - 1ms, -24h] { write(edit history, "cy", "bo1", age: age) }
+  var history = class_with(["bo1", "bo2", "bo3"])
+  for i, age in [336h, 336h - 1ms, -24h] { write(edit history, "cy", "bo{i + 1}", age: age) }
   expect history.heard_lately("bo") == 2  // One is from the future, as when a clock is set back.
+}
+
+test "a string of replies counts once, while any that isn't hidden is recent" {
+  (first, last, is_last_hidden) = (each(1h, 400h), each(1h, 400h), each(false, true))
+  var history = class_with(["bo1"])
+  write(edit history, "cy", "bo1", age: first)
+  write(edit history, "cy", "bo1", age: last, is_hidden: is_last_hidden)
+  is_recent = first == 1h or (last == 1h and not is_last_hidden)
+  expect history.heard_lately("bo") == if is_recent { 1 } else { 0 }
+}
+
+test "in a tie, the latest of a string of replies is when its reader last heard" {
+  var history = class_with(["ann1", "bo1", "cy1"])
+  for (post_id, age) in [("cy1", 3h), ("bo1", 2h), ("cy1", 1h)] {
+    write(edit history, "ed", post_id, age: age)
+  }
+
+  expect offered(history) == ["bo1", "cy1"]
 }
 
 test "nobody has heard from a hidden reply, their own, a teacher's or a leaver's" {

@@ -42,9 +42,15 @@ fn Diary.delivered(self) -> List<Sent> {
   @sent.filter(it => not it.is_hidden and @reader(it) != it.from)
 }
 
+// The latest of a child's replies to a post stands for them all.
 fn Diary.between_children(self, is_all_time: Bool) -> List<Sent> {
-  children = @children()
-  @delivered().filter(
+  (children, delivered) = (@children(), @delivered())
+  latest = delivered.filter(
+    it => not delivered.any(
+      later => later.from == it.from and later.post == it.post and later.id > it.id
+    )
+  )
+  latest.filter(
     it => children.has(it.from)
       and children.has(@reader(it))
       and (is_all_time or @day - it.day < 14)

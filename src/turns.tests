@@ -20,7 +20,7 @@ pub fn poster(name: Name) -> Poster {
   Poster { post_id: post(client, "News from {name}"), client }
 }
 
-fn offered_names(child: Poster) -> List<Text> {
+pub fn offered_names(child: Poster) -> List<Text> {
   :write_back(offers) = child.client.send(Server.turns.mine()) else return []
   offers.posts.map(offered => copy offered.author.name)
 }
@@ -129,7 +129,7 @@ test "old replies stop counting, so their reader is offered again" {
   play(() => {
     (mia, tom, ava, kit) = (poster("Mia"), poster("Tom"), poster("Ava"), enrolled("Kit"))
     _ = (poster("Zac"), poster("Ivy"))
-    for _ in 0..2 { _ = reply(kit, tom.post_id) }
+    for writer in [copy kit, enrolled("Lou")] { _ = reply(writer, tom.post_id) }
     wait(24h * 13)
     _ = reply(kit, ava.post_id)
     expect offered_names(mia) == ["Ivy", "Zac", "Ava"]
@@ -184,7 +184,8 @@ test "a child picks one of three posts, writes back, and then shares" with test_
   play(() => {
     (mia, tom, ava, zac, _) =
       (poster("Mia"), poster("Tom"), poster("Ava"), poster("Zac"), poster("Ivy"))
-    for post_id in [ava.post_id, copy zac.post_id, zac.post_id] { _ = reply(tom.client, post_id) }
+    for post_id in [copy ava.post_id, copy zac.post_id] { _ = reply(tom.client, post_id) }
+    _ = reply(ava.client, zac.post_id)
 
     // By need, they'd be Ivy, Tom and Ava.
     tab = mia.client.open_tab(each("/", "/share"))
