@@ -144,7 +144,7 @@ test "older posts start where the first page ends" with scenarios, test_tabs {
 }
 
 // The points are fractions of the paper's width.
-fn draw_line(tab: BrowserTab, points: [(F64, F64)]) {
+pub fn draw_line(tab: BrowserTab, points: [(F64, F64)]) {
   width = tab.bounding_box(css(".paper")).width
   for i, (x, y) in points {
     tab.point_at(css(".paper"), x * width, y * width)
