@@ -20,6 +20,7 @@ There are none.
     which posts are offered, the app tells a child nothing of the replies between two other children,
     not even that there are any.
 11. One child's replies to one post never count for more than one.
+12. News that's sent once goes up once, and news that didn't go up is never lost.
 
 ## Who may do what
 | | Visitor | Child | Teacher |
@@ -62,8 +63,9 @@ There are none.
 - The offered post that a child opened last stays on offer until they reply to an offered post,
   even if the ranking changes while they write.
 - A post that hasn't been sent is kept on the device, picture and all, even through a sign-out. Only
-  its writer is shown it. If the page is reloaded while it's being sent, it stays in the form even if
-  it reached the board.
+  its writer is shown it.
+- News that reached the board leaves the form once the link is back, even if its answer was lost. A
+  draft that has been changed since it was sent is new news, and so are the same words typed afresh.
 - The board shows no counts of replies, so nobody's post looks lonely.
 - A child who has never posted can't be offered to anyone. The teacher's ranking points them out.
 - A mailbag has the replies to its owner's posts, and whatever an author adds to a post after the

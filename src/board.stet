@@ -6,7 +6,7 @@ import ../share/drawing { Drawing, Stroke }
 import ../share/topic { Topic }
 import ./access
 import ./account { Face, face_of }
-import ./rows { News, Post, PostText }
+import ./rows { DraftId, News, Post, PostText }
 import ./state { State }
 
 // `note` is what the teacher said about hiding it.
@@ -69,7 +69,12 @@ export query classmates(_user: User, db: State) -> List<Face> {
     .sorted_by(face => (face.is_teacher, face.name.lower_ascii()))
 }
 
-// Returns the new post's id.
+// The ids of the user's drafts that have reached the board, for a page that never got its answer.
+export query shared_drafts(user: User, db: State) -> List<Text> {
+  db.shared_drafts.all().under(user.id).keys().map(key => copy key.1)
+}
+
+// Returns the post's id. A draft that's sent again gets the post that it became the first time.
 export mutation share(
   user: User,
   edit db: State,
@@ -77,12 +82,24 @@ export mutation share(
   topic: Topic,
   text: PostText,
   drawing: Drawing = [],
+  draft_id: DraftId? = none,
 ) -> Text {
-  claim fails == ((old db).turn_of(user.id, tx.now) is :write_back(_))
+  spec is_repeat = is_on_board(old db, user, draft_id, News { topic, text, drawing })
+  claim fails == (not is_repeat and (old db).turn_of(user.id, tx.now) is :write_back(_))
   claim if succeeds {
     db.posts.row(result)?.author_id == user.id
       and db.news.row(result) == Private(user.id, News { topic, text, drawing })
   }
+
+  // News goes up once, and takes one turn, however often its draft is sent.
+  claim if succeeds and draft_id is not none {
+    is_on_board(db, user, draft_id, News { topic, text, drawing })
+  }
+
+  claim if is_repeat { identical(db, old db) }
+
+  news = Private(user.id, News { topic, text, drawing })
+  if post_from_draft(db, user, draft_id, news) is some(post_id) { return post_id }
 
   turn = db.turn_of(user.id, tx.now)
   if turn is :write_back(_) {
@@ -99,6 +116,21 @@ export mutation share(
     was_earned: turn is :earned,
   })
 
-  db.news.insert(id, Private(user.id, News { topic, text, drawing }))
+  db.news.insert(id, news)
+  if draft_id is some(draft) { db.shared_drafts.put((user.id, draft), id) }
   id
+}
+
+// Other news under the same id isn't a repeat, or it would be lost.
+fn post_from_draft(db: State, user: User, draft_id: DraftId?, news: Private<News>) -> Text? {
+  post_id = try db.shared_drafts.get((user.id, try draft_id))
+  is_same = db.posts.get(post_id)?.author_id == user.id and db.news.get(post_id) == news
+  if is_same { post_id } else { none }
+}
+
+spec fn is_on_board(db: State, user: User, draft_id: DraftId?, news: News) -> Bool {
+  draft_id is some(draft)
+    and db.shared_drafts.row((user.id, draft)) is some(post_id)
+    and db.posts.row(post_id)?.author_id == user.id
+    and db.news.row(post_id) == Private(user.id, news)
 }

@@ -173,7 +173,7 @@ test "a classmate sees the picture that a child drew, less what they undid"
 }
 
 // Returns a child's tab, with blank paper that's all on the screen.
-fn open_pad() -> BrowserTab {
+pub fn open_pad() -> BrowserTab {
   tab = enrolled("Mia").open_tab("/share")
   tab.resize(1280, 1200)
   tab.click("Draw a picture too")

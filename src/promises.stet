@@ -160,12 +160,7 @@ pub proof fn uncounted_replies_change_nothing(
 
 // However often the writer of `reply` writes to its post, that adds at most one to what anyone has
 // heard.
-pub proof fn a_string_counts_once(
-  without: History,
-  within: History,
-  reply: Reply,
-  child_id: Str,
-) {
+pub proof fn a_string_counts_once(without: History, within: History, reply: Reply, child_id: Str) {
   require without.replies
     == within.replies.filter(it => it.from_id != reply.from_id or it.post_id != reply.post_id)
   require without.children == within.children and without.now == within.now
@@ -174,10 +169,15 @@ pub proof fn a_string_counts_once(
   all = strings_in(recent_replies(within, child_id))
   others = strings_in(recent_replies(without, child_id))
   prove every it in recent_replies(within, child_id) {
-    (it.from_id == reply.from_id and it.post_id == reply.post_id) or recent_replies(without, child_id).has(it)
+    (it.from_id == reply.from_id and it.post_id == reply.post_id)
+      or recent_replies(without, child_id).has(it)
   }
+
   prove every it in recent_replies(without, child_id) { others.has((it.from_id, it.post_id)) }
-  prove every it in recent_replies(within, child_id) { others.with_key((reply.from_id, reply.post_id)).has((it.from_id, it.post_id)) }
+  prove every it in recent_replies(within, child_id) {
+    others.with_key((reply.from_id, reply.post_id)).has((it.from_id, it.post_id))
+  }
+
   prove others.with_key((reply.from_id, reply.post_id)).has_all(all)
   prove all.size() <= others.with_key((reply.from_id, reply.post_id)).size()
 }

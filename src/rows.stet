@@ -17,6 +17,9 @@ pub type ReplyText = Text
 
 pub type Note = Text where it.char_count() <= 500, "Keep the note to 500 letters."
 
+// The page names a draft with a UUID when it's first sent.
+pub type DraftId = Text where it.size <= 36
+
 // `id` is their account's. Someone who has left can't sign in, and what they wrote stays.
 pub data Person { id: Text, name: Name, station: Station, role: Role, has_left: Bool = false }
 

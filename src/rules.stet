@@ -86,6 +86,14 @@ pub fn posts_wait_their_turn(before: State, after: State, tx: Tx) -> Bool {
   had_turn and after.posts.size() <= before.posts.size() + 1
 }
 
+// The page erases a draft that's marked, and would offer it again if the mark went.
+pub fn drafts_are_marked_when_posted(before: State, after: State, tx: Tx) -> Bool {
+  after.shared_drafts.all_changes(before.shared_drafts, (key, _, marked) => {
+    post_id = marked else return false
+    key.0 == tx.user_id and after.posts.has(post_id) and not before.posts.has(post_id)
+  })
+}
+
 pub fn only_offers_earn(before: State, after: State, tx: Tx) -> Bool {
   is_truthful = after.replies.all_changes(before.replies, (_, old_reply, new_reply) => {
     (none, some(reply)) = (old_reply, new_reply) else return true

@@ -25,6 +25,9 @@ pub type State {
 
   pub reports: store.Table<Text, Private<Report>> = store.Table(),
 
+  // By author and draft, the id of the post that the draft became.
+  pub shared_drafts: store.Table<(Text, Text), Text> = store.Table(),
+
   // By child, the id of the offered post that they opened last.
   pub picks: store.Table<Text, Text> = store.Table(),
 
@@ -114,6 +117,7 @@ pub State is saved_state.Stored {
       reply_texts: _,
       notes: _,
       reports: _,
+      shared_drafts: _,
       picks: _,
       read_marks: _,
     } = after
@@ -163,6 +167,12 @@ pub State is saved_state.Stored {
       rules.posts_wait_their_turn(before, after, tx),
     )
     proved require kept_turns
+
+    kept_drafts = tx.keeps_rule(
+      "a draft is marked as shared only as its writer posts",
+      rules.drafts_are_marked_when_posted(before, after, tx),
+    )
+    proved require kept_drafts
 
     kept_earning = tx.keeps_rule(
       "only a reply to an offered post can earn one",

@@ -135,6 +135,22 @@ test "a child who has to write back can't post" {
   expect posts_twice == rule
 }
 
+test "a draft is marked as shared only as its writer posts" {
+  rule = "a draft is marked as shared only as its writer posts"
+  (author_id, expected) = each<(Text, Text?)>(("bo", none), ("ann", some(rule)))
+  broken = broken_by("bo", db => {
+    add_post(edit db, post_by("bo", "p2"))
+    db.shared_drafts.put((author_id, "d1"), "p2")
+  })
+
+  expect broken == expected
+  expect broken_by("ann", db => db.shared_drafts.put(("ann", "d1"), each("p1", "p9"))) == rule
+
+  var before = small_class()
+  before.shared_drafts.put(("ann", "d1"), "p1")
+  expect broken_by("ann", before, db => db.shared_drafts.remove(("ann", "d1"))) == rule
+}
+
 test "only a reply to an offered post can earn one" {
   (rule, before) = ("only a reply to an offered post can earn one", ann_owes_a_reply())
   to_herself = Reply { ..reply_to_ann("ann", "r2"), was_offered: true }

@@ -1,11 +1,13 @@
 // What becomes of the news in the form when its answer doesn't come.
+import tasks
 import test_server { every_time }
-import test_tabs { BrowserTab, css }
+import test_tabs { BrowserTab, becomes_true, css }
 import server/scenarios { TestClient, wait }
 import ./account { as_teacher, sign_in_by_form }
-import ./board { draw_line }
+import ./board { draw_line, open_pad }
 import ./main { play }
 import ./people { enrolled }
+import ./replies { reply }
 import ./turns { poster }
 
 with scenarios, test_tabs
@@ -155,5 +157,62 @@ test "news that's sent from two tabs goes up once" {
     tabs[0].set_network(:ok)
     wait(2m)
     expect on_the_board() == [foal]
+  })
+}
+
+test "a picture that's changed after it was sent stays in the form" {
+  undoes = each(false, true)
+  play(() => {
+    tab = open_pad()
+    tab.type("Your news", foal)
+    for y in [0.1, 0.2] { draw_line(tab, [(0.1, y), (0.5, y)]) }
+    tab.set_network(:lost_reply(every_time))
+    tab.click("Put it on the board")
+    wait(35s)
+    if undoes { tab.click("Undo") } else { draw_line(tab, [(0.3, 0.3)]) }
+    tab.set_network(:ok)
+    tab.reload()
+    expect on_the_board() == [foal] and tab.value("Your news") == foal
+    expect tab.count(css(".paper path")) == if undoes { 1 } else { 3 }
+  })
+}
+
+test "a child is told why their news has left the form, whether or not they reload" {
+  reloads = each(false, true)
+  play(() => {
+    tab = enrolled("Mia").open_tab("/share")
+    tab.type("Your news", foal)
+    tab.set_network(:lost_reply(every_time))
+    tab.click("Put it on the board")
+    if reloads { tab.reload() }
+    expect becomes_true(1m, () => tab.is_visible("The news that you sent is on the board!"))
+    expect tab.value("Your news") == "" and on_the_board() == [foal]
+  })
+}
+
+test "a draft that's sent many times, at once or days apart, takes one turn" {
+  play(() => {
+    (mia, tom) = (enrolled("Mia"), poster("Tom"))
+    call = Server.board.share(:home, foal, [], "draft")
+    simulate(only: [], () => {
+      answers = tasks.map_index(3, _ => mia.post_call(call))
+      expect answers.all(it => it.status() == 200 and it.body == answers[0].body)
+    })
+
+    _ = reply(mia, tom.post_id)
+    wait(72h)
+    _ = mia.send(call)
+    expect on_the_board() == ["News from Tom", foal] and mia.send(Server.turns.mine()) is :earned
+  })
+}
+
+test "other words or another child's news go up, even under a draft's id that has been used" {
+  play(() => {
+    (mia, tom) = (enrolled("Mia"), enrolled("Tom"))
+    _ = mia.send(Server.board.share(:home, foal, [], "draft"))
+    _ = mia.send(Server.board.share(:home, "And a calf.", [], "draft"))
+    expect tom.send(Server.board.shared_drafts()) == []
+    _ = tom.send(Server.board.share(:home, foal, [], "draft"))
+    expect on_the_board() == [foal, "And a calf.", foal]
   })
 }
