@@ -154,3 +154,26 @@ test "a mailbag shows each letter and hidden reply once, and marks just the unre
     expect mia.client.send(Server.mailbag.unread_count()) == 0
   })
 }
+
+test "a reply that's shown again is at the top of the mailbag, as a new letter" with test_tabs {
+  play(() => {
+    (teacher, mia, tom, zac) = (as_teacher(), poster("Mia"), poster("Tom"), poster("Zac"))
+    toms = reply(tom.client, mia.post_id, "From Tom")
+    teacher.send(Server.hiding.hide(:reply(toms), ""))
+    wait(2h)
+    _ = reply(zac.client, mia.post_id, "From Zac")
+    tab = mia.client.open_tab("/mailbag")
+    tab.click("Board")
+    wait(1h)
+    teacher.send(Server.hiding.show_again(:reply(toms)))
+    expect becomes_true(5s, () => tab.texts(css("nav .count")) == ["1"])
+
+    tab.visit("/mailbag")
+    expect tab.texts(css(".letters .words")) == ["From Tom", "From Zac"]
+    expect tab.texts(css(".reply:has(.badge) .words")) == ["From Tom"]
+    expect tab.texts(css(".letters time")) == ["3 hours ago", "1 hour ago"]
+    expect mia.client.send(Server.mailbag.unread_count()) == 0
+    tab.visit("/posts/{mia.post_id}")
+    expect tab.texts(css(".reply .words")) == ["From Tom", "From Zac"]
+  })
+}
