@@ -177,3 +177,25 @@ test "a reply that's shown again is at the top of the mailbag, as a new letter" 
     expect tab.texts(css(".reply .words")) == ["From Tom", "From Zac"]
   })
 }
+
+// Mia's answers leave Tom's mailbag while her post is hidden, or while his reply to it is.
+test "an answer that comes back with a post or a reply is new, unless it had been read"
+    with test_tabs {
+  hides_post = each(false, true)
+  play(() => {
+    (teacher, mia, tom) = (as_teacher(), poster("Mia"), poster("Tom"))
+    toms = reply(tom.client, mia.post_id)
+    writing: hiding.Writing = if hides_post { :post(mia.post_id) } else { :reply(toms) }
+    tom.client.send(Server.mailbag.mark_read(reply(mia.client, mia.post_id, "Read")))
+    _ = reply(mia.client, mia.post_id, "Missed")
+    teacher.send(Server.hiding.hide(writing, ""))
+    tom.client.send(Server.mailbag.mark_read(reply(mia.client, tom.post_id, "Later")))
+    teacher.send(Server.hiding.show_again(writing))
+    expect tom.client.send(Server.mailbag.unread_count()) == 1
+
+    tab = tom.client.open_tab("/mailbag")
+    expect tab.texts(css(".letters .words")) == ["Missed", "Later", "Read"]
+    expect tab.texts(css(".reply:has(.badge) .words")) == ["Missed"]
+    expect tom.client.send(Server.mailbag.unread_count()) == 0
+  })
+}

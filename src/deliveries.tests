@@ -1,0 +1,119 @@
+// Plays random weeks of writing, hiding and reading, beside a plain record of what each person has
+// seen. It's written from NOTES.md, and shares no code with the mailbag.
+import random
+import test_tabs { css }
+import server/scenarios { TestClient }
+import ./account { as_teacher }
+import ./board { post }
+import ./main { play }
+import ./people { enrolled }
+import ./replies { reply }
+import ./hiding
+import ./mailbag
+
+// A person is their position in `people`, and has one post, at the same position.
+const teacher = 3
+
+data Reader {
+  client: TestClient,
+  post_id: Text,
+  is_post_hidden: Bool = false,
+  seen: List<Text> = [],
+}
+
+data Written { id: Text, from: Int, post: Int, is_hidden: Bool = false }
+data Week { people: List<Reader>, written: List<Written> = [] }
+
+fn Week.belongs(self, letter: Written, person: Int) -> Bool {
+  if letter.is_hidden or letter.from == person { return false }
+  if letter.post == person { return true }
+  letter.from == letter.post
+    and (person == teacher or not @people[letter.post].is_post_hidden)
+    and @written.any(
+      it => it.from == person and it.post == letter.post and not it.is_hidden and it.id < letter.id
+    )
+}
+
+// From the top down.
+fn Week.mailbag(self, person: Int) -> List<Text> {
+  @people[person].client.send(Server.mailbag.open()).letters.map(it => copy it.reply.id)
+}
+
+// Each mailbag has its letters once. Those that its owner hasn't seen are counted, and come first.
+fn check_mailbags(week: Week) {
+  for person, reader in week.people {
+    ids = week.mailbag(person)
+    expect ids.sorted() == week.written.filter(it => week.belongs(it, person)).map(it => copy it.id)
+    unseen = ids.filter(id => not reader.seen.has(id))
+    expect reader.client.send(Server.mailbag.unread_count()) == unseen.size
+    expect ids[..unseen.size] == unseen
+  }
+}
+
+// A reply's words are its position in `written`.
+fn read_mailbag(edit week: Week, person: Int) {
+  ids = week.mailbag(person)
+  edit reader = week.people[person]
+  tab = reader.client.open_tab("/mailbag")
+  marked = tab.texts(css(".reply:has(.badge.primary) .words"))
+  expect marked.filter_map(words => week.written[try words.to_int()].id)
+    == ids.filter(id => not reader.seen.has(id))
+  tab.close()
+  reader.seen.extend(ids)
+}
+
+// Showing a reply that isn't hidden, as a second teacher might, changes nothing.
+fn set_reply_hidden(edit week: Week, at: Int, is_hidden: Bool) {
+  letter = copy week.written[at]
+  set_hidden(week, :reply(letter.id), is_hidden)
+  week.written[at].is_hidden = is_hidden
+  if is_hidden or not letter.is_hidden { return }
+  for person in 0..week.people.size {
+    week.people[person].seen.retain(id => id != letter.id)
+    if week.belongs(week.written[at], person) { expect week.mailbag(person)[0] == letter.id }
+  }
+}
+
+fn set_hidden(week: Week, writing: hiding.Writing, is_hidden: Bool) {
+  week.people[teacher].client.send(
+    if is_hidden { Server.hiding.hide(writing, "") } else { Server.hiding.show_again(writing) }
+  )
+}
+
+// Most of the writing is under one post, so that threads grow.
+fn take_step(edit week: Week, edit rng: random.Rng) {
+  (person, author) = (rng.below(4), [0, 0, 0, 1, teacher][rng.below(5)])
+  post_id = copy week.people[author].post_id
+  match rng.below(10) {
+    0..=2 => if not week.people[author].is_post_hidden {
+      from = if rng.below(3) == 0 { author } else { person }
+      id = reply(week.people[from].client, post_id, "{week.written.size}")
+      week.written.push(Written { id, from, post: author })
+    }
+    3..=6 => if not week.written.is_empty() {
+      at = rng.below(week.written.size)
+      set_reply_hidden(edit week, at, not week.written[at].is_hidden and rng.below(4) > 0)
+    }
+    7 => {
+      is_hidden = not week.people[author].is_post_hidden and rng.below(4) > 0
+      set_hidden(week, :post(post_id), is_hidden)
+      week.people[author].is_post_hidden = is_hidden
+    }
+    else => read_mailbag(edit week, person)
+  }
+}
+
+test "whatever is hidden and shown again, just the letters that someone hasn't seen are new"
+    with scenarios, test_tabs {
+  set_time_limit(5m)
+  seed = each(1..=16)
+  play(() => {
+    clients = [enrolled("Mia"), enrolled("Tom"), enrolled("Zac"), as_teacher()]
+    var week = Week { people: clients.map(client => Reader { post_id: post(client), client }) }
+    var rng = random.new(u64(seed))
+    for _ in 0..120 {
+      take_step(edit week, edit rng)
+      check_mailbags(week)
+    }
+  })
+}
