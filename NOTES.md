@@ -71,6 +71,8 @@ There are none.
 - A mailbag has the replies to its owner's posts, and whatever an author adds to a post after the
   owner has replied to it. It keeps them all, 50 to a page, and opening it counts as reading them.
   It also lists every reply of its owner's that's hidden.
-- A reply that's shown again goes back to its place in the mailbag. It's only marked as new if no
-  later letter has been read.
+- A reply that's shown again comes to the top of each mailbag that it belongs in, as a new letter
+  with its own date. Under the post it keeps its place.
+- What an author has added also leaves a child's mailbag while the post is hidden, or the child's own
+  reply to it. It comes back with that as a new letter, unless they had read it.
 - Telling the teacher about a reply doesn't hide it, or a child could take away another's turn.

@@ -1,7 +1,7 @@
 // A teacher hides a post or a reply, or shows it again. What's been written never changes, so an id
 // is enough to say what they saw.
 import calls
-import server/backend { Staff, User }
+import server/backend { Staff, Tx, User }
 import server/private_rows { Private }
 import ./reports
 import ./rows { Note, Post, Reply }
@@ -17,7 +17,9 @@ export mutation hide(staff: Staff, edit db: State, writing: Writing, note: Note)
   if not note.is_blank() { db.notes.put(id_of(writing), Private(writer_id, note)) }
 }
 
-export mutation show_again(_: Staff, edit db: State, writing: Writing) {
+export mutation show_again(_: Staff, edit db: State, edit tx: Tx, writing: Writing) {
+  // If another teacher has just shown it, it doesn't arrive in anyone's mailbag a second time.
+  if is_hidden_now(db, writing) { db.shown_again.put(id_of(writing), tx.new_id()) }
   _ = set_hidden(edit db, writing, false)
   db.notes.remove(id_of(writing))
 }
@@ -25,6 +27,13 @@ export mutation show_again(_: Staff, edit db: State, writing: Writing) {
 fn id_of(writing: Writing) -> Text {
   match writing {
     :post(id) | :reply(id) => id
+  }
+}
+
+fn is_hidden_now(db: State, writing: Writing) -> Bool {
+  match writing {
+    :post(id) => db.posts.get(id)?.is_hidden == true
+    :reply(id) => db.replies.get(id)?.is_hidden == true
   }
 }
 

@@ -6,23 +6,27 @@ import ./replies { ShownReply, show_reply }
 import ./rows { Reply }
 import ./state { State }
 
-// A reply, with enough of its post to say what it's about.
+// A reply, with enough of its post to say what it's about. In a mailbag, `arrival` sorts as ids
+// do, by when it last came there.
 pub data Letter {
   reply: ShownReply,
   post_id: Text,
   post_author: Text,
   is_my_post: Bool,
   excerpt: Text,
+  arrival: Text,
 }
 
-// The letters up to the id `read_through` have been seen. `hidden` are the person's own replies
-// that a teacher has hidden. `next` is what to pass as `before` for the following page, if there is
-// one.
+// The letters up to the arrival `read_through` have been seen. `hidden` are the person's own
+// replies that a teacher has hidden. `next` is what to pass as `before` for the following page, if
+// there is one.
 pub data Mailbag { letters: List<Letter>, next: Text?, read_through: Text, hidden: List<Letter> }
+
+data Delivery { reply: Reply, arrival: Text }
 
 const page_size = 50
 
-pub fn show_letter(db: State, user: User, reply: Reply) -> Letter? {
+pub fn show_letter(db: State, user: User, reply: Reply, arrival: Str = "") -> Letter? {
   shown = try show_reply(db, user, reply)
   Letter {
     reply: shown,
@@ -30,6 +34,7 @@ pub fn show_letter(db: State, user: User, reply: Reply) -> Letter? {
     post_author: face_of(db, reply.to_id).name,
     is_my_post: reply.to_id == user.id,
     excerpt: excerpt(access.news(db, user, reply.post_id)?.text else ""),
+    arrival,
   }
 }
 
@@ -39,28 +44,38 @@ fn excerpt(text: Str) -> Text {
   if start.size == text.size { Text(text) } else { "{start.cut_last(' ').0}…" }
 }
 
-// Gives the newest first.
+// Gives the latest to arrive first.
 export query open(user: User, db: State, before: Text? = none) -> Mailbag {
-  received = received_by(db, user).filter(reply => before is not some(id) or reply.id < id)
+  received = received_by(db, user).filter(it => before is not some(last) or it.arrival < last)
   page = received[max(0, received.size - page_size)..]
+  hidden = sent_by(db, user).filter(reply => reply.is_hidden)
   Mailbag {
-    letters: newest_first(db, user, page),
-    next: if page.size < received.size { page.first()?.id } else { none },
+    letters: page.reversed().filter_map(it => show_letter(db, user, it.reply, it.arrival)),
+    next: if page.size < received.size { page.first()?.arrival } else { none },
     read_through: read_mark(db, user),
-    hidden: newest_first(db, user, sent_by(db, user).filter(reply => reply.is_hidden)),
+    hidden: hidden.reversed().filter_map(reply => show_letter(db, user, reply)),
   }
 }
 
 export query unread_count(user: User, db: State) -> Int {
   read_through = read_mark(db, user)
-  received_by(db, user).count(reply => reply.id > read_through)
+  received_by(db, user).count(it => it.arrival > read_through)
 }
 
-// This takes the newest letter that was on their screen, so one that has just come stays unread. A
-// reply that they may not read is treated like one that doesn't exist.
-export mutation mark_read(user: User, edit db: State, reply_id: Text) {
-  if access.reply_text(db, user, reply_id) is not none and reply_id > read_mark(db, user) {
-    db.read_marks.put(user.id, reply_id)
+// This takes the newest letter that was on their screen, so one that has just come stays unread,
+// even if it's that same reply, shown again. A letter's arrival is its id unless it has come back.
+// A reply that isn't in their mailbag is treated like one that doesn't exist.
+export mutation mark_read(user: User, edit db: State, reply_id: Text, arrival: Text? = none) {
+  (received, mark) = (received_by(db, user), arrival else reply_id)
+  is_current = received.any(it => it.reply.id == reply_id and it.arrival == mark)
+  if not is_current or mark <= read_mark(db, user) { return }
+
+  db.read_marks.put(user.id, mark)
+  for it in received {
+    key = (copy user.id, copy it.reply.id)
+    if it.reply.to_id != user.id and it.arrival <= mark and db.read_answers.get(key) != it.arrival {
+      db.read_answers.put(key, it.arrival)
+    }
   }
 }
 
@@ -71,25 +86,39 @@ fn sent_by(db: State, user: User) -> List<Reply> {
 }
 
 // The replies to the user's posts, and what an author has added to a post since the user replied to
-// it, oldest first.
-fn received_by(db: State, user: User) -> List<Reply> {
-  var received = db.replies.all_with_key(it => it.reader, user.id).values(), joined = Set<Text>()
+// it, in the order that they arrived.
+fn received_by(db: State, user: User) -> List<Delivery> {
+  replies = db.replies.all_with_key(it => it.reader, user.id).values()
+  var received = replies.map(reply => Delivery { arrival: last_shown(db, reply.id), reply })
+  var joined = Set<Text>()
   for sent in sent_by(db, user) {
     if sent.is_hidden or sent.to_id == user.id or joined.has(sent.post_id) { continue }
     joined.add(sent.post_id)
     later = db.replies.all_with_key(it => it.post, sent.post_id).after(sent.id).values()
-    received.append(later.filter(reply => reply.from_id == sent.to_id))
+    for reply in later.filter(reply => reply.from_id == sent.to_id) {
+      received.push(Delivery { arrival: answer_arrival(db, sent, reply.id), reply })
+    }
   }
 
-  received.retain(reply => {
-    reply.from_id != user.id
-      and not reply.is_hidden
-      and access.reply_text(db, user, reply.id) is not none
+  received.retain(it => {
+    it.reply.from_id != user.id
+      and not it.reply.is_hidden
+      and access.reply_text(db, user, it.reply.id) is not none
   })
 
-  received.sorted_by(reply => reply.id[..])
+  received.sorted_by(it => it.arrival[..])
 }
 
-fn newest_first(db: State, user: User, replies: [Reply]) -> List<Letter> {
-  replies.reversed().filter_map(reply => show_letter(db, user, reply))
+// An id from when a post or a reply was written, or from when it was last shown again.
+fn last_shown(db: State, id: Str) -> Text { db.shown_again.get(id) else Text(id) }
+
+// An author's answer to `sent` is also out of the mailbag while that or the post is hidden. It
+// comes back with them as a new letter, unless it had been read.
+fn answer_arrival(db: State, sent: Reply, answer_id: Str) -> Text {
+  shown = last_shown(db, answer_id)
+  if db.read_answers.get((sent.from_id, answer_id)) is some(read) and read >= shown { return read }
+
+  // Several answers may come back at once, so each adds its id.
+  back = max(last_shown(db, sent.id), last_shown(db, sent.post_id))
+  if back > shown { "{back}{answer_id}" } else { shown }
 }

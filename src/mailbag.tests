@@ -199,3 +199,46 @@ test "an answer that comes back with a post or a reply is new, unless it had bee
     expect tom.client.send(Server.mailbag.unread_count()) == 0
   })
 }
+
+test "a screen from before a reply was shown again doesn't mark it as read" {
+  play(() => {
+    (teacher, mia, tom) = (as_teacher(), poster("Mia"), poster("Tom"))
+    id = reply(tom.client, mia.post_id)
+    for _ in 0..2 {
+      seen = copy mia.client.send(Server.mailbag.open()).letters[0]
+      teacher.send(Server.hiding.hide(:reply(id), ""))
+      teacher.send(Server.hiding.show_again(:reply(id)))
+      mia.client.send(Server.mailbag.mark_read(id, seen.arrival))
+      expect mia.client.send(Server.mailbag.unread_count()) == 1
+    }
+  })
+}
+
+test "each letter is on one page, when more than a page of them come back" with test_tabs {
+  hides_post = each(false, true)
+  play(() => {
+    (teacher, mia, tom) = (as_teacher(), poster("Mia"), poster("Tom"))
+    _ = reply(tom.client, mia.post_id)
+    var ids = List<Text>(), texts = List<Text>()
+    for number in 1..=55 {
+      ids.push(reply(mia.client, mia.post_id, "{number}"))
+      texts.push("{number}")
+    }
+
+    writings: List<hiding.Writing> = if hides_post {
+      [:post(mia.post_id)]
+    } else {
+      ids.reversed().map(id => :reply(id))
+    }
+
+    for writing in writings {
+      teacher.send(Server.hiding.hide(writing, ""))
+      teacher.send(Server.hiding.show_again(writing))
+    }
+
+    tab = tom.client.open_tab("/mailbag")
+    wait(1s)
+    expect on_every_page(tab, ".reply:has(.badge) .words")
+      == if hides_post { texts.reversed() } else { texts }
+  })
+}

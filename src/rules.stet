@@ -47,6 +47,7 @@ pub fn only_teachers_hide(before: State, after: State, tx: Tx) -> Bool {
       it => is_teacher or not it,
     )
     and after.notes.all_changes(before.notes, (_, _, _) => is_teacher)
+    and after.shown_again.all_changes(before.shown_again, (_, _, _) => is_teacher)
 }
 
 pub fn only_teachers_close_reports(before: State, after: State, tx: Tx) -> Bool {
@@ -120,4 +121,5 @@ pub fn picks_last_until_a_reply(before: State, after: State) -> Bool {
 
 pub fn marks_own_mail(before: State, after: State, tx: Tx) -> Bool {
   after.read_marks.all_changes(before.read_marks, (person_id, _, _) => person_id == tx.user_id)
+    and after.read_answers.all_changes(before.read_answers, (key, _, _) => key.0 == tx.user_id)
 }

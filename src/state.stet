@@ -23,6 +23,9 @@ pub type State {
   // By hidden post or reply. A teacher writes these, and each belongs to the child that it's for.
   pub notes: store.Table<Text, Private<Note>> = store.Table(),
 
+  // By post or reply, an id that was made when it was last shown again.
+  pub shown_again: store.Table<Text, Text> = store.Table(),
+
   pub reports: store.Table<Text, Private<Report>> = store.Table(),
 
   // By author and draft, the id of the post that the draft became.
@@ -31,8 +34,11 @@ pub type State {
   // By child, the id of the offered post that they opened last.
   pub picks: store.Table<Text, Text> = store.Table(),
 
-  // By person, the id of the newest reply that they've seen in their mailbag.
+  // By person, the arrival of the newest letter that they've seen in their mailbag.
   pub read_marks: store.Table<Text, Text> = store.Table(),
+
+  // By person and reply, the arrival of an author's answer that they've read.
+  pub read_answers: store.Table<(Text, Text), Text> = store.Table(),
 }
 
 pub data ReplyIndexes {
@@ -116,10 +122,12 @@ pub State is saved_state.Stored {
       replies: _,
       reply_texts: _,
       notes: _,
+      shown_again: _,
       reports: _,
       shared_drafts: _,
       picks: _,
       read_marks: _,
+      read_answers: _,
     } = after
 
     kept_class_list = tx.keeps_rule(

@@ -85,6 +85,7 @@ test "only a teacher hides something, or shows it again" {
   expect broken_by("bo", db => add_reply(edit db, Reply { ..hidden_reply, id: "r2" })) == rule
   expect broken_by("ann", db => add_post(edit db, Post { ..hidden_post, id: "p2" })) == rule
   expect broken_by("ann", db => db.notes.put("r1", Private("bo", "Be kind."))) == rule
+  expect broken_by("bo", db => db.shown_again.put("r1", "r2")) == rule
 
   var after_hiding = small_class()
   after_hiding.replies.put("r1", hidden_reply)
@@ -189,6 +190,9 @@ test "a pick lasts until the child replies to an offered post" {
 test "nobody opens someone else's mailbag" {
   expect broken_by("ann", db => db.read_marks.put("ann", "r1")) is none
   expect broken_by("bo", db => db.read_marks.put("ann", "r1"))
+    == "nobody opens someone else's mailbag"
+  expect broken_by("bo", db => db.read_answers.put(("bo", "r1"), "r1")) is none
+  expect broken_by("ann", db => db.read_answers.put(("bo", "r1"), "r1"))
     == "nobody opens someone else's mailbag"
 }
 

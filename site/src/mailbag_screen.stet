@@ -9,16 +9,17 @@ import ./reply_card { LetterCard }
 view MailbagScreen(before: Text? = none) at "/mailbag" in Shell {
   live bag = await Server.mailbag.open(before)
   live me = await Server.account.me()
-  live newest_id = @bag.letters.first()?.reply.id else ""
+  live newest_arrival = @bag.letters.first()?.arrival
 
   // This keeps its first value, so a letter is still marked as new while it's being read.
   var read_before = @bag.read_through
   var opened_at = Clock.now()
 
   task mark_read {
-    restart on @newest_id
+    restart on @newest_arrival
 
-    if @newest_id > @bag.read_through { await Server.mailbag.mark_read(@newest_id) }
+    newest = @bag.letters.first() else return
+    if newest.arrival > @bag.read_through { await Server.mailbag.mark_read(newest.reply.id, newest.arrival) }
   }
 
   <title>"Your mailbag"</title>
@@ -34,7 +35,7 @@ view MailbagScreen(before: Text? = none) at "/mailbag" in Shell {
   <div class="letters stack">
     for letter in @bag.letters key letter.reply.id {
       <LetterCard letter={letter}>
-        if letter.reply.id > @read_before { <span class="badge primary">"New"</span> }
+        if letter.arrival > @read_before { <span class="badge primary">"New"</span> }
         <ReplyActions reply={letter.reply} me={@me}/>
       </LetterCard>
     }
