@@ -322,3 +322,22 @@ test "a form that appears when a turn comes is cleared once it's sent" with test
     expect tab.stored(:unsent, "unsent_post") is some(kept) and not kept.contains("dam")
   })
 }
+
+test "a reply or a post that only looks written is refused as an empty one is" with test_tabs {
+  play(() => {
+    (eve, tom) = (poster("Eve"), poster("Tom"))
+    tab = eve.client.open_tab("/posts/{tom.post_id}")
+    tab.type("Write back to Tom", "\u{2800} \u{1}")
+    tab.click("Send")
+    expect tab.is_visible("Write your reply here, in up to 1,000 letters.") and is_refused(eve)
+
+    tab.type("Write back to Tom", "🐪")
+    tab.click("Send")
+    expect eve.client.send(Server.turns.mine()) is :earned
+    tab.click("Share some news")
+    tab.type("Your news", "\u{7}")
+    tab.click("Put it on the board")
+    expect tab.is_visible("Write your news here, in up to 2,000 letters.")
+    expect eve.client.send(Server.board.page(none, none)).posts.size == 2
+  })
+}
