@@ -1,0 +1,83 @@
+// Text that has nothing to read is treated as spaces are, wherever it's entered.
+import json
+import test_tabs { css }
+import unicode
+import server/scenarios { TestClient }
+import ../share/text_limits { is_written }
+import ./account { as_teacher }
+import ./main { play }
+import ./people { enrolled }
+import ./replies { reply }
+import ./turns { poster }
+import ./hiding
+
+fn is_blank(char: Char) -> Bool {
+  char.is_space()
+    or unicode.is_default_ignorable(char)
+    or unicode.category(char).label == "Cc"
+    or char == '\u{2800}'
+}
+
+test "a character is something to read unless it's a space, invisible, a control or blank braille" {
+  set_time_limit(2m)
+  for code in 0..=0x10ffff {
+    char = Char.of(u32(code)) else continue
+    expect (code, is_written("{char}", 1)) == (code, not is_blank(char))
+  }
+}
+
+const blanks: List<Text> = [
+  "\u{2800}",
+  "\u{0}",
+  "\u{7}",
+  "\u{7f}",
+  "\u{9f}",
+  "\u{2800} \u{1}\u{200b}",
+]
+
+// This doesn't go through the page's types, which would stop a blank first. TEXT marks its place.
+fn answer_to(client: TestClient, path: Str, body: Str, text: Text) -> (Int, Text) {
+  sent = body.replace("TEXT", json.encode(text))
+  answer = client.with_header("idempotency-key", "{Random.below(1_000_000_000)}")
+    .post("/_calls/{path}", sent)
+  (Int(answer.status()), "{answer.body}")
+}
+
+test "the server refuses a blank post, reply or name as it does spaces" with scenarios {
+  play(() => {
+    (teacher, tom) = (as_teacher(), poster("Tom"))
+    for (path, body) in [
+      ("board/share", `{"topic":"home","text":TEXT}`),
+      ("replies/send", `{"text":TEXT,"post_id":"` + tom.post_id + `"}`),
+      ("people/add", `{"name":TEXT,"station":"","username":"mia","role":"child"}`),
+    ] {
+      refusal = answer_to(teacher, path, body, "  ")
+      expect 400 <= refusal.0 < 500
+      for blank in blanks { expect answer_to(teacher, path, body, blank) == refusal }
+      expect answer_to(teacher, path, body, "\u{2800}.\u{7}").0 == 200
+    }
+  })
+}
+
+test "nobody can be renamed to a blank" with scenarios, test_tabs {
+  blank = each(" ", "\u{2800}", "\u{7}")
+  play(() => {
+    (mia, tab) = (enrolled("Mia"), as_teacher().open_tab("/class"))
+    tab.click("Options for Mia")
+    tab.click("Change name or station")
+    tab.type("Name that the class sees", blank)
+    tab.click("Save")
+    expect tab.texts(css(".field-error")) == ["Enter a name of up to 40 letters."]
+    expect mia.send(Server.account.me()).name == "Mia"
+  })
+}
+
+test "a blank note doesn't replace a teacher's" with scenarios {
+  play(() => {
+    (teacher, mia, tom) = (as_teacher(), poster("Mia"), enrolled("Tom"))
+    unkind = reply(tom, mia.post_id)
+    teacher.send(Server.hiding.hide(:reply(unkind), "Be kind."))
+    for blank in blanks { teacher.send(Server.hiding.hide(:reply(unkind), blank)) }
+    expect tom.send(Server.replies.thread(mia.post_id)).replies[0].note == "Be kind."
+  })
+}
