@@ -43,6 +43,8 @@ There are none.
   delivered, and "Last heard" and ties go by the latest.
 - A teacher's reply to a child's post is as private as a classmate's. The reply form says who will
   read what's sent.
+- A post, a reply or a name is refused if it has only spaces, invisible or control characters, or
+  blank braille cells, and such a note counts as none. Any that's already saved stays as it is.
 - A reply of "." is a reply, and the teacher may hide it.
 - Replies can't be saved up. Posts are offered only while a child owes a reply, and a reply to any
   other post is welcome but earns nothing.

@@ -5,7 +5,7 @@ import server/backend { Staff, User }
 import server/private_rows
 import server/private_rows { Private }
 import ./roles
-import ./rows { News, Note, Post, Reply, ReplyText, Report }
+import ./rows { News, Note, Post, Reply, Report, SavedReplyText }
 import ./state { State }
 
 fn is_writer_or_teacher(user: User, writer_id: Str) -> Bool {
@@ -74,7 +74,7 @@ pub fn news(db: State, user: User, post_id: Str) -> News? {
   stored.read(private_rows.read_as(stored.owner))
 }
 
-pub fn reply_text(db: State, user: User, reply_id: Str) -> ReplyText? {
+pub fn reply_text(db: State, user: User, reply_id: Str) -> SavedReplyText? {
   claim result
     == if may_read_reply(db, user, reply_id) { inside(db.reply_texts.row(reply_id)) } else { none }
 

@@ -8,6 +8,7 @@ import ./account { as_teacher }
 import ./main { play }
 import ./people { enrolled }
 import ./replies { reply }
+import ./rows { SavedName, SavedPostText, SavedReplyText }
 import ./turns { poster }
 import ./hiding
 
@@ -80,4 +81,10 @@ test "a blank note doesn't replace a teacher's" with scenarios {
     for blank in blanks { teacher.send(Server.hiding.hide(:reply(unkind), blank)) }
     expect tom.send(Server.replies.thread(mia.post_id)).replies[0].note == "Be kind."
   })
+}
+
+test "a blank that's already saved can still be read from the store" {
+  blank = blanks[each(0..blanks.size)]
+  expect SavedName.of(blank) == blank
+  expect SavedPostText.of(blank) == blank and SavedReplyText.of(blank) == blank
 }

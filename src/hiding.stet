@@ -3,6 +3,7 @@
 import calls
 import server/backend { Staff, Tx, User }
 import server/private_rows { Private }
+import ../share/text_limits { has_words }
 import ./reports
 import ./rows { Note, Post, Reply }
 import ./state { State }
@@ -14,7 +15,7 @@ export mutation hide(staff: Staff, edit db: State, writing: Writing, note: Note)
   reports.close(edit db, User.of_staff(staff), id_of(writing))
 
   // If two teachers hide it at once, one who says nothing doesn't erase the other's note.
-  if not note.is_blank() { db.notes.put(id_of(writing), Private(writer_id, note)) }
+  if has_words(note) { db.notes.put(id_of(writing), Private(writer_id, note)) }
 }
 
 export mutation show_again(_: Staff, edit db: State, edit tx: Tx, writing: Writing) {

@@ -6,14 +6,14 @@ import server/members
 import server/password_reset
 import ./roles
 import ./roles { Role }
-import ./rows { Name, Person, Station }
+import ./rows { Name, Person, SavedName, Station }
 import ./state { database, State }
 
 pub type Username = Text
   where 1 <= it.size <= 64 and not it.has(' ') and not it.has('/'),
     "Use a short username, with no spaces or slashes."
 
-pub data Details { name: Name, station: Station }
+pub data Details { name: SavedName, station: Station }
 
 pub type Status = needs_password | active | left
 
@@ -115,6 +115,10 @@ export mutation new_code(teacher: Staff, edit db: State, edit tx: Tx, id: Text) 
 export mutation rename(_: Staff, edit db: State, id: Text, change: Edit<Details>) -> Details {
   person = find_person(db, id)
   details = change.over(Details { name: person.name, station: person.station })
+  if details.name != person.name and Name.of(details.name) is none {
+    fail calls.invalid("Enter a name of up to 40 letters.", field: "name")
+  }
+
   db.people.put(id, Person { ..person, name: details.name, station: details.station })
   details
 }

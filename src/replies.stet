@@ -7,7 +7,7 @@ import ./account { Face, face_of }
 import ./board { ShownPost, show_post }
 import ./invariants { is_valid }
 import ./promises { answers_one_post, replies_to_go, spare_replies }
-import ./rows { Reply, ReplyText }
+import ./rows { Reply, ReplyText, SavedReplyText }
 import ./state { State }
 
 // `note` is what the teacher said about hiding it.
@@ -56,7 +56,7 @@ export mutation send(user: User, edit db: State, edit tx: Tx, post_id: Text, tex
       not (old db).replies.has(id)
         and db.replies.row(id) is some(saved)
         and saved.post_id == post_id
-        and db.reply_texts.row(id) == Private(user.id, text)
+        and db.reply_texts.row(id) == Private<SavedReplyText>(user.id, text)
     }
   }
 

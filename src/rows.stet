@@ -1,7 +1,7 @@
 // The rows that the server saves. What a post or a reply says is kept apart from the facts about
 // it, so that code which only needs the facts can't give the words away.
 import ../share/drawing { Drawing }
-import ../share/text_limits { is_written }
+import ../share/text_limits { is_written, may_be_saved }
 import ../share/topic { Topic }
 import ./roles { Role }
 
@@ -17,11 +17,16 @@ pub type ReplyText = Text
 
 pub type Note = Text where it.char_count() <= 500, "Keep the note to 500 letters."
 
+// What's already saved may be blank in ways that are now refused, and stays as it is.
+pub type SavedName = Text where may_be_saved(it, 40), "Enter a name of up to 40 letters."
+pub type SavedPostText = Text where may_be_saved(it, 2_000)
+pub type SavedReplyText = Text where may_be_saved(it, 1_000)
+
 // The page names a draft with a UUID when it's first sent.
 pub type DraftId = Text where it.size <= 36
 
 // `id` is their account's. Someone who has left can't sign in, and what they wrote stays.
-pub data Person { id: Text, name: Name, station: Station, role: Role, has_left: Bool = false }
+pub data Person { id: Text, name: SavedName, station: Station, role: Role, has_left: Bool = false }
 
 // `was_earned` says that it used up a reply. A first post doesn't, and nor does a free one.
 pub data Post {
@@ -33,7 +38,7 @@ pub data Post {
 }
 
 // What a post says.
-pub data News { topic: Topic, text: PostText, drawing: Drawing = [] }
+pub data News { topic: Topic, text: SavedPostText, drawing: Drawing = [] }
 
 // `to_id` is the author of the post. `was_offered` says that the app was offering that post to the
 // writer when they replied.

@@ -7,7 +7,7 @@ import ./history { History }
 import ./invariants
 import ./promises
 import ./roles { Role }
-import ./rows { News, Note, Person, Post, Reply, ReplyText, Report }
+import ./rows { News, Note, Person, Post, Reply, Report, SavedReplyText }
 import ./rules
 import ./steering
 import ./steering { Turn }
@@ -18,7 +18,7 @@ pub type State {
   pub posts: store.Table<Text, Post> = store.Table(),
   pub news: store.Table<Text, Private<News>> = store.Table(),  // by post
   pub replies: store.Table<Text, Reply, store.InMemory, ReplyIndexes> = store.Table(),
-  pub reply_texts: store.Table<Text, Private<ReplyText>> = store.Table(),  // by reply
+  pub reply_texts: store.Table<Text, Private<SavedReplyText>> = store.Table(),  // by reply
 
   // By hidden post or reply. A teacher writes these, and each belongs to the child that it's for.
   pub notes: store.Table<Text, Private<Note>> = store.Table(),

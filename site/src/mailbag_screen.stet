@@ -19,7 +19,9 @@ view MailbagScreen(before: Text? = none) at "/mailbag" in Shell {
     restart on @newest_arrival
 
     newest = @bag.letters.first() else return
-    if newest.arrival > @bag.read_through { await Server.mailbag.mark_read(newest.reply.id, newest.arrival) }
+    if newest.arrival > @bag.read_through {
+      await Server.mailbag.mark_read(newest.reply.id, newest.arrival)
+    }
   }
 
   <title>"Your mailbag"</title>
