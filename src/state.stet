@@ -232,7 +232,39 @@ pub State is saved_state.Stored {
       invariants.notes_are_for_writers(before, after),
     )
 
-    // Those three are enough to show that the rows which a release starts on are valid.
+    // Those three are enough to show that the rows which a release starts on are valid. The prover
+    // has to take the tables one at a time.
+    spec is_checked = invariants.is_valid(before) and checks.have_passed()
+    prove if is_checked {
+      every id: Text {
+        if after.people.row(id) is some(it) { it.id == id }
+      }
+    }
+
+    prove if is_checked {
+      every id: Text {
+        if after.posts.row(id) is some(it) { it.id == id }
+      }
+    }
+
+    prove if is_checked {
+      every id: Text {
+        if after.replies.row(id) is some(it) { it.id == id }
+      }
+    }
+
+    prove if is_checked {
+      every id: Text {
+        if after.posts.row(id) is some(it) { after.news.row(id)?.owner == it.author_id }
+      }
+    }
+
+    prove if is_checked {
+      every id: Text {
+        if after.replies.row(id) is some(it) { after.reply_texts.row(id)?.owner == it.from_id }
+      }
+    }
+
     proved require if invariants.is_valid(before) and checks.have_passed() {
       invariants.is_valid(after)
     }
