@@ -173,13 +173,11 @@ pub proof fn a_string_counts_once(without: History, within: History, reply: Repl
       or recent_replies(without, child_id).has(it)
   }
 
-  prove every it in recent_replies(without, child_id) { others.has((it.from_id, it.post_id)) }
   prove every it in recent_replies(within, child_id) {
     others.with_key((reply.from_id, reply.post_id)).has((it.from_id, it.post_id))
   }
 
   prove others.with_key((reply.from_id, reply.post_id)).has_all(all)
-  prove all.size() <= others.with_key((reply.from_id, reply.post_id)).size()
 }
 
 // A child who has to write back is never left with nothing that they can do.
