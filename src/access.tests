@@ -9,6 +9,7 @@ import ./people { enrolled }
 import ./replies { reply }
 import ./turns { poster }
 import ./hiding
+import ./mailbag
 import ./reports
 
 // This finds each export by itself, and fails if a child can see or change what's another's, or use
@@ -24,6 +25,7 @@ test "each route keeps children apart" with scenarios {
     :shared("/_calls/replies/thread"),
     :shared("/_calls/replies/send"),
     :shared("/_calls/board/classmates"),
+    :untested("/_calls/board/shared_drafts"),  // A scene below tests this.
   ])
 }
 
@@ -40,7 +42,9 @@ fn set_up_for_search(name: Str) -> Customer {
   _ = teacher.send(Server.people.new_code(id))
   for has_left in [true, false] { teacher.send(Server.people.set_left(id, has_left)) }
   teacher.send(Server.people.remove(id))
-  set_up_child(name)
+  customer = set_up_child(name)
+  teacher.send(Server.mailbag.mark_read(reply(customer.people[0], post(teacher))))
+  customer
 }
 
 const for_visitors: List<Text> = [
@@ -97,6 +101,20 @@ test "only teachers can tell what someone's username is" with scenarios {
       outsiders: [tom, anonymous()],
       () => teacher.post_call(Server.people.add("Mia", "", "mia-b", :child)),
       () => teacher.post_call(Server.people.add("Mia", "", "mia-k", :child)),
+    )
+  })
+}
+
+test "only its writer is told which drafts are on the board" with scenarios {
+  set_time_limit(5m)
+  two_worlds.run(play, worlds => {
+    (mia, tom) = (enrolled("Mia"), enrolled("Tom"))
+    expect anonymous().send(Server.board.shared_drafts()) fails e and e.kind is :signed_out
+    _ = worlds.secretly_either(
+      owner: mia,
+      outsiders: [tom, anonymous()],
+      () => mia.post_call(Server.board.share(:home, "A foal!", [], "draft-a")),
+      () => mia.post_call(Server.board.share(:home, "A foal!", [], "draft-b")),
     )
   })
 }
