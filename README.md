@@ -1,6 +1,6 @@
 # Somebody Writes Back
 
-A class board for children on remote outback stations. They share news from home, with a drawing if they like. Before posting again, a child writes back to one of three posts, which the app picks from the classmates who have been hearing least. The teacher can hide an unkind reply, and has a private ranking and a diagram of who writes to whom. One server is one class. [NOTES.md](NOTES.md) has the rules.
+A class board for children on remote outback stations. They share news from home, with a drawing if they like. Before posting again, a child writes back to one of three posts, which the app picks from the classmates who have been hearing least. That reply is a letter, which only the two of them and the teachers read. The teacher can hide an unkind reply, and has a private ranking and a diagram of who writes to whom. One server is one class. [NOTES.md](NOTES.md) has the rules.
 
 ## Starting it
     ADMIN_EMAIL=teacher ADMIN_PASSWORD='choose your own' stet run --watch
@@ -14,19 +14,23 @@ Open http://127.0.0.1:8081, and sign in with that username and password. Under *
 - A child has to write back exactly when they've posted before, have no reply to spare, and have a classmate's post left to answer. A reply is only to spare if it was to an offered post, isn't hidden, isn't to themselves, and hasn't been used for a post.
 - A reply to oneself makes no difference to whether anyone may post, and nor does a reply once it's hidden.
 - A child is offered three different posts that they can answer, or as many as there are, and from different classmates where that's possible. The one that they opened stays on offer while they can answer it. Apart from that one, no classmate is left out for one who has had more replies in 14 days, or as many and a reply from this child.
+- In that count, all of one child's replies to one post add at most one.
 - The server sends the child just those posts, and the number of replies that they have left to write.
 - A reply to an offered post is accepted, and leaves one fewer to write. After the last, the child may post.
 - `board.share` refuses a post only while its author has to write back, and `replies.send` refuses a reply only if its post is hidden or doesn't exist. Both save the words that they were sent.
+- A draft that's sent again, with the same id and the same news, gets the post that it became, and saves nothing more. That the page keeps the id, and clears just the news that's on the board, is only tested.
 
 **Every mutation** keeps these rules, which are also checked on every save (src/rules.stet):
 - No post is saved while its author has to write back, and no reply is added to a hidden post.
 - A reply is recorded as being to an offered post exactly when it was, and only such a reply clears the post that a child opened.
 - Only a teacher hides something, shows it again, closes a report, or changes the class list.
+- A draft is marked as being on the board only by its writer, as they post, and a mark is never removed.
 - Nobody writes in someone else's name or under another date, and no post or reply is edited or deleted.
 - Every post and reply has its words, and a teacher's note belongs to the writer of something that's hidden (src/invariants.stet). A release checks these two on the saved rows, and won't start if they're false.
 
 **Who reads what** (src/access.stet, which is the only way to the saved words):
 - A hidden post, a hidden reply and the note about one are only for their writer and the teachers.
+- A reply to a child's post is only for its writer, that child and the teachers, unless that child wrote it. Nobody else gets it in a thread, can report it, or finds it among their reports.
 - Any other reply under a hidden post is only for its writer, that post's author and the teachers.
 - A report is only for the teachers and the child who sent it.
 - It refuses nobody in the class any other post or reply. That the board and the threads list them all is only tested.
@@ -34,21 +38,24 @@ Open http://127.0.0.1:8081, and sign in with that username and password. Under *
 **Who has heard least** (src/connections.stet and src/privacy.stet):
 - The ranking and the diagram are given to teachers, and to nobody else.
 - All that a child's turn tells them about other people's replies is which posts are on offer. Their order gives nothing more away.
-- The board, the list of classmates, a person's own name and their own reports are the same whoever has written to whom.
+- The board, the list of classmates and a person's own name are the same whoever has written to whom. Their own reports don't depend on any reply that they can't read.
 
 ### Where the proofs stop
 - They take Stet's store and sign-in on trust, and are about calls that finish. They say nothing of a panic, of how long a call takes, or of a request that's turned away before it reaches the app's code, as one with an empty reply is.
 - A teacher is anyone whose account has that rank, and a child is anyone whom the class list calls one. That the two agree, and that someone who has left is shut out, is only tested.
-- Being offered a post does hint that its author has heard less. If only two classmates have posts to answer, the one who is favored may be offered twice. The class can also read the replies under each post, so a child could count those by hand.
+- Being offered a post does hint that its author has heard less. If only two classmates have posts to answer, the one who is favored may be offered twice. And what a child adds under their own post is for the class, so it may mention a letter.
 - Until a reply is hidden, it counts. So it can let its writer post in the meantime, and those posts stay up.
-- src/privacy.stet doesn't cover a post's thread, the mailbag, what a mutation answers, or a query that's added later. The compiler stops a new export from asking for the history, but it could still read the table of replies.
+- That a child can't tell that other children's replies exist is only tested for a post's thread, the mailbag and what a mutation answers, and isn't proved for a query that's added later. The compiler stops a new export from asking for the history, but it could still read the table of replies.
 
 ## What's only tested
 - The figures in the ranking and the diagram, which replies a thread lists, how a tie between classmates is broken, and that it's a classmate's newest post that's offered. src/term.tests compares those and the turns with a plain model, over random terms with leavers, opened posts and a teacher who writes too.
 - That a visitor or a child can call only what's listed for them in src/access.tests. That's what keeps the class list to teachers, and strangers out.
 - That no count, order or refusal gives away hidden words, that something hidden exists, who reported a reply, or who got a reply that a child can't read. Those tests play a scene in two worlds, and compare all that an outsider is sent.
 - That no request panics, by a random search.
-- Signing in, welcome codes, the mailbag, races, lost replies, crashes, and everything that the page does, such as telling the server which post a child opened. The gate tries only about ten orders of each race, so after a change run `stet test --for 1m` on src/races.tests and on src/turns.tests, which tries a thousand or more.
+- That just the letters which someone hasn't seen are new, whatever is hidden and shown again. src/deliveries.tests compares that with a plain record, over random weeks.
+- That the form has just the news that isn't on the board, after lost and late calls, reloads and a second tab (src/unsent.tests).
+- Which text counts as blank. src/blanks.tests tries every character.
+- Signing in, welcome codes, the rest of the mailbag, races, lost replies, crashes, and everything that the page does, such as telling the server which post a child opened. The gate tries only about ten orders of each race, so after a change run `stet test --for 1m` on src/races.tests, src/turns.tests and src/unsent.tests, which tries a thousand or more.
 - A year's use by 30 children, in test/full_year.py. Working out a turn reads the whole history, which then takes a few milliseconds.
 
 ## The code
@@ -57,7 +64,7 @@ Open http://127.0.0.1:8081, and sign in with that username and password. Under *
 - site/src/ is the page, with a file for each screen. share/ has what both sides use.
 - src/busy_class.tests fills a class with sample news, for taking screenshots.
 
-The page uses Stet's look, data table, zoomable frame, dialogs, menus, tabs, toasts, avatars and icons. It leaves out `uploads`, because a photo can carry a child's location and this toolchain has nothing to strip that. Children draw instead. The class list is a plain list, since it has nothing to sort or compare.
+The page uses Stet's look, data table, zoomable frame, dialogs, menus, tabs, toasts, avatars and icons. It leaves out `uploads`, because a photo can carry a child's location and this toolchain has nothing to strip that. Children draw instead. It leaves out `drafts.Autosave`, which erases a draft after six months and learns of a lost answer from a key that lasts a day, while news here must never be lost or go up twice. The class list is a plain list, since it has nothing to sort or compare.
 
 ## Putting it online
 Stet's pages are experimental, and `stet doc KNOWN.pages` lists their known bugs.
