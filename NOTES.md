@@ -1,12 +1,17 @@
 # Notes
 
 ## Open questions about the spec
-There are none.
+- A child who was added by mistake can be sent a g'day before anyone notices. May they still be
+  removed? For now they can't, since a letter is never deleted and has to name its reader. The
+  teacher is told to mark them as having left.
+- If the classmate on an opened card leaves and is brought back, is the card still open? For now it
+  is, as an opened post is, unless the child has opened or sent something else since.
 
 ## Rules that must always hold
 1. Only the class gets in. Nobody joins unless a teacher adds them.
-2. A child's first post is free. Before each later one, they reply to a post that the app offered.
-3. A child who has no classmate's post left to answer can always post.
+2. A child's first post is free. Before each later one, they reply to a post that the app offered,
+   or say g'day to the classmate on their card.
+3. A child who has no classmate's post left to answer can always post, card or no card.
 4. A hidden reply never earns a post, and nor does a reply to oneself.
 5. The app offers three posts, or all that there are if there are fewer. It favors classmates who
    have had the fewest replies lately, and then those this child has never written to.
@@ -16,11 +21,17 @@ There are none.
 8. Only a teacher hides a post or a reply, or shows it again. While it's hidden, only its writer
    and the teachers can read it, or the teacher's note about it.
 9. Nobody writes in someone else's name, and what's been written is never changed or deleted.
-10. A reply to a child's post is read only by its writer, that child and the teachers. Apart from
-    which posts are offered, the app tells a child nothing of the replies between two other children,
-    not even that there are any.
-11. One child's replies to one post never count for more than one.
+10. A reply to a child's post is read only by its writer, that child and the teachers, and a g'day or
+    an answer only by its writer, the one who got it and the teachers. Apart from which posts and card
+    are offered, the app tells a child nothing of the letters between two others, not even that there
+    are any.
+11. One child's replies to one post never count for more than one, and nor do their letters in one
+    conversation.
 12. News that's sent once goes up once, and news that didn't go up is never lost.
+13. A child says g'day only to the classmate on their card. No child gets two g'days from one
+    classmate within 14 days, hidden or not.
+14. A g'day or an answer is answered at most once, only by the one who got it, and not while it's
+    hidden or its writer has left. A hidden answer uses up that once. An answer never earns a post.
 
 ## Who may do what
 | | Visitor | Child | Teacher |
@@ -30,6 +41,9 @@ There are none.
 | Post | | by rules 2 to 4 | always |
 | Read a reply to a child's post | | if they wrote the reply or the post | yes |
 | Read what a child adds under their own post, and the replies under a teacher's | | yes | yes |
+| Say g'day | | to the classmate on their card | to any child in the class |
+| Read a g'day or an answer | | if they wrote it or got it | yes |
+| Answer one | | by rule 14 | by rule 14 |
 | Ask the teacher to look at a reply | | if they can read it | no need |
 | Hide posts and replies, and read hidden ones | | | yes |
 | See the ranking and the diagram | | | yes |
@@ -62,19 +76,45 @@ There are none.
   classmate's newest unanswered one. In a tie, whoever has gone longest without a reply goes first.
 - With only two classmates to answer, the favored one may be offered twice.
 - The three are shown newest first and with no reason, so their order gives no rank away.
-- The offered post that a child opened last stays on offer until they reply to an offered post,
-  even if the ranking changes while they write.
+- The card or offered post that a child opened last stays on offer until they send a g'day or reply
+  to an offered post, even if the ranking changes while they write. An opened card stays if that
+  classmate posts, but not if they leave.
 - A post that hasn't been sent is kept on the device, picture and all, even through a sign-out. Only
   its writer is shown it.
 - News that reached the board leaves the form once the link is back, even if its answer was lost. A
   draft that has been changed since it was sent is new news, and so are the same words typed afresh.
 - The board shows no counts of replies, so nobody's post looks lonely.
-- A child who has never posted can't be offered to anyone. The teacher's ranking points them out.
-- A mailbag has the replies to its owner's posts, and whatever an author adds to a post after the
-  owner has replied to it. It keeps them all, 50 to a page, and opening it counts as reading them.
-  It also lists every reply of its owner's that's hidden.
+- The teacher's ranking points out a child who has no post to offer.
+- A mailbag has the replies to its owner's posts, the g'days and answers that they got, and whatever
+  an author adds to a post after the owner has replied to it. It keeps them all, 50 to a page, and
+  opening it counts as reading them. It also lists every reply of its owner's that's hidden.
 - A reply that's shown again comes to the top of each mailbag that it belongs in, as a new letter
   with its own date. Under the post it keeps its place.
 - What an author has added also leaves a child's mailbag while the post is hidden, or the child's own
   reply to it. It comes back with that as a new letter, unless they had read it.
 - Telling the teacher about a reply doesn't hide it, or a child could take away another's turn.
+
+### G'days
+- A g'day is a letter that needs no post, and it and its answers are a conversation. They never come
+  to the board. Otherwise they're replies, and all that's said of replies above goes for them too.
+- A child who has to write back, or is all caught up, may have one card, above any offered posts. It
+  gives a classmate's name and station, and no reason.
+- That classmate is in the class now, even if they have no password yet. They have no unhidden post
+  under 14 days old, and no older one that this child could be offered, and they've had no g'day from
+  this child under 14 days ago.
+- The card goes by the same order as the offers, and in a full tie to whoever was added first. It's
+  left out if posts are offered, and that classmate has had more replies lately than each of their
+  authors.
+- A child's g'day to anyone else is refused, always with the same message, and their words stay in
+  the form.
+- A g'day that's sent while the child has to write back earns as a reply to an offered post does.
+  One that's sent while they're caught up earns nothing.
+- The form says who will read a g'day, and whether the child can post afterward. A g'day answers no
+  post, so a child who is making up a hidden reply may still owe one where a reply would have freed
+  them.
+- A teacher says g'day from the ranking, as often as they like. That and its answers count for
+  nothing.
+- Nothing tells its reader that the app suggested a g'day.
+- The mailbag leads to a list of its owner's conversations, with the latest first. It has each one
+  in which they can read a letter. Hiding one letter leaves the rest.
+- Teachers find these letters among the replies, marked as a g'day or an answer.
