@@ -26,8 +26,8 @@ pub spec fn may_read_reply(db: State, user: User, id: Str) -> Bool {
   db.replies.row(id) is some(reply)
     and (is_writer_or_teacher(user, reply.from_id)
       or (not reply.is_hidden
-        and may_read_post(db, user, reply.post_id)
-        and db.posts.row(reply.post_id) is some(post)
+        and may_read_post(db, user, reply.thread_id)
+        and db.posts.row(reply.thread_id) is some(post)
         and (user.id == post.author_id
           or reply.from_id == post.author_id
           or db.people.row(post.author_id)?.role == :teacher)))
@@ -88,7 +88,7 @@ pub fn reply_text(db: State, user: User, reply_id: Str) -> SavedReplyText? {
 }
 
 fn is_shown_to(db: State, user: User, reply: Reply) -> Bool {
-  post = db.posts.get(reply.post_id) else return false
+  post = db.posts.get(reply.thread_id) else return false
   if reply.is_hidden or not may_open(user, post) { return false }
   is_for_class = reply.from_id == post.author_id or db.people.get(post.author_id)?.role == :teacher
   is_for_class or user.id == post.author_id

@@ -20,7 +20,7 @@ pub fn counts(reply: Reply) -> Bool {
 pub fn tally(replies: [Reply]) -> Int {
   claim result == strings_in(replies).size()
 
-  Set.of(replies.map(reply => (copy reply.from_id, copy reply.post_id))).size
+  Set.of(replies.map(reply => (copy reply.from_id, copy reply.thread_id))).size
 }
 
 pub fn History.is_recent(self, reply: Reply) -> Bool { @now - reply.sent_at < 24h * lately_days }
@@ -57,7 +57,7 @@ pub fn History.unanswered_posts(self, child_id: Str) -> List<Post> {
   claim result == available_posts(self, child_id)
 
   sent = @replies.filter(reply => reply.from_id == child_id and counts(reply))
-  answered = Set.of(sent.map(reply => copy reply.post_id))
+  answered = Set.of(sent.map(reply => copy reply.thread_id))
   prove every id: Text { answered.has(id) == has_answered(self, child_id, id) }
   @posts.filter(post => {
     post.author_id != child_id

@@ -30,10 +30,10 @@ pub fn show_letter(db: State, user: User, reply: Reply, arrival: Str = "") -> Le
   shown = try show_reply(db, user, reply)
   Letter {
     reply: shown,
-    post_id: reply.post_id,
+    post_id: reply.thread_id,
     post_author: face_of(db, reply.to_id).name,
     is_my_post: reply.to_id == user.id,
-    excerpt: excerpt(access.news(db, user, reply.post_id)?.text else ""),
+    excerpt: excerpt(access.news(db, user, reply.thread_id)?.text else ""),
     arrival,
   }
 }
@@ -92,9 +92,9 @@ fn received_by(db: State, user: User) -> List<Delivery> {
   var received = replies.map(reply => Delivery { arrival: last_shown(db, reply.id), reply })
   var joined = Set<Text>()
   for sent in sent_by(db, user) {
-    if sent.is_hidden or sent.to_id == user.id or joined.has(sent.post_id) { continue }
-    joined.add(sent.post_id)
-    later = db.replies.all_with_key(it => it.post, sent.post_id).after(sent.id).values()
+    if sent.is_hidden or sent.to_id == user.id or joined.has(sent.thread_id) { continue }
+    joined.add(sent.thread_id)
+    later = db.replies.all_with_key(it => it.thread, sent.thread_id).after(sent.id).values()
     for reply in later.filter(reply => reply.from_id == sent.to_id) {
       received.push(Delivery { arrival: answer_arrival(db, sent, reply.id), reply })
     }
@@ -119,6 +119,6 @@ fn answer_arrival(db: State, sent: Reply, answer_id: Str) -> Text {
   if db.read_answers.get((sent.from_id, answer_id)) is some(read) and read >= shown { return read }
 
   // Several answers may come back at once, so each adds its id.
-  back = max(last_shown(db, sent.id), last_shown(db, sent.post_id))
+  back = max(last_shown(db, sent.id), last_shown(db, sent.thread_id))
   if back > shown { "{back}{answer_id}" } else { shown }
 }

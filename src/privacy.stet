@@ -25,7 +25,7 @@ spec fn differ_only_in_replies(db: State, other: State) -> Bool {
 pub proof fn letters_stay_private(user: User, db: State, reply_id: Text) {
   require user.role < Role.teacher.rank()
   claim if db.replies.row(reply_id) is some(reply)
-      and db.posts.row(reply.post_id) is some(post)
+      and db.posts.row(reply.thread_id) is some(post)
       and db.people.row(post.author_id)?.role == :child
       and reply.from_id != post.author_id
       and user.id != reply.from_id

@@ -39,7 +39,7 @@ pub spec fn is_available(history: History, child_id: Str, post: Post) -> Bool {
 
 pub spec fn has_answered(history: History, child_id: Str, post_id: Str) -> Bool {
   any reply in history.replies {
-    reply.from_id == child_id and reply.post_id == post_id and is_real(reply)
+    reply.from_id == child_id and reply.thread_id == post_id and is_real(reply)
   }
 }
 
@@ -61,7 +61,7 @@ pub spec fn replies_to_go(history: History, child_id: Str) -> Int {
 
 // A child's replies to one post make a string, which is named by the child and the post.
 pub spec fn strings_in(replies: [Reply]) -> SpecSet<(Text, Text)> {
-  SpecSet.of(replies.map(reply => (reply.from_id, reply.post_id)))
+  SpecSet.of(replies.map(reply => (reply.from_id, reply.thread_id)))
 }
 
 pub spec fn replies_lately(history: History, child_id: Str) -> Int {
@@ -162,22 +162,22 @@ pub proof fn uncounted_replies_change_nothing(
 // heard.
 pub proof fn a_string_counts_once(without: History, within: History, reply: Reply, child_id: Str) {
   require without.replies
-    == within.replies.filter(it => it.from_id != reply.from_id or it.post_id != reply.post_id)
+    == within.replies.filter(it => it.from_id != reply.from_id or it.thread_id != reply.thread_id)
   require without.children == within.children and without.now == within.now
   claim within.heard_lately(child_id) <= without.heard_lately(child_id) + 1
 
   all = strings_in(recent_replies(within, child_id))
   others = strings_in(recent_replies(without, child_id))
   prove every it in recent_replies(within, child_id) {
-    (it.from_id == reply.from_id and it.post_id == reply.post_id)
+    (it.from_id == reply.from_id and it.thread_id == reply.thread_id)
       or recent_replies(without, child_id).has(it)
   }
 
   prove every it in recent_replies(within, child_id) {
-    others.with_key((reply.from_id, reply.post_id)).has((it.from_id, it.post_id))
+    others.with_key((reply.from_id, reply.thread_id)).has((it.from_id, it.thread_id))
   }
 
-  prove others.with_key((reply.from_id, reply.post_id)).has_all(all)
+  prove others.with_key((reply.from_id, reply.thread_id)).has_all(all)
 }
 
 // A child who has to write back is never left with nothing that they can do.
@@ -196,13 +196,13 @@ pub proof fn answers_one_post(before: History, after: History, reply: Reply) {
   require after.replies.has(reply)
   require every other in before.replies { after.replies.has(other) }
   require every other in after.replies { other == reply or before.replies.has(other) }
-  require is_real(reply) and has_post(available_posts(before, reply.from_id), reply.post_id)
+  require is_real(reply) and has_post(available_posts(before, reply.from_id), reply.thread_id)
   claim available_posts(after, reply.from_id).size
     == available_posts(before, reply.from_id).size - 1
 
   proof count_differs_at(
     before.posts,
-    before.posts.find_where(post => post.id == reply.post_id) else 0,
+    before.posts.find_where(post => post.id == reply.thread_id) else 0,
     post => is_available(before, reply.from_id, post),
     post => is_available(after, reply.from_id, post),
   )

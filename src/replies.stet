@@ -41,7 +41,7 @@ export query thread(user: User, db: State, post_id: Text) -> Thread {
   }
 
   post = access.post_to_read(db, user, post_id)
-  replies = db.replies.all_with_key(it => it.post, post_id).values()
+  replies = db.replies.all_with_key(it => it.thread, post_id).values()
   Thread {
     post: show_post(db, user, post) else fail calls.not_found(),
     replies: replies.filter_map(reply => show_reply(db, user, reply)),
@@ -55,7 +55,7 @@ export mutation send(user: User, edit db: State, edit tx: Tx, post_id: Text, tex
     any id: Text {
       not (old db).replies.has(id)
         and db.replies.row(id) is some(saved)
-        and saved.post_id == post_id
+        and saved.thread_id == post_id
         and db.reply_texts.row(id) == Private<SavedReplyText>(user.id, text)
     }
   }
@@ -85,7 +85,7 @@ export mutation send(user: User, edit db: State, edit tx: Tx, post_id: Text, tex
   id = tx.new_id()
   reply = Reply {
     id,
-    post_id,
+    thread_id: post_id,
     from_id: user.id,
     to_id: post.author_id,
     sent_at: tx.now,

@@ -1,5 +1,6 @@
 // The rows that the server saves. What a post or a reply says is kept apart from the facts about
 // it, so that code which only needs the facts can't give the words away.
+import server/store
 import ../share/drawing { Drawing }
 import ../share/text_limits { is_written, may_be_saved }
 import ../share/topic { Topic }
@@ -40,17 +41,19 @@ pub data Post {
 // What a post says.
 pub data News { topic: Topic, text: SavedPostText, drawing: Drawing = [] }
 
-// `to_id` is the author of the post. `was_offered` says that the app was offering that post to the
-// writer when they replied.
+// `thread_id` is the post's id, and `to_id` its author's. `was_offered` says that the app was
+// offering that post to the writer when they replied.
 pub data Reply {
   id: Text,
-  post_id: Text,
+  thread_id: Text,
   from_id: Text,
   to_id: Text,
   sent_at: Moment,
   was_offered: Bool = false,
   is_hidden: Bool = false,
 }
+
+pub Reply is store.Row { thread_id as "post_id" }
 
 // A child has asked the teacher to look at this reply. It's removed once a teacher has.
 pub data Report { id: Text, reply_id: Text, child_id: Text }

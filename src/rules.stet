@@ -57,7 +57,7 @@ pub fn only_teachers_close_reports(before: State, after: State, tx: Tx) -> Bool 
 pub fn replies_go_to_authors(before: State, after: State) -> Bool {
   after.replies.all_new_values(
     before.replies,
-    reply => (reply.post_id, reply.to_id),
+    reply => (reply.thread_id, reply.to_id),
     ((post_id, to_id)) => after.posts.get(post_id)?.author_id == to_id,
   )
 }
@@ -65,7 +65,7 @@ pub fn replies_go_to_authors(before: State, after: State) -> Bool {
 pub fn hidden_posts_take_no_replies(before: State, after: State) -> Bool {
   after.replies.all_new_values(
     before.replies,
-    reply => reply.post_id,
+    reply => reply.thread_id,
     post_id => after.posts.get(post_id)?.is_hidden == false,
   )
 }
@@ -98,7 +98,7 @@ pub fn drafts_are_marked_when_posted(before: State, after: State, tx: Tx) -> Boo
 pub fn only_offers_earn(before: State, after: State, tx: Tx) -> Bool {
   is_truthful = after.replies.all_changes(before.replies, (_, old_reply, new_reply) => {
     (none, some(reply)) = (old_reply, new_reply) else return true
-    reply.was_offered == before.turn_of(tx.user_id, tx.now).is_offering(reply.post_id)
+    reply.was_offered == before.turn_of(tx.user_id, tx.now).is_offering(reply.thread_id)
   })
 
   is_truthful and after.replies.size() <= before.replies.size() + 1

@@ -42,14 +42,14 @@ pub type State {
 }
 
 pub data ReplyIndexes {
-  post: store.Index<Text>,
+  thread: store.Index<Text>,
   writer: store.Index<Text>,
   reader: store.Index<Text>,
 }
 
 pub ReplyIndexes is store.Indexes<Text, Reply> {
   fn add_keys(edit self, _id: Text, reply: Reply) {
-    @post.add(reply.post_id)
+    @thread.add(reply.thread_id)
     @writer.add(reply.from_id)
     @reader.add(reply.to_id)
   }

@@ -30,7 +30,7 @@ fn news_by(author_id: Str) -> Private<News> {
 }
 
 fn reply_to_ann(from_id: Str, id: Str) -> Reply {
-  Reply { id, post_id: "p1", from_id, to_id: "ann", sent_at: Moment.epoch() }
+  Reply { id, thread_id: "p1", from_id, to_id: "ann", sent_at: Moment.epoch() }
 }
 
 // Returns the name of the rule that stops `user_id` from making this edit, or none.
@@ -71,7 +71,7 @@ test "a reply goes to the author of its post" {
   good = reply_to_ann("bo", "r2")
   expect broken_by("bo", db => add_reply(edit db, good)) is none
   expect broken_by("bo", db => db.replies.put("r2", Reply { ..good, to_id: "lee" })) == rule
-  expect broken_by("bo", db => db.replies.put("r2", Reply { ..good, post_id: "p9" })) == rule
+  expect broken_by("bo", db => db.replies.put("r2", Reply { ..good, thread_id: "p9" })) == rule
 }
 
 test "only a teacher hides something, or shows it again" {
@@ -116,7 +116,7 @@ fn ann_owes_a_reply() -> State {
 }
 
 fn reply_to_bo(id: Str, was_offered: Bool) -> Reply {
-  Reply { ..reply_to_ann("ann", id), post_id: "p2", to_id: "bo", was_offered }
+  Reply { ..reply_to_ann("ann", id), thread_id: "p2", to_id: "bo", was_offered }
 }
 
 test "a child who has to write back can't post" {

@@ -18,7 +18,15 @@ fn write(
   is_hidden: Bool = false,
 ) {
   (id, to_id, sent_at) = ("r{history.replies.size}", author_of(post_id), history.now - age)
-  history.replies.push(Reply { id, post_id, from_id, to_id, sent_at, was_offered, is_hidden })
+  history.replies.push(Reply {
+    id,
+    thread_id: post_id,
+    from_id,
+    to_id,
+    sent_at,
+    was_offered,
+    is_hidden,
+  })
 }
 
 fn offered(history: History, picked_id: Text? = none) -> List<Text> {
