@@ -21,11 +21,14 @@ pub spec fn may_read_post(db: State, user: User, id: Str) -> Bool {
 }
 
 // A reply is a letter to the post's author. The class reads only what an author adds under their
-// own post, and the replies under a teacher's, unless the reply or its post is hidden.
+// own post, and the replies under a teacher's, unless the reply or its post is hidden. A letter
+// that has no post is for the one who got it.
 pub spec fn may_read_reply(db: State, user: User, id: Str) -> Bool {
   db.replies.row(id) is some(reply)
     and (is_writer_or_teacher(user, reply.from_id)
+      or (not reply.is_hidden and reply.kind is not :to_post and user.id == reply.to_id)
       or (not reply.is_hidden
+        and reply.kind is :to_post
         and may_read_post(db, user, reply.thread_id)
         and db.posts.row(reply.thread_id) is some(post)
         and (user.id == post.author_id
@@ -88,6 +91,7 @@ pub fn reply_text(db: State, user: User, reply_id: Str) -> SavedReplyText? {
 }
 
 fn is_shown_to(db: State, user: User, reply: Reply) -> Bool {
+  if reply.kind is not :to_post { return not reply.is_hidden and user.id == reply.to_id }
   post = db.posts.get(reply.thread_id) else return false
   if reply.is_hidden or not may_open(user, post) { return false }
   is_for_class = reply.from_id == post.author_id or db.people.get(post.author_id)?.role == :teacher

@@ -4,6 +4,7 @@ import server/scenarios { anonymous, wait }
 import server/two_worlds
 import ./account { as_teacher, id_of, signed_in }
 import ./board { post }
+import ./gdays { teachers_gday }
 import ./main { play }
 import ./people { enrolled }
 import ./replies { reply }
@@ -68,6 +69,7 @@ fn set_up_child(name: Str) -> Customer {
   child.send(Server.reports.send(reply(teacher, post_id, "Well done, {name}")))
   teacher.send(Server.hiding.hide(:reply(reply_id), "A note for {name}"))
   teacher.send(Server.hiding.show_again(:post(post_id)))
+  _ = teachers_gday(child, "G'day, {name}")
   signed_out = signed_in(name)
   expect signed_out.post("/_calls/sign_out", "").status() == 204
   leaver = enrolled("left-{name}", role: :teacher)
@@ -80,6 +82,7 @@ fn set_up_child(name: Str) -> Customer {
     staff: [teacher],
     staff_only: [
       "/_calls/people/*", "/_calls/connections/*", "/_calls/hiding/*", "/_calls/review/*",
+      "/_calls/gdays/send_as_teacher",
     ],
     // A new export has to refuse both of these, until it's listed here.
     refused: [

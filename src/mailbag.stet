@@ -6,16 +6,20 @@ import ./replies { ShownReply, show_reply }
 import ./rows { Reply }
 import ./state { State }
 
-// A reply, with enough of its post to say what it's about. In a mailbag, `arrival` sorts as ids
-// do, by when it last came there.
+// A reply, with enough of its post to say what it's about, or else with its `conversation`. In a
+// mailbag, `arrival` sorts as ids do, by when it last came there.
 pub data Letter {
   reply: ShownReply,
-  post_id: Text,
-  post_author: Text,
-  is_my_post: Bool,
-  excerpt: Text,
+  post_id: Text = "",
+  post_author: Text = "",
+  is_my_post: Bool = false,
+  excerpt: Text = "",
+  conversation: InConversation? = none,
   arrival: Text,
 }
+
+// `id` is the conversation's.
+pub data InConversation { id: Text, to_name: Text, is_to_me: Bool }
 
 // The letters up to the arrival `read_through` have been seen. `hidden` are the person's own
 // replies that a teacher has hidden. `next` is what to pass as `before` for the following page, if
@@ -28,11 +32,17 @@ const page_size = 50
 
 pub fn show_letter(db: State, user: User, reply: Reply, arrival: Str = "") -> Letter? {
   shown = try show_reply(db, user, reply)
+  (to_name, is_to_me) = (face_of(db, reply.to_id).name, reply.to_id == user.id)
+  if reply.kind is not :to_post {
+    conversation = InConversation { id: reply.thread_id, to_name, is_to_me }
+    return Letter { reply: shown, conversation, arrival }
+  }
+
   Letter {
     reply: shown,
     post_id: reply.thread_id,
-    post_author: face_of(db, reply.to_id).name,
-    is_my_post: reply.to_id == user.id,
+    post_author: to_name,
+    is_my_post: is_to_me,
     excerpt: excerpt(access.news(db, user, reply.thread_id)?.text else ""),
     arrival,
   }
@@ -85,13 +95,14 @@ fn sent_by(db: State, user: User) -> List<Reply> {
   db.replies.all_with_key(it => it.writer, user.id).values()
 }
 
-// The replies to the user's posts, and what an author has added to a post since the user replied to
-// it, in the order that they arrived.
+// The letters to the user, and what an author has added to a post since the user replied to it, in
+// the order that they arrived.
 fn received_by(db: State, user: User) -> List<Delivery> {
   replies = db.replies.all_with_key(it => it.reader, user.id).values()
   var received = replies.map(reply => Delivery { arrival: last_shown(db, reply.id), reply })
   var joined = Set<Text>()
   for sent in sent_by(db, user) {
+    if sent.kind is not :to_post { continue }
     if sent.is_hidden or sent.to_id == user.id or joined.has(sent.thread_id) { continue }
     joined.add(sent.thread_id)
     later = db.replies.all_with_key(it => it.thread, sent.thread_id).after(sent.id).values()

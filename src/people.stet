@@ -140,13 +140,17 @@ export mutation set_left(teacher: Staff, edit db: State, edit tx: Tx, id: Text, 
   db.people.put(id, Person { ..person, has_left })
 }
 
-// For someone who was added by mistake. It's refused once they've had a password, so nobody who has
-// written anything is ever removed.
+// For someone who was added by mistake. It's refused once they've had a password or a g'day, so
+// nobody who has written or been written to is ever removed.
 export mutation remove(teacher: Staff, edit db: State, edit tx: Tx, id: Text) {
   person = find_person(db, id)
   members.withdraw_invitation(edit tx, id, members.as_staff(teacher), database) catch e {
     if e.code != "in_use" { fail e }
     fail calls.invalid("{person.name} has used their account, so mark them as having left instead.")
+  }
+
+  if db.replies.count_by(it => it.reader, id) > 0 {
+    fail calls.invalid("{person.name} has been sent a g'day, so mark them as having left instead.")
   }
 
   db.people.remove(id)

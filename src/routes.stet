@@ -4,6 +4,7 @@ import server/http
 import ./account
 import ./board
 import ./connections
+import ./gdays
 import ./hiding
 import ./mailbag
 import ./people
@@ -25,6 +26,7 @@ pub fn add(edit router: backend.Router) {
   account.add_routes(edit router)
   board.add_routes(edit router)
   connections.add_routes(edit router)
+  gdays.add_routes(edit router)
   hiding.add_routes(edit router)
   mailbag.add_routes(edit router)
   people.add_routes(edit router)

@@ -41,8 +41,11 @@ pub data Post {
 // What a post says.
 pub data News { topic: Topic, text: SavedPostText, drawing: Drawing = [] }
 
-// `thread_id` is the post's id, and `to_id` its author's. `was_offered` says that the app was
-// offering that post to the writer when they replied.
+// A g'day has no post, and starts a conversation.
+pub type ReplyKind = to_post | gday
+
+// `thread_id` is the post's id, and `to_id` its author's. A conversation goes by its g'day's id.
+// `was_offered` says that the app was offering that post to the writer when they replied.
 pub data Reply {
   id: Text,
   thread_id: Text,
@@ -51,6 +54,7 @@ pub data Reply {
   sent_at: Moment,
   was_offered: Bool = false,
   is_hidden: Bool = false,
+  kind: ReplyKind = :to_post,
 }
 
 pub Reply is store.Row { thread_id as "post_id" }

@@ -9,6 +9,14 @@ pub fn only_teachers_change_people(before: State, after: State, tx: Tx) -> Bool 
   after.people.all_changes(before.people, (_, _, _) => roles.is_teacher(tx.role))
 }
 
+// A letter is shown with its reader's name.
+pub fn keeps_readers(before: State, after: State) -> Bool {
+  after.people.all_changes(
+    before.people,
+    (id, _, person) => person is not none or after.replies.count_by(it => it.reader, id) == 0,
+  )
+}
+
 pub fn is_in_own_name(before: State, after: State, tx: Tx) -> Bool {
   State { posts, news, replies, reply_texts, reports, .. } = after
   posts.all_new_values(before.posts, post => post.author_id, id => id == tx.user_id)
@@ -57,17 +65,29 @@ pub fn only_teachers_close_reports(before: State, after: State, tx: Tx) -> Bool 
 pub fn replies_go_to_authors(before: State, after: State) -> Bool {
   after.replies.all_new_values(
     before.replies,
-    reply => (reply.thread_id, reply.to_id),
-    ((post_id, to_id)) => after.posts.get(post_id)?.author_id == to_id,
+    reply => (reply.kind, reply.thread_id, reply.to_id),
+    ((kind, post_id, to_id)) => kind is not :to_post or after.posts.get(post_id)?.author_id == to_id,
   )
 }
 
 pub fn hidden_posts_take_no_replies(before: State, after: State) -> Bool {
   after.replies.all_new_values(
     before.replies,
-    reply => reply.thread_id,
-    post_id => after.posts.get(post_id)?.is_hidden == false,
+    reply => (reply.kind, reply.thread_id),
+    ((kind, post_id)) => kind is not :to_post or after.posts.get(post_id)?.is_hidden == false,
   )
+}
+
+pub fn gdays_go_to_children(before: State, after: State, tx: Tx) -> Bool {
+  after.replies.all_changes(before.replies, (id, old_reply, new_reply) => {
+    (none, some(reply)) = (old_reply, new_reply) else return true
+    if reply.kind is not :gday { return true }
+    reader = before.people.get(reply.to_id) else return false
+    reply.thread_id == id
+      and reader.role is :child
+      and not reader.has_left
+      and roles.is_teacher(tx.role)
+  })
 }
 
 // The ranking goes by these dates.
@@ -98,7 +118,10 @@ pub fn drafts_are_marked_when_posted(before: State, after: State, tx: Tx) -> Boo
 pub fn only_offers_earn(before: State, after: State, tx: Tx) -> Bool {
   is_truthful = after.replies.all_changes(before.replies, (_, old_reply, new_reply) => {
     (none, some(reply)) = (old_reply, new_reply) else return true
-    reply.was_offered == before.turn_of(tx.user_id, tx.now).is_offering(reply.thread_id)
+    reply.was_offered == match reply.kind {
+      :to_post => before.turn_of(tx.user_id, tx.now).is_offering(reply.thread_id)
+      :gday => false
+    }
   })
 
   is_truthful and after.replies.size() <= before.replies.size() + 1

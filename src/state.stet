@@ -136,6 +136,12 @@ pub State is saved_state.Stored {
     )
     proved require kept_class_list
 
+    kept_readers = tx.keeps_rule(
+      "someone who has had a letter stays on the class list",
+      rules.keeps_readers(before, after),
+    )
+    proved require kept_readers
+
     kept_names =
       tx.keeps_rule("nobody writes in someone else's name", rules.is_in_own_name(before, after, tx))
     proved require kept_names
@@ -163,6 +169,12 @@ pub State is saved_state.Stored {
       rules.hidden_posts_take_no_replies(before, after),
     )
     proved require kept_hidden_posts
+
+    kept_gdays = tx.keeps_rule(
+      "a g'day goes to a child in the class, from a teacher",
+      rules.gdays_go_to_children(before, after, tx),
+    )
+    proved require kept_gdays
 
     kept_dates = tx.keeps_rule(
       "a post or a reply is dated when it's saved",

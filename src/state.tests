@@ -100,6 +100,33 @@ test "a hidden post takes no replies" {
     == "a hidden post takes no replies"
 }
 
+fn gday(from_id: Str, to_id: Str, id: Str = "r2") -> Reply {
+  Reply { id, kind: :gday, thread_id: id, from_id, to_id, sent_at: Moment.epoch() }
+}
+
+test "a g'day goes to a child in the class, from a teacher" {
+  rule = "a g'day goes to a child in the class, from a teacher"
+  var before = small_class()
+  before.people.put("cy", Person { ..person("cy", :child), has_left: true })
+  expect broken_by("lee", before, db => add_reply(edit db, gday("lee", "bo"))) is none
+  expect broken_by("bo", before, db => add_reply(edit db, gday("bo", "ann"))) == rule
+  wrong = each(gday("lee", "lee"), gday("lee", "cy"), gday("lee", "nobody"), Reply {
+    ..gday("lee", "ann"),
+    thread_id: "p1",
+  })
+
+  expect broken_by("lee", before, db => add_reply(edit db, wrong)) == rule
+}
+
+test "someone who has had a letter stays on the class list" {
+  var before = small_class()
+  before.people.put("cy", person("cy", :child))
+  expect broken_by("lee", before, db => db.people.remove("cy")) is none
+  add_reply(edit before, gday("lee", "cy"))
+  expect broken_by("lee", before, db => db.people.remove("cy"))
+    == "someone who has had a letter stays on the class list"
+}
+
 test "a post or a reply is dated when it's saved" {
   (rule, at) = ("a post or a reply is dated when it's saved", Moment.epoch() + each(-1ms, 1ms))
   post = Post { ..post_by("bo", "p2"), posted_at: at }

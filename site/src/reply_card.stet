@@ -18,6 +18,9 @@ pub view LetterCard(letter: Letter, children: view()) {
 
   <article class="reply card" tabindex="-1">
     <ReplyBody reply={letter.reply}>children()</ReplyBody>
+    if letter.conversation is some(it) {
+      <p class="about">"A g'day to {if it.is_to_me { "you" } else { it.to_name }}"</p>
+    }
     // There's no excerpt if the post has been hidden from this person.
     if not letter.excerpt.is_empty() {
       <a class="about" href="/posts/{letter.post_id}">"About {@whose} news: “{letter.excerpt}”"</a>
