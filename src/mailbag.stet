@@ -49,7 +49,7 @@ pub fn show_letter(db: State, user: User, reply: Reply, arrival: Str = "") -> Le
 }
 
 // The start of a text, which ends at a whole word if it can.
-fn excerpt(text: Str) -> Text {
+pub fn excerpt(text: Str) -> Text {
   start = text.first_bytes(64)
   if start.size == text.size { Text(text) } else { "{start.cut_last(' ').0}…" }
 }

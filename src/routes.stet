@@ -4,6 +4,7 @@ import server/http
 import ./account
 import ./board
 import ./connections
+import ./conversations
 import ./gdays
 import ./hiding
 import ./mailbag
@@ -26,6 +27,7 @@ pub fn add(edit router: backend.Router) {
   account.add_routes(edit router)
   board.add_routes(edit router)
   connections.add_routes(edit router)
+  conversations.add_routes(edit router)
   gdays.add_routes(edit router)
   hiding.add_routes(edit router)
   mailbag.add_routes(edit router)

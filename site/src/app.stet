@@ -6,6 +6,7 @@ import ./account_screen
 import ./board_screen
 import ./class_screen
 import ./connections_screen
+import ./conversation_screen
 import ./mailbag_screen
 import ./post_screen
 import ./review_screen

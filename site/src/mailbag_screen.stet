@@ -1,4 +1,5 @@
 // What's been written to this person.
+import icons { Icon }
 import ../../share/lately { lately_days }
 import ../../src/account
 import ../../src/mailbag { Letter }
@@ -25,7 +26,10 @@ view MailbagScreen(before: Text? = none) at "/mailbag" in Shell {
   }
 
   <title>"Your mailbag"</title>
-  <h1 class="reading">"Your mailbag"</h1>
+  <header class="reading">
+    <h1>"Your mailbag"</h1>
+    <a class="button" href="/mailbag/gdays"><Icon name={icons.hand}/>"Your g'days"</a>
+  </header>
   if @bag.hidden.first() is some(latest) and latest.reply.sent_at > @opened_at - 24h * lately_days {
     <p class="alert warning">
       <span>"Your teacher hid a reply of yours. " <a href="#hidden">"See which one"</a></span>

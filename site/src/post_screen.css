@@ -1,4 +1,3 @@
-.back { display: inline-flex; align-items: center; gap: 0.35rem; justify-self: start; text-decoration: none }
 .replies { --gap: 0.75rem; margin-inline-start: clamp(0.75rem, 4vw, 2.5rem) }
 .starter { border-radius: 2rem; font-weight: 400 }
 label { font-size: 1.05rem; font-weight: 700 }

@@ -12,14 +12,16 @@ pub view ReplyCard(reply: ShownReply, children: view()) {
   </article>
 }
 
-// For a reply that's away from its post, and so links to it.
+// For a reply that's away from its post or its conversation, and so links to it.
 pub view LetterCard(letter: Letter, children: view()) {
   live whose = if letter.is_my_post { "your" } else { "{letter.post_author}'s" }
 
   <article class="reply card" tabindex="-1">
     <ReplyBody reply={letter.reply}>children()</ReplyBody>
     if letter.conversation is some(it) {
-      <p class="about">"A g'day to {if it.is_to_me { "you" } else { it.to_name }}"</p>
+      <a class="about" href="/mailbag/gdays/{it.id}">
+        "A g'day to {if it.is_to_me { "you" } else { it.to_name }}"
+      </a>
     }
     // There's no excerpt if the post has been hidden from this person.
     if not letter.excerpt.is_empty() {
