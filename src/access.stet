@@ -98,6 +98,35 @@ fn is_shown_to(db: State, user: User, reply: Reply) -> Bool {
   is_for_class or user.id == post.author_id
 }
 
+// What stops someone from answering a letter that they can read.
+pub table Hindrance | message: Str {
+  not_theirs        | "Only the one who got this letter can answer it."
+  hidden            | "This letter is hidden, so it can't be answered."
+  answered          | "You've already answered this letter."
+  writer_left       | "The one who wrote this has left the class, so it can't be answered."
+}
+
+// Whose it is comes first, or its writer could tell that there's a hidden answer.
+pub fn hindrance(db: State, user: User, letter: Reply) -> Hindrance? {
+  if letter.to_id != user.id { return :not_theirs }
+  if letter.is_hidden { return :hidden }
+  if db.replies.count_by(it => it.answered, letter.id) > 0 { return :answered }
+  if db.people.get(letter.from_id)?.has_left != false { return :writer_left }
+  none
+}
+
+// A letter that they can't read gets the same refusal as one that never existed.
+pub fn letter_to_answer(db: State, user: User, id: Str) -> Reply {
+  if db.replies.get(id) is not some(letter)
+      or letter.kind is :to_post
+      or reply_text(db, user, id) is none {
+    fail calls.not_found("That letter isn't here.")
+  }
+
+  if hindrance(db, user, letter) is some(it) { fail calls.forbidden(it.message) }
+  letter
+}
+
 // What the teacher said to the writer of a hidden post or reply.
 pub fn note(db: State, user: User, id: Str) -> Note? {
   spec may_read = db.notes.row(id) is some(saved) and is_writer_or_teacher(user, saved.owner)

@@ -12,6 +12,7 @@ import ./turns { poster }
 import ./hiding
 import ./mailbag
 import ./reports
+import ./conversations
 
 // This finds each export by itself, and fails if a child can see or change what's another's, or use
 // what's only for teachers. What the whole class is meant to share is listed here.
@@ -59,7 +60,7 @@ const for_children: List<Text> = [
   "/_calls/mailbag/unread_count", "/_calls/mailbag/mark_read", "/_calls/replies/thread",
   "/_calls/replies/send", "/_calls/reports/mine", "/_calls/reports/send", "/_calls/turns/mine",
   "/_calls/turns/pick", "/_calls/board/shared_drafts", "/_calls/conversations/open",
-  "/_calls/conversations/mine",
+  "/_calls/conversations/mine", "/_calls/conversations/answer",
 ]
 
 // This is called for each of two children, on one server.
@@ -70,7 +71,8 @@ fn set_up_child(name: Str) -> Customer {
   child.send(Server.reports.send(reply(teacher, post_id, "Well done, {name}")))
   teacher.send(Server.hiding.hide(:reply(reply_id), "A note for {name}"))
   teacher.send(Server.hiding.show_again(:post(post_id)))
-  _ = teachers_gday(child, "G'day, {name}")
+  child.send(Server.conversations.answer(teachers_gday(child, "G'day, {name}"), "Hi from {name}"))
+  _ = teachers_gday(child, "G'day again, {name}")
   signed_out = signed_in(name)
   expect signed_out.post("/_calls/sign_out", "").status() == 204
   leaver = enrolled("left-{name}", role: :teacher)

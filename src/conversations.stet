@@ -1,10 +1,11 @@
 // A g'day and its answers, which only the two who write them and the teachers read.
 import calls
-import server/backend { User }
+import server/backend { Tx, User }
+import server/private_rows { Private }
 import ./access
 import ./account { Face, face_of }
 import ./mailbag { excerpt, Letter, show_letter }
-import ./rows { Reply }
+import ./rows { Reply, ReplyText }
 import ./state { State }
 
 // `starter` said g'day to `greeted`. The letters are oldest first.
@@ -47,4 +48,19 @@ fn summary(db: State, user: User, letter: Reply) -> Summary? {
     excerpt: excerpt(text),
     sent_at: letter.sent_at,
   }
+}
+
+export mutation answer(user: User, edit db: State, edit tx: Tx, letter_id: Text, text: ReplyText) {
+  letter = access.letter_to_answer(db, user, letter_id)
+  id = tx.new_id()
+  db.replies.insert(id, Reply {
+    id,
+    kind: :answer(letter_id),
+    thread_id: letter.thread_id,
+    from_id: user.id,
+    to_id: letter.from_id,
+    sent_at: tx.now,
+  })
+
+  db.reply_texts.insert(id, Private(user.id, text))
 }

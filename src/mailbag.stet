@@ -19,7 +19,7 @@ pub data Letter {
 }
 
 // `id` is the conversation's.
-pub data InConversation { id: Text, to_name: Text, is_to_me: Bool }
+pub data InConversation { id: Text, is_gday: Bool, to_name: Text, is_to_me: Bool, can_answer: Bool }
 
 // The letters up to the arrival `read_through` have been seen. `hidden` are the person's own
 // replies that a teacher has hidden. `next` is what to pass as `before` for the following page, if
@@ -34,7 +34,14 @@ pub fn show_letter(db: State, user: User, reply: Reply, arrival: Str = "") -> Le
   shown = try show_reply(db, user, reply)
   (to_name, is_to_me) = (face_of(db, reply.to_id).name, reply.to_id == user.id)
   if reply.kind is not :to_post {
-    conversation = InConversation { id: reply.thread_id, to_name, is_to_me }
+    conversation = InConversation {
+      id: reply.thread_id,
+      is_gday: reply.kind is :gday,
+      to_name,
+      is_to_me,
+      can_answer: access.hindrance(db, user, reply) is none,
+    }
+
     return Letter { reply: shown, conversation, arrival }
   }
 

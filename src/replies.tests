@@ -109,7 +109,7 @@ test "the reply form says who will read what's sent" with scenarios, test_tabs {
       (copy teacher, copy notice, "The whole class"),
     ] {
       tab = writer.open_tab("/posts/{post_id}")
-      expect tab.texts(css("form #readers")) == ["{readers} will read what you send."]
+      expect tab.texts(css("form .readers")) == ["{readers} will read what you send."]
     }
   })
 }

@@ -41,8 +41,8 @@ pub data Post {
 // What a post says.
 pub data News { topic: Topic, text: SavedPostText, drawing: Drawing = [] }
 
-// A g'day has no post, and starts a conversation.
-pub type ReplyKind = to_post | gday
+// A g'day has no post, and starts a conversation. An answer is to a g'day or to another answer.
+pub type ReplyKind = to_post | gday | answer(letter_id: Text)
 
 // `thread_id` is the post's id, and `to_id` its author's. A conversation goes by its g'day's id.
 // `was_offered` says that the app was offering that post to the writer when they replied.

@@ -90,6 +90,29 @@ pub fn gdays_go_to_children(before: State, after: State, tx: Tx) -> Bool {
   })
 }
 
+pub fn answers_go_back(before: State, after: State) -> Bool {
+  after.replies.all_changes(before.replies, (_, old_reply, new_reply) => {
+    (none, some(reply)) = (old_reply, new_reply) else return true
+    :answer(letter_id) = reply.kind else return true
+    letter = before.replies.get(letter_id) else return false
+    letter.kind is not :to_post
+      and not letter.is_hidden
+      and before.people.get(letter.from_id)?.has_left == false
+      and reply.thread_id == letter.thread_id
+      and reply.from_id == letter.to_id
+      and reply.to_id == letter.from_id
+  })
+}
+
+// `only_offers_earn` stops a change from adding two.
+pub fn is_answered_once(before: State, after: State) -> Bool {
+  after.replies.all_new_values(
+    before.replies,
+    reply => reply.kind,
+    kind => kind is not :answer(id) or before.replies.count_by(it => it.answered, id) == 0,
+  )
+}
+
 // The ranking goes by these dates.
 pub fn is_dated_now(before: State, after: State, tx: Tx) -> Bool {
   after.posts.all_new_values(before.posts, post => post.posted_at, at => at == tx.now)
@@ -120,7 +143,7 @@ pub fn only_offers_earn(before: State, after: State, tx: Tx) -> Bool {
     (none, some(reply)) = (old_reply, new_reply) else return true
     reply.was_offered == match reply.kind {
       :to_post => before.turn_of(tx.user_id, tx.now).is_offering(reply.thread_id)
-      :gday => false
+      :gday | :answer(_) => false
     }
   })
 

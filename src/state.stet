@@ -45,6 +45,7 @@ pub data ReplyIndexes {
   thread: store.Index<Text>,
   writer: store.Index<Text>,
   reader: store.Index<Text>,
+  answered: store.Index<Text>,
 }
 
 pub ReplyIndexes is store.Indexes<Text, Reply> {
@@ -52,6 +53,7 @@ pub ReplyIndexes is store.Indexes<Text, Reply> {
     @thread.add(reply.thread_id)
     @writer.add(reply.from_id)
     @reader.add(reply.to_id)
+    if reply.kind is :answer(letter_id) { @answered.add(letter_id) }
   }
 }
 
@@ -175,6 +177,16 @@ pub State is saved_state.Stored {
       rules.gdays_go_to_children(before, after, tx),
     )
     proved require kept_gdays
+
+    kept_answers = tx.keeps_rule(
+      "a letter is answered by the one who got it, unless it's hidden or its writer has left",
+      rules.answers_go_back(before, after),
+    )
+    proved require kept_answers
+
+    kept_single_answers =
+      tx.keeps_rule("a letter is answered only once", rules.is_answered_once(before, after))
+    proved require kept_single_answers
 
     kept_dates = tx.keeps_rule(
       "a post or a reply is dated when it's saved",

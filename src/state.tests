@@ -118,6 +118,58 @@ test "a g'day goes to a child in the class, from a teacher" {
   expect broken_by("lee", before, db => add_reply(edit db, wrong)) == rule
 }
 
+fn answer_to(letter: Reply, id: Str = "r3") -> Reply {
+  Reply {
+    ..gday(letter.to_id, letter.from_id, id),
+    kind: :answer(letter.id),
+    thread_id: letter.thread_id,
+  }
+}
+
+fn class_with(letter: Reply) -> State {
+  var db = small_class()
+  add_reply(edit db, letter)
+  db
+}
+
+test "a letter is answered by the one who got it, unless it's hidden or its writer has left" {
+  rule = "a letter is answered by the one who got it, unless it's hidden or its writer has left"
+  letter = gday("ann", "bo")
+  (before, good) = (class_with(letter), answer_to(letter))
+  expect broken_by("bo", before, db => add_reply(edit db, good)) is none
+  for wrong in [
+    Reply { ..good, from_id: "lee" },
+    Reply { ..good, to_id: "lee" },
+    Reply { ..good, thread_id: "p1" },
+    Reply { ..good, kind: :answer("r9") },
+    answer_to(reply_to_ann("bo", "r1")),
+  ] {
+    expect broken_by(wrong.from_id, before, db => add_reply(edit db, wrong)) == rule
+  }
+
+  var hidden = copy before, left = copy before
+  set_hidden(edit hidden, letter.id, true)
+  left.people.put("ann", Person { ..person("ann", :child), has_left: true })
+  expect broken_by("bo", each(hidden, left), db => add_reply(edit db, good)) == rule
+}
+
+test "a letter is answered only once, even if the answer is hidden" {
+  letter = gday("ann", "bo")
+  var before = class_with(letter)
+  add_reply(edit before, Reply { ..answer_to(letter), is_hidden: each(false, true) })
+  expect broken_by("bo", before, db => add_reply(edit db, answer_to(letter, "r4")))
+    == "a letter is answered only once"
+}
+
+test "an answer never earns a post" {
+  letter = gday("bo", "ann")
+  var before = ann_owes_a_reply()
+  add_reply(edit before, letter)
+  earning = Reply { ..answer_to(letter), was_offered: true }
+  expect broken_by("ann", before, db => add_reply(edit db, earning))
+    == "only a reply to an offered post can earn one"
+}
+
 test "someone who has had a letter stays on the class list" {
   var before = small_class()
   before.people.put("cy", person("cy", :child))

@@ -3,7 +3,9 @@ import icons { Icon }
 import widgets/relative_time { RelativeTime }
 import ../../src/account { Face }
 import ../../src/conversations
+import ../../src/replies { ShownReply }
 import ./layout { Shell }
+import ./letter_fields { LetterFields, private_readers }
 import ./postcard { Byline }
 import ./reply_actions { ReplyActions }
 import ./reply_card { ReplyCard }
@@ -46,8 +48,35 @@ view ConversationScreen(id: Text) at "/mailbag/gdays/{id}" in Shell {
   <div class="letters stack">
     for letter in @conversation.letters key letter.reply.id {
       <ReplyCard reply={letter.reply}><ReplyActions reply={letter.reply} me={@me}/></ReplyCard>
+      if letter.conversation is some(it) and it.is_to_me {
+        <AnswerForm letter={letter.reply} can_answer={it.can_answer}/>
+      }
     }
   </div>
+}
+
+// If the letter is answered from another tab, or its writer leaves, what's been typed stays.
+view AnswerForm(letter: ShownReply, can_answer: Bool) {
+  var text = ""
+
+  if can_answer or not @text.is_empty() {
+    <form
+      id={if can_answer { "answer" }}
+      class="card"
+      key={letter.id}
+      on.submit={
+        await Server.conversations.answer(letter.id, form)
+        @text = ""
+      }
+    >
+      <LetterFields
+        id="answer-{letter.id}"
+        label="Answer {letter.writer.name}"
+        readers={private_readers(letter.writer.name)}
+        text={edit @text}
+      />
+    </form>
+  }
 }
 
 fn names(starter: Face, greeted: Face, me: Face) -> Text {

@@ -6,6 +6,7 @@ import ../../src/replies { Thread }
 import ../../src/turns { MyTurn }
 import ./hide_button { HideButton }
 import ./layout { Shell }
+import ./letter_fields { LetterFields, private_readers }
 import ./postcard { Postcard }
 import ./reply_actions { ReplyActions }
 import ./reply_card { ReplyCard }
@@ -84,12 +85,8 @@ view TurnHint(turn: MyTurn, is_offered: Bool, is_mine: Bool) {
 }
 
 view ReplyForm(thread: Thread) {
+  live author = thread.post.author
   var text = ""
-
-  fn begin_sentence(starter: Str) {
-    @text = if @text.is_blank() { Text(starter) } else { "{@text.trim()} {starter}" }
-    Window.focus("reply-text")
-  }
 
   <form
     class="card"
@@ -99,35 +96,12 @@ view ReplyForm(thread: Thread) {
       @text = ""
     }
   >
-    <label>
-      if thread.is_mine {
-        "Answer your classmates, or add more"
-      } else {
-        "Write back to {thread.post.author.name}"
-      }
-      <textarea
-        id="reply-text"
-        name="text"
-        aria-describedby="readers"
-        value={edit @text}
-      ></textarea>
-    </label>
-    <p id="readers" class="muted">
-      if thread.is_mine or thread.post.author.is_teacher {
-        "The whole class will read what you send."
-      } else {
-        "Only {thread.post.author.name} and the teachers will read what you send."
-      }
-    </p>
-    <div class="row">
-      if not thread.is_mine {
-        for starter in sentence_starters {
-          <button type="button" class="small starter" on.click={begin_sentence(starter)}>
-            "{starter.trim()}…"
-          </button>
-        }
-      }
-      <button class="primary end"><Icon name={icons.send}/>"Send"</button>
-    </div>
+    <LetterFields
+      id="reply-text"
+      label={if thread.is_mine { "Answer your classmates, or add more" } else { "Write back to {@author.name}" }}
+      readers={if thread.is_mine or @author.is_teacher { "The whole class will read what you send." } else { private_readers(@author.name) }}
+      starters={if thread.is_mine { [] } else { sentence_starters }}
+      text={edit @text}
+    />
   </form>
 }

@@ -1,6 +1,7 @@
 // A reply, under its post or by itself.
+import icons { Icon }
 import widgets/relative_time { RelativeTime }
-import ../../src/mailbag { Letter }
+import ../../src/mailbag { InConversation, Letter }
 import ../../src/replies { ShownReply }
 import ./hide_button { HiddenNotice }
 import ./postcard { Byline }
@@ -19,15 +20,28 @@ pub view LetterCard(letter: Letter, children: view()) {
   <article class="reply card" tabindex="-1">
     <ReplyBody reply={letter.reply}>children()</ReplyBody>
     if letter.conversation is some(it) {
-      <a class="about" href="/mailbag/gdays/{it.id}">
-        "A g'day to {if it.is_to_me { "you" } else { it.to_name }}"
-      </a>
+      <ConversationLinks conversation={it} writer={letter.reply.writer.name}/>
     }
     // There's no excerpt if the post has been hidden from this person.
     if not letter.excerpt.is_empty() {
       <a class="about" href="/posts/{letter.post_id}">"About {@whose} news: “{letter.excerpt}”"</a>
     }
   </article>
+}
+
+view ConversationLinks(conversation: InConversation, writer: Str) {
+  live kind = if conversation.is_gday { "A g'day" } else { "An answer" }
+  live reader = if conversation.is_to_me { "you" } else { conversation.to_name }
+
+  <footer class="row">
+    <a class="about" href="/mailbag/gdays/{conversation.id}">"{@kind} to {@reader}"</a>
+    if conversation.can_answer {
+      <a class="button primary end" href="/mailbag/gdays/{conversation.id}#answer">
+        <Icon name={icons.reply}/>
+        "Answer {writer}"
+      </a>
+    }
+  </footer>
 }
 
 view ReplyBody(reply: ShownReply, children: view()) {
