@@ -6,7 +6,8 @@ import ./promises {
 }
 import ./rows { Post, Reply }
 
-// `children` are the ids of those who are in the class now. The rows are oldest first.
+// `children` are the ids of those who are in the class now, in the order that they were added. The
+// rows are oldest first.
 pub data History { children: List<Text>, posts: List<Post>, replies: List<Reply>, now: Moment }
 
 // A hidden reply counts for nothing, and nor does a reply to oneself.
@@ -16,14 +17,16 @@ pub fn counts(reply: Reply) -> Bool {
   not (reply.is_hidden or reply.from_id == reply.to_id)
 }
 
-// All of one child's replies to one post count as one.
+// All of one child's replies to one post count as one, and so do their letters in one conversation.
 pub fn tally(replies: [Reply]) -> Int {
   claim result == strings_in(replies).size()
 
   Set.of(replies.map(reply => (copy reply.from_id, copy reply.thread_id))).size
 }
 
-pub fn History.is_recent(self, reply: Reply) -> Bool { @now - reply.sent_at < 24h * lately_days }
+fn History.is_lately(self, at: Moment) -> Bool { @now - at < 24h * lately_days }
+
+pub fn History.is_recent(self, reply: Reply) -> Bool { @is_lately(reply.sent_at) }
 
 pub fn History.sent_by(self, child_id: Str) -> List<Reply> {
   claim result == replies_by(self, child_id)
@@ -52,11 +55,18 @@ pub fn History.has_written(self, from_id: Str, to_id: Str) -> Bool {
   @replies.any(reply => reply.from_id == from_id and reply.to_id == to_id and counts(reply))
 }
 
+// A hidden g'day counts here, so that an unkind one can't be followed by another.
+pub fn History.has_greeted_lately(self, from_id: Str, to_id: Str) -> Bool {
+  @replies.any(
+    reply => reply.kind is :gday and reply.from_id == from_id and reply.to_id == to_id and @is_recent(reply)
+  )
+}
+
 // The classmates' posts that a child could be offered, oldest first.
 pub fn History.unanswered_posts(self, child_id: Str) -> List<Post> {
   claim result == available_posts(self, child_id)
 
-  sent = @replies.filter(reply => reply.from_id == child_id and counts(reply))
+  sent = @replies.filter(reply => reply.from_id == child_id and reply.kind is :to_post and counts(reply))
   answered = Set.of(sent.map(reply => copy reply.thread_id))
   prove every id: Text { answered.has(id) == has_answered(self, child_id, id) }
   @posts.filter(post => {
@@ -69,6 +79,10 @@ pub fn History.unanswered_posts(self, child_id: Str) -> List<Post> {
 
 pub fn History.has_posted(self, child_id: Str) -> Bool {
   @posts.any(post => post.author_id == child_id)
+}
+
+pub fn History.has_news_up(self, child_id: Str) -> Bool {
+  @posts.any(post => post.author_id == child_id and not post.is_hidden and @is_lately(post.posted_at))
 }
 
 // How many replies a child has to write to earn one more post. Each earned post needs a reply of

@@ -36,7 +36,9 @@ claim never uses state.State.history except [
   connections.ranking,
   connections.links,
   turns.mine,
+  turns.card,
   state.State.turn_of,
+  state.State.card_of,
 ]
 
 // A Turn has its offers in order of need, so no other export may ask for one.
@@ -46,6 +48,9 @@ claim never uses state.State.turn_of except [
   turns.pick,
   state.State.rules,
 ]
+
+// A card hints at who has heard least, so the same goes for that.
+claim never uses state.State.card_of except [turns.pick_card, state.State.rules]
 
 fn main() {
   system.private_file_modes()  // so that this machine's other users can't read what it saves

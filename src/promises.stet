@@ -39,7 +39,7 @@ pub spec fn is_available(history: History, child_id: Str, post: Post) -> Bool {
 
 pub spec fn has_answered(history: History, child_id: Str, post_id: Str) -> Bool {
   any reply in history.replies {
-    reply.from_id == child_id and reply.thread_id == post_id and is_real(reply)
+    reply.from_id == child_id and reply.kind is :to_post and reply.thread_id == post_id and is_real(reply)
   }
 }
 
@@ -196,6 +196,7 @@ pub proof fn answers_one_post(before: History, after: History, reply: Reply) {
   require after.replies.has(reply)
   require every other in before.replies { after.replies.has(other) }
   require every other in after.replies { other == reply or before.replies.has(other) }
+  require reply.kind is :to_post
   require is_real(reply) and has_post(available_posts(before, reply.from_id), reply.thread_id)
   claim available_posts(after, reply.from_id).size
     == available_posts(before, reply.from_id).size - 1

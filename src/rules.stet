@@ -153,7 +153,7 @@ pub fn only_offers_earn(before: State, after: State, tx: Tx) -> Bool {
 pub fn picks_are_offered(before: State, after: State, tx: Tx) -> Bool {
   after.picks.all_changes(before.picks, (child_id, _, picked) => {
     child_id == tx.user_id
-      and (picked is not some(post_id) or before.turn_of(child_id, tx.now).is_offering(post_id))
+      and (picked is not some(id) or before.turn_of(child_id, tx.now).is_offering(id) or before.card_of(child_id, tx.now) == id)
   })
 }
 

@@ -31,7 +31,7 @@ pub type State {
   // By author and draft, the id of the post that the draft became.
   pub shared_drafts: store.Table<(Text, Text), Text> = store.Table(),
 
-  // By child, the id of the offered post that they opened last.
+  // By child, the id of the offered post, or of the classmate on a card, that they opened last.
   pub picks: store.Table<Text, Text> = store.Table(),
 
   // By person, the arrival of the newest letter that they've seen in their mailbag.
@@ -96,6 +96,10 @@ pub fn State.turn_of(self, person_id: Str, now: Moment) -> Turn {
   }
 
   steering.turn(@history(now), person_id, @picks.get(person_id))
+}
+
+pub fn State.card_of(self, person_id: Str, now: Moment) -> Text? {
+  steering.card(@history(now), person_id, @picks.get(person_id))
 }
 
 pub const database = saved_state.Database<State>.new()
@@ -213,7 +217,7 @@ pub State is saved_state.Stored {
     proved require kept_earning
 
     kept_picks = tx.keeps_rule(
-      "a child picks only a post that they're offered",
+      "a child picks only a post or a card that they're offered",
       rules.picks_are_offered(before, after, tx),
     )
     proved require kept_picks

@@ -244,8 +244,17 @@ test "only a reply to an offered post can earn one" {
   expect replies_twice == rule
 }
 
-test "a child picks only a post that they're offered" {
-  (rule, before) = ("a child picks only a post that they're offered", ann_owes_a_reply())
+// Cy and Di have no news up, and Cy is on Ann's card.
+fn ann_has_a_card() -> State {
+  var db = ann_owes_a_reply()
+  for id in ["cy", "di"] { db.people.put(id, person(id, :child)) }
+  db
+}
+
+test "a child picks only a post or a card that they're offered" {
+  (rule, before) = ("a child picks only a post or a card that they're offered", ann_has_a_card())
+  expect broken_by("ann", before, db => db.picks.put("ann", "cy")) is none
+  expect broken_by("ann", before, db => db.picks.put("ann", "di")) == rule
   expect broken_by("ann", before, db => db.picks.put("ann", "p2")) is none
   expect broken_by("ann", before, db => db.picks.put("ann", "p1")) == rule
   expect broken_by("bo", before, db => db.picks.put("ann", "p2")) == rule

@@ -1,4 +1,5 @@
-// Whether a child may post, and which posts to offer them if they have to write back first.
+// Whether a child may post, which posts to offer them if they have to write back first, and who is
+// on their card.
 import ./history { History }
 import ./promises {
   are_fair, available_posts, has_ever_written, has_every_author, has_post, have_different_authors,
@@ -11,7 +12,7 @@ const offer_count = 3
 // Anyone may post unless their turn is `write_back`.
 pub type Turn = teacher | first_post | earned | nobody_waiting | write_back(offers: List<Post>)
 
-// `picked_id` is the offered post that the child opened last, if there is one.
+// `picked_id` is the offered post, or the classmate on a card, that the child opened last.
 pub fn turn(history: History, child_id: Str, picked_id: Text?) -> Turn {
   claim is_right_turn(history, child_id, picked_id, result)
 
@@ -28,6 +29,32 @@ pub fn Turn.is_offering(self, post_id: Str) -> Bool {
   claim result == (self is :write_back(posts) and (any post in posts { post.id == post_id }))
 
   self is :write_back(offered) and offered.any(post => post.id == post_id)
+}
+
+// The classmate whom this child is invited to say g'day to, if there is one.
+pub fn card(history: History, child_id: Str, picked_id: Text?) -> Text? {
+  offered: List<Post> = match turn(history, child_id, picked_id) {
+    :write_back(posts) => posts
+    :nobody_waiting => []
+    :teacher | :first_post | :earned => return none
+  }
+
+  ungreeted =
+    history.children.filter(id => id != child_id and not history.has_greeted_lately(child_id, id))
+
+  // The classmate may post or hear from others while the child writes, and the g'day mustn't be
+  // wasted.
+  if picked_id is some(id) and ungreeted.has(id) { return id }
+
+  unanswered = history.unanswered_posts(child_id)
+  quiet = ungreeted.filter(id => not history.has_news_up(id) and not has_author(unanswered, id))
+  neediest = try quiet.min_by(id => rank(history, child_id, id))
+  heard = history.heard_lately(neediest)
+  if offered.is_empty() or offered.any(post => history.heard_lately(post.author_id) >= heard) {
+    neediest
+  } else {
+    none
+  }
 }
 
 fn offers(history: History, child_id: Str, picked_id: Text?) -> List<Post> {

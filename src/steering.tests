@@ -134,3 +134,76 @@ test "the post that a child picked stays on offer, beside the two who need it mo
   expect offered(history, "ed1") == ["ed1", "di1", "cy1"]
   expect offered(history, "ann1") == ["di1", "cy1", "bo1"]
 }
+
+// ## The card
+
+fn greet(
+  edit history: History,
+  from_id: Str,
+  to_id: Str,
+  age: Duration = 1h,
+  is_hidden: Bool = false,
+) {
+  (id, sent_at) = ("r{history.replies.size}", history.now - age)
+  history.replies.push(Reply { id, kind: :gday, thread_id: id, from_id, to_id, sent_at, is_hidden })
+}
+
+fn on_card(history: History, picked_id: Text? = none) -> Text? { card(history, "ann", picked_id) }
+
+test "only a child who has to write back, or is all caught up, has a card" {
+  var history = class_with(["ann1", "bo1"])
+  expect on_card(history) == "cy" and on_card(class_with(["ann1"])) == "bo"
+  picked_id = each<Text?>(none, "di")
+  expect card(history, each("teacher", "left", "cy"), picked_id) is none
+  write(edit history, "ann", "bo1", was_offered: true)
+  expect on_card(history, picked_id) is none
+}
+
+test "a classmate is on a card only if they have no recent post, and none to answer" {
+  (age, is_hidden, is_answered) =
+    (each(-24h, 336h - 1ms, 336h), each(false, true), each(false, true))
+  var history = History { ..class_with(["ann1", "bo1"]), children: ["ann", "bo"] }
+  history.posts[1] = Post { ..history.posts[1], posted_at: history.now - age, is_hidden }
+  if is_answered { write(edit history, "ann", "bo1") }
+  expect (on_card(history) == "bo") == (is_hidden or (age == 336h and is_answered))
+}
+
+test "a g'day keeps its reader off its writer's card for exactly 14 days, hidden or not" {
+  var history = History { ..class_with(["ann1"]), children: ["ann", "bo"] }
+  greet(edit history, "bo", "ann")
+  age = each(-24h, 336h - 1ms, 336h)
+  greet(edit history, "ann", "bo", age: age, is_hidden: each(false, true))
+  expect (on_card(history, each<Text?>(none, "bo")) == "bo") == (age == 336h)
+}
+
+test "the card goes by replies lately, being a stranger, silence, and then who was added first" {
+  var history = History { ..class_with(["ann1"]), children: ["ann", "ed", "di", "cy", "bo"] }
+  expect on_card(history) == "ed"
+  greet(edit history, "bo", "ed", age: 24h * 20)
+  expect on_card(history) == "di"
+  greet(edit history, "ann", "di", age: 24h * 40)
+  greet(edit history, "bo", "cy", age: 24h * 30)
+  greet(edit history, "cy", "bo")
+  expect on_card(history) == "cy"
+  for to_id in ["cy", "ed"] { greet(edit history, "di", to_id) }
+  expect on_card(history) == "di"
+}
+
+test "the card is left out if its classmate has heard more than each offered author" {
+  var history = History {
+    ..class_with(["ann1", "bo1", "cy1"]),
+    children: ["ann", "bo", "cy", "di"],
+  }
+
+  greet(edit history, "bo", "di")
+  expect on_card(history) is none
+  write(edit history, "bo", "cy1")
+  expect on_card(history) == "di"
+}
+
+test "an opened card stays while its classmate is in the class, and changes no offer" {
+  var history = class_with(["ann1", "bo1", "ed1"])
+  greet(edit history, "bo", "ed")
+  expect on_card(history, "ed") == "ed" and offered(history, "ed") == offered(history)
+  expect on_card(history, each("left", "ann", "bo1")) == "cy"
+}

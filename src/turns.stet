@@ -1,5 +1,6 @@
 // What a child is told about their turn. None of it says how many replies anyone has had.
 import server/backend { Now, Tx, User }
+import ./account { Face, face_of }
 import ./board { ShownPost, show_post }
 import ./history { History }
 import ./invariants { is_valid }
@@ -64,6 +65,22 @@ pub fn is_making_up(history: History, child_id: Str) -> Bool {
   latest?.is_hidden == true or history.replies_owed(child_id) > 1
 }
 
+// `replies_left` is how many the child will still have to write once they've sent this g'day.
+pub data Card { classmate: Face, is_caught_up: Bool, replies_left: Int }
+
+export query card(user: User, db: State, now: Now) -> Card? {
+  history = db.history(now)
+  classmate_id = try steering.card(history, user.id, db.picks.get(user.id))
+
+  // Unlike a reply, a g'day leaves just as many posts to answer.
+  waiting = history.unanswered_posts(user.id).size
+  Card {
+    classmate: face_of(db, classmate_id),
+    is_caught_up: waiting == 0,
+    replies_left: min(history.replies_owed(user.id) - 1, waiting),
+  }
+}
+
 // Keeps an offered post on offer while the child writes their reply. If it has just stopped being
 // offered, this does nothing, and their screen soon says so.
 export mutation pick(user: User, edit db: State, edit tx: Tx, post_id: Text) {
@@ -72,4 +89,9 @@ export mutation pick(user: User, edit db: State, edit tx: Tx, post_id: Text) {
   }
 
   if db.turn_of(user.id, tx.now).is_offering(post_id) { db.picks.put(user.id, post_id) }
+}
+
+// The same, for the card. Each of these lets go of whatever was picked before.
+export mutation pick_card(user: User, edit db: State, edit tx: Tx, classmate_id: Text) {
+  if db.card_of(user.id, tx.now) == classmate_id { db.picks.put(user.id, classmate_id) }
 }
