@@ -60,7 +60,8 @@ const for_children: List<Text> = [
   "/_calls/mailbag/unread_count", "/_calls/mailbag/mark_read", "/_calls/replies/thread",
   "/_calls/replies/send", "/_calls/reports/mine", "/_calls/reports/send", "/_calls/turns/mine",
   "/_calls/turns/pick", "/_calls/board/shared_drafts", "/_calls/conversations/open",
-  "/_calls/conversations/mine", "/_calls/conversations/answer", "/_calls/turns/card", "/_calls/turns/pick_card",
+  "/_calls/conversations/mine", "/_calls/conversations/answer", "/_calls/turns/card",
+  "/_calls/turns/pick_card", "/_calls/gdays/send",
 ]
 
 // This is called for each of two children, on one server.

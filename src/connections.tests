@@ -72,7 +72,7 @@ test "the ranking counts recent, visible replies between classmates" with test_t
   })
 }
 
-fn standing_of(name: Str) -> Standing {
+pub fn standing_of(name: Str) -> Standing {
   as_teacher().send(Server.connections.ranking()).first_where(it => it.name == name)
     else panic("they're in the class")
 }

@@ -3,12 +3,14 @@ import server/scenarios { TestClient, wait }
 import ./account { as_teacher, id_of }
 import ./main { play }
 import ./people { enrolled }
-import ./turns { poster }
-import ./connections
+import ./turns { offered_names, poster }
+import ./connections { standing_of }
+import ./cards { on_card, QuietClass, quiet_class }
+import ./conversations { answered, refusal, seems_missing, texts_in }
 import ./hiding
 import ./mailbag
-import ./board
-import ./replies
+import ./board { post }
+import ./replies { reply }
 import ./reports
 import ./review
 
@@ -17,6 +19,28 @@ with scenarios
 // Returns the g'day's id.
 pub fn teachers_gday(child: TestClient, text: ReplyText = "G'day!") -> Text {
   as_teacher().send(Server.gdays.send_as_teacher(id_of(child), text))
+}
+
+// Returns the g'day's id.
+pub fn greet(writer: TestClient, reader: TestClient, text: ReplyText = "G'day!") -> Text {
+  writer.send(Server.gdays.send(id_of(reader), text))
+}
+
+// How many replies they have to write before they can post.
+pub fn to_write(child: TestClient) -> Int {
+  if child.send(Server.turns.mine()) is :write_back(offers) { offers.replies_owed } else { 0 }
+}
+
+// Their replies in and out, as the ranking has them.
+pub fn in_and_out(name: Str) -> (Int, Int) {
+  standing = standing_of(name)
+  (standing.heard, standing.sent)
+}
+
+fn arrows() -> List<Text> {
+  as_teacher()
+    .send(Server.connections.links(false))
+    .map(it => "{it.from_name} to {it.to_name}: {it.replies}")
 }
 
 pub fn unread(reader: TestClient) -> Int { reader.send(Server.mailbag.unread_count()) }
@@ -84,5 +108,128 @@ test "a child who was added by mistake can't be removed once they've had a g'day
       and e.message == "Typo has been sent a g'day, so mark them as having left instead."
     teacher.send(Server.people.set_left(id, true))
     expect teacher.send(Server.review.page(false, none)).letters.size == 1
+  })
+}
+
+// ## A child's g'day
+
+const dog: ReplyText = "G'day Banjo! Do you have a dog?"
+
+test "a g'day earns a post and counts as a reply, and nobody else can reach it" {
+  play(() => {
+    QuietClass { banjo, ana, dee, .. } = quiet_class()
+    board_before = ana.client.post_call(Server.board.page(none, none)).body
+    id = greet(dee.client, banjo, dog)
+    expect dee.client.send(Server.turns.mine()) is :earned and unread(banjo) == 1
+    expect in_and_out("Banjo") == (1, 0) and in_and_out("Dee") == (0, 1)
+    expect arrows() == ["Dee to Banjo: 1"]
+    expect ana.client.post_call(Server.board.page(none, none)).body == board_before
+
+    expect seems_missing(ana.client, id)
+    expect refusal(ana.client, id) == refusal(ana.client, "nothing")
+    reported = [copy id, "nothing"].map(it => ana.client.post_call(Server.reports.send(it)))
+    expect reported[0].status() == 404 and reported[0].body == reported[1].body
+  })
+}
+
+test "a g'day to anyone who isn't on the card gets one and the same refusal" {
+  play(() => {
+    QuietClass { banjo, ana, ben, cal, dee } = quiet_class()
+    _ = greet(dee.client, banjo, dog)
+    expect offered_names(ana) == ["Dee", "Cal", "Ben"] and on_card(ana.client) is none
+    ids = [id_of(banjo), id_of(ben.client), id_of(ana.client), id_of(as_teacher()), "nobody"]
+    refusals = ids.map(id => ana.client.post_call(Server.gdays.send(id, "Hi")))
+    expect refusals.all(it => it.status() == 403 and it.body == refusals[0].body)
+
+    _ = reply(cal.client, ben.post_id)
+    expect on_card(ana.client) == "Banjo"
+    _ = post(dee.client)
+    expect to_write(dee.client) == 1 and on_card(dee.client) is none
+  })
+}
+
+test "each side of a conversation counts once, and its answers earn nothing" {
+  play(() => {
+    QuietClass { banjo, dee, .. } = quiet_class()
+    id = greet(dee.client, banjo, dog)
+    _ = post(dee.client)
+    expect refusal(dee.client, id) == "Only the one who got this letter can answer it."
+    expect greet(dee.client, banjo) fails e and e.kind is :forbidden
+    his = answered(banjo, id, "Yes.")
+    expect refusal(banjo, id) == "You've already answered this letter."
+    _ = answered(banjo, answered(dee.client, his, "What's her name?"), "Bluey.")
+    for reader in [copy banjo, copy dee.client] {
+      expect texts_in(reader, id) == [dog, "Yes.", "What's her name?", "Bluey."]
+    }
+
+    expect in_and_out("Banjo") == (1, 1) and in_and_out("Dee") == (1, 1)
+    expect to_write(dee.client) == 1
+  })
+}
+
+test "a hidden g'day has to be made up, and brings no new card for 14 days" with test_tabs {
+  play(() => {
+    QuietClass { banjo, dee, .. } = quiet_class()
+    id = greet(dee.client, banjo, dog)
+    _ = post(dee.client)
+    as_teacher().send(Server.hiding.hide(:reply(id), "Ask nicely."))
+    tab = dee.client.open_tab("/")
+    tab.click("See which one")
+    expect tab.texts(css(".hidden-replies .note")) == ["“Ask nicely.”"]
+      and to_write(dee.client) == 2
+    tab.close()
+    expect banjo.send(Server.mailbag.open()).letters.is_empty() and in_and_out("Banjo") == (0, 0)
+    expect refusal(banjo, id) == refusal(banjo, "nothing")
+
+    wait(336h - 1m)
+    expect on_card(dee.client) is none
+    wait(1m)
+    expect on_card(dee.client) == "Banjo"
+    as_teacher().send(Server.hiding.show_again(:reply(id)))
+    expect banjo.open_tab("/mailbag").texts(css(".reply:has(.badge.primary) .words")) == [dog]
+    expect refusal(banjo, id) is none and to_write(dee.client) == 1
+  })
+}
+
+// A scene starts at 9 am on 1 March.
+test "a g'day that's sent while caught up earns nothing" {
+  play(() => {
+    wait(3h)
+    (mia, tom) = (poster("Mia"), poster("Tom"))
+    _ = (reply(mia.client, tom.post_id), post(mia.client))
+    wait(335h)
+    expect on_card(mia.client) is none
+    wait(2h)
+    expect on_card(mia.client) == "Tom" and mia.client.send(Server.turns.mine()) is :nobody_waiting
+    if each(false, true) { _ = post(mia.client) }
+    _ = greet(mia.client, tom.client)
+    expect on_card(mia.client) is none
+    _ = (reply(tom.client, mia.post_id), post(tom.client))
+    expect to_write(mia.client) == 1
+  })
+}
+
+test "a g'day lets go of the card or post that was opened" {
+  play(() => {
+    QuietClass { banjo, ana, ben, dee, .. } = quiet_class()
+    _ = poster("Eve")
+    ana.client.send(Server.turns.pick(dee.post_id))
+    _ = reply(ben.client, dee.post_id)
+    _ = (greet(ana.client, banjo), post(ana.client))
+    expect offered_names(ana) == ["Eve", "Cal", "Ben"]
+  })
+}
+
+test "a teacher's g'days and the answers to them change nobody's figures or card" {
+  play(() => {
+    QuietClass { banjo, dee, .. } = quiet_class()
+    first = teachers_gday(banjo)
+    wait(1m)
+    _ = teachers_gday(banjo)
+    expect unread(banjo) == 2
+    _ = answered(banjo, first, "Hello!")
+    expect as_teacher().send(Server.mailbag.open()).letters.map(it => copy it.reply.text)
+      == ["Hello!"]
+    expect in_and_out("Banjo") == (0, 0) and arrows().is_empty() and on_card(dee.client) == "Banjo"
   })
 }

@@ -15,6 +15,7 @@ import server/saved_state
 import ./access
 import ./board
 import ./connections
+import ./gdays
 import ./people
 import ./privacy
 import ./replies
@@ -44,13 +45,14 @@ claim never uses state.State.history except [
 // A Turn has its offers in order of need, so no other export may ask for one.
 claim never uses state.State.turn_of except [
   board.share,
+  gdays.send,
   replies.send,
   turns.pick,
   state.State.rules,
 ]
 
 // A card hints at who has heard least, so the same goes for that.
-claim never uses state.State.card_of except [turns.pick_card, state.State.rules]
+claim never uses state.State.card_of except [gdays.send, turns.pick_card, state.State.rules]
 
 fn main() {
   system.private_file_modes()  // so that this machine's other users can't read what it saves

@@ -45,7 +45,7 @@ pub data News { topic: Topic, text: SavedPostText, drawing: Drawing = [] }
 pub type ReplyKind = to_post | gday | answer(letter_id: Text)
 
 // `thread_id` is the post's id, and `to_id` its author's. A conversation goes by its g'day's id.
-// `was_offered` says that the app was offering that post to the writer when they replied.
+// `was_offered` says that the writer had to write back, and was being offered that post or card.
 pub data Reply {
   id: Text,
   thread_id: Text,

@@ -78,7 +78,7 @@ pub fn hidden_posts_take_no_replies(before: State, after: State) -> Bool {
   )
 }
 
-pub fn gdays_go_to_children(before: State, after: State, tx: Tx) -> Bool {
+pub fn gdays_follow_the_card(before: State, after: State, tx: Tx) -> Bool {
   after.replies.all_changes(before.replies, (id, old_reply, new_reply) => {
     (none, some(reply)) = (old_reply, new_reply) else return true
     if reply.kind is not :gday { return true }
@@ -86,7 +86,21 @@ pub fn gdays_go_to_children(before: State, after: State, tx: Tx) -> Bool {
     reply.thread_id == id
       and reader.role is :child
       and not reader.has_left
-      and roles.is_teacher(tx.role)
+      and (roles.is_teacher(tx.role) or before.card_of(tx.user_id, tx.now) == reply.to_id)
+  })
+}
+
+// This doesn't ask who is on the card, so that it holds whatever becomes of that.
+pub fn gdays_are_spaced(before: State, after: State, tx: Tx) -> Bool {
+  after.replies.all_changes(before.replies, (_, old_reply, new_reply) => {
+    (none, some(reply)) = (old_reply, new_reply) else return true
+    if reply.kind is not :gday or roles.is_teacher(tx.role) { return true }
+    before.replies.all().values().all(earlier => {
+      earlier.kind is not :gday
+        or earlier.from_id != reply.from_id
+        or earlier.to_id != reply.to_id
+        or reply.sent_at - earlier.sent_at >= 336h
+    })
   })
 }
 
@@ -143,7 +157,8 @@ pub fn only_offers_earn(before: State, after: State, tx: Tx) -> Bool {
     (none, some(reply)) = (old_reply, new_reply) else return true
     reply.was_offered == match reply.kind {
       :to_post => before.turn_of(tx.user_id, tx.now).is_offering(reply.thread_id)
-      :gday | :answer(_) => false
+      :gday => before.turn_of(tx.user_id, tx.now) is :write_back(_)
+      :answer(_) => false
     }
   })
 
@@ -157,11 +172,11 @@ pub fn picks_are_offered(before: State, after: State, tx: Tx) -> Bool {
   })
 }
 
-// A pick may be swapped for another, but only a reply to an offered post clears it.
+// A pick may be swapped for another, but only a g'day or a reply to an offered post clears it.
 pub fn picks_last_until_a_reply(before: State, after: State) -> Bool {
   keeps_picks = after.picks.all_changes(before.picks, (_, _, picked) => picked is not none)
   answers_no_offer =
-    after.replies.all_new_values(before.replies, reply => reply.was_offered, it => not it)
+    after.replies.all_new_values(before.replies, reply => reply.was_offered or reply.kind is :gday, it => not it)
   keeps_picks or not answers_no_offer
 }
 

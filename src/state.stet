@@ -177,10 +177,16 @@ pub State is saved_state.Stored {
     proved require kept_hidden_posts
 
     kept_gdays = tx.keeps_rule(
-      "a g'day goes to a child in the class, from a teacher",
-      rules.gdays_go_to_children(before, after, tx),
+      "a g'day goes to a child in the class, from a teacher or by a card",
+      rules.gdays_follow_the_card(before, after, tx),
     )
     proved require kept_gdays
+
+    kept_spacing = tx.keeps_rule(
+      "no child gets two g'days from one classmate within 14 days",
+      rules.gdays_are_spaced(before, after, tx),
+    )
+    proved require kept_spacing
 
     kept_answers = tx.keeps_rule(
       "a letter is answered by the one who got it, unless it's hidden or its writer has left",
@@ -211,7 +217,7 @@ pub State is saved_state.Stored {
     proved require kept_drafts
 
     kept_earning = tx.keeps_rule(
-      "only a reply to an offered post can earn one",
+      "only a g'day or a reply to an offered post can earn one",
       rules.only_offers_earn(before, after, tx),
     )
     proved require kept_earning
@@ -223,7 +229,7 @@ pub State is saved_state.Stored {
     proved require kept_picks
 
     kept_old_picks = tx.keeps_rule(
-      "a pick lasts until the child replies to an offered post",
+      "a pick lasts until the child says g'day or replies to an offered post",
       rules.picks_last_until_a_reply(before, after),
     )
     proved require kept_old_picks

@@ -104,8 +104,8 @@ fn gday(from_id: Str, to_id: Str, id: Str = "r2") -> Reply {
   Reply { id, kind: :gday, thread_id: id, from_id, to_id, sent_at: Moment.epoch() }
 }
 
-test "a g'day goes to a child in the class, from a teacher" {
-  rule = "a g'day goes to a child in the class, from a teacher"
+test "a g'day goes to a child in the class, from a teacher or by a card" {
+  rule = "a g'day goes to a child in the class, from a teacher or by a card"
   var before = small_class()
   before.people.put("cy", Person { ..person("cy", :child), has_left: true })
   expect broken_by("lee", before, db => add_reply(edit db, gday("lee", "bo"))) is none
@@ -116,6 +116,34 @@ test "a g'day goes to a child in the class, from a teacher" {
   })
 
   expect broken_by("lee", before, db => add_reply(edit db, wrong)) == rule
+}
+
+test "a child's g'day goes to their card, and earns just if they have to write back" {
+  (before, earning) = (ann_has_a_card(), Reply { ..gday("ann", "cy"), was_offered: true })
+  expect broken_by("ann", before, db => add_reply(edit db, earning)) is none
+  expect broken_by("ann", before, db => add_reply(edit db, Reply { ..earning, to_id: "di" }))
+    == "a g'day goes to a child in the class, from a teacher or by a card"
+
+  rule = "only a g'day or a reply to an offered post can earn one"
+  expect broken_by("ann", before, db => add_reply(edit db, gday("ann", "cy"))) == rule
+  expect broken_by("ann", db => add_reply(edit db, gday("ann", "bo"))) is none
+  expect broken_by("ann", db => add_reply(edit db, Reply { ..earning, to_id: "bo" })) == rule
+}
+
+// The rule about cards would stop these first, so this calls the rule itself.
+test "no child gets two g'days from one classmate within 14 days" {
+  (age, (from_id, role)) =
+    (each(-1h, 336h - 1ms, 336h), each(("ann", Role.child), ("lee", Role.teacher)))
+  before = class_with(Reply {
+    ..gday(from_id, "bo"),
+    sent_at: Moment.epoch() - age,
+    is_hidden: each(false, true),
+  })
+
+  var after = copy before
+  add_reply(edit after, gday(from_id, "bo", "r3"))
+  tx = saved_state.fake_tx(from_id, Moment.epoch(), role.rank())
+  expect rules.gdays_are_spaced(before, after, tx) == (age == 336h or role is :teacher)
 }
 
 fn answer_to(letter: Reply, id: Str = "r3") -> Reply {
@@ -167,7 +195,7 @@ test "an answer never earns a post" {
   add_reply(edit before, letter)
   earning = Reply { ..answer_to(letter), was_offered: true }
   expect broken_by("ann", before, db => add_reply(edit db, earning))
-    == "only a reply to an offered post can earn one"
+    == "only a g'day or a reply to an offered post can earn one"
 }
 
 test "someone who has had a letter stays on the class list" {
@@ -231,8 +259,8 @@ test "a draft is marked as shared only as its writer posts" {
   expect broken_by("ann", before, db => db.shared_drafts.remove(("ann", "d1"))) == rule
 }
 
-test "only a reply to an offered post can earn one" {
-  (rule, before) = ("only a reply to an offered post can earn one", ann_owes_a_reply())
+test "only a g'day or a reply to an offered post can earn one" {
+  (rule, before) = ("only a g'day or a reply to an offered post can earn one", ann_owes_a_reply())
   to_herself = Reply { ..reply_to_ann("ann", "r2"), was_offered: true }
   expect broken_by("ann", before, db => add_reply(edit db, reply_to_bo("r2", true))) is none
   expect broken_by("ann", before, db => db.replies.put("r2", reply_to_bo("r2", false))) == rule
@@ -260,8 +288,8 @@ test "a child picks only a post or a card that they're offered" {
   expect broken_by("bo", before, db => db.picks.put("ann", "p2")) == rule
 }
 
-test "a pick lasts until the child replies to an offered post" {
-  rule = "a pick lasts until the child replies to an offered post"
+test "a pick lasts until the child says g'day or replies to an offered post" {
+  rule = "a pick lasts until the child says g'day or replies to an offered post"
   var before = ann_owes_a_reply()
   before.picks.put("ann", "p2")
   expect broken_by("ann", before, db => db.picks.remove("ann")) == rule
