@@ -39,6 +39,7 @@ h1, h2 { font-weight: 700 }
 .postcards { display: grid; grid-template-columns: repeat(auto-fill, minmax(min(18rem, 100%), 1fr)); gap: 1rem }
 
 .back { display: inline-flex; align-items: center; gap: 0.35rem; justify-self: start; text-decoration: none }
+.back + h1 { margin-top: 0 }
 
 /* A link that makes the whole of its card something to press. */
 .opens-card { display: inline-flex; align-items: center; gap: 0.35rem; font-weight: 600; text-decoration: none }

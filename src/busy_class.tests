@@ -4,6 +4,9 @@
 import server/scenarios { TestClient, wait }
 import ../share/drawing { Drawing, Stroke }
 import ../share/topic { Topic }
+import ./account { as_teacher }
+import ./conversations { answered }
+import ./gdays { teachers_gday }
 import ./people { enrolled }
 import ./replies { reply }
 import ./rows { Name, PostText, ReplyText, Station }
@@ -93,9 +96,11 @@ const homestead: Drawing = [
   },
 ]
 
-// Everyone can sign in with their name. Banjo hasn't posted.
+// Everyone can sign in with their name. Banjo hasn't posted, but has swapped letters with the teacher.
 pub fn busy_class() {
-  _ = enrolled("Banjo", "Anna Creek")
+  banjo = enrolled("Banjo", "Anna Creek")
+  his = answered(banjo, teachers_gday(banjo, "G'day Banjo! How is the new pup?"), "She ate my hat.")
+  _ = answered(as_teacher(), his, "Oh no! Your classmates would love that story.")
   children = pupils.map(pupil => enrolled(pupil.name, pupil.station))
   var post_ids = List<Text>()
   for round in 0..3 {

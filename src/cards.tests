@@ -1,12 +1,17 @@
 // The card that invites a child to say g'day.
-import server/scenarios { TestClient }
-import ./account { as_teacher, id_of }
+import test_server { every_time }
+import test_tabs { becomes_true, css }
+import server/scenarios { TestClient, wait }
+import ./account { as_teacher, id_of, signed_in }
 import ./board { post }
+import ./gdays { greet, in_and_out, to_write, unread }
+import ./hiding
 import ./main { play }
 import ./people { enrolled }
 import ./replies { reply }
 import ./turns { offered_names, Poster, poster }
 import ./rows
+import ./mailbag
 
 with scenarios
 
@@ -84,5 +89,141 @@ test "a reply to an offered post lets an opened card go, and any other reply doe
     expect on_card(ana.client) == "Banjo"
     _ = (reply(ana.client, his), post(ana.client))
     expect on_card(ana.client) is none
+  })
+}
+
+// ## Through the page
+
+test "a child opens the card above the offers, says g'day, and then shares" with test_tabs {
+  play(() => {
+    QuietClass { banjo, dee, .. } = quiet_class()
+    expect banjo.open_tab("/").count(css(".gday")) == 0
+    tab = dee.client.open_tab(each("/", "/share"))
+    expect tab.texts(css(".gday a, .gday small, .gday ~ .postcards strong"))
+      == ["Say g'day to Banjo", "Anna Creek", "Cal", "Ben", "Ana"]
+    tab.click("Say g'day to Banjo")
+    expect tab.is_visible("Send this, and then you can share your news.")
+    expect tab.is_visible("Only Banjo and the teachers will read what you send.")
+    tab.click("G'day!…")
+    tab.click("Do you have…")
+    tab.click("Send")
+    expect tab.is_visible("Good on you, Dee!") and tab.count(css(".gday")) == 0
+    expect banjo.open_tab("/mailbag").texts(css(".reply .words")) == ["G'day! Do you have"]
+  })
+}
+
+test "a child who is caught up has a card, and can post with or without it" with test_tabs {
+  play(() => {
+    (tab, _) = (poster("Mia").client.open_tab("/"), enrolled("Tom"))
+    expect becomes_true(5s, () => tab.is_visible("Say g'day to Tom"))
+    expect tab.is_visible("Share some news")
+    wait(1s)
+    tab.click("Say g'day to Tom")
+    expect tab.has_text(css(".hint"), "you can share your news whether or not you send this.")
+  })
+}
+
+// A reply to Tom's only post would leave Mia with nothing to answer, and so free her.
+test "the form doesn't promise a post to a child who is making up a hidden reply" with test_tabs {
+  play(() => {
+    (mia, tom, _) = (poster("Mia"), poster("Tom"), enrolled("Banjo"))
+    unkind = reply(mia.client, tom.post_id)
+    _ = post(mia.client)
+    as_teacher().send(Server.hiding.hide(:reply(unkind), ""))
+    expect to_write(mia.client) == 1
+    tab = mia.client.open_tab("/")
+    tab.click("Say g'day to Banjo")
+    expect tab.is_visible("After this, you'll have 1 reply to write before you share again.")
+    tab.type("Say g'day to Banjo", "Hi")
+    tab.click("Send")
+    expect unread(signed_in("banjo")) == 1 and to_write(mia.client) == 1
+  })
+}
+
+test "an opened card stays when its classmate hears from others and posts" with test_tabs {
+  set_time_limit(2m)
+  play(() => {
+    QuietClass { banjo, ana, dee, .. } = quiet_class()
+    tab = ana.client.open_tab("/")
+    tab.set_network(each(:ok, :lost_request(every_time)))
+    tab.click("Say g'day to Banjo")
+    wait(2m)
+    tab.set_network(:ok)
+    wait(1m)
+    tab.type("Say g'day to Banjo", "Hi Banjo!")
+    _ = (greet(dee.client, banjo), post(banjo))
+    wait(1m)
+    tab.click("Send")
+    expect tab.is_visible("Good on you, Ana!") and in_and_out("Banjo") == (2, 0)
+  })
+}
+
+test "if the classmate leaves, the g'day is refused and its words stay" with test_tabs {
+  play(() => {
+    QuietClass { banjo, ana, .. } = quiet_class()
+    tab = ana.client.open_tab("/")
+    tab.click("Say g'day to Banjo")
+    tab.type("Say g'day to Banjo", "Hi Banjo!")
+    as_teacher().send(Server.people.set_left(id_of(banjo), true))
+    expect becomes_true(5s, () => tab.has_text(css(".hint"), "You have no card for Banjo now."))
+    wait(1s)
+    tab.click("Send")
+    expect tab.has_text(css("form"), "You can only say g'day to the classmate on your card.")
+    expect tab.value("Say g'day to Banjo") == "Hi Banjo!" and to_write(ana.client) == 1
+  })
+}
+
+test "a g'day has a reply's limits, and arrives once though its answer is lost" with test_tabs {
+  set_time_limit(2m)
+  (reloads, longest) = (each(false, true), "a".repeat(1_000))
+  play(() => {
+    QuietClass { banjo, ana, dee, .. } = quiet_class()
+    zoe = enrolled("Zoe")
+    expect on_card(dee.client) == "Banjo"
+    _ = greet(dee.client, banjo)
+    tab = ana.client.open_tab("/")
+    tab.click("Say g'day to Zoe")
+    for text in ["   ", "{longest}a"] {
+      tab.type("Say g'day to Zoe", text)
+      tab.click("Send")
+      expect tab.is_visible("Write your reply here, in up to 1,000 letters.") and unread(zoe) == 0
+    }
+
+    tab.type("Say g'day to Zoe", longest)
+    tab.set_network(:lost_reply(every_time))
+    tab.click("Send")
+    wait(2m)
+    expect unread(zoe) == 1
+    tab.set_network(:ok)
+    if reloads {
+      tab.reload()
+      expect tab.has_text(css(".hint"), "If you've already sent this, it's with your g'days.")
+      tab.type("Say g'day to Zoe", longest)
+      tab.click("Send")
+      expect tab.has_text(css("form"), "Any that you've sent are in your mailbag.")
+    } else {
+      wait(1m)
+      tab.click("Send")
+      expect tab.is_visible("Good on you, Ana!")
+    }
+
+    expect zoe.send(Server.mailbag.open()).letters.map(it => copy it.reply.text) == [copy longest]
+  })
+}
+
+test "a teacher says g'day from the ranking, as often as they like" with test_tabs {
+  play(() => {
+    banjo = quiet_class().banjo
+    desk = as_teacher().open_tab("/connections")
+    for _ in 0..2 {
+      desk.click("Say g'day to Banjo")
+      expect desk.value("Say g'day to Banjo") == ""
+      desk.type("Say g'day to Banjo", "How's the dog?")
+      desk.click("Send")
+      expect desk.address() == "/connections"
+      wait(1m)
+    }
+
+    expect unread(banjo) == 2
   })
 }

@@ -1,7 +1,7 @@
 // Scenes run the real main on a simulated network, disk and clock.
 import test_tabs { BrowserTab, css }
 import server/scenarios
-import ./account { as_teacher, signed_in }
+import ./account { as_teacher, id_of, signed_in }
 import ./busy_class { busy_class }
 
 // Starts the server and runs a scene.
@@ -9,10 +9,30 @@ pub fn play(scene: fn()) {
   scenarios.run(main, settings: ["ADMIN_EMAIL=teacher", "ADMIN_PASSWORD=a-password"], scene)
 }
 
-// Starts from the board, to find a post's screen.
+// Starts from the board, to find a post's screen, a g'day's and any conversation's.
 fn every_address(tab: BrowserTab) -> List<Text> {
   tab.click(css(".board article:first-child a"))
-  [tab.address(), "/", "/share", "/mailbag", "/account", "/class", "/connections", "/replies"]
+  post = tab.address()
+  tab.visit("/mailbag/gdays")
+  conversation = if tab.count(css(".summary")) == 0 {
+    none
+  } else {
+    tab.attribute(css(".summary a"), "href")
+  }
+
+  [
+    post,
+    "/gday/{id_of(signed_in("banjo"))}",
+    conversation else "/mailbag/gdays",
+    "/mailbag/gdays",
+    "/",
+    "/share",
+    "/mailbag",
+    "/account",
+    "/class",
+    "/connections",
+    "/replies",
+  ]
 }
 
 // A link whose data doesn't fit its address is drawn without one, and panics when it's pressed.
@@ -43,7 +63,7 @@ test "every screen fits a phone and a tablet" with scenarios, test_tabs {
   set_time_limit(2m)
   play(() => {
     busy_class()
-    for person in [signed_in("mia"), as_teacher()] {
+    for person in [signed_in("mia"), signed_in("banjo"), as_teacher()] {
       tab = person.open_tab("/")
       for address in every_address(tab) {
         tab.visit(address)
@@ -51,6 +71,22 @@ test "every screen fits a phone and a tablet" with scenarios, test_tabs {
           tab.resize(width, 800)
           expect not tab.overflows_horizontally(css("html"))
         }
+      }
+    }
+  })
+}
+
+test "the ranking's buttons are in view on a tablet" with scenarios, test_tabs {
+  set_time_limit(2m)
+  play(() => {
+    busy_class()
+    desk = as_teacher().open_tab("/connections")
+    for width in [700, 770, 960, 1024] {
+      desk.resize(width, 800)
+      button = desk.bounding_box("Say g'day to Banjo")
+      for selector in [".ranking", "tbody tr:first-child > :last-child"] {
+        frame = desk.bounding_box(css(selector))
+        expect button.x + button.width <= frame.x + frame.width
       }
     }
   })

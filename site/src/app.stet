@@ -7,6 +7,7 @@ import ./board_screen
 import ./class_screen
 import ./connections_screen
 import ./conversation_screen
+import ./gday_screen
 import ./mailbag_screen
 import ./post_screen
 import ./review_screen

@@ -12,9 +12,10 @@ view BoardScreen(from: Text? = none, before: Text? = none) at "/" in Shell {
   live page = await Server.board.page(from, before)
   live classmates = await Server.board.classmates()
   live turn = await Server.turns.mine()
+  live card = await Server.turns.card()
   live me = await Server.account.me()
 
-  <TurnPanel turn={@turn} name={@me.name}/>
+  <TurnPanel turn={@turn} card={@card} name={@me.name}/>
   if @classmates.all(face => face.is_teacher) {
     <p class="alert">
       <span>

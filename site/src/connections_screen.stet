@@ -16,7 +16,7 @@ view ConnectionsScreen(edit all_time: Bool = false) at "/connections" in Shell {
       <h1>"Connections"</h1>
       <p>
         "Replies between classmates in the last {lately_days} days. Hidden ones and your own aren't counted."
-        " All of one child's replies to one post count as one."
+        " All of one child's replies to one post count as one. So do their letters in a conversation that began with a g'day."
       </p>
     </hgroup>
     <span class="badge"><Icon name={icons.lock}/>"Only teachers see this"</span>

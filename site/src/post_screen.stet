@@ -1,5 +1,4 @@
 // One post, with its replies and a form to write back.
-import calls
 import icons { Icon }
 import ../../src/account
 import ../../src/replies { Thread }
@@ -7,6 +6,7 @@ import ../../src/turns { MyTurn }
 import ./hide_button { HideButton }
 import ./layout { Shell }
 import ./letter_fields { LetterFields, private_readers }
+import ./picking { keep_picked }
 import ./postcard { Postcard }
 import ./reply_actions { ReplyActions }
 import ./reply_card { ReplyCard }
@@ -23,17 +23,7 @@ view PostScreen(id: Text) at "/posts/{id}" in Shell {
   task keep_on_offer {
     run while @is_offered
 
-    // A call gives up in a long outage, and the child may still be writing when that's over. It's
-    // safe to pick the same post twice.
-    loop {
-      await Server.turns.pick(id) catch calls.CallError(e) {
-        if e.kind is not :unreachable | :uncertain { fail e }
-        await sleep(5s)
-        continue
-      }
-
-      return
-    }
+    await keep_picked(:post(id))
   }
 
   <title>"{@post.author.name}'s news"</title>

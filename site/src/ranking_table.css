@@ -10,3 +10,8 @@ a:hover { text-decoration: underline }
 @media (40rem <= width < 60rem) {
   .row { flex-wrap: wrap; max-width: 9rem }
 }
+
+@media (48rem <= width < 60rem) {
+  .ranking :global(th), .ranking :global(td) { padding-inline: 0.3rem }
+  .ranking :global(tr > :nth-child(5)) { padding-inline-start: 1.25rem }
+}

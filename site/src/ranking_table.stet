@@ -1,5 +1,7 @@
 // The children, starting with the one who has had the fewest replies lately.
 import extra/data_table
+import icons { Icon }
+import router
 import widgets/relative_time { RelativeTime }
 import ../../src/connections { Standing }
 
@@ -11,10 +13,11 @@ pub view RankingTable(ranking: List<Standing>) {
     data_table.column("heard_from", "Writers"),
     data_table.column("sent", "Replies out"),
     data_table.column("last_heard_at", "Last heard"),
+    data_table.actions_column("Say g'day", 104),
   ]
   live table = data_table.table(ranking, child => child.id, @columns)
 
-  <data_table.Table table={@table} label="Who has heard least">
+  <data_table.Table table={@table} label="Who has heard least" class="ranking">
     view cell(child, field) {
       match field {
         "name" => <ChildName child={child}/>
@@ -29,6 +32,14 @@ pub view RankingTable(ranking: List<Standing>) {
         } else {
           "Never"
         }
+        "actions" => <button
+          class="ghost small"
+          aria-label="Say g'day to {child.name}"
+          on.click={router.push("/gday/{child.id}")}
+        >
+          <Icon name={icons.hand}/>
+          "G'day"
+        </button>
         else => "{@table.cell_text(child, field)}"
       }
     }
@@ -40,7 +51,6 @@ view ChildName(child: Standing) {
   <span class="row">
     <span class="rank muted number">"{child.rank}"</span>
     <a href="/?from={child.id}#board">{child.name}</a>
-    // The app can't help a child who has no post, so the teacher has to.
     if not child.has_post { <span class="badge warning">"No post to offer"</span> }
   </span>
 }

@@ -4,4 +4,5 @@
 
 .reply > .about, footer { padding-top: 0.6rem; border-top: 1px dashed var(--border) }
 .about { color: var(--muted-foreground); font-size: 0.9rem; overflow-wrap: anywhere }
+footer .about { margin-inline-end: auto }
 footer .button { height: auto; min-height: 2.5rem; white-space: normal; overflow-wrap: anywhere }

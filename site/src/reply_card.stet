@@ -36,7 +36,7 @@ view ConversationLinks(conversation: InConversation, writer: Str) {
   <footer class="row">
     <a class="about" href="/mailbag/gdays/{conversation.id}">"{@kind} to {@reader}"</a>
     if conversation.can_answer {
-      <a class="button primary end" href="/mailbag/gdays/{conversation.id}#answer">
+      <a class="button primary" href="/mailbag/gdays/{conversation.id}#answer">
         <Icon name={icons.reply}/>
         "Answer {writer}"
       </a>

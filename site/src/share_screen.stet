@@ -36,6 +36,7 @@ fn Unsent.revise(edit self, make_change: pure fn(edit Unsent)) {
 
 view ShareScreen() at "/share" in Shell {
   live turn = await Server.turns.mine()
+  live card = await Server.turns.card()
   live shared_drafts = await Server.board.shared_drafts()
   live must_write_back = @turn is :write_back(_)
   var has_had_turn = not @must_write_back
@@ -54,7 +55,7 @@ view ShareScreen() at "/share" in Shell {
     <PostForm must_write_back={@must_write_back} shared_drafts={@shared_drafts}/>
   } else if @turn is :write_back(offers) {
     <h1>"Before you share more news"</h1>
-    <OfferedPosts offers={offers}/>
+    <OfferedPosts offers={offers} card={@card}/>
   }
 }
 

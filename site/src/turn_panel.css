@@ -18,3 +18,17 @@
 .invitation hgroup { max-width: 36rem }
 .invitation .button { min-height: 2.75rem; padding-inline: 1.25rem; font-size: 1.05rem }
 .offers .button { width: 100%; height: auto; min-height: 2.5rem; white-space: normal }
+
+.gday {
+  position: relative;
+  display: flex;
+  align-items: center;
+  gap: 0.75rem;
+  width: fit-content;
+  max-width: 100%;
+  padding: 0.6rem 1.1rem 0.6rem 0.75rem;
+  overflow-wrap: anywhere;
+}
+
+.gday small { display: block; line-height: 1.3 }
+.gday > :global(svg) { flex: none; color: var(--heard); font-size: 1.3rem; rotate: 20deg }

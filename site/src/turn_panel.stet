@@ -1,9 +1,11 @@
-// Tells a child whether they can post, or offers them the posts to write back to.
+// Tells a child whether they can post, or offers them the posts to write back to, and any card.
+import avatar { Avatar }
 import icons { Icon }
-import ../../src/turns { MyTurn, Offers }
+import ../../src/account { Face }
+import ../../src/turns { Card, MyTurn, Offers }
 import ./postcard { Postcard }
 
-pub view TurnPanel(turn: MyTurn, name: Str) {
+pub view TurnPanel(turn: MyTurn, card: Card?, name: Str) {
   match turn {
     :teacher => <Invitation
       title="G'day, {name}!"
@@ -17,11 +19,14 @@ pub view TurnPanel(turn: MyTurn, name: Str) {
       title="Good on you, {name}!"
       detail="You wrote back, so now it's your turn."
     />
-    :nobody_waiting => <Invitation
-      title="You're all caught up, {name}!"
-      detail="There's no post waiting for your reply, so share whenever you like."
-    />
-    :write_back(offers) => <OfferedPosts offers={offers}/>
+    :nobody_waiting => {
+      <Invitation
+        title="You're all caught up, {name}!"
+        detail="There's no post waiting for your reply, so share whenever you like."
+      />
+      if card is some(it) { <GdayCard classmate={it.classmate}/> }
+    }
+    :write_back(offers) => <OfferedPosts offers={offers} card={card}/>
   }
 }
 
@@ -32,7 +37,19 @@ view Invitation(title: Str, detail: Str) {
   </div>
 }
 
-pub view OfferedPosts(offers: Offers) {
+// It gives no reason, so that nobody looks lonely.
+view GdayCard(classmate: Face) {
+  <div class="gday card">
+    <Avatar name={classmate.name}/>
+    <div>
+      <a class="opens-card" href="/gday/{classmate.id}">"Say g'day to {classmate.name}"</a>
+      <small class="muted">{classmate.station}</small>
+    </div>
+    <Icon name={icons.hand}/>
+  </div>
+}
+
+pub view OfferedPosts(offers: Offers, card: Card?) {
   <div class="turn offers">
     <hgroup>
       <h2>"Who will you write back to?"</h2>
@@ -44,6 +61,7 @@ pub view OfferedPosts(offers: Offers) {
         <a href="/mailbag#hidden">"See which one"</a>
       </p>
     }
+    if card is some(it) { <GdayCard classmate={it.classmate}/> }
     <div class="postcards">
       for post in offers.posts {
         <Postcard post={post} is_brief={true}>

@@ -1,0 +1,1 @@
+.hint .alert { margin-block: 0 }
