@@ -8,8 +8,11 @@ import ./board { post }
 import ./main { play }
 import ./people { enrolled }
 import ./replies { reply }
+import ./conversations { answered }
+import ./gdays { teachers_gday }
 import ./hiding
 import ./mailbag
+import ./rows
 
 // A person is their position in `people`, and has one post, at the same position.
 const teacher = 3
@@ -21,16 +24,29 @@ data Reader {
   seen: List<Text> = [],
 }
 
-data Written { id: Text, from: Int, post: Int, is_hidden: Bool = false }
+// `to` is the author of the post, if the letter has one.
+data Written {
+  id: Text,
+  from: Int,
+  to: Int,
+  has_post: Bool = true,
+  is_hidden: Bool = false,
+  is_answered: Bool = false,
+}
+
 data Week { people: List<Reader>, written: List<Written> = [] }
 
 fn Week.belongs(self, letter: Written, person: Int) -> Bool {
   if letter.is_hidden or letter.from == person { return false }
-  if letter.post == person { return true }
-  letter.from == letter.post
-    and (person == teacher or not @people[letter.post].is_post_hidden)
+  if letter.to == person { return true }
+  letter.from == letter.to
+    and (person == teacher or not @people[letter.to].is_post_hidden)
     and @written.any(
-      it => it.from == person and it.post == letter.post and not it.is_hidden and it.id < letter.id
+      it => it.has_post
+        and it.from == person
+        and it.to == letter.to
+        and not it.is_hidden
+        and it.id < letter.id
     )
 }
 
@@ -80,15 +96,37 @@ fn set_hidden(week: Week, writing: hiding.Writing, is_hidden: Bool) {
   )
 }
 
+// They answer a g'day or an answer if one is waiting. Otherwise a child gets a g'day from the
+// teacher.
+fn converse(edit week: Week, person: Int) {
+  text = rows.ReplyText.of("{week.written.size}") else panic("it's a number")
+  client = copy week.people[person].client
+  waiting = week.written.find_where(
+    it => it.to == person and not (it.has_post or it.is_hidden or it.is_answered)
+  )
+  if waiting is some(at) {
+    week.written[at].is_answered = true
+    (id, to) = (answered(client, week.written[at].id, text), week.written[at].from)
+    week.written.push(Written { id, from: person, to, has_post: false })
+  } else if person != teacher {
+    week.written.push(Written {
+      id: teachers_gday(client, text),
+      from: teacher,
+      to: person,
+      has_post: false,
+    })
+  }
+}
+
 // Most of the writing is under one post, so that threads grow.
 fn take_step(edit week: Week, edit rng: random.Rng) {
   (person, author) = (rng.below(4), [0, 0, 0, 1, teacher][rng.below(5)])
   post_id = copy week.people[author].post_id
-  match rng.below(10) {
+  match rng.below(11) {
     0..=2 => if not week.people[author].is_post_hidden {
       from = if rng.below(3) == 0 { author } else { person }
       id = reply(week.people[from].client, post_id, "{week.written.size}")
-      week.written.push(Written { id, from, post: author })
+      week.written.push(Written { id, from, to: author })
     }
     3..=6 => if not week.written.is_empty() {
       at = rng.below(week.written.size)
@@ -99,6 +137,7 @@ fn take_step(edit week: Week, edit rng: random.Rng) {
       set_hidden(week, :post(post_id), is_hidden)
       week.people[author].is_post_hidden = is_hidden
     }
+    8 => converse(edit week, person)
     else => read_mailbag(edit week, person)
   }
 }
@@ -111,7 +150,7 @@ test "whatever is hidden and shown again, just the letters that someone hasn't s
     clients = [enrolled("Mia"), enrolled("Tom"), enrolled("Zac"), as_teacher()]
     var week = Week { people: clients.map(client => Reader { post_id: post(client), client }) }
     var rng = random.new(u64(seed))
-    for _ in 0..120 {
+    for _ in 0..132 {
       take_step(edit week, edit rng)
       check_mailbags(week)
     }

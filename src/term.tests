@@ -9,6 +9,8 @@ import ./rows
 import ./turns
 import ./board
 import ./connections
+import ./conversations { answered, refusal, seems_missing }
+import ./gdays { to_write }
 import ./replies
 import ./hiding
 
@@ -16,8 +18,22 @@ import ./hiding
 const names: List<rows.Name> = ["Ann", "Bo", "Cy", "Di", "Ed", "Flo"]
 const teacher = names.size
 
-data Shared { id: Text, author: Int, is_hidden: Bool = false }
-data Sent { id: Text, from: Int, post: Int, day: Int, was_offered: Bool, is_hidden: Bool = false }
+data Shared { id: Text, author: Int, day: Int, is_hidden: Bool = false }
+
+// A post is its position in `posts`, and a conversation is its g'day's in `sent`.
+type Place = post(Int) | conversation(Int)
+
+data Sent {
+  id: Text,
+  from: Int,
+  to: Int,
+  place: Place,
+  day: Int,
+  was_offered: Bool = false,
+  is_hidden: Bool = false,
+  is_gday: Bool = false,
+  is_answered: Bool = false,
+}
 
 // A child's `tokens` go up with each reply to an offer, and down when it's used or hidden.
 data Member {
@@ -36,29 +52,23 @@ fn Diary.children(self) -> List<Int> {
   List.filled_by(names.size, child => child).filter(child => not @people[child].has_left)
 }
 
-fn Diary.reader(self, sent: Sent) -> Int { @posts[sent.post].author }
+fn Diary.delivered(self) -> List<Sent> { @sent.filter(it => not it.is_hidden and it.to != it.from) }
 
-fn Diary.delivered(self) -> List<Sent> {
-  @sent.filter(it => not it.is_hidden and @reader(it) != it.from)
-}
-
-// The latest of a child's replies to a post stands for them all.
+// The latest of a child's replies to a post, or letters in a conversation, stands for them all.
 fn Diary.between_children(self, is_all_time: Bool) -> List<Sent> {
   (children, delivered) = (@children(), @delivered())
   latest = delivered.filter(
     it => not delivered.any(
-      later => later.from == it.from and later.post == it.post and later.id > it.id
+      later => later.from == it.from and later.place == it.place and later.id > it.id
     )
   )
   latest.filter(
-    it => children.has(it.from)
-      and children.has(@reader(it))
-      and (is_all_time or @day - it.day < 14)
+    it => children.has(it.from) and children.has(it.to) and (is_all_time or @day - it.day < 14)
   )
 }
 
 fn Diary.heard(self, child: Int, is_all_time: Bool = false) -> List<Sent> {
-  @between_children(is_all_time).filter(it => @reader(it) == child)
+  @between_children(is_all_time).filter(it => it.to == child)
 }
 
 // Ids sort oldest first, and "" is before them all.
@@ -67,7 +77,12 @@ fn Diary.last_heard_id(self, child: Int) -> Text {
 }
 
 fn Diary.unanswered(self, child: Int) -> List<Shared> {
-  answered = @delivered().filter(it => it.from == child).map(it => copy @posts[it.post].id)
+  answered = @delivered().filter_map(it => if it.from == child and it.place is :post(at) {
+    some(copy @posts[at].id)
+  } else {
+    none
+  })
+
   classmates = @children().filter(other => other != child)
   @posts.filter(it => classmates.has(it.author) and not it.is_hidden and not answered.has(it.id))
 }
@@ -79,16 +94,47 @@ fn Diary.may_post(self, person: Int) -> Bool {
     or @unanswered(person).is_empty()
 }
 
-// This is for someone who can open the post.
+// For a reply to a post, this is for someone who can open that.
 fn Diary.may_read(self, person: Int, sent: Sent) -> Bool {
   if person == sent.from or person == teacher { return true }
-  not sent.is_hidden and [person, sent.from, teacher].has(@reader(sent))
+  readers = if sent.place is :post(_) { [person, sent.from, teacher][..] } else { [person][..] }
+  not sent.is_hidden and readers.has(sent.to)
+}
+
+fn Diary.may_answer(self, person: Int, sent: Sent) -> Bool {
+  sent.place is :conversation(_)
+    and sent.to == person
+    and not (sent.is_answered or sent.is_hidden or @people[sent.from].has_left)
 }
 
 // The lowest is favored.
 fn Diary.need(self, child: Int, classmate: Int) -> (Int, Bool, Text) {
   has_written = @heard(classmate, is_all_time: true).any(it => it.from == child)
   (@heard(classmate).size, has_written, @last_heard_id(classmate))
+}
+
+// `offered` are the ids of the posts that this person is offered.
+fn Diary.card(self, person: Int, offered: [Text]) -> Int? {
+  member = @people[person]
+  if person == teacher or member.tokens > 0 or not @posts.any(it => it.author == person) {
+    return none
+  }
+
+  var best: Int? = none
+  for other in @children() {
+    if @people[other].id == member.opened_id { return other }
+    is_barred = other == person
+      or @posts.any(it => it.author == other and not it.is_hidden and @day - it.day < 14)
+      or @unanswered(person).any(it => it.author == other)
+      or @sent.any(it => it.is_gday and it.from == person and it.to == other and @day - it.day < 14)
+    if is_barred { continue }
+    if best is not some(earlier) or @need(person, other) < @need(person, earlier) { best = other }
+  }
+
+  chosen = try best
+  authors = @posts.filter(it => offered.has(it.id)).map(it => it.author)
+  has_heard_most = authors.all(author => @heard(chosen).size > @heard(author).size)
+  if has_heard_most and not authors.is_empty() { none } else { chosen }
 }
 
 // ## Comparing that with the server
@@ -120,6 +166,12 @@ fn checked_offers(diary: Diary, person: Int) -> List<Text> {
   ids
 }
 
+fn check_card(diary: Diary, person: Int, offered: [Text]) {
+  card = diary.people[person].client.send(Server.turns.card())
+  expect card?.classmate.name == diary.card(person, offered).map(it => copy names[it])
+  if card is some(it) { expect it.is_caught_up == diary.may_post(person) }
+}
+
 fn check_ranking(diary: Diary) {
   in_order =
     diary.children().sorted_by(child => (diary.heard(child).size, diary.last_heard_id(child)))
@@ -141,8 +193,8 @@ fn check_diagram(diary: Diary, is_all_time: Bool) {
   drawn = links.flat_map(
     it => List.filled(it.replies, "{it.from_name} {it.from_id} to {it.to_name} {it.to_id}")
   )
-  written = diary.between_children(is_all_time)
-    .map(it => "{diary.label(it.from)} to {diary.label(diary.reader(it))}")
+  written =
+    diary.between_children(is_all_time).map(it => "{diary.label(it.from)} to {diary.label(it.to)}")
   expect drawn.sorted() == written.sorted()
   expect links.size == Set.of(written).size
 }
@@ -158,9 +210,34 @@ fn check_thread(diary: Diary, person: Int, roll: Int) {
     return
   }
 
-  readable = diary.sent.filter(it => it.post == at and diary.may_read(person, it))
+  readable = diary.sent.filter(it => it.place == :post(at) and diary.may_read(person, it))
   expect client.send(Server.replies.thread(post.id)).replies.map(it => copy it.id)
     == readable.map(it => copy it.id)
+}
+
+fn check_conversations(diary: Diary, person: Int, roll: Int) {
+  client = diary.people[person].client
+  letters = diary.sent.filter(it => it.place is :conversation(_) and diary.may_read(person, it))
+  var listed = Set<Text>()
+  for letter in reverse letters {
+    if letter.place is :conversation(at) and [letter.from, letter.to].has(person) {
+      listed.add(diary.sent[at].id)
+    }
+  }
+
+  expect client.send(Server.conversations.mine()).map(it => copy it.id) == listed.keys()
+  gdays = diary.sent.filter(it => it.is_gday)
+  if gdays.is_empty() { return }
+  gday = gdays[roll % gdays.size]
+  readable = letters.filter(it => it.place == gday.place)
+  if readable.is_empty() {
+    expect seems_missing(client, gday.id)
+    return
+  }
+
+  shown = client.send(Server.conversations.open(gday.id)).letters
+  expect shown.map(it => (copy it.reply.id, it.conversation?.can_answer == true))
+    == readable.map(it => (copy it.id, diary.may_answer(person, it)))
 }
 
 // ## What people do
@@ -173,7 +250,7 @@ fn try_to_post(edit diary: Diary, person: Int) {
 
   edit member = diary.people[person]
   if member.tokens > 0 { member.tokens -= 1 }
-  diary.posts.push(Shared { id: board.post(member.client), author: person })
+  diary.posts.push(Shared { id: board.post(member.client), author: person, day: diary.day })
 }
 
 // Usually an offered post if there are any, and otherwise any on the board.
@@ -196,11 +273,68 @@ fn write_back(edit diary: Diary, person: Int, offered: [Text], roll: Int) {
   post_id = copy diary.posts[post].id
   edit member = diary.people[person]
   (id, was_offered) = (replies.reply(member.client, post_id), offered.has(post_id))
-  diary.sent.push(Sent { id, from: person, post, day: diary.day, was_offered })
+  to = diary.posts[post].author
+  diary.sent.push(Sent { id, from: person, to, place: :post(post), day: diary.day, was_offered })
   if was_offered {
     member.tokens += 1
     member.opened_id = none
   }
+}
+
+// Usually the classmate on the card if there is one, and otherwise anyone.
+fn Diary.choose_person(self, on_card: Int?, roll: Int) -> Int {
+  if on_card is some(classmate) and roll >= 200 { classmate } else { roll % @people.size }
+}
+
+fn open_card(edit diary: Diary, person: Int, offered: [Text], roll: Int) {
+  on_card = diary.card(person, offered)
+  to = diary.choose_person(on_card, roll)
+  to_id = copy diary.people[to].id
+  diary.people[person].client.send(Server.turns.pick_card(to_id))
+  if to == on_card { diary.people[person].opened_id = to_id }
+}
+
+fn say_gday(edit diary: Diary, person: Int, offered: [Text], roll: Int) {
+  (client, on_card) = (copy diary.people[person].client, diary.card(person, offered))
+  to = diary.choose_person(on_card, roll)
+  (to_id, is_teacher) = (copy diary.people[to].id, person == teacher)
+  call = if is_teacher {
+    Server.gdays.send_as_teacher(to_id, "Hi")
+  } else {
+    Server.gdays.send(to_id, "Hi")
+  }
+
+  if not (to == on_card or (is_teacher and diary.children().has(to))) {
+    expect client.send(call) fails e and e.kind is :forbidden
+    return
+  }
+
+  (promised, was_offered) =
+    (client.send(Server.turns.card())?.replies_left else 0, not diary.may_post(person))
+  (id, place) = (client.send(call), Place.conversation(diary.sent.size))
+  diary.sent.push(Sent { id, from: person, to, place, day: diary.day, was_offered, is_gday: true })
+  diary.people[person].opened_id = none
+  if was_offered { diary.people[person].tokens += 1 }
+  expect to_write(client) == promised
+}
+
+// Usually one of the latest letters that came to them, and otherwise any reply at all.
+fn write_answer(edit diary: Diary, person: Int, roll: Int) {
+  all = List.filled_by(diary.sent.size, at => at)
+  theirs =
+    all.filter(at => diary.sent[at].to == person and diary.sent[at].place is :conversation(_))
+  choices = if roll < 200 { all[..] } else { theirs[max(0, theirs.size - 3)..] }
+  if choices.is_empty() { return }
+  at = choices[roll % choices.size]
+  (letter, client) = (copy diary.sent[at], copy diary.people[person].client)
+  if not diary.may_answer(person, letter) {
+    expect refusal(client, letter.id) is not none
+    return
+  }
+
+  id = answered(client, letter.id)
+  diary.sent[at].is_answered = true
+  diary.sent.push(Sent { id, from: person, to: letter.from, place: letter.place, day: diary.day })
 }
 
 fn toggle_reply(edit diary: Diary, roll: Int) {
@@ -250,7 +384,8 @@ fn skip_days(edit diary: Diary, days: Int) {
   diary.people[teacher].client = as_teacher()
 }
 
-fn take_step(edit diary: Diary, edit rng: random.Rng) {
+// Those who are `quiet` never post.
+fn take_step(edit diary: Diary, edit rng: random.Rng, quiet: [Int]) {
   (person, roll) = (rng.below(diary.people.size), rng.below(1_000))
   if diary.people[person].has_left {
     expect board.post(diary.people[person].client) fails e and e.kind is :signed_out
@@ -260,27 +395,33 @@ fn take_step(edit diary: Diary, edit rng: random.Rng) {
 
   offered = checked_offers(diary, person)
   check_thread(diary, person, roll)
-  match rng.below(30) {
-    0..=9 => try_to_post(edit diary, person)
+  check_card(diary, person, offered)
+  check_conversations(diary, person, roll)
+  match rng.below(42) {
+    0..=9 => if not quiet.has(person) { try_to_post(edit diary, person) }
     10..=18 => write_back(edit diary, person, offered, roll)
     19..=22 => open_post(edit diary, person, offered, roll)
     23..=26 => toggle_reply(edit diary, roll)
     27..=28 => toggle_post(edit diary, roll)
+    29..=31 => open_card(edit diary, person, offered, roll)
+    32..=35 => say_gday(edit diary, person, offered, roll)
+    36..=40 => write_answer(edit diary, person, roll)
     else => if person != teacher { set_left(edit diary, person, true) }
   }
 }
 
 test "the server agrees with the diary all through a random term" with scenarios {
   set_time_limit(5m)
-  seed = each(1..=20)
+  seed = each(1..=30)
+  quiet: List<Int> = if seed > 20 { [1, 4] } else { [] }
   play(() => {
     clients = names.map(name => enrolled(name)) + [as_teacher()]
     var diary = Diary { people: clients.map(client => Member { id: id_of(client), client }) }
     var rng = random.new(u64(seed))
-    for step in 1..=200 {
-      take_step(edit diary, edit rng)
+    for step in 1..=280 {
+      take_step(edit diary, edit rng, quiet)
       wait(1s)  // so that no two replies tie for the latest
-      if step % 20 == 0 {
+      if step % 28 == 0 {
         skip_days(edit diary, 1 + rng.below(7))
         check_ranking(diary)
         for is_all_time in [false, true] { check_diagram(diary, is_all_time) }
