@@ -4,7 +4,8 @@ import server/scenarios { anonymous, wait }
 import server/two_worlds
 import ./account { as_teacher, id_of, signed_in }
 import ./board { post }
-import ./gdays { teachers_gday }
+import ./cards { on_card }
+import ./gdays { greet, teachers_gday }
 import ./main { play }
 import ./people { enrolled }
 import ./replies { reply }
@@ -12,7 +13,7 @@ import ./turns { poster }
 import ./hiding
 import ./mailbag
 import ./reports
-import ./conversations
+import ./conversations { answered }
 
 // This finds each export by itself, and fails if a child can see or change what's another's, or use
 // what's only for teachers. What the whole class is meant to share is listed here.
@@ -26,6 +27,7 @@ test "each route keeps children apart" with scenarios {
     :shared("/_calls/turns/*"),
     :shared("/_calls/replies/thread"),
     :shared("/_calls/replies/send"),
+    :shared_input("/_calls/gdays/send", "to_id"),
     :shared("/_calls/board/classmates"),
     :untested("/_calls/board/shared_drafts"),  // A scene below tests this.
   ])
@@ -46,6 +48,10 @@ fn set_up_for_search(name: Str) -> Customer {
   teacher.send(Server.people.remove(id))
   customer = set_up_child(name)
   teacher.send(Server.mailbag.mark_read(reply(customer.people[0], post(teacher))))
+  if customer.people[0].send(Server.turns.mine()) is :write_back(offers) {
+    customer.people[0].send(Server.turns.pick(offers.posts[0].id))
+  }
+
   customer
 }
 
@@ -81,6 +87,14 @@ fn set_up_child(name: Str) -> Customer {
   _ = teacher.send(Server.people.add("Typo", "", "typo-{name}", :child))
   typo = teacher.send(Server.people.list()).last() else panic("they were just added")
   teacher.send(Server.people.remove(typo.id))
+  child.send(Server.turns.pick(post_id))
+  for number in 1..=2 {
+    _ = teacher.send(Server.people.add("Newcomer", "", "new{number}-{name}", :child))
+  }
+
+  card = child.send(Server.turns.card()) else panic("the newcomers have no news up")
+  child.send(Server.turns.pick_card(card.classmate.id))
+  _ = child.send(Server.gdays.send(card.classmate.id, "G'day from {name}"))
   Customer {
     people: [copy child],
     staff: [teacher],
@@ -242,5 +256,41 @@ test "no child can tell who has heard least, or from whom" with scenarios {
 
     if is_then_hidden { teacher.send(Server.hiding.hide(:post(second_post), "")) }
     expect mia.client.send(Server.turns.mine()) is :write_back(offers) and offers.posts.size == 3
+  })
+}
+
+type Secret = gday | teachers_gday | answer | hidden_gday
+
+// Ana's card is for Zoe in both worlds, since she has already said g'day to Banjo.
+test "no child can tell that there are letters between two others" with scenarios {
+  set_time_limit(5m)
+  secret = each(Secret.all)
+  two_worlds.run(play, worlds => {
+    (teacher, banjo, ana) = (as_teacher(), enrolled("Banjo"), enrolled("Ana"))
+    _ = reply(banjo, post(ana))  // so that Banjo has heard no more than her, and is on Dee's card
+    anas = greet(ana, banjo)
+    (dee, banjo_id, teachers) = (poster("Dee").client, id_of(banjo), teachers_gday(banjo))
+    _ = worlds.secretly(owner: teacher, outsiders: [copy ana, anonymous()], () => match secret {
+      :gday => dee.post_call(Server.gdays.send(banjo_id, "Hi"))
+      :teachers_gday => teacher.post_call(Server.gdays.send_as_teacher(banjo_id, "Hi"))
+      :answer => banjo.post_call(Server.conversations.answer(teachers, "Hi"))
+      :hidden_gday => teacher.post_call(Server.hiding.hide(:reply(greet(dee, banjo)), "No."))
+    })
+
+    _ = (answered(banjo, anas), enrolled("Zoe"))
+    expect on_card(ana) == "Zoe"
+  })
+}
+
+test "a child can't tell that a hidden g'day or answer was written to them" with scenarios {
+  set_time_limit(5m)
+  is_answer = each(false, true)
+  two_worlds.run(play, worlds => {
+    (teacher, banjo, dee) = (as_teacher(), enrolled("Banjo"), poster("Dee").client)
+    his = if is_answer { answered(banjo, greet(dee, banjo)) } else { "" }
+    _ = worlds.secretly(owner: teacher, outsiders: [copy banjo, anonymous()], () => {
+      unkind = if is_answer { answered(dee, his) } else { greet(dee, banjo) }
+      teacher.post_call(Server.hiding.hide(:reply(unkind), "Not here, please."))
+    })
   })
 }

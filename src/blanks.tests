@@ -4,7 +4,9 @@ import test_tabs { css }
 import unicode
 import server/scenarios { TestClient }
 import ../share/text_limits { is_written }
-import ./account { as_teacher }
+import ./account { as_teacher, id_of }
+import ./conversations { answered }
+import ./gdays { teachers_gday }
 import ./main { play }
 import ./people { enrolled }
 import ./replies { reply }
@@ -44,10 +46,13 @@ fn answer_to(client: TestClient, path: Str, body: Str, text: Text) -> (Int, Text
   (Int(answer.status()), "{answer.body}")
 }
 
-test "the server refuses a blank post, reply or name as it does spaces" with scenarios {
+test "the server refuses a blank post, reply, letter or name as it does spaces" with scenarios {
   play(() => {
     (teacher, tom) = (as_teacher(), poster("Tom"))
+    letter_id = answered(tom.client, teachers_gday(tom.client))
     for (path, body) in [
+      ("gdays/send_as_teacher", `{"text":TEXT,"to_id":"` + id_of(tom.client) + `"}`),
+      ("conversations/answer", `{"text":TEXT,"letter_id":"` + letter_id + `"}`),
       ("board/share", `{"topic":"home","text":TEXT}`),
       ("replies/send", `{"text":TEXT,"post_id":"` + tom.post_id + `"}`),
       ("people/add", `{"name":TEXT,"station":"","username":"mia","role":"child"}`),
@@ -57,6 +62,19 @@ test "the server refuses a blank post, reply or name as it does spaces" with sce
       for blank in blanks { expect answer_to(teacher, path, body, blank) == refusal }
       expect answer_to(teacher, path, body, "\u{2800}.\u{7}").0 == 200
     }
+  })
+}
+
+test "the server refuses a child's g'day that's blank or too long" with scenarios {
+  play(() => {
+    (mia, body) = (poster("Mia").client, `{"text":TEXT,"to_id":"` + id_of(enrolled("Tom")) + `"}`)
+    refusal = answer_to(mia, "gdays/send", body, "  ")
+    expect 400 <= refusal.0 < 500
+    for text in blanks + ["🐪".repeat(1_001)] {
+      expect answer_to(mia, "gdays/send", body, text) == refusal
+    }
+
+    expect answer_to(mia, "gdays/send", body, "🐪".repeat(1_000)).0 == 200
   })
 }
 

@@ -1,13 +1,17 @@
-// A teacher and a child act at the same moment. Either may go first, and no rule may slip between.
+// Several people or tabs act at the same moment. Either may go first, and no rule may slip between.
 import tasks
 import server/scenarios { Reply }
 import ./account { as_teacher, id_of }
+import ./cards { QuietClass, quiet_class }
+import ./conversations { texts_in }
+import ./gdays { greet, in_and_out, to_write, unread }
 import ./main { play }
 import ./replies { reply }
 import ./turns { poster }
 import ./hiding
-import ./people
+import ./people { enrolled }
 import ./board
+import ./review
 
 with scenarios
 
@@ -61,6 +65,59 @@ test "a reply that's sent while its post is being hidden earns a post, or isn't 
       saved = teacher.send(Server.replies.thread(tom.post_id)).replies.size
       turn = mia.client.send(Server.turns.mine())
       expect (statuses, saved, turn) is ([200, 200], 1, :earned) | ([200, 404], 0, :write_back(_))
+    })
+  })
+}
+
+// Mia is caught up, so nothing but the 14 days stops a second one.
+test "a child's g'day arrives once, however many tabs send it" {
+  play(() => {
+    (mia, tom) = (poster("Mia").client, enrolled("Tom"))
+    tom_id = id_of(tom)
+    simulate(only: [], () => {
+      answers = tasks.map_index(3, _ => mia.post_call(Server.gdays.send(tom_id, "Hi")))
+      expect answers.map(it => it.status()).sorted() == [200, 403, 403] and unread(tom) == 1
+    })
+  })
+}
+
+test "a letter gets one answer, however many tabs send one" {
+  play(() => {
+    (mia, tom) = (poster("Mia").client, enrolled("Tom"))
+    id = greet(mia, tom)
+    simulate(only: [], () => {
+      answers = tasks.map_index(3, _ => tom.post_call(Server.conversations.answer(id, "Hi")))
+      expect answers.map(it => it.status()).sorted() == [200, 403, 403]
+      expect texts_in(mia, id).size == 2
+    })
+  })
+}
+
+test "children who all opened the same card each earn a post by sending at once" {
+  play(() => {
+    QuietClass { banjo, ana, ben, cal, .. } = quiet_class()
+    (children, banjo_id) = ([ana.client, ben.client, cal.client], id_of(banjo))
+    for child in children { child.send(Server.turns.pick_card(banjo_id)) }
+    simulate(only: [], () => {
+      _ = tasks.map_index(3, i => children[i].post_call(Server.gdays.send(banjo_id, "Hi")))
+      expect children.all(child => to_write(child) == 0) and in_and_out("Banjo") == (3, 0)
+    })
+  })
+}
+
+test "a g'day that's sent while its reader is being removed is refused, or keeps them" {
+  play(() => {
+    (teacher, mia) = (as_teacher(), poster("Mia").client)
+    _ = teacher.send(Server.people.add("Typo", "", "typo", :child))
+    typo_id = (mia.send(Server.turns.card()) else panic("Typo has no news up")).classmate.id
+    simulate(only: [], () => {
+      statuses = at_once(
+        () => teacher.post_call(Server.people.remove(typo_id)),
+        () => mia.post_call(Server.gdays.send(typo_id, "Hi")),
+      )
+
+      saved = teacher.send(Server.review.page(false, none)).letters.size
+      expect (statuses, saved) is ([200, 403], 0) | ([400, 200], 1)
     })
   })
 }
