@@ -96,7 +96,8 @@ const homestead: Drawing = [
   },
 ]
 
-// Everyone can sign in with their name. Banjo hasn't posted, but has swapped letters with the teacher.
+// Everyone can sign in with their name. Banjo hasn't posted, but has swapped letters with the
+// teacher.
 pub fn busy_class() {
   banjo = enrolled("Banjo", "Anna Creek")
   his = answered(banjo, teachers_gday(banjo, "G'day Banjo! How is the new pup?"), "She ate my hat.")

@@ -58,7 +58,10 @@ pub fn History.has_written(self, from_id: Str, to_id: Str) -> Bool {
 // A hidden g'day counts here, so that an unkind one can't be followed by another.
 pub fn History.has_greeted_lately(self, from_id: Str, to_id: Str) -> Bool {
   @replies.any(
-    reply => reply.kind is :gday and reply.from_id == from_id and reply.to_id == to_id and @is_recent(reply)
+    reply => reply.kind is :gday
+      and reply.from_id == from_id
+      and reply.to_id == to_id
+      and @is_recent(reply)
   )
 }
 
@@ -66,7 +69,8 @@ pub fn History.has_greeted_lately(self, from_id: Str, to_id: Str) -> Bool {
 pub fn History.unanswered_posts(self, child_id: Str) -> List<Post> {
   claim result == available_posts(self, child_id)
 
-  sent = @replies.filter(reply => reply.from_id == child_id and reply.kind is :to_post and counts(reply))
+  sent =
+    @replies.filter(reply => reply.from_id == child_id and reply.kind is :to_post and counts(reply))
   answered = Set.of(sent.map(reply => copy reply.thread_id))
   prove every id: Text { answered.has(id) == has_answered(self, child_id, id) }
   @posts.filter(post => {
@@ -82,7 +86,9 @@ pub fn History.has_posted(self, child_id: Str) -> Bool {
 }
 
 pub fn History.has_news_up(self, child_id: Str) -> Bool {
-  @posts.any(post => post.author_id == child_id and not post.is_hidden and @is_lately(post.posted_at))
+  @posts.any(
+    post => post.author_id == child_id and not post.is_hidden and @is_lately(post.posted_at)
+  )
 }
 
 // How many replies a child has to write to earn one more post. Each earned post needs a reply of

@@ -65,6 +65,7 @@ view AnswerForm(letter: ShownReply, can_answer: Bool) {
       class="card"
       key={letter.id}
       on.submit={
+        // allow(unchecked-edit): the form starts empty, and only adds a letter
         await Server.conversations.answer(letter.id, form)
         @text = ""
       }

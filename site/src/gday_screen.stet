@@ -53,7 +53,9 @@ view GdayScreen(id: Text) at "/gday/{id}" in Shell {
   <h1 class="words">"A g'day for {@name}"</h1>
   <div class="hint" role="status">
     if @me.is_teacher {
-      <p class="alert">"Your g'day and its answers aren't counted in the ranking or the diagram."</p>
+      <p class="alert">
+        "Your g'day and its answers aren't counted in the ranking or the diagram."
+      </p>
     } else if @card is some(card) and @is_on_card {
       <p class="alert success"><Icon name={icons.sparkles}/>{what_follows(card)}</p>
     } else if not send.running {

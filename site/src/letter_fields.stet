@@ -2,7 +2,13 @@
 import icons { Icon }
 
 // `id` is the text field's. `readers` says who will read it, and `starters` are ways to begin.
-pub view LetterFields(id: HtmlName, label: Str, readers: Str, edit text: Text, starters: [Str] = []) {
+pub view LetterFields(
+  id: HtmlName,
+  label: Str,
+  readers: Str,
+  edit text: Text,
+  starters: [Str] = [],
+) {
   fn begin_sentence(starter: Str) {
     @text = if @text.is_blank() { Text(starter) } else { "{@text.trim()} {starter}" }
     Window.focus(id)
@@ -23,4 +29,6 @@ pub view LetterFields(id: HtmlName, label: Str, readers: Str, edit text: Text, s
   </div>
 }
 
-pub fn private_readers(name: Str) -> Text { "Only {name} and the teachers will read what you send." }
+pub fn private_readers(name: Str) -> Text {
+  "Only {name} and the teachers will read what you send."
+}

@@ -82,14 +82,27 @@ view ReplyForm(thread: Thread) {
     class="card"
     key={thread.post.id}
     on.submit={
+      // allow(unchecked-edit): the form starts empty, and only adds a letter
       await Server.replies.send(thread.post.id, form)
       @text = ""
     }
   >
     <LetterFields
       id="reply-text"
-      label={if thread.is_mine { "Answer your classmates, or add more" } else { "Write back to {@author.name}" }}
-      readers={if thread.is_mine or @author.is_teacher { "The whole class will read what you send." } else { private_readers(@author.name) }}
+      label={
+        if thread.is_mine {
+          "Answer your classmates, or add more"
+        } else {
+          "Write back to {@author.name}"
+        }
+      }
+      readers={
+        if thread.is_mine or @author.is_teacher {
+          "The whole class will read what you send."
+        } else {
+          private_readers(@author.name)
+        }
+      }
       starters={if thread.is_mine { [] } else { sentence_starters }}
       text={edit @text}
     />

@@ -1,7 +1,7 @@
 // The children, starting with the one who has had the fewest replies lately.
-import extra/data_table
 import icons { Icon }
 import router
+import extra/data_table
 import widgets/relative_time { RelativeTime }
 import ../../src/connections { Standing }
 
