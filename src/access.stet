@@ -4,6 +4,7 @@ import calls
 import server/backend { Staff, User }
 import server/private_rows
 import server/private_rows { Private }
+import ./invariants { is_valid }
 import ./roles
 import ./rows { News, Note, Post, Reply, Report, SavedReplyText }
 import ./state { State }
@@ -34,6 +35,16 @@ pub spec fn may_read_reply(db: State, user: User, id: Str) -> Bool {
         and (user.id == post.author_id
           or reply.from_id == post.author_id
           or db.people.row(post.author_id)?.role == :teacher)))
+}
+
+// A hidden answer uses up the once too.
+pub spec fn may_answer(db: State, user: User, id: Str) -> Bool {
+  db.replies.row(id) is some(letter)
+    and letter.kind is not :to_post
+    and letter.to_id == user.id
+    and not letter.is_hidden
+    and db.people.row(letter.from_id)?.has_left == false
+    and (every other: Text { db.replies.row(other)?.kind != :answer(id) })
 }
 
 // The words in a private row, if there's one.
@@ -98,33 +109,39 @@ fn is_shown_to(db: State, user: User, reply: Reply) -> Bool {
   is_for_class or user.id == post.author_id
 }
 
-// What stops someone from answering a letter that they can read.
-pub table Hindrance | message: Str {
-  not_theirs        | "Only the one who got this letter can answer it."
-  hidden            | "This letter is hidden, so it can't be answered."
-  answered          | "You've already answered this letter."
-  writer_left       | "The one who wrote this has left the class, so it can't be answered."
-}
-
-// Whose it is comes first, or its writer could tell that there's a hidden answer.
-pub fn hindrance(db: State, user: User, letter: Reply) -> Hindrance? {
-  if letter.to_id != user.id { return :not_theirs }
-  if letter.is_hidden { return :hidden }
-  if db.replies.count_by(it => it.answered, letter.id) > 0 { return :answered }
-  if db.people.get(letter.from_id)?.has_left != false { return :writer_left }
-  none
-}
-
 // A letter that they can't read gets the same refusal as one that never existed.
 pub fn letter_to_answer(db: State, user: User, id: Str) -> Reply {
+  claim if is_valid(db) { succeeds == may_answer(db, user, id) }
+
   if db.replies.get(id) is not some(letter)
       or letter.kind is :to_post
       or reply_text(db, user, id) is none {
     fail calls.not_found("That letter isn't here.")
   }
 
-  if hindrance(db, user, letter) is some(it) { fail calls.forbidden(it.message) }
+  // This comes first, or the letter's writer could tell that it has a hidden answer.
+  if letter.to_id != user.id {
+    fail calls.forbidden("Only the one who got this letter can answer it.")
+  }
+
+  if letter.is_hidden {
+    fail calls.forbidden("This letter is hidden, so it can't be answered.")
+  }
+
+  if db.replies.count_by(it => it.answered, id) > 0 {
+    fail calls.forbidden("You've already answered this letter.")
+  }
+
+  if db.people.get(letter.from_id)?.has_left != false {
+    fail calls.forbidden("The one who wrote this has left the class, so it can't be answered.")
+  }
+
   letter
+}
+
+pub fn can_answer(db: State, user: User, id: Str) -> Bool {
+  _ = letter_to_answer(db, user, id) catch _ { return false }
+  true
 }
 
 // What the teacher said to the writer of a hidden post or reply.

@@ -4,8 +4,9 @@ import server/backend { Tx, User }
 import server/private_rows { Private }
 import ./access
 import ./account { Face, face_of }
+import ./invariants { is_valid }
 import ./mailbag { excerpt, Letter, show_letter }
-import ./rows { Reply, ReplyText }
+import ./rows { Reply, ReplyText, SavedReplyText }
 import ./state { State }
 
 // `starter` said g'day to `greeted`. The letters are oldest first.
@@ -16,6 +17,10 @@ pub data Summary { key id: Text, other: Face, excerpt: Text, sent_at: Moment }
 
 // A conversation with no letter that the user can read is treated like one that doesn't exist.
 export query open(user: User, db: State, id: Text) -> Conversation {
+  claim if succeeds {
+    every letter in result.letters { access.may_read_reply(db, user, letter.reply.id) }
+  }
+
   rows = db.replies.all_with_key(it => it.thread, id).values()
   letters = rows.filter_map(reply => show_letter(db, user, reply))
   if db.replies.get(id) is not some(gday) or gday.kind is not :gday or letters.is_empty() {
@@ -51,6 +56,15 @@ fn summary(db: State, user: User, letter: Reply) -> Summary? {
 }
 
 export mutation answer(user: User, edit db: State, edit tx: Tx, letter_id: Text, text: ReplyText) {
+  claim if is_valid(old db) { succeeds == access.may_answer(old db, user, letter_id) }
+  claim if succeeds {
+    any id: Text {
+      not (old db).replies.has(id)
+        and db.replies.row(id)?.kind == :answer(letter_id)
+        and db.reply_texts.row(id) == Private<SavedReplyText>(user.id, text)
+    }
+  }
+
   letter = access.letter_to_answer(db, user, letter_id)
   id = tx.new_id()
   db.replies.insert(id, Reply {

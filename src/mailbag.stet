@@ -39,7 +39,7 @@ pub fn show_letter(db: State, user: User, reply: Reply, arrival: Str = "") -> Le
       is_gday: reply.kind is :gday,
       to_name,
       is_to_me,
-      can_answer: access.hindrance(db, user, reply) is none,
+      can_answer: access.can_answer(db, user, reply.id),
     }
 
     return Letter { reply: shown, conversation, arrival }

@@ -46,6 +46,7 @@ claim never uses state.State.history except [
 claim never uses state.State.turn_of except [
   board.share,
   gdays.send,
+  gdays.send_as_teacher,
   replies.send,
   turns.pick,
   state.State.rules,

@@ -25,6 +25,14 @@ spec fn differ_only_in_replies(db: State, other: State) -> Bool {
 pub proof fn letters_stay_private(user: User, db: State, reply_id: Text) {
   require user.role < Role.teacher.rank()
   claim if db.replies.row(reply_id) is some(reply)
+      and reply.kind is not :to_post
+      and user.id != reply.from_id
+      and user.id != reply.to_id {
+    access.reply_text(db, user, reply_id) is none
+  }
+
+  claim if db.replies.row(reply_id) is some(reply)
+      and reply.kind is :to_post
       and db.posts.row(reply.thread_id) is some(post)
       and db.people.row(post.author_id)?.role == :child
       and reply.from_id != post.author_id
@@ -100,11 +108,23 @@ pub proof fn turn_hides_ranking(user: User, db: State, other: State, now: Now) {
   )
 }
 
+// Nor does their card tell them anything but who is on it.
+pub proof fn card_hides_ranking(user: User, db: State, other: State, now: Now) {
+  require differ_only_in_replies(db, other)
+  require replies_by(db.history(now), user.id) == replies_by(other.history(now), user.id)
+  require db.card_of(user.id, now) == other.card_of(user.id, now)
+  claim if turns.card(user, db, now) returns one and turns.card(user, other, now) returns two {
+    identical(one, two)
+  }
+
+  proof own_replies_decide(db.history(now), other.history(now), user.id)
+}
+
 spec fn offers_in(turn: Turn) -> [Post] {
   if turn is :write_back(offered) { offered } else { [] }
 }
 
-// ## Lemmas for `turn_hides_ranking`
+// ## Lemmas for those two
 
 proof fn own_replies_decide(one: History, two: History, child_id: Str) {
   require one.children == two.children and one.posts == two.posts

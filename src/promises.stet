@@ -2,7 +2,7 @@
 // claims in steering.stet use these definitions. None of this runs.
 import ./history { History }
 import ./rows { Post, Reply }
-import ./steering { turn, Turn }
+import ./steering { card, turn, Turn }
 
 // `given` is what this person should be told about their turn.
 pub spec fn is_right_turn(history: History, person_id: Str, picked_id: Text?, given: Turn) -> Bool {
@@ -39,7 +39,10 @@ pub spec fn is_available(history: History, child_id: Str, post: Post) -> Bool {
 
 pub spec fn has_answered(history: History, child_id: Str, post_id: Str) -> Bool {
   any reply in history.replies {
-    reply.from_id == child_id and reply.kind is :to_post and reply.thread_id == post_id and is_real(reply)
+    reply.from_id == child_id
+      and reply.kind is :to_post
+      and reply.thread_id == post_id
+      and is_real(reply)
   }
 }
 
@@ -47,7 +50,8 @@ pub spec fn available_posts(history: History, child_id: Str) -> [Post] {
   history.posts.filter(post => is_available(history, child_id, post))
 }
 
-// The child's real replies to offered posts, less those that they've used up.
+// The child's real replies to offered posts, and g'days that earned, less those that they've used
+// up.
 pub spec fn spare_replies(history: History, child_id: Str) -> Int {
   history.replies.count(reply => reply.from_id == child_id and reply.was_offered and is_real(reply))
     - history.posts.count(post => post.author_id == child_id and post.was_earned)
@@ -59,7 +63,8 @@ pub spec fn replies_to_go(history: History, child_id: Str) -> Int {
   min(1 - spare_replies(history, child_id), available_posts(history, child_id).size)
 }
 
-// A child's replies to one post make a string, which is named by the child and the post.
+// A child's replies to one post, or letters in one conversation, make a string, which is named by
+// the child and the thread.
 pub spec fn strings_in(replies: [Reply]) -> SpecSet<(Text, Text)> {
   SpecSet.of(replies.map(reply => (reply.from_id, reply.thread_id)))
 }
@@ -140,6 +145,64 @@ pub spec fn is_treated_fairly(
     })
 }
 
+// ## The card
+
+// `on_card` is who should be on the card of a child whose turn is `given`.
+pub spec fn is_right_card(
+  history: History,
+  child_id: Str,
+  picked_id: Text?,
+  given: Turn,
+  on_card: Text?,
+) -> Bool {
+  if given is not :write_back(_) | :nobody_waiting { return on_card is none }
+  if picked_id is some(id) and may_greet(history, child_id, id) { return on_card == id }
+  match on_card {
+    some(id) => is_quiet(history, child_id, id)
+      and not has_heard_more(history, id, given)
+      and (every other in history.children {
+        if is_quiet(history, child_id, other) { not is_favored(history, child_id, other, id) }
+      })
+    none => every id in history.children {
+      if is_quiet(history, child_id, id) { has_heard_more(history, id, given) }
+    }
+  }
+}
+
+// A classmate who has had no g'day from the child in 14 days, hidden or not.
+pub spec fn may_greet(history: History, child_id: Str, id: Str) -> Bool {
+  id != child_id
+    and history.children.has(id)
+    and (every reply in history.replies {
+      if reply.kind is :gday and reply.from_id == child_id and reply.to_id == id {
+        history.now - reply.sent_at >= 336h
+      }
+    })
+}
+
+// Such a classmate, with no recent post and no older one that the child could be offered.
+pub spec fn is_quiet(history: History, child_id: Str, id: Str) -> Bool {
+  may_greet(history, child_id, id)
+    and (every post in history.posts {
+      if post.author_id == id and not post.is_hidden {
+        history.now - post.posted_at >= 336h and not is_available(history, child_id, post)
+      }
+    })
+}
+
+// Posts are offered, and this classmate has had more replies lately than each of their authors.
+pub spec fn has_heard_more(history: History, id: Str, given: Turn) -> Bool {
+  given is :write_back(offered)
+    and (every post in offered {
+      replies_lately(history, id) > replies_lately(history, post.author_id)
+    })
+}
+
+// What a child who has a card will have left to write once they've used it.
+pub spec fn replies_after_gday(history: History, child_id: Str) -> Int {
+  min(-spare_replies(history, child_id), available_posts(history, child_id).size)
+}
+
 // ## Harms that must never happen
 
 // A reply that's hidden, or to oneself, doesn't change whether anyone may post.
@@ -187,7 +250,18 @@ pub proof fn nobody_is_stuck(history: History, child_id: Str, picked_id: Text?) 
   }
 }
 
-// ## A lemma for replies.send
+// A child with no post left to answer may post, whatever card they have or have opened.
+pub proof fn a_card_holds_nobody_up(history: History, child_id: Str, picked_id: Text?) {
+  require every post in history.posts { not is_available(history, child_id, post) }
+  claim turn(history, child_id, picked_id) is not :write_back(_)
+}
+
+// Opened or not, a card is never for oneself, a teacher, a leaver or someone who was just greeted.
+pub proof fn a_card_pesters_nobody(history: History, child_id: Str, picked_id: Text?) {
+  claim if card(history, child_id, picked_id) is some(id) { may_greet(history, child_id, id) }
+}
+
+// ## Lemmas for replies.send and gdays.send
 
 // A real reply to an available post leaves its writer just that one fewer to answer.
 pub proof fn answers_one_post(before: History, after: History, reply: Reply) {
@@ -206,5 +280,19 @@ pub proof fn answers_one_post(before: History, after: History, reply: Reply) {
     before.posts.find_where(post => post.id == reply.thread_id) else 0,
     post => is_available(before, reply.from_id, post),
     post => is_available(after, reply.from_id, post),
+  )
+}
+
+// A g'day leaves its writer the same posts to answer.
+pub proof fn answers_no_post(before: History, after: History, child_id: Str) {
+  require after.children == before.children and after.posts == before.posts
+  require every other in before.replies { after.replies.has(other) }
+  require every other in after.replies { other.kind is :gday or before.replies.has(other) }
+  claim available_posts(after, child_id) == available_posts(before, child_id)
+
+  proof filter_same(
+    before.posts,
+    post => is_available(before, child_id, post),
+    post => is_available(after, child_id, post),
   )
 }

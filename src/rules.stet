@@ -66,7 +66,8 @@ pub fn replies_go_to_authors(before: State, after: State) -> Bool {
   after.replies.all_new_values(
     before.replies,
     reply => (reply.kind, reply.thread_id, reply.to_id),
-    ((kind, post_id, to_id)) => kind is not :to_post or after.posts.get(post_id)?.author_id == to_id,
+    ((kind, post_id, to_id)) => kind is not :to_post
+      or after.posts.get(post_id)?.author_id == to_id,
   )
 }
 
@@ -82,11 +83,10 @@ pub fn gdays_follow_the_card(before: State, after: State, tx: Tx) -> Bool {
   after.replies.all_changes(before.replies, (id, old_reply, new_reply) => {
     (none, some(reply)) = (old_reply, new_reply) else return true
     if reply.kind is not :gday { return true }
+    if reply.thread_id != id { return false }
+    if before.card_of(tx.user_id, tx.now) == reply.to_id { return true }
     reader = before.people.get(reply.to_id) else return false
-    reply.thread_id == id
-      and reader.role is :child
-      and not reader.has_left
-      and (roles.is_teacher(tx.role) or before.card_of(tx.user_id, tx.now) == reply.to_id)
+    roles.is_teacher(tx.role) and reader.role is :child and not reader.has_left
   })
 }
 
@@ -168,15 +168,20 @@ pub fn only_offers_earn(before: State, after: State, tx: Tx) -> Bool {
 pub fn picks_are_offered(before: State, after: State, tx: Tx) -> Bool {
   after.picks.all_changes(before.picks, (child_id, _, picked) => {
     child_id == tx.user_id
-      and (picked is not some(id) or before.turn_of(child_id, tx.now).is_offering(id) or before.card_of(child_id, tx.now) == id)
+      and (picked is not some(id)
+        or before.turn_of(child_id, tx.now).is_offering(id)
+        or before.card_of(child_id, tx.now) == id)
   })
 }
 
 // A pick may be swapped for another, but only a g'day or a reply to an offered post clears it.
 pub fn picks_last_until_a_reply(before: State, after: State) -> Bool {
   keeps_picks = after.picks.all_changes(before.picks, (_, _, picked) => picked is not none)
-  answers_no_offer =
-    after.replies.all_new_values(before.replies, reply => reply.was_offered or reply.kind is :gday, it => not it)
+  answers_no_offer = after.replies.all_new_values(
+    before.replies,
+    reply => reply.was_offered or reply.kind is :gday,
+    it => not it,
+  )
   keeps_picks or not answers_no_offer
 }
 

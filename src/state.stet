@@ -59,8 +59,8 @@ pub ReplyIndexes is store.Indexes<Text, Reply> {
 
 pub State is store.Tables
 
-// The rules and the mutations both call this and `turn_of`, so only their claims would notice a
-// mistake in them.
+// The rules and the mutations both call this, `turn_of` and `card_of`, so only their claims would
+// notice a mistake in them.
 pub fn State.history(self, now: Moment) -> History {
   claim result.now == now
   claim result.posts == @posts.entries().map(entry => entry.1)
@@ -99,6 +99,14 @@ pub fn State.turn_of(self, person_id: Str, now: Moment) -> Turn {
 }
 
 pub fn State.card_of(self, person_id: Str, now: Moment) -> Text? {
+  claim promises.is_right_card(
+    @history(now),
+    person_id,
+    @picks.row(person_id),
+    @turn_of(person_id, now),
+    result,
+  )
+
   steering.card(@history(now), person_id, @picks.get(person_id))
 }
 

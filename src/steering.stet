@@ -3,7 +3,8 @@
 import ./history { History }
 import ./promises {
   are_fair, available_posts, has_ever_written, has_every_author, has_post, have_different_authors,
-  have_different_ids, is_favored, is_right_turn, is_treated_fairly, replies_lately,
+  have_different_ids, is_favored, is_quiet, is_right_card, is_right_turn, is_treated_fairly,
+  replies_lately,
 }
 import ./rows { Post }
 
@@ -33,6 +34,8 @@ pub fn Turn.is_offering(self, post_id: Str) -> Bool {
 
 // The classmate whom this child is invited to say g'day to, if there is one.
 pub fn card(history: History, child_id: Str, picked_id: Text?) -> Text? {
+  claim is_right_card(history, child_id, picked_id, turn(history, child_id, picked_id), result)
+
   offered: List<Post> = match turn(history, child_id, picked_id) {
     :write_back(posts) => posts
     :nobody_waiting => []
@@ -48,7 +51,9 @@ pub fn card(history: History, child_id: Str, picked_id: Text?) -> Text? {
 
   unanswered = history.unanswered_posts(child_id)
   quiet = ungreeted.filter(id => not history.has_news_up(id) and not has_author(unanswered, id))
+  prove every id: Text { quiet.has(id) == is_quiet(history, child_id, id) }
   neediest = try quiet.min_by(id => rank(history, child_id, id))
+  prove every id in quiet { not is_favored(history, child_id, id, neediest) }
   heard = history.heard_lately(neediest)
   if offered.is_empty() or offered.any(post => history.heard_lately(post.author_id) >= heard) {
     neediest

@@ -4,7 +4,7 @@ import ./account { Face, face_of }
 import ./board { ShownPost, show_post }
 import ./history { History }
 import ./invariants { is_valid }
-import ./promises { replies_to_go }
+import ./promises { replies_after_gday, replies_to_go }
 import ./rows { Post }
 import ./state { State }
 import ./steering
@@ -69,6 +69,13 @@ pub fn is_making_up(history: History, child_id: Str) -> Bool {
 pub data Card { classmate: Face, is_caught_up: Bool, replies_left: Int }
 
 export query card(user: User, db: State, now: Now) -> Card? {
+  // A child is shown the card that `gdays.send` holds them to, and is told what it will do.
+  claim succeeds and result?.classmate.id == db.card_of(user.id, now)
+  claim if succeeds and result is some(shown) {
+    shown.is_caught_up == (db.turn_of(user.id, now) is :nobody_waiting)
+      and shown.replies_left == replies_after_gday(db.history(now), user.id)
+  }
+
   history = db.history(now)
   classmate_id = try steering.card(history, user.id, db.picks.get(user.id))
 
@@ -93,5 +100,9 @@ export mutation pick(user: User, edit db: State, edit tx: Tx, post_id: Text) {
 
 // The same, for the card. Each of these lets go of whatever was picked before.
 export mutation pick_card(user: User, edit db: State, edit tx: Tx, classmate_id: Text) {
+  claim if (old db).card_of(user.id, tx.now) == classmate_id {
+    db.picks.row(user.id) == classmate_id
+  }
+
   if db.card_of(user.id, tx.now) == classmate_id { db.picks.put(user.id, classmate_id) }
 }
