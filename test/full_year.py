@@ -1,8 +1,9 @@
 #!/usr/bin/env python3
 """Plays a busy year on the built server, and prints how long its heaviest queries then take.
 
-Thirty children each post twice a week for forty weeks, several at a time. It fails if any of them
-can post out of turn, or if the teacher's figures don't match what was sent.
+Thirty children each post twice a week for forty weeks, several at a time, and then greet some
+newcomers. It fails if any of them can post out of turn, or if the teacher's figures don't match what
+was sent.
 """
 import http.client
 import json
@@ -14,6 +15,9 @@ from concurrent.futures import ThreadPoolExecutor
 
 CHILDREN = 30
 ROUNDS = 80
+NEWCOMERS = 5
+ANSWERS = 400
+LONGEST = "\N{DROMEDARY CAMEL}" * 1000
 PASSWORD = "red dirt emu"
 
 
@@ -70,6 +74,35 @@ def take_turn(child):
         replies += 1
 
 
+def say_gday(child):
+    """Returns the name on the child's card, and the id of their g'day."""
+    classmate = child.call("turns/card")["classmate"]
+    sent = child.call("gdays/send", to_id=classmate["id"], text=LONGEST)
+    assert child.try_call("gdays/send", to_id=classmate["id"], text="Again")[0] == 403
+    assert child.call("turns/mine") == "earned"
+    return classmate["name"], sent
+
+
+def greet_newcomers(teacher, children):
+    """Every child says g'day, and the first goes on to a long conversation."""
+    names = [f"newcomer{number}" for number in reversed(range(NEWCOMERS))]
+    newcomers = [enroll(teacher, name) for name in names]
+    report_time(children[0], "turns/card")
+    greeted = [say_gday(child) for child in children]
+    assert [name for name, _ in greeted] == names * (CHILDREN // NEWCOMERS)
+
+    conversation = greeted[0][1]
+    letter = conversation
+    for turn in range(ANSWERS):
+        writer, reader = (children[0], newcomers[0]) if turn % 2 else (newcomers[0], children[0])
+        writer.call("conversations/answer", letter_id=letter, text=LONGEST)
+        letter = reader.call("mailbag/open")["letters"][0]["reply"]["id"]
+
+    assert len(children[0].call("conversations/open", id=conversation)["letters"]) == ANSWERS + 1
+    report_time(children[0], "conversations/open", id=conversation)
+    report_time(children[0], "conversations/mine")
+
+
 def report_time(person, export, **arguments):
     start = time.monotonic()
     person.call(export, **arguments)
@@ -91,6 +124,10 @@ def play():
     report_time(children[0], "turns/mine")
     report_time(children[0], "mailbag/open")
     report_time(teacher, "connections/ranking")
+
+    # The answers add one, since the other side of their conversation has been counted.
+    greet_newcomers(teacher, children)
+    assert sum(child["heard"] for child in teacher.call("connections/ranking")) == replies + CHILDREN + 1
 
 
 settings = {**os.environ, "ADMIN_EMAIL": "teacher", "ADMIN_PASSWORD": PASSWORD}
