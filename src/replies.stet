@@ -55,6 +55,7 @@ export mutation send(user: User, edit db: State, edit tx: Tx, post_id: Text, tex
     any id: Text {
       not (old db).replies.has(id)
         and db.replies.row(id) is some(saved)
+        and saved.kind is :to_post
         and saved.thread_id == post_id
         and db.reply_texts.row(id) == Private<SavedReplyText>(user.id, text)
     }
