@@ -1,6 +1,6 @@
 # Somebody Writes Back
 
-A class board for children on remote outback stations. They share news from home, with a drawing if they like. Before posting again, a child writes back to one of three posts, which the app picks from the classmates who have been hearing least. That reply is a letter, which only the two of them and the teachers read. The teacher can hide an unkind reply, and has a private ranking and a diagram of who writes to whom. One server is one class. [NOTES.md](NOTES.md) has the rules.
+A class board for children on remote outback stations. They share news from home, with a drawing if they like. Before posting again, a child writes back to one of three posts, which the app picks from the classmates who have been hearing least. That reply is a letter, which only the two of them and the teachers read. A classmate who has no news up can still be reached: the app offers a card to say g'day to them, with a letter that needs no post, and the two can then answer each other by turns. The teacher can say g'day too, can hide an unkind reply, and has a private ranking and a diagram of who writes to whom. One server is one class. [NOTES.md](NOTES.md) has the rules.
 
 ## Starting it
     ADMIN_EMAIL=teacher ADMIN_PASSWORD='choose your own' stet run --watch
@@ -11,18 +11,30 @@ Open http://127.0.0.1:8081, and sign in with that username and password. Under *
 
 ## What's proved
 **Whose turn it is** (src/promises.stet). It's worked out from every saved post and reply, and from the children who are in the class now.
-- A child has to write back exactly when they've posted before, have no reply to spare, and have a classmate's post left to answer. A reply is only to spare if it was to an offered post, isn't hidden, isn't to themselves, and hasn't been used for a post.
+- A child has to write back exactly when they've posted before, have no reply to spare, and have a classmate's post left to answer. A reply is only to spare if it was to an offered post, or was a g'day sent while they had to write back, and it isn't hidden, isn't to themselves, and hasn't been used for a post.
 - A reply to oneself makes no difference to whether anyone may post, and nor does a reply once it's hidden.
 - A child is offered three different posts that they can answer, or as many as there are, and from different classmates where that's possible. The one that they opened stays on offer while they can answer it. Apart from that one, no classmate is left out for one who has had more replies in 14 days, or as many and a reply from this child.
-- In that count, all of one child's replies to one post add at most one.
+- In that count, all of one child's replies to one post add at most one, and so do their letters in one conversation.
 - The server sends the child just those posts, and the number of replies that they have left to write.
 - A reply to an offered post is accepted, and leaves one fewer to write. After the last, the child may post.
 - `board.share` refuses a post only while its author has to write back, and `replies.send` refuses a reply only if its post is hidden or doesn't exist. Both save the words that they were sent.
 - A draft that's sent again, with the same id and the same news, gets the post that it became, and saves nothing more. That the page keeps the id, and clears just the news that's on the board, is only tested.
 
+**The card and g'days** (src/promises.stet, src/gdays.stet and src/conversations.stet):
+- Only a child who has to write back, or is all caught up, has a card. A child with no post left to answer can post, whatever card they have or have opened.
+- A card is never for the child themselves, someone who isn't a child in the class now, or a classmate who has had a g'day from them in 14 days. Apart from that, an opened card stays.
+- Any other card is for a classmate with no unhidden post from the last 14 days, and none that the child could be offered. No such classmate is passed over for one who has had more replies in 14 days, or as many and a letter from this child. The card is left out exactly when there's no such classmate, or posts are offered and the neediest has had more replies than each of their authors.
+- `gdays.send` accepts a g'day exactly when it's for the classmate on the card, saves its words, and lets go of what the child had opened. It earns just if they had to write back.
+- The server sends the child that card, with the number of replies that they'll have left after using it, and that number is right. The form's sentence about it is only tested.
+- A teacher's g'day is accepted exactly when it's for a child in the class.
+- An answer is accepted, and its words saved, exactly when it's from the one who got the letter, and that letter isn't hidden, has no answer yet, and is from someone who hasn't left.
+
 **Every mutation** keeps these rules, which are also checked on every save (src/rules.stet):
 - No post is saved while its author has to write back, and no reply is added to a hidden post.
-- A reply is recorded as being to an offered post exactly when it was, and only such a reply clears the post that a child opened.
+- A reply is recorded as earning exactly when it's to an offered post, or is a g'day from a child who has to write back. An answer never is. Only a g'day or a reply to an offered post clears what a child opened.
+- A child's g'day goes only to the classmate on their card, and never within 14 days of their last to that classmate, hidden or not.
+- A letter gets at most one answer, hidden or not, which goes back to its writer in the same conversation.
+- Someone who has had a letter is never removed from the class list.
 - Only a teacher hides something, shows it again, closes a report, or changes the class list.
 - A draft is marked as being on the board only by its writer, as they post, and a mark is never removed.
 - Nobody writes in someone else's name or under another date, and no post or reply is edited or deleted.
@@ -31,40 +43,41 @@ Open http://127.0.0.1:8081, and sign in with that username and password. Under *
 **Who reads what** (src/access.stet, which is the only way to the saved words):
 - A hidden post, a hidden reply and the note about one are only for their writer and the teachers.
 - A reply to a child's post is only for its writer, that child and the teachers, unless that child wrote it. Nobody else gets it in a thread, can report it, or finds it among their reports.
+- A g'day or an answer is only for its writer, the teachers and, unless it's hidden, the one who got it. Nobody else gets it in a conversation, or can report it.
 - Any other reply under a hidden post is only for its writer, that post's author and the teachers.
 - A report is only for the teachers and the child who sent it.
-- It refuses nobody in the class any other post or reply. That the board and the threads list them all is only tested.
+- It refuses nobody in the class any other post or reply. That the board, the threads and the conversations list them all is only tested.
 
 **Who has heard least** (src/connections.stet and src/privacy.stet):
 - The ranking and the diagram are given to teachers, and to nobody else.
-- All that a child's turn tells them about other people's replies is which posts are on offer. Their order gives nothing more away.
+- All that a child's turn tells them about other people's replies is which posts are on offer. Their order gives nothing more away. All that their card tells them is who is on it, if anyone.
 - The board, the list of classmates and a person's own name are the same whoever has written to whom. Their own reports don't depend on any reply that they can't read.
 
 ### Where the proofs stop
 - They take Stet's store and sign-in on trust, and are about calls that finish. They say nothing of a panic, of how long a call takes, or of a request that's turned away before it reaches the app's code, as one with an empty reply is.
 - A teacher is anyone whose account has that rank, and a child is anyone whom the class list calls one. That the two agree, and that someone who has left is shut out, is only tested.
-- Being offered a post does hint that its author has heard less. If only two classmates have posts to answer, the one who is favored may be offered twice. And what a child adds under their own post is for the class, so it may mention a letter.
+- Being offered a post or a card does hint that its classmate has heard less, and a card that goes hints that they've heard from someone. If only two classmates have posts to answer, the one who is favored may be offered twice. And what a child adds under their own post is for the class, so it may mention a letter.
 - Until a reply is hidden, it counts. So it can let its writer post in the meantime, and those posts stay up.
-- That a child can't tell that other children's replies exist is only tested for a post's thread, the mailbag and what a mutation answers, and isn't proved for a query that's added later. The compiler stops a new export from asking for the history, but it could still read the table of replies.
+- That a child can't tell that other children's replies exist is only tested for a post's thread, a conversation, the list of a person's g'days, the mailbag and what a mutation answers, and isn't proved for a query that's added later. The compiler stops a new export from asking for the history, but it could still read the table of replies.
 
 ## What's only tested
-- The figures in the ranking and the diagram, which replies a thread lists, how a tie between classmates is broken, and that it's a classmate's newest post that's offered. src/term.tests compares those and the turns with a plain model, over random terms with leavers, opened posts and a teacher who writes too.
+- The figures in the ranking and the diagram, which letters a thread or a conversation lists, how a tie between classmates is broken for the offers or the card, and that it's a classmate's newest post that's offered. src/term.tests compares those and the turns with a plain model, over random terms with leavers, opened posts and cards, children who never post, and a teacher who writes too.
 - That a visitor or a child can call only what's listed for them in src/access.tests. That's what keeps the class list to teachers, and strangers out.
-- That no count, order or refusal gives away hidden words, that something hidden exists, who reported a reply, or who got a reply that a child can't read. Those tests play a scene in two worlds, and compare all that an outsider is sent.
+- That no count, order or refusal gives away hidden words, that something hidden exists, who reported a reply, or who got a reply, a g'day or an answer that a child can't read. Those tests play a scene in two worlds, and compare all that an outsider is sent.
 - That no request panics, by a random search.
 - That just the letters which someone hasn't seen are new, whatever is hidden and shown again. src/deliveries.tests compares that with a plain record, over random weeks.
 - That the form has just the news that isn't on the board, after lost and late calls, reloads and a second tab (src/unsent.tests).
 - Which text counts as blank. src/blanks.tests tries every character.
-- Signing in, welcome codes, the rest of the mailbag, races, lost replies, crashes, and everything that the page does, such as telling the server which post a child opened. The gate tries only about ten orders of each race, so after a change run `stet test --for 1m` on src/races.tests, src/turns.tests and src/unsent.tests, which tries hundreds or more.
-- A year's use by 30 children, in test/full_year.py. Working out a turn reads the whole history, which then takes a few milliseconds.
+- Signing in, welcome codes, the rest of the mailbag, races, lost replies, crashes, and everything that the page does, such as telling the server which post or card a child opened. The gate tries only about ten orders of each race, so after a change run `stet test --for 1m` on src/races.tests, src/turns.tests and src/unsent.tests, which tries hundreds or more.
+- A year's use by 30 children, in test/full_year.py. Working out a turn or a card reads the whole history, which then takes a few milliseconds.
 
 ## The code
-- src/ is the server. Start at steering.stet, which decides whose turn it is, and state.stet, which has the tables.
+- src/ is the server. Start at steering.stet, which decides whose turn it is and who is on their card, and state.stet, which has the tables. A g'day or an answer is a row in the table of replies.
 - src/promises.stet and src/privacy.stet are only for proofs, and never run.
 - site/src/ is the page, with a file for each screen. share/ has what both sides use.
 - src/busy_class.tests fills a class with sample news, for taking screenshots.
 
-The page uses Stet's look, data table, zoomable frame, dialogs, menus, tabs, toasts, avatars and icons. It leaves out `uploads`, because a photo can carry a child's location and this toolchain has nothing to strip that. Children draw instead. It leaves out `drafts.Autosave`, which erases a draft after six months and learns of a lost answer from a key that lasts a day, while news here must never be lost or go up twice. The class list is a plain list, since it has nothing to sort or compare.
+The page uses Stet's look, data table, zoomable frame, dialogs, menus, tabs, toasts, avatars and icons. It leaves out `uploads`, because a photo can carry a child's location and this toolchain has nothing to strip that. Children draw instead. It leaves out `drafts.Autosave`, which erases a draft after six months and learns of a lost answer from a key that lasts a day, while news here must never be lost or go up twice. The class list and the list of a person's g'days are plain lists, since they have nothing to sort or compare.
 
 ## Putting it online
 Stet's pages are experimental, and `stet doc KNOWN.pages` lists their known bugs.
