@@ -1,11 +1,10 @@
 # Notes
 
 ## Open questions about the spec
-- A child who was added by mistake can be sent a g'day before anyone notices. May they still be
-  removed? For now they can't, since a letter is never deleted and has to name its reader. The
-  teacher is told to mark them as having left.
-- If the classmate on an opened card leaves and is brought back, is the card still open? For now it
-  is, as an opened post is, unless the child has opened or sent something else since.
+- The class reads what a child adds under their own post, but rule 10 keeps the reply that it quotes
+  private. Should the rest of the class see the quote? For now they don't, since its writer was told
+  who would read it. They get the author's own words, with no sign of a quote, so they still can't
+  tell which question those answer. Rule 8 does the same to a quote of a reply that's hidden.
 
 ## Rules that must always hold
 1. Only the class gets in. Nobody joins unless a teacher adds them.
@@ -32,6 +31,8 @@
     classmate within 14 days, hidden or not.
 14. A g'day or an answer is answered at most once, only by the one who got it, and not while it's
     hidden or its writer has left. A hidden answer uses up that once. An answer never earns a post.
+15. A quote has the real writer's name and real words. Nobody can make one up or alter it.
+16. Quoting never earns a post, and changes no offer, card or figure in the ranking.
 
 ## Who may do what
 | | Visitor | Child | Teacher |
@@ -41,6 +42,8 @@
 | Post | | by rules 2 to 4 | always |
 | Read a reply to a child's post | | if they wrote the reply or the post | yes |
 | Read what a child adds under their own post, and the replies under a teacher's | | yes | yes |
+| Quote someone else's reply | | under their own post, if they can read it | under their own post |
+| See a quote | | if they can read both replies | yes |
 | Say g'day | | to the classmate on their card | to any child in the class |
 | Read a g'day or an answer | | if they wrote it or got it | yes |
 | Answer one | | by rule 14 | by rule 14 |
@@ -78,7 +81,7 @@
 - The three are shown newest first and with no reason, so their order gives no rank away.
 - The card or offered post that a child opened last stays on offer until they send a g'day or reply
   to an offered post, even if the ranking changes while they write. An opened card stays if that
-  classmate posts, but not if they leave.
+  classmate posts. It goes if they leave, and comes back if they're brought back.
 - A post that hasn't been sent is kept on the device, picture and all, even through a sign-out. Only
   its writer is shown it.
 - News that reached the board leaves the form once the link is back, even if its answer was lost. A
@@ -118,3 +121,21 @@
 - The mailbag leads to a list of its owner's conversations, with the latest first. It has each one
   in which they can read a letter. Hiding one letter leaves the rest.
 - Teachers find these letters among the replies, marked as a g'day or an answer.
+- A child who has had a letter can't be removed. The teacher is told to mark them as having left.
+
+### Quotes
+- Under their own post, an author has a Quote button on each reply from someone else, unless the post
+  is hidden. It puts that reply in the form, in place of any other, and keeps what they've typed.
+  They can take it off again, and sending clears it.
+- A quote is a line above the author's words, under the post, in the mailbag and in the teachers'
+  list: `Dee wrote: “Can you ride her?”`. It has the writer's name as it is now, even if they've
+  left, and the whole reply, or its first 200 letters and "…" if it's longer.
+- It doesn't count toward the author's 1,000 letters, and their own words still can't be blank.
+- Any other quote is refused, always with the same message. Nothing is saved, and their words stay in
+  the form. A reply may be quoted more than once. G'days and answers have no quotes.
+- The line is only for those who can read the quoted reply at the time. If that's fewer than will
+  read the author's words, the form says so.
+- While a reply is hidden, a quote of it is marked as hidden for its writer and the teachers, and
+  nobody else sees one. The author's own words stay up, and the line comes back with the reply.
+- A child can't quote a hidden reply. If it's hidden while they type, the form says that it has gone,
+  and they take the quote off to send. A teacher can still quote it under their own post.
