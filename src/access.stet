@@ -109,6 +109,19 @@ fn is_shown_to(db: State, user: User, reply: Reply) -> Bool {
   is_for_class or user.id == post.author_id
 }
 
+// There's one refusal, or it could tell a child that a reply which they can't read exists.
+pub fn check_quote(db: State, user: User, post: Post, id: Str) {
+  is_allowed = post.author_id == user.id
+    and db.replies.get(id) is some(reply)
+    and reply.kind is :to_post
+    and reply.thread_id == post.id
+    and reply.from_id != user.id
+    and reply_text(db, user, id) is not none
+  if not is_allowed {
+    fail calls.forbidden("That reply can't be quoted. Take the quote off, and send your words again.")
+  }
+}
+
 // A letter that they can't read gets the same refusal as one that never existed.
 pub fn letter_to_answer(db: State, user: User, id: Str) -> Reply {
   claim if is_valid(db) { succeeds == may_answer(db, user, id) }

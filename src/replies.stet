@@ -2,6 +2,7 @@
 import calls
 import server/backend { Tx, User }
 import server/private_rows { Private }
+import ../share/quote { Quote }
 import ./access
 import ./account { Face, face_of }
 import ./board { ShownPost, show_post }
@@ -15,6 +16,7 @@ pub data ShownReply {
   key id: Text,
   writer: Face,
   sent_at: Moment,
+  quote: Quote?,
   text: Text,
   is_hidden: Bool,
   note: Text?,
@@ -29,10 +31,19 @@ pub fn show_reply(db: State, user: User, reply: Reply) -> ShownReply? {
     id: reply.id,
     writer: face_of(db, reply.from_id),
     sent_at: reply.sent_at,
+    quote: quote_in(db, user, reply),
     text,
     is_hidden: reply.is_hidden,
     note: access.note(db, user, reply.id),
   }
+}
+
+// The class reads what an author adds, but the reply that it quotes may be private or hidden.
+// Whoever can't read that gets no sign of a quote.
+fn quote_in(db: State, user: User, reply: Reply) -> Quote? {
+  id = try reply.quoted_id
+  (quoted, text) = (try db.replies.get(id), try access.reply_text(db, user, id))
+  Quote(face_of(db, quoted.from_id).name, text, quoted.is_hidden)
 }
 
 export query thread(user: User, db: State, post_id: Text) -> Thread {
@@ -49,7 +60,14 @@ export query thread(user: User, db: State, post_id: Text) -> Thread {
   }
 }
 
-export mutation send(user: User, edit db: State, edit tx: Tx, post_id: Text, text: ReplyText) {
+export mutation send(
+  user: User,
+  edit db: State,
+  edit tx: Tx,
+  post_id: Text,
+  text: ReplyText,
+  quoted_id: Text? = none,
+) {
   claim succeeds == (old db.posts.row(post_id)?.is_hidden == false)
   claim if succeeds {
     any id: Text {
@@ -80,6 +98,7 @@ export mutation send(user: User, edit db: State, edit tx: Tx, post_id: Text, tex
   }
 
   post = access.post_to_reply_to(db, user, post_id)
+  if quoted_id is some(quoted) { access.check_quote(db, user, post, quoted) }
   was_offered = db.turn_of(user.id, tx.now).is_offering(post_id)
   if was_offered { db.picks.remove(user.id) }
 
@@ -91,6 +110,7 @@ export mutation send(user: User, edit db: State, edit tx: Tx, post_id: Text, tex
     to_id: post.author_id,
     sent_at: tx.now,
     was_offered,
+    quoted_id,
   }
 
   spec sent = reply

@@ -46,6 +46,7 @@ pub type ReplyKind = to_post | gday | answer(letter_id: Text)
 
 // `thread_id` is the post's id, and `to_id` its author's. A conversation goes by its g'day's id.
 // `was_offered` says that the writer had to write back, and was being offered that post or card.
+// A quote is saved as just `quoted_id`, so that its name and words can only be that reply's own.
 pub data Reply {
   id: Text,
   thread_id: Text,
@@ -55,6 +56,7 @@ pub data Reply {
   was_offered: Bool = false,
   is_hidden: Bool = false,
   kind: ReplyKind = :to_post,
+  quoted_id: Text? = none,
 }
 
 pub Reply is store.Row { thread_id as "post_id" }

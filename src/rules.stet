@@ -79,6 +79,20 @@ pub fn hidden_posts_take_no_replies(before: State, after: State) -> Bool {
   )
 }
 
+pub fn only_authors_quote(before: State, after: State, tx: Tx) -> Bool {
+  after.replies.all_changes(before.replies, (_, old_reply, new_reply) => {
+    (none, some(reply)) = (old_reply, new_reply) else return true
+    quoted_id = reply.quoted_id else return true
+    quoted = before.replies.get(quoted_id) else return false
+    reply.kind is :to_post
+      and before.posts.get(reply.thread_id)?.author_id == reply.from_id
+      and quoted.kind is :to_post
+      and quoted.thread_id == reply.thread_id
+      and quoted.from_id != reply.from_id
+      and (not quoted.is_hidden or roles.is_teacher(tx.role))
+  })
+}
+
 pub fn gdays_follow_the_card(before: State, after: State, tx: Tx) -> Bool {
   after.replies.all_changes(before.replies, (id, old_reply, new_reply) => {
     (none, some(reply)) = (old_reply, new_reply) else return true

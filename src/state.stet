@@ -184,6 +184,12 @@ pub State is saved_state.Stored {
     )
     proved require kept_hidden_posts
 
+    kept_quotes = tx.keeps_rule(
+      "only a post's author quotes, and only a reply to it from someone else that they can read",
+      rules.only_authors_quote(before, after, tx),
+    )
+    proved require kept_quotes
+
     kept_gdays = tx.keeps_rule(
       "a g'day goes to a child in the class, from a teacher or by a card",
       rules.gdays_follow_the_card(before, after, tx),

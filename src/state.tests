@@ -189,6 +189,41 @@ test "a letter is answered only once, even if the answer is hidden" {
     == "a letter is answered only once"
 }
 
+fn quote_of(quoted_id: Str, from_id: Str = "ann") -> Reply {
+  Reply { ..reply_to_ann(from_id, "r9"), quoted_id: Text(quoted_id) }
+}
+
+test "only a post's author quotes, and only a reply to it from someone else that they can read" {
+  rule = "only a post's author quotes, and only a reply to it from someone else that they can read"
+  letter = gday("bo", "ann")
+  var before = class_with(letter)
+  add_post(edit before, post_by("ann", "p2"))
+  add_reply(edit before, reply_to_ann("ann", "r3"))
+  add_reply(edit before, Reply { ..reply_to_ann("bo", "r4"), is_hidden: true })
+  expect broken_by("ann", before, db => add_reply(edit db, quote_of("r1"))) is none
+  for wrong in [
+    quote_of("r1", "lee"),
+    quote_of("r3", "bo"),
+    quote_of("r2"),
+    quote_of("r3"),
+    quote_of("r4"),
+    quote_of("nothing"),
+    Reply { ..quote_of("r1"), thread_id: "p2" },
+    Reply { ..answer_to(letter, "r9"), quoted_id: "r2" },
+  ] {
+    expect broken_by(wrong.from_id, before, db => add_reply(edit db, wrong)) == rule
+  }
+}
+
+test "a quote can't be added, swapped or taken off once its reply is saved" {
+  (was, becomes) = each<(Text?, Text?)>((none, "r1"), ("r1", "r2"), ("r1", none))
+  var before = class_with(reply_to_ann("bo", "r2"))
+  add_reply(edit before, Reply { ..quote_of("r1"), quoted_id: was })
+  altered = Reply { ..quote_of("r1"), quoted_id: becomes }
+  expect broken_by(each("ann", "lee"), before, db => db.replies.put("r9", altered))
+    == "what's been written is never changed or deleted"
+}
+
 test "an answer never earns a post" {
   letter = gday("bo", "ann")
   var before = ann_owes_a_reply()
