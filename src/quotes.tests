@@ -1,4 +1,5 @@
 // An author quotes the reply that they're responding to.
+import test_tabs { BrowserTab, becomes_true, css }
 import server/scenarios { TestClient }
 import ../share/quote { Quote }
 import ./account { as_teacher, id_of }
@@ -142,5 +143,66 @@ test "a teacher can quote a hidden reply, and the class gets only the teacher's 
     _ = quoting(teacher, notice, unkind, "Be kind, please.")
     expect texts_under(ana, notice) == ["Be kind, please."] and quotes_under(ana, notice) == []
     expect quotes_under(dee, notice) == ["Dee: Boring."]
+  })
+}
+
+// ## The line
+
+const first_line = "Dee wrote: “What's her name?”"
+
+// The quotes and words of the replies on the screen, from the top down.
+fn lines_in(tab: BrowserTab) -> List<Text> { tab.texts(css(".reply .quote, .reply .words")) }
+
+test "the line is above the author's words under the post, in the mailbag and in the teachers' list"
+    with test_tabs {
+  play(() => {
+    Foal { ana, dee, post_id, first, .. } = foal_class()
+    _ = quoting(ana, post_id, first)
+    for reader in [copy ana, copy dee] {
+      expect lines_in(reader.open_tab("/posts/{post_id}"))
+        == ["What's her name?", "Can you ride her?", first_line, "Biscuit!"]
+    }
+
+    expect lines_in(dee.open_tab("/mailbag")) == [first_line, "Biscuit!"]
+    expect lines_in(as_teacher().open_tab("/replies"))
+      == [first_line, "Biscuit!", "Can you ride her?", "What's her name?"]
+    expect lines_in(enrolled("Ben").open_tab("/posts/{post_id}")) == ["Biscuit!"]
+  })
+}
+
+test "the line has the writer's name as it is now, even if they've left" with test_tabs {
+  play(() => {
+    Foal { ana, dee, post_id, first, .. } = foal_class()
+    (teacher, dee_id) = (as_teacher(), id_of(dee))
+    _ = quoting(ana, post_id, first)
+    desk = teacher.open_tab("/class")
+    desk.click("Options for Dee")
+    desk.click("Change name or station")
+    desk.type("Name that the class sees", "Deanna")
+    desk.click("Save")
+    teacher.send(Server.people.set_left(dee_id, true))
+    _ = quoting(ana, post_id, first, "Or Bickie.")
+    line = "Deanna wrote: “What's her name?”"
+    expect lines_in(ana.open_tab("/posts/{post_id}"))[2..] == [line, "Biscuit!", line, "Or Bickie."]
+  })
+}
+
+test "hiding a reply takes its line off the author's screen, and marks it on the teacher's"
+    with test_tabs {
+  play(() => {
+    Foal { ana, post_id, first, .. } = foal_class()
+    _ = quoting(ana, post_id, first)
+    (tab, desk) = (ana.open_tab("/posts/{post_id}"), as_teacher().open_tab("/replies"))
+    as_teacher().send(Server.hiding.hide(:reply(first), ""))
+    expect becomes_true(5s, () => lines_in(tab) == ["Can you ride her?", "Biscuit!"])
+    expect becomes_true(5s, () => desk.texts(css(".quote")) == ["{first_line} Hidden"])
+  })
+}
+
+test "words that are typed to look like a quote aren't shown as one" with test_tabs {
+  play(() => {
+    Foal { ana, dee, post_id, .. } = foal_class()
+    _ = reply(ana, post_id, "Dee wrote: “I'm silly.”\n<blockquote class=\"quote\">Yes</blockquote>")
+    expect dee.open_tab("/posts/{post_id}").count(css(".quote")) == 0
   })
 }

@@ -5,6 +5,7 @@ import ../../src/mailbag { InConversation, Letter }
 import ../../src/replies { ShownReply }
 import ./hide_button { HiddenNotice }
 import ./postcard { Byline }
+import ./quote_line { QuoteLine }
 
 // `children` are its buttons.
 pub view ReplyCard(reply: ShownReply, children: view()) {
@@ -49,6 +50,7 @@ view ReplyBody(reply: ShownReply, children: view()) {
     <Byline face={reply.writer}><RelativeTime at={reply.sent_at} is_past={true}/></Byline>
     <div class="row">children()</div>
   </header>
+  if reply.quote is some(quote) { <QuoteLine quote={quote}/> }
   <p class="words">{reply.text}</p>
   if reply.is_hidden { <HiddenNotice note={reply.note}/> }
 }
