@@ -126,7 +126,7 @@
 ### Quotes
 - Under their own post, an author has a Quote button on each reply from someone else, unless the post
   is hidden. It puts that reply in the form, in place of any other, and keeps what they've typed.
-  They can take it off again, and sending clears it.
+  They can take it off again, and sending clears it. It stays through a reload, as their words do.
 - A quote is a line above the author's words, under the post, in the mailbag and in the teachers'
   list: `Dee wrote: “Can you ride her?”`. It has the writer's name as it is now, even if they've
   left, and the whole reply, or its first 200 letters and "…" if it's longer.

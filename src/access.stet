@@ -118,7 +118,9 @@ pub fn check_quote(db: State, user: User, post: Post, id: Str) {
     and reply.from_id != user.id
     and reply_text(db, user, id) is not none
   if not is_allowed {
-    fail calls.forbidden("That reply can't be quoted. Take the quote off, and send your words again.")
+    fail calls.forbidden(
+      "That reply can't be quoted. Take the quote off, and send your words again."
+    )
   }
 }
 

@@ -1,19 +1,22 @@
 // One post, with its replies and a form to write back.
 import icons { Icon }
+import ../../share/quote { Quote }
 import ../../src/account
-import ../../src/replies { Thread }
+import ../../src/replies { ShownReply, Thread }
 import ../../src/turns { MyTurn }
 import ./hide_button { HideButton }
 import ./layout { Shell }
 import ./letter_fields { LetterFields, private_readers }
 import ./picking { keep_picked }
 import ./postcard { Postcard }
+import ./quote_line { QuoteLine }
 import ./reply_actions { ReplyActions }
 import ./reply_card { ReplyCard }
 
 const sentence_starters: [Str] = ["I liked how ", "What happened when ", "At our place "]
 
-view PostScreen(id: Text) at "/posts/{id}" in Shell {
+// The quote is in the address, so that it and the words in the form both last through a reload.
+view PostScreen(id: Text, edit quoted_id: Text? = none) at "/posts/{id}" in Shell {
   live thread = await Server.replies.thread(id)
   live me = await Server.account.me()
   live turn = await Server.turns.mine()
@@ -36,13 +39,32 @@ view PostScreen(id: Text) at "/posts/{id}" in Shell {
   </Postcard>
   <div class="replies stack">
     for reply in @thread.replies {
-      <ReplyCard reply={reply}><ReplyActions reply={reply} me={@me}/></ReplyCard>
+      <ReplyCard reply={reply}>
+        if can_quote(@thread, reply) {
+          <button
+            class="ghost small"
+            aria-label="Quote {reply.writer.name}'s reply"
+            on.click={
+              @quoted_id = reply.id
+              Window.focus("reply-text")
+            }
+          >
+            <Icon name={icons.quote}/>
+            "Quote"
+          </button>
+        }
+        <ReplyActions reply={reply} me={@me}/>
+      </ReplyCard>
     }
     if not @post.is_hidden {
       <TurnHint turn={@turn} is_offered={@is_offered} is_mine={@thread.is_mine}/>
-      <ReplyForm thread={@thread} key={id}/>
+      <ReplyForm thread={@thread} quoted_id={edit @quoted_id} key={id}/>
     }
   </div>
+}
+
+fn can_quote(thread: Thread, reply: ShownReply) -> Bool {
+  thread.is_mine and not thread.post.is_hidden and reply.writer.id != thread.post.author.id
 }
 
 // Says whether a reply here earns a post, so that no child is surprised afterward.
@@ -74,19 +96,34 @@ view TurnHint(turn: MyTurn, is_offered: Bool, is_mine: Bool) {
   </div>
 }
 
-view ReplyForm(thread: Thread) {
+view ReplyForm(thread: Thread, edit quoted_id: Text?) {
   live author = thread.post.author
+  live quoted =
+    thread.replies.first_where(reply => reply.id == @quoted_id and can_quote(thread, reply))
   var text = ""
 
   <form
     class="card"
     key={thread.post.id}
     on.submit={
+      sent_id = copy @quoted_id
       // allow(unchecked-edit): the form starts empty, and only adds a letter
-      await Server.replies.send(thread.post.id, form)
+      await Server.replies.send(thread.post.id, form, quoted_id: sent_id)
       @text = ""
+
+      // On a slow link, they may have chosen the next quote already.
+      if @quoted_id == sent_id { @quoted_id = none }
     }
   >
+    if @quoted_id is not none {
+      <ChosenQuote
+        reply={@quoted}
+        on.remove={
+          @quoted_id = none
+          Window.focus("reply-text")
+        }
+      />
+    }
     <LetterFields
       id="reply-text"
       label={
@@ -97,7 +134,9 @@ view ReplyForm(thread: Thread) {
         }
       }
       readers={
-        if thread.is_mine or @author.is_teacher {
+        if @quoted is some(reply) and (reply.is_hidden or not @author.is_teacher) {
+          "The whole class will read your own words. Only {reply.writer.name} and the teachers will see the quote."
+        } else if thread.is_mine or @author.is_teacher {
           "The whole class will read what you send."
         } else {
           private_readers(@author.name)
@@ -107,4 +146,19 @@ view ReplyForm(thread: Thread) {
       text={edit @text}
     />
   </form>
+}
+
+// `reply` is none if it has been hidden from the author since they chose it.
+view ChosenQuote(reply: ShownReply?, on.remove) {
+  <div class="row">
+    if reply is some(it) {
+      <QuoteLine quote={Quote(it.writer.name, it.text, it.is_hidden)}/>
+    } else {
+      <p class="muted">"The reply that you were quoting has gone."</p>
+    }
+    <button type="button" class="ghost small end" on.click={on.remove()}>
+      <Icon name={icons.x}/>
+      "Take the quote off"
+    </button>
+  </div>
 }
