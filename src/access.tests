@@ -1,6 +1,6 @@
 import server/access_test { Customer }
 import server/request_search
-import server/scenarios { anonymous, wait }
+import server/scenarios { TestClient, anonymous, wait }
 import server/two_worlds
 import ./account { as_teacher, id_of, signed_in }
 import ./board { post }
@@ -8,6 +8,7 @@ import ./cards { on_card }
 import ./gdays { greet, teachers_gday }
 import ./main { play }
 import ./people { enrolled }
+import ./quotes { Foal, foal_class, quoting }
 import ./replies { reply }
 import ./turns { poster }
 import ./hiding
@@ -75,7 +76,9 @@ fn set_up_child(name: Str) -> Customer {
   (teacher, child) = (as_teacher(), enrolled(name))
   post_id = post(child, "News from {name}")
   reply_id = reply(child, post_id, "A reply from {name}")
-  child.send(Server.reports.send(reply(teacher, post_id, "Well done, {name}")))
+  praise_id = reply(teacher, post_id, "Well done, {name}")
+  child.send(Server.reports.send(praise_id))
+  _ = quoting(child, post_id, praise_id, "Thanks from {name}")
   teacher.send(Server.hiding.hide(:reply(reply_id), "A note for {name}"))
   teacher.send(Server.hiding.show_again(:post(post_id)))
   child.send(Server.conversations.answer(teachers_gday(child, "G'day, {name}"), "Hi from {name}"))
@@ -227,6 +230,44 @@ test "no classmate can tell that a child has had a reply from someone else" with
       () => writer.post_call(Server.replies.send(mia.post_id, "Lucky you!")),
     )
     _ = reply(mia.client, mia.post_id, "Thanks, everyone!")
+  })
+}
+
+// Ben has written to Ana too, so what she adds comes to his mailbag.
+test "no classmate can tell that a child has quoted someone else's reply" with scenarios {
+  set_time_limit(5m)
+  two_worlds.run(play, worlds => {
+    Foal { ana, post_id, first, .. } = foal_class()
+    ben = enrolled("Ben")
+    _ = reply(ben, post_id)
+    _ = worlds.secretly_either(
+      owner: ana,
+      outsiders: [ben, anonymous()],
+      () => ana.post_call(Server.replies.send(post_id, "Biscuit!", first)),
+      () => ana.post_call(Server.replies.send(post_id, "Biscuit!")),
+    )
+  })
+}
+
+fn quote_and_hide(author: TestClient, post_id: Str, reply_id: Text) -> scenarios.Reply {
+  _ = quoting(author, post_id, reply_id)
+  as_teacher().post_call(Server.hiding.hide(:reply(reply_id), ""))
+}
+
+test "no classmate can tell what a hidden reply says from a quote of it" with scenarios {
+  set_time_limit(5m)
+  is_teachers_post = each(false, true)
+  two_worlds.run(play, worlds => {
+    (teacher, mia, tom) = (as_teacher(), enrolled("Mia"), enrolled("Tom"))
+    author = if is_teachers_post { copy teacher } else { copy mia }
+    post_id = post(author)
+    _ = reply(mia, post_id)
+    _ = worlds.secretly_either(
+      owner: tom,
+      outsiders: [mia, anonymous()],
+      () => quote_and_hide(author, post_id, reply(tom, post_id, "Dull")),
+      () => quote_and_hide(author, post_id, reply(tom, post_id, "Silly")),
+    )
   })
 }
 

@@ -255,6 +255,7 @@ test "a quote can be swapped or taken off, keeps what's typed, and is cleared by
 
 test "an author's own words can't be blank or too long, and the quote stays in the form"
     with test_tabs {
+  set_time_limit(2m)
   play(() => {
     Foal { ana, dee, post_id, .. } = foal_class()
     _ = reply(dee, post_id, "a".repeat(201))

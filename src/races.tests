@@ -6,6 +6,7 @@ import ./cards { QuietClass, quiet_class }
 import ./conversations { texts_in }
 import ./gdays { greet, in_and_out, to_write, unread }
 import ./main { play }
+import ./quotes { Foal, foal_class }
 import ./replies { reply }
 import ./turns { poster }
 import ./hiding
@@ -65,6 +66,23 @@ test "a reply that's sent while its post is being hidden earns a post, or isn't 
       saved = teacher.send(Server.replies.thread(tom.post_id)).replies.size
       turn = mia.client.send(Server.turns.mine())
       expect (statuses, saved, turn) is ([200, 200], 1, :earned) | ([200, 404], 0, :write_back(_))
+    })
+  })
+}
+
+test "a quote that's sent while its reply is being hidden is refused, or saved and not shown" {
+  play(() => {
+    Foal { ana, post_id, first, .. } = foal_class()
+    teacher = as_teacher()
+    simulate(only: [], () => {
+      statuses = at_once(
+        () => teacher.post_call(Server.hiding.hide(:reply(first), "")),
+        () => ana.post_call(Server.replies.send(post_id, "Biscuit!", first)),
+      )
+
+      shown = ana.send(Server.replies.thread(post_id)).replies
+      expect (statuses, shown.size) is ([200, 403], 1) | ([200, 200], 2)
+      expect shown.all(it => it.quote is none)
     })
   })
 }
