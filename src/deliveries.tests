@@ -7,6 +7,7 @@ import ./account { as_teacher }
 import ./board { post }
 import ./main { play }
 import ./people { enrolled }
+import ./quotes { quoting }
 import ./replies { reply }
 import ./conversations { answered }
 import ./gdays { teachers_gday }
@@ -118,6 +119,20 @@ fn converse(edit week: Week, person: Int) {
   }
 }
 
+// Every other time, an author quotes the latest reply that they can, which changes no mailbag.
+fn write(week: Week, from: Int, author: Int) -> Text {
+  text = rows.ReplyText.of("{week.written.size}") else panic("it's a number")
+  (client, post_id) = (week.people[from].client, week.people[author].post_id)
+  latest = week.written.last_where(
+    it => it.has_post and it.to == author and it.from != author and not it.is_hidden
+  )
+  if from == author and week.written.size % 2 == 0 and latest is some(quoted) {
+    quoting(client, post_id, quoted.id, text)
+  } else {
+    reply(client, post_id, text)
+  }
+}
+
 // Most of the writing is under one post, so that threads grow.
 fn take_step(edit week: Week, edit rng: random.Rng) {
   (person, author) = (rng.below(4), [0, 0, 0, 1, teacher][rng.below(5)])
@@ -125,7 +140,7 @@ fn take_step(edit week: Week, edit rng: random.Rng) {
   match rng.below(11) {
     0..=2 => if not week.people[author].is_post_hidden {
       from = if rng.below(3) == 0 { author } else { person }
-      id = reply(week.people[from].client, post_id, "{week.written.size}")
+      id = write(week, from, author)
       week.written.push(Written { id, from, to: author })
     }
     3..=6 => if not week.written.is_empty() {

@@ -11,6 +11,7 @@ import ./board
 import ./connections
 import ./conversations { answered, refusal, seems_missing }
 import ./gdays { to_write }
+import ./quotes { quoting }
 import ./replies
 import ./hiding
 
@@ -23,6 +24,7 @@ data Shared { id: Text, author: Int, day: Int, is_hidden: Bool = false }
 // A post is its position in `posts`, and a conversation is its g'day's in `sent`.
 type Place = post(Int) | conversation(Int)
 
+// A reply's words are its position in `sent`, and so is a quote of it.
 data Sent {
   id: Text,
   from: Int,
@@ -33,6 +35,7 @@ data Sent {
   is_hidden: Bool = false,
   is_gday: Bool = false,
   is_answered: Bool = false,
+  quoted: Int? = none,
 }
 
 // A child's `tokens` go up with each reply to an offer, and down when it's used or hidden.
@@ -105,6 +108,20 @@ fn Diary.may_answer(self, person: Int, sent: Sent) -> Bool {
   sent.place is :conversation(_)
     and sent.to == person
     and not (sent.is_answered or sent.is_hidden or @people[sent.from].has_left)
+}
+
+fn Diary.may_quote(self, person: Int, post: Int, sent: Sent) -> Bool {
+  @posts[post].author == person
+    and not @posts[post].is_hidden
+    and sent.place == :post(post)
+    and sent.from != person
+    and @may_read(person, sent)
+}
+
+fn Diary.quote_for(self, person: Int, sent: Sent) -> Text? {
+  at = try sent.quoted
+  writer = names.get(@sent[at].from) else "Teacher"
+  if @may_read(person, @sent[at]) { "{writer}: {at}" } else { none }
 }
 
 // The lowest is favored.
@@ -211,8 +228,10 @@ fn check_thread(diary: Diary, person: Int, roll: Int) {
   }
 
   readable = diary.sent.filter(it => it.place == :post(at) and diary.may_read(person, it))
-  expect client.send(Server.replies.thread(post.id)).replies.map(it => copy it.id)
-    == readable.map(it => copy it.id)
+  shown = client.send(Server.replies.thread(post.id)).replies
+  expect shown.map(it => copy it.id) == readable.map(it => copy it.id)
+  expect shown.map(it => it.quote.map(quote => "{quote.writer}: {quote.words}"))
+    == readable.map(it => diary.quote_for(person, it))
 }
 
 fn check_conversations(diary: Diary, person: Int, roll: Int) {
@@ -271,14 +290,42 @@ fn open_post(edit diary: Diary, person: Int, offered: [Text], roll: Int) {
 fn write_back(edit diary: Diary, person: Int, offered: [Text], roll: Int) {
   post = diary.choose_post(offered, roll) else return
   post_id = copy diary.posts[post].id
+  words = rows.ReplyText.of("{diary.sent.size}") else panic("it's a number")
   edit member = diary.people[person]
-  (id, was_offered) = (replies.reply(member.client, post_id), offered.has(post_id))
+  (id, was_offered) = (replies.reply(member.client, post_id, words), offered.has(post_id))
   to = diary.posts[post].author
   diary.sent.push(Sent { id, from: person, to, place: :post(post), day: diary.day, was_offered })
   if was_offered {
     member.tokens += 1
     member.opened_id = none
   }
+}
+
+// Usually a reply that came to them, under its own post, and otherwise any reply or any post. A
+// quote leaves their tokens and what they've opened as they were.
+fn write_quote(edit diary: Diary, person: Int, roll: Int) {
+  all = List.filled_by(diary.sent.size, at => at)
+  theirs = all.filter(at => diary.sent[at].to == person and diary.sent[at].place is :post(_))
+  choices = if roll < 200 { all[..] } else { theirs[..] }
+  if choices.is_empty() or diary.posts.is_empty() { return }
+  at = choices[roll % choices.size]
+  (quoted, client) = (copy diary.sent[at], copy diary.people[person].client)
+  post = if quoted.place is :post(own) and roll < 850 { own } else { roll % diary.posts.size }
+  if not diary.may_quote(person, post, quoted) {
+    expect quoting(client, diary.posts[post].id, quoted.id) fails e
+      and e.kind is :forbidden | :not_found
+    return
+  }
+
+  id = quoting(client, diary.posts[post].id, quoted.id)
+  diary.sent.push(Sent {
+    id,
+    from: person,
+    to: person,
+    place: :post(post),
+    day: diary.day,
+    quoted: at,
+  })
 }
 
 // Usually the classmate on the card if there is one, and otherwise anyone.
@@ -397,7 +444,7 @@ fn take_step(edit diary: Diary, edit rng: random.Rng, quiet: [Int]) {
   check_thread(diary, person, roll)
   check_card(diary, person, offered)
   check_conversations(diary, person, roll)
-  match rng.below(42) {
+  match rng.below(46) {
     0..=9 => if not quiet.has(person) { try_to_post(edit diary, person) }
     10..=18 => write_back(edit diary, person, offered, roll)
     19..=22 => open_post(edit diary, person, offered, roll)
@@ -406,6 +453,7 @@ fn take_step(edit diary: Diary, edit rng: random.Rng, quiet: [Int]) {
     29..=31 => open_card(edit diary, person, offered, roll)
     32..=35 => say_gday(edit diary, person, offered, roll)
     36..=40 => write_answer(edit diary, person, roll)
+    41..=44 => write_quote(edit diary, person, roll)
     else => if person != teacher { set_left(edit diary, person, true) }
   }
 }
@@ -418,7 +466,7 @@ test "the server agrees with the diary all through a random term" with scenarios
     clients = names.map(name => enrolled(name)) + [as_teacher()]
     var diary = Diary { people: clients.map(client => Member { id: id_of(client), client }) }
     var rng = random.new(u64(seed))
-    for step in 1..=280 {
+    for step in 1..=308 {
       take_step(edit diary, edit rng, quiet)
       wait(1s)  // so that no two replies tie for the latest
       if step % 28 == 0 {
