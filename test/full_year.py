@@ -2,8 +2,8 @@
 """Plays a busy year on the built server, and prints how long its heaviest queries then take.
 
 Thirty children each post twice a week for forty weeks, several at a time, and then greet some
-newcomers. It fails if any of them can post out of turn, or if the teacher's figures don't match what
-was sent.
+newcomers and quote their replies. It fails if any of them can post out of turn, or if the teacher's
+figures don't match what was sent.
 """
 import http.client
 import json
@@ -17,6 +17,7 @@ CHILDREN = 30
 ROUNDS = 80
 NEWCOMERS = 5
 ANSWERS = 400
+QUOTES = 10
 LONGEST = "\N{DROMEDARY CAMEL}" * 1000
 PASSWORD = "red dirt emu"
 
@@ -103,6 +104,26 @@ def greet_newcomers(teacher, children):
     report_time(children[0], "conversations/mine")
 
 
+def quote_everyone(teacher, author, classmates):
+    """Every classmate sends the longest reply to one post, and its author quotes each many times."""
+    post_id = teacher.call("board/page", author_id=author.call("account/me")["id"], before=None)["posts"][0]["id"]
+    for classmate in classmates:
+        classmate.call("replies/send", post_id=post_id, text=LONGEST)
+
+    before = teacher.call("connections/ranking"), author.call("turns/mine"), author.call("turns/card")
+    for reply in author.call("replies/thread", post_id=post_id)["replies"][-len(classmates):] * QUOTES:
+        author.call("replies/send", post_id=post_id, text=LONGEST, quoted_id=reply["id"])
+    assert before == (teacher.call("connections/ranking"), author.call("turns/mine"), author.call("turns/card"))
+
+    for reader, count in (author, QUOTES * len(classmates)), (classmates[0], QUOTES):
+        replies = reader.call("replies/thread", post_id=post_id)["replies"]
+        assert [it["quote"]["words"] for it in replies if it.get("quote")] == [LONGEST[:200] + "…"] * count
+
+    report_time(author, "replies/thread", post_id=post_id)
+    report_time(classmates[0], "mailbag/open")
+    report_time(teacher, "review/page", only_hidden=False, before=None)
+
+
 def report_time(person, export, **arguments):
     start = time.monotonic()
     person.call(export, **arguments)
@@ -128,6 +149,7 @@ def play():
     # The answers add one, since the other side of their conversation has been counted.
     greet_newcomers(teacher, children)
     assert sum(child["heard"] for child in teacher.call("connections/ranking")) == replies + CHILDREN + 1
+    quote_everyone(teacher, children[0], children[1:])
 
 
 settings = {**os.environ, "ADMIN_EMAIL": "teacher", "ADMIN_PASSWORD": PASSWORD}
