@@ -4,6 +4,7 @@ import calls
 import server/backend { Staff, User }
 import server/private_rows
 import server/private_rows { Private }
+import ../share/quote { Quote }
 import ./invariants { is_valid }
 import ./roles
 import ./rows { News, Note, Post, Reply, Report, SavedReplyText }
@@ -45,6 +46,31 @@ pub spec fn may_answer(db: State, user: User, id: Str) -> Bool {
     and not letter.is_hidden
     and db.people.row(letter.from_id)?.has_left == false
     and (every other: Text { db.replies.row(other)?.kind != :answer(id) })
+}
+
+pub spec fn may_quote(db: State, user: User, post_id: Str, id: Str) -> Bool {
+  db.posts.row(post_id)?.author_id == user.id
+    and db.replies.row(id) is some(reply)
+    and reply.kind is :to_post
+    and reply.thread_id == post_id
+    and reply.from_id != user.id
+    and may_read_reply(db, user, id)
+}
+
+// A quote is only for those who may read the quoted reply. It has the name that its writer has now,
+// and its own first 200 letters.
+pub spec fn is_right_quote(db: State, user: User, quoted_id: Text?, shown: Quote?) -> Bool {
+  if quoted_id is not some(id) or not may_read_reply(db, user, id) { return shown is none }
+  text = inside(db.reply_texts.row(id)) else return shown is none
+  shown is some(quote)
+    and db.replies.row(id) is some(quoted)
+    and db.people.row(quoted.from_id)?.name == quote.writer
+    and quote.is_hidden == quoted.is_hidden
+    and (if text.char_count() <= 200 {
+      quote.words == text
+    } else {
+      quote.words == "{text.first_chars(200)}…"
+    })
 }
 
 // The words in a private row, if there's one.
@@ -110,11 +136,11 @@ fn is_shown_to(db: State, user: User, reply: Reply) -> Bool {
 }
 
 // There's one refusal, or it could tell a child that a reply which they can't read exists.
-pub fn check_quote(db: State, user: User, post: Post, id: Str) {
-  is_allowed = post.author_id == user.id
+pub fn check_quote(db: State, user: User, post_id: Str, id: Str) {
+  is_allowed = db.posts.get(post_id)?.author_id == user.id
     and db.replies.get(id) is some(reply)
     and reply.kind is :to_post
-    and reply.thread_id == post.id
+    and reply.thread_id == post_id
     and reply.from_id != user.id
     and reply_text(db, user, id) is not none
   if not is_allowed {

@@ -31,6 +31,11 @@ data Delivery { reply: Reply, arrival: Text }
 const page_size = 50
 
 pub fn show_letter(db: State, user: User, reply: Reply, arrival: Str = "") -> Letter? {
+  claim if result is some(letter) {
+    letter.reply.id == reply.id
+      and access.is_right_quote(db, user, reply.quoted_id, letter.reply.quote)
+  }
+
   shown = try show_reply(db, user, reply)
   (to_name, is_to_me) = (face_of(db, reply.to_id).name, reply.to_id == user.id)
   if reply.kind is not :to_post {

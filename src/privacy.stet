@@ -10,9 +10,10 @@ import ./invariants { is_valid }
 import ./promises {
   available_posts, have_different_ids, is_available, is_real, replies_by, spare_replies,
 }
+import ./replies
 import ./reports
 import ./roles { Role }
-import ./rows { Post }
+import ./rows { Post, Reply }
 import ./state { State }
 import ./steering { Turn }
 import ./turns
@@ -39,6 +40,22 @@ pub proof fn letters_stay_private(user: User, db: State, reply_id: Text) {
       and user.id != reply.from_id
       and user.id != post.author_id {
     access.reply_text(db, user, reply_id) is none
+  }
+}
+
+// Nor does a quote give away such a reply, or a hidden one, or even that there's a quote.
+pub proof fn quotes_stay_private(user: User, db: State, reply: Reply, quoted: Reply) {
+  require user.role < Role.teacher.rank() and user.id != quoted.from_id
+  require reply.quoted_id == quoted.id and db.replies.row(quoted.id) == quoted
+  require quoted.is_hidden
+    or (quoted.kind is :to_post
+      and db.posts.row(quoted.thread_id) is some(post)
+      and db.people.row(post.author_id)?.role == :child
+      and quoted.from_id != post.author_id
+      and user.id != post.author_id)
+  claim if replies.show_reply(db, user, reply) returns one
+      and replies.show_reply(db, user, Reply { ..reply, quoted_id: none }) returns two {
+    identical(one, two)
   }
 }
 

@@ -203,6 +203,74 @@ pub spec fn replies_after_gday(history: History, child_id: Str) -> Int {
   min(-spare_replies(history, child_id), available_posts(history, child_id).size)
 }
 
+// ## Quotes
+
+// These differ only in what authors have added under their own posts.
+pub spec fn count_the_same(one: History, two: History) -> Bool {
+  one.children == two.children
+    and one.posts == two.posts
+    and one.now == two.now
+    and one.replies.filter(is_letter) == two.replies.filter(is_letter)
+}
+
+spec fn is_letter(reply: Reply) -> Bool {
+  reply.from_id != reply.to_id or reply.kind is not :to_post
+}
+
+// So everyone has the same replies to write and posts to answer, and has heard from the same people
+// at the same times. The offers, the card and the ranking are worked out from those.
+pub proof fn quotes_count_for_nothing(one: History, two: History, child_id: Str, picked_id: Text?) {
+  require count_the_same(one, two)
+  claim one.heard_by(child_id) == two.heard_by(child_id)
+  claim replies_lately(one, child_id) == replies_lately(two, child_id)
+  claim spare_replies(one, child_id) == spare_replies(two, child_id)
+  claim available_posts(one, child_id) == available_posts(two, child_id)
+  claim every id: Text {
+    has_ever_written(one, child_id, id) == has_ever_written(two, child_id, id)
+  }
+
+  claim every id: Text { may_greet(one, child_id, id) == may_greet(two, child_id, id) }
+  claim (turn(one, child_id, picked_id) is :write_back(_))
+    == (turn(two, child_id, picked_id) is :write_back(_))
+
+  proof same_letters(
+    one,
+    two,
+    it => it.to_id == child_id and is_real(it) and one.children.has(it.from_id),
+  )
+  proof same_letters(
+    one,
+    two,
+    it => it.to_id == child_id
+      and is_real(it)
+      and one.children.has(it.from_id)
+      and one.now - it.sent_at < 336h,
+  )
+  proof same_letters(one, two, it => it.from_id == child_id and it.was_offered and is_real(it))
+  proof filter_same(
+    one.posts,
+    post => is_available(one, child_id, post),
+    post => is_available(two, child_id, post),
+  )
+}
+
+// Lemmas for that: a filter that only letters pass finds the same ones, whatever authors have added.
+proof fn same_letters(one: History, two: History, is_wanted: fn(Reply) -> Bool) {
+  require count_the_same(one, two)
+  require every reply: Reply { is_letter(reply) or not is_wanted(reply) }
+  claim one.replies.filter(is_wanted) == two.replies.filter(is_wanted)
+
+  proof among_letters(one.replies, is_wanted)
+  proof among_letters(two.replies, is_wanted)
+}
+
+proof fn among_letters(replies: [Reply], is_wanted: fn(Reply) -> Bool) {
+  require every reply: Reply { is_letter(reply) or not is_wanted(reply) }
+  claim replies.filter(is_wanted) == replies.filter(is_letter).filter(is_wanted)
+
+  if replies.size > 0 { among_letters(replies[..replies.size - 1], is_wanted) }
+}
+
 // ## Harms that must never happen
 
 // A reply that's hidden, or to oneself, doesn't change whether anyone may post.

@@ -7,7 +7,7 @@ import ./access
 import ./account { Face, face_of }
 import ./board { ShownPost, show_post }
 import ./invariants { is_valid }
-import ./promises { answers_one_post, replies_to_go, spare_replies }
+import ./promises { answers_one_post, count_the_same, replies_to_go, spare_replies }
 import ./rows { Reply, ReplyText, SavedReplyText }
 import ./state { State }
 
@@ -26,6 +26,10 @@ pub data Thread { post: ShownPost, replies: List<ShownReply>, is_mine: Bool }
 
 // Returns none if the user may not read it.
 pub fn show_reply(db: State, user: User, reply: Reply) -> ShownReply? {
+  claim if result is some(shown) {
+    shown.id == reply.id and access.is_right_quote(db, user, reply.quoted_id, shown.quote)
+  }
+
   text = try access.reply_text(db, user, reply.id)
   ShownReply {
     id: reply.id,
@@ -51,6 +55,12 @@ export query thread(user: User, db: State, post_id: Text) -> Thread {
     every shown in result.replies { access.may_read_reply(db, user, shown.id) }
   }
 
+  claim if succeeds and is_valid(db) {
+    every shown in result.replies {
+      access.is_right_quote(db, user, db.replies.row(shown.id)?.quoted_id, shown.quote)
+    }
+  }
+
   post = access.post_to_read(db, user, post_id)
   replies = db.replies.all_with_key(it => it.thread, post_id).values()
   Thread {
@@ -68,13 +78,19 @@ export mutation send(
   text: ReplyText,
   quoted_id: Text? = none,
 ) {
-  claim succeeds == (old db.posts.row(post_id)?.is_hidden == false)
+  spec is_open = old db.posts.row(post_id)?.is_hidden == false
+  claim if quoted_id is none { succeeds == is_open }
+  claim if quoted_id is some(quoted) and is_valid(old db) {
+    succeeds == (is_open and access.may_quote(old db, user, post_id, quoted))
+  }
+
   claim if succeeds {
     any id: Text {
       not (old db).replies.has(id)
         and db.replies.row(id) is some(saved)
         and saved.kind is :to_post
         and saved.thread_id == post_id
+        and saved.quoted_id == quoted_id
         and db.reply_texts.row(id) == Private<SavedReplyText>(user.id, text)
     }
   }
@@ -83,7 +99,8 @@ export mutation send(
   // the last one, they may post.
   spec now = (old tx).now
   spec before = (old db).history(now)
-  spec is_wanted = is_valid(old db) and (old db).turn_of(user.id, now).is_offering(post_id)
+  spec is_wanted =
+    is_valid(old db) and quoted_id is none and (old db).turn_of(user.id, now).is_offering(post_id)
   claim if is_wanted { succeeds }
   claim if is_wanted {
     spare_replies(db.history(now), user.id) == spare_replies(before, user.id) + 1
@@ -97,8 +114,13 @@ export mutation send(
     db.turn_of(user.id, now) is not :write_back(_)
   }
 
+  // A quote earns nothing, and changes nothing that anyone's turn, offers or card go by.
+  claim if succeeds and quoted_id is not none and is_valid(old db) {
+    identical(db.picks, (old db).picks) and count_the_same(before, db.history(now))
+  }
+
   post = access.post_to_reply_to(db, user, post_id)
-  if quoted_id is some(quoted) { access.check_quote(db, user, post, quoted) }
+  if quoted_id is some(quoted) { access.check_quote(db, user, post_id, quoted) }
   was_offered = db.turn_of(user.id, tx.now).is_offering(post_id)
   if was_offered { db.picks.remove(user.id) }
 
