@@ -1,6 +1,6 @@
 # Somebody Writes Back
 
-A class board for children on remote outback stations. They share news from home, with a drawing if they like. Before posting again, a child writes back to one of three posts, which the app picks from the classmates who have been hearing least. That reply is a letter, which only the two of them and the teachers read. A classmate who has no news up can still be reached: the app offers a card to say g'day to them, with a letter that needs no post, and the two can then answer each other by turns. The teacher can say g'day too, can hide an unkind reply, and has a private ranking and a diagram of who writes to whom. One server is one class. [NOTES.md](NOTES.md) has the rules.
+A class board for children on remote outback stations. They share news from home, with a drawing if they like. Before posting again, a child writes back to one of three posts, which the app picks from the classmates who have been hearing least. That reply is a letter, which only the two of them and the teachers read. An author who responds under their own post can quote the reply, which shows it to nobody new. A classmate who has no news up can still be reached: the app offers a card to say g'day to them, with a letter that needs no post, and the two can then answer each other by turns. The teacher can say g'day too, can hide an unkind reply, and has a private ranking and a diagram of who writes to whom. One server is one class. [NOTES.md](NOTES.md) has the rules.
 
 ## Starting it
     ADMIN_EMAIL=teacher ADMIN_PASSWORD='choose your own' stet run --watch
@@ -16,8 +16,8 @@ Open http://127.0.0.1:8081, and sign in with that username and password. Under *
 - A child is offered three different posts that they can answer, or as many as there are, and from different classmates where that's possible. The one that they opened stays on offer while they can answer it. Apart from that one, no classmate is left out for one who has had more replies in 14 days, or as many and a reply from this child.
 - In that count, all of one child's replies to one post add at most one, and so do their letters in one conversation.
 - The server sends the child just those posts, and the number of replies that they have left to write.
-- A reply to an offered post is accepted, and leaves one fewer to write. After the last, the child may post.
-- `board.share` refuses a post only while its author has to write back, and `replies.send` refuses a reply only if its post is hidden or doesn't exist. Both save the words that they were sent.
+- A reply to an offered post is accepted if it has no quote, and leaves one fewer to write. After the last, the child may post.
+- `board.share` refuses a post only while its author has to write back, and `replies.send` refuses a reply only if its post is hidden or doesn't exist, or its quote isn't allowed. Both save the words that they were sent.
 - A draft that's sent again, with the same id and the same news, gets the post that it became, and saves nothing more. That the page keeps the id, and clears just the news that's on the board, is only tested.
 
 **The card and g'days** (src/promises.stet, src/gdays.stet and src/conversations.stet):
@@ -29,11 +29,18 @@ Open http://127.0.0.1:8081, and sign in with that username and password. Under *
 - A teacher's g'day is accepted exactly when it's for a child in the class.
 - An answer is accepted, and its words saved, exactly when it's from the one who got the letter, and that letter isn't hidden, has no answer yet, and is from someone who hasn't left.
 
+**Quotes** (src/replies.stet, src/access.stet, src/promises.stet and src/privacy.stet):
+- A reply with a quote is accepted exactly when it's from the author of an unhidden post, and quotes a reply to that post which is from someone else and which they can read. It's saved with that quote.
+- Under a post and in a letter, the server sends a quote to just those who can read the quoted reply. It has the name that the writer has now, and their own words, cut to 200 letters and "…" if there are more. That the mailbag and the teachers' list pass those letters on, and how the page draws them, is only tested.
+- A child who can't read the quoted reply, because it's private or hidden, is shown just what they would be if there were no quote.
+- Quoting doesn't change whether anyone may post, the replies that they have to spare, the posts that they can answer, what they've opened, or the replies that they've had. That the offers, the card and the ranking then come out the same is only tested.
+
 **Every mutation** keeps these rules, which are also checked on every save (src/rules.stet):
 - No post is saved while its author has to write back, and no reply is added to a hidden post.
 - A reply is recorded as earning exactly when it's to an offered post, or is a g'day from a child who has to write back. An answer never is. Only a g'day or a reply to an offered post clears what a child opened.
 - A child's g'day goes only to the classmate on their card, and never within 14 days of their last to that classmate, hidden or not.
 - A letter gets at most one answer, hidden or not, which goes back to its writer in the same conversation.
+- Only a post's author quotes, and only a reply to that post from someone else. A child never quotes a hidden one, a g'day or an answer has no quote, and a saved quote is never swapped or taken off.
 - Someone who has had a letter is never removed from the class list.
 - Only a teacher hides something, shows it again, closes a report, or changes the class list.
 - A draft is marked as being on the board only by its writer, as they post, and a mark is never removed.
@@ -56,14 +63,14 @@ Open http://127.0.0.1:8081, and sign in with that username and password. Under *
 ### Where the proofs stop
 - They take Stet's store and sign-in on trust, and are about calls that finish. They say nothing of a panic, of how long a call takes, or of a request that's turned away before it reaches the app's code, as one with an empty reply is.
 - A teacher is anyone whose account has that rank, and a child is anyone whom the class list calls one. That the two agree, and that someone who has left is shut out, is only tested.
-- Being offered a post or a card does hint that its classmate has heard less, and a card that goes hints that they've heard from someone. If only two classmates have posts to answer, the one who is favored may be offered twice. And what a child adds under their own post is for the class, so it may mention a letter.
+- Being offered a post or a card does hint that its classmate has heard less, and a card that goes hints that they've heard from someone. If only two classmates have posts to answer, the one who is favored may be offered twice. And what a child adds under their own post is for the class, so it may mention a letter. They can also type words that read like a quote, though the page doesn't draw those as one.
 - Until a reply is hidden, it counts. So it can let its writer post in the meantime, and those posts stay up.
 - That a child can't tell that other children's replies exist is only tested for a post's thread, a conversation, the list of a person's g'days, the mailbag and what a mutation answers, and isn't proved for a query that's added later. The compiler stops a new export from asking for the history, but it could still read the table of replies.
 
 ## What's only tested
-- The figures in the ranking and the diagram, which letters a thread or a conversation lists, how a tie between classmates is broken for the offers or the card, and that it's a classmate's newest post that's offered. src/term.tests compares those and the turns with a plain model, over random terms with leavers, opened posts and cards, children who never post, and a teacher who writes too.
+- The figures in the ranking and the diagram, which letters a thread or a conversation lists, how a tie between classmates is broken for the offers or the card, and that it's a classmate's newest post that's offered. src/term.tests compares those and the turns with a plain model, over random terms with leavers, quotes, opened posts and cards, children who never post, and a teacher who writes too.
 - That a visitor or a child can call only what's listed for them in src/access.tests. That's what keeps the class list to teachers, and strangers out.
-- That no count, order or refusal gives away hidden words, that something hidden exists, who reported a reply, or who got a reply, a g'day or an answer that a child can't read. Those tests play a scene in two worlds, and compare all that an outsider is sent.
+- That no count, order or refusal gives away hidden words, that something hidden exists, who reported a reply, that a private reply was quoted, or who got a reply, a g'day or an answer that a child can't read. Those tests play a scene in two worlds, and compare all that an outsider is sent.
 - That no request panics, by a random search.
 - That just the letters which someone hasn't seen are new, whatever is hidden and shown again. src/deliveries.tests compares that with a plain record, over random weeks.
 - That the form has just the news that isn't on the board, after lost and late calls, reloads and a second tab (src/unsent.tests).
@@ -72,7 +79,7 @@ Open http://127.0.0.1:8081, and sign in with that username and password. Under *
 - A year's use by 30 children, in test/full_year.py. Working out a turn or a card reads the whole history, which then takes a few milliseconds.
 
 ## The code
-- src/ is the server. Start at steering.stet, which decides whose turn it is and who is on their card, and state.stet, which has the tables. A g'day or an answer is a row in the table of replies.
+- src/ is the server. Start at steering.stet, which decides whose turn it is and who is on their card, and state.stet, which has the tables. A g'day or an answer is a row in the table of replies, and a quote is just the id of another row there.
 - src/promises.stet and src/privacy.stet are only for proofs, and never run.
 - site/src/ is the page, with a file for each screen. share/ has what both sides use.
 - src/busy_class.tests fills a class with sample news, for taking screenshots.

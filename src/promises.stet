@@ -254,13 +254,16 @@ pub proof fn quotes_count_for_nothing(one: History, two: History, child_id: Str,
   )
 }
 
-// Lemmas for that: a filter that only letters pass finds the same ones, whatever authors have added.
+// Lemmas for that: a filter that only letters pass finds the same ones, whatever authors have
+// added.
 proof fn same_letters(one: History, two: History, is_wanted: fn(Reply) -> Bool) {
   require count_the_same(one, two)
   require every reply: Reply { is_letter(reply) or not is_wanted(reply) }
   claim one.replies.filter(is_wanted) == two.replies.filter(is_wanted)
 
   proof among_letters(one.replies, is_wanted)
+
+  // The prover finds this step by itself, but the argument needs both sides.
   proof among_letters(two.replies, is_wanted)
 }
 
