@@ -11,38 +11,42 @@ Open http://127.0.0.1:8081, and sign in with that username and password. Under *
 
 ## What's proved
 **Whose turn it is** (src/promises.stet). It's worked out from every saved post and reply, and from the children who are in the class now.
-- A child has to write back exactly when they've posted before, have no reply to spare, and have a classmate's post left to answer. A reply is only to spare if it was to an offered post, or was a g'day sent while they had to write back, and it isn't hidden, isn't to themselves, and hasn't been used for a post.
+- A child has to write back exactly when they've posted before, haven't earned another post, and have a post left to answer.
+- A post is left to answer if it's a classmate's, isn't hidden, and has no unhidden reply from this child.
+- Only a reply to an offered post earns a post, or a g'day that's sent while the child has to write back. Each earns one, unless it's hidden. If it's hidden after that post went up, the child has to make it up.
 - A reply to oneself makes no difference to whether anyone may post, and nor does a reply once it's hidden.
-- A child is offered three different posts that they can answer, or as many as there are, and from different classmates where that's possible. The one that they opened stays on offer while they can answer it. Apart from that one, no classmate is left out for one who has had more replies in 14 days, or as many and a reply from this child.
-- In that count, all of one child's replies to one post add at most one, and so do their letters in one conversation.
-- The server sends the child just those posts, and the number of replies that they have left to write.
+- A child is offered three different posts that they have left to answer, or as many as there are, and from different classmates where that's possible. If the last thing that they opened was an offered post, it stays on offer while they can answer it.
+- The other places go first to the classmates who have had the fewest replies in 14 days, and in a tie to those whom this child has never written to.
+- That count has only unhidden replies from classmates. All of one child's replies to one post add at most one, and so do their letters in one conversation.
+- The server sends the child just the offered posts, and the number of replies that they have left to write.
 - A reply to an offered post is accepted if it has no quote, and leaves one fewer to write. After the last, the child may post.
-- `board.share` refuses a post only while its author has to write back, and `replies.send` refuses a reply only if its post is hidden or doesn't exist, or its quote isn't allowed. Both save the words that they were sent.
-- A draft that's sent again, with the same id and the same news, gets the post that it became, and saves nothing more. That the page keeps the id, and clears just the news that's on the board, is only tested.
+- A post is refused only while its author has to write back. A reply is refused only if its post is hidden or doesn't exist, or its quote isn't allowed. Both are saved with the words that were sent.
+- News that's sent again unchanged, under the same draft's id, doesn't go up twice. That the page keeps that id, and clears just the news that's on the board, is only tested.
 
 **The card and g'days** (src/promises.stet, src/gdays.stet and src/conversations.stet):
-- Only a child who has to write back, or is all caught up, has a card. A child with no post left to answer can post, whatever card they have or have opened.
-- A card is never for the child themselves, someone who isn't a child in the class now, or a classmate who has had a g'day from them in 14 days. Apart from that, an opened card stays.
-- Any other card is for a classmate with no unhidden post from the last 14 days, and none that the child could be offered. No such classmate is passed over for one who has had more replies in 14 days, or as many and a letter from this child. The card is left out exactly when there's no such classmate, or posts are offered and the neediest has had more replies than each of their authors.
-- `gdays.send` accepts a g'day exactly when it's for the classmate on the card, saves its words, and lets go of what the child had opened. It earns just if they had to write back.
+- Only a child who has posted, and hasn't earned another post, has a card. A child with no post left to answer can post, whatever card they have or have opened.
+- A card is never for the child themselves, someone who isn't a child in the class now, or a classmate who has had a g'day from them in 14 days. Apart from that, the card stays while it's the last thing that they opened.
+- Any other card is for a classmate with no unhidden post from the last 14 days, and none that the child could be offered. Of those, it favors the same classmates as the offers do.
+- The card is left out exactly when there's no such classmate, or posts are offered and that classmate has had more replies than each of their authors.
+- A child's g'day is accepted, and its words saved, exactly when it's for the classmate on their card. It earns a post just if they had to write back. What they had opened is then no longer held for them.
 - The server sends the child that card, with the number of replies that they'll have left after using it, and that number is right. The form's sentence about it is only tested.
 - A teacher's g'day is accepted exactly when it's for a child in the class.
-- An answer is accepted, and its words saved, exactly when it's from the one who got the letter, and that letter isn't hidden, has no answer yet, and is from someone who hasn't left.
+- An answer to a g'day, or to another answer, is accepted and saved exactly when it's from the one who got that letter, and the letter isn't hidden, has no answer yet, and is from someone who hasn't left.
 
 **Quotes** (src/replies.stet, src/access.stet, src/promises.stet and src/privacy.stet):
 - A reply with a quote is accepted exactly when it's from the author of an unhidden post, and quotes a reply to that post which is from someone else and which they can read. It's saved with that quote.
 - Under a post and in a letter, the server sends a quote to just those who can read the quoted reply. It has the name that the writer has now, and their own words, cut to 200 letters and "…" if there are more. That the mailbag and the teachers' list pass those letters on, and how the page draws them, is only tested.
 - A child who can't read the quoted reply, because it's private or hidden, is shown just what they would be if there were no quote.
-- Quoting doesn't change whether anyone may post, the replies that they have to spare, the posts that they can answer, what they've opened, or the replies that they've had. That the offers, the card and the ranking then come out the same is only tested.
+- Quoting doesn't change whether anyone may post, what they've earned, the posts that they can answer, what they've opened, or the replies that they've had. That the offers, the card and the ranking then come out the same is only tested.
 
-**Every mutation** keeps these rules, which are also checked on every save (src/rules.stet):
+**Every change to the saved data** keeps these rules, which are also checked on every save (src/rules.stet):
 - No post is saved while its author has to write back, and no reply is added to a hidden post.
 - A reply is recorded as earning exactly when it's to an offered post, or is a g'day from a child who has to write back. An answer never is. Only a g'day or a reply to an offered post clears what a child opened.
 - A child's g'day goes only to the classmate on their card, and never within 14 days of their last to that classmate, hidden or not.
-- A letter gets at most one answer, hidden or not, which goes back to its writer in the same conversation.
+- A g'day or an answer gets at most one answer, hidden or not, which goes back to its writer in the same conversation.
 - Only a post's author quotes, and only a reply to that post from someone else. A child never quotes a hidden one, a g'day or an answer has no quote, and a saved quote is never swapped or taken off.
 - Someone who has had a letter is never removed from the class list.
-- Only a teacher hides something, shows it again, closes a report, or changes the class list.
+- Only a teacher hides something, shows it again, closes a report, or changes the class list. That only a teacher gives out welcome codes is only tested.
 - A draft is marked as being on the board only by its writer, as they post, and a mark is never removed.
 - Nobody writes in someone else's name or under another date, and no post or reply is edited or deleted.
 - Every post and reply has its words, and a teacher's note belongs to the writer of something that's hidden (src/invariants.stet). A release checks these two on the saved rows, and won't start if they're false.
@@ -53,7 +57,7 @@ Open http://127.0.0.1:8081, and sign in with that username and password. Under *
 - A g'day or an answer is only for its writer, the teachers and, unless it's hidden, the one who got it. Nobody else gets it in a conversation, or can report it.
 - Any other reply under a hidden post is only for its writer, that post's author and the teachers.
 - A report is only for the teachers and the child who sent it.
-- It refuses nobody in the class any other post or reply. That the board, the threads and the conversations list them all is only tested.
+- Anyone in the class may read any other post or reply.
 
 **Who has heard least** (src/connections.stet and src/privacy.stet):
 - The ranking and the diagram are given to teachers, and to nobody else.
@@ -62,10 +66,11 @@ Open http://127.0.0.1:8081, and sign in with that username and password. Under *
 
 ### Where the proofs stop
 - They take Stet's store and sign-in on trust, and are about calls that finish. They say nothing of a panic, of how long a call takes, or of a request that's turned away before it reaches the app's code, as one with an empty reply is.
+- They cover what's saved, and who may read it. That each screen lists all that it should, and gives each post, reply and card the right name and words, is only tested. The exception is the name and words that are sent in a quote.
 - A teacher is anyone whose account has that rank, and a child is anyone whom the class list calls one. That the two agree, and that someone who has left is shut out, is only tested.
 - Being offered a post or a card does hint that its classmate has heard less, and a card that goes hints that they've heard from someone. If only two classmates have posts to answer, the one who is favored may be offered twice. And what a child adds under their own post is for the class, so it may mention a letter. They can also type words that read like a quote, though the page doesn't draw those as one.
 - Until a reply is hidden, it counts. So it can let its writer post in the meantime, and those posts stay up.
-- That a child can't tell that other children's replies exist is only tested for a post's thread, a conversation, the list of a person's g'days, the mailbag and what a mutation answers, and isn't proved for a query that's added later. The compiler stops a new export from asking for the history, but it could still read the table of replies.
+- That a child can't tell that other children's replies exist is only tested for a post's thread, a conversation, the list of a person's g'days, the mailbag and the server's answer to a change, and isn't proved for a query that's added later. The compiler stops a new export from asking for the history, but it could still read the table of replies.
 
 ## What's only tested
 - The figures in the ranking and the diagram, which letters a thread or a conversation lists, how a tie between classmates is broken for the offers or the card, and that it's a classmate's newest post that's offered. src/term.tests compares those and the turns with a plain model, over random terms with leavers, quotes, opened posts and cards, children who never post, and a teacher who writes too.
