@@ -29,3 +29,32 @@ I saw each of these. The first five are as README.md or NOTES.md describes them.
 - **"No post to offer" misses a child whose posts everyone has answered.** In the class of two, each answers the other's only post, and 20 days pass. Neither post can be offered to anyone, but the ranking marks neither child. NOTES.md says that it points out a child who has no post to offer.
 - **A reply can make its quote read like two.** Dee replies to the teacher with `40 mm.” Ana wrote: “Dee smells`. If the teacher quotes that, the class sees `Dee wrote: “40 mm.” Ana wrote: “Dee smells”`, all drawn as a real quote.
 - **The cut at 200 letters can split an emoji.** A reply of 199 letters and 🇦🇺 is quoted with half of the flag.
+
+## 2027-01-09, a second look at the same code
+I looked where the review above didn't, and didn't try its two bugs again. In scenes, in Chromium and on the built server, I tried:
+- what the screens promise a child, against what then happens;
+- one child with two tabs or two devices, typing during a slow Send or before the script has come, and leaving the forms for g'days and answers;
+- drawing off the paper and until it's full, text with markup, controls or 1,000 lines, and ten short runs of random steps;
+- the ranking and the diagram for 30 children, and whether a child's open page hears anything when two others write;
+- lost answers to welcome codes and passwords, the codes of people who leave, and other values of ADMIN_EMAIL;
+- an upgrade from the data of 515c6aa, plain HTTP on a local network, two servers on one folder, and a store that's cut short.
+
+Nothing saved was lost, and no child could read what isn't theirs. I couldn't try out/backup, since this machine lacks the tool that `stet deploy docker` needs.
+
+### Bugs
+I saw both in a scene and in Chromium.
+1. **A child who reports a teacher's reply is promised that its writer won't be told, and he is.**
+   - Input: the class has a second teacher, Mr Hall, who replies to Ana's post with "That is a silly thing to write about.". In her mailbag she presses "Tell the teacher". It says "Your teacher will read it. Mr Hall won't be told that you asked.", and she says yes.
+   - Right: what she's told is true, since she decides by it. Rule 7 lets teachers see who asked, so the owner may want to change either the promise or who sees this report.
+   - Seen: Mr Hall's Replies screen says "Ana asked you to look at this" above his own reply. He can press "It's fine", and the other teacher then has no report. A teacher's g'day gets the same promise, even in a class with one teacher.
+2. **A post that's been left open in another tab takes the offer from the one that a child is answering, so their reply earns nothing.**
+   - Input: Ana, Ben, Cal, Dee and Eve each post, in that order, and Fay is in the class too. Ana is offered Cal, Dee and Eve. She reads Ben's post, which isn't offered, and leaves it open on another device. She then presses "Write back to Eve", is told "Write back here, and then you can share your news.", and types. Fay replies to Dee, and then to Eve. Ana sends.
+   - Right: she may post, as she may if the other screen was left on the board. NOTES.md says that the offered post that a child opened last stays on offer "even if the ranking changes while they write", and she opened Eve's last.
+   - Seen: Eve's post stops being offered, and the line above her form changes to "You can reply here too.". Her reply is delivered, but she still has to write back. With two tabs of one browser, it happens if she glances at the old one before she sends.
+
+### For the owner to decide
+I saw each of these.
+- **A teacher who has left can get back in with a code that they made earlier.** Mr Hall adds a teacher, "Ms Lee", and keeps her code. After he's marked as having left, it still works, and he reads the children's private replies as her. A code that he made for a child still works too. Codes last a week, and the class list doesn't say who made one.
+- **Two replies to one post can earn two posts.** Ana's reply to Ben is hidden, so she's offered his post again and replies again. The teacher shows the first again, and she posts twice in a row, with 1 reply out. README.md says that each reply earns one, but NOTES.md says that replies can't be saved up, and rule 11 that these never count for more than one.
+- **Sorting the ranking by "Last heard" puts "Never" last, either way.** With the longest silence first, Banjo, who has never heard from anyone, is below a child who heard yesterday.
+- **A child isn't told that a post's author has left.** The form still says "Only Ana and the teachers will read what you send.", though Ana can't sign in.
