@@ -1,6 +1,6 @@
 import random
 import test_tabs { css }
-import server/scenarios { TestClient, anonymous }
+import server/scenarios { TestClient, anonymous, kill, start }
 import ./account { as_teacher, id_of, signed_in }
 import ./main { play }
 import ./connections
@@ -71,6 +71,63 @@ test "only someone who has never had a password can be removed" with scenarios {
     _ = teacher.send(Server.people.add("Typo", "", "typo", :child))
     teacher.send(Server.people.remove(teacher.send(Server.people.list())[2].id))
     expect teacher.send(Server.people.list()).map(it => it.username) == ["teacher", "mia"]
+  })
+}
+
+fn listed_id(teacher: TestClient, username: Str) -> Text {
+  found = teacher.send(Server.people.list()).first_where(it => it.username == username)
+  copy (found else panic("they were added")).id
+}
+
+// Mr Hall's codes for Ms Lee and Ana, and Ms Ray's for Cal and Dee.
+fn four_unused_codes(ray: TestClient, hall: TestClient) -> List<Text> {
+  [
+    hall.send(Server.people.add("Ms Lee", "", "lee", :teacher)),
+    hall.send(Server.people.new_code(id_of(enrolled("Ana")))),
+    ray.send(Server.people.add("Cal", "", "cal", :child)),
+    ray.send(Server.people.add("Dee", "", "dee", :child)),
+  ]
+}
+
+fn is_refused_as_wrong(code: Str) -> Bool {
+  answers = [code, "k7qm-2x9d-ht4b-c8wn"].map(
+    it => anonymous().post_call(Server.account.choose_password(it, "a-password"))
+  )
+  answers.all(it => it.status() == 400) and answers[0].body == answers[1].body
+}
+
+test "marking a teacher as having left stops every unused code for good" with scenarios {
+  play(() => {
+    (ray, hall, ben) = (as_teacher(), enrolled("Hall", role: :teacher), enrolled("Ben"))
+    (codes, hall_id) = (four_unused_codes(ray, hall), id_of(hall))
+    ray.send(Server.people.set_left(hall_id, true))
+    expect codes.all(code => is_refused_as_wrong(code))
+    kill()
+    start([])
+    expect codes.all(code => is_refused_as_wrong(code))
+    ray.send(Server.people.set_left(hall_id, false))
+    expect codes.all(code => is_refused_as_wrong(code))
+
+    expect id_of(ben) == id_of(signed_in("ben"))
+    for username in ["lee", "ana", "cal"] {
+      code = ray.send(Server.people.new_code(listed_id(ray, username)))
+      anonymous().send(Server.account.choose_password(code, "a-password"))
+      expect (signed_in(username).send(Server.connections.ranking()) succeeds)
+        == (username == "lee")
+    }
+
+    expect ray.send(Server.people.remove(listed_id(ray, "dee"))) succeeds
+  })
+}
+
+test "marking a child as having left stops nobody else's code" with scenarios {
+  play(() => {
+    (ray, hall, ben) = (as_teacher(), enrolled("Hall", role: :teacher), enrolled("Ben"))
+    codes = four_unused_codes(ray, hall)
+    ray.send(Server.people.set_left(id_of(ben), true))
+    for code in codes {
+      anonymous().send(Server.account.choose_password(code, "a-password"))
+    }
   })
 }
 
@@ -161,5 +218,17 @@ test "a teacher gives a child a new code, and marks them as having left" with sc
     tab.click("Mark as having left")
     expect tab.is_visible("Has left")
     expect mia.send(Server.account.me()) fails e and e.kind is :signed_out
+  })
+}
+
+test "a teacher is told when the unused codes have stopped working" with scenarios, test_tabs {
+  role = each(Role.all)
+  play(() => {
+    (_, tab) = (enrolled("Sam", role: role), as_teacher().open_tab("/class"))
+    tab.click("Options for Sam")
+    tab.click("Mark as having left")
+    expect tab.screen().contains("Sam can't sign in now. Their posts stay.")
+    expect tab.screen().contains("All unused welcome codes have stopped working.")
+      == (role is :teacher)
   })
 }
