@@ -126,7 +126,7 @@ test "marking a child as having left stops nobody else's code" with scenarios {
     codes = four_unused_codes(ray, hall)
     ray.send(Server.people.set_left(id_of(ben), true))
     for code in codes {
-      anonymous().send(Server.account.choose_password(code, "a-password"))
+      expect anonymous().send(Server.account.choose_password(code, "a-password")) succeeds
     }
   })
 }
@@ -173,6 +173,73 @@ test "whatever is done to an account, it gets a code when it should, and keeps i
       }
     }
   })
+}
+
+// What should be true of one of several accounts. `code` is the one that works, if any does.
+data Account { username: Text, role: Role, code: Text?, has_password: Bool, has_left: Bool = false }
+
+test "whoever makes codes and whoever leaves, a code works just if no teacher has left since"
+    with scenarios {
+  set_time_limit(2m)
+  seed = each(1..=10)
+  play(() => {
+    _ = enrolled("Hall", role: :teacher)
+    var accounts: List<Account> = ["teacher", "hall"].map(username => Account {
+      username,
+      role: :teacher,
+      code: none,
+      has_password: true,
+    })
+
+    var codes = List<Text>(), rng = random.new(u64(seed))
+    for step in 0..40 {
+      teachers = accounts.filter(it => it.role is :teacher and it.has_password and not it.has_left)
+      (actor, at) = (copy teachers[rng.below(teachers.size)].username, rng.below(accounts.size))
+      (teacher, chosen) = (signed_in(actor), copy accounts[at])
+      id = listed_id(teacher, chosen.username)
+      match rng.below(7) {
+        0 | 1 => {
+          (username, role) =
+            (Username.of("new{step}") else panic("it's short"), Role.all[rng.below(2)])
+          codes.push(teacher.send(Server.people.add("New", "", username, role)))
+          accounts.push(Account { username, role, code: codes.last(), has_password: false })
+        }
+        2 => if not chosen.has_left and not (chosen.role is :teacher and chosen.has_password) {
+          codes.push(teacher.send(Server.people.new_code(id)))
+          accounts[at] = Account { ..chosen, code: codes.last(), has_password: false }
+        }
+        3 | 4 => if chosen.username != actor {
+          teacher.send(Server.people.set_left(id, not chosen.has_left))
+          accounts[at] = Account { ..chosen, code: none, has_left: not chosen.has_left }
+          if chosen.role is :teacher and not chosen.has_left {
+            for edit account in accounts { account.code = none }
+          }
+        }
+        else => if not codes.is_empty() {
+          try_code(edit accounts, codes[max(0, codes.size - 1 - rng.below(3))])
+        }
+      }
+    }
+
+    for code in codes { try_code(edit accounts, code) }
+    for account in accounts {
+      expect (anonymous().send(Server.account.sign_in(account.username, "a-password")) succeeds)
+        == (account.has_password and not account.has_left)
+      if account.has_password and not account.has_left {
+        expect (signed_in(account.username).send(Server.connections.ranking()) succeeds)
+          == (account.role is :teacher)
+      }
+    }
+  })
+}
+
+fn try_code(edit accounts: List<Account>, code: Str) {
+  owner = accounts.find_where(it => it.code == code)
+  expect (anonymous().send(Server.account.choose_password(code, "a-password")) succeeds)
+    == (owner is not none)
+  if owner is some(at) {
+    accounts[at] = Account { ..accounts[at], code: none, has_password: true }
+  }
 }
 
 // ## Through the page

@@ -1,6 +1,7 @@
 // Several people or tabs act at the same moment. Either may go first, and no rule may slip between.
+import json
 import tasks
-import server/scenarios { Reply }
+import server/scenarios { Reply, anonymous }
 import ./account { as_teacher, id_of }
 import ./cards { QuietClass, quiet_class }
 import ./conversations { texts_in }
@@ -34,6 +35,27 @@ test "a child can't post out of turn while they're being marked as having left" 
 
       expect statuses == [200, 403] or statuses == [200, 401]
       expect teacher.send(Server.board.page(none, none)).posts.size == 2
+    })
+  })
+}
+
+test "a code that a teacher makes while they're being marked as having left never works" {
+  play(() => {
+    (teacher, hall) = (as_teacher(), enrolled("Hall", role: :teacher))
+    hall_id = id_of(hall)
+    simulate(only: [], () => {
+      answers = tasks.map_index(2, i => if i == 0 {
+        teacher.post_call(Server.people.set_left(hall_id, true))
+      } else {
+        hall.post_call(Server.people.add("Ms Lee", "", "lee", :teacher))
+      })
+
+      expect answers.map(it => Int(it.status())) is [200, 200] | [200, 401]
+      if answers[1].status() == 200 {
+        code = json.decode<Text>(answers[1].body)
+        expect anonymous().send(Server.account.choose_password(code, "a-password")) fails e
+          and e.field == "code"
+      }
     })
   })
 }
