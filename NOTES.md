@@ -33,6 +33,7 @@
     hidden or its writer has left. A hidden answer uses up that once. An answer never earns a post.
 15. A quote has the real writer's name and real words. Nobody can make one up or alter it.
 16. Quoting never earns a post, and changes no offer, card or figure in the ranking.
+17. No welcome code that was made before a teacher left works afterward.
 
 ## Who may do what
 | | Visitor | Child | Teacher |
@@ -53,6 +54,9 @@
 | Add people, rename them, give out codes, and mark them as having left | | | yes |
 
 ## Other rules that people will notice
+- Marking a teacher as having left stops every unused welcome code, whoever made it, and the screen
+  says so. Each is then refused as a wrong code is, even if that teacher is brought back. Passwords
+  and sign-ins are left alone. Marking a child stops only that child's code.
 - "Unanswered" means by this child, so a post that others have replied to can still be offered.
 - "Lately" is the last 14 days.
 - All of one child's replies to one post count as one, and count as lately if any that isn't hidden

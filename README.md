@@ -7,6 +7,8 @@ A class board for children on remote outback stations. They share news from home
 
 Open http://127.0.0.1:8081, and sign in with that username and password. Under **Class**, change your name and add each child. Each gets a welcome code, which you read out or send home, and chooses their own password with it. The app sends no mail. A child who forgets their password gets a new code from you, so **a teacher could sign in as a child.**
 
+Marking a teacher as having left stops every unused code, so give a new one to each person who still needs a password. **Passwords that are already chosen still work, and nobody can tell who chose one.** A teacher who used someone's code before leaving can still sign in as that person. If you suspect that, give the child a new code, or mark the other teacher's account as having left too.
+
 `stet prove` checks the proofs, and `stet test --scripts` runs the tests. Those need Node 22.15 or later, Chromium and Python 3.
 
 ## What's proved

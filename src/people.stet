@@ -133,11 +133,24 @@ export mutation set_left(teacher: Staff, edit db: State, edit tx: Tx, id: Text, 
 
   if has_left {
     members.disable(edit tx, id, members.as_staff(teacher), database)
+    if person.role is :teacher { stop_unused_codes(teacher, edit tx) }
   } else {
     members.enable(edit tx, id, members.as_staff(teacher), database)
   }
 
   db.people.put(id, Person { ..person, has_left })
+}
+
+// A teacher who has left may have kept any code, even one that another teacher made.
+fn stop_unused_codes(teacher: Staff, edit tx: Tx) {
+  permission = members.as_staff(teacher)
+  for member in tx.members.list().items.filter(it => it.invited) {
+    // Signing someone out ends their code, and unlike clearing their password, still lets them be
+    // removed. A teacher may only do that to someone of a lower rank.
+    members.set_role(edit tx, member.id, Role.child.rank(), permission, database)
+    members.end_sessions(edit tx, member.id, permission, database)
+    members.set_role(edit tx, member.id, member.role, permission, database)
+  }
 }
 
 // For someone who was added by mistake. It's refused once they've had a password or a g'day, so

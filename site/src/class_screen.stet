@@ -84,6 +84,14 @@ view PersonMenu(person: Listed, on.rename, on.slip: Slip) {
     toasts.show(
       if has_left { "{@name} can't sign in now. Their posts stay." } else { "{@name} is back." }
     )
+
+    if has_left and person.role is :teacher {
+      toasts.show(
+        "All unused welcome codes have stopped working. Give a new one to anyone who needs a password.",
+        kind: :warning,
+        duration: 15s,
+      )
+    }
   }
 
   action remove() {
