@@ -1,8 +1,11 @@
-import test_tabs { becomes_true, css, wait }
-import server/scenarios
-import ./account { as_teacher }
+import test_tabs { BrowserTab, becomes_true, css, wait }
+import server/scenarios { TestClient }
+import ./account { as_teacher, id_of }
+import ./board { post }
+import ./gdays { teachers_gday }
 import ./main { play }
-import ./replies { reply }
+import ./people { enrolled }
+import ./replies { reply, texts_under }
 import ./turns { poster }
 import ./hiding
 
@@ -71,5 +74,79 @@ test "older replies start where the first page ends" with test_tabs {
     desk = as_teacher().open_tab("/replies")
     desk.click("Older replies")
     expect desk.texts(css(".letters .words")) == ["2", "1"]
+  })
+}
+
+// ## Reports of what a teacher wrote
+
+// Reports the writer's reply from the mailbag, and returns what the child was told first.
+fn report_from_mailbag(tab: BrowserTab, writer: Str) -> List<Text> {
+  tab.click("Tell the teacher about {writer}'s reply")
+  told = tab.texts(css("dialog p"))
+  tab.click("Yes, tell my teacher")
+  told
+}
+
+fn open_reports(teacher: TestClient) -> List<Text> {
+  teacher.send(Server.review.reported()).map(it => copy it.letter.reply.id)
+}
+
+test "a child is promised a secret only about what a classmate wrote" with test_tabs {
+  play(() => {
+    (ana, ben) = (enrolled("Ana"), enrolled("Ben"))
+    post_id = post(ana)
+    _ = (reply(enrolled("Hall", role: :teacher), post_id), reply(ben, post_id), teachers_gday(ana))
+    tab = ana.open_tab("/mailbag")
+    for name in ["Hall", "Teacher"] {
+      expect report_from_mailbag(tab, name)
+        == ["Your teacher will read it. All the teachers can see that you asked, even {name}."]
+    }
+
+    expect report_from_mailbag(tab, "Ben")
+      == ["Your teacher will read it. Ben won't be told that you asked."]
+  })
+}
+
+test "a teacher can hide their own reported reply, but only another can close the report"
+    with test_tabs {
+  play(() => {
+    (ray, hall, ana) = (as_teacher(), enrolled("Hall", role: :teacher), enrolled("Ana"))
+    post_id = post(ana)
+    (his, bens) = (
+      reply(hall, post_id, "That is a silly thing to write about."),
+      reply(enrolled("Ben"), post_id),
+    )
+    for id in [copy his, copy bens] { ana.send(Server.reports.send(id)) }
+    his_desk = hall.open_tab("/replies")
+    expect his_desk.texts(css(".reported h2")) == List.filled(2, "Ana asked you to look at this")
+    expect not his_desk.is_visible("Hall's reply is fine")
+    expect his_desk.is_visible("You wrote this, so another teacher has to close the report.")
+    expect hall.send(Server.review.dismiss(his)) fails e and e.kind is :forbidden
+
+    his_desk.click("Ben's reply is fine")
+    his_desk.click(css(".reported button", text: "Hide"))
+    his_desk.click("Hide it")
+    expect texts_under(ana, post_id) == ["Good on you!"] and open_reports(ray) == [copy his]
+
+    ray.open_tab("/replies").click("Hall's reply is fine")
+    expect open_reports(hall) == [] and texts_under(ana, post_id) == ["Good on you!"]
+  })
+}
+
+test "the only teacher who hasn't left can close a report of their own words" with test_tabs {
+  hides = each(false, true)
+  play(() => {
+    (ray, ana) = (as_teacher(), enrolled("Ana"))
+    ray.send(Server.people.set_left(id_of(enrolled("Hall", role: :teacher)), true))
+    ana.send(Server.reports.send(teachers_gday(ana)))
+    desk = ray.open_tab("/replies")
+    if hides {
+      desk.click(css(".reported button", text: "Hide"))
+      desk.click("Hide it")
+    } else {
+      desk.click("Teacher's reply is fine")
+    }
+
+    expect desk.count(css(".reported")) == 0 and open_reports(ray) == []
   })
 }
