@@ -23,12 +23,14 @@ import ./routes
 import ./state { database }
 import ./turns
 
-// Only these functions can look inside a private row, and each claims whom it does that for.
+// Only these functions can look inside a private row, and each claims whom it does that for. The
+// rules show nobody what they read.
 claim never uses private_rows.read_as except [
   access.news,
   access.reply_text,
   access.note,
   access.report,
+  state.State.rules,
 ]
 
 // Who has heard least is worked out from a History. The ranking and the diagram claim that they're

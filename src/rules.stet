@@ -1,8 +1,9 @@
 // The rules in `State.rules`. Each compares the data before a change with the data after it, and
 // looks only at the rows that changed.
+import server/private_rows { Private }
 import server/saved_state { Tx }
 import ./roles
-import ./rows { Post, Reply }
+import ./rows { Post, Reply, Report }
 import ./state { State }
 
 pub fn only_teachers_change_people(before: State, after: State, tx: Tx) -> Bool {
@@ -60,6 +61,22 @@ pub fn only_teachers_hide(before: State, after: State, tx: Tx) -> Bool {
 
 pub fn only_teachers_close_reports(before: State, after: State, tx: Tx) -> Bool {
   after.reports.all_old_rows(before.reports, _ => roles.is_teacher(tx.role))
+}
+
+// Only `State.rules` may look inside a report for this, so it passes `open`.
+pub fn writers_leave_reports_open(
+  before: State,
+  after: State,
+  tx: Tx,
+  open: fn(Private<Report>) -> Report?,
+) -> Bool {
+  after.reports.all_old_rows(before.reports, stored => {
+    report = open(stored) else return false
+    before.replies.get(report.reply_id)?.from_id != tx.user_id
+      or before.people.all().values().all(
+        person => person.id == tx.user_id or person.role is :child or person.has_left
+      )
+  })
 }
 
 pub fn replies_go_to_authors(before: State, after: State) -> Bool {

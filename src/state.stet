@@ -1,5 +1,6 @@
 // What the server saves, and the rules that every change has to follow.
 import server/members
+import server/private_rows
 import server/private_rows { Private }
 import server/saved_state
 import server/store
@@ -253,6 +254,17 @@ pub State is saved_state.Stored {
       rules.only_teachers_close_reports(before, after, tx),
     )
     proved require kept_reports
+
+    kept_own_reports = tx.keeps_rule(
+      "while the class has another teacher, no teacher closes a report of their own words",
+      rules.writers_leave_reports_open(
+        before,
+        after,
+        tx,
+        stored => stored.read(private_rows.read_as(stored.owner)),
+      ),
+    )
+    proved require kept_own_reports
 
     kept_mailbags =
       tx.keeps_rule("nobody opens someone else's mailbag", rules.marks_own_mail(before, after, tx))

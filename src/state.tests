@@ -357,6 +357,20 @@ test "a report is in its sender's name, and only a teacher closes it" {
   expect broken_by("bo", before, db => db.reports.remove("x")) == "only a teacher closes a report"
 }
 
+test "while the class has another teacher, no teacher closes a report of their own words" {
+  rule = "while the class has another teacher, no teacher closes a report of their own words"
+  var before = class_with(each(reply_to_ann("lee", "r2"), gday("lee", "ann")))
+  before.reports.put("x", Private("ann", Report { id: "x", reply_id: "r2", child_id: "ann" }))
+  expect broken_by("lee", before, db => db.reports.remove("x")) is none
+
+  before.people.put("ray", Person { ..person("ray", :teacher), has_left: true })
+  expect broken_by("lee", before, db => db.reports.remove("x")) is none
+
+  before.people.put("ray", person("ray", :teacher))
+  expect broken_by("lee", before, db => db.reports.remove("x")) == rule
+  expect broken_by("ray", before, db => db.reports.remove("x")) is none
+}
+
 test "each row is saved under its own id" {
   rule = "each row is saved under its own id"
   expect broken_by("lee", db => db.people.put("cy", person("ann", :child))) == rule
