@@ -34,6 +34,7 @@
 15. A quote has the real writer's name and real words. Nobody can make one up or alter it.
 16. Quoting never earns a post, and changes no offer, card or figure in the ranking.
 17. No welcome code that was made before a teacher left works afterward.
+18. While the class has another teacher, no teacher closes a report of their own words.
 
 ## Who may do what
 | | Visitor | Child | Teacher |
@@ -50,6 +51,7 @@
 | Answer one | | by rule 14 | by rule 14 |
 | Ask the teacher to look at a reply | | if they can read it | no need |
 | Hide posts and replies, and read hidden ones | | | yes |
+| Close a report | | | by rule 18 |
 | See the ranking and the diagram | | | yes |
 | Add people, rename them, give out codes, and mark them as having left | | | yes |
 
@@ -100,6 +102,11 @@
 - What an author has added also leaves a child's mailbag while the post is hidden, or the child's own
   reply to it. It comes back with that as a new letter, unless they had read it.
 - Telling the teacher about a reply doesn't hide it, or a child could take away another's turn.
+- A child who reports a classmate's reply is told that its writer won't know who asked. About
+  anything that a teacher wrote, they're told that all the teachers can see it, even the writer.
+- A teacher closes a report with "It's fine", or by hiding the reply. Its writer can't, while there's
+  another teacher who hasn't left, even one with no password yet. They may hide it, and the report
+  stays for the others.
 
 ### G'days
 - A g'day is a letter that needs no post, and it and its answers are a conversation. They never come

@@ -49,6 +49,7 @@ Marking a teacher as having left stops every unused code, so give a new one to e
 - Only a post's author quotes, and only a reply to that post from someone else. A child never quotes a hidden one, a g'day or an answer has no quote, and a saved quote is never swapped or taken off.
 - Someone who has had a letter is never removed from the class list.
 - Only a teacher hides something, shows it again, closes a report, or changes the class list. That only a teacher gives out welcome codes is only tested.
+- While the class list has another teacher who hasn't left, no teacher closes a report of their own words, whether by "It's fine" or by hiding them. That the others can close it, and what the child is told before asking, are only tested.
 - A draft is marked as being on the board only by its writer, as they post, and a mark is never removed.
 - Nobody writes in someone else's name or under another date, and no post or reply is edited or deleted.
 - Every post and reply has its words, and a teacher's note belongs to the writer of something that's hidden (src/invariants.stet). A release checks these two on the saved rows, and won't start if they're false.

@@ -201,3 +201,11 @@ pub fn report(user: User, stored: Private<Report>) -> Report? {
   if not is_writer_or_teacher(user, stored.owner) { return none }
   stored.read(private_rows.read_as(stored.owner))
 }
+
+// A teacher leaves a report of their own words to another teacher, if the class has one.
+pub fn may_close_reports(db: State, teacher_id: Str, reply_id: Str) -> Bool {
+  db.replies.get(reply_id)?.from_id != teacher_id
+    or not db.people.all()
+      .values()
+      .any(other => other.id != teacher_id and other.role is :teacher and not other.has_left)
+}

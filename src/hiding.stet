@@ -4,15 +4,18 @@ import calls
 import server/backend { Staff, Tx, User }
 import server/private_rows { Private }
 import ../share/text_limits { has_words }
+import ./access
 import ./reports
 import ./rows { Note, Post, Reply }
 import ./state { State }
 
 pub type Writing = post(Text) | reply(Text)
 
-export mutation hide(staff: Staff, edit db: State, writing: Writing, note: Note) {
+export mutation hide(staff: Staff, edit db: State, edit tx: Tx, writing: Writing, note: Note) {
   writer_id = set_hidden(edit db, writing, true)
-  reports.close(edit db, User.of_staff(staff), id_of(writing))
+  if access.may_close_reports(db, tx.user_id, id_of(writing)) {
+    reports.close(edit db, User.of_staff(staff), id_of(writing))
+  }
 
   // If two teachers hide it at once, one who says nothing doesn't erase the other's note.
   if has_words(note) { db.notes.put(id_of(writing), Private(writer_id, note)) }

@@ -37,9 +37,17 @@ export mutation send(user: User, edit db: State, edit tx: Tx, reply_id: Text) {
   db.reports.insert(id, Private(user.id, Report { id, reply_id, child_id: user.id }))
 }
 
-// For a teacher who has looked at the reply.
+// For a teacher who has looked at the reply, and may close its reports.
 pub fn close(edit db: State, teacher: User, reply_id: Str) {
-  for report in visible_to(db, teacher) {
-    if report.reply_id == reply_id { db.reports.remove(report.id) }
+  for id in db.reports.all().keys() {
+    invariant every other: Text {
+      identical(db.reports.row(other), (old db).reports.row(other))
+        or (db.reports.row(other) is none
+          and (old db).reports.row(other) is some(closed)
+          and access.report(teacher, closed)?.reply_id == reply_id)
+    }
+
+    stored = db.reports.get(id) else continue
+    if access.report(teacher, stored)?.reply_id == reply_id { db.reports.remove(id) }
   }
 }

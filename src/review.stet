@@ -1,11 +1,13 @@
 // Where a teacher reads every reply, starting with those that a child has reported.
-import server/backend { Staff, User }
+import calls
+import server/backend { Staff, Tx, User }
+import ./access
 import ./account { face_of }
 import ./mailbag { Letter, show_letter }
 import ./reports
 import ./state { State }
 
-pub data Reported { letter: Letter, reported_by: List<Text> }
+pub data Reported { letter: Letter, reported_by: List<Text>, can_close: Bool }
 
 // `next` is what to pass as `before` for the following page, if there is one.
 pub data LetterPage { letters: List<Letter>, next: Text? }
@@ -23,6 +25,7 @@ export query reported(staff: Staff, db: State) -> List<Reported> {
   names.keys().filter_map(reply_id => Reported {
     letter: try show_letter(db, teacher, try db.replies.get(reply_id)),
     reported_by: try names.get(reply_id),
+    can_close: access.may_close_reports(db, teacher.id, reply_id),
   })
 }
 
@@ -37,6 +40,10 @@ export query page(staff: Staff, db: State, only_hidden: Bool, before: Text?) -> 
 }
 
 // Leaves a reported reply where it is.
-export mutation dismiss(staff: Staff, edit db: State, reply_id: Text) {
+export mutation dismiss(staff: Staff, edit db: State, edit tx: Tx, reply_id: Text) {
+  if not access.may_close_reports(db, tx.user_id, reply_id) {
+    fail calls.forbidden("You wrote this, so another teacher has to close the report.")
+  }
+
   reports.close(edit db, User.of_staff(staff), reply_id)
 }

@@ -73,9 +73,9 @@ pub fn writers_leave_reports_open(
   after.reports.all_old_rows(before.reports, stored => {
     report = open(stored) else return false
     before.replies.get(report.reply_id)?.from_id != tx.user_id
-      or before.people.all().values().all(
-        person => person.id == tx.user_id or person.role is :child or person.has_left
-      )
+      or before.people.all()
+        .values()
+        .all(person => person.id == tx.user_id or person.role is :child or person.has_left)
   })
 }
 

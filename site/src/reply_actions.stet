@@ -20,10 +20,15 @@ view ReportButton(reply: ShownReply) {
   action report() {
     skip if running
 
-    detail = "Your teacher will read it. {reply.writer.name} won't be told that you asked."
+    who_knows = if reply.writer.is_teacher {
+      "All the teachers can see that you asked, even {reply.writer.name}."
+    } else {
+      "{reply.writer.name} won't be told that you asked."
+    }
+
     if await dialog.confirm(
       "Does this reply feel unkind?",
-      detail,
+      "Your teacher will read it. {who_knows}",
       accept: "Yes, tell my teacher",
     ) {
       await Server.reports.send(reply.id)

@@ -55,15 +55,20 @@ view ReportedReplies(reported: [Reported]) {
     for item in reported key item.letter.reply.id {
       reply = item.letter.reply
       <h2><Icon name={icons.flag}/>"{item.reported_by.join(" and ")} asked you to look at this"</h2>
+      if not item.can_close {
+        <p class="muted">"You wrote this, so another teacher has to close the report."</p>
+      }
       <LetterCard letter={item.letter}>
-        <button
-          class="ghost small"
-          aria-label="{reply.writer.name}'s reply is fine"
-          on.click={await Server.review.dismiss(reply.id)}
-        >
-          <Icon name={icons.check}/>
-          "It's fine"
-        </button>
+        if item.can_close {
+          <button
+            class="ghost small"
+            aria-label="{reply.writer.name}'s reply is fine"
+            on.click={await Server.review.dismiss(reply.id)}
+          >
+            <Icon name={icons.check}/>
+            "It's fine"
+          </button>
+        }
         <HideLetter letter={item.letter}/>
       </LetterCard>
     }
