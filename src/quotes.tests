@@ -357,6 +357,33 @@ test "the quote and the words stay in the form through an outage, a reload and B
   })
 }
 
+fn open_own_post(tab: BrowserTab) { tab.click(css(".board article:last-child a")) }
+
+type Choosing = types_first | quotes_first | takes_it_off
+
+test "words and their quote come back together when the post is opened again" with test_tabs {
+  (choosing, closes_tab) = (each(Choosing.all), each(false, true))
+  play(() => {
+    ana = foal_class().ana
+    var tab = ana.open_tab("/")
+    open_own_post(tab)
+    if choosing is :quotes_first { press_quote(tab, 2) }
+    tab.type(field, "Not yet!")
+    if choosing is not :quotes_first { press_quote(tab, 2) }
+    if choosing is :takes_it_off { tab.click("Take the quote off") }
+    if closes_tab {
+      tab.close()
+      tab = ana.open_tab("/")
+    } else {
+      tab.click("Back to the board")
+    }
+
+    open_own_post(tab)
+    quotes: List<Text> = if choosing is :takes_it_off { [] } else { [second_line] }
+    expect in_form(tab) == (quotes, "Not yet!")
+  })
+}
+
 test "a quote that's put in the address by hand is refused, and the words stay" with test_tabs {
   play(() => {
     Foal { ana, post_id, .. } = foal_class()
