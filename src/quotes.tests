@@ -384,6 +384,26 @@ test "words and their quote come back together when the post is opened again" wi
   })
 }
 
+test "a quote leaves the form with its words, even if the author doesn't wait for the answer"
+    with test_tabs {
+  fault = each<test_server.NetworkMode>(:late_reply(6s), :late_request(6s))
+  reloads = each(false, true)
+  play(() => {
+    Foal { ana, post_id, .. } = foal_class()
+    tab = ana.open_tab("/posts/{post_id}")
+    press_quote(tab, 2)
+    tab.set_network(fault)
+    send_words(tab, "Not yet!")
+    if reloads { tab.reload() } else { tab.click("Back to the board") }
+    wait(1m)
+    if not reloads { tab.back() }
+    expect in_form(tab) == ([], "")
+
+    send_words(tab, "She sleeps a lot.")
+    expect lines_in(tab)[2..] == [second_line, "Not yet!", "She sleeps a lot."]
+  })
+}
+
 test "a quote that's put in the address by hand is refused, and the words stay" with test_tabs {
   play(() => {
     Foal { ana, post_id, .. } = foal_class()
