@@ -1,4 +1,5 @@
 // An author quotes the reply that they're responding to.
+import random
 import test_server { every_time }
 import test_tabs { BrowserTab, becomes_true, css }
 import server/scenarios { TestClient, kill, start, wait }
@@ -466,5 +467,80 @@ test "the longest quote fits a phone, and is in view once it's chosen" with test
     chosen = tab.bounding_box(css("form .quote"))
     expect 100.0 < chosen.y + chosen.height < 700.0
     expect not tab.overflows_horizontally(css("html"))
+  })
+}
+
+// ## The form, whatever the author does
+
+// What should be in Ana's form, and the lines that she should have added under her post.
+data Typed { words: Text = "", quote: Text? = none, sent: List<Text> = [] }
+
+type Move = stays | links_back | goes_back | reloads | opens_new_tab
+
+// A slow answer has come by the time that she's back.
+fn make_move(edit tab: BrowserTab, ana: TestClient, move: Move) {
+  match move {
+    :stays => {}
+    :links_back | :goes_back => tab.click("Back to the board")
+    :reloads => tab.reload()
+    :opens_new_tab => {
+      tab.close()
+      tab = ana.open_tab("/")
+    }
+  }
+
+  wait(10s)
+  if move is :goes_back { tab.back() }
+  if move is :links_back | :opens_new_tab { open_own_post(tab) }
+}
+
+fn choose(tab: BrowserTab, edit typed: Typed, place: Int) {
+  press_quote(tab, place)
+  typed.quote = if place == 1 { first_line } else { second_line }
+  expect tab.texts(css("form .quote")) == [typed.quote else ""]
+}
+
+fn send_typed(tab: BrowserTab, edit typed: Typed) {
+  tab.click("Send")
+  if typed.quote is some(line) { typed.sent.push(line) }
+  typed.sent.push(typed.words)
+  (typed.words, typed.quote) = ("", none)
+}
+
+test "words and their quote stay in the form together, and leave it together" with test_tabs {
+  set_time_limit(5m)
+  seed = each(1..=12)
+  play(() => {
+    Foal { ana, dee, post_id, .. } = foal_class()
+    var tab = ana.open_tab("/"), typed = Typed {}, rng = random.new(u64(seed))
+    open_own_post(tab)
+    for step in 0..20 {
+      (move, place) = (Move.all[rng.below(Move.all.size)], 1 + rng.below(2))
+      match rng.below(10) {
+        0 | 1 => choose(tab, edit typed, place)
+        2 => if typed.quote.take() is not none { tab.click("Take the quote off") }
+        3 => {
+          _ = reply(dee, post_id, "From Dee")
+          wait(2s)
+        }
+        4..=6 => make_move(edit tab, ana, move)
+        7..=9 if not typed.words.is_empty() => {
+          is_slow = rng.below(3) > 0
+          if is_slow { tab.set_network(:late_reply(6s)) }
+          send_typed(tab, edit typed)
+          if rng.below(2) == 0 { choose(tab, edit typed, place) }
+          make_move(edit tab, ana, move)
+        }
+        else => {}
+      }
+
+      expect in_form(tab) == (typed.quote.map(it => [copy it].list()) else [], copy typed.words)
+      if rng.below(2) == 0 {
+        typed.words = "Words {step}"
+        tab.type(field, typed.words)
+      }
+    }
+
+    expect lines_in(tab)[2..].filter(it => it != "From Dee") == typed.sent
   })
 }
