@@ -35,6 +35,7 @@
 16. Quoting never earns a post, and changes no offer, card or figure in the ranking.
 17. No welcome code that was made before a teacher left works afterward.
 18. While the class has another teacher, no teacher closes a report of their own words.
+19. Words and their quote stay in the form together, and leave it together.
 
 ## Who may do what
 | | Visitor | Child | Teacher |
@@ -137,7 +138,11 @@
 ### Quotes
 - Under their own post, an author has a Quote button on each reply from someone else, unless the post
   is hidden. It puts that reply in the form, in place of any other, and keeps what they've typed.
-  They can take it off again, and sending clears it. It stays through a reload, as their words do.
+  They can take it off again.
+- Wherever unsent words come back, as after a link, Back, a reload or a closed tab, their quote comes
+  with them. A quote with no words comes back after Back or a reload.
+- A quote leaves the form whenever the words that were sent with it do. One that's chosen while they
+  are on their way stays, for the next words.
 - A quote is a line above the author's words, under the post, in the mailbag and in the teachers'
   list: `Dee wrote: “Can you ride her?”`. It has the writer's name as it is now, even if they've
   left, and the whole reply, or its first 200 letters and "…" if it's longer.

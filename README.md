@@ -82,6 +82,7 @@ Marking a teacher as having left stops every unused code, so give a new one to e
 - That no request panics, by a random search.
 - That just the letters which someone hasn't seen are new, whatever is hidden and shown again. src/deliveries.tests compares that with a plain record, over random weeks.
 - That the form has just the news that isn't on the board, after lost and late calls, reloads and a second tab (src/unsent.tests).
+- That words and their quote stay in the reply form together, and leave it together. src/quotes.tests compares that with a plain record, over random typing, slow sends, links, reloads and closed tabs.
 - Which text counts as blank. src/blanks.tests tries every character.
 - Signing in, welcome codes, the rest of the mailbag, races, lost replies, crashes, and everything that the page does, such as telling the server which post or card a child opened. The gate tries only about ten orders of each race, so after a change run `stet test --for 1m` on src/races.tests, src/turns.tests and src/unsent.tests, which tries hundreds or more.
 - A year's use by 30 children, in test/full_year.py. Working out a turn or a card reads the whole history, which then takes a few milliseconds.

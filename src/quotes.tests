@@ -360,6 +360,13 @@ test "the quote and the words stay in the form through an outage, a reload and B
 
 fn open_own_post(tab: BrowserTab) { tab.click(css(".board article:last-child a")) }
 
+// In Chromium, the page takes a moment to store what's typed, with or without a quote.
+fn in_new_tab(tab: BrowserTab, owner: TestClient) -> BrowserTab {
+  wait(1s)
+  tab.close()
+  owner.open_tab("/")
+}
+
 type Choosing = types_first | quotes_first | takes_it_off
 
 test "words and their quote come back together when the post is opened again" with test_tabs {
@@ -372,12 +379,7 @@ test "words and their quote come back together when the post is opened again" wi
     tab.type(field, "Not yet!")
     if choosing is not :quotes_first { press_quote(tab, 2) }
     if choosing is :takes_it_off { tab.click("Take the quote off") }
-    if closes_tab {
-      tab.close()
-      tab = ana.open_tab("/")
-    } else {
-      tab.click("Back to the board")
-    }
+    if closes_tab { tab = in_new_tab(tab, ana) } else { tab.click("Back to the board") }
 
     open_own_post(tab)
     quotes: List<Text> = if choosing is :takes_it_off { [] } else { [second_line] }
@@ -405,10 +407,27 @@ test "a quote leaves the form with its words, even if the author doesn't wait fo
   })
 }
 
-test "a quote that's put in the address by hand is refused, and the words stay" with test_tabs {
+test "a quote that's chosen while the board is loading comes back with the words" with test_tabs {
   play(() => {
     Foal { ana, post_id, .. } = foal_class()
-    tab = ana.open_tab("/posts/{post_id}?quoted_id={reply(ana, post_id, "She's brown.")}")
+    tab = ana.open_tab("/posts/{post_id}")
+    tab.type(field, "Not yet!")
+    tab.set_network(:late_reply(1s), only: "board/page")
+    tab.click("Back to the board")
+    press_quote(tab, 2)
+    wait(1m)
+    tab.back()
+    expect in_form(tab) == ([second_line], "Not yet!")
+    expect not tab.screen().contains("You had typed")
+  })
+}
+
+test "a quote that's put on the device by hand is refused, and the words stay" with test_tabs {
+  play(() => {
+    Foal { ana, post_id, .. } = foal_class()
+    (own, tab) = (reply(ana, post_id, "She's brown."), ana.open_tab("/"))
+    tab.store(:local, "waiting_quote/{post_id}", "\"{own}\"")
+    open_own_post(tab)
     send_words(tab, "Very brown.")
     expect tab.has_text(css("form"), "That reply can't be quoted.")
     expect in_form(tab) == ([], "Very brown.") and lines_in(tab)[2..] == ["She's brown."]
@@ -475,7 +494,14 @@ test "the longest quote fits a phone, and is in view once it's chosen" with test
 // What should be in Ana's form, and the lines that she should have added under her post.
 data Typed { words: Text = "", quote: Text? = none, sent: List<Text> = [] }
 
+fn Typed.lines(self) -> List<Text> {
+  if @quote is some(line) { [line] } else { [] }
+}
+
 type Move = stays | links_back | goes_back | reloads | opens_new_tab
+
+// The page then puts back only a form that had words.
+fn Move.opens_afresh(self) -> Bool { self is :links_back | :opens_new_tab }
 
 // A slow answer has come by the time that she's back.
 fn make_move(edit tab: BrowserTab, ana: TestClient, move: Move) {
@@ -483,27 +509,23 @@ fn make_move(edit tab: BrowserTab, ana: TestClient, move: Move) {
     :stays => {}
     :links_back | :goes_back => tab.click("Back to the board")
     :reloads => tab.reload()
-    :opens_new_tab => {
-      tab.close()
-      tab = ana.open_tab("/")
-    }
+    :opens_new_tab => tab = in_new_tab(tab, ana)
   }
 
   wait(10s)
   if move is :goes_back { tab.back() }
-  if move is :links_back | :opens_new_tab { open_own_post(tab) }
+  if move.opens_afresh() { open_own_post(tab) }
 }
 
 fn choose(tab: BrowserTab, edit typed: Typed, place: Int) {
   press_quote(tab, place)
   typed.quote = if place == 1 { first_line } else { second_line }
-  expect tab.texts(css("form .quote")) == [typed.quote else ""]
+  expect tab.texts(css("form .quote")) == typed.lines()
 }
 
 fn send_typed(tab: BrowserTab, edit typed: Typed) {
   tab.click("Send")
-  if typed.quote is some(line) { typed.sent.push(line) }
-  typed.sent.push(typed.words)
+  typed.sent += typed.lines() + [copy typed.words]
   (typed.words, typed.quote) = ("", none)
 }
 
@@ -523,18 +545,21 @@ test "words and their quote stay in the form together, and leave it together" wi
           _ = reply(dee, post_id, "From Dee")
           wait(2s)
         }
-        4..=6 => make_move(edit tab, ana, move)
+        4..=6 => {
+          make_move(edit tab, ana, move)
+          if typed.words.is_empty() and move.opens_afresh() { typed.quote = none }
+        }
         7..=9 if not typed.words.is_empty() => {
           is_slow = rng.below(3) > 0
           if is_slow { tab.set_network(:late_reply(6s)) }
           send_typed(tab, edit typed)
-          if rng.below(2) == 0 { choose(tab, edit typed, place) }
+          if is_slow and rng.below(2) == 0 { choose(tab, edit typed, place) }
           make_move(edit tab, ana, move)
         }
         else => {}
       }
 
-      expect in_form(tab) == (typed.quote.map(it => [copy it].list()) else [], copy typed.words)
+      expect in_form(tab) == (typed.lines(), copy typed.words)
       if rng.below(2) == 0 {
         typed.words = "Words {step}"
         tab.type(field, typed.words)

@@ -9,14 +9,14 @@ import ./layout { Shell }
 import ./letter_fields { LetterFields, private_readers }
 import ./picking { keep_picked }
 import ./postcard { Postcard }
+import ./quote_choice { choose_quote, waiting_quote }
 import ./quote_line { QuoteLine }
 import ./reply_actions { ReplyActions }
 import ./reply_card { ReplyCard }
 
 const sentence_starters: [Str] = ["I liked how ", "What happened when ", "At our place "]
 
-// The quote is in the address, so that it and the words in the form both last through a reload.
-view PostScreen(id: Text, edit quoted_id: Text? = none) at "/posts/{id}" in Shell {
+view PostScreen(id: Text) at "/posts/{id}" in Shell {
   live thread = await Server.replies.thread(id)
   live me = await Server.account.me()
   live turn = await Server.turns.mine()
@@ -44,10 +44,7 @@ view PostScreen(id: Text, edit quoted_id: Text? = none) at "/posts/{id}" in Shel
           <button
             class="ghost small"
             aria-label="Quote {reply.writer.name}'s reply"
-            on.click={
-              @quoted_id = reply.id
-              Window.focus("reply-text")
-            }
+            on.click={await choose_quote(id, reply.id)}
           >
             <Icon name={icons.quote}/>
             "Quote"
@@ -58,7 +55,7 @@ view PostScreen(id: Text, edit quoted_id: Text? = none) at "/posts/{id}" in Shel
     }
     if not @post.is_hidden {
       <TurnHint turn={@turn} is_offered={@is_offered} is_mine={@thread.is_mine}/>
-      <ReplyForm thread={@thread} quoted_id={edit @quoted_id} key={id}/>
+      <ReplyForm thread={@thread} key={id}/>
     }
   </div>
 }
@@ -96,33 +93,28 @@ view TurnHint(turn: MyTurn, is_offered: Bool, is_mine: Bool) {
   </div>
 }
 
-view ReplyForm(thread: Thread, edit quoted_id: Text?) {
+view ReplyForm(thread: Thread) {
+  var text = ""
+  var quoted_id = ""
+  live waiting = waiting_quote(thread.post.id)
+  live chosen_id = @waiting.reply_id else @quoted_id
   live author = thread.post.author
   live quoted =
-    thread.replies.first_where(reply => reply.id == @quoted_id and can_quote(thread, reply))
-  var text = ""
+    thread.replies.first_where(reply => reply.id == @chosen_id and can_quote(thread, reply))
 
   <form
+    id="reply"
     class="card"
     key={thread.post.id}
     on.submit={
-      sent_id = copy @quoted_id
       // allow(unchecked-edit): the form starts empty, and only adds a letter
-      await Server.replies.send(thread.post.id, form, quoted_id: sent_id)
-      @text = ""
-
-      // On a slow link, they may have chosen the next quote already.
-      if @quoted_id == sent_id { @quoted_id = none }
+      await Server.replies.send(thread.post.id, form)
+      (@text, @quoted_id) = ("", "")
     }
   >
-    if @quoted_id is not none {
-      <ChosenQuote
-        reply={@quoted}
-        on.remove={
-          @quoted_id = none
-          Window.focus("reply-text")
-        }
-      />
+    <input type="hidden" name="quoted_id" value={edit @quoted_id}/>
+    if not @chosen_id.is_empty() {
+      <ChosenQuote reply={@quoted} on.remove={await choose_quote(thread.post.id, "")}/>
     }
     <LetterFields
       id="reply-text"
