@@ -1,8 +1,10 @@
 // A child has several screens open, in tabs or on devices. What they opened last stays on offer.
+import random
 import test_tabs { BrowserTab, css }
 import server/scenarios { TestClient, wait }
 import ./account { id_of }
-import ./gdays { greet, to_write }
+import ./cards { on_card }
+import ./gdays { greet }
 import ./main { play }
 import ./people { enrolled }
 import ./replies { reply }
@@ -78,5 +80,57 @@ test "a post that comes to be offered while a child writes under it stays on off
     _ = reply(eve.client, ben.post_id)
     tab.click("Send")
     expect ana.client.send(Server.turns.mine()) is :earned
+  })
+}
+
+// `id` is its post's, or its classmate's if it's for a g'day. It has no tab once it's closed.
+data Screen { id: Text, tab: BrowserTab? }
+
+fn on_offer(child: TestClient) -> List<Text> {
+  :write_back(offers) = child.send(Server.turns.mine()) else panic("they owe a reply")
+  offers.posts.map(it => copy it.id) + [child.send(Server.turns.card())?.classmate.id else ""]
+}
+
+test "once a screen is on offer, only one that was opened after it can take its place" {
+  set_time_limit(5m)
+  seed = each(1..=10)
+  play(() => {
+    Six { ana, ben, cal, dee, eve, fay } = class_of_six()
+    (classmates, fay_id) = ([ben, cal, dee, eve, poster("Gus")], id_of(fay))
+    var screens = List<Screen>(), held: Int? = none, rng = random.new(u64(seed))
+    for _ in 0..30 {
+      (writer, chosen) = (classmates[rng.below(5)], classmates[rng.below(5)])
+      held_id = held.map(at => copy screens[at].id)
+      match rng.below(10) {
+        0 | 1 => screens.push(Screen {
+          id: chosen.post_id,
+          tab: open_post(ana, chosen, "device{rng.below(3)}"),
+        })
+        2 => screens.push(Screen {
+          id: fay_id,
+          tab: ana.client.open_tab("/gday/{fay_id}", browser: "device0"),
+        })
+        3 => if not screens.is_empty()
+            and screens[rng.below(screens.size)].tab.take() is some(tab) {
+          tab.close()
+        }
+        4 | 5 => _ = reply(writer.client, chosen.post_id)
+        else => if held_id == fay_id {
+          if on_card(writer.client) == "Fay" { _ = greet(writer.client, fay) }
+        } else {
+          _ = reply(writer.client, held_id else chosen.post_id)
+        }
+      }
+
+      wait(5s)
+      offered = on_offer(ana.client)
+      newest = List
+        .filled_by(screens.size, at => at)
+        .last_where(
+          at => offered.has(screens[at].id) and (screens[at].tab is not none or at == held)
+        )
+      expect (newest else -1) >= (held else -1)
+      held = newest
+    }
   })
 }
