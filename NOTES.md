@@ -89,6 +89,9 @@
 - The card or offered post that a child opened last stays on offer until they send a g'day or reply
   to an offered post, even if the ranking changes while they write. An opened card stays if that
   classmate posts. It goes if they leave, and comes back if they're brought back.
+- That goes by when each screen was opened, in any tab or on any device, and a reload opens it anew.
+  A screen that comes to be offered while it's open is kept on offer too, unless one that was opened
+  later is being kept.
 - A post that hasn't been sent is kept on the device, picture and all, even through a sign-out. Only
   its writer is shown it.
 - News that reached the board leaves the form once the link is back, even if its answer was lost. A

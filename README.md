@@ -44,6 +44,7 @@ Marking a teacher as having left stops every unused code, so give a new one to e
 **Every change to the saved data** keeps these rules, which are also checked on every save (src/rules.stet):
 - No post is saved while its author has to write back, and no reply is added to a hidden post.
 - A reply is recorded as earning exactly when it's to an offered post, or is a g'day from a child who has to write back. An answer never is. Only a g'day or a reply to an offered post clears what a child opened.
+- A post or card that's being kept on offer never gives way to one with an earlier time of opening. Working out that time is only tested.
 - A child's g'day goes only to the classmate on their card, and never within 14 days of their last to that classmate, hidden or not.
 - A g'day or an answer gets at most one answer, hidden or not, which goes back to its writer in the same conversation.
 - Only a post's author quotes, and only a reply to that post from someone else. A child never quotes a hidden one, a g'day or an answer has no quote, and a saved quote is never swapped or taken off.
@@ -81,6 +82,7 @@ Marking a teacher as having left stops every unused code, so give a new one to e
 - That no count, order or refusal gives away hidden words, that something hidden exists, who reported a reply, that a private reply was quoted, or who got a reply, a g'day or an answer that a child can't read. Those tests play a scene in two worlds, and compare all that an outsider is sent.
 - That no request panics, by a random search.
 - That just the letters which someone hasn't seen are new, whatever is hidden and shown again. src/deliveries.tests compares that with a plain record, over random weeks.
+- That a screen which is left open never takes the offer from a later one, over random screens and replies (src/screens.tests). The page says when it was opened, and a wrong clock is allowed for. If a device's clock is wrong and its link is slow too, that time can be out by as long as the call took.
 - That the form has just the news that isn't on the board, after lost and late calls, reloads and a second tab (src/unsent.tests).
 - That words and their quote stay in the reply form together, and leave it together. src/quotes.tests compares that with a plain record, over random typing, slow sends, links, reloads and closed tabs.
 - Which text counts as blank. src/blanks.tests tries every character.

@@ -50,7 +50,7 @@ fn set_up_for_search(name: Str) -> Customer {
   customer = set_up_child(name)
   teacher.send(Server.mailbag.mark_read(reply(customer.people[0], post(teacher))))
   if customer.people[0].send(Server.turns.mine()) is :write_back(offers) {
-    customer.people[0].send(Server.turns.pick(offers.posts[0].id))
+    _ = customer.people[0].send(Server.turns.pick(offers.posts[0].id))
   }
 
   customer
@@ -90,13 +90,13 @@ fn set_up_child(name: Str) -> Customer {
   _ = teacher.send(Server.people.add("Typo", "", "typo-{name}", :child))
   typo = teacher.send(Server.people.list()).last() else panic("they were just added")
   teacher.send(Server.people.remove(typo.id))
-  child.send(Server.turns.pick(post_id))
+  _ = child.send(Server.turns.pick(post_id))
   for number in 1..=2 {
     _ = teacher.send(Server.people.add("Newcomer", "", "new{number}-{name}", :child))
   }
 
   card = child.send(Server.turns.card()) else panic("the newcomers have no news up")
-  child.send(Server.turns.pick_card(card.classmate.id))
+  _ = child.send(Server.turns.pick_card(card.classmate.id))
   _ = child.send(Server.gdays.send(card.classmate.id, "G'day from {name}"))
   Customer {
     people: [copy child],

@@ -65,17 +65,17 @@ test "only the card or post that was opened last stays on offer" {
   play(() => {
     QuietClass { banjo, ana, ben, dee, .. } = quiet_class()
     _ = poster("Eve")
-    ana.client.send(Server.turns.pick(dee.post_id))
+    _ = ana.client.send(Server.turns.pick(dee.post_id))
     _ = reply(ben.client, dee.post_id)
-    ana.client.send(Server.turns.pick_card(id_of(ben.client)))
+    _ = ana.client.send(Server.turns.pick_card(id_of(ben.client)))
     expect offered_names(ana).has("Dee") and on_card(ana.client) == "Banjo"
 
-    ana.client.send(Server.turns.pick_card(id_of(banjo)))
+    _ = ana.client.send(Server.turns.pick_card(id_of(banjo)))
     _ = post(banjo)
     expect not offered_names(ana).has("Dee") and on_card(ana.client) == "Banjo"
 
     :write_back(offers) = ana.client.send(Server.turns.mine()) else panic("Ana owes a reply")
-    ana.client.send(Server.turns.pick(offers.posts[0].id))
+    _ = ana.client.send(Server.turns.pick(offers.posts[0].id))
     expect on_card(ana.client) is none
   })
 }
@@ -83,7 +83,7 @@ test "only the card or post that was opened last stays on offer" {
 test "a reply to an offered post lets an opened card go, and any other reply doesn't" {
   play(() => {
     QuietClass { banjo, ana, .. } = quiet_class()
-    ana.client.send(Server.turns.pick_card(id_of(banjo)))
+    _ = ana.client.send(Server.turns.pick_card(id_of(banjo)))
     his = post(banjo)
     _ = reply(ana.client, ana.post_id)
     expect on_card(ana.client) == "Banjo"

@@ -213,7 +213,7 @@ test "a g'day lets go of the card or post that was opened" {
   play(() => {
     QuietClass { banjo, ana, ben, dee, .. } = quiet_class()
     _ = poster("Eve")
-    ana.client.send(Server.turns.pick(dee.post_id))
+    _ = ana.client.send(Server.turns.pick(dee.post_id))
     _ = reply(ben.client, dee.post_id)
     _ = (greet(ana.client, banjo), post(ana.client))
     expect offered_names(ana) == ["Eve", "Cal", "Ben"]

@@ -51,11 +51,17 @@ claim never uses state.State.turn_of except [
   gdays.send_as_teacher,
   replies.send,
   turns.pick,
+  turns.pick_card,
   state.State.rules,
 ]
 
 // A card hints at who has heard least, so the same goes for that.
-claim never uses state.State.card_of except [gdays.send, turns.pick_card, state.State.rules]
+claim never uses state.State.card_of except [
+  gdays.send,
+  turns.pick,
+  turns.pick_card,
+  state.State.rules,
+]
 
 fn main() {
   system.private_file_modes()  // so that this machine's other users can't read what it saves

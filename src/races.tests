@@ -137,7 +137,7 @@ test "children who all opened the same card each earn a post by sending at once"
   play(() => {
     QuietClass { banjo, ana, ben, cal, .. } = quiet_class()
     (children, banjo_id) = ([ana.client, ben.client, cal.client], id_of(banjo))
-    for child in children { child.send(Server.turns.pick_card(banjo_id)) }
+    for child in children { _ = child.send(Server.turns.pick_card(banjo_id)) }
     simulate(only: [], () => {
       _ = tasks.map_index(3, i => children[i].post_call(Server.gdays.send(banjo_id, "Hi")))
       expect children.all(child => to_write(child) == 0) and in_and_out("Banjo") == (3, 0)

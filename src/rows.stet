@@ -61,5 +61,14 @@ pub data Reply {
 
 pub Reply is store.Row { thread_id as "post_id" }
 
+// What's being kept on offer for a child. `id` is a post's, or the classmate's on a card.
+pub data Pick { id: Text, opened_at: Moment }
+
+// Earlier releases saved just the id. Such a pick gives way to any other, as it did then.
+pub Pick is store.Row {
+  version = 2
+  fn upgrade(take id: Text) -> Pick { Pick { id, opened_at: Moment.epoch() } }
+}
+
 // A child has asked the teacher to look at this reply. It's removed once a teacher has.
 pub data Report { id: Text, reply_id: Text, child_id: Text }

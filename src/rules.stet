@@ -199,7 +199,7 @@ pub fn only_offers_earn(before: State, after: State, tx: Tx) -> Bool {
 pub fn picks_are_offered(before: State, after: State, tx: Tx) -> Bool {
   after.picks.all_changes(before.picks, (child_id, _, picked) => {
     child_id == tx.user_id
-      and (picked is not some(id)
+      and (picked?.id is not some(id)
         or before.turn_of(child_id, tx.now).is_offering(id)
         or before.card_of(child_id, tx.now) == id)
   })
@@ -214,6 +214,18 @@ pub fn picks_last_until_a_reply(before: State, after: State) -> Bool {
     it => not it,
   )
   keeps_picks or not answers_no_offer
+}
+
+// A pick that was dated ahead would give way to nothing.
+pub fn picks_give_way_to_later_ones(before: State, after: State, tx: Tx) -> Bool {
+  after.picks.all_changes(before.picks, (child_id, old_pick, new_pick) => {
+    picked = new_pick else return true
+    if picked.opened_at > tx.now { return false }
+    held = old_pick else return true
+    picked.opened_at >= held.opened_at
+      or not (before.turn_of(child_id, tx.now).is_offering(held.id)
+        or before.card_of(child_id, tx.now) == held.id)
+  })
 }
 
 pub fn marks_own_mail(before: State, after: State, tx: Tx) -> Bool {

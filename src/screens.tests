@@ -1,10 +1,12 @@
 // A child has several screens open, in tabs or on devices. What they opened last stays on offer.
 import random
+import test_server { every_time }
 import test_tabs { BrowserTab, css }
-import server/scenarios { TestClient, wait }
-import ./account { id_of }
+import server/scenarios { TestClient, move_clock, wait }
+import ./account { as_teacher, id_of }
 import ./cards { on_card }
 import ./gdays { greet }
+import ./hiding
 import ./main { play }
 import ./people { enrolled }
 import ./replies { reply }
@@ -80,6 +82,57 @@ test "a post that comes to be offered while a child writes under it stays on off
     _ = reply(eve.client, ben.post_id)
     tab.click("Send")
     expect ana.client.send(Server.turns.mine()) is :earned
+  })
+}
+
+test "a screen whose link is down doesn't take the offer once it's back" {
+  outage = each(10s, 2m)
+  play(() => {
+    Six { ana, eve, fay, .. } = class_of_six()
+    laptop = ana.client.open_tab("/", browser: "laptop")
+    laptop.set_network(:lost_request(every_time))
+    laptop.click("Write back to Dee")
+    _ = open_post(ana, eve, "tablet")
+    wait(outage)
+    laptop.set_network(:ok)
+    wait(1m)
+    reply_and_wait(fay, eve)
+    expect offered_names(ana).has("Eve")
+  })
+}
+
+// Moving the server's clock makes the page's wrong. A plain call is a device whose clock is right.
+test "what was opened last stays on offer, even if one device's clock is wrong" {
+  set_time_limit(2m)
+  (error, is_opened_last) = (each(-1h, 1h), each(false, true))
+  play(() => {
+    Six { ana, ben, dee, eve, fay, .. } = class_of_six()
+    move_clock(error)
+    if is_opened_last {
+      _ = ana.client.send(Server.turns.pick(dee.post_id))
+      wait(1s)
+      _ = open_post(ana, eve, "tablet")
+    } else {
+      _ = open_post(ana, ben, "tablet")
+      wait(1s)
+      _ = ana.client.send(Server.turns.pick(eve.post_id))
+    }
+
+    for author in [dee, eve] { reply_and_wait(fay, author) }
+    expect offered_names(ana).has("Eve")
+  })
+}
+
+test "a screen that was opened earlier is kept on offer once the later post is hidden" {
+  play(() => {
+    Six { ana, ben, dee, eve, fay, .. } = class_of_six()
+    (tab, _) = (open_post(ana, ben, "laptop"), open_post(ana, eve, "tablet"))
+    _ = poster("Gus")
+    as_teacher().send(Server.hiding.hide(:post(eve.post_id), ""))
+    reply_and_wait(fay, dee)
+    expect tab.is_visible(promise)
+    reply_and_wait(fay, ben)
+    expect tab.is_visible(promise)
   })
 }
 

@@ -8,7 +8,7 @@ import ./history { History }
 import ./invariants
 import ./promises
 import ./roles { Role }
-import ./rows { News, Note, Person, Post, Reply, Report, SavedReplyText }
+import ./rows { News, Note, Person, Pick, Post, Reply, Report, SavedReplyText }
 import ./rules
 import ./steering
 import ./steering { Turn }
@@ -32,8 +32,8 @@ pub type State {
   // By author and draft, the id of the post that the draft became.
   pub shared_drafts: store.Table<(Text, Text), Text> = store.Table(),
 
-  // By child, the id of the offered post, or of the classmate on a card, that they opened last.
-  pub picks: store.Table<Text, Text> = store.Table(),
+  // By child, the offered post or the card that they opened last.
+  pub picks: store.Table<Text, Pick> = store.Table(),
 
   // By person, the arrival of the newest letter that they've seen in their mailbag.
   pub read_marks: store.Table<Text, Text> = store.Table(),
@@ -89,26 +89,26 @@ pub spec fn State.is_child_in_class(self, id: Str) -> Bool {
 }
 
 pub fn State.turn_of(self, person_id: Str, now: Moment) -> Turn {
-  claim promises.is_right_turn(@history(now), person_id, @picks.row(person_id), result)
+  claim promises.is_right_turn(@history(now), person_id, @picks.row(person_id)?.id, result)
   claim if invariants.is_valid(self) and result is :write_back(offered) {
     every post in offered {
       @posts.row(post.id) == post and not post.is_hidden and post.author_id != person_id
     }
   }
 
-  steering.turn(@history(now), person_id, @picks.get(person_id))
+  steering.turn(@history(now), person_id, @picks.get(person_id)?.id)
 }
 
 pub fn State.card_of(self, person_id: Str, now: Moment) -> Text? {
   claim promises.is_right_card(
     @history(now),
     person_id,
-    @picks.row(person_id),
+    @picks.row(person_id)?.id,
     @turn_of(person_id, now),
     result,
   )
 
-  steering.card(@history(now), person_id, @picks.get(person_id))
+  steering.card(@history(now), person_id, @picks.get(person_id)?.id)
 }
 
 pub const database = saved_state.Database<State>.new()
@@ -248,6 +248,12 @@ pub State is saved_state.Stored {
       rules.picks_last_until_a_reply(before, after),
     )
     proved require kept_old_picks
+
+    kept_later_picks = tx.keeps_rule(
+      "a pick that's on offer never gives way to one that was opened before it",
+      rules.picks_give_way_to_later_ones(before, after, tx),
+    )
+    proved require kept_later_picks
 
     kept_reports = tx.keeps_rule(
       "only a teacher closes a report",

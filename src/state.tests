@@ -314,19 +314,21 @@ fn ann_has_a_card() -> State {
   db
 }
 
+fn pick_of(id: Str, ago: Duration = 0s) -> Pick { Pick { id, opened_at: Moment.epoch() - ago } }
+
 test "a child picks only a post or a card that they're offered" {
   (rule, before) = ("a child picks only a post or a card that they're offered", ann_has_a_card())
-  expect broken_by("ann", before, db => db.picks.put("ann", "cy")) is none
-  expect broken_by("ann", before, db => db.picks.put("ann", "di")) == rule
-  expect broken_by("ann", before, db => db.picks.put("ann", "p2")) is none
-  expect broken_by("ann", before, db => db.picks.put("ann", "p1")) == rule
-  expect broken_by("bo", before, db => db.picks.put("ann", "p2")) == rule
+  expect broken_by("ann", before, db => db.picks.put("ann", pick_of("cy"))) is none
+  expect broken_by("ann", before, db => db.picks.put("ann", pick_of("di"))) == rule
+  expect broken_by("ann", before, db => db.picks.put("ann", pick_of("p2"))) is none
+  expect broken_by("ann", before, db => db.picks.put("ann", pick_of("p1"))) == rule
+  expect broken_by("bo", before, db => db.picks.put("ann", pick_of("p2"))) == rule
 }
 
 test "a pick lasts until the child says g'day or replies to an offered post" {
   rule = "a pick lasts until the child says g'day or replies to an offered post"
   var before = ann_owes_a_reply()
-  before.picks.put("ann", "p2")
+  before.picks.put("ann", pick_of("p2"))
   expect broken_by("ann", before, db => db.picks.remove("ann")) == rule
   (reply, expected) =
     each<(Reply, Text?)>((reply_to_bo("r2", true), none), (reply_to_ann("ann", "r2"), some(rule)))
@@ -336,6 +338,19 @@ test "a pick lasts until the child says g'day or replies to an offered post" {
   })
 
   expect broken == expected
+}
+
+test "a pick that's on offer never gives way to one that was opened before it" {
+  rule = "a pick that's on offer never gives way to one that was opened before it"
+  (held_id, other_id) = each(("p2", "cy"), ("cy", "p2"))
+  var before = ann_has_a_card()
+  before.picks.put("ann", pick_of(held_id, 1m))
+  expect broken_by("ann", before, db => db.picks.put("ann", pick_of(other_id, 59s))) is none
+  expect broken_by("ann", before, db => db.picks.put("ann", pick_of(other_id, 61s))) == rule
+  expect broken_by("ann", before, db => db.picks.put("ann", pick_of(other_id, -1s))) == rule
+
+  before.picks.put("ann", pick_of("gone", 1m))
+  expect broken_by("ann", before, db => db.picks.put("ann", pick_of(other_id, 61s))) is none
 }
 
 test "nobody opens someone else's mailbag" {

@@ -283,7 +283,7 @@ fn Diary.choose_post(self, offered: [Text], roll: Int) -> Int? {
 fn open_post(edit diary: Diary, person: Int, offered: [Text], roll: Int) {
   post = diary.choose_post(offered, roll) else return
   post_id = copy diary.posts[post].id
-  diary.people[person].client.send(Server.turns.pick(post_id))
+  _ = diary.people[person].client.send(Server.turns.pick(post_id))
   if offered.has(post_id) { diary.people[person].opened_id = post_id }
 }
 
@@ -337,7 +337,7 @@ fn open_card(edit diary: Diary, person: Int, offered: [Text], roll: Int) {
   on_card = diary.card(person, offered)
   to = diary.choose_person(on_card, roll)
   to_id = copy diary.people[to].id
-  diary.people[person].client.send(Server.turns.pick_card(to_id))
+  _ = diary.people[person].client.send(Server.turns.pick_card(to_id))
   if to == on_card { diary.people[person].opened_id = to_id }
 }
 

@@ -5,7 +5,7 @@ import ./board { ShownPost, show_post }
 import ./history { History }
 import ./invariants { is_valid }
 import ./promises { replies_after_gday, replies_to_go }
-import ./rows { Post }
+import ./rows { Pick, Post }
 import ./state { State }
 import ./steering
 
@@ -30,7 +30,7 @@ export query mine(user: User, db: State, now: Now) -> MyTurn {
   }
 
   history = db.history(now)
-  match steering.turn(history, user.id, db.picks.get(user.id)) {
+  match steering.turn(history, user.id, db.picks.get(user.id)?.id) {
     :teacher => :teacher
     :first_post => :first_post
     :earned => :earned
@@ -77,7 +77,7 @@ export query card(user: User, db: State, now: Now) -> Card? {
   }
 
   history = db.history(now)
-  classmate_id = try steering.card(history, user.id, db.picks.get(user.id))
+  classmate_id = try steering.card(history, user.id, db.picks.get(user.id)?.id)
 
   // Unlike a reply, a g'day leaves just as many posts to answer.
   waiting = history.unanswered_posts(user.id).size
@@ -88,21 +88,92 @@ export query card(user: User, db: State, now: Now) -> Card? {
   }
 }
 
-// Keeps an offered post on offer while the child writes their reply. If it has just stopped being
-// offered, this does nothing, and their screen soon says so.
-export mutation pick(user: User, edit db: State, edit tx: Tx, post_id: Text) {
-  claim if (old db).turn_of(user.id, tx.now).is_offering(post_id) {
-    db.picks.row(user.id) == post_id
-  }
+// When a screen was opened, and when it made this call, both by its device's clock.
+pub data Opening { opened_at: Moment, called_at: Moment }
 
-  if db.turn_of(user.id, tx.now).is_offering(post_id) { db.picks.put(user.id, post_id) }
+// The same by the server's clock, which is now if no screen says. A call that seems to come from
+// the future shows how fast the device's clock is. A slow clock looks just like a slow link from
+// here, so the page mends that itself, from the time that a pick returns.
+fn time_opened(opening: Opening?, now: Moment) -> Moment {
+  screen = opening else return now
+  ahead = max(screen.called_at - now, 0s)
+  min(screen.opened_at, screen.called_at) - ahead
 }
 
-// The same, for the card. Each of these lets go of whatever was picked before.
-export mutation pick_card(user: User, edit db: State, edit tx: Tx, classmate_id: Text) {
-  claim if (old db).card_of(user.id, tx.now) == classmate_id {
-    db.picks.row(user.id) == classmate_id
+// Keeps an offered post on offer while the child writes their reply. If it has just stopped being
+// offered, this does nothing, and their screen soon says so.
+export mutation pick(
+  user: User,
+  edit db: State,
+  edit tx: Tx,
+  post_id: Text,
+  opening: Opening? = none,
+) -> Moment {
+  spec picked = Pick { id: post_id, opened_at: time_opened(opening, (old tx).now) }
+  claim if (old db).turn_of(user.id, tx.now).is_offering(post_id) {
+    is_latest_kept(old db, db, user.id, picked, tx.now)
   }
 
-  if db.card_of(user.id, tx.now) == classmate_id { db.picks.put(user.id, classmate_id) }
+  if db.turn_of(user.id, tx.now).is_offering(post_id) {
+    keep_latest(
+      edit db,
+      user.id,
+      Pick { id: post_id, opened_at: time_opened(opening, tx.now) },
+      tx.now,
+    )
+  }
+
+  tx.now
+}
+
+// The same, for the card.
+export mutation pick_card(
+  user: User,
+  edit db: State,
+  edit tx: Tx,
+  classmate_id: Text,
+  opening: Opening? = none,
+) -> Moment {
+  spec picked = Pick { id: classmate_id, opened_at: time_opened(opening, (old tx).now) }
+  claim if (old db).card_of(user.id, tx.now) == classmate_id {
+    is_latest_kept(old db, db, user.id, picked, tx.now)
+  }
+
+  if db.card_of(user.id, tx.now) == classmate_id {
+    keep_latest(
+      edit db,
+      user.id,
+      Pick { id: classmate_id, opened_at: time_opened(opening, tx.now) },
+      tx.now,
+    )
+  }
+
+  tx.now
+}
+
+// A screen that was left open picks as soon as it's offered, which may be while the child is
+// writing on one that they opened later.
+fn keep_latest(edit db: State, child_id: Str, picked: Pick, now: Moment) {
+  if db.picks.get(child_id) is some(held) and held.opened_at > picked.opened_at {
+    if db.turn_of(child_id, now).is_offering(held.id) or db.card_of(child_id, now) == held.id {
+      return
+    }
+  }
+
+  db.picks.put(child_id, picked)
+}
+
+spec fn is_latest_kept(
+  before: State,
+  after: State,
+  child_id: Str,
+  picked: Pick,
+  now: Moment,
+) -> Bool {
+  after.picks.row(child_id) == picked
+    or (before.picks.row(child_id) is some(held)
+      and held.opened_at > picked.opened_at
+      and (before.turn_of(child_id, now).is_offering(held.id)
+        or before.card_of(child_id, now) == held.id)
+      and after.picks.row(child_id) == held)
 }

@@ -50,7 +50,7 @@ test "a reply earns nothing if it's to oneself, the teacher, or a post that isn'
     _ = (poster("Ava"), poster("Zac"), poster("Ivy"))
     _ = reply(enrolled("Kit"), tom.post_id)
     expect offered_names(mia) == ["Ivy", "Zac", "Ava"]
-    mia.client.send(Server.turns.pick(tom.post_id))
+    _ = mia.client.send(Server.turns.pick(tom.post_id))
     for post_id in [copy mia.post_id, post(as_teacher()), copy tom.post_id] {
       _ = reply(mia.client, post_id)
       expect is_refused(mia)
@@ -94,7 +94,7 @@ test "posting before the teacher hides a reply only puts off making it up" {
 test "nobody is stuck behind a hidden post, or one by a child who has left" {
   play(() => {
     (teacher, mia, tom, ava) = (as_teacher(), poster("Mia"), poster("Tom"), poster("Ava"))
-    mia.client.send(Server.turns.pick(tom.post_id))
+    _ = mia.client.send(Server.turns.pick(tom.post_id))
     teacher.send(Server.hiding.hide(:post(tom.post_id), ""))
     expect offered_names(mia) == ["Ava"] and is_refused(tom)
     teacher.send(Server.people.set_left(id_of(ava.client), true))
@@ -106,7 +106,7 @@ test "a child whose reply is hidden isn't sent straight back to the post that th
   play(() => {
     (mia, tom, _, _, ivy) =
       (poster("Mia"), poster("Tom"), poster("Ava"), poster("Zac"), poster("Ivy"))
-    mia.client.send(Server.turns.pick(ivy.post_id))
+    _ = mia.client.send(Server.turns.pick(ivy.post_id))
     as_teacher().send(Server.hiding.hide(:reply(reply(mia.client, ivy.post_id)), ""))
     _ = reply(tom.client, ivy.post_id)
     expect offered_names(mia) == ["Zac", "Ava", "Tom"]
@@ -153,7 +153,7 @@ test "children who all picked the same post each earn one by replying at once" {
   play(() => {
     children = ["Mia", "Ava", "Zac", "Ivy"].map(name => poster(name))
     tom = poster("Tom")
-    for child in children { child.client.send(Server.turns.pick(tom.post_id)) }
+    for child in children { _ = child.client.send(Server.turns.pick(tom.post_id)) }
     simulate(only: [], () => {
       _ = tasks.map_index(
         4,

@@ -24,11 +24,12 @@ view GdayScreen(id: Text) at "/gday/{id}" in Shell {
   var reader = @classmates.first_where(face => face.id == id)
   live name = @reader?.name else "your classmate"
   var text = ""
+  var opened_at = Clock.now()
 
   task keep_on_offer {
     run while @is_on_card
 
-    await keep_picked(:card(id))
+    await keep_picked(:card(id), @opened_at)
   }
 
   action send(text: ReplyText) {

@@ -22,11 +22,12 @@ view PostScreen(id: Text) at "/posts/{id}" in Shell {
   live turn = await Server.turns.mine()
   live post = @thread.post
   live is_offered = @turn is :write_back(offers) and offers.posts.any(it => it.id == id)
+  var opened_at = Clock.now()
 
   task keep_on_offer {
     run while @is_offered
 
-    await keep_picked(:post(id))
+    await keep_picked(:post(id), @opened_at)
   }
 
   <title>"{@post.author.name}'s news"</title>
