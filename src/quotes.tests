@@ -273,6 +273,28 @@ test "an author's own words can't be blank or too long, and the quote stays in t
   })
 }
 
+test "a quote leaves out a letter that its cut would split, in the form and once it's sent"
+    with test_tabs {
+  set_time_limit(2m)
+  (count, ending, kept) = each(
+    (199, "🇦🇺", "…"),
+    (199, "👍🏽", "…"),
+    (199, "e\u{301}", "…"),
+    (198, "🇦🇺", "🇦🇺"),
+    (198, "🇦🇺b", "🇦🇺…"),
+    (200, "a", "…"),
+  )
+  play(() => {
+    Foal { ana, dee, post_id, .. } = foal_class()
+    _ = reply(dee, post_id, "a".repeat(count) + ending)
+    (tab, line) = (ana.open_tab("/posts/{post_id}"), "Dee wrote: “{"a".repeat(count)}{kept}”")
+    press_quote(tab, 3)
+    expect in_form(tab) == ([copy line], "")
+    send_words(tab, "Biscuit!")
+    expect lines_in(tab)[3..] == [line, "Biscuit!"]
+  })
+}
+
 test "only an author has Quote buttons, on others' replies, and not while the post is hidden"
     with test_tabs {
   play(() => {
