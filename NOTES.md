@@ -149,6 +149,9 @@
 - A quote is a line above the author's words, under the post, in the mailbag and in the teachers'
   list: `Dee wrote: “Can you ride her?”`. It has the writer's name as it is now, even if they've
   left, and the whole reply, or its first 200 letters and "…" if it's longer.
+- A flag, an emoji with a skin tone or a letter with a separate accent counts as more than one of the
+  200. If the cut would split one, it's left out whole, even in a quote that's already saved. The
+  start of a post or a letter that's shown in the mailbag never ends in part of one either.
 - It doesn't count toward the author's 1,000 letters, and their own words still can't be blank.
 - Any other quote is refused, always with the same message. Nothing is saved, and their words stay in
   the form. A reply may be quoted more than once. G'days and answers have no quotes.

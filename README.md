@@ -37,7 +37,7 @@ Marking a teacher as having left stops every unused code, so give a new one to e
 
 **Quotes** (src/replies.stet, src/access.stet, src/promises.stet and src/privacy.stet):
 - A reply with a quote is accepted exactly when it's from the author of an unhidden post, and quotes a reply to that post which is from someone else and which they can read. It's saved with that quote.
-- Under a post and in a letter, the server sends a quote to just those who can read the quoted reply. It has the name that the writer has now, and their own words, cut to 200 letters and "…" if there are more. That the mailbag and the teachers' list pass those letters on, and how the page draws them, is only tested.
+- Under a post and in a letter, the server sends a quote to just those who can read the quoted reply. It has the name that the writer has now, and their own words, cut to at most 200 characters and "…" if there are more. The cut is at the start of the letter that Stet's Unicode library finds there. That this never splits a flag, an emoji or an accent is only tested (src/cuts.tests). That the mailbag and the teachers' list pass those letters on, and how the page draws them, is only tested.
 - A child who can't read the quoted reply, because it's private or hidden, is shown just what they would be if there were no quote.
 - Quoting doesn't change whether anyone may post, what they've earned, the posts that they can answer, what they've opened, or the replies that they've had. That the offers, the card and the ranking then come out the same is only tested.
 

@@ -1,6 +1,7 @@
 // Who may see what. Queries and mutations get what people wrote from these functions, and main.stet
 // claims that there's no other way to it. Whatever is only for teachers takes a `Staff` instead.
 import calls
+import unicode
 import server/backend { Staff, User }
 import server/private_rows
 import server/private_rows { Private }
@@ -58,7 +59,7 @@ pub spec fn may_quote(db: State, user: User, post_id: Str, id: Str) -> Bool {
 }
 
 // A quote is only for those who may read the quoted reply. It has the name that its writer has now,
-// and its own first 200 letters.
+// and its own first 200 characters, less any part of a letter that goes on past them.
 pub spec fn is_right_quote(db: State, user: User, quoted_id: Text?, shown: Quote?) -> Bool {
   if quoted_id is not some(id) or not may_read_reply(db, user, id) { return shown is none }
   text = inside(db.reply_texts.row(id)) else return shown is none
@@ -69,7 +70,7 @@ pub spec fn is_right_quote(db: State, user: User, quoted_id: Text?, shown: Quote
     and (if text.char_count() <= 200 {
       quote.words == text
     } else {
-      quote.words == "{text.first_chars(200)}…"
+      quote.words == "{text[..unicode.grapheme_start(text, text.first_chars(200).size)]}…"
     })
 }
 

@@ -1,4 +1,5 @@
 // A person's mailbag has what's been written to them, wherever it is on the board.
+import unicode
 import server/backend { User }
 import ./access
 import ./account { face_of }
@@ -60,9 +61,9 @@ pub fn show_letter(db: State, user: User, reply: Reply, arrival: Str = "") -> Le
   }
 }
 
-// The start of a text, which ends at a whole word if it can.
+// The start of a text, which ends at a whole word if it can, and otherwise at a whole letter.
 pub fn excerpt(text: Str) -> Text {
-  start = text.first_bytes(64)
+  start = text[..unicode.grapheme_start(text, 64)]
   if start.size == text.size { Text(text) } else { "{start.cut_last(' ').0}…" }
 }
 
