@@ -1,10 +1,12 @@
 # Notes
 
 ## Open questions about the spec
-- The class reads what a child adds under their own post, but rule 10 keeps the reply that it quotes
-  private. Should the rest of the class see the quote? For now they don't, since its writer was told
-  who would read it. They get the author's own words, with no sign of a quote, so they still can't
-  tell which question those answer. Rule 8 does the same to a quote of a reply that's hidden.
+- Codes stop at the moment that a teacher is marked as having left. If that was done under an earlier
+  release, should the upgrade stop them? For now it doesn't, since nothing saved says which codes are
+  older than the leaving. They run out within a week, and README.md says how to stop them sooner.
+- Rule 18 goes by the class list, which any teacher can change. So a teacher could mark the others as
+  having left, or add a second account, and then close a report of his own words. Should that be
+  stopped? For now it isn't.
 
 ## Rules that must always hold
 1. Only the class gets in. Nobody joins unless a teacher adds them.
@@ -24,8 +26,8 @@
     an answer only by its writer, the one who got it and the teachers. Apart from which posts and card
     are offered, the app tells a child nothing of the letters between two others, not even that there
     are any.
-11. One child's replies to one post never count for more than one, and nor do their letters in one
-    conversation.
+11. One child's replies to one post never count for more than one in any figure, and nor do their
+    letters in one conversation.
 12. News that's sent once goes up once, and news that didn't go up is never lost.
 13. A child says g'day only to the classmate on their card. No child gets two g'days from one
     classmate within 14 days, hidden or not.
@@ -74,6 +76,9 @@
   other post is welcome but earns nothing.
 - A hidden reply counts as never written. It isn't in the ranking or the diagram, and the post that
   it answered can be offered to that child again. If the teacher shows it again, it counts again.
+- A reply that's shown again earns its post, even if the child was offered that post again and replied
+  again. That's two posts, since they did as they were asked both times. The two replies still count
+  as one in every figure.
 - If a reply is hidden after it has earned a post, the post stays up, and the child makes it up with
   one more reply. A post that was free when it was posted isn't made up.
 - Hiding a post takes nothing from those who replied to it, and doesn't give its writer a free post.
@@ -97,7 +102,8 @@
 - News that reached the board leaves the form once the link is back, even if its answer was lost. A
   draft that has been changed since it was sent is new news, and so are the same words typed afresh.
 - The board shows no counts of replies, so nobody's post looks lonely.
-- The teacher's ranking points out a child who has no post to offer.
+- In the teacher's ranking, "No post to offer" marks just a child who has no unhidden post. It doesn't
+  mark one whose posts everyone has answered.
 - A mailbag has the replies to its owner's posts, the g'days and answers that they got, and whatever
   an author adds to a post after the owner has replied to it. It keeps them all, 50 to a page, and
   opening it counts as reading them. It also lists every reply of its owner's that's hidden.
@@ -155,8 +161,8 @@
 - It doesn't count toward the author's 1,000 letters, and their own words still can't be blank.
 - Any other quote is refused, always with the same message. Nothing is saved, and their words stay in
   the form. A reply may be quoted more than once. G'days and answers have no quotes.
-- The line is only for those who can read the quoted reply at the time. If that's fewer than will
-  read the author's words, the form says so.
+- The line is only for those who can read the quoted reply at the time, since its writer was told who
+  would read it. The rest get the author's words with no sign of a quote, and the form says so.
 - While a reply is hidden, a quote of it is marked as hidden for its writer and the teachers, and
   nobody else sees one. The author's own words stay up, and the line comes back with the reply.
 - A child can't quote a hidden reply. If it's hidden while they type, the form says that it has gone,

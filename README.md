@@ -104,4 +104,5 @@ For a hosting service, run `stet release --verify --target x86_64-linux-gnu` and
 - HOST=0.0.0.0 serves other machines, and PORT is 8080 by default. HOSTS lists the names that people call it by, separated by commas, such as notes.example.com or a router's nas.lan or nas.fritz.box. The server refuses any other, apart from an address or a local name such as localhost.
 - STET_BEHIND_PROXY=https says that a proxy in front of it handles TLS. With no proxy, as on a local network, set it to `none`. Passwords and cookies then travel unencrypted.
 - DATA is the folder that it saves in, which has to be on a disk that lasts. After the first start, set DATA_THERE=1, so that it won't start empty if that disk is missing. Back it up with `out/backup --from FOLDER --to NEW_FOLDER`, and never with cp.
+- Take a backup before an upgrade, since an earlier release may refuse the newer data. If a teacher was marked as having left in the last week, under a release that didn't yet stop codes, give a new code to everyone who still needs a password. That stops their old one.
 - ADMIN_EMAIL and ADMIN_PASSWORD add a teacher. The first is their username, and needn't be an address. If no teacher can sign in, a new username adds another. Teachers can mark each other as having left, but can't reset each other's passwords.

@@ -4,6 +4,7 @@ import test_tabs { becomes_true, css }
 import server/scenarios { TestClient, kill, start, wait }
 import ./account { as_teacher, id_of }
 import ./board { post }
+import ./gdays { in_and_out }
 import ./main { play }
 import ./people { enrolled }
 import ./replies { reply, texts_under }
@@ -75,6 +76,18 @@ test "a hidden reply earns nothing, even if it was to the only post, until it's 
     expect is_refused(mia) and offered_names(mia) == ["Tom"]
     teacher.send(Server.hiding.show_again(:reply(unkind)))
     expect mia.client.send(Server.turns.mine()) is :earned
+  })
+}
+
+test "a reply that's shown again earns its post, even if the child has replied there again" {
+  play(() => {
+    (teacher, mia, tom, _) = (as_teacher(), poster("Mia"), poster("Tom"), poster("Ava"))
+    first = reply(mia.client, tom.post_id)
+    teacher.send(Server.hiding.hide(:reply(first), ""))
+    _ = reply(mia.client, tom.post_id)
+    teacher.send(Server.hiding.show_again(:reply(first)))
+    for _ in 0..2 { _ = post(mia.client) }
+    expect is_refused(mia) and in_and_out("Mia") == (0, 1) and in_and_out("Tom") == (1, 0)
   })
 }
 
