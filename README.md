@@ -85,6 +85,7 @@ Marking a teacher as having left stops every unused code, so give a new one to e
 - That a screen which is left open never takes the offer from a later one, over random screens and replies (src/screens.tests). The page says when it was opened, and a wrong clock is allowed for. If a device's clock is wrong and its link is slow too, that time can be out by as long as the call took.
 - That the form has just the news that isn't on the board, after lost and late calls, reloads and a second tab (src/unsent.tests).
 - That words and their quote stay in the reply form together, and leave it together. src/quotes.tests compares that with a plain record, over random typing, slow sends, links, reloads and closed tabs.
+- That no code which was made before a teacher left works afterward. src/people.tests compares that with a plain record, over random histories of a class list.
 - Which text counts as blank. src/blanks.tests tries every character.
 - Signing in, welcome codes, the rest of the mailbag, races, lost replies, crashes, and everything that the page does, such as telling the server which post or card a child opened. The gate tries only about ten orders of each race, so after a change run `stet test --for 1m` on src/races.tests, src/turns.tests and src/unsent.tests, which tries hundreds or more.
 - A year's use by 30 children, in test/full_year.py. Working out a turn or a card reads the whole history, which then takes a few milliseconds.
@@ -95,7 +96,7 @@ Marking a teacher as having left stops every unused code, so give a new one to e
 - site/src/ is the page, with a file for each screen. share/ has what both sides use.
 - src/busy_class.tests fills a class with sample news, for taking screenshots.
 
-The page uses Stet's look, data table, zoomable frame, dialogs, menus, tabs, toasts, avatars and icons. It leaves out `uploads`, because a photo can carry a child's location and this toolchain has nothing to strip that. Children draw instead. It leaves out `drafts.Autosave`, which erases a draft after six months and learns of a lost answer from a key that lasts a day, while news here must never be lost or go up twice. The class list and the list of a person's g'days are plain lists, since they have nothing to sort or compare.
+The page uses Stet's look, data table, zoomable frame, dialogs, menus, tabs, toasts, avatars and icons. It leaves out `uploads`, because a photo can carry a child's location and this toolchain has nothing to strip that. Children draw instead. It leaves out `drafts.Autosave`, which erases a draft after six months and learns of a lost answer from a key that lasts a day, while news here must never be lost or go up twice. The reply form does without it too, since it would keep a child's private reply on a shared device after they sign out. The class list and the list of a person's g'days are plain lists, since they have nothing to sort or compare.
 
 ## Putting it online
 Stet's pages are experimental, and `stet doc KNOWN.pages` lists their known bugs.

@@ -40,6 +40,7 @@ export mutation send(user: User, edit db: State, edit tx: Tx, reply_id: Text) {
 // For a teacher who has looked at the reply, and may close its reports.
 pub fn close(edit db: State, teacher: User, reply_id: Str) {
   for id in db.reports.all().keys() {
+    // Only this reply's reports have been touched.
     invariant every other: Text {
       identical(db.reports.row(other), (old db).reports.row(other))
         or (db.reports.row(other) is none

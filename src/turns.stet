@@ -115,12 +115,7 @@ export mutation pick(
   }
 
   if db.turn_of(user.id, tx.now).is_offering(post_id) {
-    keep_latest(
-      edit db,
-      user.id,
-      Pick { id: post_id, opened_at: time_opened(opening, tx.now) },
-      tx.now,
-    )
+    keep_latest(edit db, user.id, post_id, opening, tx.now)
   }
 
   tx.now
@@ -140,12 +135,7 @@ export mutation pick_card(
   }
 
   if db.card_of(user.id, tx.now) == classmate_id {
-    keep_latest(
-      edit db,
-      user.id,
-      Pick { id: classmate_id, opened_at: time_opened(opening, tx.now) },
-      tx.now,
-    )
+    keep_latest(edit db, user.id, classmate_id, opening, tx.now)
   }
 
   tx.now
@@ -153,14 +143,15 @@ export mutation pick_card(
 
 // A screen that was left open picks as soon as it's offered, which may be while the child is
 // writing on one that they opened later.
-fn keep_latest(edit db: State, child_id: Str, picked: Pick, now: Moment) {
-  if db.picks.get(child_id) is some(held) and held.opened_at > picked.opened_at {
+fn keep_latest(edit db: State, child_id: Str, id: Str, opening: Opening?, now: Moment) {
+  opened_at = time_opened(opening, now)
+  if db.picks.get(child_id) is some(held) and held.opened_at > opened_at {
     if db.turn_of(child_id, now).is_offering(held.id) or db.card_of(child_id, now) == held.id {
       return
     }
   }
 
-  db.picks.put(child_id, picked)
+  db.picks.put(child_id, Pick { id, opened_at })
 }
 
 spec fn is_latest_kept(
