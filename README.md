@@ -2,12 +2,16 @@
 
 A class board for children on remote outback stations. They share news from home, with a drawing if they like. Before posting again, a child writes back to one of three posts, which the app picks from the classmates who have been hearing least. That reply is a letter, which only the two of them and the teachers read. An author who responds under their own post can quote the reply, which shows it to nobody new. A classmate who has no news up can still be reached: the app offers a card to say g'day to them, with a letter that needs no post, and the two can then answer each other by turns. The teacher can say g'day too, can hide an unkind reply, and has a private ranking and a diagram of who writes to whom. One server is one class. [NOTES.md](NOTES.md) has the rules.
 
+A child's *pick* is the offered post or the card that they opened last. An *addition* is what an author adds under their own post, and an *answer* is a letter that follows a g'day.
+
 ## Starting it
     ADMIN_EMAIL=teacher ADMIN_PASSWORD='choose your own' stet run --watch
 
 Open http://127.0.0.1:8081, and sign in with that username and password. Under **Class**, change your name and add each child. Each gets a welcome code, which you read out or send home, and chooses their own password with it. The app sends no mail. A child who forgets their password gets a new code from you, so **a teacher could sign in as a child.**
 
 Marking a teacher as having left stops every unused code, so give a new one to each person who still needs a password. **Passwords that are already chosen still work, and nobody can tell who chose one.** A teacher who used someone's code before leaving can still sign in as that person. If you suspect that, give the child a new code, or mark the other teacher's account as having left too.
+
+**An upgrade stops no codes,** so a teacher who was marked as having left under an earlier release may still have one that works. **A teacher who first changes the class list can close a report of their own words,** by marking the other teachers as having left or by adding a second account.
 
 `stet prove` checks the proofs, and `stet test --scripts` runs the tests. Those need Node 22.15 or later, Chromium and Python 3.
 
