@@ -2,19 +2,21 @@ import server/access_test { Customer }
 import server/request_search
 import server/scenarios { TestClient, anonymous, wait }
 import server/two_worlds
-import ./account { as_teacher, id_of, signed_in }
-import ./board { post }
-import ./cards { on_card }
-import ./gdays { greet, teachers_gday }
-import ./main { play }
-import ./people { enrolled }
-import ./quotes { Foal, foal_class, quoting }
-import ./replies { reply }
-import ./turns { poster }
+import ./board
+import ./classes { Foal, foal_class }
+import ./conversations
+import ./gdays
+import ./helpers {
+  answered, as_teacher, enrolled, greet, id_of, on_card, post, poster, quoting, reply, signed_in,
+  teachers_gday,
+}
 import ./hiding
 import ./mailbag
+import ./main { play }
+import ./people
+import ./replies
 import ./reports
-import ./conversations { answered }
+import ./turns
 
 // This finds each export by itself, and fails if a child can see or change what's another's, or use
 // what's only for teachers. What the whole class is meant to share is listed here.

@@ -1,22 +1,9 @@
 import test_tabs { BrowserTab, open_tab }
 import server/scenarios { TestClient, anonymous, as_user }
+import ./helpers { as_teacher, enrolled }
 import ./main { play }
-import ./people { enrolled }
-
-pub fn signed_in(name: Str) -> TestClient {
-  as_user(name).with_login(anonymous().post_call(Server.account.sign_in(name, "a-password")))
-}
-
-// The settings in `play` add this teacher.
-pub fn as_teacher() -> TestClient { signed_in("teacher") }
-
-pub fn id_of(person: TestClient) -> Text { person.send(Server.account.me()).id }
-
-pub fn sign_in_by_form(tab: BrowserTab, username: Str, password: Str) {
-  tab.type("Username", username)
-  tab.type("Password", password)
-  tab.click("Sign in")
-}
+import ./people
+import ./tab_helpers { sign_in_by_form }
 
 test "signing in takes the right password, which its owner can change" with scenarios, test_tabs {
   play(() => {

@@ -4,15 +4,12 @@ import test_tabs { css }
 import unicode
 import server/scenarios { TestClient }
 import ../share/text_limits { is_written }
-import ./account { as_teacher, id_of }
-import ./conversations { answered }
-import ./gdays { teachers_gday }
-import ./main { play }
-import ./people { enrolled }
-import ./replies { reply }
-import ./rows { SavedName, SavedPostText, SavedReplyText }
-import ./turns { poster }
+import ./account
+import ./helpers { answered, as_teacher, enrolled, id_of, poster, reply, teachers_gday }
 import ./hiding
+import ./main { play }
+import ./replies
+import ./rows { SavedName, SavedPostText, SavedReplyText }
 
 fn is_blank(char: Char) -> Bool {
   char.is_space()

@@ -1,14 +1,10 @@
 import random
 import test_tabs { BrowserTab, css, open_tab }
 import server/scenarios { TestClient, anonymous, wait }
-import ./account { as_teacher, id_of, sign_in_by_form }
+import ./helpers { as_teacher, enrolled, id_of, post }
 import ./main { play }
-import ./people { enrolled }
-
-// Puts a post on the board, and returns its id.
-pub fn post(author: TestClient, text: PostText = "Some news.") -> Text {
-  author.send(Server.board.share(:home, text))
-}
+import ./people
+import ./tab_helpers { draw_line, open_pad, sign_in_by_form }
 
 test "a visitor can't read the board or post on it" with scenarios {
   play(() => {
@@ -143,17 +139,6 @@ test "older posts start where the first page ends" with scenarios, test_tabs {
   })
 }
 
-// The points are fractions of the paper's width.
-pub fn draw_line(tab: BrowserTab, points: [(F64, F64)]) {
-  width = tab.bounding_box(css(".paper")).width
-  for i, (x, y) in points {
-    tab.point_at(css(".paper"), x * width, y * width)
-    if i == 0 { tab.pointer_down() }
-  }
-
-  tab.pointer_up()
-}
-
 test "a classmate sees the picture that a child drew, less what they undid"
     with scenarios, test_tabs {
   play(() => {
@@ -170,14 +155,6 @@ test "a classmate sees the picture that a child drew, less what they undid"
     expect toms.attribute(css(".picture path"), "d") == "M60,60 L60,60 300,120 540,300"
     expect toms.attribute(css(".picture path"), "stroke") == "#3b8fd1"
   })
-}
-
-// Returns a child's tab, with blank paper that's all on the screen.
-pub fn open_pad() -> BrowserTab {
-  tab = enrolled("Mia").open_tab("/share")
-  tab.resize(1280, 1200)
-  tab.click("Draw a picture too")
-  tab
 }
 
 test "a hand that touches the paper doesn't erase the line that's being drawn"

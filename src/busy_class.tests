@@ -4,13 +4,9 @@
 import server/scenarios { TestClient, wait }
 import ../share/drawing { Drawing, Stroke }
 import ../share/topic { Topic }
-import ./account { as_teacher }
-import ./conversations { answered }
-import ./gdays { teachers_gday }
-import ./people { enrolled }
-import ./replies { reply }
-import ./rows { Name, PostText, ReplyText, Station }
 import ./board
+import ./helpers { answered, as_teacher, enrolled, reply, teachers_gday }
+import ./rows { Name, PostText, ReplyText, Station }
 import ./turns
 
 data Pupil { name: Name, station: Station, topic: Topic, news: PostText }

@@ -2,33 +2,19 @@
 import test_server { every_time }
 import test_tabs { becomes_true, css }
 import server/scenarios { TestClient, wait }
-import ./account { as_teacher, id_of, signed_in }
-import ./board { post }
-import ./gdays { greet, in_and_out, to_write, unread }
+import ./classes { quiet_class, QuietClass }
+import ./helpers {
+  as_teacher, enrolled, greet, id_of, in_and_out, offered_names, on_card, post, poster, reply,
+  signed_in, to_write, unread,
+}
 import ./hiding
-import ./main { play }
-import ./people { enrolled }
-import ./replies { reply }
-import ./turns { offered_names, Poster, poster }
-import ./rows
 import ./mailbag
+import ./main { play }
+import ./people
+import ./rows
+import ./turns
 
 with scenarios
-
-// Banjo was added first, and has never posted. Each of the others has posted once.
-pub data QuietClass { banjo: TestClient, ana: Poster, ben: Poster, cal: Poster, dee: Poster }
-
-pub fn quiet_class() -> QuietClass {
-  QuietClass {
-    banjo: enrolled("Banjo", "Anna Creek"),
-    ana: poster("Ana"),
-    ben: poster("Ben"),
-    cal: poster("Cal"),
-    dee: poster("Dee"),
-  }
-}
-
-pub fn on_card(child: TestClient) -> Text? { child.send(Server.turns.card())?.classmate.name }
 
 test "a child who has to write back has a card for the classmate with no news up" {
   play(() => {

@@ -1,14 +1,11 @@
 import test_tabs { BrowserTab, css }
 import server/scenarios { anonymous, wait }
-import ./account { as_teacher, id_of }
-import ./board { post }
-import ./main { play }
-import ./people { enrolled }
-import ./replies { reply }
-import ./turns { offered_names, poster }
-import ./rows { Name }
+import ./helpers { as_teacher, enrolled, id_of, offered_names, post, poster, reply, standing_of }
 import ./hiding
 import ./mailbag
+import ./main { play }
+import ./people
+import ./rows { Name }
 
 with scenarios
 
@@ -70,11 +67,6 @@ test "the ranking counts recent, visible replies between classmates" with test_t
     expect bars == ["width: 0%;", "width: 33%;", "width: 100%;"]
     expect desk.texts(css("tr:has(.badge) a")) == ["Kit"]
   })
-}
-
-pub fn standing_of(name: Str) -> Standing {
-  as_teacher().send(Server.connections.ranking()).first_where(it => it.name == name)
-    else panic("they're in the class")
 }
 
 test "five replies to one post count as one, until the last of them is hidden" with test_tabs {

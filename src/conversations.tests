@@ -1,41 +1,17 @@
 import test_tabs { becomes_true, css }
 import server/scenarios { TestClient, wait }
-import ./account { as_teacher, id_of }
-import ./board { post }
-import ./gdays { teachers_gday, unread }
-import ./main { play }
-import ./people { enrolled }
-import ./replies { reply }
+import ./helpers {
+  answered, as_teacher, enrolled, id_of, post, refusal, reply, seems_missing, teachers_gday,
+  texts_in, unread,
+}
 import ./hiding
+import ./main { play }
+import ./people
 
 with scenarios
 
-pub fn texts_in(reader: TestClient, id: Str) -> List<Text> {
-  reader.send(Server.conversations.open(id)).letters.map(it => copy it.reply.text)
-}
-
-// Returns the answer's id.
-pub fn answered(writer: TestClient, letter_id: Str, text: ReplyText = "Thanks!") -> Text {
-  writer.send(Server.conversations.answer(letter_id, text))
-  latest = writer.send(Server.conversations.mine()).first() else panic("it was saved")
-  copy (writer.send(Server.conversations.open(latest.id)).letters.last()
-    else panic("it has one")).reply.id
-}
-
-// What they're told when they try to answer the letter, or none if that works.
-pub fn refusal(writer: TestClient, letter_id: Str) -> Text? {
-  _ = answered(writer, letter_id) catch calls.CallError(e) { return e.message }
-  none
-}
-
 fn listed(reader: TestClient) -> List<Text> {
   reader.send(Server.conversations.mine()).map(it => "{it.other.name}: {it.excerpt}")
-}
-
-// Whether they get just what they would for a conversation that doesn't exist.
-pub fn seems_missing(reader: TestClient, id: Str) -> Bool {
-  refusals = [id, "nothing"].map(it => reader.post_call(Server.conversations.open(it)))
-  refusals.all(it => it.status() == 404) and refusals[0].body == refusals[1].body
 }
 
 test "a conversation is for its two and the teachers, and is listed for just the two" {

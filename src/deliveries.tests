@@ -3,16 +3,10 @@
 import random
 import test_tabs { css }
 import server/scenarios { TestClient }
-import ./account { as_teacher }
-import ./board { post }
-import ./main { play }
-import ./people { enrolled }
-import ./quotes { quoting }
-import ./replies { reply }
-import ./conversations { answered }
-import ./gdays { teachers_gday }
+import ./helpers { answered, as_teacher, enrolled, post, quoting, reply, teachers_gday }
 import ./hiding
 import ./mailbag
+import ./main { play }
 import ./rows
 
 // A person is their position in `people`, and has one post, at the same position.

@@ -1,49 +1,28 @@
 import test_tabs { css }
 import server/scenarios { TestClient, wait }
-import ./account { as_teacher, id_of }
-import ./main { play }
-import ./people { enrolled }
-import ./turns { offered_names, poster }
-import ./connections { standing_of }
-import ./cards { on_card, QuietClass, quiet_class }
-import ./conversations { answered, refusal, seems_missing, texts_in }
+import ./board
+import ./classes { quiet_class, QuietClass }
+import ./connections
+import ./helpers {
+  answered, as_teacher, enrolled, greet, id_of, in_and_out, offered_names, on_card, post, poster,
+  refusal, reply, seems_missing, teachers_gday, texts_in, to_write, unread,
+}
 import ./hiding
 import ./mailbag
-import ./board { post }
-import ./replies { reply }
+import ./main { play }
+import ./people
+import ./replies
 import ./reports
 import ./review
+import ./turns
 
 with scenarios
-
-// Returns the g'day's id.
-pub fn teachers_gday(child: TestClient, text: ReplyText = "G'day!") -> Text {
-  as_teacher().send(Server.gdays.send_as_teacher(id_of(child), text))
-}
-
-// Returns the g'day's id.
-pub fn greet(writer: TestClient, reader: TestClient, text: ReplyText = "G'day!") -> Text {
-  writer.send(Server.gdays.send(id_of(reader), text))
-}
-
-// How many replies they have to write before they can post.
-pub fn to_write(child: TestClient) -> Int {
-  if child.send(Server.turns.mine()) is :write_back(offers) { offers.replies_owed } else { 0 }
-}
-
-// Their replies in and out, as the ranking has them.
-pub fn in_and_out(name: Str) -> (Int, Int) {
-  standing = standing_of(name)
-  (standing.heard, standing.sent)
-}
 
 fn arrows() -> List<Text> {
   as_teacher()
     .send(Server.connections.links(false))
     .map(it => "{it.from_name} to {it.to_name}: {it.replies}")
 }
-
-pub fn unread(reader: TestClient) -> Int { reader.send(Server.mailbag.unread_count()) }
 
 test "a teacher's g'days come to the mailbag as new letters, and count for nothing" with test_tabs {
   play(() => {

@@ -1,11 +1,10 @@
 import test_tabs { becomes_true, css, wait }
 import server/scenarios
-import ./account { as_teacher }
-import ./board { post }
-import ./main { play }
-import ./people { enrolled }
-import ./replies { reply, texts_under }
+import ./board
+import ./helpers { as_teacher, enrolled, post, reply, texts_under }
 import ./mailbag
+import ./main { play }
+import ./replies
 
 test "a child can't hide anything, or show it again" with scenarios {
   play(() => {

@@ -1,10 +1,8 @@
 import test_tabs { BrowserTab, becomes_true, css }
 import server/scenarios { TestClient, wait }
-import ./account { as_teacher }
-import ./main { play }
-import ./replies { reply }
-import ./turns { poster }
+import ./helpers { as_teacher, poster, reply }
 import ./hiding
+import ./main { play }
 
 with scenarios
 

@@ -1,8 +1,8 @@
 // Scenes run the real main on a simulated network, disk and clock.
 import test_tabs { BrowserTab, css }
 import server/scenarios
-import ./account { as_teacher, id_of, signed_in }
 import ./busy_class { busy_class }
+import ./helpers { as_teacher, id_of, signed_in }
 
 // Starts the server and runs a scene.
 pub fn play(scene: fn()) {

@@ -1,16 +1,10 @@
 import random
 import test_tabs { css }
 import server/scenarios { TestClient, anonymous, kill, start }
-import ./account { as_teacher, id_of, signed_in }
-import ./main { play }
+import ./account
 import ./connections
-
-// Returns someone whom the teacher has added, and who has chosen their password and signed in.
-pub fn enrolled(name: Name, station: Station = "", role: Role = :child) -> TestClient {
-  code = as_teacher().send(Server.people.add(name, station, name.lower_ascii(), role))
-  anonymous().send(Server.account.choose_password(code, "a-password"))
-  signed_in(name.lower_ascii())
-}
+import ./helpers { as_teacher, enrolled, id_of, signed_in }
+import ./main { play }
 
 test "a username can't be given twice, even before its code is used" with scenarios {
   play(() => {

@@ -4,48 +4,20 @@ import test_server { every_time }
 import test_tabs { BrowserTab, becomes_true, css }
 import server/scenarios { TestClient, kill, start, wait }
 import ../share/quote { Quote }
-import ./account { as_teacher, id_of }
-import ./board { post }
-import ./gdays { in_and_out, teachers_gday, to_write, unread }
-import ./main { play }
-import ./people { enrolled }
-import ./replies { reply, texts_under }
-import ./rows { ReplyText }
+import ./classes { Foal, foal_class }
+import ./connections
+import ./helpers {
+  as_teacher, enrolled, id_of, in_and_out, post, quoting, reply, teachers_gday, texts_under,
+  to_write, unread,
+}
 import ./hiding
 import ./mailbag
+import ./main { play }
+import ./people
+import ./replies
 import ./review
-import ./connections
 
 with scenarios
-
-// `first` and `second` are the ids of Dee's questions about Ana's post.
-pub data Foal {
-  ana: TestClient,
-  dee: TestClient,
-  post_id: Text,
-  dees_post_id: Text,
-  first: Text,
-  second: Text,
-}
-
-pub fn foal_class() -> Foal {
-  (ana, dee) = (enrolled("Ana"), enrolled("Dee"))
-  (post_id, dees_post_id) = (post(ana, "We have a new foal."), post(dee))
-  (first, second) =
-    (reply(dee, post_id, "What's her name?"), reply(dee, post_id, "Can you ride her?"))
-  Foal { ana, dee, post_id, dees_post_id, first, second }
-}
-
-// Sends a reply with a quote, and returns its id.
-pub fn quoting(
-  author: TestClient,
-  post_id: Str,
-  quoted_id: Str,
-  text: ReplyText = "Biscuit!",
-) -> Text {
-  author.send(Server.replies.send(post_id, text, Text(quoted_id)))
-  copy (author.send(Server.replies.thread(post_id)).replies.last() else panic("it was saved")).id
-}
 
 // The quotes that they're sent with a post.
 fn quotes_under(reader: TestClient, post_id: Str) -> List<Text> {

@@ -2,18 +2,20 @@
 import json
 import tasks
 import server/scenarios { Reply, anonymous }
-import ./account { as_teacher, id_of }
-import ./cards { QuietClass, quiet_class }
-import ./conversations { texts_in }
-import ./gdays { greet, in_and_out, to_write, unread }
-import ./main { play }
-import ./quotes { Foal, foal_class }
-import ./replies { reply }
-import ./turns { poster }
-import ./hiding
-import ./people { enrolled }
+import ./account
 import ./board
+import ./classes { Foal, foal_class, quiet_class, QuietClass }
+import ./conversations
+import ./gdays
+import ./helpers {
+  as_teacher, enrolled, greet, id_of, in_and_out, poster, reply, texts_in, to_write, unread,
+}
+import ./hiding
+import ./main { play }
+import ./people
+import ./replies
 import ./review
+import ./turns
 
 with scenarios
 

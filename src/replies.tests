@@ -1,22 +1,11 @@
 import test_tabs { becomes_true, css }
 import server/scenarios { TestClient }
-import ./account { as_teacher, id_of }
-import ./board { post }
-import ./main { play }
-import ./people { enrolled }
-import ./roles { Role }
+import ./helpers { as_teacher, enrolled, id_of, post, reply, texts_under }
 import ./mailbag
+import ./main { play }
+import ./people
 import ./reports
-
-// Sends a reply, and returns its id.
-pub fn reply(writer: TestClient, post_id: Str, text: ReplyText = "Good on you!") -> Text {
-  writer.send(Server.replies.send(post_id, text))
-  copy (writer.send(Server.replies.thread(post_id)).replies.last() else panic("it was saved")).id
-}
-
-pub fn texts_under(reader: TestClient, post_id: Str) -> List<Text> {
-  reader.send(Server.replies.thread(post_id)).replies.map(it => copy it.text)
-}
+import ./roles { Role }
 
 test "a reply to a post that doesn't exist is refused" with scenarios {
   play(() => {

@@ -1,13 +1,10 @@
 import test_tabs { BrowserTab, becomes_true, css, wait }
 import server/scenarios { TestClient }
-import ./account { as_teacher, id_of }
-import ./board { post }
-import ./gdays { teachers_gday }
-import ./main { play }
-import ./people { enrolled }
-import ./replies { reply, texts_under }
-import ./turns { poster }
+import ./helpers { as_teacher, enrolled, id_of, post, poster, reply, teachers_gday, texts_under }
 import ./hiding
+import ./main { play }
+import ./people
+import ./turns
 
 with scenarios
 

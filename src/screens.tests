@@ -3,14 +3,12 @@ import random
 import test_server { every_time }
 import test_tabs { BrowserTab, css }
 import server/scenarios { TestClient, move_clock, wait }
-import ./account { as_teacher, id_of }
-import ./cards { on_card }
-import ./gdays { greet }
+import ./helpers {
+  as_teacher, enrolled, greet, id_of, offered_names, on_card, Poster, poster, reply,
+}
 import ./hiding
 import ./main { play }
-import ./people { enrolled }
-import ./replies { reply }
-import ./turns { offered_names, Poster, poster }
+import ./turns
 
 with scenarios, test_tabs
 

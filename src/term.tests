@@ -2,18 +2,19 @@
 // is written from NOTES.md, and shares no code with the server or its proofs.
 import random
 import server/scenarios { TestClient, wait }
-import ./account { as_teacher, id_of, signed_in }
+import ./connections
+import ./conversations
+import ./gdays
+import ./helpers {
+  answered, as_teacher, enrolled, id_of, post, quoting, refusal, reply, seems_missing, signed_in,
+  to_write,
+}
+import ./hiding
 import ./main { play }
-import ./people { enrolled }
+import ./people
+import ./replies
 import ./rows
 import ./turns
-import ./board
-import ./connections
-import ./conversations { answered, refusal, seems_missing }
-import ./gdays { to_write }
-import ./quotes { quoting }
-import ./replies
-import ./hiding
 
 // A person is their position here, and the teacher comes after the children.
 const names: List<rows.Name> = ["Ann", "Bo", "Cy", "Di", "Ed", "Flo"]
@@ -263,13 +264,13 @@ fn check_conversations(diary: Diary, person: Int, roll: Int) {
 
 fn try_to_post(edit diary: Diary, person: Int) {
   if not diary.may_post(person) {
-    expect board.post(diary.people[person].client) fails e and e.kind is :forbidden
+    expect post(diary.people[person].client) fails e and e.kind is :forbidden
     return
   }
 
   edit member = diary.people[person]
   if member.tokens > 0 { member.tokens -= 1 }
-  diary.posts.push(Shared { id: board.post(member.client), author: person, day: diary.day })
+  diary.posts.push(Shared { id: post(member.client), author: person, day: diary.day })
 }
 
 // Usually an offered post if there are any, and otherwise any on the board.
@@ -292,7 +293,7 @@ fn write_back(edit diary: Diary, person: Int, offered: [Text], roll: Int) {
   post_id = copy diary.posts[post].id
   words = rows.ReplyText.of("{diary.sent.size}") else panic("it's a number")
   edit member = diary.people[person]
-  (id, was_offered) = (replies.reply(member.client, post_id, words), offered.has(post_id))
+  (id, was_offered) = (reply(member.client, post_id, words), offered.has(post_id))
   to = diary.posts[post].author
   diary.sent.push(Sent { id, from: person, to, place: :post(post), day: diary.day, was_offered })
   if was_offered {
@@ -435,7 +436,7 @@ fn skip_days(edit diary: Diary, days: Int) {
 fn take_step(edit diary: Diary, edit rng: random.Rng, quiet: [Int]) {
   (person, roll) = (rng.below(diary.people.size), rng.below(1_000))
   if diary.people[person].has_left {
-    expect board.post(diary.people[person].client) fails e and e.kind is :signed_out
+    expect post(diary.people[person].client) fails e and e.kind is :signed_out
     if roll < 400 { set_left(edit diary, person, false) }
     return
   }

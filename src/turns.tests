@@ -2,29 +2,15 @@ import tasks
 import test_server
 import test_tabs { becomes_true, css }
 import server/scenarios { TestClient, kill, start, wait }
-import ./account { as_teacher, id_of }
-import ./board { post }
-import ./gdays { in_and_out }
-import ./main { play }
-import ./people { enrolled }
-import ./replies { reply, texts_under }
-import ./rows { Name }
+import ./helpers {
+  as_teacher, enrolled, id_of, in_and_out, offered_names, post, Poster, poster, reply, texts_under,
+}
 import ./hiding
+import ./main { play }
+import ./people
+import ./replies
 
 with scenarios
-
-pub data Poster { client: TestClient, post_id: Text }
-
-// Returns a child who has joined and made their first post.
-pub fn poster(name: Name) -> Poster {
-  client = enrolled(name)
-  Poster { post_id: post(client, "News from {name}"), client }
-}
-
-pub fn offered_names(child: Poster) -> List<Text> {
-  :write_back(offers) = child.client.send(Server.turns.mine()) else return []
-  offers.posts.map(offered => copy offered.author.name)
-}
 
 fn is_refused(child: Poster) -> Bool {
   post(child.client) fails e and e.message.starts_with("A classmate is waiting")

@@ -3,12 +3,11 @@ import tasks
 import test_server { every_time }
 import test_tabs { BrowserTab, becomes_true, css }
 import server/scenarios { TestClient, wait }
-import ./account { as_teacher, sign_in_by_form }
-import ./board { draw_line, open_pad }
+import ./board
+import ./helpers { as_teacher, enrolled, poster, reply }
 import ./main { play }
-import ./people { enrolled }
-import ./replies { reply }
-import ./turns { poster }
+import ./tab_helpers { draw_line, open_pad, sign_in_by_form }
+import ./turns
 
 with scenarios, test_tabs
 
