@@ -7,8 +7,8 @@ import ./classes { Foal, foal_class }
 import ./conversations
 import ./gdays
 import ./helpers {
-  answered, as_teacher, enrolled, greet, id_of, on_card, post, poster, quoting, reply, signed_in,
-  teachers_gday,
+  answered, as_teacher, enrolled, first_post, greet, id_of, on_card, post, poster, quoting, reply,
+  signed_in, teachers_gday,
 }
 import ./hiding
 import ./mailbag
@@ -164,11 +164,12 @@ test "no classmate can tell that a hidden post or reply was ever written" with s
   is_post = each(false, true)
   two_worlds.run(play, worlds => {
     (teacher, mia, tom) = (as_teacher(), poster("Mia"), enrolled("Tom"))
-    _ = worlds.secretly(owner: tom, outsiders: [copy mia.client, anonymous()], () => {
+    mias_post = first_post(mia)
+    _ = worlds.secretly(owner: tom, outsiders: [copy mia, anonymous()], () => {
       writing: hiding.Writing = if is_post {
         :post(post(tom))
       } else {
-        :reply(reply(tom, mia.post_id))
+        :reply(reply(tom, mias_post))
       }
 
       teacher.post_call(Server.hiding.hide(writing, "Not here, please."))
@@ -224,14 +225,15 @@ test "no classmate can tell that a child has had a reply from someone else" with
   is_from_teacher = each(false, true)
   two_worlds.run(play, worlds => {
     (mia, tom, ava) = (poster("Mia"), enrolled("Tom"), enrolled("Ava"))
+    mias_post = first_post(mia)
     writer = if is_from_teacher { as_teacher() } else { tom }
-    _ = reply(ava, mia.post_id)
+    _ = reply(ava, mias_post)
     _ = worlds.secretly(
-      owner: mia.client,
+      owner: mia,
       outsiders: [ava, anonymous()],
-      () => writer.post_call(Server.replies.send(mia.post_id, "Lucky you!")),
+      () => writer.post_call(Server.replies.send(mias_post, "Lucky you!")),
     )
-    _ = reply(mia.client, mia.post_id, "Thanks, everyone!")
+    _ = reply(mia, mias_post, "Thanks, everyone!")
   })
 }
 
@@ -280,12 +282,12 @@ test "no child can tell who has heard least, or from whom" with scenarios {
   (is_about_diagram, is_then_hidden) = (each(false, true), each(false, true))
   two_worlds.run(play, worlds => {
     (teacher, tom, kit, ivy) = (as_teacher(), poster("Tom"), enrolled("Kit"), enrolled("Ivy"))
-    second_post = post(tom.client)
+    second_post = post(tom)
     (ava, zac, mia) = (poster("Ava"), poster("Zac"), poster("Mia"))
-    for classmate in [ava, zac] { _ = reply(kit, classmate.post_id) }
+    for classmate in [ava, zac] { _ = reply(kit, first_post(classmate)) }
     wait(1h)
 
-    (outsiders, call) = ([copy mia.client, anonymous()], Server.replies.send(second_post, "Hi"))
+    (outsiders, call) = ([copy mia, anonymous()], Server.replies.send(second_post, "Hi"))
     _ = if is_about_diagram {
       worlds.secretly_either(
         owner: teacher,
@@ -298,7 +300,7 @@ test "no child can tell who has heard least, or from whom" with scenarios {
     }
 
     if is_then_hidden { teacher.send(Server.hiding.hide(:post(second_post), "")) }
-    expect mia.client.send(Server.turns.mine()) is :write_back(offers) and offers.posts.size == 3
+    expect mia.send(Server.turns.mine()) is :write_back(offers) and offers.posts.size == 3
   })
 }
 
@@ -312,7 +314,7 @@ test "no child can tell that there are letters between two others" with scenario
     (teacher, banjo, ana) = (as_teacher(), enrolled("Banjo"), enrolled("Ana"))
     _ = reply(banjo, post(ana))  // so that Banjo has heard no more than her, and is on Dee's card
     anas = greet(ana, banjo)
-    (dee, banjo_id, teachers) = (poster("Dee").client, id_of(banjo), teachers_gday(banjo))
+    (dee, banjo_id, teachers) = (poster("Dee"), id_of(banjo), teachers_gday(banjo))
     _ = worlds.secretly(owner: teacher, outsiders: [copy ana, anonymous()], () => match secret {
       :gday => dee.post_call(Server.gdays.send(banjo_id, "Hi"))
       :teachers_gday => teacher.post_call(Server.gdays.send_as_teacher(banjo_id, "Hi"))
@@ -329,7 +331,7 @@ test "a child can't tell that a hidden g'day or answer was written to them" with
   set_time_limit(5m)
   is_answer = each(false, true)
   two_worlds.run(play, worlds => {
-    (teacher, banjo, dee) = (as_teacher(), enrolled("Banjo"), poster("Dee").client)
+    (teacher, banjo, dee) = (as_teacher(), enrolled("Banjo"), poster("Dee"))
     his = if is_answer { answered(banjo, greet(dee, banjo)) } else { "" }
     _ = worlds.secretly(owner: teacher, outsiders: [copy banjo, anonymous()], () => {
       unkind = if is_answer { answered(dee, his) } else { greet(dee, banjo) }

@@ -5,7 +5,7 @@ import unicode
 import server/scenarios { TestClient }
 import ../share/text_limits { is_written }
 import ./account
-import ./helpers { answered, as_teacher, enrolled, id_of, poster, reply, teachers_gday }
+import ./helpers { answered, as_teacher, enrolled, first_post, id_of, poster, reply, teachers_gday }
 import ./hiding
 import ./main { play }
 import ./replies
@@ -46,12 +46,12 @@ fn answer_to(client: TestClient, path: Str, body: Str, text: Text) -> (Int, Text
 test "the server refuses a blank post, reply, letter or name as it does spaces" with scenarios {
   play(() => {
     (teacher, tom) = (as_teacher(), poster("Tom"))
-    letter_id = answered(tom.client, teachers_gday(tom.client))
+    letter_id = answered(tom, teachers_gday(tom))
     for (path, body) in [
-      ("gdays/send_as_teacher", `{"text":TEXT,"to_id":"` + id_of(tom.client) + `"}`),
+      ("gdays/send_as_teacher", `{"text":TEXT,"to_id":"` + id_of(tom) + `"}`),
       ("conversations/answer", `{"text":TEXT,"letter_id":"` + letter_id + `"}`),
       ("board/share", `{"topic":"home","text":TEXT}`),
-      ("replies/send", `{"text":TEXT,"post_id":"` + tom.post_id + `"}`),
+      ("replies/send", `{"text":TEXT,"post_id":"` + first_post(tom) + `"}`),
       ("people/add", `{"name":TEXT,"station":"","username":"mia","role":"child"}`),
     ] {
       refusal = answer_to(teacher, path, body, "  ")
@@ -64,7 +64,7 @@ test "the server refuses a blank post, reply, letter or name as it does spaces" 
 
 test "the server refuses a child's g'day that's blank or too long" with scenarios {
   play(() => {
-    (mia, body) = (poster("Mia").client, `{"text":TEXT,"to_id":"` + id_of(enrolled("Tom")) + `"}`)
+    (mia, body) = (poster("Mia"), `{"text":TEXT,"to_id":"` + id_of(enrolled("Tom")) + `"}`)
     refusal = answer_to(mia, "gdays/send", body, "  ")
     expect 400 <= refusal.0 < 500
     for text in blanks + ["🐪".repeat(1_001)] {
@@ -91,10 +91,10 @@ test "nobody can be renamed to a blank" with scenarios, test_tabs {
 test "a blank note doesn't replace a teacher's" with scenarios {
   play(() => {
     (teacher, mia, tom) = (as_teacher(), poster("Mia"), enrolled("Tom"))
-    unkind = reply(tom, mia.post_id)
+    unkind = reply(tom, first_post(mia))
     teacher.send(Server.hiding.hide(:reply(unkind), "Be kind."))
     for blank in blanks { teacher.send(Server.hiding.hide(:reply(unkind), blank)) }
-    expect tom.send(Server.replies.thread(mia.post_id)).replies[0].note == "Be kind."
+    expect tom.send(Server.replies.thread(first_post(mia))).replies[0].note == "Be kind."
   })
 }
 

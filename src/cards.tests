@@ -4,8 +4,8 @@ import test_tabs { becomes_true, css }
 import server/scenarios { TestClient, wait }
 import ./classes { quiet_class, QuietClass }
 import ./helpers {
-  as_teacher, enrolled, greet, id_of, in_and_out, offered_names, on_card, post, poster, reply,
-  signed_in, to_write, unread,
+  as_teacher, enrolled, first_post, greet, id_of, in_and_out, offered_names, on_card, post, poster,
+  reply, signed_in, to_write, unread,
 }
 import ./hiding
 import ./mailbag
@@ -19,7 +19,7 @@ with scenarios
 test "a child who has to write back has a card for the classmate with no news up" {
   play(() => {
     QuietClass { banjo, dee, .. } = quiet_class()
-    expect offered_names(dee) == ["Cal", "Ben", "Ana"] and on_card(dee.client) == "Banjo"
+    expect offered_names(dee) == ["Cal", "Ben", "Ana"] and on_card(dee) == "Banjo"
     expect on_card(banjo) is none and on_card(as_teacher()) is none
   })
 }
@@ -40,7 +40,7 @@ test "in a full tie, the card is for whoever was added first, even with no passw
     }
 
     for number in reverse 0..12 {
-      card = mia.client.send(Server.turns.card()) else panic("someone has no news up")
+      card = mia.send(Server.turns.card()) else panic("someone has no news up")
       expect card.classmate.name == "Child {number}"
       teacher.send(Server.people.remove(card.classmate.id))
     }
@@ -51,30 +51,30 @@ test "only the card or post that was opened last stays on offer" {
   play(() => {
     QuietClass { banjo, ana, ben, dee, .. } = quiet_class()
     _ = poster("Eve")
-    _ = ana.client.send(Server.turns.pick(dee.post_id))
-    _ = reply(ben.client, dee.post_id)
-    _ = ana.client.send(Server.turns.pick_card(id_of(ben.client)))
-    expect offered_names(ana).has("Dee") and on_card(ana.client) == "Banjo"
+    _ = ana.send(Server.turns.pick(first_post(dee)))
+    _ = reply(ben, first_post(dee))
+    _ = ana.send(Server.turns.pick_card(id_of(ben)))
+    expect offered_names(ana).has("Dee") and on_card(ana) == "Banjo"
 
-    _ = ana.client.send(Server.turns.pick_card(id_of(banjo)))
+    _ = ana.send(Server.turns.pick_card(id_of(banjo)))
     _ = post(banjo)
-    expect not offered_names(ana).has("Dee") and on_card(ana.client) == "Banjo"
+    expect not offered_names(ana).has("Dee") and on_card(ana) == "Banjo"
 
-    :write_back(offers) = ana.client.send(Server.turns.mine()) else panic("Ana owes a reply")
-    _ = ana.client.send(Server.turns.pick(offers.posts[0].id))
-    expect on_card(ana.client) is none
+    :write_back(offers) = ana.send(Server.turns.mine()) else panic("Ana owes a reply")
+    _ = ana.send(Server.turns.pick(offers.posts[0].id))
+    expect on_card(ana) is none
   })
 }
 
 test "a reply to an offered post lets an opened card go, and any other reply doesn't" {
   play(() => {
     QuietClass { banjo, ana, .. } = quiet_class()
-    _ = ana.client.send(Server.turns.pick_card(id_of(banjo)))
+    _ = ana.send(Server.turns.pick_card(id_of(banjo)))
     his = post(banjo)
-    _ = reply(ana.client, ana.post_id)
-    expect on_card(ana.client) == "Banjo"
-    _ = (reply(ana.client, his), post(ana.client))
-    expect on_card(ana.client) is none
+    _ = reply(ana, first_post(ana))
+    expect on_card(ana) == "Banjo"
+    _ = (reply(ana, his), post(ana))
+    expect on_card(ana) is none
   })
 }
 
@@ -84,7 +84,7 @@ test "a child opens the card above the offers, says g'day, and then shares" with
   play(() => {
     QuietClass { banjo, dee, .. } = quiet_class()
     expect banjo.open_tab("/").count(css(".gday")) == 0
-    tab = dee.client.open_tab(each("/", "/share"))
+    tab = dee.open_tab(each("/", "/share"))
     expect tab.texts(css(".gday a, .gday small, .gday ~ .postcards strong"))
       == ["Say g'day to Banjo", "Anna Creek", "Cal", "Ben", "Ana"]
     tab.click("Say g'day to Banjo")
@@ -100,7 +100,7 @@ test "a child opens the card above the offers, says g'day, and then shares" with
 
 test "a child who is caught up has a card, and can post with or without it" with test_tabs {
   play(() => {
-    (tab, _) = (poster("Mia").client.open_tab("/"), enrolled("Tom"))
+    (tab, _) = (poster("Mia").open_tab("/"), enrolled("Tom"))
     expect becomes_true(5s, () => tab.is_visible("Say g'day to Tom"))
     expect tab.is_visible("Share some news")
     wait(1s)
@@ -113,16 +113,16 @@ test "a child who is caught up has a card, and can post with or without it" with
 test "the form doesn't promise a post to a child who is making up a hidden reply" with test_tabs {
   play(() => {
     (mia, tom, _) = (poster("Mia"), poster("Tom"), enrolled("Banjo"))
-    unkind = reply(mia.client, tom.post_id)
-    _ = post(mia.client)
+    unkind = reply(mia, first_post(tom))
+    _ = post(mia)
     as_teacher().send(Server.hiding.hide(:reply(unkind), ""))
-    expect to_write(mia.client) == 1
-    tab = mia.client.open_tab("/")
+    expect to_write(mia) == 1
+    tab = mia.open_tab("/")
     tab.click("Say g'day to Banjo")
     expect tab.is_visible("After this, you'll have 1 reply to write before you share again.")
     tab.type("Say g'day to Banjo", "Hi")
     tab.click("Send")
-    expect unread(signed_in("banjo")) == 1 and to_write(mia.client) == 1
+    expect unread(signed_in("banjo")) == 1 and to_write(mia) == 1
   })
 }
 
@@ -130,14 +130,14 @@ test "an opened card stays when its classmate hears from others and posts" with 
   set_time_limit(2m)
   play(() => {
     QuietClass { banjo, ana, dee, .. } = quiet_class()
-    tab = ana.client.open_tab("/")
+    tab = ana.open_tab("/")
     tab.set_network(each(:ok, :lost_request(every_time)))
     tab.click("Say g'day to Banjo")
     wait(2m)
     tab.set_network(:ok)
     wait(1m)
     tab.type("Say g'day to Banjo", "Hi Banjo!")
-    _ = (greet(dee.client, banjo), post(banjo))
+    _ = (greet(dee, banjo), post(banjo))
     wait(1m)
     tab.click("Send")
     expect tab.is_visible("Good on you, Ana!") and in_and_out("Banjo") == (2, 0)
@@ -147,7 +147,7 @@ test "an opened card stays when its classmate hears from others and posts" with 
 test "if the classmate leaves, the g'day is refused and its words stay" with test_tabs {
   play(() => {
     QuietClass { banjo, ana, .. } = quiet_class()
-    tab = ana.client.open_tab("/")
+    tab = ana.open_tab("/")
     tab.click("Say g'day to Banjo")
     tab.type("Say g'day to Banjo", "Hi Banjo!")
     as_teacher().send(Server.people.set_left(id_of(banjo), true))
@@ -155,7 +155,7 @@ test "if the classmate leaves, the g'day is refused and its words stay" with tes
     wait(1s)
     tab.click("Send")
     expect tab.has_text(css("form"), "You can only say g'day to the classmate on your card.")
-    expect tab.value("Say g'day to Banjo") == "Hi Banjo!" and to_write(ana.client) == 1
+    expect tab.value("Say g'day to Banjo") == "Hi Banjo!" and to_write(ana) == 1
   })
 }
 
@@ -165,9 +165,9 @@ test "a g'day has a reply's limits, and arrives once though its answer is lost" 
   play(() => {
     QuietClass { banjo, ana, dee, .. } = quiet_class()
     zoe = enrolled("Zoe")
-    expect on_card(dee.client) == "Banjo"
-    _ = greet(dee.client, banjo)
-    tab = ana.client.open_tab("/")
+    expect on_card(dee) == "Banjo"
+    _ = greet(dee, banjo)
+    tab = ana.open_tab("/")
     tab.click("Say g'day to Zoe")
     for text in ["   ", "{longest}a"] {
       tab.type("Say g'day to Zoe", text)

@@ -1,9 +1,15 @@
 // Small classes that scenes start from. busy_class.tests has a large one.
 import server/scenarios { TestClient }
-import ./helpers { enrolled, post, Poster, poster, reply }
+import ./helpers { enrolled, post, poster, reply }
 
 // Banjo was added first, and has never posted. Each of the others has posted once.
-pub data QuietClass { banjo: TestClient, ana: Poster, ben: Poster, cal: Poster, dee: Poster }
+pub data QuietClass {
+  banjo: TestClient,
+  ana: TestClient,
+  ben: TestClient,
+  cal: TestClient,
+  dee: TestClient,
+}
 
 pub fn quiet_class() -> QuietClass {
   QuietClass {

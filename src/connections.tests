@@ -1,6 +1,8 @@
 import test_tabs { BrowserTab, css }
 import server/scenarios { anonymous, wait }
-import ./helpers { as_teacher, enrolled, id_of, offered_names, post, poster, reply, standing_of }
+import ./helpers {
+  as_teacher, enrolled, first_post, id_of, offered_names, post, poster, reply, standing_of,
+}
 import ./hiding
 import ./mailbag
 import ./main { play }
@@ -13,22 +15,21 @@ with scenarios
 // Mia to Ava. Kit has never posted. None of the other replies count.
 fn small_class() {
   (teacher, mia) = (as_teacher(), poster("Mia"))
-  mias_second = post(mia.client)
+  mias_second = post(mia)
   (tom, ava) = (poster("Tom"), poster("Ava"))
+  toms_post = first_post(tom)
   (kit, leaver) = (enrolled("Kit"), poster("Zac"))
-  _ = reply(ava.client, tom.post_id)
+  _ = reply(ava, toms_post)
   wait(24h * 20)
-  for writer in [copy tom, copy tom, copy ava] { _ = reply(writer.client, mia.post_id) }
-  _ = reply(tom.client, mias_second)
-  _ = reply(mia.client, ava.post_id)
+  for writer in [copy tom, copy tom, copy ava] { _ = reply(writer, first_post(mia)) }
+  _ = reply(tom, mias_second)
+  _ = reply(mia, first_post(ava))
 
-  for writer in [copy tom.client, copy teacher, copy leaver.client] {
-    _ = reply(writer, tom.post_id)
-  }
+  for writer in [copy tom, copy teacher, copy leaver] { _ = reply(writer, toms_post) }
 
-  _ = reply(mia.client, leaver.post_id)
-  teacher.send(Server.hiding.hide(:reply(reply(kit, tom.post_id)), ""))
-  teacher.send(Server.people.set_left(id_of(leaver.client), true))
+  _ = reply(mia, first_post(leaver))
+  teacher.send(Server.hiding.hide(:reply(reply(kit, toms_post)), ""))
+  teacher.send(Server.people.set_left(id_of(leaver), true))
   wait(3h)
 }
 
@@ -73,15 +74,16 @@ test "five replies to one post count as one, until the last of them is hidden" w
   play(() => {
     (ana, ben, cal, dee, eve) =
       (poster("Ana"), poster("Ben"), poster("Cal"), poster("Dee"), poster("Eve"))
+    anas_post = first_post(ana)
     (teacher, fay) = (as_teacher(), enrolled("Fay"))
-    string = List.filled_by(5, _ => reply(fay, ana.post_id))
+    string = List.filled_by(5, _ => reply(fay, anas_post))
     for classmate in [ben, cal, dee] {
-      for writer in [copy fay, copy ana.client] { _ = reply(writer, classmate.post_id) }
+      for writer in [copy fay, copy ana] { _ = reply(writer, first_post(classmate)) }
     }
 
     expect offered_names(eve) == ["Cal", "Ben", "Ana"]
     expect standing_of("Ana").heard == 1 and standing_of("Fay").sent == 4
-    expect ana.client.send(Server.mailbag.open()).letters.size == 5
+    expect ana.send(Server.mailbag.open()).letters.size == 5
     desk = teacher.open_tab("/connections")
     expect desk.has_text(
       css("main > header"),
@@ -105,9 +107,9 @@ test "a string of replies counts as lately until its last is 14 days old" {
   (is_same_post, counts) = each((true, [1, 1, 0]), (false, [2, 1, 0]))
   play(() => {
     (ana, fay) = (poster("Ana"), enrolled("Fay"))
-    second = if is_same_post { copy ana.post_id } else { post(ana.client) }
+    second = if is_same_post { first_post(ana) } else { post(ana) }
     wait(3h)
-    _ = reply(fay, ana.post_id)
+    _ = reply(fay, first_post(ana))
     wait(24h * 9)
     _ = reply(fay, second)
     for i, days in [1, 9, 5] {
@@ -149,7 +151,7 @@ test "the diagram has an arrow for each pair, lately or ever" with test_tabs {
 test "an arrow's head is at the child who got the reply" with test_tabs {
   play(() => {
     (mia, tom, _) = (poster("Mia"), poster("Tom"), poster("Ava"))
-    _ = reply(tom.client, mia.post_id)
+    _ = reply(tom, first_post(mia))
     desk = as_teacher().open_tab("/connections")
     (head, seat) =
       (desk.bounding_box(css(".head")), desk.bounding_box(css(".seat:not(.unheard) circle")))

@@ -4,8 +4,8 @@ import ./board
 import ./classes { quiet_class, QuietClass }
 import ./connections
 import ./helpers {
-  answered, as_teacher, enrolled, greet, id_of, in_and_out, offered_names, on_card, post, poster,
-  refusal, reply, seems_missing, teachers_gday, texts_in, to_write, unread,
+  answered, as_teacher, enrolled, first_post, greet, id_of, in_and_out, offered_names, on_card,
+  post, poster, refusal, reply, seems_missing, teachers_gday, texts_in, to_write, unread,
 }
 import ./hiding
 import ./mailbag
@@ -67,7 +67,7 @@ test "a g'day isn't a post, so it can't be opened, replied to or hidden as one" 
 
 test "only the one who got a g'day can report it" {
   play(() => {
-    (banjo, ana) = (enrolled("Banjo"), poster("Ana").client)
+    (banjo, ana) = (enrolled("Banjo"), poster("Ana"))
     id = teachers_gday(banjo)
     refusals = [copy id, "nothing"].map(it => ana.post_call(Server.reports.send(it)))
     expect refusals.map(it => it.status()) == [404, 404] and refusals[0].body == refusals[1].body
@@ -97,16 +97,16 @@ const dog: ReplyText = "G'day Banjo! Do you have a dog?"
 test "a g'day earns a post and counts as a reply, and nobody else can reach it" {
   play(() => {
     QuietClass { banjo, ana, dee, .. } = quiet_class()
-    board_before = ana.client.post_call(Server.board.page(none, none)).body
-    id = greet(dee.client, banjo, dog)
-    expect dee.client.send(Server.turns.mine()) is :earned and unread(banjo) == 1
+    board_before = ana.post_call(Server.board.page(none, none)).body
+    id = greet(dee, banjo, dog)
+    expect dee.send(Server.turns.mine()) is :earned and unread(banjo) == 1
     expect in_and_out("Banjo") == (1, 0) and in_and_out("Dee") == (0, 1)
     expect arrows() == ["Dee to Banjo: 1"]
-    expect ana.client.post_call(Server.board.page(none, none)).body == board_before
+    expect ana.post_call(Server.board.page(none, none)).body == board_before
 
-    expect seems_missing(ana.client, id)
-    expect refusal(ana.client, id) == refusal(ana.client, "nothing")
-    reported = [copy id, "nothing"].map(it => ana.client.post_call(Server.reports.send(it)))
+    expect seems_missing(ana, id)
+    expect refusal(ana, id) == refusal(ana, "nothing")
+    reported = [copy id, "nothing"].map(it => ana.post_call(Server.reports.send(it)))
     expect reported[0].status() == 404 and reported[0].body == reported[1].body
   })
 }
@@ -114,59 +114,58 @@ test "a g'day earns a post and counts as a reply, and nobody else can reach it" 
 test "a g'day to anyone who isn't on the card gets one and the same refusal" {
   play(() => {
     QuietClass { banjo, ana, ben, cal, dee } = quiet_class()
-    _ = greet(dee.client, banjo, dog)
-    expect offered_names(ana) == ["Dee", "Cal", "Ben"] and on_card(ana.client) is none
-    ids = [id_of(banjo), id_of(ben.client), id_of(ana.client), id_of(as_teacher()), "nobody"]
-    refusals = ids.map(id => ana.client.post_call(Server.gdays.send(id, "Hi")))
+    _ = greet(dee, banjo, dog)
+    expect offered_names(ana) == ["Dee", "Cal", "Ben"] and on_card(ana) is none
+    ids = [id_of(banjo), id_of(ben), id_of(ana), id_of(as_teacher()), "nobody"]
+    refusals = ids.map(id => ana.post_call(Server.gdays.send(id, "Hi")))
     expect refusals.all(it => it.status() == 403 and it.body == refusals[0].body)
 
-    _ = reply(cal.client, ben.post_id)
-    expect on_card(ana.client) == "Banjo"
-    _ = post(dee.client)
-    expect to_write(dee.client) == 1 and on_card(dee.client) is none
+    _ = reply(cal, first_post(ben))
+    expect on_card(ana) == "Banjo"
+    _ = post(dee)
+    expect to_write(dee) == 1 and on_card(dee) is none
   })
 }
 
 test "each side of a conversation counts once, and its answers earn nothing" {
   play(() => {
     QuietClass { banjo, dee, .. } = quiet_class()
-    id = greet(dee.client, banjo, dog)
-    _ = post(dee.client)
-    expect refusal(dee.client, id) == "Only the one who got this letter can answer it."
-    expect greet(dee.client, banjo) fails e and e.kind is :forbidden
+    id = greet(dee, banjo, dog)
+    _ = post(dee)
+    expect refusal(dee, id) == "Only the one who got this letter can answer it."
+    expect greet(dee, banjo) fails e and e.kind is :forbidden
     his = answered(banjo, id, "Yes.")
     expect refusal(banjo, id) == "You've already answered this letter."
-    _ = answered(banjo, answered(dee.client, his, "What's her name?"), "Bluey.")
-    for reader in [copy banjo, copy dee.client] {
+    _ = answered(banjo, answered(dee, his, "What's her name?"), "Bluey.")
+    for reader in [copy banjo, copy dee] {
       expect texts_in(reader, id) == [dog, "Yes.", "What's her name?", "Bluey."]
     }
 
     expect in_and_out("Banjo") == (1, 1) and in_and_out("Dee") == (1, 1)
-    expect to_write(dee.client) == 1
+    expect to_write(dee) == 1
   })
 }
 
 test "a hidden g'day has to be made up, and brings no new card for 14 days" with test_tabs {
   play(() => {
     QuietClass { banjo, dee, .. } = quiet_class()
-    id = greet(dee.client, banjo, dog)
-    _ = post(dee.client)
+    id = greet(dee, banjo, dog)
+    _ = post(dee)
     as_teacher().send(Server.hiding.hide(:reply(id), "Ask nicely."))
-    tab = dee.client.open_tab("/")
+    tab = dee.open_tab("/")
     tab.click("See which one")
-    expect tab.texts(css(".hidden-replies .note")) == ["“Ask nicely.”"]
-      and to_write(dee.client) == 2
+    expect tab.texts(css(".hidden-replies .note")) == ["“Ask nicely.”"] and to_write(dee) == 2
     tab.close()
     expect banjo.send(Server.mailbag.open()).letters.is_empty() and in_and_out("Banjo") == (0, 0)
     expect refusal(banjo, id) == refusal(banjo, "nothing")
 
     wait(336h - 1m)
-    expect on_card(dee.client) is none
+    expect on_card(dee) is none
     wait(1m)
-    expect on_card(dee.client) == "Banjo"
+    expect on_card(dee) == "Banjo"
     as_teacher().send(Server.hiding.show_again(:reply(id)))
     expect banjo.open_tab("/mailbag").texts(css(".reply:has(.badge.primary) .words")) == [dog]
-    expect refusal(banjo, id) is none and to_write(dee.client) == 1
+    expect refusal(banjo, id) is none and to_write(dee) == 1
   })
 }
 
@@ -175,16 +174,16 @@ test "a g'day that's sent while caught up earns nothing" {
   play(() => {
     wait(3h)
     (mia, tom) = (poster("Mia"), poster("Tom"))
-    _ = (reply(mia.client, tom.post_id), post(mia.client))
+    _ = (reply(mia, first_post(tom)), post(mia))
     wait(335h)
-    expect on_card(mia.client) is none
+    expect on_card(mia) is none
     wait(2h)
-    expect on_card(mia.client) == "Tom" and mia.client.send(Server.turns.mine()) is :nobody_waiting
-    if each(false, true) { _ = post(mia.client) }
-    _ = greet(mia.client, tom.client)
-    expect on_card(mia.client) is none
-    _ = (reply(tom.client, mia.post_id), post(tom.client))
-    expect to_write(mia.client) == 1
+    expect on_card(mia) == "Tom" and mia.send(Server.turns.mine()) is :nobody_waiting
+    if each(false, true) { _ = post(mia) }
+    _ = greet(mia, tom)
+    expect on_card(mia) is none
+    _ = (reply(tom, first_post(mia)), post(tom))
+    expect to_write(mia) == 1
   })
 }
 
@@ -192,9 +191,9 @@ test "a g'day lets go of the card or post that was opened" {
   play(() => {
     QuietClass { banjo, ana, ben, dee, .. } = quiet_class()
     _ = poster("Eve")
-    _ = ana.client.send(Server.turns.pick(dee.post_id))
-    _ = reply(ben.client, dee.post_id)
-    _ = (greet(ana.client, banjo), post(ana.client))
+    _ = ana.send(Server.turns.pick(first_post(dee)))
+    _ = reply(ben, first_post(dee))
+    _ = (greet(ana, banjo), post(ana))
     expect offered_names(ana) == ["Eve", "Cal", "Ben"]
   })
 }
@@ -209,6 +208,6 @@ test "a teacher's g'days and the answers to them change nobody's figures or card
     _ = answered(banjo, first, "Hello!")
     expect as_teacher().send(Server.mailbag.open()).letters.map(it => copy it.reply.text)
       == ["Hello!"]
-    expect in_and_out("Banjo") == (0, 0) and arrows().is_empty() and on_card(dee.client) == "Banjo"
+    expect in_and_out("Banjo") == (0, 0) and arrows().is_empty() and on_card(dee) == "Banjo"
   })
 }

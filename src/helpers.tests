@@ -30,12 +30,11 @@ pub fn enrolled(name: Name, station: Station = "", role: Role = :child) -> TestC
   signed_in(name.lower_ascii())
 }
 
-pub data Poster { client: TestClient, post_id: Text }
-
 // Returns a child who has joined and made their first post.
-pub fn poster(name: Name) -> Poster {
-  client = enrolled(name)
-  Poster { post_id: post(client, "News from {name}"), client }
+pub fn poster(name: Name) -> TestClient {
+  child = enrolled(name)
+  _ = post(child, "News from {name}")
+  child
 }
 
 pub fn id_of(person: TestClient) -> Text { person.send(Server.account.me()).id }
@@ -84,6 +83,14 @@ pub fn answered(writer: TestClient, letter_id: Str, text: ReplyText = "Thanks!")
 
 // ## What someone is shown
 
+// The id of their oldest post. This calls the server, so ask before a race or a secret, and not in
+// one.
+pub fn first_post(author: TestClient) -> Text {
+  page = author.send(Server.board.page(id_of(author), none))
+  if page.next is not none { panic("their posts fit on one page") }
+  copy (page.posts.last() else panic("they've posted")).id
+}
+
 pub fn texts_under(reader: TestClient, post_id: Str) -> List<Text> {
   reader.send(Server.replies.thread(post_id)).replies.map(it => copy it.text)
 }
@@ -99,8 +106,8 @@ pub fn to_write(child: TestClient) -> Int {
   if child.send(Server.turns.mine()) is :write_back(offers) { offers.replies_owed } else { 0 }
 }
 
-pub fn offered_names(child: Poster) -> List<Text> {
-  :write_back(offers) = child.client.send(Server.turns.mine()) else return []
+pub fn offered_names(child: TestClient) -> List<Text> {
+  :write_back(offers) = child.send(Server.turns.mine()) else return []
   offers.posts.map(offered => copy offered.author.name)
 }
 

@@ -1,6 +1,6 @@
 import test_tabs { BrowserTab, becomes_true, css }
 import server/scenarios { TestClient, wait }
-import ./helpers { as_teacher, poster, reply }
+import ./helpers { as_teacher, first_post, poster, reply }
 import ./hiding
 import ./main { play }
 
@@ -17,48 +17,49 @@ expect excerpt("{"a".repeat(60)} goanna") == "{"a".repeat(60)}…"
 test "a mailbag has replies to its owner, and an author's answers to them" {
   play(() => {
     (mia, tom, ava) = (poster("Mia"), poster("Tom"), poster("Ava"))
-    _ = reply(mia.client, mia.post_id, "P.S.")
-    _ = reply(tom.client, mia.post_id, "How much?")
-    _ = reply(tom.client, mia.post_id, "And where?")
-    _ = reply(mia.client, mia.post_id, "Forty mils.")
-    _ = reply(ava.client, mia.post_id, "Wow!")
-    expect letters(mia.client) == ["Wow!", "And where?", "How much?"]
-    expect letters(tom.client) == ["Forty mils."]
-    expect letters(ava.client).is_empty()
+    mias_post = first_post(mia)
+    _ = reply(mia, mias_post, "P.S.")
+    _ = reply(tom, mias_post, "How much?")
+    _ = reply(tom, mias_post, "And where?")
+    _ = reply(mia, mias_post, "Forty mils.")
+    _ = reply(ava, mias_post, "Wow!")
+    expect letters(mia) == ["Wow!", "And where?", "How much?"]
+    expect letters(tom) == ["Forty mils."]
+    expect letters(ava).is_empty()
 
-    as_teacher().send(Server.hiding.hide(:post(mia.post_id), ""))
-    expect letters(tom.client).is_empty() and tom.client.send(Server.mailbag.unread_count()) == 0
+    as_teacher().send(Server.hiding.hide(:post(mias_post), ""))
+    expect letters(tom).is_empty() and tom.send(Server.mailbag.unread_count()) == 0
   })
 }
 
 test "a screen that's out of date marks only what it showed as read" {
   play(() => {
     (mia, tom) = (poster("Mia"), poster("Tom"))
-    ids = ["One", "Two", "Three"].map(text => reply(tom.client, mia.post_id, text))
-    for id in [copy ids[1], copy ids[0], "zzz"] { mia.client.send(Server.mailbag.mark_read(id)) }
-    expect mia.client.send(Server.mailbag.unread_count()) == 1
+    ids = ["One", "Two", "Three"].map(text => reply(tom, first_post(mia), text))
+    for id in [copy ids[1], copy ids[0], "zzz"] { mia.send(Server.mailbag.mark_read(id)) }
+    expect mia.send(Server.mailbag.unread_count()) == 1
   })
 }
 
 test "marking a hidden reply as read doesn't tell a child that it exists" {
   play(() => {
     (mia, tom, ava) = (poster("Mia"), poster("Tom"), poster("Ava"))
-    unkind = reply(tom.client, ava.post_id)
+    unkind = reply(tom, first_post(ava))
     as_teacher().send(Server.hiding.hide(:reply(unkind), ""))
-    mia.client.send(Server.mailbag.mark_read(unkind))
-    expect mia.client.send(Server.mailbag.open()).read_through == ""
+    mia.send(Server.mailbag.mark_read(unkind))
+    expect mia.send(Server.mailbag.open()).read_through == ""
   })
 }
 
 test "new letters are counted and marked until they're read" with test_tabs {
   play(() => {
     (mia, tom) = (poster("Mia"), poster("Tom"))
-    tab = mia.client.open_tab("/mailbag")
+    tab = mia.open_tab("/mailbag")
     expect tab.has_text(css(".empty"), "When somebody writes back")
-    _ = reply(tom.client, mia.post_id, "First")
+    _ = reply(tom, first_post(mia), "First")
     expect becomes_true(5s, () => tab.is_visible("First"))
     tab.visit("/")
-    for text in ["Second", "Third"] { _ = reply(tom.client, mia.post_id, text) }
+    for text in ["Second", "Third"] { _ = reply(tom, first_post(mia), text) }
     expect becomes_true(5s, () => tab.texts(css("nav .count")) == ["2"])
 
     tab.visit("/mailbag")
@@ -72,15 +73,15 @@ test "new letters are counted and marked until they're read" with test_tabs {
 test "a hidden reply leaves its reader's mailbag, and shows in its writer's" with test_tabs {
   play(() => {
     (mia, tom) = (poster("Mia"), poster("Tom"))
-    as_teacher().send(Server.hiding.hide(:reply(reply(tom.client, mia.post_id)), "Try again."))
-    expect letters(mia.client).is_empty() and mia.client.send(Server.mailbag.unread_count()) == 0
-    tab = tom.client.open_tab("/")
+    as_teacher().send(Server.hiding.hide(:reply(reply(tom, first_post(mia))), "Try again."))
+    expect letters(mia).is_empty() and mia.send(Server.mailbag.unread_count()) == 0
+    tab = tom.open_tab("/")
     tab.click("See which one")
     expect tab.texts(css(".hidden-replies .note")) == ["“Try again.”"]
     expect tab.is_visible("See which one")
     tab.close()
     wait(24h * 15)
-    expect not tom.client.open_tab("/mailbag").is_visible("See which one")
+    expect not tom.open_tab("/mailbag").is_visible("See which one")
   })
 }
 
@@ -99,8 +100,9 @@ fn on_every_page(tab: BrowserTab, selector: Str) -> List<Text> {
 test "a child who comes back to sixty letters can read them all" with test_tabs {
   play(() => {
     (mia, tom) = (poster("Mia"), poster("Tom"))
-    for number in 1..=60 { _ = reply(tom.client, mia.post_id, "{number}") }
-    tab = mia.client.open_tab("/mailbag")
+    mias_post = first_post(mia)
+    for number in 1..=60 { _ = reply(tom, mias_post, "{number}") }
+    tab = mia.open_tab("/mailbag")
     wait(1s)
     expect on_every_page(tab, ".letters .words").size == 60
   })
@@ -109,13 +111,13 @@ test "a child who comes back to sixty letters can read them all" with test_tabs 
 test "a child sees the teacher's note about a fourth hidden reply" with test_tabs {
   play(() => {
     (teacher, mia, tom) = (as_teacher(), poster("Mia"), poster("Tom"))
-    earned = reply(tom.client, mia.post_id)
+    earned = reply(tom, first_post(mia))
     for _ in 0..3 {
-      teacher.send(Server.hiding.hide(:reply(reply(tom.client, mia.post_id)), ""))
+      teacher.send(Server.hiding.hide(:reply(reply(tom, first_post(mia))), ""))
     }
 
     teacher.send(Server.hiding.hide(:reply(earned), "Try again."))
-    tab = tom.client.open_tab("/")
+    tab = tom.open_tab("/")
     tab.click("See which one")
     expect tab.texts(css(".hidden-replies .note")) == ["“Try again.”"]
   })
@@ -127,40 +129,42 @@ test "a mailbag shows each letter and hidden reply once, and marks just the unre
   (read_count, unread_count) = (each(0, 1, 50, 55), each(0, 1, 50, 51, 70))
   play(() => {
     (teacher, mia, tom) = (as_teacher(), poster("Mia"), poster("Tom"))
+    mias_post = first_post(mia)
     var letter_texts = List<Text>(), hidden_texts = List<Text>()
     for number in 1..=read_count + unread_count {
-      id = reply(tom.client, mia.post_id, "{number}")
+      id = reply(tom, mias_post, "{number}")
       letter_texts.insert(0, "{number}")
-      if number == read_count { mia.client.send(Server.mailbag.mark_read(id)) }
+      if number == read_count { mia.send(Server.mailbag.mark_read(id)) }
       if number % 10 == 0 {
-        for writer in [copy mia.client, copy tom.client] {
-          teacher.send(Server.hiding.hide(:reply(reply(writer, mia.post_id, "Rude {number}")), ""))
+        for writer in [copy mia, copy tom] {
+          teacher.send(Server.hiding.hide(:reply(reply(writer, mias_post, "Rude {number}")), ""))
         }
 
         hidden_texts.insert(0, "Rude {number}")
       }
     }
 
-    expect mia.client.send(Server.mailbag.unread_count()) == unread_count
-    tab = mia.client.open_tab("/mailbag")
+    expect mia.send(Server.mailbag.unread_count()) == unread_count
+    tab = mia.open_tab("/mailbag")
     wait(1s)
     expect tab.texts(css(".hidden-replies .words")) == hidden_texts
     expect on_every_page(tab, ".reply:has(.badge) .words") == letter_texts[..unread_count]
     tab.click("Board")
     tab.visit("/mailbag")
     expect on_every_page(tab, ".letters .words") == letter_texts
-    expect mia.client.send(Server.mailbag.unread_count()) == 0
+    expect mia.send(Server.mailbag.unread_count()) == 0
   })
 }
 
 test "a reply that's shown again is at the top of the mailbag, as a new letter" with test_tabs {
   play(() => {
     (teacher, mia, tom, zac) = (as_teacher(), poster("Mia"), poster("Tom"), poster("Zac"))
-    toms = reply(tom.client, mia.post_id, "From Tom")
+    mias_post = first_post(mia)
+    toms = reply(tom, mias_post, "From Tom")
     teacher.send(Server.hiding.hide(:reply(toms), ""))
     wait(2h)
-    _ = reply(zac.client, mia.post_id, "From Zac")
-    tab = mia.client.open_tab("/mailbag")
+    _ = reply(zac, mias_post, "From Zac")
+    tab = mia.open_tab("/mailbag")
     tab.click("Board")
     wait(1h)
     teacher.send(Server.hiding.show_again(:reply(toms)))
@@ -170,8 +174,8 @@ test "a reply that's shown again is at the top of the mailbag, as a new letter" 
     expect tab.texts(css(".letters .words")) == ["From Tom", "From Zac"]
     expect tab.texts(css(".reply:has(.badge) .words")) == ["From Tom"]
     expect tab.texts(css(".letters time")) == ["3 hours ago", "1 hour ago"]
-    expect mia.client.send(Server.mailbag.unread_count()) == 0
-    tab.visit("/posts/{mia.post_id}")
+    expect mia.send(Server.mailbag.unread_count()) == 0
+    tab.visit("/posts/{mias_post}")
     expect tab.texts(css(".reply .words")) == ["From Tom", "From Zac"]
   })
 }
@@ -182,32 +186,33 @@ test "an answer that comes back with a post or a reply is new, unless it had bee
   hides_post = each(false, true)
   play(() => {
     (teacher, mia, tom) = (as_teacher(), poster("Mia"), poster("Tom"))
-    toms = reply(tom.client, mia.post_id)
-    writing: hiding.Writing = if hides_post { :post(mia.post_id) } else { :reply(toms) }
-    tom.client.send(Server.mailbag.mark_read(reply(mia.client, mia.post_id, "Read")))
-    _ = reply(mia.client, mia.post_id, "Missed")
+    mias_post = first_post(mia)
+    toms = reply(tom, mias_post)
+    writing: hiding.Writing = if hides_post { :post(mias_post) } else { :reply(toms) }
+    tom.send(Server.mailbag.mark_read(reply(mia, mias_post, "Read")))
+    _ = reply(mia, mias_post, "Missed")
     teacher.send(Server.hiding.hide(writing, ""))
-    tom.client.send(Server.mailbag.mark_read(reply(mia.client, tom.post_id, "Later")))
+    tom.send(Server.mailbag.mark_read(reply(mia, first_post(tom), "Later")))
     teacher.send(Server.hiding.show_again(writing))
-    expect tom.client.send(Server.mailbag.unread_count()) == 1
+    expect tom.send(Server.mailbag.unread_count()) == 1
 
-    tab = tom.client.open_tab("/mailbag")
+    tab = tom.open_tab("/mailbag")
     expect tab.texts(css(".letters .words")) == ["Missed", "Later", "Read"]
     expect tab.texts(css(".reply:has(.badge) .words")) == ["Missed"]
-    expect tom.client.send(Server.mailbag.unread_count()) == 0
+    expect tom.send(Server.mailbag.unread_count()) == 0
   })
 }
 
 test "a screen from before a reply was shown again doesn't mark it as read" {
   play(() => {
     (teacher, mia, tom) = (as_teacher(), poster("Mia"), poster("Tom"))
-    id = reply(tom.client, mia.post_id)
+    id = reply(tom, first_post(mia))
     for _ in 0..2 {
-      seen = copy mia.client.send(Server.mailbag.open()).letters[0]
+      seen = copy mia.send(Server.mailbag.open()).letters[0]
       teacher.send(Server.hiding.hide(:reply(id), ""))
       teacher.send(Server.hiding.show_again(:reply(id)))
-      mia.client.send(Server.mailbag.mark_read(id, seen.arrival))
-      expect mia.client.send(Server.mailbag.unread_count()) == 1
+      mia.send(Server.mailbag.mark_read(id, seen.arrival))
+      expect mia.send(Server.mailbag.unread_count()) == 1
     }
   })
 }
@@ -216,15 +221,16 @@ test "each letter is on one page, when more than a page of them come back" with 
   hides_post = each(false, true)
   play(() => {
     (teacher, mia, tom) = (as_teacher(), poster("Mia"), poster("Tom"))
-    _ = reply(tom.client, mia.post_id)
+    mias_post = first_post(mia)
+    _ = reply(tom, mias_post)
     var ids = List<Text>(), texts = List<Text>()
     for number in 1..=55 {
-      ids.push(reply(mia.client, mia.post_id, "{number}"))
+      ids.push(reply(mia, mias_post, "{number}"))
       texts.push("{number}")
     }
 
     writings: List<hiding.Writing> = if hides_post {
-      [:post(mia.post_id)]
+      [:post(mias_post)]
     } else {
       ids.reversed().map(id => :reply(id))
     }
@@ -234,7 +240,7 @@ test "each letter is on one page, when more than a page of them come back" with 
       teacher.send(Server.hiding.show_again(writing))
     }
 
-    tab = tom.client.open_tab("/mailbag")
+    tab = tom.open_tab("/mailbag")
     wait(1s)
     expect on_every_page(tab, ".reply:has(.badge) .words")
       == if hides_post { texts.reversed() } else { texts }

@@ -8,7 +8,8 @@ import ./classes { Foal, foal_class, quiet_class, QuietClass }
 import ./conversations
 import ./gdays
 import ./helpers {
-  as_teacher, enrolled, greet, id_of, in_and_out, poster, reply, texts_in, to_write, unread,
+  as_teacher, enrolled, first_post, greet, id_of, in_and_out, poster, reply, texts_in, to_write,
+  unread,
 }
 import ./hiding
 import ./main { play }
@@ -28,11 +29,11 @@ fn at_once(teachers: concurrent fn() -> Reply, childs: concurrent fn() -> Reply)
 test "a child can't post out of turn while they're being marked as having left" {
   play(() => {
     (teacher, mia, _) = (as_teacher(), poster("Mia"), poster("Tom"))
-    mia_id = id_of(mia.client)
+    mia_id = id_of(mia)
     simulate(only: [], () => {
       statuses = at_once(
         () => teacher.post_call(Server.people.set_left(mia_id, true)),
-        () => mia.client.post_call(Server.board.share(:home, "More news")),
+        () => mia.post_call(Server.board.share(:home, "More news")),
       )
 
       expect statuses == [200, 403] or statuses == [200, 401]
@@ -65,14 +66,14 @@ test "a code that a teacher makes while they're being marked as having left neve
 test "a post that's made while its reply is being hidden is refused, or has to be made up" {
   play(() => {
     (teacher, mia, tom, _) = (as_teacher(), poster("Mia"), poster("Tom"), poster("Ava"))
-    unkind = reply(mia.client, tom.post_id)
+    unkind = reply(mia, first_post(tom))
     simulate(only: [], () => {
       statuses = at_once(
         () => teacher.post_call(Server.hiding.hide(:reply(unkind), "")),
-        () => mia.client.post_call(Server.board.share(:home, "More news")),
+        () => mia.post_call(Server.board.share(:home, "More news")),
       )
 
-      :write_back(offers) = mia.client.send(Server.turns.mine()) else panic("Mia owes a reply")
+      :write_back(offers) = mia.send(Server.turns.mine()) else panic("Mia owes a reply")
       expect (statuses, offers.replies_owed) is ([200, 403], 1) | ([200, 200], 2)
     })
   })
@@ -81,14 +82,15 @@ test "a post that's made while its reply is being hidden is refused, or has to b
 test "a reply that's sent while its post is being hidden earns a post, or isn't saved" {
   play(() => {
     (teacher, mia, tom, _) = (as_teacher(), poster("Mia"), poster("Tom"), poster("Ava"))
+    toms_post = first_post(tom)
     simulate(only: [], () => {
       statuses = at_once(
-        () => teacher.post_call(Server.hiding.hide(:post(tom.post_id), "")),
-        () => mia.client.post_call(Server.replies.send(tom.post_id, "Hi")),
+        () => teacher.post_call(Server.hiding.hide(:post(toms_post), "")),
+        () => mia.post_call(Server.replies.send(toms_post, "Hi")),
       )
 
-      saved = teacher.send(Server.replies.thread(tom.post_id)).replies.size
-      turn = mia.client.send(Server.turns.mine())
+      saved = teacher.send(Server.replies.thread(toms_post)).replies.size
+      turn = mia.send(Server.turns.mine())
       expect (statuses, saved, turn) is ([200, 200], 1, :earned) | ([200, 404], 0, :write_back(_))
     })
   })
@@ -114,7 +116,7 @@ test "a quote that's sent while its reply is being hidden is refused, or saved a
 // Mia is caught up, so nothing but the 14 days stops a second one.
 test "a child's g'day arrives once, however many tabs send it" {
   play(() => {
-    (mia, tom) = (poster("Mia").client, enrolled("Tom"))
+    (mia, tom) = (poster("Mia"), enrolled("Tom"))
     tom_id = id_of(tom)
     simulate(only: [], () => {
       answers = tasks.map_index(3, _ => mia.post_call(Server.gdays.send(tom_id, "Hi")))
@@ -125,7 +127,7 @@ test "a child's g'day arrives once, however many tabs send it" {
 
 test "a letter gets one answer, however many tabs send one" {
   play(() => {
-    (mia, tom) = (poster("Mia").client, enrolled("Tom"))
+    (mia, tom) = (poster("Mia"), enrolled("Tom"))
     id = greet(mia, tom)
     simulate(only: [], () => {
       answers = tasks.map_index(3, _ => tom.post_call(Server.conversations.answer(id, "Hi")))
@@ -138,7 +140,7 @@ test "a letter gets one answer, however many tabs send one" {
 test "children who all opened the same card each earn a post by sending at once" {
   play(() => {
     QuietClass { banjo, ana, ben, cal, .. } = quiet_class()
-    (children, banjo_id) = ([ana.client, ben.client, cal.client], id_of(banjo))
+    (children, banjo_id) = ([ana, ben, cal], id_of(banjo))
     for child in children { _ = child.send(Server.turns.pick_card(banjo_id)) }
     simulate(only: [], () => {
       _ = tasks.map_index(3, i => children[i].post_call(Server.gdays.send(banjo_id, "Hi")))
@@ -149,7 +151,7 @@ test "children who all opened the same card each earn a post by sending at once"
 
 test "a g'day that's sent while its reader is being removed is refused, or keeps them" {
   play(() => {
-    (teacher, mia) = (as_teacher(), poster("Mia").client)
+    (teacher, mia) = (as_teacher(), poster("Mia"))
     _ = teacher.send(Server.people.add("Typo", "", "typo", :child))
     typo_id = (mia.send(Server.turns.card()) else panic("Typo has no news up")).classmate.id
     simulate(only: [], () => {

@@ -1,6 +1,8 @@
 import test_tabs { BrowserTab, becomes_true, css, wait }
 import server/scenarios { TestClient }
-import ./helpers { as_teacher, enrolled, id_of, post, poster, reply, teachers_gday, texts_under }
+import ./helpers {
+  as_teacher, enrolled, first_post, id_of, post, poster, reply, teachers_gday, texts_under,
+}
 import ./hiding
 import ./main { play }
 import ./people
@@ -11,28 +13,28 @@ with scenarios
 test "a report changes nothing until a teacher acts, and is counted once for each child" {
   play(() => {
     (teacher, mia, tom, ava) = (as_teacher(), poster("Mia"), poster("Tom"), poster("Ava"))
-    (letter, id) = (reply(tom.client, mia.post_id), reply(tom.client, tom.post_id))
-    mia.client.send(Server.reports.send(letter))
-    for child in [copy mia, copy mia, copy ava] { child.client.send(Server.reports.send(id)) }
-    expect tom.client.send(Server.turns.mine()) is :earned
-    expect tom.client.send(Server.review.dismiss(id)) fails e and e.kind is :forbidden
+    (letter, id) = (reply(tom, first_post(mia)), reply(tom, first_post(tom)))
+    mia.send(Server.reports.send(letter))
+    for child in [copy mia, copy mia, copy ava] { child.send(Server.reports.send(id)) }
+    expect tom.send(Server.turns.mine()) is :earned
+    expect tom.send(Server.review.dismiss(id)) fails e and e.kind is :forbidden
     expect teacher.send(Server.review.reported()).map(it => copy it.reported_by)
       == [["Mia"], ["Mia", "Ava"]]
 
     for reported in [letter, copy id] { teacher.send(Server.hiding.hide(:reply(reported), "")) }
     expect teacher.send(Server.review.reported()).is_empty()
-    expect ava.client.send(Server.reports.send(id)) fails e and e.kind is :not_found
+    expect ava.send(Server.reports.send(id)) fails e and e.kind is :not_found
   })
 }
 
 test "a child isn't told of a reply that they reported and can no longer read" {
   play(() => {
     (teacher, mia, ava) = (as_teacher(), poster("Mia"), poster("Ava"))
-    id = reply(mia.client, mia.post_id)
-    ava.client.send(Server.reports.send(id))
-    expect ava.client.send(Server.reports.mine()) == [copy id]
-    teacher.send(Server.hiding.hide(:post(mia.post_id), ""))
-    expect ava.client.send(Server.reports.mine()) == []
+    id = reply(mia, first_post(mia))
+    ava.send(Server.reports.send(id))
+    expect ava.send(Server.reports.mine()) == [copy id]
+    teacher.send(Server.hiding.hide(:post(first_post(mia)), ""))
+    expect ava.send(Server.reports.mine()) == []
     expect teacher.send(Server.review.reported()).size == 1
   })
 }
@@ -40,9 +42,9 @@ test "a child isn't told of a reply that they reported and can no longer read" {
 test "a child tells the teacher, who hides one reply and lets another stand" with test_tabs {
   play(() => {
     (mia, tom, ava) = (poster("Mia"), poster("Tom"), poster("Ava"))
-    _ = reply(tom.client, mia.post_id, "Boring.")
-    _ = reply(ava.client, mia.post_id, "Wicked!")
-    (desk, tab) = (as_teacher().open_tab("/replies"), mia.client.open_tab("/mailbag"))
+    _ = reply(tom, first_post(mia), "Boring.")
+    _ = reply(ava, first_post(mia), "Wicked!")
+    (desk, tab) = (as_teacher().open_tab("/replies"), mia.open_tab("/mailbag"))
     expect desk.texts(css(".letters .words")) == ["Wicked!", "Boring."]
     for name in ["Tom", "Ava"] {
       tab.click("Tell the teacher about {name}'s reply")
@@ -67,7 +69,8 @@ test "a child tells the teacher, who hides one reply and lets another stand" wit
 test "older replies start where the first page ends" with test_tabs {
   play(() => {
     mia = poster("Mia")
-    for number in 1..=32 { _ = reply(mia.client, mia.post_id, "{number}") }
+    mias_post = first_post(mia)
+    for number in 1..=32 { _ = reply(mia, mias_post, "{number}") }
     desk = as_teacher().open_tab("/replies")
     desk.click("Older replies")
     expect desk.texts(css(".letters .words")) == ["2", "1"]

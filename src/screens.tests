@@ -4,7 +4,7 @@ import test_server { every_time }
 import test_tabs { BrowserTab, css }
 import server/scenarios { TestClient, move_clock, wait }
 import ./helpers {
-  as_teacher, enrolled, greet, id_of, offered_names, on_card, Poster, poster, reply,
+  as_teacher, enrolled, first_post, greet, id_of, offered_names, on_card, poster, reply,
 }
 import ./hiding
 import ./main { play }
@@ -15,7 +15,14 @@ with scenarios, test_tabs
 const promise = "Write back here, and then you can share your news."
 
 // Ana is offered the posts of Cal, Dee and Eve, and has a card for Fay.
-data Six { ana: Poster, ben: Poster, cal: Poster, dee: Poster, eve: Poster, fay: TestClient }
+data Six {
+  ana: TestClient,
+  ben: TestClient,
+  cal: TestClient,
+  dee: TestClient,
+  eve: TestClient,
+  fay: TestClient,
+}
 
 fn class_of_six() -> Six {
   Six {
@@ -28,12 +35,12 @@ fn class_of_six() -> Six {
   }
 }
 
-fn open_post(child: Poster, author: Poster, device: Str) -> BrowserTab {
-  child.client.open_tab("/posts/{author.post_id}", browser: device)
+fn open_post(child: TestClient, author: TestClient, device: Str) -> BrowserTab {
+  child.open_tab("/posts/{first_post(author)}", browser: device)
 }
 
-fn reply_and_wait(writer: TestClient, author: Poster) {
-  _ = reply(writer, author.post_id)
+fn reply_and_wait(writer: TestClient, author: TestClient) {
+  _ = reply(writer, first_post(author))
   wait(10s)
 }
 
@@ -50,7 +57,7 @@ test "a post that's left open doesn't take the offer from the one that a child i
     reply_and_wait(fay, eve)
     expect tab.is_visible(promise)
     tab.click("Send")
-    expect ana.client.send(Server.turns.mine()) is :earned
+    expect ana.send(Server.turns.mine()) is :earned
   })
 }
 
@@ -58,13 +65,13 @@ test "a post that's left open doesn't take away the card that a child is answeri
   play(() => {
     Six { ana, ben, dee, fay, .. } = class_of_six()
     _ = open_post(ana, ben, "laptop")
-    tab = ana.client.open_tab("/gday/{id_of(fay)}", browser: "tablet")
+    tab = ana.open_tab("/gday/{id_of(fay)}", browser: "tablet")
     tab.type("Say g'day to Fay", "Hi Fay!")
     reply_and_wait(fay, dee)
-    _ = greet(ben.client, fay)
+    _ = greet(ben, fay)
     wait(10s)
     tab.click("Send")
-    expect ana.client.send(Server.turns.mine()) is :earned
+    expect ana.send(Server.turns.mine()) is :earned
   })
 }
 
@@ -77,9 +84,9 @@ test "a post that comes to be offered while a child writes under it stays on off
     tab.type("Write back to Ben", "What a story!")
     reply_and_wait(fay, dee)
     reply_and_wait(fay, ben)
-    _ = reply(eve.client, ben.post_id)
+    _ = reply(eve, first_post(ben))
     tab.click("Send")
-    expect ana.client.send(Server.turns.mine()) is :earned
+    expect ana.send(Server.turns.mine()) is :earned
   })
 }
 
@@ -87,7 +94,7 @@ test "a screen whose link is down doesn't take the offer once it's back" {
   outage = each(10s, 2m)
   play(() => {
     Six { ana, eve, fay, .. } = class_of_six()
-    laptop = ana.client.open_tab("/", browser: "laptop")
+    laptop = ana.open_tab("/", browser: "laptop")
     laptop.set_network(:lost_request(every_time))
     laptop.click("Write back to Dee")
     _ = open_post(ana, eve, "tablet")
@@ -107,13 +114,13 @@ test "what was opened last stays on offer, even if one device's clock is wrong" 
     Six { ana, ben, dee, eve, fay, .. } = class_of_six()
     move_clock(error)
     if is_opened_last {
-      _ = ana.client.send(Server.turns.pick(dee.post_id))
+      _ = ana.send(Server.turns.pick(first_post(dee)))
       wait(1s)
       _ = open_post(ana, eve, "tablet")
     } else {
       _ = open_post(ana, ben, "tablet")
       wait(1s)
-      _ = ana.client.send(Server.turns.pick(eve.post_id))
+      _ = ana.send(Server.turns.pick(first_post(eve)))
     }
 
     for author in [dee, eve] { reply_and_wait(fay, author) }
@@ -126,7 +133,7 @@ test "a screen that was opened earlier is kept on offer once the later post is h
     Six { ana, ben, dee, eve, fay, .. } = class_of_six()
     (tab, _) = (open_post(ana, ben, "laptop"), open_post(ana, eve, "tablet"))
     _ = poster("Gus")
-    as_teacher().send(Server.hiding.hide(:post(eve.post_id), ""))
+    as_teacher().send(Server.hiding.hide(:post(first_post(eve)), ""))
     reply_and_wait(fay, dee)
     expect tab.is_visible(promise)
     reply_and_wait(fay, ben)
@@ -154,27 +161,27 @@ test "once a screen is on offer, only one that was opened after it can take its 
       held_id = held.map(at => copy screens[at].id)
       match rng.below(10) {
         0 | 1 => screens.push(Screen {
-          id: chosen.post_id,
+          id: first_post(chosen),
           tab: open_post(ana, chosen, "device{rng.below(3)}"),
         })
         2 => screens.push(Screen {
           id: fay_id,
-          tab: ana.client.open_tab("/gday/{fay_id}", browser: "device0"),
+          tab: ana.open_tab("/gday/{fay_id}", browser: "device0"),
         })
         3 => if not screens.is_empty()
             and screens[rng.below(screens.size)].tab.take() is some(tab) {
           tab.close()
         }
-        4 | 5 => _ = reply(writer.client, chosen.post_id)
+        4 | 5 => _ = reply(writer, first_post(chosen))
         else => if held_id == fay_id {
-          if on_card(writer.client) == "Fay" { _ = greet(writer.client, fay) }
+          if on_card(writer) == "Fay" { _ = greet(writer, fay) }
         } else {
-          _ = reply(writer.client, held_id else chosen.post_id)
+          _ = reply(writer, held_id else first_post(chosen))
         }
       }
 
       wait(5s)
-      offered = on_offer(ana.client)
+      offered = on_offer(ana)
       newest = List
         .filled_by(screens.size, at => at)
         .last_where(

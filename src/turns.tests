@@ -3,7 +3,8 @@ import test_server
 import test_tabs { becomes_true, css }
 import server/scenarios { TestClient, kill, start, wait }
 import ./helpers {
-  as_teacher, enrolled, id_of, in_and_out, offered_names, post, Poster, poster, reply, texts_under,
+  as_teacher, enrolled, first_post, id_of, in_and_out, offered_names, post, poster, reply,
+  texts_under,
 }
 import ./hiding
 import ./main { play }
@@ -12,8 +13,8 @@ import ./replies
 
 with scenarios
 
-fn is_refused(child: Poster) -> Bool {
-  post(child.client) fails e and e.message.starts_with("A classmate is waiting")
+fn is_refused(child: TestClient) -> Bool {
+  post(child) fails e and e.message.starts_with("A classmate is waiting")
 }
 
 test "each post after the first takes a reply, until there's nobody left to answer" {
@@ -21,11 +22,11 @@ test "each post after the first takes a reply, until there's nobody left to answ
     (mia, tom, ava) = (poster("Mia"), poster("Tom"), poster("Ava"))
     for classmate in [tom, ava] {
       expect is_refused(mia)
-      _ = reply(mia.client, classmate.post_id)
-      _ = post(mia.client)
+      _ = reply(mia, first_post(classmate))
+      _ = post(mia)
     }
 
-    for _ in 0..2 { _ = post(mia.client) }
+    for _ in 0..2 { _ = post(mia) }
     _ = poster("Zac")
     expect is_refused(mia)
   })
@@ -34,12 +35,13 @@ test "each post after the first takes a reply, until there's nobody left to answ
 test "a reply earns nothing if it's to oneself, the teacher, or a post that isn't offered" {
   play(() => {
     (mia, tom) = (poster("Mia"), poster("Tom"))
+    toms_post = first_post(tom)
     _ = (poster("Ava"), poster("Zac"), poster("Ivy"))
-    _ = reply(enrolled("Kit"), tom.post_id)
+    _ = reply(enrolled("Kit"), toms_post)
     expect offered_names(mia) == ["Ivy", "Zac", "Ava"]
-    _ = mia.client.send(Server.turns.pick(tom.post_id))
-    for post_id in [copy mia.post_id, post(as_teacher()), copy tom.post_id] {
-      _ = reply(mia.client, post_id)
+    _ = mia.send(Server.turns.pick(toms_post))
+    for post_id in [first_post(mia), post(as_teacher()), toms_post] {
+      _ = reply(mia, post_id)
       expect is_refused(mia)
     }
   })
@@ -48,8 +50,8 @@ test "a reply earns nothing if it's to oneself, the teacher, or a post that isn'
 test "replies can't be saved up" {
   play(() => {
     (mia, tom, ava, _) = (poster("Mia"), poster("Tom"), poster("Ava"), poster("Zac"))
-    for classmate in [tom, ava] { _ = reply(mia.client, classmate.post_id) }
-    _ = post(mia.client)
+    for classmate in [tom, ava] { _ = reply(mia, first_post(classmate)) }
+    _ = post(mia)
     expect is_refused(mia)
   })
 }
@@ -57,22 +59,22 @@ test "replies can't be saved up" {
 test "a hidden reply earns nothing, even if it was to the only post, until it's shown again" {
   play(() => {
     (teacher, mia, tom) = (as_teacher(), poster("Mia"), poster("Tom"))
-    unkind = reply(mia.client, tom.post_id)
+    unkind = reply(mia, first_post(tom))
     teacher.send(Server.hiding.hide(:reply(unkind), ""))
     expect is_refused(mia) and offered_names(mia) == ["Tom"]
     teacher.send(Server.hiding.show_again(:reply(unkind)))
-    expect mia.client.send(Server.turns.mine()) is :earned
+    expect mia.send(Server.turns.mine()) is :earned
   })
 }
 
 test "a reply that's shown again earns its post, even if the child has replied there again" {
   play(() => {
     (teacher, mia, tom, _) = (as_teacher(), poster("Mia"), poster("Tom"), poster("Ava"))
-    first = reply(mia.client, tom.post_id)
+    first = reply(mia, first_post(tom))
     teacher.send(Server.hiding.hide(:reply(first), ""))
-    _ = reply(mia.client, tom.post_id)
+    _ = reply(mia, first_post(tom))
     teacher.send(Server.hiding.show_again(:reply(first)))
-    for _ in 0..2 { _ = post(mia.client) }
+    for _ in 0..2 { _ = post(mia) }
     expect is_refused(mia) and in_and_out("Mia") == (0, 1) and in_and_out("Tom") == (1, 0)
   })
 }
@@ -80,24 +82,24 @@ test "a reply that's shown again earns its post, even if the child has replied t
 test "posting before the teacher hides a reply only puts off making it up" {
   play(() => {
     (mia, tom, ava, _) = (poster("Mia"), poster("Tom"), poster("Ava"), poster("Zac"))
-    unkind = reply(mia.client, tom.post_id)
-    _ = post(mia.client)
+    unkind = reply(mia, first_post(tom))
+    _ = post(mia)
     as_teacher().send(Server.hiding.hide(:reply(unkind), ""))
-    _ = reply(mia.client, tom.post_id)
+    _ = reply(mia, first_post(tom))
     expect is_refused(mia)
-    _ = reply(mia.client, ava.post_id)
-    _ = post(mia.client)
+    _ = reply(mia, first_post(ava))
+    _ = post(mia)
   })
 }
 
 test "nobody is stuck behind a hidden post, or one by a child who has left" {
   play(() => {
     (teacher, mia, tom, ava) = (as_teacher(), poster("Mia"), poster("Tom"), poster("Ava"))
-    _ = mia.client.send(Server.turns.pick(tom.post_id))
-    teacher.send(Server.hiding.hide(:post(tom.post_id), ""))
+    _ = mia.send(Server.turns.pick(first_post(tom)))
+    teacher.send(Server.hiding.hide(:post(first_post(tom)), ""))
     expect offered_names(mia) == ["Ava"] and is_refused(tom)
-    teacher.send(Server.people.set_left(id_of(ava.client), true))
-    _ = post(mia.client)
+    teacher.send(Server.people.set_left(id_of(ava), true))
+    _ = post(mia)
   })
 }
 
@@ -105,9 +107,10 @@ test "a child whose reply is hidden isn't sent straight back to the post that th
   play(() => {
     (mia, tom, _, _, ivy) =
       (poster("Mia"), poster("Tom"), poster("Ava"), poster("Zac"), poster("Ivy"))
-    _ = mia.client.send(Server.turns.pick(ivy.post_id))
-    as_teacher().send(Server.hiding.hide(:reply(reply(mia.client, ivy.post_id)), ""))
-    _ = reply(tom.client, ivy.post_id)
+    ivys_post = first_post(ivy)
+    _ = mia.send(Server.turns.pick(ivys_post))
+    as_teacher().send(Server.hiding.hide(:reply(reply(mia, ivys_post)), ""))
+    _ = reply(tom, ivys_post)
     expect offered_names(mia) == ["Zac", "Ava", "Tom"]
   })
 }
@@ -115,12 +118,12 @@ test "a child whose reply is hidden isn't sent straight back to the post that th
 test "a child is never asked for more replies than there are posts to answer" {
   play(() => {
     (mia, tom) = (poster("Mia"), poster("Tom"))
-    unkind = reply(mia.client, tom.post_id)
-    _ = post(mia.client)
+    unkind = reply(mia, first_post(tom))
+    _ = post(mia)
     as_teacher().send(Server.hiding.hide(:reply(unkind), ""))
-    expect mia.client.send(Server.turns.mine()) is :write_back(offers) and offers.replies_owed == 1
-    _ = reply(mia.client, tom.post_id)
-    expect mia.client.send(Server.turns.mine()) is :nobody_waiting
+    expect mia.send(Server.turns.mine()) is :write_back(offers) and offers.replies_owed == 1
+    _ = reply(mia, first_post(tom))
+    expect mia.send(Server.turns.mine()) is :nobody_waiting
   })
 }
 
@@ -128,9 +131,9 @@ test "old replies stop counting, so their reader is offered again" {
   play(() => {
     (mia, tom, ava, kit) = (poster("Mia"), poster("Tom"), poster("Ava"), enrolled("Kit"))
     _ = (poster("Zac"), poster("Ivy"))
-    for writer in [copy kit, enrolled("Lou")] { _ = reply(writer, tom.post_id) }
+    for writer in [copy kit, enrolled("Lou")] { _ = reply(writer, first_post(tom)) }
     wait(24h * 13)
-    _ = reply(kit, ava.post_id)
+    _ = reply(kit, first_post(ava))
     expect offered_names(mia) == ["Ivy", "Zac", "Ava"]
     wait(25h)
     expect offered_names(mia) == ["Ivy", "Zac", "Tom"]
@@ -140,9 +143,9 @@ test "old replies stop counting, so their reader is offered again" {
 test "one reply earns one post, however many are sent at once" {
   play(() => {
     (mia, tom, _) = (poster("Mia"), poster("Tom"), poster("Ava"))
-    _ = reply(mia.client, tom.post_id)
+    _ = reply(mia, first_post(tom))
     simulate(only: [], () => {
-      answers = tasks.map_index(4, i => mia.client.post_call(Server.board.share(:home, "News {i}")))
+      answers = tasks.map_index(4, i => mia.post_call(Server.board.share(:home, "News {i}")))
       expect answers.map(answer => answer.status()).sorted() == [200, 403, 403, 403]
     })
   })
@@ -152,13 +155,11 @@ test "children who all picked the same post each earn one by replying at once" {
   play(() => {
     children = ["Mia", "Ava", "Zac", "Ivy"].map(name => poster(name))
     tom = poster("Tom")
-    for child in children { _ = child.client.send(Server.turns.pick(tom.post_id)) }
+    toms_post = first_post(tom)
+    for child in children { _ = child.send(Server.turns.pick(toms_post)) }
     simulate(only: [], () => {
-      _ = tasks.map_index(
-        4,
-        i => children[i].client.post_call(Server.replies.send(tom.post_id, "Hi")),
-      )
-      expect children.all(child => child.client.send(Server.turns.mine()) is :earned)
+      _ = tasks.map_index(4, i => children[i].post_call(Server.replies.send(toms_post, "Hi")))
+      expect children.all(child => child.send(Server.turns.mine()) is :earned)
     })
   })
 }
@@ -166,13 +167,13 @@ test "children who all picked the same post each earn one by replying at once" {
 test "an earned post outlasts a restart, and is made once even if the server crashes" {
   play(() => {
     (mia, tom, _) = (poster("Mia"), poster("Tom"), poster("Ava"))
-    _ = reply(mia.client, tom.post_id)
+    _ = reply(mia, first_post(tom))
     kill()
     start([])
-    same_call = mia.client.with_header("idempotency-key", "second-post")
+    same_call = mia.with_header("idempotency-key", "second-post")
     _ = simulate(() => same_call.post_call(Server.board.share(:home, "More news")))
     _ = post(same_call, "More news")
-    expect mia.client.send(Server.board.page(none, none)).posts.size == 4
+    expect mia.send(Server.board.page(none, none)).posts.size == 4
     expect is_refused(mia)
   })
 }
@@ -183,11 +184,11 @@ test "a child picks one of three posts, writes back, and then shares" with test_
   play(() => {
     (mia, tom, ava, zac, _) =
       (poster("Mia"), poster("Tom"), poster("Ava"), poster("Zac"), poster("Ivy"))
-    for post_id in [copy ava.post_id, copy zac.post_id] { _ = reply(tom.client, post_id) }
-    _ = reply(ava.client, zac.post_id)
+    for post_id in [first_post(ava), first_post(zac)] { _ = reply(tom, post_id) }
+    _ = reply(ava, first_post(zac))
 
     // By need, they'd be Ivy, Tom and Ava.
-    tab = mia.client.open_tab(each("/", "/share"))
+    tab = mia.open_tab(each("/", "/share"))
     expect tab.texts(css(".offers strong")) == ["Ivy", "Ava", "Tom"]
     expect tab.is_visible("Pick one and write back. Then it's your turn to share.")
     expect not tab.is_visible("Share some news")
@@ -207,16 +208,16 @@ test "a slow writer's reply still earns a post after the ranking has changed" wi
   play(() => {
     (mia, tom, _, _, ivy) =
       (poster("Mia"), poster("Tom"), poster("Ava"), poster("Zac"), poster("Ivy"))
-    tab = mia.client.open_tab("/")
+    tab = mia.open_tab("/")
     tab.click("Write back to Ivy")
     tab.type("Write back to Ivy", "What a story!")
-    _ = reply(tom.client, ivy.post_id)
+    _ = reply(tom, first_post(ivy))
     wait(1m)
     tab.set_network(each(:ok, :lost_reply(1), :lost_request(1)))
     tab.click("Send")
     expect becomes_true(45s, () => tab.is_visible("You wrote back, so it's your turn!"))
     expect tab.texts(css(".reply strong")) == ["Mia"]
-    expect texts_under(ivy.client, ivy.post_id) == ["Good on you!", "What a story!"]
+    expect texts_under(ivy, first_post(ivy)) == ["Good on you!", "What a story!"]
   })
 }
 
@@ -224,13 +225,13 @@ test "a post that's opened as the link drops stays on offer once it's back" with
   play(() => {
     (mia, tom, _, _, ivy) =
       (poster("Mia"), poster("Tom"), poster("Ava"), poster("Zac"), poster("Ivy"))
-    tab = mia.client.open_tab("/")
+    tab = mia.open_tab("/")
     tab.set_network(:lost_request(test_server.every_time))
     tab.click("Write back to Ivy")
     wait(2m)
     tab.set_network(:ok)
     wait(1m)
-    _ = reply(tom.client, ivy.post_id)
+    _ = reply(tom, first_post(ivy))
     expect offered_names(mia).has("Ivy")
   })
 }
@@ -244,7 +245,7 @@ test "once an outage is over, a reply to the post that was opened last earns a p
   play(() => {
     (mia, tom, _, zac, ivy) =
       (poster("Mia"), poster("Tom"), poster("Ava"), poster("Zac"), poster("Ivy"))
-    tab = mia.client.open_tab("/")
+    tab = mia.open_tab("/")
     tab.set_network(fault)
     tab.click("Write back to Ivy")
     wait(outage)
@@ -255,10 +256,10 @@ test "once an outage is over, a reply to the post that was opened last earns a p
       tab.click("Write back to Zac")
     }
 
-    (name, post_id) = if changes_mind { ("Zac", zac.post_id) } else { ("Ivy", ivy.post_id) }
+    (name, post_id) = if changes_mind { ("Zac", first_post(zac)) } else { ("Ivy", first_post(ivy)) }
     tab.type("Write back to {name}", "What a story!")
     wait(1m)
-    _ = reply(tom.client, post_id)
+    _ = reply(tom, post_id)
     wait(1m)
     tab.click("Send")
     expect tab.is_visible("You wrote back, so it's your turn!")
@@ -269,14 +270,14 @@ test "a post that isn't offered says so before the child writes" with test_tabs 
   play(() => {
     (mia, tom, _, _, _) =
       (poster("Mia"), poster("Tom"), poster("Ava"), poster("Zac"), poster("Ivy"))
-    expect mia.client.open_tab("/posts/{tom.post_id}")
+    expect mia.open_tab("/posts/{first_post(tom)}")
       .has_text(css(".hint"), "You can reply here too.")
   })
 }
 
 test "a child whose free turn ends while they write keeps what they wrote" with test_tabs {
   play(() => {
-    tab = poster("Mia").client.open_tab("/")
+    tab = poster("Mia").open_tab("/")
     expect tab.is_visible("You're all caught up, Mia!")
     tab.click("Share some news")
     tab.type("Your news", "The dam is full.")
@@ -295,9 +296,9 @@ test "a child whose free turn ends while they write keeps what they wrote" with 
 test "a child is told when a hidden reply means that they owe more" with test_tabs {
   play(() => {
     (mia, tom, _, _) = (poster("Mia"), poster("Tom"), poster("Ava"), poster("Zac"))
-    unkind = reply(mia.client, tom.post_id)
-    _ = post(mia.client)
-    tab = mia.client.open_tab("/")
+    unkind = reply(mia, first_post(tom))
+    _ = post(mia)
+    tab = mia.open_tab("/")
     notice = "Your teacher hid a reply of yours, so it doesn't count."
     expect not tab.is_visible(notice)
     as_teacher().send(Server.hiding.hide(:reply(unkind), ""))
@@ -309,8 +310,8 @@ test "a child is told when a hidden reply means that they owe more" with test_ta
 test "a form that appears when a turn comes is cleared once it's sent" with test_tabs {
   play(() => {
     (mia, tom, _) = (poster("Mia"), poster("Tom"), poster("Ava"))
-    tab = mia.client.open_tab("/share")
-    _ = reply(mia.client, tom.post_id)
+    tab = mia.open_tab("/share")
+    _ = reply(mia, first_post(tom))
     expect becomes_true(5s, () => tab.is_visible("Put it on the board"))
     wait(1s)
     tab.type("Your news", "The dam is full.")
@@ -325,18 +326,18 @@ test "a form that appears when a turn comes is cleared once it's sent" with test
 test "a reply or a post that only looks written is refused as an empty one is" with test_tabs {
   play(() => {
     (eve, tom) = (poster("Eve"), poster("Tom"))
-    tab = eve.client.open_tab("/posts/{tom.post_id}")
+    tab = eve.open_tab("/posts/{first_post(tom)}")
     tab.type("Write back to Tom", "\u{2800} \u{1}")
     tab.click("Send")
     expect tab.is_visible("Write your reply here, in up to 1,000 letters.") and is_refused(eve)
 
     tab.type("Write back to Tom", "🐪")
     tab.click("Send")
-    expect eve.client.send(Server.turns.mine()) is :earned
+    expect eve.send(Server.turns.mine()) is :earned
     tab.click("Share some news")
     tab.type("Your news", "\u{7}")
     tab.click("Put it on the board")
     expect tab.is_visible("Write your news here, in up to 2,000 letters.")
-    expect eve.client.send(Server.board.page(none, none)).posts.size == 2
+    expect eve.send(Server.board.page(none, none)).posts.size == 2
   })
 }

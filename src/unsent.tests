@@ -4,7 +4,7 @@ import test_server { every_time }
 import test_tabs { BrowserTab, becomes_true, css }
 import server/scenarios { TestClient, wait }
 import ./board
-import ./helpers { as_teacher, enrolled, poster, reply }
+import ./helpers { as_teacher, enrolled, first_post, poster, reply }
 import ./main { play }
 import ./tab_helpers { draw_line, open_pad, sign_in_by_form }
 import ./turns
@@ -192,13 +192,14 @@ test "a child is told why their news has left the form, whether or not they relo
 test "a draft that's sent many times, at once or days apart, takes one turn" {
   play(() => {
     (mia, tom) = (enrolled("Mia"), poster("Tom"))
+    toms_post = first_post(tom)
     call = Server.board.share(:home, foal, [], "draft")
     simulate(only: [], () => {
       answers = tasks.map_index(3, _ => mia.post_call(call))
       expect answers.all(it => it.status() == 200 and it.body == answers[0].body)
     })
 
-    _ = reply(mia, tom.post_id)
+    _ = reply(mia, toms_post)
     wait(72h)
     _ = mia.send(call)
     expect on_the_board() == ["News from Tom", foal] and mia.send(Server.turns.mine()) is :earned
