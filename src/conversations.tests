@@ -1,7 +1,7 @@
 import test_tabs { becomes_true, css }
 import server/scenarios { TestClient, wait }
 import ./helpers {
-  answered, as_teacher, enrolled, id_of, post, refusal, reply, seems_missing, teachers_gday,
+  answer_refusal, answered, as_teacher, enrolled, id_of, post, reply, seems_missing, teachers_gday,
   texts_in, unread,
 }
 import ./hiding
@@ -74,11 +74,11 @@ test "each letter is answered once, by the one who got it, and comes to one mail
     (teacher, banjo, relief) = (as_teacher(), enrolled("Banjo"), enrolled("Relief", role: :teacher))
     id = teachers_gday(banjo, "One")
     for other in [copy teacher, copy relief] {
-      expect refusal(other, id) == "Only the one who got this letter can answer it."
+      expect answer_refusal(other, id) == "Only the one who got this letter can answer it."
     }
 
     _ = answered(banjo, answered(teacher, answered(banjo, id, "Two"), "Three"), "Four")
-    expect refusal(banjo, id) == "You've already answered this letter."
+    expect answer_refusal(banjo, id) == "You've already answered this letter."
     expect texts_in(each(teacher, banjo), id) == ["One", "Two", "Three", "Four"]
     expect [unread(banjo), unread(teacher), unread(relief)] == [2, 2, 0]
     expect listed(banjo) == ["Teacher: Four"]
@@ -103,9 +103,9 @@ test "a hidden answer uses up the once, and its reader can't tell that it was wr
     second = answered(banjo, id, "Two")
     third = answered(teacher, second, "Three")
     teacher.send(Server.hiding.hide(:reply(third), ""))
-    expect refusal(teacher, second) == "You've already answered this letter."
-    expect refusal(banjo, third) == refusal(banjo, "nothing")
-    expect refusal(banjo, second) == "Only the one who got this letter can answer it."
+    expect answer_refusal(teacher, second) == "You've already answered this letter."
+    expect answer_refusal(banjo, third) == answer_refusal(banjo, "nothing")
+    expect answer_refusal(banjo, second) == "Only the one who got this letter can answer it."
     expect texts_in(banjo, id) == ["One", "Two"] and listed(banjo) == ["Teacher: Two"]
   })
 }
@@ -115,7 +115,7 @@ test "a teacher can read a hidden letter that they got, but can't answer it" {
     (teacher, banjo) = (as_teacher(), enrolled("Banjo"))
     unkind = answered(banjo, teachers_gday(banjo))
     teacher.send(Server.hiding.hide(:reply(unkind), ""))
-    expect refusal(teacher, unkind) == "This letter is hidden, so it can't be answered."
+    expect answer_refusal(teacher, unkind) == "This letter is hidden, so it can't be answered."
   })
 }
 
@@ -136,10 +136,10 @@ test "a letter can't be answered while its writer has left" {
     (teacher, banjo) = (as_teacher(), enrolled("Banjo"))
     (his, banjo_id) = (answered(banjo, teachers_gday(banjo)), id_of(banjo))
     teacher.send(Server.people.set_left(banjo_id, true))
-    expect refusal(teacher, his)
+    expect answer_refusal(teacher, his)
       == "The one who wrote this has left the class, so it can't be answered."
     teacher.send(Server.people.set_left(banjo_id, false))
-    expect refusal(teacher, his) is none
+    expect answer_refusal(teacher, his) is none
   })
 }
 

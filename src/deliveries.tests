@@ -3,8 +3,7 @@
 import random
 import test_tabs { css }
 import server/scenarios { TestClient }
-import ./helpers { answered, as_teacher, enrolled, post, quoting, reply, teachers_gday }
-import ./hiding
+import ./helpers { answered, as_teacher, enrolled, post, quoting, reply, set_hidden, teachers_gday }
 import ./mailbag
 import ./main { play }
 import ./rows
@@ -76,19 +75,13 @@ fn read_mailbag(edit week: Week, person: Int) {
 // Showing a reply that isn't hidden, as a second teacher might, changes nothing.
 fn set_reply_hidden(edit week: Week, at: Int, is_hidden: Bool) {
   letter = copy week.written[at]
-  set_hidden(week, :reply(letter.id), is_hidden)
+  set_hidden(week.people[teacher].client, :reply(letter.id), is_hidden)
   week.written[at].is_hidden = is_hidden
   if is_hidden or not letter.is_hidden { return }
   for person in 0..week.people.size {
     week.people[person].seen.retain(id => id != letter.id)
     if week.belongs(week.written[at], person) { expect week.mailbag(person)[0] == letter.id }
   }
-}
-
-fn set_hidden(week: Week, writing: hiding.Writing, is_hidden: Bool) {
-  week.people[teacher].client.send(
-    if is_hidden { Server.hiding.hide(writing, "") } else { Server.hiding.show_again(writing) }
-  )
 }
 
 // They answer a g'day or an answer if one is waiting. Otherwise a child gets a g'day from the
@@ -143,7 +136,7 @@ fn take_step(edit week: Week, edit rng: random.Rng) {
     }
     7 => {
       is_hidden = not week.people[author].is_post_hidden and rng.below(4) > 0
-      set_hidden(week, :post(post_id), is_hidden)
+      set_hidden(week.people[teacher].client, :post(post_id), is_hidden)
       week.people[author].is_post_hidden = is_hidden
     }
     8 => converse(edit week, person)

@@ -4,8 +4,9 @@ import ./board
 import ./classes { quiet_class, QuietClass }
 import ./connections
 import ./helpers {
-  answered, as_teacher, enrolled, first_post, greet, id_of, in_and_out, offered_names, on_card,
-  post, poster, refusal, reply, seems_missing, teachers_gday, texts_in, to_write, unread,
+  answer_refusal, answered, are_refused_alike, as_teacher, cannot_report, enrolled, first_post,
+  greet, id_of, in_and_out, offered_names, on_card, post, poster, reply, seems_missing,
+  teachers_gday, texts_in, to_write, unread,
 }
 import ./hiding
 import ./mailbag
@@ -69,8 +70,7 @@ test "only the one who got a g'day can report it" {
   play(() => {
     (banjo, ana) = (enrolled("Banjo"), poster("Ana"))
     id = teachers_gday(banjo)
-    refusals = [copy id, "nothing"].map(it => ana.post_call(Server.reports.send(it)))
-    expect refusals.map(it => it.status()) == [404, 404] and refusals[0].body == refusals[1].body
+    expect cannot_report(ana, id)
     banjo.send(Server.reports.send(id))
     expect as_teacher().send(Server.review.reported()).map(it => copy it.letter.reply.id) == [id]
   })
@@ -105,9 +105,8 @@ test "a g'day earns a post and counts as a reply, and nobody else can reach it" 
     expect ana.post_call(Server.board.page(none, none)).body == board_before
 
     expect seems_missing(ana, id)
-    expect refusal(ana, id) == refusal(ana, "nothing")
-    reported = [copy id, "nothing"].map(it => ana.post_call(Server.reports.send(it)))
-    expect reported[0].status() == 404 and reported[0].body == reported[1].body
+    expect answer_refusal(ana, id) == answer_refusal(ana, "nothing")
+    expect cannot_report(ana, id)
   })
 }
 
@@ -117,8 +116,7 @@ test "a g'day to anyone who isn't on the card gets one and the same refusal" {
     _ = greet(dee, banjo, dog)
     expect offered_names(ana) == ["Dee", "Cal", "Ben"] and on_card(ana) is none
     ids = [id_of(banjo), id_of(ben), id_of(ana), id_of(as_teacher()), "nobody"]
-    refusals = ids.map(id => ana.post_call(Server.gdays.send(id, "Hi")))
-    expect refusals.all(it => it.status() == 403 and it.body == refusals[0].body)
+    expect are_refused_alike(ana, 403, ids.map(id => Server.gdays.send(id, "Hi")))
 
     _ = reply(cal, first_post(ben))
     expect on_card(ana) == "Banjo"
@@ -132,10 +130,10 @@ test "each side of a conversation counts once, and its answers earn nothing" {
     QuietClass { banjo, dee, .. } = quiet_class()
     id = greet(dee, banjo, dog)
     _ = post(dee)
-    expect refusal(dee, id) == "Only the one who got this letter can answer it."
+    expect answer_refusal(dee, id) == "Only the one who got this letter can answer it."
     expect greet(dee, banjo) fails e and e.kind is :forbidden
     his = answered(banjo, id, "Yes.")
-    expect refusal(banjo, id) == "You've already answered this letter."
+    expect answer_refusal(banjo, id) == "You've already answered this letter."
     _ = answered(banjo, answered(dee, his, "What's her name?"), "Bluey.")
     for reader in [copy banjo, copy dee] {
       expect texts_in(reader, id) == [dog, "Yes.", "What's her name?", "Bluey."]
@@ -157,7 +155,7 @@ test "a hidden g'day has to be made up, and brings no new card for 14 days" with
     expect tab.texts(css(".hidden-replies .note")) == ["“Ask nicely.”"] and to_write(dee) == 2
     tab.close()
     expect banjo.send(Server.mailbag.open()).letters.is_empty() and in_and_out("Banjo") == (0, 0)
-    expect refusal(banjo, id) == refusal(banjo, "nothing")
+    expect answer_refusal(banjo, id) == answer_refusal(banjo, "nothing")
 
     wait(336h - 1m)
     expect on_card(dee) is none
@@ -165,7 +163,7 @@ test "a hidden g'day has to be made up, and brings no new card for 14 days" with
     expect on_card(dee) == "Banjo"
     as_teacher().send(Server.hiding.show_again(:reply(id)))
     expect banjo.open_tab("/mailbag").texts(css(".reply:has(.badge.primary) .words")) == [dog]
-    expect refusal(banjo, id) is none and to_write(dee) == 1
+    expect answer_refusal(banjo, id) is none and to_write(dee) == 1
   })
 }
 

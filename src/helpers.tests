@@ -1,18 +1,20 @@
 // The calls that scenes share. Ready-made classes are in classes.tests, and steps on the page are
 // in tab_helpers.tests. A helper that only one file needs stays in that file.
-import calls
+import calls { ExportCall }
 import server/scenarios { TestClient, anonymous, as_user }
 import ./account
 import ./board
 import ./connections { Standing }
 import ./conversations
 import ./gdays
+import ./hiding { Writing }
 import ./mailbag
 import ./people
 import ./replies
 import ./roles { Role }
-import ./rows { Name, PostText, ReplyText, Station }
+import ./rows { Name, Note, PostText, ReplyText, Station }
 import ./turns
+import ./reports
 
 // ## People
 
@@ -81,6 +83,13 @@ pub fn answered(writer: TestClient, letter_id: Str, text: ReplyText = "Thanks!")
     else panic("it has one")).reply.id
 }
 
+// Hides it with this note, or shows it again.
+pub fn set_hidden(teacher: TestClient, writing: Writing, is_hidden: Bool, note: Note = "") {
+  teacher.send(
+    if is_hidden { Server.hiding.hide(writing, note) } else { Server.hiding.show_again(writing) }
+  )
+}
+
 // ## What someone is shown
 
 // The id of their oldest post. This calls the server, so ask before a race or a secret, and not in
@@ -126,14 +135,33 @@ pub fn in_and_out(name: Str) -> (Int, Int) {
 
 // ## Refusals
 
+// Whether every call gets this status and the very same body, so that the caller can't tell why.
+pub fn are_refused_alike<T: Owned>(
+  caller: TestClient,
+  status: Int,
+  tries: [ExportCall<T>],
+) -> Bool {
+  refusals = tries.map(call => caller.post_call(call))
+  refusals.all(it => Int(it.status()) == status and it.body == refusals[0].body)
+}
+
+// Whether they're told to write back first. If they aren't, this has posted.
+pub fn cannot_post(child: TestClient) -> Bool {
+  post(child) fails e and e.message.starts_with("A classmate is waiting")
+}
+
+// Whether reporting it is refused just as reporting a reply that doesn't exist is.
+pub fn cannot_report(child: TestClient, reply_id: Str) -> Bool {
+  are_refused_alike(child, 404, [reply_id, "nothing"].map(id => Server.reports.send(id)))
+}
+
 // What they're told when they try to answer the letter, or none if that works.
-pub fn refusal(writer: TestClient, letter_id: Str) -> Text? {
+pub fn answer_refusal(writer: TestClient, letter_id: Str) -> Text? {
   _ = answered(writer, letter_id) catch calls.CallError(e) { return e.message }
   none
 }
 
 // Whether they get just what they would for a conversation that doesn't exist.
 pub fn seems_missing(reader: TestClient, id: Str) -> Bool {
-  refusals = [id, "nothing"].map(it => reader.post_call(Server.conversations.open(it)))
-  refusals.all(it => it.status() == 404) and refusals[0].body == refusals[1].body
+  are_refused_alike(reader, 404, [id, "nothing"].map(it => Server.conversations.open(it)))
 }

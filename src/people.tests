@@ -3,7 +3,7 @@ import test_tabs { css }
 import server/scenarios { TestClient, anonymous, kill, start }
 import ./account
 import ./connections
-import ./helpers { as_teacher, enrolled, id_of, signed_in }
+import ./helpers { are_refused_alike, as_teacher, enrolled, id_of, signed_in }
 import ./main { play }
 
 test "a username can't be given twice, even before its code is used" with scenarios {
@@ -84,10 +84,8 @@ fn four_unused_codes(ray: TestClient, hall: TestClient) -> List<Text> {
 }
 
 fn is_refused_as_wrong(code: Str) -> Bool {
-  answers = [code, "k7qm-2x9d-ht4b-c8wn"].map(
-    it => anonymous().post_call(Server.account.choose_password(it, "a-password"))
-  )
-  answers.all(it => it.status() == 400) and answers[0].body == answers[1].body
+  tries = [code, "k7qm-2x9d-ht4b-c8wn"].map(it => Server.account.choose_password(it, "a-password"))
+  are_refused_alike(anonymous(), 400, tries)
 }
 
 test "marking a teacher as having left stops every unused code for good" with scenarios {

@@ -7,8 +7,8 @@ import ../share/quote { Quote }
 import ./classes { Foal, foal_class }
 import ./connections
 import ./helpers {
-  as_teacher, enrolled, id_of, in_and_out, post, quoting, reply, teachers_gday, texts_under,
-  to_write, unread,
+  are_refused_alike, as_teacher, enrolled, id_of, in_and_out, post, quoting, reply, teachers_gday,
+  texts_under, to_write, unread,
 }
 import ./hiding
 import ./mailbag
@@ -26,12 +26,10 @@ fn quotes_under(reader: TestClient, post_id: Str) -> List<Text> {
 }
 
 // It's refused just as a quote of something that doesn't exist is, and nothing is saved.
-fn is_refused(writer: TestClient, post_id: Str, quoted_id: Str) -> Bool {
+fn cannot_quote(writer: TestClient, post_id: Str, quoted_id: Str) -> Bool {
   before = as_teacher().send(Server.review.page(false, none))
-  refusals =
-    [quoted_id, "nothing"].map(id => writer.post_call(Server.replies.send(post_id, "Hi", Text(id))))
-  refusals.all(it => it.status() == 403)
-    and refusals[0].body == refusals[1].body
+  tries = [quoted_id, "nothing"].map(id => Server.replies.send(post_id, "Hi", Text(id)))
+  are_refused_alike(writer, 403, tries)
     and as_teacher().send(Server.review.page(false, none)) == before
 }
 
@@ -68,13 +66,13 @@ test "only a post's author can quote, and only a reply to that post from someone
   play(() => {
     Foal { ana, dee, post_id, dees_post_id, first, .. } = foal_class()
     anas = reply(ana, post_id, "She's brown.")
-    expect is_refused(ana, post_id, anas) and is_refused(dee, post_id, anas)
-    expect is_refused(dee, post_id, first) and is_refused(as_teacher(), post_id, first)
-    expect is_refused(ana, post_id, post_id) and is_refused(ana, post_id, teachers_gday(ana))
-    expect is_refused(ana, dees_post_id, first) and to_write(ana) == 1
+    expect cannot_quote(ana, post_id, anas) and cannot_quote(dee, post_id, anas)
+    expect cannot_quote(dee, post_id, first) and cannot_quote(as_teacher(), post_id, first)
+    expect cannot_quote(ana, post_id, post_id) and cannot_quote(ana, post_id, teachers_gday(ana))
+    expect cannot_quote(ana, dees_post_id, first) and to_write(ana) == 1
 
     _ = reply(ana, dees_post_id)
-    expect is_refused(ana, post(ana), first)
+    expect cannot_quote(ana, post(ana), first)
   })
 }
 
@@ -99,7 +97,7 @@ test "while a reply is hidden, only its writer and the teachers see a quote of i
     _ = quoting(ana, post_id, first)
     teacher.send(Server.hiding.hide(:reply(first), ""))
     expect texts_under(ana, post_id) == ["Can you ride her?", "Biscuit!"]
-    expect quotes_under(ana, post_id) == [] and is_refused(ana, post_id, first)
+    expect quotes_under(ana, post_id) == [] and cannot_quote(ana, post_id, first)
     expect quotes_under(dee, post_id).size == 1 and quotes_under(teacher, post_id).size == 1
 
     teacher.send(Server.hiding.show_again(:reply(first)))

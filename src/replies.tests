@@ -1,6 +1,6 @@
 import test_tabs { becomes_true, css }
 import server/scenarios { TestClient }
-import ./helpers { as_teacher, enrolled, id_of, post, reply, texts_under }
+import ./helpers { as_teacher, cannot_report, enrolled, id_of, post, reply, texts_under }
 import ./mailbag
 import ./main { play }
 import ./people
@@ -51,8 +51,7 @@ test "a reply to a child's post is only for its writer, that child and the teach
     expect texts_under(tom, rain) == ["From Tom"]
     expect ava.post_call(Server.replies.thread(rain)).body == before
 
-    refusals = [copy toms, "nothing"].map(id => ava.post_call(Server.reports.send(id)))
-    expect refusals.map(it => it.status()) == [404, 404] and refusals[0].body == refusals[1].body
+    expect cannot_report(ava, toms)
     expect mia.send(Server.reports.send(toms)) succeeds
   })
 }

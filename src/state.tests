@@ -94,7 +94,7 @@ test "only a teacher hides something, or shows it again" {
 
 test "a hidden post takes no replies" {
   var before = small_class()
-  set_hidden(edit before, "p1", true)
+  mark_hidden(edit before, "p1", true)
   writer_id = each("ann", "bo", "lee")
   expect broken_by(writer_id, before, db => add_reply(edit db, reply_to_ann(writer_id, "r2")))
     == "a hidden post takes no replies"
@@ -176,7 +176,7 @@ test "a letter is answered by the one who got it, unless it's hidden or its writ
   }
 
   var hidden = copy before, left = copy before
-  set_hidden(edit hidden, letter.id, true)
+  mark_hidden(edit hidden, letter.id, true)
   left.people.put("ann", Person { ..person("ann", :child), has_left: true })
   expect broken_by("bo", each(hidden, left), db => add_reply(edit db, good)) == rule
 }
@@ -409,17 +409,17 @@ test "a note is about something hidden, and belongs to its writer" {
   rule = "a note is about something hidden, and belongs to its writer"
   (id, writer_id, other_id) = each(("p1", "ann", "bo"), ("r1", "bo", "ann"))
   var hidden = small_class()
-  set_hidden(edit hidden, id, true)
+  mark_hidden(edit hidden, id, true)
   expect broken_by("lee", hidden, db => db.notes.put(id, Private(writer_id, "Be kind."))) is none
   expect broken_by("lee", hidden, db => db.notes.put(id, Private(other_id, "Be kind."))) == rule
   expect broken_by("lee", hidden, db => db.notes.put("x", Private(writer_id, "Be kind."))) == rule
   expect broken_by("lee", db => db.notes.put(id, Private(writer_id, "Be kind."))) == rule
 
   hidden.notes.put(id, Private(writer_id, "Be kind."))
-  expect broken_by("lee", hidden, db => set_hidden(edit db, id, false)) == rule
+  expect broken_by("lee", hidden, db => mark_hidden(edit db, id, false)) == rule
 }
 
-fn set_hidden(edit db: State, id: Str, is_hidden: Bool) {
+fn mark_hidden(edit db: State, id: Str, is_hidden: Bool) {
   _ = db.posts.update(id, post => { post.is_hidden = is_hidden })
   _ = db.replies.update(id, reply => { reply.is_hidden = is_hidden })
 }

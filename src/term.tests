@@ -6,10 +6,9 @@ import ./connections
 import ./conversations
 import ./gdays
 import ./helpers {
-  answered, as_teacher, enrolled, id_of, post, quoting, refusal, reply, seems_missing, signed_in,
-  to_write,
+  answer_refusal, answered, as_teacher, enrolled, id_of, post, quoting, reply, seems_missing,
+  set_hidden, signed_in, to_write,
 }
-import ./hiding
 import ./main { play }
 import ./people
 import ./replies
@@ -376,7 +375,7 @@ fn write_answer(edit diary: Diary, person: Int, roll: Int) {
   at = choices[roll % choices.size]
   (letter, client) = (copy diary.sent[at], copy diary.people[person].client)
   if not diary.may_answer(person, letter) {
-    expect refusal(client, letter.id) is not none
+    expect answer_refusal(client, letter.id) is not none
     return
   }
 
@@ -389,7 +388,7 @@ fn toggle_reply(edit diary: Diary, roll: Int) {
   if diary.sent.is_empty() { return }
   at = roll % diary.sent.size
   sent = copy diary.sent[at]
-  toggle(diary, :reply(sent.id), sent.is_hidden)
+  set_hidden(diary.people[teacher].client, :reply(sent.id), not sent.is_hidden, note: "A note")
   diary.sent[at].is_hidden = not sent.is_hidden
   if sent.was_offered {
     diary.people[sent.from].tokens += if sent.is_hidden { 1 } else { -1 }
@@ -399,18 +398,9 @@ fn toggle_reply(edit diary: Diary, roll: Int) {
 fn toggle_post(edit diary: Diary, roll: Int) {
   if diary.posts.is_empty() { return }
   at = roll % diary.posts.size
-  toggle(diary, :post(diary.posts[at].id), diary.posts[at].is_hidden)
-  diary.posts[at].is_hidden = not diary.posts[at].is_hidden
-}
-
-fn toggle(diary: Diary, writing: hiding.Writing, is_hidden: Bool) {
-  diary.people[teacher].client.send(
-    if is_hidden {
-      Server.hiding.show_again(writing)
-    } else {
-      Server.hiding.hide(writing, "A note")
-    }
-  )
+  is_hidden = not diary.posts[at].is_hidden
+  set_hidden(diary.people[teacher].client, :post(diary.posts[at].id), is_hidden, note: "A note")
+  diary.posts[at].is_hidden = is_hidden
 }
 
 fn set_left(edit diary: Diary, child: Int, has_left: Bool) {

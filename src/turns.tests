@@ -3,8 +3,8 @@ import test_server
 import test_tabs { becomes_true, css }
 import server/scenarios { TestClient, kill, start, wait }
 import ./helpers {
-  as_teacher, enrolled, first_post, id_of, in_and_out, offered_names, post, poster, reply,
-  texts_under,
+  as_teacher, cannot_post, enrolled, first_post, id_of, in_and_out, offered_names, post, poster,
+  reply, texts_under,
 }
 import ./hiding
 import ./main { play }
@@ -13,22 +13,18 @@ import ./replies
 
 with scenarios
 
-fn is_refused(child: TestClient) -> Bool {
-  post(child) fails e and e.message.starts_with("A classmate is waiting")
-}
-
 test "each post after the first takes a reply, until there's nobody left to answer" {
   play(() => {
     (mia, tom, ava) = (poster("Mia"), poster("Tom"), poster("Ava"))
     for classmate in [tom, ava] {
-      expect is_refused(mia)
+      expect cannot_post(mia)
       _ = reply(mia, first_post(classmate))
       _ = post(mia)
     }
 
     for _ in 0..2 { _ = post(mia) }
     _ = poster("Zac")
-    expect is_refused(mia)
+    expect cannot_post(mia)
   })
 }
 
@@ -42,7 +38,7 @@ test "a reply earns nothing if it's to oneself, the teacher, or a post that isn'
     _ = mia.send(Server.turns.pick(toms_post))
     for post_id in [first_post(mia), post(as_teacher()), toms_post] {
       _ = reply(mia, post_id)
-      expect is_refused(mia)
+      expect cannot_post(mia)
     }
   })
 }
@@ -52,7 +48,7 @@ test "replies can't be saved up" {
     (mia, tom, ava, _) = (poster("Mia"), poster("Tom"), poster("Ava"), poster("Zac"))
     for classmate in [tom, ava] { _ = reply(mia, first_post(classmate)) }
     _ = post(mia)
-    expect is_refused(mia)
+    expect cannot_post(mia)
   })
 }
 
@@ -61,7 +57,7 @@ test "a hidden reply earns nothing, even if it was to the only post, until it's 
     (teacher, mia, tom) = (as_teacher(), poster("Mia"), poster("Tom"))
     unkind = reply(mia, first_post(tom))
     teacher.send(Server.hiding.hide(:reply(unkind), ""))
-    expect is_refused(mia) and offered_names(mia) == ["Tom"]
+    expect cannot_post(mia) and offered_names(mia) == ["Tom"]
     teacher.send(Server.hiding.show_again(:reply(unkind)))
     expect mia.send(Server.turns.mine()) is :earned
   })
@@ -75,7 +71,7 @@ test "a reply that's shown again earns its post, even if the child has replied t
     _ = reply(mia, first_post(tom))
     teacher.send(Server.hiding.show_again(:reply(first)))
     for _ in 0..2 { _ = post(mia) }
-    expect is_refused(mia) and in_and_out("Mia") == (0, 1) and in_and_out("Tom") == (1, 0)
+    expect cannot_post(mia) and in_and_out("Mia") == (0, 1) and in_and_out("Tom") == (1, 0)
   })
 }
 
@@ -86,7 +82,7 @@ test "posting before the teacher hides a reply only puts off making it up" {
     _ = post(mia)
     as_teacher().send(Server.hiding.hide(:reply(unkind), ""))
     _ = reply(mia, first_post(tom))
-    expect is_refused(mia)
+    expect cannot_post(mia)
     _ = reply(mia, first_post(ava))
     _ = post(mia)
   })
@@ -97,7 +93,7 @@ test "nobody is stuck behind a hidden post, or one by a child who has left" {
     (teacher, mia, tom, ava) = (as_teacher(), poster("Mia"), poster("Tom"), poster("Ava"))
     _ = mia.send(Server.turns.pick(first_post(tom)))
     teacher.send(Server.hiding.hide(:post(first_post(tom)), ""))
-    expect offered_names(mia) == ["Ava"] and is_refused(tom)
+    expect offered_names(mia) == ["Ava"] and cannot_post(tom)
     teacher.send(Server.people.set_left(id_of(ava), true))
     _ = post(mia)
   })
@@ -174,7 +170,7 @@ test "an earned post outlasts a restart, and is made once even if the server cra
     _ = simulate(() => same_call.post_call(Server.board.share(:home, "More news")))
     _ = post(same_call, "More news")
     expect mia.send(Server.board.page(none, none)).posts.size == 4
-    expect is_refused(mia)
+    expect cannot_post(mia)
   })
 }
 
@@ -329,7 +325,7 @@ test "a reply or a post that only looks written is refused as an empty one is" w
     tab = eve.open_tab("/posts/{first_post(tom)}")
     tab.type("Write back to Tom", "\u{2800} \u{1}")
     tab.click("Send")
-    expect tab.is_visible("Write your reply here, in up to 1,000 letters.") and is_refused(eve)
+    expect tab.is_visible("Write your reply here, in up to 1,000 letters.") and cannot_post(eve)
 
     tab.type("Write back to Tom", "🐪")
     tab.click("Send")
