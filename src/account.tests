@@ -1,5 +1,5 @@
-import test_tabs { BrowserTab, open_tab }
-import server/scenarios { TestClient, anonymous, as_user }
+import test_tabs { open_tab }
+import server/scenarios { anonymous }
 import ./helpers { as_teacher, enrolled }
 import ./main { play }
 import ./people

@@ -5,11 +5,15 @@ import unicode
 import server/scenarios { TestClient }
 import ../share/text_limits { is_written }
 import ./account
-import ./helpers { answered, as_teacher, enrolled, first_post, id_of, poster, reply, teachers_gday }
+import ./board
+import ./helpers {
+  answered, as_teacher, cannot_post, enrolled, first_post, id_of, poster, reply, teachers_gday,
+}
 import ./hiding
 import ./main { play }
 import ./replies
 import ./rows { SavedName, SavedPostText, SavedReplyText }
+import ./turns
 
 fn is_blank(char: Char) -> Bool {
   char.is_space()
@@ -102,4 +106,24 @@ test "a blank that's already saved can still be read from the store" {
   blank = blanks[each(0..blanks.size)]
   expect SavedName.of(blank) == blank
   expect SavedPostText.of(blank) == blank and SavedReplyText.of(blank) == blank
+}
+
+test "a reply or a post that only looks written is refused as an empty one is"
+    with scenarios, test_tabs {
+  play(() => {
+    (eve, tom) = (poster("Eve"), poster("Tom"))
+    tab = eve.open_tab("/posts/{first_post(tom)}")
+    tab.type("Write back to Tom", "\u{2800} \u{1}")
+    tab.click("Send")
+    expect tab.is_visible("Write your reply here, in up to 1,000 letters.") and cannot_post(eve)
+
+    tab.type("Write back to Tom", "🐪")
+    tab.click("Send")
+    expect eve.send(Server.turns.mine()) is :earned
+    tab.click("Share some news")
+    tab.type("Your news", "\u{7}")
+    tab.click("Put it on the board")
+    expect tab.is_visible("Write your news here, in up to 2,000 letters.")
+    expect eve.send(Server.board.page(none, none)).posts.size == 2
+  })
 }

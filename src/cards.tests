@@ -1,7 +1,7 @@
 // The card that invites a child to say g'day.
 import test_server { every_time }
 import test_tabs { becomes_true, css }
-import server/scenarios { TestClient, wait }
+import server/scenarios { wait }
 import ./classes { quiet_class, QuietClass }
 import ./helpers {
   as_teacher, enrolled, first_post, greet, id_of, in_and_out, offered_names, on_card, post, poster,

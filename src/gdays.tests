@@ -1,5 +1,5 @@
 import test_tabs { css }
-import server/scenarios { TestClient, wait }
+import server/scenarios { wait }
 import ./board
 import ./classes { quiet_class, QuietClass }
 import ./connections

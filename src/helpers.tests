@@ -11,10 +11,10 @@ import ./hiding { Writing }
 import ./mailbag
 import ./people
 import ./replies
+import ./reports
 import ./roles { Role }
 import ./rows { Name, Note, PostText, ReplyText, Station }
 import ./turns
-import ./reports
 
 // ## People
 

@@ -165,3 +165,27 @@ test "a g'day that's sent while its reader is being removed is refused, or keeps
     })
   })
 }
+
+test "one reply earns one post, however many are sent at once" {
+  play(() => {
+    (mia, tom, _) = (poster("Mia"), poster("Tom"), poster("Ava"))
+    _ = reply(mia, first_post(tom))
+    simulate(only: [], () => {
+      answers = tasks.map_index(4, i => mia.post_call(Server.board.share(:home, "News {i}")))
+      expect answers.map(answer => answer.status()).sorted() == [200, 403, 403, 403]
+    })
+  })
+}
+
+test "children who all picked the same post each earn one by replying at once" {
+  play(() => {
+    children = ["Mia", "Ava", "Zac", "Ivy"].map(name => poster(name))
+    tom = poster("Tom")
+    toms_post = first_post(tom)
+    for child in children { _ = child.send(Server.turns.pick(toms_post)) }
+    simulate(only: [], () => {
+      _ = tasks.map_index(4, i => children[i].post_call(Server.replies.send(toms_post, "Hi")))
+      expect children.all(child => child.send(Server.turns.mine()) is :earned)
+    })
+  })
+}

@@ -1,5 +1,5 @@
 import test_tabs { becomes_true, css }
-import server/scenarios { TestClient }
+import server/scenarios
 import ./helpers { as_teacher, cannot_report, enrolled, id_of, post, reply, texts_under }
 import ./mailbag
 import ./main { play }

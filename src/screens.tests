@@ -1,7 +1,7 @@
 // A child has several screens open, in tabs or on devices. What they opened last stays on offer.
 import random
 import test_server { every_time }
-import test_tabs { BrowserTab, css }
+import test_tabs { BrowserTab }
 import server/scenarios { TestClient, move_clock, wait }
 import ./helpers {
   as_teacher, enrolled, first_post, greet, id_of, offered_names, on_card, poster, reply,

@@ -1,7 +1,6 @@
-import tasks
 import test_server
 import test_tabs { becomes_true, css }
-import server/scenarios { TestClient, kill, start, wait }
+import server/scenarios { kill, start, wait }
 import ./helpers {
   as_teacher, cannot_post, enrolled, first_post, id_of, in_and_out, offered_names, post, poster,
   reply, texts_under,
@@ -9,7 +8,6 @@ import ./helpers {
 import ./hiding
 import ./main { play }
 import ./people
-import ./replies
 
 with scenarios
 
@@ -136,30 +134,6 @@ test "old replies stop counting, so their reader is offered again" {
   })
 }
 
-test "one reply earns one post, however many are sent at once" {
-  play(() => {
-    (mia, tom, _) = (poster("Mia"), poster("Tom"), poster("Ava"))
-    _ = reply(mia, first_post(tom))
-    simulate(only: [], () => {
-      answers = tasks.map_index(4, i => mia.post_call(Server.board.share(:home, "News {i}")))
-      expect answers.map(answer => answer.status()).sorted() == [200, 403, 403, 403]
-    })
-  })
-}
-
-test "children who all picked the same post each earn one by replying at once" {
-  play(() => {
-    children = ["Mia", "Ava", "Zac", "Ivy"].map(name => poster(name))
-    tom = poster("Tom")
-    toms_post = first_post(tom)
-    for child in children { _ = child.send(Server.turns.pick(toms_post)) }
-    simulate(only: [], () => {
-      _ = tasks.map_index(4, i => children[i].post_call(Server.replies.send(toms_post, "Hi")))
-      expect children.all(child => child.send(Server.turns.mine()) is :earned)
-    })
-  })
-}
-
 test "an earned post outlasts a restart, and is made once even if the server crashes" {
   play(() => {
     (mia, tom, _) = (poster("Mia"), poster("Tom"), poster("Ava"))
@@ -271,24 +245,6 @@ test "a post that isn't offered says so before the child writes" with test_tabs 
   })
 }
 
-test "a child whose free turn ends while they write keeps what they wrote" with test_tabs {
-  play(() => {
-    tab = poster("Mia").open_tab("/")
-    expect tab.is_visible("You're all caught up, Mia!")
-    tab.click("Share some news")
-    tab.type("Your news", "The dam is full.")
-    _ = poster("Tom")
-    expect becomes_true(5s, () => tab.is_disabled("Put it on the board"))
-    wait(1s)
-    tab.click("write back first")
-    tab.click("Write back to Tom")
-    tab.type("Write back to Tom", "Hello!")
-    tab.click("Send")
-    tab.click("Share some news")
-    expect tab.value("Your news") == "The dam is full."
-  })
-}
-
 test "a child is told when a hidden reply means that they owe more" with test_tabs {
   play(() => {
     (mia, tom, _, _) = (poster("Mia"), poster("Tom"), poster("Ava"), poster("Zac"))
@@ -300,40 +256,5 @@ test "a child is told when a hidden reply means that they owe more" with test_ta
     as_teacher().send(Server.hiding.hide(:reply(unkind), ""))
     expect becomes_true(5s, () => tab.is_visible(notice))
     expect tab.is_visible("Write 2 replies, one at a time. Then it's your turn to share.")
-  })
-}
-
-test "a form that appears when a turn comes is cleared once it's sent" with test_tabs {
-  play(() => {
-    (mia, tom, _) = (poster("Mia"), poster("Tom"), poster("Ava"))
-    tab = mia.open_tab("/share")
-    _ = reply(mia, first_post(tom))
-    expect becomes_true(5s, () => tab.is_visible("Put it on the board"))
-    wait(1s)
-    tab.type("Your news", "The dam is full.")
-    tab.set_network(each(:ok, :lost_reply(1)))
-    tab.click("Put it on the board")
-    expect becomes_true(45s, () => tab.address() == "/")
-    expect tab.texts(css(".board .words"))[..2] == ["The dam is full.", "News from Ava"]
-    expect tab.stored(:unsent, "unsent_post") is some(kept) and not kept.contains("dam")
-  })
-}
-
-test "a reply or a post that only looks written is refused as an empty one is" with test_tabs {
-  play(() => {
-    (eve, tom) = (poster("Eve"), poster("Tom"))
-    tab = eve.open_tab("/posts/{first_post(tom)}")
-    tab.type("Write back to Tom", "\u{2800} \u{1}")
-    tab.click("Send")
-    expect tab.is_visible("Write your reply here, in up to 1,000 letters.") and cannot_post(eve)
-
-    tab.type("Write back to Tom", "🐪")
-    tab.click("Send")
-    expect eve.send(Server.turns.mine()) is :earned
-    tab.click("Share some news")
-    tab.type("Your news", "\u{7}")
-    tab.click("Put it on the board")
-    expect tab.is_visible("Write your news here, in up to 2,000 letters.")
-    expect eve.send(Server.board.page(none, none)).posts.size == 2
   })
 }

@@ -1,17 +1,139 @@
-// What becomes of the news in the form when its answer doesn't come.
+// What becomes of news that's in the form, and isn't known to be on the board.
 import tasks
 import test_server { every_time }
-import test_tabs { BrowserTab, becomes_true, css }
+import test_tabs { BrowserTab, becomes_true, css, open_tab }
 import server/scenarios { TestClient, wait }
 import ./board
-import ./helpers { as_teacher, enrolled, first_post, poster, reply }
+import ./helpers { as_teacher, enrolled, first_post, id_of, poster, reply }
 import ./main { play }
+import ./people
 import ./tab_helpers { draw_line, open_pad, sign_in_by_form }
 import ./turns
 
 with scenarios, test_tabs
 
 const foal = "We have a new foal."
+
+// ## Before it's sent
+
+test "an empty post is explained, and an unsent one outlasts a reload" {
+  play(() => {
+    tab = enrolled("Tom").open_tab("/share")
+    tab.click("Put it on the board")
+    expect tab.is_visible("Write your news here, in up to 2,000 letters.")
+    tab.type("Your news", "We have a new foal.")
+    tab.reload()
+    expect tab.value("Your news") == "We have a new foal."
+    tab.click("Put it on the board")
+    tab.visit("/share")
+    expect tab.value("Your news") == ""
+  })
+}
+
+// Gets a new code from the teacher and uses it, which leaves the tab at the sign-in form.
+fn reset_password(tab: BrowserTab, id: Str) {
+  tab.visit("/welcome#{as_teacher().send(Server.people.new_code(id))}")
+  tab.type("Choose a password", "a-password")
+  tab.click("Save my password")
+  tab.click("Sign in with it")
+}
+
+test "a child who needs a new password keeps their unsent post" {
+  play(() => {
+    (mia_id, tab) = (id_of(enrolled("Mia")), open_tab("/share"))
+    sign_in_by_form(tab, "mia", "a-password")
+    tab.type("Your news", "We have a new foal.")
+    reset_password(tab, mia_id)
+    sign_in_by_form(tab, "mia", "a-password")
+    tab.visit("/share")
+    expect tab.value("Your news") == "We have a new foal."
+  })
+}
+
+type Parting = signs_out | session_runs_out | own_new_code | siblings_new_code
+
+test "however a shared device changes hands, each child finds their own unsent post" {
+  (parting, does_sibling_write) = (each(Parting.all), each(false, true))
+  play(() => {
+    (mia_id, tom_id) = (id_of(enrolled("Mia")), id_of(enrolled("Tom")))
+    var tab = open_tab("/share")
+    sign_in_by_form(tab, "mia", "a-password")
+    tab.click("Animals")
+    tab.type("Your news", "We have a new foal.")
+    match parting {
+      :signs_out => tab.click("Sign out")
+      :session_runs_out => {
+        tab.close()
+        wait(24h * 45)
+        tab = open_tab("/share")
+      }
+      :own_new_code => reset_password(tab, mia_id)
+      :siblings_new_code => reset_password(tab, tom_id)
+    }
+
+    if does_sibling_write {
+      sign_in_by_form(tab, "tom", "a-password")
+      tab.visit("/share")
+      expect tab.value("Your news") == ""
+      tab.type("Your news", "The dam is full.")
+      tab.click("Sign out")
+    }
+
+    sign_in_by_form(tab, "mia", "a-password")
+    tab.visit("/share")
+    expect tab.value("Your news") == "We have a new foal."
+    expect tab.attribute("Animals", "aria-pressed") == "true"
+  })
+}
+
+test "an unsent post from an earlier release is still there, until it's sent" {
+  play(() => {
+    tab = enrolled("Mia").open_tab("/")
+    tab.store(:local, "unsent_post", `{"topic":"animals","text":"A foal!","drawing":[]}`)
+    tab.click("Share some news")
+    tab.click("Weather")
+    expect tab.value("Your news") == "A foal!"
+    tab.click("Put it on the board")
+    tab.visit("/share")
+    expect tab.value("Your news") == ""
+  })
+}
+
+test "a child whose free turn ends while they write keeps what they wrote" {
+  play(() => {
+    tab = poster("Mia").open_tab("/")
+    expect tab.is_visible("You're all caught up, Mia!")
+    tab.click("Share some news")
+    tab.type("Your news", "The dam is full.")
+    _ = poster("Tom")
+    expect becomes_true(5s, () => tab.is_disabled("Put it on the board"))
+    wait(1s)
+    tab.click("write back first")
+    tab.click("Write back to Tom")
+    tab.type("Write back to Tom", "Hello!")
+    tab.click("Send")
+    tab.click("Share some news")
+    expect tab.value("Your news") == "The dam is full."
+  })
+}
+
+test "a form that appears when a turn comes is cleared once it's sent" {
+  play(() => {
+    (mia, tom, _) = (poster("Mia"), poster("Tom"), poster("Ava"))
+    tab = mia.open_tab("/share")
+    _ = reply(mia, first_post(tom))
+    expect becomes_true(5s, () => tab.is_visible("Put it on the board"))
+    wait(1s)
+    tab.type("Your news", "The dam is full.")
+    tab.set_network(each(:ok, :lost_reply(1)))
+    tab.click("Put it on the board")
+    expect becomes_true(45s, () => tab.address() == "/")
+    expect tab.texts(css(".board .words"))[..2] == ["The dam is full.", "News from Ava"]
+    expect tab.stored(:unsent, "unsent_post") is some(kept) and not kept.contains("dam")
+  })
+}
+
+// ## When its answer doesn't come
 
 // The words of every post, oldest first.
 fn on_the_board() -> List<Text> {
