@@ -104,6 +104,12 @@ pub fn texts_under(reader: TestClient, post_id: Str) -> List<Text> {
   reader.send(Server.replies.thread(post_id)).replies.map(it => copy it.text)
 }
 
+// The quotes that they're sent with a post.
+pub fn quotes_under(reader: TestClient, post_id: Str) -> List<Text> {
+  replies = reader.send(Server.replies.thread(post_id)).replies
+  replies.filter_map(reply => reply.quote.map(it => "{it.writer}: {it.words}"))
+}
+
 pub fn texts_in(reader: TestClient, id: Str) -> List<Text> {
   reader.send(Server.conversations.open(id)).letters.map(it => copy it.reply.text)
 }
