@@ -4,8 +4,8 @@ import test_tabs { becomes_true, css }
 import server/scenarios { wait }
 import ./classes { quiet_class, QuietClass }
 import ./helpers {
-  as_teacher, enrolled, first_post, greet, id_of, in_and_out, offered_names, on_card, post, poster,
-  reply, signed_in, to_write, unread,
+  as_teacher, enrolled, first_post, greet, id_of, offered_names, on_card, post, poster, reply,
+  signed_in, to_write, unread,
 }
 import ./hiding
 import ./mailbag
@@ -44,37 +44,6 @@ test "in a full tie, the card is for whoever was added first, even with no passw
       expect card.classmate.name == "Child {number}"
       teacher.send(Server.people.remove(card.classmate.id))
     }
-  })
-}
-
-test "only the card or post that was opened last stays on offer" {
-  play(() => {
-    QuietClass { banjo, ana, ben, dee, .. } = quiet_class()
-    _ = poster("Eve")
-    _ = ana.send(Server.turns.pick(first_post(dee)))
-    _ = reply(ben, first_post(dee))
-    _ = ana.send(Server.turns.pick_card(id_of(ben)))
-    expect offered_names(ana).has("Dee") and on_card(ana) == "Banjo"
-
-    _ = ana.send(Server.turns.pick_card(id_of(banjo)))
-    _ = post(banjo)
-    expect not offered_names(ana).has("Dee") and on_card(ana) == "Banjo"
-
-    :write_back(offers) = ana.send(Server.turns.mine()) else panic("Ana owes a reply")
-    _ = ana.send(Server.turns.pick(offers.posts[0].id))
-    expect on_card(ana) is none
-  })
-}
-
-test "a reply to an offered post lets an opened card go, and any other reply doesn't" {
-  play(() => {
-    QuietClass { banjo, ana, .. } = quiet_class()
-    _ = ana.send(Server.turns.pick_card(id_of(banjo)))
-    his = post(banjo)
-    _ = reply(ana, first_post(ana))
-    expect on_card(ana) == "Banjo"
-    _ = (reply(ana, his), post(ana))
-    expect on_card(ana) is none
   })
 }
 
@@ -123,24 +92,6 @@ test "the form doesn't promise a post to a child who is making up a hidden reply
     tab.type("Say g'day to Banjo", "Hi")
     tab.click("Send")
     expect unread(signed_in("banjo")) == 1 and to_write(mia) == 1
-  })
-}
-
-test "an opened card stays when its classmate hears from others and posts" with test_tabs {
-  set_time_limit(2m)
-  play(() => {
-    QuietClass { banjo, ana, dee, .. } = quiet_class()
-    tab = ana.open_tab("/")
-    tab.set_network(each(:ok, :lost_request(every_time)))
-    tab.click("Say g'day to Banjo")
-    wait(2m)
-    tab.set_network(:ok)
-    wait(1m)
-    tab.type("Say g'day to Banjo", "Hi Banjo!")
-    _ = (greet(dee, banjo), post(banjo))
-    wait(1m)
-    tab.click("Send")
-    expect tab.is_visible("Good on you, Ana!") and in_and_out("Banjo") == (2, 0)
   })
 }
 

@@ -185,17 +185,6 @@ test "a g'day that's sent while caught up earns nothing" {
   })
 }
 
-test "a g'day lets go of the card or post that was opened" {
-  play(() => {
-    QuietClass { banjo, ana, ben, dee, .. } = quiet_class()
-    _ = poster("Eve")
-    _ = ana.send(Server.turns.pick(first_post(dee)))
-    _ = reply(ben, first_post(dee))
-    _ = (greet(ana, banjo), post(ana))
-    expect offered_names(ana) == ["Eve", "Cal", "Ben"]
-  })
-}
-
 test "a teacher's g'days and the answers to them change nobody's figures or card" {
   play(() => {
     QuietClass { banjo, dee, .. } = quiet_class()

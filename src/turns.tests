@@ -1,9 +1,8 @@
-import test_server
 import test_tabs { becomes_true, css }
 import server/scenarios { kill, start, wait }
 import ./helpers {
   as_teacher, cannot_post, enrolled, first_post, id_of, in_and_out, offered_names, post, poster,
-  reply, texts_under,
+  reply,
 }
 import ./hiding
 import ./main { play }
@@ -97,18 +96,6 @@ test "nobody is stuck behind a hidden post, or one by a child who has left" {
   })
 }
 
-test "a child whose reply is hidden isn't sent straight back to the post that they picked" {
-  play(() => {
-    (mia, tom, _, _, ivy) =
-      (poster("Mia"), poster("Tom"), poster("Ava"), poster("Zac"), poster("Ivy"))
-    ivys_post = first_post(ivy)
-    _ = mia.send(Server.turns.pick(ivys_post))
-    as_teacher().send(Server.hiding.hide(:reply(reply(mia, ivys_post)), ""))
-    _ = reply(tom, ivys_post)
-    expect offered_names(mia) == ["Zac", "Ava", "Tom"]
-  })
-}
-
 test "a child is never asked for more replies than there are posts to answer" {
   play(() => {
     (mia, tom) = (poster("Mia"), poster("Tom"))
@@ -171,68 +158,6 @@ test "a child picks one of three posts, writes back, and then shares" with test_
     tab.click("Put it on the board")
     expect tab.texts(css(".board .words"))[0] == "The dam is full."
     expect tab.texts(css(".offers strong")) == ["Ivy", "Zac", "Tom"]
-  })
-}
-
-test "a slow writer's reply still earns a post after the ranking has changed" with test_tabs {
-  play(() => {
-    (mia, tom, _, _, ivy) =
-      (poster("Mia"), poster("Tom"), poster("Ava"), poster("Zac"), poster("Ivy"))
-    tab = mia.open_tab("/")
-    tab.click("Write back to Ivy")
-    tab.type("Write back to Ivy", "What a story!")
-    _ = reply(tom, first_post(ivy))
-    wait(1m)
-    tab.set_network(each(:ok, :lost_reply(1), :lost_request(1)))
-    tab.click("Send")
-    expect becomes_true(45s, () => tab.is_visible("You wrote back, so it's your turn!"))
-    expect tab.texts(css(".reply strong")) == ["Mia"]
-    expect texts_under(ivy, first_post(ivy)) == ["Good on you!", "What a story!"]
-  })
-}
-
-test "a post that's opened as the link drops stays on offer once it's back" with test_tabs {
-  play(() => {
-    (mia, tom, _, _, ivy) =
-      (poster("Mia"), poster("Tom"), poster("Ava"), poster("Zac"), poster("Ivy"))
-    tab = mia.open_tab("/")
-    tab.set_network(:lost_request(test_server.every_time))
-    tab.click("Write back to Ivy")
-    wait(2m)
-    tab.set_network(:ok)
-    wait(1m)
-    _ = reply(tom, first_post(ivy))
-    expect offered_names(mia).has("Ivy")
-  })
-}
-
-test "once an outage is over, a reply to the post that was opened last earns a post"
-    with test_tabs {
-  set_time_limit(2m)
-  lost = test_server.every_time
-  fault = each<test_server.NetworkMode>(:lost_request(lost), :lost_reply(lost), :late_request(50s))
-  (outage, changes_mind) = (each(5s, 45s, 3m), each(false, true))
-  play(() => {
-    (mia, tom, _, zac, ivy) =
-      (poster("Mia"), poster("Tom"), poster("Ava"), poster("Zac"), poster("Ivy"))
-    tab = mia.open_tab("/")
-    tab.set_network(fault)
-    tab.click("Write back to Ivy")
-    wait(outage)
-    tab.set_network(:ok)
-    wait(20s)
-    if changes_mind {
-      tab.click("Board")
-      tab.click("Write back to Zac")
-    }
-
-    (name, post_id) = if changes_mind { ("Zac", first_post(zac)) } else { ("Ivy", first_post(ivy)) }
-    tab.type("Write back to {name}", "What a story!")
-    wait(1m)
-    _ = reply(tom, post_id)
-    wait(1m)
-    tab.click("Send")
-    expect tab.is_visible("You wrote back, so it's your turn!")
   })
 }
 

@@ -1,16 +1,157 @@
-// A child has several screens open, in tabs or on devices. What they opened last stays on offer.
+// The offered post or the card that a child opened last is their pick, and stays on offer.
 import random
 import test_server { every_time }
-import test_tabs { BrowserTab }
-import server/scenarios { TestClient, move_clock, wait }
+import test_tabs { BrowserTab, css }
+import server/scenarios { TestClient, becomes_true, move_clock, wait }
+import ./classes { quiet_class, QuietClass }
 import ./helpers {
-  as_teacher, enrolled, first_post, greet, id_of, offered_names, on_card, poster, reply,
+  as_teacher, enrolled, first_post, greet, id_of, in_and_out, offered_names, on_card, post, poster,
+  reply, texts_under,
 }
 import ./hiding
 import ./main { play }
 import ./turns
 
 with scenarios, test_tabs
+
+// ## What makes a pick, and what ends it
+
+test "only the card or post that was opened last stays on offer" {
+  play(() => {
+    QuietClass { banjo, ana, ben, dee, .. } = quiet_class()
+    _ = poster("Eve")
+    _ = ana.send(Server.turns.pick(first_post(dee)))
+    _ = reply(ben, first_post(dee))
+    _ = ana.send(Server.turns.pick_card(id_of(ben)))
+    expect offered_names(ana).has("Dee") and on_card(ana) == "Banjo"
+
+    _ = ana.send(Server.turns.pick_card(id_of(banjo)))
+    _ = post(banjo)
+    expect not offered_names(ana).has("Dee") and on_card(ana) == "Banjo"
+
+    :write_back(offers) = ana.send(Server.turns.mine()) else panic("Ana owes a reply")
+    _ = ana.send(Server.turns.pick(offers.posts[0].id))
+    expect on_card(ana) is none
+  })
+}
+
+test "a reply to an offered post lets an opened card go, and any other reply doesn't" {
+  play(() => {
+    QuietClass { banjo, ana, .. } = quiet_class()
+    _ = ana.send(Server.turns.pick_card(id_of(banjo)))
+    his = post(banjo)
+    _ = reply(ana, first_post(ana))
+    expect on_card(ana) == "Banjo"
+    _ = (reply(ana, his), post(ana))
+    expect on_card(ana) is none
+  })
+}
+
+test "a g'day lets go of the card or post that was opened" {
+  play(() => {
+    QuietClass { banjo, ana, ben, dee, .. } = quiet_class()
+    _ = poster("Eve")
+    _ = ana.send(Server.turns.pick(first_post(dee)))
+    _ = reply(ben, first_post(dee))
+    _ = (greet(ana, banjo), post(ana))
+    expect offered_names(ana) == ["Eve", "Cal", "Ben"]
+  })
+}
+
+test "a child whose reply is hidden isn't sent straight back to the post that they picked" {
+  play(() => {
+    (mia, tom, _, _, ivy) =
+      (poster("Mia"), poster("Tom"), poster("Ava"), poster("Zac"), poster("Ivy"))
+    ivys_post = first_post(ivy)
+    _ = mia.send(Server.turns.pick(ivys_post))
+    as_teacher().send(Server.hiding.hide(:reply(reply(mia, ivys_post)), ""))
+    _ = reply(tom, ivys_post)
+    expect offered_names(mia) == ["Zac", "Ava", "Tom"]
+  })
+}
+
+// ## On one screen
+
+test "a slow writer's reply still earns a post after the ranking has changed" {
+  play(() => {
+    (mia, tom, _, _, ivy) =
+      (poster("Mia"), poster("Tom"), poster("Ava"), poster("Zac"), poster("Ivy"))
+    tab = mia.open_tab("/")
+    tab.click("Write back to Ivy")
+    tab.type("Write back to Ivy", "What a story!")
+    _ = reply(tom, first_post(ivy))
+    wait(1m)
+    tab.set_network(each(:ok, :lost_reply(1), :lost_request(1)))
+    tab.click("Send")
+    expect becomes_true(45s, () => tab.is_visible("You wrote back, so it's your turn!"))
+    expect tab.texts(css(".reply strong")) == ["Mia"]
+    expect texts_under(ivy, first_post(ivy)) == ["Good on you!", "What a story!"]
+  })
+}
+
+test "an opened card stays when its classmate hears from others and posts" {
+  set_time_limit(2m)
+  play(() => {
+    QuietClass { banjo, ana, dee, .. } = quiet_class()
+    tab = ana.open_tab("/")
+    tab.set_network(each(:ok, :lost_request(every_time)))
+    tab.click("Say g'day to Banjo")
+    wait(2m)
+    tab.set_network(:ok)
+    wait(1m)
+    tab.type("Say g'day to Banjo", "Hi Banjo!")
+    _ = (greet(dee, banjo), post(banjo))
+    wait(1m)
+    tab.click("Send")
+    expect tab.is_visible("Good on you, Ana!") and in_and_out("Banjo") == (2, 0)
+  })
+}
+
+test "a post that's opened as the link drops stays on offer once it's back" {
+  play(() => {
+    (mia, tom, _, _, ivy) =
+      (poster("Mia"), poster("Tom"), poster("Ava"), poster("Zac"), poster("Ivy"))
+    tab = mia.open_tab("/")
+    tab.set_network(:lost_request(every_time))
+    tab.click("Write back to Ivy")
+    wait(2m)
+    tab.set_network(:ok)
+    wait(1m)
+    _ = reply(tom, first_post(ivy))
+    expect offered_names(mia).has("Ivy")
+  })
+}
+
+test "once an outage is over, a reply to the post that was opened last earns a post" {
+  set_time_limit(2m)
+  lost = every_time
+  fault = each<test_server.NetworkMode>(:lost_request(lost), :lost_reply(lost), :late_request(50s))
+  (outage, changes_mind) = (each(5s, 45s, 3m), each(false, true))
+  play(() => {
+    (mia, tom, _, zac, ivy) =
+      (poster("Mia"), poster("Tom"), poster("Ava"), poster("Zac"), poster("Ivy"))
+    tab = mia.open_tab("/")
+    tab.set_network(fault)
+    tab.click("Write back to Ivy")
+    wait(outage)
+    tab.set_network(:ok)
+    wait(20s)
+    if changes_mind {
+      tab.click("Board")
+      tab.click("Write back to Zac")
+    }
+
+    (name, post_id) = if changes_mind { ("Zac", first_post(zac)) } else { ("Ivy", first_post(ivy)) }
+    tab.type("Write back to {name}", "What a story!")
+    wait(1m)
+    _ = reply(tom, post_id)
+    wait(1m)
+    tab.click("Send")
+    expect tab.is_visible("You wrote back, so it's your turn!")
+  })
+}
+
+// ## On several screens, in tabs or on devices
 
 const promise = "Write back here, and then you can share your news."
 
