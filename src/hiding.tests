@@ -1,6 +1,7 @@
 import test_tabs { becomes_true, css, wait }
 import server/scenarios
 import ./board
+import ./classes { Foal, foal_class }
 import ./helpers { as_teacher, enrolled, post, reply, texts_under }
 import ./mailbag
 import ./main { play }
@@ -80,5 +81,22 @@ test "a hidden reply leaves the class's screens, and its writer is told" with sc
     wait(1s)
     desk.click("Show Tom's reply again")
     expect becomes_true(5s, () => mias.is_visible("Boring."))
+  })
+}
+
+test "a note has 500 letters at most" with scenarios, test_tabs {
+  play(() => {
+    Foal { ana, dee, post_id, .. } = foal_class()
+    desk = as_teacher().open_tab("/posts/{post_id}")
+    desk.click(css(".reply:first-child button", text: "Hide"))
+    desk.type("A note for Dee, if you like", "a".repeat(501))
+    desk.click("Hide it")
+    expect desk.is_visible("Keep the note to 500 letters.")
+    expect texts_under(ana, post_id) == ["What's her name?", "Can you ride her?"]
+
+    desk.type("A note for Dee, if you like", "a".repeat(500))
+    desk.click("Hide it")
+    expect texts_under(ana, post_id) == ["Can you ride her?"]
+    expect dee.open_tab("/mailbag").texts(css(".hidden-replies .note")) == ["“{"a".repeat(500)}”"]
   })
 }

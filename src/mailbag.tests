@@ -1,8 +1,10 @@
 import test_tabs { BrowserTab, becomes_true, css }
 import server/scenarios { TestClient, wait }
-import ./helpers { as_teacher, first_post, poster, reply }
+import ./classes { Foal, foal_class }
+import ./helpers { as_teacher, first_post, poster, quoting, reply, teachers_gday }
 import ./hiding
 import ./main { play }
+import ./tab_helpers { first_line }
 
 with scenarios
 
@@ -244,5 +246,56 @@ test "each letter is on one page, when more than a page of them come back" with 
     wait(1s)
     expect on_every_page(tab, ".reply:has(.badge) .words")
       == if hides_post { texts.reversed() } else { texts }
+  })
+}
+
+// ## What each letter is about
+
+const about_ana = "About Ana's news: “We have a new foal.”"
+const about_dee = "About Dee's news: “Some news.”"
+const teachers_links: List<Text> = ["A g'day to Dee", about_ana, about_dee, about_ana, about_ana]
+
+// Dee then has a reply to her post, an addition with a quote, and a g'day.
+fn send_dee_three_letters(foal: Foal) {
+  _ = reply(foal.ana, foal.dees_post_id, "How big is it?")
+  _ = quoting(foal.ana, foal.post_id, foal.first, "Biscuit!")
+  _ = teachers_gday(foal.dee, "How's the dog?")
+}
+
+test "each kind of letter links to what it's about, and only a g'day can be answered"
+    with test_tabs {
+  play(() => {
+    foal = foal_class()
+    send_dee_three_letters(foal)
+    tab = foal.dee.open_tab("/mailbag")
+    expect tab.texts(css(".letters .quote, .letters .words, .letters a")) == [
+      "How's the dog?", "A g'day to you", "Answer Teacher",
+      first_line, "Biscuit!", about_ana,
+      "How big is it?", "About your news: “Some news.”",
+    ]
+
+    expect as_teacher().open_tab("/replies").texts(css(".letters .about")) == teachers_links
+  })
+}
+
+test "a hidden reply has no link to its post while that's hidden too" with test_tabs {
+  play(() => {
+    foal = foal_class()
+    send_dee_three_letters(foal)
+    as_teacher().send(Server.hiding.hide(:reply(foal.first), ""))
+    (tab, desk) = (foal.dee.open_tab("/mailbag"), as_teacher().open_tab("/posts/{foal.post_id}"))
+    hidden = css(".hidden-replies .words, .hidden-replies a")
+    expect tab.texts(hidden) == ["What's her name?", about_ana]
+
+    desk.click("Hide Ana's post")
+    desk.click("Hide it")
+    tab.reload()
+    expect tab.texts(hidden) == ["What's her name?"]
+    expect tab.texts(css(".letters .words")) == ["How's the dog?", "How big is it?"]
+    expect as_teacher().open_tab("/replies").texts(css(".letters .about")) == teachers_links
+
+    desk.click("Show Ana's post again")
+    tab.reload()
+    expect tab.texts(hidden) == ["What's her name?", about_ana]
   })
 }

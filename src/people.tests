@@ -1,7 +1,8 @@
 import random
 import test_tabs { css }
-import server/scenarios { TestClient, anonymous, kill, start }
+import server/scenarios { TestClient, anonymous, kill, start, wait }
 import ./account
+import ./classes { foal_class }
 import ./connections
 import ./helpers { are_refused_alike, as_teacher, enrolled, id_of, signed_in }
 import ./main { play }
@@ -65,6 +66,25 @@ test "only someone who has never had a password can be removed" with scenarios {
     _ = teacher.send(Server.people.add("Typo", "", "typo", :child))
     teacher.send(Server.people.remove(teacher.send(Server.people.list())[2].id))
     expect teacher.send(Server.people.list()).map(it => it.username) == ["teacher", "mia"]
+  })
+}
+
+test "a code works for a week, and a new one can be given after that" with scenarios {
+  play(() => {
+    cals = as_teacher().send(Server.people.add("Cal", "", "cal", :child))
+    eves = as_teacher().send(Server.people.add("Eve", "", "eve", :child))
+    wait(167h)
+    anonymous().send(Server.account.choose_password(cals, "a-password"))
+    wait(2h)
+    expect anonymous().send(Server.account.choose_password(eves, "a-password")) fails e
+      and e.message == "That code doesn't work. Check it, or ask your teacher for a new one."
+
+    teacher = as_teacher()
+    expect teacher.send(Server.people.list()).map(it => it.status)
+      == [:active, :active, :needs_password]
+    code = teacher.send(Server.people.new_code(listed_id(teacher, "eve")))
+    anonymous().send(Server.account.choose_password(code, "a-password"))
+    expect ["cal", "eve"].map(it => signed_in(it).send(Server.account.me()).name) == ["Cal", "Eve"]
   })
 }
 
@@ -289,5 +309,43 @@ test "a teacher is told when the unused codes have stopped working" with scenari
     expect tab.screen().contains("Sam can't sign in now. Their posts stay.")
     expect tab.screen().contains("All unused welcome codes have stopped working.")
       == (role is :teacher)
+  })
+}
+
+test "a teacher brings back a child who left, and removes one who was added by mistake"
+    with scenarios, test_tabs {
+  play(() => {
+    (teacher, ana_id) = (as_teacher(), id_of(enrolled("Ana")))
+    _ = teacher.send(Server.people.add("Typo", "", "typo", :child))
+    tab = teacher.open_tab("/class")
+    tab.click("Options for Ana")
+    tab.click("Mark as having left")
+    expect tab.texts(css("li strong")) == ["Teacher", "Typo", "Ana"]
+    tab.click("Options for Ana")
+    expect tab.texts(css("[role=menuitem]")) == ["Change name or station", "Bring back"]
+    tab.click("Bring back")
+    expect tab.screen().contains("Ana is back.") and id_of(signed_in("ana")) == ana_id
+
+    tab.click("Options for Typo")
+    tab.click("Added by mistake")
+    tab.click("Remove")
+    expect tab.texts(css("li strong")) == ["Teacher", "Ana"]
+    expect teacher.send(Server.people.add("Tyler", "", "typo", :child)) succeeds
+  })
+}
+
+test "a station's name has 60 letters at most" with scenarios, test_tabs {
+  play(() => {
+    (dee, tab) = (foal_class().dee, as_teacher().open_tab("/class"))
+    tab.click("Options for Dee")
+    tab.click("Change name or station")
+    tab.type("Station or town", "a".repeat(61))
+    tab.click("Save")
+    expect tab.is_visible("Keep the station's name to 60 letters.")
+    expect dee.send(Server.account.me()).station == ""
+
+    tab.type("Station or town", "a".repeat(60))
+    tab.click("Save")
+    expect dee.send(Server.account.me()).station == "a".repeat(60)
   })
 }

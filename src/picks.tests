@@ -247,6 +247,22 @@ test "a screen whose link is down doesn't take the offer once it's back" {
   })
 }
 
+test "a reload opens a screen anew, so that it takes the pick from a later one" {
+  reloads = each(false, true)
+  play(() => {
+    Six { ana, dee, eve, fay, .. } = class_of_six()
+    laptop = open_post(ana, dee, "laptop")
+    wait(1m)
+    tablet = open_post(ana, eve, "tablet")
+    wait(1m)
+    if reloads { laptop.reload() }
+    for author in [dee, eve] { reply_and_wait(fay, author) }
+    expect offered_names(ana) == [if reloads { "Dee" } else { "Eve" }, "Cal", "Ben"]
+    (picked, other) = if reloads { (laptop, tablet) } else { (tablet, laptop) }
+    expect picked.is_visible(promise) and other.has_text(css(".hint"), "You can reply here too.")
+  })
+}
+
 // Moving the server's clock makes the page's wrong. A plain call is a device whose clock is right.
 test "what was opened last stays on offer, even if one device's clock is wrong" {
   set_time_limit(2m)

@@ -3,7 +3,7 @@ import test_server { every_time }
 import test_tabs { BrowserTab, becomes_true, css }
 import server/scenarios { TestClient, kill, start, wait }
 import ./classes { Foal, foal_class }
-import ./helpers { as_teacher, post, quotes_under, quoting, reply, unread }
+import ./helpers { as_teacher, post, quotes_under, quoting, reply, texts_under, unread }
 import ./hiding
 import ./main { play }
 import ./tab_helpers {
@@ -181,6 +181,29 @@ test "words and their quote come back together when the post is opened again" {
     open_own_post(tab)
     quotes: List<Text> = if choosing is :takes_it_off { [] } else { [second_line] }
     expect in_form(tab) == (quotes, "Not yet!")
+  })
+}
+
+test "words and their quote wait under their own post while the author replies to another" {
+  play(() => {
+    Foal { ana, dee, post_id, dees_post_id, .. } = foal_class()
+    tab = ana.open_tab("/posts/{post_id}")
+    tab.type(authors_field, "Not yet!")
+    press_quote(tab, 2)
+    tab.click("Back to the board")
+    tab.click("Write back to Dee")
+    expect tab.value("Write back to Dee") == "" and tab.count(css("form .quote")) == 0
+    expect not tab.is_visible("Take the quote off")
+
+    tab.type("Write back to Dee", "Hello Dee")
+    tab.click("Send")
+    expect texts_under(dee, dees_post_id) == ["Hello Dee"]
+      and quotes_under(as_teacher(), dees_post_id) == []
+    expect tab.is_visible("You wrote back, so it's your turn!")
+
+    tab.click("Back to the board")
+    open_own_post(tab)
+    expect in_form(tab) == ([second_line], "Not yet!")
   })
 }
 
