@@ -312,10 +312,10 @@ test "once a screen is on offer, only one that was opened after it can take its 
   play(() => {
     Six { ana, ben, cal, dee, eve, fay } = class_of_six()
     (classmates, fay_id) = ([ben, cal, dee, eve, poster("Gus")], id_of(fay))
-    var screens = List<Screen>(), held: Int? = none, rng = random.new(u64(seed))
+    var screens = List<Screen>(), picked: Int? = none, rng = random.new(u64(seed))
     for _ in 0..30 {
       (writer, chosen) = (classmates[rng.below(5)], classmates[rng.below(5)])
-      held_id = held.map(at => copy screens[at].id)
+      picked_id = picked.map(at => copy screens[at].id)
       match rng.below(10) {
         0 | 1 => screens.push(Screen {
           id: first_post(chosen),
@@ -330,10 +330,10 @@ test "once a screen is on offer, only one that was opened after it can take its 
           tab.close()
         }
         4 | 5 => _ = reply(writer, first_post(chosen))
-        else => if held_id == fay_id {
+        else => if picked_id == fay_id {
           if on_card(writer) == "Fay" { _ = greet(writer, fay) }
         } else {
-          _ = reply(writer, held_id else first_post(chosen))
+          _ = reply(writer, picked_id else first_post(chosen))
         }
       }
 
@@ -342,10 +342,10 @@ test "once a screen is on offer, only one that was opened after it can take its 
       newest = List
         .filled_by(screens.size, at => at)
         .last_where(
-          at => offered.has(screens[at].id) and (screens[at].tab is not none or at == held)
+          at => offered.has(screens[at].id) and (screens[at].tab is not none or at == picked)
         )
-      expect (newest else -1) >= (held else -1)
-      held = newest
+      expect (newest else -1) >= (picked else -1)
+      picked = newest
     }
   })
 }

@@ -101,7 +101,7 @@ pub spec fn is_favored(history: History, child_id: Str, one_id: Str, other_id: S
 
 // The child is offered three available posts, or as many as there are, and nobody is passed over.
 // They're different posts, by different classmates if that's possible, and include the one that the
-// child opened for as long as it's available.
+// child picked for as long as it's available.
 pub spec fn are_fair(history: History, child_id: Str, picked_id: Text?, offered: [Post]) -> Bool {
   available = available_posts(history, child_id)
   offered.size == min(3, available.size)
@@ -321,13 +321,13 @@ pub proof fn nobody_is_stuck(history: History, child_id: Str, picked_id: Text?) 
   }
 }
 
-// A child with no post left to answer may post, whatever card they have or have opened.
+// A child with no post left to answer may post, whatever card they have or have picked.
 pub proof fn a_card_holds_nobody_up(history: History, child_id: Str, picked_id: Text?) {
   require every post in history.posts { not is_available(history, child_id, post) }
   claim turn(history, child_id, picked_id) is not :write_back(_)
 }
 
-// Opened or not, a card is never for oneself, a teacher, a leaver or someone who was just greeted.
+// Picked or not, a card is never for oneself, a teacher, a leaver or someone who was just greeted.
 pub proof fn a_card_pesters_nobody(history: History, child_id: Str, picked_id: Text?) {
   claim if card(history, child_id, picked_id) is some(id) { may_greet(history, child_id, id) }
 }

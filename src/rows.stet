@@ -61,7 +61,7 @@ pub data Reply {
 
 pub Reply is store.Row { thread_id as "post_id" }
 
-// What's being kept on offer for a child. `id` is a post's, or the classmate's on a card.
+// The offered post or the card that a child opened last. `id` is the post's, or the classmate's.
 pub data Pick { id: Text, opened_at: Moment }
 
 // Earlier releases saved just the id. Such a pick gives way to any other, as it did then.

@@ -218,13 +218,13 @@ pub fn picks_last_until_a_reply(before: State, after: State) -> Bool {
 
 // A pick that was dated ahead would give way to nothing.
 pub fn picks_give_way_to_later_ones(before: State, after: State, tx: Tx) -> Bool {
-  after.picks.all_changes(before.picks, (child_id, old_pick, new_pick) => {
-    picked = new_pick else return true
-    if picked.opened_at > tx.now { return false }
-    held = old_pick else return true
-    picked.opened_at >= held.opened_at
-      or not (before.turn_of(child_id, tx.now).is_offering(held.id)
-        or before.card_of(child_id, tx.now) == held.id)
+  after.picks.all_changes(before.picks, (child_id, old_row, new_row) => {
+    pick = new_row else return true
+    if pick.opened_at > tx.now { return false }
+    old_pick = old_row else return true
+    pick.opened_at >= old_pick.opened_at
+      or not (before.turn_of(child_id, tx.now).is_offering(old_pick.id)
+        or before.card_of(child_id, tx.now) == old_pick.id)
   })
 }
 

@@ -32,8 +32,7 @@ pub type State {
   // By author and draft, the id of the post that the draft became.
   pub shared_drafts: store.Table<(Text, Text), Text> = store.Table(),
 
-  // By child, the offered post or the card that they opened last.
-  pub picks: store.Table<Text, Pick> = store.Table(),
+  pub picks: store.Table<Text, Pick> = store.Table(),  // by child
 
   // By person, the arrival of the newest letter that they've seen in their mailbag.
   pub read_marks: store.Table<Text, Text> = store.Table(),

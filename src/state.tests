@@ -342,9 +342,9 @@ test "a pick lasts until the child says g'day or replies to an offered post" {
 
 test "a pick that's on offer never gives way to one that was opened before it" {
   rule = "a pick that's on offer never gives way to one that was opened before it"
-  (held_id, other_id) = each(("p2", "cy"), ("cy", "p2"))
+  (picked_id, other_id) = each(("p2", "cy"), ("cy", "p2"))
   var before = ann_has_a_card()
-  before.picks.put("ann", pick_of(held_id, 1m))
+  before.picks.put("ann", pick_of(picked_id, 1m))
   expect broken_by("ann", before, db => db.picks.put("ann", pick_of(other_id, 59s))) is none
   expect broken_by("ann", before, db => db.picks.put("ann", pick_of(other_id, 61s))) == rule
   expect broken_by("ann", before, db => db.picks.put("ann", pick_of(other_id, -1s))) == rule

@@ -13,7 +13,7 @@ const offer_count = 3
 // Anyone may post unless their turn is `write_back`.
 pub type Turn = teacher | first_post | earned | nobody_waiting | write_back(offers: List<Post>)
 
-// `picked_id` is the offered post, or the classmate on a card, that the child opened last.
+// `picked_id` is the child's pick (picks.stet), which is a post's id or a classmate's.
 pub fn turn(history: History, child_id: Str, picked_id: Text?) -> Turn {
   claim is_right_turn(history, child_id, picked_id, result)
 

@@ -43,7 +43,7 @@ data Member {
   client: TestClient,
   id: Text,
   tokens: Int = 0,
-  opened_id: Text? = none,
+  picked_id: Text? = none,
   has_left: Bool = false,
 }
 
@@ -139,7 +139,7 @@ fn Diary.card(self, person: Int, offered: [Text]) -> Int? {
 
   var best: Int? = none
   for other in @children() {
-    if @people[other].id == member.opened_id { return other }
+    if @people[other].id == member.picked_id { return other }
     is_barred = other == person
       or @posts.any(it => it.author == other and not it.is_hidden and @day - it.day < 14)
       or @unanswered(person).any(it => it.author == other)
@@ -170,9 +170,9 @@ fn checked_offers(diary: Diary, person: Int) -> List<Text> {
   expect not diary.may_post(person)
   expect offers.replies_owed == min(1 - member.tokens, unanswered.size)
   expect ids.size == min(3, unanswered.size) and ids == offered.reversed().map(it => copy it.id)
-  expect not left_out.any(it => it.id == member.opened_id)
+  expect not left_out.any(it => it.id == member.picked_id)
 
-  chosen = offered.filter(it => it.id != member.opened_id)
+  chosen = offered.filter(it => it.id != member.picked_id)
   for other in left_out {
     expect not chosen.any(it => it.author == other.author and it.id < other.id)
     if offered.any(it => it.author == other.author) { continue }
@@ -284,7 +284,7 @@ fn open_post(edit diary: Diary, person: Int, offered: [Text], roll: Int) {
   post = diary.choose_post(offered, roll) else return
   post_id = copy diary.posts[post].id
   _ = diary.people[person].client.send(Server.turns.pick(post_id))
-  if offered.has(post_id) { diary.people[person].opened_id = post_id }
+  if offered.has(post_id) { diary.people[person].picked_id = post_id }
 }
 
 fn write_back(edit diary: Diary, person: Int, offered: [Text], roll: Int) {
@@ -297,12 +297,12 @@ fn write_back(edit diary: Diary, person: Int, offered: [Text], roll: Int) {
   diary.sent.push(Sent { id, from: person, to, place: :post(post), day: diary.day, was_offered })
   if was_offered {
     member.tokens += 1
-    member.opened_id = none
+    member.picked_id = none
   }
 }
 
 // Usually a reply that came to them, under its own post, and otherwise any reply or any post. A
-// quote leaves their tokens and what they've opened as they were.
+// quote leaves their tokens and their pick as they were.
 fn write_quote(edit diary: Diary, person: Int, roll: Int) {
   all = List.filled_by(diary.sent.size, at => at)
   theirs = all.filter(at => diary.sent[at].to == person and diary.sent[at].place is :post(_))
@@ -338,7 +338,7 @@ fn open_card(edit diary: Diary, person: Int, offered: [Text], roll: Int) {
   to = diary.choose_person(on_card, roll)
   to_id = copy diary.people[to].id
   _ = diary.people[person].client.send(Server.turns.pick_card(to_id))
-  if to == on_card { diary.people[person].opened_id = to_id }
+  if to == on_card { diary.people[person].picked_id = to_id }
 }
 
 fn say_gday(edit diary: Diary, person: Int, offered: [Text], roll: Int) {
@@ -360,7 +360,7 @@ fn say_gday(edit diary: Diary, person: Int, offered: [Text], roll: Int) {
     (client.send(Server.turns.card())?.replies_left else 0, not diary.may_post(person))
   (id, place) = (client.send(call), Place.conversation(diary.sent.size))
   diary.sent.push(Sent { id, from: person, to, place, day: diary.day, was_offered, is_gday: true })
-  diary.people[person].opened_id = none
+  diary.people[person].picked_id = none
   if was_offered { diary.people[person].tokens += 1 }
   expect to_write(client) == promised
 }

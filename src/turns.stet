@@ -1,11 +1,13 @@
 // What a child is told about their turn. None of it says how many replies anyone has had.
 import server/backend { Now, Tx, User }
+import ../share/pick { Opening }
 import ./account { Face, face_of }
 import ./board { ShownPost, show_post }
 import ./history { History }
 import ./invariants { is_valid }
+import ./picks
 import ./promises { replies_after_gday, replies_to_go }
-import ./rows { Pick, Post }
+import ./rows { Post }
 import ./state { State }
 import ./steering
 
@@ -88,20 +90,10 @@ export query card(user: User, db: State, now: Now) -> Card? {
   }
 }
 
-// When a screen was opened, and when it made this call, both by its device's clock.
-pub data Opening { opened_at: Moment, called_at: Moment }
+// ## Picking
+// An export's address comes from its file, and open pages call these two here. picks.stet does the
+// work. Each returns the server's time, by which a page finds that its clock is slow.
 
-// The same by the server's clock, which is now if no screen says. A call that seems to come from
-// the future shows how fast the device's clock is. A slow clock looks just like a slow link from
-// here, so the page mends that itself, from the time that a pick returns.
-fn time_opened(opening: Opening?, now: Moment) -> Moment {
-  screen = opening else return now
-  ahead = max(screen.called_at - now, 0s)
-  min(screen.opened_at, screen.called_at) - ahead
-}
-
-// Keeps an offered post on offer while the child writes their reply. If it has just stopped being
-// offered, this does nothing, and their screen soon says so.
 export mutation pick(
   user: User,
   edit db: State,
@@ -109,19 +101,14 @@ export mutation pick(
   post_id: Text,
   opening: Opening? = none,
 ) -> Moment {
-  spec picked = Pick { id: post_id, opened_at: time_opened(opening, (old tx).now) }
   claim if (old db).turn_of(user.id, tx.now).is_offering(post_id) {
-    is_latest_kept(old db, db, user.id, picked, tx.now)
+    picks.is_latest_picked(old db, db, user.id, post_id, opening, tx.now)
   }
 
-  if db.turn_of(user.id, tx.now).is_offering(post_id) {
-    keep_latest(edit db, user.id, post_id, opening, tx.now)
-  }
-
+  picks.save(edit db, user.id, :post(post_id), opening, tx.now)
   tx.now
 }
 
-// The same, for the card.
 export mutation pick_card(
   user: User,
   edit db: State,
@@ -129,42 +116,10 @@ export mutation pick_card(
   classmate_id: Text,
   opening: Opening? = none,
 ) -> Moment {
-  spec picked = Pick { id: classmate_id, opened_at: time_opened(opening, (old tx).now) }
   claim if (old db).card_of(user.id, tx.now) == classmate_id {
-    is_latest_kept(old db, db, user.id, picked, tx.now)
+    picks.is_latest_picked(old db, db, user.id, classmate_id, opening, tx.now)
   }
 
-  if db.card_of(user.id, tx.now) == classmate_id {
-    keep_latest(edit db, user.id, classmate_id, opening, tx.now)
-  }
-
+  picks.save(edit db, user.id, :card(classmate_id), opening, tx.now)
   tx.now
-}
-
-// A screen that was left open picks as soon as it's offered, which may be while the child is
-// writing on one that they opened later.
-fn keep_latest(edit db: State, child_id: Str, id: Str, opening: Opening?, now: Moment) {
-  opened_at = time_opened(opening, now)
-  if db.picks.get(child_id) is some(held) and held.opened_at > opened_at {
-    if db.turn_of(child_id, now).is_offering(held.id) or db.card_of(child_id, now) == held.id {
-      return
-    }
-  }
-
-  db.picks.put(child_id, Pick { id, opened_at })
-}
-
-spec fn is_latest_kept(
-  before: State,
-  after: State,
-  child_id: Str,
-  picked: Pick,
-  now: Moment,
-) -> Bool {
-  after.picks.row(child_id) == picked
-    or (before.picks.row(child_id) is some(held)
-      and held.opened_at > picked.opened_at
-      and (before.turn_of(child_id, now).is_offering(held.id)
-        or before.card_of(child_id, now) == held.id)
-      and after.picks.row(child_id) == held)
 }

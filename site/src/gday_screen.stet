@@ -9,7 +9,7 @@ import ../../src/rows { ReplyText }
 import ../../src/turns { Card }
 import ./layout { Shell }
 import ./letter_fields { LetterFields, private_readers }
-import ./picking { keep_picked }
+import ./picking { pick_while_offered }
 import ./postcard { Byline }
 
 const sentence_starters: [Str] = ["G'day! ", "Do you have ", "What's it like ", "At our place "]
@@ -19,18 +19,12 @@ view GdayScreen(id: Text) at "/gday/{id}" in Shell {
   live classmates = await Server.board.classmates()
   live card = await Server.turns.card()
   live is_on_card = @card?.classmate.id == id
+  live _picking = pick_while_offered(:card(id), @is_on_card)
 
   // This keeps its first value, so the form still has a name if they leave.
   var reader = @classmates.first_where(face => face.id == id)
   live name = @reader?.name else "your classmate"
   var text = ""
-  var opened_at = Clock.now()
-
-  task keep_on_offer {
-    run while @is_on_card
-
-    await keep_picked(:card(id), @opened_at)
-  }
 
   action send(text: ReplyText) {
     skip if running

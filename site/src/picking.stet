@@ -1,26 +1,27 @@
 // Tells the server what a child has opened, so that it stays on offer while they write.
 import calls
-import ../../src/turns { Opening }
+import ../../share/pick { Offer, Opening, slowness }
+import ../../src/turns
 
-// A card goes by its classmate's id.
-pub type Opened = post(Text) | card(Text)
+// For the screen of a post or a card. It may come to be offered long after the screen was opened.
+pub helper pick_while_offered(offer: Offer, is_offered: Bool) {
+  var opened_at = Clock.now()
 
-// `opened_at` is when its screen was opened, by this device's clock. That may be long before it
-// came to be offered.
-pub fn keep_picked(opened: Opened, opened_at: Moment) {
-  server_time = await pick_until_answered(opened, opened_at, 0s)
+  task pick {
+    run while is_offered
 
-  // If this clock is slow, the server has taken the screen for older than it is.
-  behind = server_time - Clock.now()
-  if behind > 0s { _ = await pick_until_answered(opened, opened_at, behind) }
+    server_now = await send_until_answered(offer, @opened_at, 0s)
+    if slowness(server_now, Clock.now()) is some(slow_by) {
+      _ = await send_until_answered(offer, @opened_at, slow_by)
+    }
+  }
 }
 
 // A call gives up in a long outage, and the child may still be writing when that's over. It's safe
 // to pick the same thing twice.
-fn pick_until_answered(opened: Opened, opened_at: Moment, behind: Duration) -> Moment {
+fn send_until_answered(offer: Offer, opened_at: Moment, slow_by: Duration) -> Moment {
   loop {
-    opening = Opening { opened_at: opened_at + behind, called_at: Clock.now() + behind }
-    return await pick(opened, opening) catch calls.CallError(e) {
+    return await send(offer, Opening(opened_at, Clock.now(), slow_by)) catch calls.CallError(e) {
       if e.kind is not :unreachable | :uncertain { fail e }
       await sleep(5s)
       continue
@@ -28,8 +29,8 @@ fn pick_until_answered(opened: Opened, opened_at: Moment, behind: Duration) -> M
   }
 }
 
-fn pick(opened: Opened, opening: Opening) -> Moment {
-  match opened {
+fn send(offer: Offer, opening: Opening) -> Moment {
+  match offer {
     :post(id) => await Server.turns.pick(id, opening)
     :card(id) => await Server.turns.pick_card(id, opening)
   }

@@ -7,7 +7,7 @@ import ../../src/turns { MyTurn }
 import ./hide_button { HideButton }
 import ./layout { Shell }
 import ./letter_fields { LetterFields, private_readers }
-import ./picking { keep_picked }
+import ./picking { pick_while_offered }
 import ./postcard { Postcard }
 import ./quote_choice { choose_quote, waiting_quote }
 import ./quote_line { QuoteLine }
@@ -22,13 +22,7 @@ view PostScreen(id: Text) at "/posts/{id}" in Shell {
   live turn = await Server.turns.mine()
   live post = @thread.post
   live is_offered = @turn is :write_back(offers) and offers.posts.any(it => it.id == id)
-  var opened_at = Clock.now()
-
-  task keep_on_offer {
-    run while @is_offered
-
-    await keep_picked(:post(id), @opened_at)
-  }
+  live _picking = pick_while_offered(:post(id), @is_offered)
 
   <title>"{@post.author.name}'s news"</title>
   <a class="back reading" href="/"><Icon name={icons.arrow_left}/>"Back to the board"</a>
