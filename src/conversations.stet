@@ -5,7 +5,7 @@ import server/private_rows { Private }
 import ./access
 import ./account { Face, face_of }
 import ./invariants { is_valid }
-import ./mailbag { excerpt, Letter, show_letter }
+import ./letters { excerpt, Letter, show_letter }
 import ./rows { Reply, ReplyText, SavedReplyText }
 import ./state { State }
 

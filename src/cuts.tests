@@ -1,7 +1,7 @@
 // Wherever someone's words are shortened, no letter is cut in two. These build each text from whole
 // letters, so they know where one ends without asking the library that the code uses.
 import ../share/quote { Quote }
-import ./mailbag { excerpt }
+import ./letters { excerpt }
 
 table Letter | text: Str {
   plain      | "a"

@@ -1,26 +1,9 @@
 // A person's mailbag has what's been written to them, wherever it is on the board.
-import unicode
 import server/backend { User }
 import ./access
-import ./account { face_of }
-import ./replies { ShownReply, show_reply }
+import ./letters { Letter, show_letter }
 import ./rows { Reply }
 import ./state { State }
-
-// A reply, with enough of its post to say what it's about, or else with its `conversation`. In a
-// mailbag, `arrival` sorts as ids do, by when it last came there.
-pub data Letter {
-  reply: ShownReply,
-  post_id: Text = "",
-  post_author: Text = "",
-  is_my_post: Bool = false,
-  excerpt: Text = "",
-  conversation: InConversation? = none,
-  arrival: Text,
-}
-
-// `id` is the conversation's.
-pub data InConversation { id: Text, is_gday: Bool, to_name: Text, is_to_me: Bool, can_answer: Bool }
 
 // The letters up to the arrival `read_through` have been seen. `hidden` are the person's own
 // replies that a teacher has hidden. `next` is what to pass as `before` for the following page, if
@@ -30,42 +13,6 @@ pub data Mailbag { letters: List<Letter>, next: Text?, read_through: Text, hidde
 data Delivery { reply: Reply, arrival: Text }
 
 const page_size = 50
-
-pub fn show_letter(db: State, user: User, reply: Reply, arrival: Str = "") -> Letter? {
-  claim if result is some(letter) {
-    letter.reply.id == reply.id
-      and access.is_right_quote(db, user, reply.quoted_id, letter.reply.quote)
-  }
-
-  shown = try show_reply(db, user, reply)
-  (to_name, is_to_me) = (face_of(db, reply.to_id).name, reply.to_id == user.id)
-  if reply.kind is not :to_post {
-    conversation = InConversation {
-      id: reply.thread_id,
-      is_gday: reply.kind is :gday,
-      to_name,
-      is_to_me,
-      can_answer: access.can_answer(db, user, reply.id),
-    }
-
-    return Letter { reply: shown, conversation, arrival }
-  }
-
-  Letter {
-    reply: shown,
-    post_id: reply.thread_id,
-    post_author: to_name,
-    is_my_post: is_to_me,
-    excerpt: excerpt(access.news(db, user, reply.thread_id)?.text else ""),
-    arrival,
-  }
-}
-
-// The start of a text, which ends at a whole word if it can, and otherwise at a whole letter.
-pub fn excerpt(text: Str) -> Text {
-  start = text[..unicode.grapheme_start(text, 64)]
-  if start.size == text.size { Text(text) } else { "{start.cut_last(' ').0}…" }
-}
 
 // Gives the latest to arrive first.
 export query open(user: User, db: State, before: Text? = none) -> Mailbag {

@@ -12,10 +12,6 @@ fn letters(reader: TestClient) -> List<Text> {
   reader.send(Server.mailbag.open()).letters.map(letter => copy letter.reply.text)
 }
 
-expect excerpt("It rained.") == "It rained."
-expect excerpt("é".repeat(40)) == "{"é".repeat(32)}…"
-expect excerpt("{"a".repeat(60)} goanna") == "{"a".repeat(60)}…"
-
 test "a mailbag has replies to its owner, and an author's answers to them" {
   play(() => {
     (mia, tom, ava) = (poster("Mia"), poster("Tom"), poster("Ava"))

@@ -3,7 +3,7 @@ import calls
 import server/backend { Staff, Tx, User }
 import ./access
 import ./account { face_of }
-import ./mailbag { Letter, show_letter }
+import ./letters { Letter, show_letter }
 import ./reports
 import ./state { State }
 

@@ -2,7 +2,8 @@
 import icons { Icon }
 import ../../share/lately { lately_days }
 import ../../src/account
-import ../../src/mailbag { Letter }
+import ../../src/letters { Letter }
+import ../../src/mailbag
 import ./layout { Shell }
 import ./reply_actions { ReplyActions }
 import ./reply_card { LetterCard }

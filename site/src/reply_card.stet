@@ -1,7 +1,7 @@
 // A reply, under its post or by itself.
 import icons { Icon }
 import widgets/relative_time { RelativeTime }
-import ../../src/mailbag { InConversation, Letter }
+import ../../src/letters { InConversation, Letter }
 import ../../src/replies { ShownReply }
 import ./hide_button { HiddenNotice }
 import ./postcard { Byline }
@@ -14,18 +14,26 @@ pub view ReplyCard(reply: ShownReply, children: view()) {
   </article>
 }
 
+// What a letter is about.
+type Subject = conversation(InConversation) | post(id: Text, excerpt: Text) | hidden_post
+
+fn subject_of(letter: Letter) -> Subject {
+  if letter.conversation is some(it) { return :conversation(it) }
+  if letter.excerpt.is_empty() { :hidden_post } else { :post(letter.post_id, letter.excerpt) }
+}
+
 // For a reply that's away from its post or its conversation, and so links to it.
 pub view LetterCard(letter: Letter, children: view()) {
   live whose = if letter.is_my_post { "your" } else { "{letter.post_author}'s" }
 
   <article class="reply card" tabindex="-1">
     <ReplyBody reply={letter.reply}>children()</ReplyBody>
-    if letter.conversation is some(it) {
-      <ConversationLinks conversation={it} writer={letter.reply.writer.name}/>
-    }
-    // There's no excerpt if the post has been hidden from this person.
-    if not letter.excerpt.is_empty() {
-      <a class="about" href="/posts/{letter.post_id}">"About {@whose} news: “{letter.excerpt}”"</a>
+    match subject_of(letter) {
+      :conversation(it) => <ConversationLinks conversation={it} writer={letter.reply.writer.name}/>
+      :post(id, excerpt) => <a class="about" href="/posts/{id}">
+        "About {@whose} news: “{excerpt}”"
+      </a>
+      :hidden_post => {}
     }
   </article>
 }

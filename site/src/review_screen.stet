@@ -1,7 +1,7 @@
 // The teacher's list of every reply.
 import icons { Icon }
 import widgets/tabs
-import ../../src/mailbag { Letter }
+import ../../src/letters { Letter }
 import ../../src/review { Reported }
 import ./hide_button { HideButton }
 import ./layout { Shell }
