@@ -195,7 +195,7 @@ test "no classmate can tell what's been written under a hidden post" with scenar
   two_worlds.run(play, worlds => {
     (teacher, mia, tom) = (as_teacher(), enrolled("Mia"), enrolled("Tom"))
     post_id = post(tom)
-    _ = reply(mia, post_id)  // so that Tom's answer would go to her mailbag
+    _ = reply(mia, post_id)  // so that Tom's addition would go to her mailbag
     _ = worlds.secretly_either(
       owner: tom,
       outsiders: [mia, anonymous()],
@@ -219,7 +219,7 @@ test "no classmate can tell that a child has reported a reply" with scenarios {
   })
 }
 
-// Ava has written to Mia too, and Mia's answer comes to her mailbag after the secret.
+// Ava has written to Mia too, and Mia's addition comes to her mailbag after the secret.
 test "no classmate can tell that a child has had a reply from someone else" with scenarios {
   set_time_limit(5m)
   is_from_teacher = each(false, true)

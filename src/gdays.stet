@@ -2,7 +2,7 @@
 import calls
 import server/backend { Staff, Tx, User }
 import server/private_rows { Private }
-import ./promises { answers_no_post, replies_after_gday, replies_to_go, spare_replies }
+import ./promises { replies_to_no_post, replies_after_gday, replies_to_go, spare_replies }
 import ./rows { Reply, ReplyText, SavedReplyText }
 import ./state { State }
 
@@ -43,7 +43,7 @@ export mutation send(
   id = save(edit db, edit tx, user.id, to_id, text)
   db.picks.remove(user.id)
   proof if (old db).history(now) returns one and db.history(now) returns two {
-    answers_no_post(one, two, user.id)
+    replies_to_no_post(one, two, user.id)
   }
 
   id

@@ -2,7 +2,7 @@
 // these.
 import ../share/lately { lately_days }
 import ./promises {
-  available_posts, has_answered, recent_replies, replies_by, replies_lately, strings_in,
+  available_posts, has_replied_to, recent_replies, replies_by, replies_lately, strings_in,
 }
 import ./rows { Post, Reply }
 
@@ -66,18 +66,18 @@ pub fn History.has_greeted_lately(self, from_id: Str, to_id: Str) -> Bool {
 }
 
 // The classmates' posts that a child could be offered, oldest first.
-pub fn History.unanswered_posts(self, child_id: Str) -> List<Post> {
+pub fn History.posts_to_reply_to(self, child_id: Str) -> List<Post> {
   claim result == available_posts(self, child_id)
 
   sent =
     @replies.filter(reply => reply.from_id == child_id and reply.kind is :to_post and counts(reply))
-  answered = Set.of(sent.map(reply => copy reply.thread_id))
-  prove every id: Text { answered.has(id) == has_answered(self, child_id, id) }
+  replied_to = Set.of(sent.map(reply => copy reply.thread_id))
+  prove every id: Text { replied_to.has(id) == has_replied_to(self, child_id, id) }
   @posts.filter(post => {
     post.author_id != child_id
       and @children.has(post.author_id)
       and not post.is_hidden
-      and not answered.has(post.id)
+      and not replied_to.has(post.id)
   })
 }
 

@@ -10,6 +10,7 @@ import ./state { State }
 // there is one.
 pub data Mailbag { letters: List<Letter>, next: Text?, read_through: Text, hidden: List<Letter> }
 
+// `arrival` is explained at the end of this file.
 data Delivery { reply: Reply, arrival: Text }
 
 const page_size = 50
@@ -41,10 +42,14 @@ export mutation mark_read(user: User, edit db: State, reply_id: Text, arrival: T
   if not is_current or mark <= read_mark(db, user) { return }
 
   db.read_marks.put(user.id, mark)
+
+  // An addition that has been read keeps this arrival, if it leaves the mailbag and comes back.
   for it in received {
     key = (copy user.id, copy it.reply.id)
-    if it.reply.to_id != user.id and it.arrival <= mark and db.read_answers.get(key) != it.arrival {
-      db.read_answers.put(key, it.arrival)
+    if it.reply.to_id != user.id
+        and it.arrival <= mark
+        and db.read_additions.get(key) != it.arrival {
+      db.read_additions.put(key, it.arrival)
     }
   }
 }
@@ -55,8 +60,8 @@ fn sent_by(db: State, user: User) -> List<Reply> {
   db.replies.all_with_key(it => it.writer, user.id).values()
 }
 
-// The letters to the user, and what an author has added to a post since the user replied to it, in
-// the order that they arrived.
+// The letters to the user, and an author's additions to a post since the user replied to it, in the
+// order that they arrived.
 fn received_by(db: State, user: User) -> List<Delivery> {
   replies = db.replies.all_with_key(it => it.reader, user.id).values()
   var received = replies.map(reply => Delivery { arrival: last_shown(db, reply.id), reply })
@@ -67,7 +72,7 @@ fn received_by(db: State, user: User) -> List<Delivery> {
     joined.add(sent.thread_id)
     later = db.replies.all_with_key(it => it.thread, sent.thread_id).after(sent.id).values()
     for reply in later.filter(reply => reply.from_id == sent.to_id) {
-      received.push(Delivery { arrival: answer_arrival(db, sent, reply.id), reply })
+      received.push(Delivery { arrival: addition_arrival(db, sent, reply.id), reply })
     }
   }
 
@@ -80,16 +85,27 @@ fn received_by(db: State, user: User) -> List<Delivery> {
   received.sorted_by(it => it.arrival[..])
 }
 
+// ## Arrivals
+// A letter's arrival is a text that sorts by when it last came to the mailbag. That's the mailbag's
+// order, its read mark and the cursor for its pages, so no two letters in it share one. It's
+// usually one id, since ids sort oldest first, and otherwise what `brought_back_by` makes.
+
 // An id from when a post or a reply was written, or from when it was last shown again.
 fn last_shown(db: State, id: Str) -> Text { db.shown_again.get(id) else Text(id) }
 
-// An author's answer to `sent` is also out of the mailbag while that or the post is hidden. It
+// An addition that follows `sent` is also out of the mailbag while that or the post is hidden. It
 // comes back with them as a new letter, unless it had been read.
-fn answer_arrival(db: State, sent: Reply, answer_id: Str) -> Text {
-  shown = last_shown(db, answer_id)
-  if db.read_answers.get((sent.from_id, answer_id)) is some(read) and read >= shown { return read }
+fn addition_arrival(db: State, sent: Reply, addition_id: Str) -> Text {
+  shown = last_shown(db, addition_id)
+  if db.read_additions.get((sent.from_id, addition_id)) is some(read) and read >= shown {
+    return read
+  }
 
-  // Several answers may come back at once, so each adds its id.
   back = max(last_shown(db, sent.id), last_shown(db, sent.thread_id))
-  if back > shown { "{back}{answer_id}" } else { shown }
+  if back > shown { brought_back_by(back, addition_id) } else { shown }
 }
+
+// One showing can bring back several additions, so each puts its own id after that showing's. Ids
+// all have 32 digits, so the first decides against any other arrival, and the second only keeps
+// those additions in the order that they were written.
+fn brought_back_by(showing_id: Str, addition_id: Str) -> Text { "{showing_id}{addition_id}" }

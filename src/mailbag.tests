@@ -12,7 +12,7 @@ fn letters(reader: TestClient) -> List<Text> {
   reader.send(Server.mailbag.open()).letters.map(letter => copy letter.reply.text)
 }
 
-test "a mailbag has replies to its owner, and an author's answers to them" {
+test "a mailbag has replies to its owner, and an author's additions that follow theirs" {
   play(() => {
     (mia, tom, ava) = (poster("Mia"), poster("Tom"), poster("Ava"))
     mias_post = first_post(mia)
@@ -178,8 +178,8 @@ test "a reply that's shown again is at the top of the mailbag, as a new letter" 
   })
 }
 
-// Mia's answers leave Tom's mailbag while her post is hidden, or while his reply to it is.
-test "an answer that comes back with a post or a reply is new, unless it had been read"
+// Mia's additions leave Tom's mailbag while her post is hidden, or while his reply to it is.
+test "an addition that comes back with a post or a reply is new, unless it had been read"
     with test_tabs {
   hides_post = each(false, true)
   play(() => {
@@ -242,6 +242,16 @@ test "each letter is on one page, when more than a page of them come back" with 
     wait(1s)
     expect on_every_page(tab, ".reply:has(.badge) .words")
       == if hides_post { texts.reversed() } else { texts }
+  })
+}
+
+test "additions that come back together arrive in order, between the ids before and after" {
+  play(() => {
+    mia = poster("Mia")
+    [first, second, before, showing, after] =
+      List.filled_by(5, _ => reply(mia, first_post(mia)))[..] else panic("there are five")
+    expect before < brought_back_by(showing, first) < brought_back_by(showing, second) < after
+    expect [first, second, before, showing, after].all(id => id.size == 32)
   })
 }
 

@@ -9,15 +9,15 @@ pub spec fn is_right_turn(history: History, person_id: Str, picked_id: Text?, gi
   is_child = history.children.has(person_id)
   is_posting_again = is_child and (any post in history.posts { post.author_id == person_id })
   has_spare = spare_replies(history, person_id) > 0
-  has_one_to_answer = available_posts(history, person_id).size > 0
+  has_one_left = available_posts(history, person_id).size > 0
   match given {
     :teacher => not is_child
     :first_post => is_child and not is_posting_again
     :earned => is_posting_again and has_spare
-    :nobody_waiting => is_posting_again and not has_spare and not has_one_to_answer
+    :nobody_waiting => is_posting_again and not has_spare and not has_one_left
     :write_back(offered) => is_posting_again
       and not has_spare
-      and has_one_to_answer
+      and has_one_left
       and are_fair(history, person_id, picked_id, offered)
   }
 }
@@ -29,15 +29,15 @@ pub spec fn replies_by(history: History, child_id: Str) -> [Reply] {
   history.replies.filter(reply => reply.from_id == child_id)
 }
 
-// A classmate's post that the child can see and hasn't answered.
+// A classmate's post that the child can see and hasn't replied to.
 pub spec fn is_available(history: History, child_id: Str, post: Post) -> Bool {
   post.author_id != child_id
     and history.children.has(post.author_id)
     and not post.is_hidden
-    and not has_answered(history, child_id, post.id)
+    and not has_replied_to(history, child_id, post.id)
 }
 
-pub spec fn has_answered(history: History, child_id: Str, post_id: Str) -> Bool {
+pub spec fn has_replied_to(history: History, child_id: Str, post_id: Str) -> Bool {
   any reply in history.replies {
     reply.from_id == child_id
       and reply.kind is :to_post
@@ -58,7 +58,7 @@ pub spec fn spare_replies(history: History, child_id: Str) -> Int {
 }
 
 // A child who has to write back may post once they have a reply to spare, or nothing left to
-// answer.
+// reply to.
 pub spec fn replies_to_go(history: History, child_id: Str) -> Int {
   min(1 - spare_replies(history, child_id), available_posts(history, child_id).size)
 }
@@ -217,8 +217,8 @@ spec fn is_letter(reply: Reply) -> Bool {
   reply.from_id != reply.to_id or reply.kind is not :to_post
 }
 
-// So everyone has the same replies to write and posts to answer, and has heard from the same people
-// at the same times. The offers, the card and the ranking are worked out from those.
+// So everyone has the same replies to write and posts to reply to, and has heard from the same
+// people at the same times. The offers, the card and the ranking are worked out from those.
 pub proof fn quotes_count_for_nothing(one: History, two: History, child_id: Str, picked_id: Text?) {
   require count_the_same(one, two)
   claim one.heard_by(child_id) == two.heard_by(child_id)
@@ -321,7 +321,7 @@ pub proof fn nobody_is_stuck(history: History, child_id: Str, picked_id: Text?) 
   }
 }
 
-// A child with no post left to answer may post, whatever card they have or have picked.
+// A child with no post left to reply to may post, whatever card they have or have picked.
 pub proof fn a_card_holds_nobody_up(history: History, child_id: Str, picked_id: Text?) {
   require every post in history.posts { not is_available(history, child_id, post) }
   claim turn(history, child_id, picked_id) is not :write_back(_)
@@ -334,8 +334,8 @@ pub proof fn a_card_pesters_nobody(history: History, child_id: Str, picked_id: T
 
 // ## Lemmas for replies.send and gdays.send
 
-// A real reply to an available post leaves its writer just that one fewer to answer.
-pub proof fn answers_one_post(before: History, after: History, reply: Reply) {
+// A real reply to an available post leaves its writer just that one fewer to reply to.
+pub proof fn replies_to_one_post(before: History, after: History, reply: Reply) {
   require after.children == before.children and after.posts == before.posts
   require have_different_ids(before.posts)
   require after.replies.has(reply)
@@ -354,8 +354,8 @@ pub proof fn answers_one_post(before: History, after: History, reply: Reply) {
   )
 }
 
-// A g'day leaves its writer the same posts to answer.
-pub proof fn answers_no_post(before: History, after: History, child_id: Str) {
+// A g'day leaves its writer the same posts to reply to.
+pub proof fn replies_to_no_post(before: History, after: History, child_id: Str) {
   require after.children == before.children and after.posts == before.posts
   require every other in before.replies { after.replies.has(other) }
   require every other in after.replies { other.kind is :gday or before.replies.has(other) }

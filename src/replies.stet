@@ -7,7 +7,7 @@ import ./access
 import ./account { Face, face_of }
 import ./board { ShownPost, show_post }
 import ./invariants { is_valid }
-import ./promises { answers_one_post, count_the_same, replies_to_go, spare_replies }
+import ./promises { replies_to_one_post, count_the_same, replies_to_go, spare_replies }
 import ./rows { Reply, ReplyText, SavedReplyText }
 import ./state { State }
 
@@ -138,5 +138,5 @@ export mutation send(
   spec sent = reply
   db.replies.insert(id, reply)
   db.reply_texts.insert(id, Private(user.id, text))
-  proof if is_wanted { answers_one_post(before, db.history(now), sent) }
+  proof if is_wanted { replies_to_one_post(before, db.history(now), sent) }
 }

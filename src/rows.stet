@@ -41,7 +41,8 @@ pub data Post {
 // What a post says.
 pub data News { topic: Topic, text: SavedPostText, drawing: Drawing = [] }
 
-// A g'day has no post, and starts a conversation. An answer is to a g'day or to another answer.
+// A g'day has no post, and starts a conversation. An answer is to a g'day or to another answer, and
+// never to a post. An author's reply to their own post is called an addition.
 pub type ReplyKind = to_post | gday | answer(letter_id: Text)
 
 // `thread_id` is the post's id, and `to_id` its author's. A conversation goes by its g'day's id.

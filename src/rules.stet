@@ -230,5 +230,5 @@ pub fn picks_give_way_to_later_ones(before: State, after: State, tx: Tx) -> Bool
 
 pub fn marks_own_mail(before: State, after: State, tx: Tx) -> Bool {
   after.read_marks.all_changes(before.read_marks, (person_id, _, _) => person_id == tx.user_id)
-    and after.read_answers.all_changes(before.read_answers, (key, _, _) => key.0 == tx.user_id)
+    and after.read_additions.all_changes(before.read_additions, (key, _, _) => key.0 == tx.user_id)
 }

@@ -37,8 +37,8 @@ pub type State {
   // By person, the arrival of the newest letter that they've seen in their mailbag.
   pub read_marks: store.Table<Text, Text> = store.Table(),
 
-  // By person and reply, the arrival of an author's answer that they've read.
-  pub read_answers: store.Table<(Text, Text), Text> = store.Table(),
+  // By person and reply, the arrival of an author's addition that they've read.
+  pub read_additions: store.Table<(Text, Text), Text> = store.Table(),
 }
 
 pub data ReplyIndexes {
@@ -57,7 +57,7 @@ pub ReplyIndexes is store.Indexes<Text, Reply> {
   }
 }
 
-pub State is store.Tables
+pub State is store.Tables { read_additions as "read_answers" }
 
 // The rules and the mutations both call this, `turn_of` and `card_of`, so only their claims would
 // notice a mistake in them.
@@ -141,7 +141,7 @@ pub State is saved_state.Stored {
       shared_drafts: _,
       picks: _,
       read_marks: _,
-      read_answers: _,
+      read_additions: _,
     } = after
 
     kept_class_list = tx.keeps_rule(

@@ -357,8 +357,8 @@ test "nobody opens someone else's mailbag" {
   expect broken_by("ann", db => db.read_marks.put("ann", "r1")) is none
   expect broken_by("bo", db => db.read_marks.put("ann", "r1"))
     == "nobody opens someone else's mailbag"
-  expect broken_by("bo", db => db.read_answers.put(("bo", "r1"), "r1")) is none
-  expect broken_by("ann", db => db.read_answers.put(("bo", "r1"), "r1"))
+  expect broken_by("bo", db => db.read_additions.put(("bo", "r1"), "r1")) is none
+  expect broken_by("ann", db => db.read_additions.put(("bo", "r1"), "r1"))
     == "nobody opens someone else's mailbag"
 }
 

@@ -49,8 +49,8 @@ pub fn card(history: History, child_id: Str, picked_id: Text?) -> Text? {
   // wasted.
   if picked_id is some(id) and ungreeted.has(id) { return id }
 
-  unanswered = history.unanswered_posts(child_id)
-  quiet = ungreeted.filter(id => not history.has_news_up(id) and not has_author(unanswered, id))
+  available = history.posts_to_reply_to(child_id)
+  quiet = ungreeted.filter(id => not history.has_news_up(id) and not has_author(available, id))
   prove every id: Text { quiet.has(id) == is_quiet(history, child_id, id) }
   neediest = try quiet.min_by(id => rank(history, child_id, id))
   prove every id in quiet { not is_favored(history, child_id, id, neediest) }
@@ -98,7 +98,7 @@ fn has_author(posts: [Post], author_id: Str) -> Bool {
   posts.any(post => post.author_id == author_id)
 }
 
-// The posts that a child could answer, starting with the classmate who most needs to hear from
+// The posts that a child could reply to, starting with the classmate who most needs to hear from
 // them. The sort is stable, so each classmate's newest post is ahead of their others.
 fn by_need(history: History, child_id: Str) -> List<Post> {
   spec available = available_posts(history, child_id)
@@ -115,7 +115,7 @@ fn by_need(history: History, child_id: Str) -> List<Post> {
       and it.1 == has_ever_written(history, child_id, id)
   }
 
-  newest_first = history.unanswered_posts(child_id).reversed()
+  newest_first = history.posts_to_reply_to(child_id).reversed()
   newest_first.sorted_by(post => ranks.get(post.author_id) else panic("it's by a classmate"))
 }
 

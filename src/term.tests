@@ -79,22 +79,22 @@ fn Diary.last_heard_id(self, child: Int) -> Text {
   @heard(child, is_all_time: true).last()?.id else ""
 }
 
-fn Diary.unanswered(self, child: Int) -> List<Shared> {
-  answered = @delivered().filter_map(it => if it.from == child and it.place is :post(at) {
+fn Diary.posts_left(self, child: Int) -> List<Shared> {
+  replied_to = @delivered().filter_map(it => if it.from == child and it.place is :post(at) {
     some(copy @posts[at].id)
   } else {
     none
   })
 
   classmates = @children().filter(other => other != child)
-  @posts.filter(it => classmates.has(it.author) and not it.is_hidden and not answered.has(it.id))
+  @posts.filter(it => classmates.has(it.author) and not it.is_hidden and not replied_to.has(it.id))
 }
 
 fn Diary.may_post(self, person: Int) -> Bool {
   person == teacher
     or not @posts.any(it => it.author == person)
     or @people[person].tokens > 0
-    or @unanswered(person).is_empty()
+    or @posts_left(person).is_empty()
 }
 
 // For a reply to a post, this is for someone who can open that.
@@ -142,7 +142,7 @@ fn Diary.card(self, person: Int, offered: [Text]) -> Int? {
     if @people[other].id == member.picked_id { return other }
     is_barred = other == person
       or @posts.any(it => it.author == other and not it.is_hidden and @day - it.day < 14)
-      or @unanswered(person).any(it => it.author == other)
+      or @posts_left(person).any(it => it.author == other)
       or @sent.any(it => it.is_gday and it.from == person and it.to == other and @day - it.day < 14)
     if is_barred { continue }
     if best is not some(earlier) or @need(person, other) < @need(person, earlier) { best = other }
@@ -164,12 +164,12 @@ fn checked_offers(diary: Diary, person: Int) -> List<Text> {
     return []
   }
 
-  (ids, unanswered) = (offers.posts.map(it => copy it.id), diary.unanswered(person))
+  (ids, posts_left) = (offers.posts.map(it => copy it.id), diary.posts_left(person))
   (offered, left_out) =
-    (unanswered.filter(it => ids.has(it.id)), unanswered.filter(it => not ids.has(it.id)))
+    (posts_left.filter(it => ids.has(it.id)), posts_left.filter(it => not ids.has(it.id)))
   expect not diary.may_post(person)
-  expect offers.replies_owed == min(1 - member.tokens, unanswered.size)
-  expect ids.size == min(3, unanswered.size) and ids == offered.reversed().map(it => copy it.id)
+  expect offers.replies_owed == min(1 - member.tokens, posts_left.size)
+  expect ids.size == min(3, posts_left.size) and ids == offered.reversed().map(it => copy it.id)
   expect not left_out.any(it => it.id == member.picked_id)
 
   chosen = offered.filter(it => it.id != member.picked_id)

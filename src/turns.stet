@@ -11,7 +11,7 @@ import ./rows { Post }
 import ./state { State }
 import ./steering
 
-// `replies_owed` is never more than the posts that are left to answer, since they can post freely
+// `replies_owed` is never more than the posts that are left to reply to, since they can post freely
 // after that. `has_hidden_reply` says that they'd owe less if the teacher hadn't hidden one.
 pub data Offers { posts: List<ShownPost>, replies_owed: Int, has_hidden_reply: Bool }
 
@@ -39,7 +39,7 @@ export query mine(user: User, db: State, now: Now) -> MyTurn {
     :nobody_waiting => :nobody_waiting
     :write_back(offered) => :write_back(Offers {
       posts: show_offers(db, user, offered),
-      replies_owed: min(history.replies_owed(user.id), history.unanswered_posts(user.id).size),
+      replies_owed: min(history.replies_owed(user.id), history.posts_to_reply_to(user.id).size),
       has_hidden_reply: is_making_up(history, user.id),
     })
   }
@@ -81,8 +81,8 @@ export query card(user: User, db: State, now: Now) -> Card? {
   history = db.history(now)
   classmate_id = try steering.card(history, user.id, db.picks.get(user.id)?.id)
 
-  // Unlike a reply, a g'day leaves just as many posts to answer.
-  waiting = history.unanswered_posts(user.id).size
+  // Unlike a reply, a g'day leaves just as many posts to reply to.
+  waiting = history.posts_to_reply_to(user.id).size
   Card {
     classmate: face_of(db, classmate_id),
     is_caught_up: waiting == 0,
