@@ -1,20 +1,16 @@
 // One post, with its replies and a form to write back.
 import icons { Icon }
-import ../../share/quote { Quote }
 import ../../src/account
-import ../../src/replies { ShownReply, Thread }
+import ../../src/replies
 import ../../src/turns { MyTurn }
 import ./hide_button { HideButton }
 import ./layout { Shell }
-import ./letter_fields { LetterFields, private_readers }
 import ./picking { pick_while_offered }
 import ./postcard { Postcard }
-import ./quote_choice { choose_quote, waiting_quote }
-import ./quote_line { QuoteLine }
+import ./quote_choice { can_quote, choose_quote }
 import ./reply_actions { ReplyActions }
 import ./reply_card { ReplyCard }
-
-const sentence_starters: [Str] = ["I liked how ", "What happened when ", "At our place "]
+import ./reply_form { ReplyForm }
 
 view PostScreen(id: Text) at "/posts/{id}" in Shell {
   live thread = await Server.replies.thread(id)
@@ -55,10 +51,6 @@ view PostScreen(id: Text) at "/posts/{id}" in Shell {
   </div>
 }
 
-fn can_quote(thread: Thread, reply: ShownReply) -> Bool {
-  thread.is_mine and not thread.post.is_hidden and reply.writer.id != thread.post.author.id
-}
-
 // Says whether a reply here earns a post, so that no child is surprised afterward.
 view TurnHint(turn: MyTurn, is_offered: Bool, is_mine: Bool) {
   <div class="hint" role="status">
@@ -85,67 +77,5 @@ view TurnHint(turn: MyTurn, is_offered: Bool, is_mine: Bool) {
       </p>
       else => {}
     }
-  </div>
-}
-
-view ReplyForm(thread: Thread) {
-  var text = ""
-  var quoted_id = ""
-  live waiting = waiting_quote(thread.post.id)
-  live chosen_id = @waiting.reply_id else @quoted_id
-  live author = thread.post.author
-  live quoted =
-    thread.replies.first_where(reply => reply.id == @chosen_id and can_quote(thread, reply))
-
-  <form
-    id="reply"
-    class="card"
-    key={thread.post.id}
-    on.submit={
-      // allow(unchecked-edit): the form starts empty, and only adds a letter
-      await Server.replies.send(thread.post.id, form)
-      (@text, @quoted_id) = ("", "")
-    }
-  >
-    <input type="hidden" name="quoted_id" value={edit @quoted_id}/>
-    if not @chosen_id.is_empty() {
-      <ChosenQuote reply={@quoted} on.remove={await choose_quote(thread.post.id, "")}/>
-    }
-    <LetterFields
-      id="reply-text"
-      label={
-        if thread.is_mine {
-          "Answer your classmates, or add more"
-        } else {
-          "Write back to {@author.name}"
-        }
-      }
-      readers={
-        if @quoted is some(reply) and (reply.is_hidden or not @author.is_teacher) {
-          "The whole class will read your own words. Only {reply.writer.name} and the teachers will see the quote."
-        } else if thread.is_mine or @author.is_teacher {
-          "The whole class will read what you send."
-        } else {
-          private_readers(@author.name)
-        }
-      }
-      starters={if thread.is_mine { [] } else { sentence_starters }}
-      text={edit @text}
-    />
-  </form>
-}
-
-// `reply` is none if it has been hidden from the author since they chose it.
-view ChosenQuote(reply: ShownReply?, on.remove) {
-  <div class="row">
-    if reply is some(it) {
-      <QuoteLine quote={Quote(it.writer.name, it.text, it.is_hidden)}/>
-    } else {
-      <p class="muted">"The reply that you were quoting has gone."</p>
-    }
-    <button type="button" class="ghost small end" on.click={on.remove()}>
-      <Icon name={icons.x}/>
-      "Take the quote off"
-    </button>
   </div>
 }
