@@ -97,8 +97,7 @@ pub fn hidden_posts_take_no_replies(before: State, after: State) -> Bool {
 }
 
 pub fn only_authors_quote(before: State, after: State, tx: Tx) -> Bool {
-  after.replies.all_changes(before.replies, (_, old_reply, new_reply) => {
-    (none, some(reply)) = (old_reply, new_reply) else return true
+  all_new_replies(before, after, reply => {
     quoted_id = reply.quoted_id else return true
     quoted = before.replies.get(quoted_id) else return false
     reply.kind is :to_post
@@ -111,10 +110,9 @@ pub fn only_authors_quote(before: State, after: State, tx: Tx) -> Bool {
 }
 
 pub fn gdays_follow_the_card(before: State, after: State, tx: Tx) -> Bool {
-  after.replies.all_changes(before.replies, (id, old_reply, new_reply) => {
-    (none, some(reply)) = (old_reply, new_reply) else return true
+  all_new_replies(before, after, reply => {
     if reply.kind is not :gday { return true }
-    if reply.thread_id != id { return false }
+    if reply.thread_id != reply.id { return false }
     if before.card_of(tx.user_id, tx.now) == reply.to_id { return true }
     reader = before.people.get(reply.to_id) else return false
     roles.is_teacher(tx.role) and reader.role is :child and not reader.has_left
@@ -123,8 +121,7 @@ pub fn gdays_follow_the_card(before: State, after: State, tx: Tx) -> Bool {
 
 // This doesn't ask who is on the card, so that it holds whatever becomes of that.
 pub fn gdays_are_spaced(before: State, after: State, tx: Tx) -> Bool {
-  after.replies.all_changes(before.replies, (_, old_reply, new_reply) => {
-    (none, some(reply)) = (old_reply, new_reply) else return true
+  all_new_replies(before, after, reply => {
     if reply.kind is not :gday or roles.is_teacher(tx.role) { return true }
     before.replies.all().values().all(earlier => {
       earlier.kind is not :gday
@@ -136,8 +133,7 @@ pub fn gdays_are_spaced(before: State, after: State, tx: Tx) -> Bool {
 }
 
 pub fn answers_go_back(before: State, after: State) -> Bool {
-  after.replies.all_changes(before.replies, (_, old_reply, new_reply) => {
-    (none, some(reply)) = (old_reply, new_reply) else return true
+  all_new_replies(before, after, reply => {
     :answer(letter_id) = reply.kind else return true
     letter = before.replies.get(letter_id) else return false
     letter.kind is not :to_post
@@ -149,7 +145,6 @@ pub fn answers_go_back(before: State, after: State) -> Bool {
   })
 }
 
-// `only_offers_earn` stops a change from adding two.
 pub fn is_answered_once(before: State, after: State) -> Bool {
   after.replies.all_new_values(
     before.replies,
@@ -183,19 +178,6 @@ pub fn drafts_are_marked_when_posted(before: State, after: State, tx: Tx) -> Boo
   })
 }
 
-pub fn only_offers_earn(before: State, after: State, tx: Tx) -> Bool {
-  is_truthful = after.replies.all_changes(before.replies, (_, old_reply, new_reply) => {
-    (none, some(reply)) = (old_reply, new_reply) else return true
-    reply.was_offered == match reply.kind {
-      :to_post => before.turn_of(tx.user_id, tx.now).is_offering(reply.thread_id)
-      :gday => before.turn_of(tx.user_id, tx.now) is :write_back(_)
-      :answer(_) => false
-    }
-  })
-
-  is_truthful and after.replies.size() <= before.replies.size() + 1
-}
-
 pub fn picks_are_offered(before: State, after: State, tx: Tx) -> Bool {
   after.picks.all_changes(before.picks, (child_id, _, picked) => {
     child_id == tx.user_id
@@ -203,17 +185,6 @@ pub fn picks_are_offered(before: State, after: State, tx: Tx) -> Bool {
         or before.turn_of(child_id, tx.now).is_offering(id)
         or before.card_of(child_id, tx.now) == id)
   })
-}
-
-// A pick may be swapped for another, but only a g'day or a reply to an offered post clears it.
-pub fn picks_last_until_a_reply(before: State, after: State) -> Bool {
-  keeps_picks = after.picks.all_changes(before.picks, (_, _, picked) => picked is not none)
-  answers_no_offer = after.replies.all_new_values(
-    before.replies,
-    reply => reply.was_offered or reply.kind is :gday,
-    it => not it,
-  )
-  keeps_picks or not answers_no_offer
 }
 
 // A pick that was dated ahead would give way to nothing.
@@ -231,4 +202,39 @@ pub fn picks_give_way_to_later_ones(before: State, after: State, tx: Tx) -> Bool
 pub fn marks_own_mail(before: State, after: State, tx: Tx) -> Bool {
   after.read_marks.all_changes(before.read_marks, (person_id, _, _) => person_id == tx.user_id)
     and after.read_additions.all_changes(before.read_additions, (key, _, _) => key.0 == tx.user_id)
+}
+
+// The other rules compare a new reply with the data before its change. Two in one change could share
+// a turn or a card, or answer the same letter.
+pub fn adds_one_reply_at_most(before: State, after: State) -> Bool {
+  after.replies.size() <= before.replies.size() + 1
+}
+
+pub fn only_offers_earn(before: State, after: State, tx: Tx) -> Bool {
+  all_new_replies(before, after, reply => {
+    reply.was_offered == match reply.kind {
+      :to_post => before.turn_of(tx.user_id, tx.now).is_offering(reply.thread_id)
+      :gday => before.turn_of(tx.user_id, tx.now) is :write_back(_)
+      :answer(_) => false
+    }
+  })
+}
+
+// A pick may be swapped for another, but only a g'day or a reply to an offered post clears it.
+pub fn picks_last_until_a_reply(before: State, after: State) -> Bool {
+  uses_an_offer = any_new_reply(before, after, reply => reply.was_offered or reply.kind is :gday)
+  uses_an_offer or after.picks.all_changes(before.picks, (_, _, pick) => pick is not none)
+}
+
+// ## What the rules share
+
+inline fn all_new_replies(before: State, after: State, holds: fn(Reply) -> Bool) -> Bool {
+  after.replies.all_changes(before.replies, (_, old_reply, new_reply) => {
+    (none, some(reply)) = (old_reply, new_reply) else return true
+    holds(reply)
+  })
+}
+
+inline fn any_new_reply(before: State, after: State, holds: fn(Reply) -> Bool) -> Bool {
+  not all_new_replies(before, after, reply => not holds(reply))
 }

@@ -230,6 +230,10 @@ pub State is saved_state.Stored {
     )
     proved require kept_drafts
 
+    kept_single_replies =
+      tx.keeps_rule("a change adds at most one reply", rules.adds_one_reply_at_most(before, after))
+    proved require kept_single_replies
+
     kept_earning = tx.keeps_rule(
       "only a g'day or a reply to an offered post can earn one",
       rules.only_offers_earn(before, after, tx),

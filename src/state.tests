@@ -300,11 +300,20 @@ test "only a g'day or a reply to an offered post can earn one" {
   expect broken_by("ann", before, db => add_reply(edit db, reply_to_bo("r2", true))) is none
   expect broken_by("ann", before, db => db.replies.put("r2", reply_to_bo("r2", false))) == rule
   expect broken_by("ann", before, db => db.replies.put("r2", to_herself)) == rule
-  replies_twice = broken_by("ann", before, db => {
+}
+
+test "a change adds at most one reply" {
+  rule = "a change adds at most one reply"
+  replies_twice = broken_by("ann", ann_owes_a_reply(), db => {
     for id in ["r2", "r3"] { db.replies.put(id, reply_to_bo(id, true)) }
   })
 
-  expect replies_twice == rule
+  letter = gday("ann", "bo")
+  answers_twice = broken_by("bo", class_with(letter), db => {
+    for id in ["r3", "r4"] { add_reply(edit db, answer_to(letter, id)) }
+  })
+
+  expect replies_twice == rule and answers_twice == rule
 }
 
 // Cy and Di have no news up, and Cy is on Ann's card.
