@@ -144,140 +144,49 @@ pub State is saved_state.Stored {
       read_additions: _,
     } = after
 
-    kept_class_list = tx.keeps_rule(
-      "only a teacher changes who is in the class",
-      rules.only_teachers_change_people(before, after, tx),
+    // The class list
+    rules.only_teachers_change_people(before, after, edit tx)
+    rules.readers_stay_listed(before, after, edit tx)
+
+    // Whatever is written
+    rules.writing_is_in_own_name(before, after, edit tx)
+    rules.writing_never_changes(before, after, edit tx)
+    rules.writing_is_dated_now(before, after, edit tx)
+    rules.replies_come_one_at_a_time(before, after, edit tx)
+    rules.drafts_are_marked_when_posted(before, after, edit tx)
+
+    // Replies to posts
+    rules.replies_go_to_authors(before, after, edit tx)
+    rules.hidden_posts_take_no_replies(before, after, edit tx)
+    rules.only_authors_quote(before, after, edit tx)
+
+    // G'days and answers
+    rules.gdays_follow_the_card(before, after, edit tx)
+    rules.gdays_are_spaced(before, after, edit tx)
+    rules.answers_go_back(before, after, edit tx)
+    rules.letters_are_answered_once(before, after, edit tx)
+
+    // Turns
+    rules.posts_wait_their_turn(before, after, edit tx)
+    rules.only_offers_earn(before, after, edit tx)
+
+    // Picks
+    rules.picks_are_offered(before, after, edit tx)
+    rules.picks_last_until_a_reply(before, after, edit tx)
+    rules.picks_give_way_to_later_ones(before, after, edit tx)
+
+    // Hiding and reports
+    rules.only_teachers_hide(before, after, edit tx)
+    rules.only_teachers_close_reports(before, after, edit tx)
+    rules.writers_leave_reports_open(
+      before,
+      after,
+      edit tx,
+      stored => stored.read(private_rows.read_as(stored.owner)),
     )
-    proved require kept_class_list
 
-    kept_readers = tx.keeps_rule(
-      "someone who has had a letter stays on the class list",
-      rules.keeps_readers(before, after),
-    )
-    proved require kept_readers
-
-    kept_names =
-      tx.keeps_rule("nobody writes in someone else's name", rules.is_in_own_name(before, after, tx))
-    proved require kept_names
-
-    kept_writing = tx.keeps_rule(
-      "what's been written is never changed or deleted",
-      rules.keeps_what_was_written(before, after),
-    )
-    proved require kept_writing
-
-    kept_hiding = tx.keeps_rule(
-      "only a teacher hides something, or shows it again",
-      rules.only_teachers_hide(before, after, tx),
-    )
-    proved require kept_hiding
-
-    kept_addresses = tx.keeps_rule(
-      "a reply goes to the author of its post",
-      rules.replies_go_to_authors(before, after),
-    )
-    proved require kept_addresses
-
-    kept_hidden_posts = tx.keeps_rule(
-      "a hidden post takes no replies",
-      rules.hidden_posts_take_no_replies(before, after),
-    )
-    proved require kept_hidden_posts
-
-    kept_quotes = tx.keeps_rule(
-      "only a post's author quotes, and only a reply to it from someone else that they can read",
-      rules.only_authors_quote(before, after, tx),
-    )
-    proved require kept_quotes
-
-    kept_gdays = tx.keeps_rule(
-      "a g'day goes to a child in the class, from a teacher or by a card",
-      rules.gdays_follow_the_card(before, after, tx),
-    )
-    proved require kept_gdays
-
-    kept_spacing = tx.keeps_rule(
-      "no child gets two g'days from one classmate within 14 days",
-      rules.gdays_are_spaced(before, after, tx),
-    )
-    proved require kept_spacing
-
-    kept_answers = tx.keeps_rule(
-      "a letter is answered by the one who got it, unless it's hidden or its writer has left",
-      rules.answers_go_back(before, after),
-    )
-    proved require kept_answers
-
-    kept_single_answers =
-      tx.keeps_rule("a letter is answered only once", rules.is_answered_once(before, after))
-    proved require kept_single_answers
-
-    kept_dates = tx.keeps_rule(
-      "a post or a reply is dated when it's saved",
-      rules.is_dated_now(before, after, tx),
-    )
-    proved require kept_dates
-
-    kept_turns = tx.keeps_rule(
-      "a child who has to write back can't post",
-      rules.posts_wait_their_turn(before, after, tx),
-    )
-    proved require kept_turns
-
-    kept_drafts = tx.keeps_rule(
-      "a draft is marked as shared only as its writer posts",
-      rules.drafts_are_marked_when_posted(before, after, tx),
-    )
-    proved require kept_drafts
-
-    kept_single_replies =
-      tx.keeps_rule("a change adds at most one reply", rules.adds_one_reply_at_most(before, after))
-    proved require kept_single_replies
-
-    kept_earning = tx.keeps_rule(
-      "only a g'day or a reply to an offered post can earn one",
-      rules.only_offers_earn(before, after, tx),
-    )
-    proved require kept_earning
-
-    kept_picks = tx.keeps_rule(
-      "a child picks only a post or a card that they're offered",
-      rules.picks_are_offered(before, after, tx),
-    )
-    proved require kept_picks
-
-    kept_old_picks = tx.keeps_rule(
-      "a pick lasts until the child says g'day or replies to an offered post",
-      rules.picks_last_until_a_reply(before, after),
-    )
-    proved require kept_old_picks
-
-    kept_later_picks = tx.keeps_rule(
-      "a pick that's on offer never gives way to one that was opened before it",
-      rules.picks_give_way_to_later_ones(before, after, tx),
-    )
-    proved require kept_later_picks
-
-    kept_reports = tx.keeps_rule(
-      "only a teacher closes a report",
-      rules.only_teachers_close_reports(before, after, tx),
-    )
-    proved require kept_reports
-
-    kept_own_reports = tx.keeps_rule(
-      "while the class has another teacher, no teacher closes a report of their own words",
-      rules.writers_leave_reports_open(
-        before,
-        after,
-        tx,
-        stored => stored.read(private_rows.read_as(stored.owner)),
-      ),
-    )
-    proved require kept_own_reports
-
-    kept_mailbags =
-      tx.keeps_rule("nobody opens someone else's mailbag", rules.marks_own_mail(before, after, tx))
-    proved require kept_mailbags
+    // Mailbags
+    rules.only_owners_mark_mail(before, after, edit tx)
 
     // No mutation breaks one of the invariants below.
     if not tx.skips_proof {

@@ -142,8 +142,9 @@ test "no child gets two g'days from one classmate within 14 days" {
 
   var after = copy before
   add_reply(edit after, gday(from_id, "bo", "r3"))
-  tx = saved_state.fake_tx(from_id, Moment.epoch(), role.rank())
-  expect rules.gdays_are_spaced(before, after, tx) == (age == 336h or role is :teacher)
+  var tx = saved_state.fake_tx(from_id, Moment.epoch(), role.rank())
+  rules.gdays_are_spaced(before, after, edit tx)
+  expect (tx.broken_rule is none) == (age == 336h or role is :teacher)
 }
 
 fn answer_to(letter: Reply, id: Str = "r3") -> Reply {
