@@ -3,7 +3,7 @@
 import calls { Edit }
 import server/backend { ShownOnce, Staff, Tx }
 import server/members
-import server/password_reset
+import ./codes
 import ./roles
 import ./roles { Role }
 import ./rows { Name, Person, SavedName, Station }
@@ -81,11 +81,9 @@ export mutation add(
     fail calls.invalid("Someone already has that username.", field: "username")
   }
 
-  permission = members.as_staff(teacher)
-  (member, code) = password_reset.invite_by_hand(edit tx, username, permission, database)
-  members.set_role(edit tx, member.id, role.rank(), permission, database)
-  db.people.insert(member.id, Person { id: member.id, name, station, role })
-  backend.show_once(code)
+  (id, code) = codes.give(teacher, edit tx, username, role)
+  db.people.insert(id, Person { id, name, station, role })
+  code
 }
 
 // For a lost code or a child's forgotten password. The old one stops working.
@@ -96,20 +94,16 @@ export mutation new_code(teacher: Staff, edit db: State, edit tx: Tx, id: Text) 
     fail calls.invalid("{person.name} has left. Bring them back first.")
   }
 
-  permission = members.as_staff(teacher)
   if not member.invited {
     if person.role is :teacher {
       fail calls.forbidden("A teacher's password can't be reset here.")
     }
 
-    members.set_password(edit tx, id, members.no_password(), permission, database)
+    members.set_password(edit tx, id, members.no_password(), members.as_staff(teacher), database)
   }
 
-  // A teacher may only invite someone of a lower rank, so their role is given last, as in `add`.
-  members.set_role(edit tx, id, Role.child.rank(), permission, database)
-  (_, code) = password_reset.invite_by_hand(edit tx, member.name, permission, database)
-  members.set_role(edit tx, id, person.role.rank(), permission, database)
-  backend.show_once(code)
+  (_, code) = codes.give(teacher, edit tx, member.name, person.role)
+  code
 }
 
 export mutation rename(_: Staff, edit db: State, id: Text, change: Edit<Details>) -> Details {
@@ -133,24 +127,12 @@ export mutation set_left(teacher: Staff, edit db: State, edit tx: Tx, id: Text, 
 
   if has_left {
     members.disable(edit tx, id, members.as_staff(teacher), database)
-    if person.role is :teacher { stop_unused_codes(teacher, edit tx) }
+    if person.role is :teacher { codes.stop_unused(teacher, edit tx) }
   } else {
     members.enable(edit tx, id, members.as_staff(teacher), database)
   }
 
   db.people.put(id, Person { ..person, has_left })
-}
-
-// A teacher who has left may have kept any code, even one that another teacher made.
-fn stop_unused_codes(teacher: Staff, edit tx: Tx) {
-  permission = members.as_staff(teacher)
-  for member in tx.members.list().items.filter(it => it.invited) {
-    // Signing someone out ends their code, and unlike clearing their password, still lets them be
-    // removed. A teacher may only do that to someone of a lower rank.
-    members.set_role(edit tx, member.id, Role.child.rank(), permission, database)
-    members.end_sessions(edit tx, member.id, permission, database)
-    members.set_role(edit tx, member.id, member.role, permission, database)
-  }
 }
 
 // For someone who was added by mistake. It's refused once they've had a password or a g'day, so
