@@ -1,104 +1,65 @@
 # Somebody Writes Back
 
-A class board for children on remote outback stations. They share news from home, with a drawing if they like. Before posting again, a child writes back to one of three posts, which the app picks from the classmates who have been hearing least. That reply is a letter, which only the two of them and the teachers read. An author who responds under their own post can quote the reply, which shows it to nobody new. A classmate who has no news up can still be reached: the app offers a card to say g'day to them, with a letter that needs no post, and the two can then answer each other by turns. The teacher can say g'day too, can hide an unkind reply, and has a private ranking and a diagram of who writes to whom. One server is one class. [NOTES.md](NOTES.md) has the rules.
+This is a class board for children on remote outback stations, who rarely meet. They share news from home, with a drawing if they like. Before posting again, a child writes back to one of three posts that the app offers, which come from the classmates who have had the fewest replies lately, meaning in the last 14 days. One server is one class.
 
-A child's *pick* is the offered post or the card that they opened last. An *addition* is what an author adds under their own post, and an *answer* is a letter that follows a g'day.
+A reply is a letter, which only its writer, the post's author and the teachers read. It comes to the author's *mailbag*. The author can respond with an *addition* under their own post, and can *quote* the reply there, which shows it to nobody new. The whole class reads additions, and the replies under a teacher's post.
 
-## Starting it
+A classmate who has no news up can be reached too. The app offers a *card* to say *g'day* to them, with a letter that needs no post, and the two can then *answer* each other by turns. The offered post or card that a child opened last is their *pick*, and stays on offer while they write.
+
+A child can *report* an unkind reply, and a teacher can hide it. Teachers also have a private ranking of who has heard least, and a diagram of who writes to whom. [NOTES.md](NOTES.md) has the exact rules.
+
+## Trying it
+Start the server from this folder. It saves the class in data/.
+
     ADMIN_EMAIL=teacher ADMIN_PASSWORD='choose your own' stet run --watch
 
-Open http://127.0.0.1:8081, and sign in with that username and password. Under **Class**, change your name and add each child. Each gets a welcome code, which you read out or send home, and chooses their own password with it. The app sends no mail. A child who forgets their password gets a new code from you, so **a teacher could sign in as a child.**
+1. Open http://127.0.0.1:8081, and sign in as `teacher` with the password `choose your own`.
+2. Go to **Class**, and press **Add someone**. Enter the name `Ana` and the username `ana`, and press **Add**. Write down her welcome code, and press **Done**. Add `Ben` as `ben` in the same way, and sign out with the button at the top right.
+3. Follow **I have a welcome code**. Enter Ana's code and the password `red dirt emu`. Press **Save my password** and then **Sign in with it**, and sign in as `ana`.
+4. A child's first post is free. Press **Share some news**, type `We have a new foal.`, and press **Put it on the board**. Sign out.
+5. Do steps 3 and 4 as Ben, with the news `The dam is full.`, but stay signed in. His board now asks "Who will you write back to?", and he can't post.
+6. Press **Write back to Ana**, type `What's her name?`, and press **Send**. The page says "You wrote back, so it's your turn!".
+7. Press **Share some news**, type `It rained again.`, and press **Put it on the board**. Ben's second post is now at the top.
 
-Marking a teacher as having left stops every unused code, so give a new one to each person who still needs a password. **Passwords that are already chosen still work, and nobody can tell who chose one.** A teacher who used someone's code before leaving can still sign in as that person. If you suspect that, give the child a new code, or mark the other teacher's account as having left too.
+Ana will find Ben's letter in her **Mailbag**. The teacher can read it or hide it under **Replies**, and sees an arrow from Ben to Ana under **Connections**.
 
-**An upgrade stops no codes,** so a teacher who was marked as having left under an earlier release may still have one that works. **A teacher who first changes the class list can close a report of their own words,** by marking the other teachers as having left or by adding a second account.
+In a real class, choose a password of your own, and change your name under **Class**. The app sends no mail, so read each code out or send it home. A code works once, within a week.
 
-`stet prove` checks the proofs, and `stet test --scripts` runs the tests. Those need Node 22.15 or later, Chromium and Python 3.
+## What a teacher should know
+- A child who forgets their password gets a new code from you, so **a teacher could sign in as a child.**
+- Marking a teacher as having left stops every unused code, so give a new one to each person who still needs a password. **Passwords that are already chosen still work, and nobody can tell who chose one.** A teacher who used someone's code before leaving can still sign in as that person. If you suspect that, give the child a new code, or mark the other teacher's account as having left too.
+- **An upgrade stops no codes.** A teacher who was marked as having left under a release that didn't yet stop them may still have one that works. The last section says what to do.
+- A teacher leaves a report of their own words to another teacher. But **one who first changes the class list can close it,** by marking the others as having left or by adding a second account.
+- A reply counts until it's hidden. So an unkind one can let its writer post in the meantime, and that post stays up.
+- Being offered a post or a card hints that its classmate has heard less, and a card that goes hints that they've heard from someone. If only two classmates have posts to reply to, the one who is favored may be offered twice.
+- An addition is for the class, so it may mention a private letter. A child can also type words that read like a quote, though the page doesn't draw those as one.
 
 ## What's proved
-**Whose turn it is** (src/promises.stet). It's worked out from every saved post and reply, and from the children who are in the class now.
-- A child has to write back exactly when they've posted before, haven't earned another post, and have a post left to answer.
-- A post is left to answer if it's a classmate's, isn't hidden, and has no unhidden reply from this child.
-- Only a reply to an offered post earns a post, or a g'day that's sent while the child has to write back. Each earns one, unless it's hidden. If it's hidden after that post went up, the child has to make it up.
-- A reply to oneself makes no difference to whether anyone may post, and nor does a reply once it's hidden.
-- A child is offered three different posts that they have left to answer, or as many as there are, and from different classmates where that's possible. If the last thing that they opened was an offered post, it stays on offer while they can answer it.
-- The other places go first to the classmates who have had the fewest replies in 14 days, and in a tie to those whom this child has never written to.
-- That count has only unhidden replies from classmates. All of one child's replies to one post add at most one, and so do their letters in one conversation.
-- The server sends the child just the offered posts, and the number of replies that they have left to write.
-- A reply to an offered post is accepted if it has no quote, and leaves one fewer to write. After the last, the child may post.
-- A post is refused only while its author has to write back. A reply is refused only if its post is hidden or doesn't exist, or its quote isn't allowed. Both are saved with the words that were sent.
-- News that's sent again unchanged, under the same draft's id, doesn't go up twice. That the page keeps that id, and clears just the news that's on the board, is only tested.
+`stet prove` shows that the server keeps these promises for every input.
 
-**The card and g'days** (src/promises.stet, src/gdays.stet and src/conversations.stet):
-- Only a child who has posted, and hasn't earned another post, has a card. A child with no post left to answer can post, whatever card they have or have opened.
-- A card is never for the child themselves, someone who isn't a child in the class now, or a classmate who has had a g'day from them in 14 days. Apart from that, the card stays while it's the last thing that they opened.
-- Any other card is for a classmate with no unhidden post from the last 14 days, and none that the child could be offered. Of those, it favors the same classmates as the offers do.
-- The card is left out exactly when there's no such classmate, or posts are offered and that classmate has had more replies than each of their authors.
-- A child's g'day is accepted, and its words saved, exactly when it's for the classmate on their card. It earns a post just if they had to write back. What they had opened is then no longer held for them.
-- The server sends the child that card, with the number of replies that they'll have left after using it, and that number is right. The form's sentence about it is only tested.
-- A teacher's g'day is accepted exactly when it's for a child in the class.
-- An answer to a g'day, or to another answer, is accepted and saved exactly when it's from the one who got that letter, and the letter isn't hidden, has no answer yet, and is from someone who hasn't left.
+**Turns.** A child has to write back exactly when they've posted before, haven't earned another post, and have a classmate's post left to reply to. Only then is a post refused. A reply to an offered post earns one post, and so does a g'day from a child who has to write back. Nothing else does, and nor does a reply that's hidden or to oneself. A draft that's sent again unchanged doesn't go up twice.
 
-**Quotes** (src/replies.stet, src/access.stet, src/promises.stet and src/privacy.stet):
-- A reply with a quote is accepted exactly when it's from the author of an unhidden post, and quotes a reply to that post which is from someone else and which they can read. It's saved with that quote.
-- Under a post and in a letter, the server sends a quote to just those who can read the quoted reply. It has the name that the writer has now, and their own words, cut to at most 200 characters and "…" if there are more. The cut is at the start of the letter that Stet's Unicode library finds there. That this never splits a flag, an emoji or an accent is only tested (src/cuts.tests). That the mailbag and the teachers' list pass those letters on, and how the page draws them, is only tested.
-- A child who can't read the quoted reply, because it's private or hidden, is shown just what they would be if there were no quote.
-- Quoting doesn't change whether anyone may post, what they've earned, the posts that they can answer, what they've opened, or the replies that they've had. That the offers, the card and the ranking then come out the same is only tested.
+**Offers and cards.** A child is offered three posts that they can reply to, or as many as there are, from different classmates where that's possible. Apart from the child's pick, these favor the classmates with the fewest replies lately, and then those whom the child has never written to. One child's replies to one post count as one in that. A card that isn't their pick is chosen in the same order, from the classmates with no news up. A child can say g'day only to the classmate on their card, and never twice in 14 days. A pick that's on offer never gives way to one with an earlier time of opening.
 
-**Every change to the saved data** keeps these rules, which are also checked on every save (src/rules.stet):
-- No post is saved while its author has to write back, and no reply is added to a hidden post.
-- A reply is recorded as earning exactly when it's to an offered post, or is a g'day from a child who has to write back. An answer never is. Only a g'day or a reply to an offered post clears what a child opened.
-- A post or card that's being kept on offer never gives way to one with an earlier time of opening. Working out that time is only tested.
-- A child's g'day goes only to the classmate on their card, and never within 14 days of their last to that classmate, hidden or not.
-- A g'day or an answer gets at most one answer, hidden or not, which goes back to its writer in the same conversation.
-- Only a post's author quotes, and only a reply to that post from someone else. A child never quotes a hidden one, a g'day or an answer has no quote, and a saved quote is never swapped or taken off.
-- Someone who has had a letter is never removed from the class list.
-- Only a teacher hides something, shows it again, closes a report, or changes the class list. That only a teacher gives out welcome codes is only tested.
-- While the class list has another teacher who hasn't left, no teacher closes a report of their own words, whether by "It's fine" or by hiding them. That the others can close it, and what the child is told before asking, are only tested.
-- A draft is marked as being on the board only by its writer, as they post, and a mark is never removed.
-- Nobody writes in someone else's name or under another date, and no post or reply is edited or deleted.
-- Every post and reply has its words, and a teacher's note belongs to the writer of something that's hidden (src/invariants.stet). A release checks these two on the saved rows, and won't start if they're false.
+**Who reads what.** A g'day, an answer, or someone else's reply to a child's post can be read only by its writer, the one who got it and the teachers. Anything that's hidden can be read only by its writer and the teachers, and a report only by its sender and the teachers. A quote has its writer's own name and words, and a child who can't read the quoted reply gets no sign of it. Only teachers get the ranking and the diagram. A child's turn tells them nothing of other children's replies but which posts and card are offered, and the board tells them nothing at all.
 
-**Who reads what** (src/access.stet, which is the only way to the saved words):
-- A hidden post, a hidden reply and the note about one are only for their writer and the teachers.
-- A reply to a child's post is only for its writer, that child and the teachers, unless that child wrote it. Nobody else gets it in a thread, can report it, or finds it among their reports.
-- A g'day or an answer is only for its writer, the teachers and, unless it's hidden, the one who got it. Nobody else gets it in a conversation, or can report it.
-- Any other reply under a hidden post is only for its writer, that post's author and the teachers.
-- A report is only for the teachers and the child who sent it.
-- Anyone in the class may read any other post or reply.
+**What's saved.** Nobody writes in someone else's name, and no post or reply is edited or deleted. Only a teacher hides something, closes a report or changes the class list. While that list has another teacher who hasn't left, no teacher closes a report of their own words. A g'day or an answer is answered at most once, by the one who got it. These rules are also checked on every save.
 
-**Who has heard least** (src/connections.stet and src/privacy.stet):
-- The ranking and the diagram are given to teachers, and to nobody else.
-- All that a child's turn tells them about other people's replies is which posts are on offer. Their order gives nothing more away. All that their card tells them is who is on it, if anyone.
-- The board, the list of classmates and a person's own name are the same whoever has written to whom. Their own reports don't depend on any reply that they can't read.
-
-### Where the proofs stop
-- They take Stet's store and sign-in on trust, and are about calls that finish. They say nothing of a panic, of how long a call takes, or of a request that's turned away before it reaches the app's code, as one with an empty reply is.
-- They cover what's saved, and who may read it. That each screen lists all that it should, and gives each post, reply and card the right name and words, is only tested. The exception is the name and words that are sent in a quote.
-- A teacher is anyone whose account has that rank, and a child is anyone whom the class list calls one. That the two agree, and that someone who has left is shut out, is only tested.
-- Being offered a post or a card does hint that its classmate has heard less, and a card that goes hints that they've heard from someone. If only two classmates have posts to answer, the one who is favored may be offered twice. And what a child adds under their own post is for the class, so it may mention a letter. They can also type words that read like a quote, though the page doesn't draw those as one.
-- Until a reply is hidden, it counts. So it can let its writer post in the meantime, and those posts stay up.
-- That a child can't tell that other children's replies exist is only tested for a post's thread, a conversation, the list of a person's g'days, the mailbag and the server's answer to a change, and isn't proved for a query that's added later. The compiler stops a new export from asking for the history, but it could still read the table of replies.
+The proofs take Stet's store and sign-in on trust, and are about calls that finish, so they say nothing of a panic or of how long a call takes. They don't cover a query that's added later, which could still read the table of replies. src/promises.stet, src/access.stet, src/privacy.stet and src/rules.stet have the exact wording.
 
 ## What's only tested
-- The figures in the ranking and the diagram, which letters a thread or a conversation lists, how a tie between classmates is broken for the offers or the card, and that it's a classmate's newest post that's offered. src/term.tests compares those and the turns with a plain model, over random terms with leavers, quotes, opened posts and cards, children who never post, and a teacher who writes too.
-- That a visitor or a child can call only what's listed for them in src/access.tests. That's what keeps the class list to teachers, and strangers out.
-- That no count, order or refusal gives away hidden words, that something hidden exists, who reported a reply, that a private reply was quoted, or who got a reply, a g'day or an answer that a child can't read. Those tests play a scene in two worlds, and compare all that an outsider is sent.
-- That no request panics, by a random search.
-- That just the letters which someone hasn't seen are new, whatever is hidden and shown again. src/deliveries.tests compares that with a plain record, over random weeks.
-- That a screen which is left open never takes the offer from a later one, over random screens and replies (src/screens.tests). The page says when it was opened, and a wrong clock is allowed for. If a device's clock is wrong and its link is slow too, that time can be out by as long as the call took.
-- That the form has just the news that isn't on the board, after lost and late calls, reloads and a second tab (src/unsent.tests).
-- That words and their quote stay in the reply form together, and leave it together. src/quotes.tests compares that with a plain record, over random typing, slow sends, links, reloads and closed tabs.
-- That no code which was made before a teacher left works afterward. src/people.tests compares that with a plain record, over random histories of a class list.
-- Which text counts as blank. src/blanks.tests tries every character.
-- Signing in, welcome codes, the rest of the mailbag, races, lost replies, crashes, and everything that the page does, such as telling the server which post or card a child opened. The gate tries only about ten orders of each race, so after a change run `stet test --for 1m` on src/races.tests, src/turns.tests and src/unsent.tests, which tries hundreds or more.
-- A year's use by 30 children, in test/full_year.py. Working out a turn or a card reads the whole history, which then takes a few milliseconds.
+`stet test --scripts` runs the tests, which need Node 22.15 or later, Chromium and Python 3.
+
+- Everything that the page does is only tested. That includes the example above, what a form says about who will read it, keeping unsent words and their quote, and working out when a screen was opened.
+- Signing in and welcome codes are only tested. So is that visitors and children can call only what's meant for them, that a teacher's account and the class list agree on their role, and that someone who has left is shut out.
+- That each screen lists all that it should, with the right names and words, is only tested. So are the figures in the ranking and the diagram, how a further tie between classmates is broken, and which letters in a mailbag are new. Most of these are compared with plain models over random histories.
+- That no count, order or refusal gives away a hidden or private letter is tested by playing a scene twice, with and without the secret, and comparing all that an outsider is sent.
+- Which text counts as blank is tested on every character. That a shortened text never ends in half a letter, and that no request panics, are tested on random inputs.
+- Races, lost answers and crashes are simulated. The gate tries only about ten orders of each race, so after a change run `stet test --for 1m` on src/races.tests and src/unsent.tests.
+- test/full_year.py plays a year's use by 30 children. Working out a turn or a card reads the whole history, which then takes a few milliseconds.
 
 ## The code
-- src/ is the server. Start at steering.stet, which decides whose turn it is and who is on their card, and state.stet, which has the tables. A g'day or an answer is a row in the table of replies, and a quote is just the id of another row there.
-- src/promises.stet and src/privacy.stet are only for proofs, and never run.
-- site/src/ is the page, with a file for each screen. share/ has what both sides use.
-- src/busy_class.tests fills a class with sample news, for taking screenshots.
+The server is in src/, the page is in site/src/, and share/ has what both use. Start at src/steering.stet, which decides whose turn it is and who is on their card, and src/state.stet, which has the tables. [AGENTS.md](AGENTS.md) says what to know before you change anything.
 
 The page uses Stet's look, data table, zoomable frame, dialogs, menus, tabs, toasts, avatars and icons. It leaves out `uploads`, because a photo can carry a child's location and this toolchain has nothing to strip that. Children draw instead. It leaves out `drafts.Autosave`, which erases a draft after six months and learns of a lost answer from a key that lasts a day, while news here must never be lost or go up twice. The reply form does without it too, since it would keep a child's private reply on a shared device after they sign out. The class list and the list of a person's g'days are plain lists, since they have nothing to sort or compare.
 
