@@ -1,15 +1,10 @@
-// The quote that an author has chosen is a hidden field of the reply form, so the page keeps it,
-// puts it back and forgets it together with their words.
-import form_state
+// Which reply an author has chosen to quote. That's a hidden field of the reply form, so the page
+// keeps it, puts it back and forgets it together with their words. An entry is that field's text,
+// which is a reply's id or else blank.
 import json
 import router
 import storage
 import ../../src/replies { ShownReply, Thread }
-
-// reply_form.stet draws the form with these. What's kept on a device goes by them too.
-pub const form_id: Literal = "reply"
-pub const quote_field: Literal = "quoted_id"
-pub const words_id: HtmlName = "reply-text"
 
 // A reply has `gone` if it has been hidden from the author since they chose it.
 pub type Choice = no_quote | quote(ShownReply) | gone
@@ -18,19 +13,21 @@ pub fn can_quote(thread: Thread, reply: ShownReply) -> Bool {
   thread.is_mine and not thread.post.is_hidden and reply.writer.id != thread.post.author.id
 }
 
-// Puts a reply in the form, or with none takes the quote off. If a press changed a var, the page
-// would no longer put the words back. So this enters the id as if it were typed.
-pub fn choose_quote(post_id: Str, reply_id: Text?) {
-  entry = reply_id else ""
-  Window.focus(words_id)
-  if is_busy() and Storage.set(:local, waiting_key(post_id), json.encode(entry)) { return }
-  await form_state.enter(form_id, quote_field, entry)
+fn choice_of(thread: Thread, entry: Str) -> Choice {
+  if entry.is_empty() { return :no_quote }
+  found = thread.replies.first_where(reply => reply.id == entry and can_quote(thread, reply))
+  if found is some(reply) { :quote(reply) } else { :gone }
 }
 
-// What the author chose last, given what's in the field. The page wouldn't keep what's entered in a
-// busy form, so an entry that's made then waits on the device, until the form is free or is next
-// opened.
-pub helper chosen_quote(thread: Thread, in_field: Str) {
+// The page wouldn't keep what's entered in a busy form, so an entry that's made then waits on the
+// device. Returns whether this one does.
+pub fn set_aside_if_busy(post_id: Str, entry: Text) -> Bool {
+  is_busy() and Storage.set(:local, waiting_key(post_id), json.encode(entry))
+}
+
+// What the author chose last, given the entry that's in the field. One that's waiting is sent to
+// `on.enter`, once the form is free or is next opened.
+pub helper chosen_quote(thread: Thread, in_field: Str, on.enter: Text) {
   live waiting = storage.slot(waiting_key(thread.post.id), "")
 
   pub live choice = if is_busy() and @waiting.found is some(entry) {
@@ -44,16 +41,9 @@ pub helper chosen_quote(thread: Thread, in_field: Str) {
 
     entry = copy @waiting.found else return
     await sleep(0s)  // so that the handler which sent the form ends first
-    await form_state.enter(form_id, quote_field, entry)
+    await on.enter(entry)
     _ = Storage.set(:local, waiting_key(thread.post.id), none)
   }
-}
-
-// An entry is the field's text, which is a reply's id or else blank.
-fn choice_of(thread: Thread, entry: Str) -> Choice {
-  if entry.is_empty() { return :no_quote }
-  found = thread.replies.first_where(reply => reply.id == entry and can_quote(thread, reply))
-  if found is some(reply) { :quote(reply) } else { :gone }
 }
 
 // The form is being sent, or another screen is loading to take its place.
